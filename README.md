@@ -1,0 +1,3 @@
+# hotspot
+
+Finds the busiest branches of a path hierarchy in a flood of requests. See SPEC.md.

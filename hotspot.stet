@@ -1,0 +1,1 @@
+// Finds the busiest branches of a path hierarchy in a flood of requests, in fixed memory.
