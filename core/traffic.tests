@@ -1,0 +1,63 @@
+// Generated traffic, and exact counts of it that share no code with the library.
+
+import ./paths { Reach }
+import ./tally { Limits, Request, Tally }
+
+// These overlap often. One begins with another, one is empty, and "a." sorts between "a" and "a/".
+pub table Name | text: Str {
+  a            | "a"
+  ab           | "ab"
+  a_dot        | "a."
+  empty        | ""
+}
+
+pub type Names = List<Name> where it.size <= 4
+pub data Hit { names: Names, is_relative: Bool, bytes: u8 }
+
+// Limits so small that a few requests pass each of them.
+pub data SmallLimits { depth: Depth, spare_counters: Spare, path_bytes: PathBytes }
+pub type Depth = Int where 1 <= it <= 4
+pub type Spare = Int where 0 <= it <= 20
+pub type PathBytes = Int where 1 <= it <= 12
+
+pub fn SmallLimits.limits(self) -> Limits {
+  limits_of(2 * @depth + @spare_counters, @depth, @path_bytes)
+}
+
+pub fn limits_of(budget: Int, max_depth: Int = 4, max_path_bytes: Int = 100) -> Limits {
+  Limits { budget, reach: Reach { max_depth, max_path_bytes } }
+}
+
+pub fn Hit.path(self) -> Text {
+  joined = @names.map(name => name.text).join("/")
+  if @is_relative { joined } else { "/{joined}" }
+}
+
+pub fn send(edit tally: Tally, path: Str, bytes: Int) {
+  tally.add([Request { path: path.bytes, bytes }])
+}
+
+pub fn contains(branch: Str, path: Str) -> Bool {
+  branch == "" or path == branch or path.starts_with("{branch}/")
+}
+
+pub fn exact_total(hits: [Hit], branch: Str) -> Int {
+  hits.sum(hit => if contains(branch, hit.path()) { Int(hit.bytes) } else { 0 })
+}
+
+// Every prefix of every path. Those that end inside a name make good branches to ask about too.
+pub fn prefixes(hits: [Hit]) -> Set<Text> {
+  var found = Set<Text>()
+  found.add("")
+  for hit in hits {
+    path = hit.path()
+    for end in 1..=path.size { found.add(path[..end]) }
+  }
+
+  found
+}
+
+pub fn is_in_reach(limits: Limits, branch: Str) -> Bool {
+  depth = branch.count("/") + if branch.starts_with("/") { 0 } else { 1 }
+  branch.size <= limits.reach.max_path_bytes and depth <= limits.reach.max_depth
+}
