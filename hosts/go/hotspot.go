@@ -1,0 +1,266 @@
+// Package hotspot finds the busiest branches of a path hierarchy in a flood of requests, in fixed
+// memory and with bounds on every count.
+//
+// A branch is a path that's cut off just before a slash, or at its end. So "/acme/img/a.png" is
+// under "/acme", "/acme/img" and itself. Every path is also under the root, which is "".
+package hotspot
+
+/*
+#cgo LDFLAGS: ${SRCDIR}/lib/libhotspot.a
+#include <stdlib.h>
+#include "lib/hotspot.h"
+
+// The library keeps pointers to its heap, so this has to be in C's memory. The results are here too,
+// because Go can't align a union, and mustn't hold the placeholder pointer of an empty list.
+typedef struct {
+	hotspot_Heap heap;
+	hotspot_FinderOrInvalidOption made;
+	hotspot_NothingOrRefusal added;
+	hotspot_Report report;
+} state;
+
+static hotspot_Finder *finder_of(state *s) { return &s->made.ok; }
+static hotspot_InvalidOption invalid_option(state *s) { return s->made.failed; }
+static uint8_t refusal_kind(state *s) { return s->added.failed.kind; }
+static int64_t refused_index(state *s) { return s->added.failed.negative_bytes; }
+*/
+import "C"
+
+import (
+	"cmp"
+	_ "embed"
+	"errors"
+	"fmt"
+	"math"
+	"runtime"
+	"sync"
+	"unsafe"
+)
+
+// Go's cache doesn't look at an archive in LDFLAGS. This makes it notice each new build.
+//
+//go:embed lib/libhotspot.a
+var _ string
+
+var (
+	ErrOptions       = errors.New("hotspot: invalid options")
+	ErrShare         = errors.New("hotspot: a share must be from 0.000001 to 1")
+	ErrNegativeBytes = errors.New("hotspot: negative byte count")
+	ErrTotalTooLarge = errors.New("hotspot: the interval's total would overflow an int64")
+	ErrClosed        = errors.New("hotspot: the finder is closed")
+
+	// ErrStopped means that the library ran out of memory, or hit a bug. The finder's counts are
+	// lost and it returns this from then on, so close it and make another.
+	ErrStopped = errors.New("hotspot: the finder has stopped")
+)
+
+// Options limit a Finder's memory. A field that's left zero gets its default.
+type Options struct {
+	// Budget is the most counters that there may be. It's at least 2*MaxDepth. The default is 16384.
+	Budget int
+	// MaxDepth is the deepest level that gets counters, up to 256. The default is 16.
+	MaxDepth int
+	// MaxPathBytes is the length of the longest branch that gets a counter. The default is 512.
+	MaxPathBytes int
+}
+
+// A Request is one request that was served. Its Path is compared byte for byte, so pass the one
+// that it was routed on, without the query.
+type Request struct {
+	Path  string
+	Bytes int64
+}
+
+// Bounds hold a number of bytes that's from Lower to Upper, inclusive.
+type Bounds struct{ Lower, Upper int64 }
+
+// A Spot is a branch that's heavy even without the traffic of the spots below it.
+type Spot struct {
+	Path  string // The root's is "".
+	Total Bounds // all the bytes under Path
+	Own   Bounds // those that aren't under a more specific spot
+}
+
+// A Report describes an interval.
+type Report struct {
+	Total     int64  // all the bytes, exactly
+	Threshold int64  // the least Own.Lower that gets a branch listed
+	MaxError  int64  // the most that the bounds on any spot's Total are apart
+	Truncated int64  // the bytes of requests whose paths went past MaxDepth or MaxPathBytes
+	Counters  int    // the counters in use
+	Spots     []Spot // busiest first
+}
+
+// A Finder counts the traffic of the current interval. Any number of goroutines may use it at once.
+type Finder struct {
+	mu      sync.Mutex
+	state   *C.state // nil once it's closed
+	handle  *C.hotspot_Finder
+	stopped error
+}
+
+// New returns a Finder with no traffic. Close it to free its memory.
+func New(options Options) (*Finder, error) {
+	settings := C.hotspot_Options{
+		budget:         C.int64_t(cmp.Or(options.Budget, 16384)),
+		max_depth:      C.int64_t(cmp.Or(options.MaxDepth, 16)),
+		max_path_bytes: C.int64_t(cmp.Or(options.MaxPathBytes, 512)),
+	}
+	state := (*C.state)(C.malloc(C.sizeof_state))
+	*state = C.state{}
+	f := &Finder{state: state, handle: C.finder_of(state)}
+	err := f.call(func() C.hotspot_TryStatus {
+		return C.hotspot_try_Finder_new(&state.heap, &settings, &state.made)
+	})
+	if err == nil && state.made.kind != C.hotspot_FinderOrInvalidOption_ok {
+		err = fmt.Errorf("%w: %s", ErrOptions, optionRules[C.invalid_option(state)])
+	}
+	if err != nil {
+		f.Close()
+		return nil, err
+	}
+	return f, nil
+}
+
+var optionRules = [...]string{
+	C.hotspot_InvalidOption_budget:         "Budget must be at least twice MaxDepth",
+	C.hotspot_InvalidOption_max_depth:      fmt.Sprint("MaxDepth must be from 1 to ", C.hotspot_deepest_level),
+	C.hotspot_InvalidOption_max_path_bytes: "MaxPathBytes can't be negative",
+}
+
+// Add counts all of a batch, or returns an error and counts none of it. It keeps no reference to
+// the batch, so the caller may reuse it.
+func (f *Finder) Add(batch []Request) error {
+	var pinner runtime.Pinner
+	defer pinner.Unpin()
+	requests := make([]C.hotspot_Request, len(batch))
+	for i, request := range batch {
+		requests[i] = C.hotspot_Request{path: lend(&pinner, request.Path), bytes: C.int64_t(request.Bytes)}
+	}
+	slice := C.hotspot_RequestSlice{data: unsafe.SliceData(requests), size: C.size_t(len(requests))}
+
+	f.mu.Lock()
+	defer f.mu.Unlock()
+	err := f.call(func() C.hotspot_TryStatus {
+		return C.hotspot_try_Finder_add(&f.state.heap, f.handle, slice, &f.state.added)
+	})
+	switch {
+	case err != nil || f.state.added.kind == C.hotspot_NothingOrRefusal_ok:
+		return err
+	case C.refusal_kind(f.state) == C.hotspot_Refusal_negative_bytes:
+		return fmt.Errorf("%w in request %d", ErrNegativeBytes, C.refused_index(f.state))
+	default:
+		return ErrTotalTooLarge
+	}
+}
+
+// Bounds returns bounds on the bytes that any branch has had so far in this interval. Name a folder
+// without a slash at its end.
+func (f *Finder) Bounds(branch string) (Bounds, error) {
+	var pinner runtime.Pinner
+	defer pinner.Unpin()
+
+	f.mu.Lock()
+	defer f.mu.Unlock()
+	var bounds C.hotspot_Bounds
+	err := f.call(func() C.hotspot_TryStatus {
+		return C.hotspot_try_Finder_bounds(&f.state.heap, f.handle, lend(&pinner, branch), &bounds)
+	})
+	return goBounds(bounds), err
+}
+
+// Peek reports on the interval so far. A branch is heavy if it has the given share of all the
+// bytes, such as 0.05. The share is rounded to the nearest millionth.
+func (f *Finder) Peek(share float64) (Report, error) {
+	return f.report(share, func(parts C.int64_t) C.hotspot_TryStatus {
+		return C.hotspot_try_Finder_report(&f.state.heap, f.handle, parts, &f.state.report)
+	})
+}
+
+// EndInterval reports as Peek does, and starts the next interval. Each batch is in just one.
+func (f *Finder) EndInterval(share float64) (Report, error) {
+	return f.report(share, func(parts C.int64_t) C.hotspot_TryStatus {
+		return C.hotspot_try_Finder_end_interval(&f.state.heap, f.handle, parts, &f.state.report)
+	})
+}
+
+// Close frees the Finder's memory. It's safe to call more than once.
+func (f *Finder) Close() {
+	f.mu.Lock()
+	defer f.mu.Unlock()
+	if f.state != nil {
+		C.hotspot_free_heap(&f.state.heap)
+		C.free(unsafe.Pointer(f.state))
+		f.state, f.handle = nil, nil
+	}
+}
+
+// report has fill write a report to the state, and then moves that to Go's memory.
+func (f *Finder) report(share float64, fill func(parts C.int64_t) C.hotspot_TryStatus) (Report, error) {
+	// This is written so as to refuse NaN too.
+	if !(share >= 1.0/C.hotspot_whole_share && share <= 1) {
+		return Report{}, ErrShare
+	}
+	parts := C.int64_t(math.Round(share * C.hotspot_whole_share))
+
+	f.mu.Lock()
+	defer f.mu.Unlock()
+	if err := f.call(func() C.hotspot_TryStatus { return fill(parts) }); err != nil {
+		return Report{}, err
+	}
+	report := goReport(&f.state.report)
+	return report, f.call(func() C.hotspot_TryStatus {
+		return C.hotspot_try_drop_Report(&f.state.heap, &f.state.report)
+	})
+}
+
+// call makes one call into the library, if the Finder is still usable. The caller holds the lock.
+func (f *Finder) call(try func() C.hotspot_TryStatus) error {
+	if f.state == nil {
+		return ErrClosed
+	}
+	if f.stopped != nil {
+		return f.stopped
+	}
+
+	// The reason that a call stopped is kept by its thread.
+	runtime.LockOSThread()
+	defer runtime.UnlockOSThread()
+	if try() != C.hotspot_RETURNED {
+		f.stopped = fmt.Errorf("%w: %s", ErrStopped, C.GoString(C.hotspot_stopped()))
+	}
+	return f.stopped
+}
+
+// lend lets the library read s in place, until the pinner lets go.
+func lend(pinner *runtime.Pinner, s string) C.hotspot_Bytes {
+	if s == "" {
+		return C.hotspot_Bytes{}
+	}
+	data := unsafe.StringData(s)
+	pinner.Pin(data)
+	return C.hotspot_Bytes{data: (*C.uint8_t)(data), size: C.size_t(len(s))}
+}
+
+func goReport(from *C.hotspot_Report) Report {
+	report := Report{
+		Total:     int64(from.total),
+		Threshold: int64(from.threshold),
+		MaxError:  int64(from.max_error),
+		Truncated: int64(from.truncated),
+		Counters:  int(from.counters),
+	}
+	for i := range from.spots.size {
+		spot := &unsafe.Slice(from.spots.data, from.spots.size)[i]
+		path := ""
+		if spot.path.size > 0 {
+			path = string(unsafe.Slice((*byte)(spot.path.data), spot.path.size))
+		}
+		report.Spots = append(report.Spots, Spot{path, goBounds(spot.total), goBounds(spot.own)})
+	}
+	return report
+}
+
+func goBounds(from C.hotspot_Bounds) Bounds {
+	return Bounds{Lower: int64(from.lower), Upper: int64(from.upper)}
+}

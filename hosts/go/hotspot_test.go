@@ -1,0 +1,104 @@
+package hotspot
+
+import (
+	"errors"
+	"math"
+	"reflect"
+	"strings"
+	"testing"
+)
+
+func must[T any](value T, err error) T {
+	if err != nil {
+		panic(err)
+	}
+	return value
+}
+
+func newFinder(t testing.TB, options Options) *Finder {
+	f := must(New(options))
+	t.Cleanup(f.Close)
+	return f
+}
+
+func add(t testing.TB, f *Finder, batch ...Request) {
+	if err := f.Add(batch); err != nil {
+		t.Error(err)
+	}
+}
+
+func wantError(t *testing.T, got, want error, words string) {
+	t.Helper()
+	if !errors.Is(got, want) || !strings.Contains(got.Error(), words) {
+		t.Errorf("got %v, want %v with %q", got, want, words)
+	}
+}
+
+func wantEqual[T any](t *testing.T, got, want T) {
+	t.Helper()
+	if !reflect.DeepEqual(got, want) {
+		t.Errorf("got %+v, want %+v", got, want)
+	}
+}
+
+func TestEveryFieldReachesGo(t *testing.T) {
+	f := newFinder(t, Options{Budget: 5, MaxDepth: 2})
+	add(t, f)
+	add(t, f, Request{"/t/a", 3}, Request{"/t/b", 2}, Request{"/t/c/deep", 60}, Request{"", 50})
+	add(t, f, Request{"/t/\xff\x00", 200})
+	wantEqual(t, must(f.Bounds("/t/a")), Bounds{0, 3})
+	wantEqual(t, must(f.Bounds("")), Bounds{315, 315})
+
+	want := Report{Total: 315, Threshold: 79, MaxError: 3, Truncated: 60, Counters: 4, Spots: []Spot{
+		{"/t/\xff\x00", Bounds{200, 203}, Bounds{200, 203}},
+		{"", Bounds{315, 315}, Bounds{112, 115}},
+	}}
+	wantEqual(t, must(f.Peek(0.25)), want)
+	wantEqual(t, must(f.EndInterval(0.25)), want)
+	wantEqual(t, must(f.EndInterval(0.25)), Report{Threshold: 1, Counters: 1})
+}
+
+func TestBadOptionsAreNamed(t *testing.T) {
+	for words, options := range map[string]Options{
+		"Budget must":   {Budget: 31},
+		"from 1 to 256": {MaxDepth: 257},
+		"MaxPathBytes":  {MaxPathBytes: -1},
+	} {
+		_, err := New(options)
+		wantError(t, err, ErrOptions, words)
+	}
+}
+
+func TestRefusedCallsChangeNothing(t *testing.T) {
+	f := newFinder(t, Options{})
+	add(t, f, Request{"/a", 5})
+	before := must(f.Peek(0.000001))
+
+	wantError(t, f.Add([]Request{{"/b", 1}, {"/b", 1}, {"/c", -1}}), ErrNegativeBytes, "request 2")
+	wantError(t, f.Add([]Request{{"/b", 1}, {"/c", math.MaxInt64 - 5}}), ErrTotalTooLarge, "")
+	for _, share := range []float64{0, 1e-7, -1, 5, math.NaN(), math.Inf(1)} {
+		_, err := f.EndInterval(share)
+		wantError(t, err, ErrShare, "")
+	}
+	wantEqual(t, must(f.Peek(0.000001)), before)
+}
+
+func TestAClosedFinderRefusesCalls(t *testing.T) {
+	f := newFinder(t, Options{})
+	f.Close()
+	wantError(t, f.Add([]Request{{"/a", 1}}), ErrClosed, "")
+	_, err := f.Bounds("/a")
+	wantError(t, err, ErrClosed, "")
+	_, err = f.EndInterval(1)
+	wantError(t, err, ErrClosed, "")
+}
+
+func TestRunningOutOfMemoryLeavesTheGatewayUp(t *testing.T) {
+	f := newFinder(t, Options{MaxPathBytes: 1 << 30})
+	f.state.heap.limit = 1 << 20
+	wantError(t, f.Add([]Request{{strings.Repeat("x", 2<<20), 1}}), ErrStopped, "Memory")
+	_, err := f.Peek(1)
+	wantError(t, err, ErrStopped, "Memory")
+
+	add(t, newFinder(t, Options{}), Request{"/a", 1})
+}
