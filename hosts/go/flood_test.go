@@ -1,0 +1,173 @@
+package hotspot
+
+import (
+	"fmt"
+	"math/rand"
+	"strings"
+	"sync"
+	"testing"
+)
+
+// flood returns requests that are mostly for paths that never come again. A file is hot throughout,
+// its folder is too, and another tenant joins in for the last third.
+func flood(size int) []Request {
+	random := rand.New(rand.NewSource(1))
+	requests := make([]Request, size)
+	for i := range requests {
+		path := fmt.Sprintf("/tenant%d/dir%d/%x", random.Intn(500), random.Intn(40), random.Int63())
+		switch roll := random.Intn(100); {
+		case roll < 15:
+			path = "/acme/video/launch.mp4"
+		case roll < 25:
+			path = fmt.Sprintf("/acme/video/%x", random.Int63())
+		case roll < 55 && i > size*2/3:
+			path = fmt.Sprintf("/late/%x/%x", random.Intn(1000), random.Int63())
+		}
+		requests[i] = Request{path, random.Int63n(100_000)}
+	}
+	return requests
+}
+
+// ancestry returns the branches that a path is under, most specific first.
+func ancestry(path string) []string {
+	branches := []string{path}
+	for path != "" {
+		path = path[:max(0, strings.LastIndex(path, "/"))]
+		branches = append(branches, path)
+	}
+	return branches
+}
+
+func wantWithin(t *testing.T, branch string, bounds Bounds, exact int64) {
+	t.Helper()
+	if exact < bounds.Lower || exact > bounds.Upper {
+		t.Fatalf("%q has %d bytes, outside %v", branch, exact, bounds)
+	}
+}
+
+func TestAFloodAgreesWithExactCounts(t *testing.T) {
+	const budget = 1024
+	f := newFinder(t, Options{Budget: budget, MaxDepth: 3})
+	requests := flood(300_000)
+	for at := 0; at < len(requests); at += 1000 {
+		add(t, f, requests[at:at+1000]...)
+		if counters := must(f.Peek(1)).Counters; counters > budget {
+			t.Fatalf("%d counters", counters)
+		}
+	}
+
+	report := must(f.Peek(0.05))
+	var paths []string
+	totals, own := map[string]int64{}, map[string]int64{}
+	for _, spot := range report.Spots {
+		paths = append(paths, spot.Path)
+		own[spot.Path] = 0
+	}
+	wantEqual(t, paths, []string{"", "/acme/video/launch.mp4", "/acme/video", "/late"})
+
+	for _, request := range requests {
+		isAssigned := false
+		for _, branch := range ancestry(request.Path) {
+			totals[branch] += request.Bytes
+			if _, isListed := own[branch]; isListed && !isAssigned {
+				own[branch] += request.Bytes
+				isAssigned = true
+			}
+		}
+	}
+	wantEqual(t, report.Total, totals[""])
+	for _, spot := range report.Spots {
+		wantWithin(t, spot.Path, spot.Total, totals[spot.Path])
+		wantWithin(t, spot.Path, spot.Own, own[spot.Path])
+	}
+	for branch, exact := range totals {
+		wantWithin(t, branch, must(f.Bounds(branch)), exact)
+	}
+}
+
+func TestHostilePathsDoNotMakeMemoryGrow(t *testing.T) {
+	const budget, pathBytes = 1024, 512
+	f := newFinder(t, Options{Budget: budget, MaxPathBytes: pathBytes})
+
+	// The finder stops if it ever holds more than this, even in the middle of a call.
+	f.state.heap.limit = 2 * budget * (pathBytes + 100)
+	for i := range 100_000 {
+		add(t, f, Request{fmt.Sprintf("/%0480d", i) + strings.Repeat("/x", 40), 1})
+		if i%10_000 == 0 {
+			add(t, f, Request{strings.Repeat("/", 4<<20), 1}, Request{strings.Repeat("x", 4<<20), 1})
+		}
+		if i%500 == 0 && i < 50_000 {
+			must(f.EndInterval(0.000001))
+		}
+	}
+}
+
+func TestTheDeepestTreeIsReported(t *testing.T) {
+	f := newFinder(t, Options{MaxDepth: 256})
+	for depth := range 257 {
+		add(t, f, Request{strings.Repeat("/a", depth), 1})
+	}
+	wantEqual(t, len(must(f.EndInterval(0.000001)).Spots), 257)
+}
+
+func TestEachBatchLandsWholeInOneInterval(t *testing.T) {
+	const workers, batches = 8, 2000
+	f := newFinder(t, Options{Budget: 64})
+	var adding, ending sync.WaitGroup
+	for worker := range workers {
+		adding.Add(1)
+		go func() {
+			defer adding.Done()
+			for i := range batches {
+				add(t, f, Request{"/hot", 999}, Request{fmt.Sprintf("/%d/%d", worker, i), 1})
+				must(f.Bounds("/hot"))
+			}
+		}()
+	}
+
+	done := make(chan struct{})
+	var totals [2]int64
+	for i := range totals {
+		ending.Add(1)
+		go func() {
+			defer ending.Done()
+			for isLast := false; !isLast; {
+				select {
+				case <-done:
+					isLast = true
+				default:
+				}
+				report := must(f.EndInterval(0.5))
+				totals[i] += report.Total
+				if report.Total%1000 != 0 || report.Total > 0 && report.Spots[0].Total.Lower != report.Total/1000*999 {
+					t.Errorf("a batch was split: %+v", report)
+				}
+			}
+		}()
+	}
+
+	adding.Wait()
+	close(done)
+	ending.Wait()
+	wantEqual(t, totals[0]+totals[1], workers*batches*1000)
+}
+
+func BenchmarkAdd(b *testing.B) {
+	const size, batch = 1 << 20, 256
+	steady, hostile := make([]Request, size), make([]Request, size/16)
+	for i := range steady {
+		steady[i] = Request{fmt.Sprintf("/tenant%d/dir%d/file%d.png", i%20, i%7, i%31), 1000}
+	}
+	for i := range hostile {
+		hostile[i] = Request{fmt.Sprintf("/%0480d", i) + strings.Repeat("/x", 15), 1000}
+	}
+	for name, requests := range map[string][]Request{"steady": steady, "flood": flood(size), "hostile": hostile} {
+		b.Run(name, func(b *testing.B) {
+			f := newFinder(b, Options{})
+			for i := 0; i < b.N; i += batch {
+				add(b, f, requests[i%len(requests):][:batch]...)
+			}
+			b.ReportMetric(float64(f.state.heap.size)/1e6, "MB-held")
+		})
+	}
+}
