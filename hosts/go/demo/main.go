@@ -1,0 +1,108 @@
+// Demo plays a gateway through three overloads, and prints each interval's report.
+package main
+
+import (
+	"fmt"
+	"io"
+	"log"
+	"math/rand"
+	"os"
+	"sync"
+
+	"hotspot"
+)
+
+const (
+	workers          = 4
+	batchesPerWorker = 250
+	batchSize        = 250
+	heavyShare       = 0.05
+)
+
+// An overload adds its own paths to the usual traffic.
+type overload struct {
+	title string
+	path  func(random *rand.Rand) string
+}
+
+var overloads = []overload{
+	{"One file goes viral", func(*rand.Rand) string {
+		return "/acme/video/launch.mp4"
+	}},
+	{"A crawler walks one folder", func(random *rand.Rand) string {
+		return fmt.Sprintf("/globex/archive/%d.pdf", random.Int())
+	}},
+	{"A whole tenant is busy, and so is one of its files", func(random *rand.Rand) string {
+		if random.Intn(3) == 0 {
+			return "/initech/app/bundle.js"
+		}
+		return fmt.Sprintf("/initech/user%d/%d.json", random.Intn(5000), random.Int())
+	}},
+}
+
+func main() {
+	if err := run(os.Stdout); err != nil {
+		log.Fatal(err)
+	}
+}
+
+func run(out io.Writer) error {
+	finder, err := hotspot.New(hotspot.Options{Budget: 1024})
+	if err != nil {
+		return err
+	}
+	defer finder.Close()
+
+	for _, overload := range overloads {
+		var serving sync.WaitGroup
+		for worker := range workers {
+			serving.Add(1)
+			go func() {
+				defer serving.Done()
+				serve(finder, overload, rand.New(rand.NewSource(int64(worker))))
+			}()
+		}
+		serving.Wait()
+
+		// A real gateway would do this on a time.Ticker, while its workers carry on.
+		report, err := finder.EndInterval(heavyShare)
+		if err != nil {
+			return err
+		}
+		printReport(out, overload.title, report)
+	}
+	return nil
+}
+
+// serve stands for one of the gateway's workers, which pushes what it has served in batches.
+func serve(finder *hotspot.Finder, overload overload, random *rand.Rand) {
+	batch := make([]hotspot.Request, batchSize)
+	for range batchesPerWorker {
+		for i := range batch {
+			path := fmt.Sprintf("/tenant%d/dir%d/%d.html", random.Intn(300), random.Intn(20), random.Intn(1000))
+			if random.Intn(100) < 60 {
+				path = overload.path(random)
+			}
+			batch[i] = hotspot.Request{Path: path, Bytes: random.Int63n(40_000)}
+		}
+
+		// Losing a batch's counts is no reason to stop serving.
+		if err := finder.Add(batch); err != nil {
+			log.Print(err)
+		}
+	}
+}
+
+func printReport(out io.Writer, title string, report hotspot.Report) {
+	fmt.Fprintf(out, "%s: %d bytes, %d counters\n", title, report.Total, report.Counters)
+	for _, spot := range report.Spots {
+		// Paths come from strangers, so they're quoted.
+		name := fmt.Sprintf("%q", spot.Path)
+		if spot.Path == "" {
+			name = "everything else"
+		}
+		fmt.Fprintf(out, "  %-26s %4.1f%%  own %d..%d  total %d..%d\n",
+			name, 100*float64(spot.Own.Lower)/float64(report.Total),
+			spot.Own.Lower, spot.Own.Upper, spot.Total.Lower, spot.Total.Upper)
+	}
+}

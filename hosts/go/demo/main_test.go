@@ -1,0 +1,26 @@
+package main
+
+import (
+	"regexp"
+	"slices"
+	"strings"
+	"testing"
+)
+
+func TestEachOverloadIsBlamedOnItsCause(t *testing.T) {
+	var out strings.Builder
+	if err := run(&out); err != nil {
+		t.Fatal(err)
+	}
+
+	// Spots with nearly equal shares may come in either order.
+	got := regexp.MustCompile(`"[^"]*"|everything else`).FindAllString(out.String(), -1)
+	slices.Sort(got)
+	want := []string{
+		`"/acme/video/launch.mp4"`, `"/globex/archive"`, `"/initech"`, `"/initech/app/bundle.js"`,
+		"everything else", "everything else", "everything else",
+	}
+	if !slices.Equal(got, want) {
+		t.Errorf("the demo printed:\n%s", &out)
+	}
+}
