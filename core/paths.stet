@@ -5,9 +5,12 @@
 
 // True if a request for `path` counts toward `branch`.
 pub spec fn is_under(path: [u8], branch: [u8]) -> Bool {
-  branch.size <= path.size
-    and path[..branch.size] == branch
-    and (branch.size == 0 or branch.size == path.size or path[branch.size] == '/')
+  branch.size <= path.size and path[..branch.size] == branch and is_cut(path, branch.size)
+}
+
+// True if one of the branches of `path` ends at `end`.
+pub spec fn is_cut(path: [u8], end: Int) -> Bool {
+  end == 0 or end == path.size or path.get(end) == '/'
 }
 
 // How many levels a branch is below the root.
@@ -30,6 +33,9 @@ pub spec fn Reach.covers(self, branch: [u8]) -> Bool {
 // Returns where the next branch of `path` ends, after the one that ends at `end`.
 pub fn child_end(path: [u8], end: Size) -> Size {
   require end < path.size
+  claim end < result <= path.size
+  claim result == path.size or path[result] == '/'
+  claim every at in end + 1..result { path[at] != '/' }
 
   end + 1 + path[end + 1..].find_or_end('/')
 }
@@ -37,11 +43,61 @@ pub fn child_end(path: [u8], end: Size) -> Size {
 // Sets `ends` to the size of each branch that `path` is under and that's within reach, shortest
 // first. It leaves out the root.
 pub fn Reach.split(self, path: [u8], edit ends: List<Size>) {
+  claim ends.size <= @max_depth
+  claim every end in ends {
+    1 <= end <= path.size and is_cut(path, end) and @covers(path[..end])
+  }
+
+  claim every end in 1..=path.size {
+    if is_cut(path, end) and @covers(path[..end]) { ends.has(end) }
+  }
+
+  claim every i in 0..ends.size {
+    every j in 0..i { ends[j] < ends[i] }
+  }
+
   ends.clear()
   var end: Size = 0
   while end < path.size and ends.size < @max_depth {
-    end = child_end(path, end)
-    if end > @max_path_bytes { break }
-    ends.push(end)
+    invariant end <= path.size and is_cut(path, end) and end <= @max_path_bytes
+    invariant ends.size == depth_of(path[..end]) and ends.size <= @max_depth
+    invariant every e in ends { 1 <= e <= end and is_cut(path, e) and @covers(path[..e]) }
+    invariant every e in 1..=end {
+      if is_cut(path, e) { ends.has(e) }
+    }
+
+    invariant every i in 0..ends.size {
+      every j in 0..i { ends[j] < ends[i] }
+    }
+
+    next = child_end(path, end)
+    if next > @max_path_bytes { return }
+    proof one_level_down(path, end, next)
+    ends.push(next)
+    end = next
+  }
+
+  prove every e in end + 1..=path.size { depth_of(path[..e]) > ends.size } by {
+    longer_is_deeper(path, end, e)
+  }
+}
+
+proof fn one_level_down(path: [u8], end: Int, next: Int) {
+  require 0 <= end < next <= path.size, is_cut(path, end)
+  require every at in end + 1..next { path[at] != '/' }
+  claim depth_of(path[..next]) == depth_of(path[..end]) + 1
+
+  longer_is_deeper(path, end, next)
+  prove path[end + 1..next].count_of('/') == 0
+}
+
+proof fn longer_is_deeper(path: [u8], end: Int, next: Int) {
+  require 0 <= end < next <= path.size, is_cut(path, end)
+  claim depth_of(path[..next]) == depth_of(path[..end]) + 1 + path[end + 1..next].count_of('/')
+
+  if end > 0 {
+    prove path[..next][1..] == path[..end][1..] + ['/'] + path[end + 1..next]
+    count_of_concat(path[..end][1..] + ['/'], path[end + 1..next], '/')
+    count_of_concat(path[..end][1..], ['/'], '/')
   }
 }
