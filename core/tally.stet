@@ -6,7 +6,7 @@
 // remembers the most that a dropped branch can have had, and a new counter starts with that much
 // doubt.
 
-import ./paths { Reach }
+import ./paths { Reach, is_under }
 
 // One request that the gateway served.
 pub data Request { path: [u8], bytes: Int }
@@ -14,11 +14,20 @@ pub data Request { path: [u8], bytes: Int }
 // A number of bytes that's known to be from `lower` to `upper`, inclusive.
 pub data Bounds { lower: Int, upper: Int }
 
+pub spec fn Bounds.hold(self, bytes: Int) -> Bool { 0 <= @lower <= bytes <= @upper }
+
+// A branch's true total.
+pub spec fn bytes_under(requests: [Request], branch: [u8]) -> Int {
+  requests.sum(request => if is_under(request.path, branch) { request.bytes } else { 0 })
+}
+
 // Why a batch was refused. `negative_bytes` has the index of the request.
 pub type Refusal = negative_bytes(Int) | total_too_large
 
 // The root's counter is part of the budget. After a fold, there has to be room for a whole path.
 pub data Limits { budget: Int, reach: Reach } where budget >= 2 * reach.max_depth
+
+pub type Counters = Map<List<u8>, Bounds>
 
 pub type Tally {
   pub readonly limits: Limits,
@@ -27,33 +36,80 @@ pub type Tally {
   pub readonly total: Int = 0,
 
   // The other counters, by their branch.
-  pub readonly counters: Map<List<u8>, Bounds> = Map(),
+  pub readonly counters: Counters = Map(),
 
   // No branch that's within reach and has no counter has had more than this.
   pub readonly max_error: Int = 0,
 
   // The bytes of requests whose paths went out of reach.
   pub readonly truncated: Int = 0,
+
+  // Every request of the interval. It's only there for the claims, and takes no memory.
+  pub readonly history: ProofOnly<List<Request>> = proof_only([]),
+}
+  claim every request in @history { request.bytes >= 0 }
+  claim @total == @history.sum(request => request.bytes)
+  claim 0 <= @max_error <= @total and 0 <= @truncated <= @total
+
+  // Memory is bounded.
+  claim 1 + @counters.size <= @limits.budget
+  claim every branch, _ in @counters { @limits.reach.covers(branch) }
+
+  // Each branch's true total is within its bounds, whether or not it has a counter.
+  claim every branch: [u8] {
+    if branch.size > 0 and @limits.reach.covers(branch) {
+      is_bounded(@counters, @max_error, branch, bytes_under(@history, branch))
+    }
+  }
+
+  claim every _, counter in @counters {
+    @max_error <= counter.upper <= @total
+      and 0 <= counter.lower <= counter.upper
+      and counter.upper - counter.lower <= @max_error
+  }
+
+spec fn is_bounded(counters: Counters, max_error: Int, branch: [u8], bytes: Int) -> Bool {
+  if counters.get(branch) is some(counter) { counter.hold(bytes) } else { bytes <= max_error }
 }
 
-pub fn Tally.new(limits: Limits) -> Tally { Tally { limits } }
+pub fn Tally.new(limits: Limits) -> Tally {
+  claim result.limits == limits and result.history.size == 0
+
+  Tally { limits }
+}
 
 pub fn Tally.counters_in_use(self) -> Int { 1 + @counters.size }
 
 // Counts all of a batch, or fails and counts none of it.
 pub fn Tally.add(edit self, batch: [Request]) fails Refusal {
+  claim succeeds == fits(batch, Int.max_value() - old @total)
+  claim if succeeds { identical(@history, old @history + batch) } else { identical(self, old self) }
+  claim @limits == old @limits
+
   check_batch(batch, Int.max_value() - @total)
 
   var ends = List<Size>()
-  for request in batch {
-    // An empty response mustn't take counters from branches that have traffic.
-    if request.bytes > 0 { @record(request, edit ends) }
+  for at, request in batch {
+    invariant identical(@history, old @history + batch[..at]) and @limits == old @limits
+    invariant @total == old @total + batch[..at].sum(each => each.bytes)
+
+    @record(request, edit ends)
   }
 }
 
+// True if a batch has no negative count, and no more than `room` bytes in all.
+pub spec fn fits(batch: [Request], room: Int) -> Bool {
+  batch.all(request => request.bytes >= 0) and batch.sum(request => request.bytes) <= room
+}
+
 fn check_batch(batch: [Request], room: Int) fails Refusal {
+  require room >= 0
+  claim succeeds == fits(batch, room)
+
   var left = room
   for at, request in batch {
+    invariant fits(batch[..at], room) and left == room - batch[..at].sum(each => each.bytes)
+
     if request.bytes < 0 { fail :negative_bytes(at) }
     if request.bytes > left { fail :total_too_large }
     left -= request.bytes
@@ -62,23 +118,92 @@ fn check_batch(batch: [Request], room: Int) fails Refusal {
 
 // `ends` is scratch space, which saves an allocation for each request.
 fn Tally.record(edit self, request: Request, edit ends: List<Size>) {
-  @limits.reach.split(request.path, edit ends)
+  proved require 0 <= request.bytes <= Int.max_value() - @total
+  claim identical(@history, old @history + [request]) and @limits == old @limits
+  claim @total == old @total + request.bytes
 
-  // Folding comes first, since halfway down a path it could drop the next counter's parent.
-  if not @has_room_for(request.path, ends) { @fold() }
+  // An empty response mustn't take counters from branches that have traffic.
+  if request.bytes > 0 {
+    @limits.reach.split(request.path, edit ends)
 
-  for end in ends {
+    // Folding comes first, since halfway down a path it could drop the next counter's parent.
+    if not @has_room_for(request.path, ends) { @fold() }
+
+    spec before = @counters
+    count_along(edit @counters, @max_error, request, ends)
+    @total += request.bytes
+    if (ends.last() else 0) < request.path.size { @truncated += request.bytes }
+
+    prove every branch: [u8] {
+      if branch.size > 0 and @limits.reach.covers(branch) {
+        is_along(request.path, ends, branch) == is_under(request.path, branch)
+      }
+    }
+  }
+
+  prove every branch: [u8] {
+    bytes_under(@history + [request], branch)
+      == bytes_under(@history, branch)
+        + if is_under(request.path, branch) { request.bytes } else { 0 }
+  }
+
+  @history = proof_only(@history + [request])
+}
+
+spec fn is_along(path: [u8], ends: [Size], branch: [u8]) -> Bool {
+  branch.size <= path.size
+    and path[..branch.size] == branch
+    and any end in ends { end == branch.size }
+}
+
+// Adds a request to the counter of each branch that ends at one of `ends`, making any that's
+// missing.
+fn count_along(edit counters: Counters, max_error: Int, request: Request, ends: [Size]) {
+  proved require every end in ends { end <= request.path.size }
+  proved require every i in 0..ends.size {
+    every j in 0..i { ends[j] < ends[i] }
+  }
+
+  claim counters.size == (old counters).size + missing(old counters, request.path, ends)
+  claim every branch: [u8] {
+    is_counted(old counters, counters, max_error, request, ends, branch)
+  }
+
+  for at, end in ends {
+    invariant counters.size == (old counters).size + missing(old counters, request.path, ends[..at])
+    invariant every branch: [u8] {
+      is_counted(old counters, counters, max_error, request, ends[..at], branch)
+    }
+
     edit counter =
-      @counters.get_or_insert(request.path[..end], Bounds { lower: 0, upper: @max_error })
+      counters.get_or_insert(request.path[..end], Bounds { lower: 0, upper: max_error })
     counter.lower += request.bytes
     counter.upper += request.bytes
   }
+}
 
-  @total += request.bytes
-  if (ends.last() else 0) < request.path.size { @truncated += request.bytes }
+spec fn is_counted(
+  before: Counters,
+  after: Counters,
+  max_error: Int,
+  request: Request,
+  ends: [Size],
+  branch: [u8],
+) -> Bool {
+  if not is_along(request.path, ends, branch) { return after.get(branch) == before.get(branch) }
+  counter = after.get(branch) else return false
+  counter.lower == (before.get(branch)?.lower else 0) + request.bytes
+    and counter.upper == (before.get(branch)?.upper else max_error) + request.bytes
+}
+
+spec fn missing(counters: Counters, path: [u8], ends: [Size]) -> Int {
+  ends.count(end => end <= path.size and not counters.has(path[..end]))
 }
 
 fn Tally.has_room_for(self, path: [u8], ends: [Size]) -> Bool {
+  proved require every end in ends { end <= path.size }
+  claim result == (1 + @counters.size + missing(@counters, path, ends) <= @limits.budget)
+
   room = @limits.budget - @counters_in_use()
 
   // The first test nearly always saves the lookups.
@@ -88,16 +213,56 @@ fn Tally.has_room_for(self, path: [u8], ends: [Size]) -> Bool {
 // Drops the quieter half of the counters. No counter's upper bound is above its parent's, so what's
 // left is still a tree.
 fn Tally.fold(edit self) {
-  kept = (@limits.budget - 1) / 2
-  var uppers = @counters.map((_, counter) => counter.upper)
-  uppers.sort_by_int(upper => upper)
-  cutoff = uppers[uppers.size - 1 - kept]
+  proved require @counters.size > (@limits.budget - 1) / 2
+  claim @counters.size <= (@limits.budget - 1) / 2
+  claim identical(@history, old @history) and @limits == old @limits and @total == old @total
+
+  cutoff = upper_at_rank(@counters, (@limits.budget - 1) / 2)
   @counters.retain((_, counter) => counter.upper > cutoff)
   @max_error = cutoff
 }
 
+// Returns the upper bound that has `rank` others ahead of it, when they're sorted from the highest.
+fn upper_at_rank(counters: Counters, rank: Int) -> Int {
+  require 0 <= rank < counters.size
+  claim any _, counter in counters { counter.upper == result }
+  claim counters.entry_list().count(entry => entry.value.upper > result) <= rank
+  claim counters.entry_list().count(entry => entry.value.upper >= result) > rank
+
+  var uppers = counters.map((_, counter) => counter.upper)
+  spec unsorted = uppers
+  uppers.sort_by_int(upper => upper)
+  at = uppers.size - 1 - rank
+  found = uppers[at]
+
+  proof rank_in_sorted(uppers, at)
+  prove unsorted.count(upper => upper > found) == uppers.count(upper => upper > found)
+  prove unsorted.count(upper => upper >= found) == uppers.count(upper => upper >= found)
+  prove unsorted == counters.entry_list().map(entry => entry.value.upper)
+  found
+}
+
+proof fn rank_in_sorted(numbers: [Int], at: Int) {
+  require 0 <= at < numbers.size
+  require every i in 0..numbers.size {
+    every j in 0..i { numbers[j] <= numbers[i] }
+  }
+
+  claim numbers.count(n => n > numbers[at]) < numbers.size - at
+  claim numbers.count(n => n >= numbers[at]) >= numbers.size - at
+
+  prove numbers[..at + 1].count(n => n > numbers[at]) == 0
+
+  count_join(numbers[..at + 1], numbers[at + 1..], n => n > numbers[at])
+  prove numbers[at..].count(n => n >= numbers[at]) == numbers.size - at
+  count_join(numbers[..at], numbers[at..], n => n >= numbers[at])
+}
+
 // Returns bounds on the bytes under any branch, whether or not it has a counter.
 pub fn Tally.bounds(self, branch: [u8]) -> Bounds {
+  claim result.hold(bytes_under(@history, branch)) and result.upper <= @total
+  claim if @limits.reach.covers(branch) { result.upper - result.lower <= @max_error }
+
   var ends = List<Size>()
   @limits.reach.split(branch, edit ends)
   end = ends.last() else 0
@@ -107,6 +272,17 @@ pub fn Tally.bounds(self, branch: [u8]) -> Bounds {
     @counters.get(branch[..end]) else Bounds { lower: 0, upper: @max_error }
   }
 
+  proof parent_has_more(@history, branch, branch[..end])
+
   // A branch that's out of reach may have had any part of its nearest ancestor's traffic.
   if end == branch.size { nearest } else { Bounds { lower: 0, upper: nearest.upper } }
+}
+
+pub proof fn parent_has_more(requests: [Request], branch: [u8], ancestor: [u8]) {
+  require is_under(branch, ancestor), every request in requests { request.bytes >= 0 }
+  claim 0 <= bytes_under(requests, branch) <= bytes_under(requests, ancestor)
+
+  prove every request in requests {
+    if is_under(request.path, branch) { is_under(request.path, ancestor) }
+  }
 }
