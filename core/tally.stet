@@ -27,6 +27,9 @@ pub type Refusal = negative_bytes(Int) | total_too_large
 // The root's counter is part of the budget. After a fold, there has to be room for a whole path.
 pub data Limits { budget: Int, reach: Reach } where budget >= 2 * reach.max_depth
 
+// The most counters that a fold keeps, apart from the root's.
+fn Limits.kept(self) -> Int { (@budget - 1) / 2 }
+
 pub type Counters = Map<List<u8>, Bounds>
 
 pub type Tally {
@@ -68,6 +71,15 @@ pub type Tally {
       and counter.upper - counter.lower <= @max_error
   }
 
+  // This is why the error stays small. A request adds its bytes to the surplus once for each level,
+  // and a fold pays for raising `max_error` out of the surplus of over half the budget's counters.
+  claim surplus(@counters, @max_error) + (@limits.kept() + 1) * @max_error
+    <= @limits.reach.max_depth * @total
+
+spec fn surplus(counters: Counters, max_error: Int) -> Int {
+  counters.entry_list().sum(entry => entry.value.upper - max_error)
+}
+
 spec fn is_bounded(counters: Counters, max_error: Int, branch: [u8], bytes: Int) -> Bool {
   if counters.get(branch) is some(counter) { counter.hold(bytes) } else { bytes <= max_error }
 }
@@ -79,6 +91,12 @@ pub fn Tally.new(limits: Limits) -> Tally {
 }
 
 pub fn Tally.counters_in_use(self) -> Int { 1 + @counters.size }
+
+pub proof fn error_is_small(tally: Tally) {
+  claim tally.max_error * tally.limits.budget <= 2 * tally.limits.reach.max_depth * tally.total
+
+  prove surplus(tally.counters, tally.max_error) >= 0
+}
 
 // Counts all of a batch, or fails and counts none of it.
 pub fn Tally.add(edit self, batch: [Request]) fails Refusal {
@@ -165,11 +183,13 @@ fn count_along(edit counters: Counters, max_error: Int, request: Request, ends: 
   }
 
   claim counters.size == (old counters).size + missing(old counters, request.path, ends)
+  claim surplus(counters, max_error) == surplus(old counters, max_error) + ends.size * request.bytes
   claim every branch: [u8] {
     is_counted(old counters, counters, max_error, request, ends, branch)
   }
 
   for at, end in ends {
+    invariant surplus(counters, max_error) == surplus(old counters, max_error) + at * request.bytes
     invariant counters.size == (old counters).size + missing(old counters, request.path, ends[..at])
     invariant every branch: [u8] {
       is_counted(old counters, counters, max_error, request, ends[..at], branch)
@@ -213,13 +233,27 @@ fn Tally.has_room_for(self, path: [u8], ends: [Size]) -> Bool {
 // Drops the quieter half of the counters. No counter's upper bound is above its parent's, so what's
 // left is still a tree.
 fn Tally.fold(edit self) {
-  proved require @counters.size > (@limits.budget - 1) / 2
-  claim @counters.size <= (@limits.budget - 1) / 2
+  proved require @counters.size > @limits.kept()
+  claim @counters.size <= @limits.kept()
   claim identical(@history, old @history) and @limits == old @limits and @total == old @total
 
-  cutoff = upper_at_rank(@counters, (@limits.budget - 1) / 2)
+  cutoff = upper_at_rank(@counters, @limits.kept())
+  proof fold_is_paid_for(@counters.entry_list(), @max_error, cutoff, @limits.kept() + 1)
   @counters.retain((_, counter) => counter.upper > cutoff)
   @max_error = cutoff
+}
+
+proof fn fold_is_paid_for(entries: [MapEntry<List<u8>, Bounds>], from: Int, to: Int, payers: Int) {
+  require from <= to, every entry in entries { from <= entry.value.upper }
+  require entries.count(entry => entry.value.upper >= to) >= payers
+  claim entries.filter(entry => entry.value.upper > to).sum(entry => entry.value.upper - to)
+      + payers * (to - from)
+    <= entries.sum(entry => entry.value.upper - from)
+
+  if entries.size > 0 {
+    last = entries[entries.size - 1]
+    fold_is_paid_for(entries[..entries.size - 1], from, to, payers - Int(last.value.upper >= to))
+  }
 }
 
 // Returns the upper bound that has `rank` others ahead of it, when they're sorted from the highest.
