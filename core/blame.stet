@@ -1,7 +1,9 @@
 // Decides which branches to blame for an interval's traffic.
 
-import ./paths
-import ./tally { Bounds, Tally }
+part proofs/blame
+
+import ./paths { is_under }
+import ./tally { Bounds, Request, Tally, bytes_under }
 
 // A branch that's heavy even without the traffic of the spots below it.
 pub data Spot {
@@ -15,6 +17,31 @@ pub data Spot {
   own: Bounds,
 }
 
+// The true bytes under a branch that no more specific spot accounts for.
+pub spec fn own_bytes(requests: [Request], spots: [Spot], branch: [u8]) -> Int {
+  requests.sum(request => if is_own(request.path, spots, branch) { request.bytes } else { 0 })
+}
+
+pub spec fn is_own(path: [u8], spots: [Spot], branch: [u8]) -> Bool {
+  is_under(path, branch)
+    and not any spot in spots { spot.path.size > branch.size and is_under(path, spot.path) }
+}
+
+// True if a spot's bounds are right, and it really has `threshold` bytes of its own.
+pub spec fn is_fair(tally: Tally, threshold: Int, spots: [Spot], spot: Spot) -> Bool {
+  spot.total.hold(bytes_under(tally.history, spot.path))
+    and spot.total.upper - spot.total.lower <= tally.max_error
+    and spot.own.hold(own_bytes(tally.history, spots, spot.path))
+    and spot.own.lower >= threshold
+}
+
+// True if a branch isn't listed, though it's within reach and heavy beyond all doubt.
+pub spec fn is_missed(tally: Tally, threshold: Int, spots: [Spot], branch: [u8]) -> Bool {
+  tally.limits.reach.covers(branch)
+    and not (any spot in spots { spot.path == branch })
+    and own_bytes(tally.history, spots, branch) >= threshold + tally.max_error * (1 + spots.size)
+}
+
 // The spots in one subtree, and how many bytes they account for together.
 type Findings { spots: List<Spot> = [], explained: Bounds = Bounds { lower: 0, upper: 0 } }
 
@@ -22,15 +49,43 @@ type Findings { spots: List<Spot> = [], explained: Bounds = Bounds { lower: 0, u
 // first.
 pub fn find_spots(tally: Tally, threshold: Int) -> List<Spot> {
   require threshold >= 1
+  claim every spot in result { is_fair(tally, threshold, result, spot) }
+  claim every branch: [u8] { not is_missed(tally, threshold, result, branch) }
+
+  heavy = heavy_branches(tally, threshold)
+  var spots = examine(tally, threshold, "", heavy).spots
+  spec unsorted = spots
+  spots.sort_with(is_listed_before)
+
+  prove every spot in spots { is_fair(tally, threshold, spots, spot) } by {
+    same_own_bytes(tally.history, unsorted, spots, spot.path)
+  }
+
+  prove every branch: [u8] { not is_missed(tally, threshold, spots, branch) } by {
+    same_own_bytes(tally.history, unsorted, spots, branch)
+    own_is_part_of_total(tally.history, spots, branch)
+    prove if tally.counters.get(branch) is some(counter) and counter.lower >= threshold {
+      heavy.has(branch)
+    }
+
+    prove not is_missed(tally, threshold, unsorted, branch)
+  }
+
+  spots
+}
+
+// Returns the branches below the root that are sure to have `threshold` bytes in all.
+fn heavy_branches(tally: Tally, threshold: Int) -> List<[u8]> {
+  claim every branch, counter in tally.counters {
+    if counter.lower >= threshold { result.has(branch) }
+  }
 
   var heavy = List<[u8]>()
   for branch, counter in tally.counters {
     if counter.lower >= threshold { heavy.push(branch) }
   }
 
-  var spots = examine(tally, threshold, "", heavy).spots
-  spots.sort_with(is_listed_before)
-  spots
+  heavy
 }
 
 fn is_listed_before(a: Spot, b: Spot) -> Bool {
@@ -39,10 +94,53 @@ fn is_listed_before(a: Spot, b: Spot) -> Bool {
 
 // Finds the spots at or below `branch`. `heavy` has the branches there that are worth a look.
 fn examine(tally: Tally, threshold: Int, branch: [u8], heavy: [[u8]]) -> Findings {
+  proved require threshold >= 1, every path in heavy { is_under(path, branch) }
+  claim are_sound(tally, threshold, result)
+  claim every spot in result.spots { is_under(spot.path, branch) }
+  claim not is_missed(tally, threshold, result.spots, branch)
+  claim every path in heavy { not is_missed(tally, threshold, result.spots, path) }
+
   total = tally.bounds(branch)
   var found = Findings {}
-  for child, below in by_child(branch, heavy) {
-    found.absorb(examine(tally, threshold, child, below), total.upper)
+  children = by_child(branch, heavy)
+  for child, below in children {
+    invariant are_sound(tally, threshold, found) and found.explained.upper <= total.upper
+    invariant every spot in found.spots {
+      is_under(spot.path, branch) and spot.path.size > branch.size
+    }
+
+    invariant every other, _ in children {
+      if _rest.has(other) {
+        every spot in found.spots { not is_under(spot.path, other) }
+      }
+    }
+
+    invariant every other, group in children {
+      if not _rest.has(other) {
+        every path in group { not is_missed(tally, threshold, found.spots, path) }
+      }
+    }
+
+    more = examine(tally, threshold, child, below)
+    prove every spot in more.spots {
+      is_under(spot.path, branch) and spot.path.size > branch.size
+    } by {
+      under_is_transitive(spot.path, child, branch)
+    }
+
+    prove every other, _ in children {
+      if other != child {
+        every spot in more.spots { not is_under(spot.path, other) }
+      }
+    } by {
+      prove every spot in more.spots { other == child or not is_under(spot.path, other) } by {
+        one_child(spot.path, branch, child, other)
+      }
+    }
+
+    proof siblings_are_apart(found.spots, more.spots, branch, child)
+    proof own_is_the_rest(tally.history, found.spots + more.spots, branch)
+    found.absorb(more, total.upper, proof_only(tally), proof_only(threshold))
   }
 
   // The children are taken at their upper bounds, so that bytes which they had before they got
@@ -52,8 +150,16 @@ fn examine(tally: Tally, threshold: Int, branch: [u8], heavy: [[u8]]) -> Finding
     upper: total.upper - found.explained.lower,
   }
 
+  proof own_is_the_rest(tally.history, found.spots, branch)
+  prove not own.lower < threshold or not is_missed(tally, threshold, found.spots, branch)
+  prove every path in heavy {
+    path == branch or not is_missed(tally, threshold, found.spots, path)
+  }
+
   if own.lower >= threshold {
-    found.spots.push(Spot { path: branch, total, own })
+    spot = Spot { path: branch, total, own }
+    proof parent_is_added(tally, threshold, found.spots, spot)
+    found.spots.push(spot)
     found.explained = total
   }
 
@@ -62,19 +168,53 @@ fn examine(tally: Tally, threshold: Int, branch: [u8], heavy: [[u8]]) -> Finding
 
 // Groups the branches that are below `branch` by which of its children they're under.
 fn by_child(branch: [u8], heavy: [[u8]]) -> Map<[u8], List<[u8]>> {
-  var groups = Map<[u8], List<[u8]>>()
-  for path in heavy {
+  proved require every path in heavy { is_under(path, branch) }
+  claim every child, group in result {
+    is_child(child, branch) and every path in group { is_under(path, child) }
+  }
+
+  claim every path in heavy {
     if path.size > branch.size {
-      groups.get_or_insert(path[..paths.child_end(path, branch.size)], []).push(path)
+      any _, group in result { group.has(path) }
     }
   }
 
-  groups
+  below = heavy.filter(path => path.size > branch.size)
+  below.group_by(path => child_toward(branch, path))
+}
+
+// Returns the child of `branch` that `path` is under.
+fn child_toward(branch: [u8], path: [u8]) -> [u8] {
+  require branch.size < path.size
+  claim if is_under(path, branch) { is_child(result, branch) and is_under(path, result) }
+
+  path[..paths.child_end(path, branch.size)]
 }
 
 // Adds a sibling subtree's findings. Together they can't explain more than `most`, which is their
 // parent's upper bound.
-fn Findings.absorb(edit self, take other: Findings, most: Int) {
+fn Findings.absorb(
+  edit self,
+  take other: Findings,
+  most: Int,
+  tally: ProofOnly<Tally>,
+  threshold: ProofOnly<Int>,
+) {
+  proved require are_sound(tally, threshold, self),
+    are_sound(tally, threshold, other),
+    are_apart(@spots, other.spots)
+  proved require assigned_bytes(tally.history, @spots + other.spots) <= most,
+    @explained.upper <= most
+  claim are_sound(tally, threshold, self) and @explained.upper <= most
+  claim identical(@spots, old @spots + (old other).spots)
+  claim every branch: [u8] {
+    if is_missed(tally, threshold, @spots, branch) {
+      is_missed(tally, threshold, old @spots, branch)
+        and is_missed(tally, threshold, (old other).spots, branch)
+    }
+  }
+
+  proof siblings_are_joined(tally, threshold, @spots, other.spots)
   @explained.lower += other.explained.lower
   @explained.upper += min(other.explained.upper, most - @explained.upper)
   @spots.append(take other.spots)

@@ -295,7 +295,11 @@ proof fn rank_in_sorted(numbers: [Int], at: Int) {
 // Returns bounds on the bytes under any branch, whether or not it has a counter.
 pub fn Tally.bounds(self, branch: [u8]) -> Bounds {
   claim result.hold(bytes_under(@history, branch)) and result.upper <= @total
-  claim if @limits.reach.covers(branch) { result.upper - result.lower <= @max_error }
+  claim if @limits.reach.covers(branch) {
+    result.upper - result.lower <= @max_error
+  } else {
+    result.lower == 0
+  }
 
   var ends = List<Size>()
   @limits.reach.split(branch, edit ends)

@@ -1,0 +1,216 @@
+// Why the spots of separate subtrees can be put together, and their parent put on top.
+
+part of blame
+
+spec fn is_child(child: [u8], branch: [u8]) -> Bool {
+  is_under(child, branch)
+    and child.size > branch.size
+    and every at in branch.size + 1..child.size { child[at] != '/' }
+}
+
+spec fn is_assigned(path: [u8], spots: [Spot]) -> Bool {
+  any spot in spots { is_under(path, spot.path) }
+}
+
+// The true bytes that are under any of the spots.
+spec fn assigned_bytes(requests: [Request], spots: [Spot]) -> Int {
+  requests.sum(request => if is_assigned(request.path, spots) { request.bytes } else { 0 })
+}
+
+spec fn are_sound(tally: Tally, threshold: Int, found: Findings) -> Bool {
+  found.explained.hold(assigned_bytes(tally.history, found.spots))
+    and found.explained.upper - found.explained.lower <= tally.max_error * found.spots.size
+    and are_fair(tally, threshold, found.spots)
+}
+
+spec fn are_fair(tally: Tally, threshold: Int, spots: [Spot]) -> Bool {
+  every spot in spots { is_fair(tally, threshold, spots, spot) }
+}
+
+// True if no spot of one list is under a spot of the other.
+spec fn are_apart(a: [Spot], b: [Spot]) -> Bool {
+  every x in a {
+    every y in b {
+      not is_under(x.path, y.path) and not is_under(y.path, x.path)
+    }
+  }
+}
+
+proof fn under_is_transitive(path: [u8], branch: [u8], ancestor: [u8]) {
+  claim if is_under(path, branch) and is_under(branch, ancestor) { is_under(path, ancestor) }
+}
+
+// The branches that a path is under form a chain.
+proof fn branches_nest(path: [u8], a: [u8], b: [u8]) {
+  claim if is_under(path, a) and is_under(path, b) and a.size <= b.size { is_under(b, a) }
+}
+
+proof fn one_child(path: [u8], branch: [u8], a: [u8], b: [u8]) {
+  require is_child(a, branch), is_child(b, branch)
+  claim if is_under(path, a) and is_under(path, b) { a == b }
+
+  branches_nest(path, a, b)
+  branches_nest(path, b, a)
+}
+
+proof fn siblings_are_apart(earlier: [Spot], later: [Spot], branch: [u8], child: [u8]) {
+  require is_child(child, branch), every spot in later { is_under(spot.path, child) }
+  require every spot in earlier {
+    is_under(spot.path, branch) and spot.path.size > branch.size and not is_under(spot.path, child)
+  }
+
+  claim are_apart(earlier, later)
+
+  prove every x in earlier {
+    every y in later {
+      not is_under(x.path, y.path) and not is_under(y.path, x.path)
+    }
+  } by {
+    under_is_transitive(x.path, y.path, child)
+    branches_nest(y.path, x.path, child)
+    branches_nest(y.path, child, x.path)
+  }
+}
+
+proof fn same_own_bytes(requests: [Request], a: [Spot], b: [Spot], branch: [u8]) {
+  require is_permutation(a, b)
+  claim own_bytes(requests, a, branch) == own_bytes(requests, b, branch)
+
+  prove every request in requests {
+    is_own(request.path, a, branch) == is_own(request.path, b, branch)
+  }
+}
+
+proof fn own_is_part_of_total(requests: [Request], spots: [Spot], branch: [u8]) {
+  require every request in requests { request.bytes >= 0 }
+  claim own_bytes(requests, spots, branch) <= bytes_under(requests, branch)
+}
+
+proof fn own_is_the_rest(requests: [Request], spots: [Spot], branch: [u8]) {
+  require every request in requests { request.bytes >= 0 }
+  require every spot in spots { is_under(spot.path, branch) and spot.path.size > branch.size }
+  claim own_bytes(requests, spots, branch)
+    == bytes_under(requests, branch) - assigned_bytes(requests, spots)
+  claim own_bytes(requests, spots, branch) >= 0
+
+  prove every request in requests {
+    if is_assigned(request.path, spots) { is_under(request.path, branch) }
+  } by {
+    prove every spot in spots {
+      if is_under(request.path, spot.path) { is_under(request.path, branch) }
+    } by {
+      under_is_transitive(request.path, spot.path, branch)
+    }
+  }
+
+  prove every request in requests {
+    is_own(request.path, spots, branch)
+      == (is_under(request.path, branch) and not is_assigned(request.path, spots))
+  }
+}
+
+proof fn never_in_both(path: [u8], a: [Spot], b: [Spot]) {
+  require are_apart(a, b)
+  claim not (is_assigned(path, a) and is_assigned(path, b))
+
+  prove every x in a {
+    every y in b { not (is_under(path, x.path) and is_under(path, y.path)) }
+  } by {
+    branches_nest(path, x.path, y.path)
+    branches_nest(path, y.path, x.path)
+  }
+}
+
+// Listing more spots can only take bytes away from a branch's own.
+proof fn fewer_are_missed(tally: Tally, threshold: Int, a: [Spot], b: [Spot], branch: [u8]) {
+  claim if is_missed(tally, threshold, a + b, branch) {
+    is_missed(tally, threshold, a, branch) and is_missed(tally, threshold, b, branch)
+  }
+
+  prove every request in tally.history {
+    is_own(request.path, a + b, branch)
+      == (is_own(request.path, a, branch) and is_own(request.path, b, branch))
+  }
+
+  prove own_bytes(tally.history, a + b, branch) <= own_bytes(tally.history, a, branch)
+  prove own_bytes(tally.history, a + b, branch) <= own_bytes(tally.history, b, branch)
+}
+
+proof fn siblings_are_joined(tally: Tally, threshold: Int, a: [Spot], b: [Spot]) {
+  require are_fair(tally, threshold, a), are_fair(tally, threshold, b), are_apart(a, b)
+  claim are_fair(tally, threshold, a + b)
+  claim assigned_bytes(tally.history, a + b)
+    == assigned_bytes(tally.history, a) + assigned_bytes(tally.history, b)
+  claim every branch: [u8] {
+    if is_missed(tally, threshold, a + b, branch) {
+      is_missed(tally, threshold, a, branch) and is_missed(tally, threshold, b, branch)
+    }
+  } by {
+    fewer_are_missed(tally, threshold, a, b, branch)
+  }
+
+  spec requests = tally.history
+  prove every request in requests {
+    not (is_assigned(request.path, a) and is_assigned(request.path, b))
+  } by {
+    never_in_both(request.path, a, b)
+  }
+
+  prove every request in requests {
+    is_assigned(request.path, a + b)
+      == (is_assigned(request.path, a) or is_assigned(request.path, b))
+  }
+
+  prove every spot in a {
+    own_bytes(requests, a + b, spot.path) == own_bytes(requests, a, spot.path)
+  } by {
+    prove every request in requests {
+      is_own(request.path, a + b, spot.path) == is_own(request.path, a, spot.path)
+    }
+  }
+
+  prove every spot in b {
+    own_bytes(requests, a + b, spot.path) == own_bytes(requests, b, spot.path)
+  } by {
+    prove every request in requests {
+      is_own(request.path, a + b, spot.path) == is_own(request.path, b, spot.path)
+    }
+  }
+}
+
+proof fn parent_is_added(tally: Tally, threshold: Int, spots: [Spot], parent: Spot) {
+  require are_fair(tally, threshold, spots), is_fair(tally, threshold, spots, parent)
+  require every spot in spots {
+    is_under(spot.path, parent.path) and spot.path.size > parent.path.size
+  }
+
+  claim are_fair(tally, threshold, spots + [parent])
+  claim assigned_bytes(tally.history, spots + [parent]) == bytes_under(tally.history, parent.path)
+  claim every branch: [u8] {
+    if is_missed(tally, threshold, spots + [parent], branch) {
+      is_missed(tally, threshold, spots, branch)
+    }
+  } by {
+    fewer_are_missed(tally, threshold, spots, [parent], branch)
+  }
+
+  spec requests = tally.history
+  spec all = spots + [parent]
+  prove every request in requests {
+    is_assigned(request.path, all) == is_under(request.path, parent.path)
+  } by {
+    prove every spot in spots {
+      if is_under(request.path, spot.path) { is_under(request.path, parent.path) }
+    } by {
+      under_is_transitive(request.path, spot.path, parent.path)
+    }
+  }
+
+  prove every spot in all {
+    own_bytes(requests, all, spot.path) == own_bytes(requests, spots, spot.path)
+  } by {
+    prove every request in requests {
+      is_own(request.path, all, spot.path) == is_own(request.path, spots, spot.path)
+    }
+  }
+}
