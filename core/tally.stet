@@ -177,6 +177,11 @@ spec fn is_along(path: [u8], ends: [Size], branch: [u8]) -> Bool {
 // Adds a request to the counter of each branch that ends at one of `ends`, making any that's
 // missing.
 fn count_along(edit counters: Counters, max_error: Int, request: Request, ends: [Size]) {
+  proved require request.bytes >= 0 and max_error + request.bytes <= Int.max_value()
+  proved require every _, counter in counters {
+    counter.lower <= counter.upper and counter.upper + request.bytes <= Int.max_value()
+  }
+
   proved require every end in ends { end <= request.path.size }
   proved require every i in 0..ends.size {
     every j in 0..i { ends[j] < ends[i] }
