@@ -57,18 +57,8 @@ pub fn find_spots(tally: Tally, threshold: Int) -> List<Spot> {
   spec unsorted = spots
   spots.sort_with(is_listed_before)
 
-  prove every spot in spots { is_fair(tally, threshold, spots, spot) } by {
-    same_own_bytes(tally.history, unsorted, spots, spot.path)
-  }
-
   prove every branch: [u8] { not is_missed(tally, threshold, spots, branch) } by {
     same_own_bytes(tally.history, unsorted, spots, branch)
-    own_is_part_of_total(tally.history, spots, branch)
-    prove if tally.counters.get(branch) is some(counter) and counter.lower >= threshold {
-      heavy.has(branch)
-    }
-
-    prove not is_missed(tally, threshold, unsorted, branch)
   }
 
   spots

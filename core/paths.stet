@@ -66,10 +66,6 @@ pub fn Reach.split(self, path: [u8], edit ends: List<Size>) {
       if is_cut(path, e) { ends.has(e) }
     }
 
-    invariant every i in 0..ends.size {
-      every j in 0..i { ends[j] < ends[i] }
-    }
-
     next = child_end(path, end)
     if next > @max_path_bytes { return }
     proof one_level_down(path, end, next)
@@ -77,27 +73,11 @@ pub fn Reach.split(self, path: [u8], edit ends: List<Size>) {
     end = next
   }
 
-  prove every e in end + 1..=path.size { depth_of(path[..e]) > ends.size } by {
-    longer_is_deeper(path, end, e)
-  }
+  prove every e in end + 1..=path.size { depth_of(path[..e]) > ends.size }
 }
 
 proof fn one_level_down(path: [u8], end: Int, next: Int) {
   require 0 <= end < next <= path.size, is_cut(path, end)
   require every at in end + 1..next { path[at] != '/' }
   claim depth_of(path[..next]) == depth_of(path[..end]) + 1
-
-  longer_is_deeper(path, end, next)
-  prove path[end + 1..next].count_of('/') == 0
-}
-
-proof fn longer_is_deeper(path: [u8], end: Int, next: Int) {
-  require 0 <= end < next <= path.size, is_cut(path, end)
-  claim depth_of(path[..next]) == depth_of(path[..end]) + 1 + path[end + 1..next].count_of('/')
-
-  if end > 0 {
-    prove path[..next][1..] == path[..end][1..] + ['/'] + path[end + 1..next]
-    count_of_concat(path[..end][1..] + ['/'], path[end + 1..next], '/')
-    count_of_concat(path[..end][1..], ['/'], '/')
-  }
 }

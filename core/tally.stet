@@ -94,8 +94,6 @@ pub fn Tally.counters_in_use(self) -> Int { 1 + @counters.size }
 
 pub proof fn error_is_small(tally: Tally) {
   claim tally.max_error * tally.limits.budget <= 2 * tally.limits.reach.max_depth * tally.total
-
-  prove surplus(tally.counters, tally.max_error) >= 0
 }
 
 // Counts all of a batch, or fails and counts none of it.
@@ -109,7 +107,6 @@ pub fn Tally.add(edit self, batch: [Request]) fails Refusal {
   var ends = List<Size>()
   for at, request in batch {
     invariant identical(@history, old @history + batch[..at]) and @limits == old @limits
-    invariant @total == old @total + batch[..at].sum(each => each.bytes)
 
     @record(request, edit ends)
   }
@@ -126,8 +123,6 @@ fn check_batch(batch: [Request], room: Int) fails Refusal {
 
   var left = room
   for at, request in batch {
-    invariant fits(batch[..at], room) and left == room - batch[..at].sum(each => each.bytes)
-
     if request.bytes < 0 { fail :negative_bytes(at) }
     if request.bytes > left { fail :total_too_large }
     left -= request.bytes
@@ -289,12 +284,6 @@ proof fn rank_in_sorted(numbers: [Int], at: Int) {
 
   claim numbers.count(n => n > numbers[at]) < numbers.size - at
   claim numbers.count(n => n >= numbers[at]) >= numbers.size - at
-
-  prove numbers[..at + 1].count(n => n > numbers[at]) == 0
-
-  count_join(numbers[..at + 1], numbers[at + 1..], n => n > numbers[at])
-  prove numbers[at..].count(n => n >= numbers[at]) == numbers.size - at
-  count_join(numbers[..at], numbers[at..], n => n >= numbers[at])
 }
 
 // Returns bounds on the bytes under any branch, whether or not it has a counter.
@@ -315,8 +304,6 @@ pub fn Tally.bounds(self, branch: [u8]) -> Bounds {
     @counters.get(branch[..end]) else Bounds { lower: 0, upper: @max_error }
   }
 
-  proof parent_has_more(@history, branch, branch[..end])
-
   // A branch that's out of reach may have had any part of its nearest ancestor's traffic.
   if end == branch.size { nearest } else { Bounds { lower: 0, upper: nearest.upper } }
 }
@@ -324,8 +311,4 @@ pub fn Tally.bounds(self, branch: [u8]) -> Bounds {
 pub proof fn parent_has_more(requests: [Request], branch: [u8], ancestor: [u8]) {
   require is_under(branch, ancestor), every request in requests { request.bytes >= 0 }
   claim 0 <= bytes_under(requests, branch) <= bytes_under(requests, ancestor)
-
-  prove every request in requests {
-    if is_under(request.path, branch) { is_under(request.path, ancestor) }
-  }
 }

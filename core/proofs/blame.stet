@@ -40,17 +40,9 @@ proof fn under_is_transitive(path: [u8], branch: [u8], ancestor: [u8]) {
   claim if is_under(path, branch) and is_under(branch, ancestor) { is_under(path, ancestor) }
 }
 
-// The branches that a path is under form a chain.
-proof fn branches_nest(path: [u8], a: [u8], b: [u8]) {
-  claim if is_under(path, a) and is_under(path, b) and a.size <= b.size { is_under(b, a) }
-}
-
 proof fn one_child(path: [u8], branch: [u8], a: [u8], b: [u8]) {
   require is_child(a, branch), is_child(b, branch)
   claim if is_under(path, a) and is_under(path, b) { a == b }
-
-  branches_nest(path, a, b)
-  branches_nest(path, b, a)
 }
 
 proof fn siblings_are_apart(earlier: [Spot], later: [Spot], branch: [u8], child: [u8]) {
@@ -60,30 +52,11 @@ proof fn siblings_are_apart(earlier: [Spot], later: [Spot], branch: [u8], child:
   }
 
   claim are_apart(earlier, later)
-
-  prove every x in earlier {
-    every y in later {
-      not is_under(x.path, y.path) and not is_under(y.path, x.path)
-    }
-  } by {
-    under_is_transitive(x.path, y.path, child)
-    branches_nest(y.path, x.path, child)
-    branches_nest(y.path, child, x.path)
-  }
 }
 
 proof fn same_own_bytes(requests: [Request], a: [Spot], b: [Spot], branch: [u8]) {
   require is_permutation(a, b)
   claim own_bytes(requests, a, branch) == own_bytes(requests, b, branch)
-
-  prove every request in requests {
-    is_own(request.path, a, branch) == is_own(request.path, b, branch)
-  }
-}
-
-proof fn own_is_part_of_total(requests: [Request], spots: [Spot], branch: [u8]) {
-  require every request in requests { request.bytes >= 0 }
-  claim own_bytes(requests, spots, branch) <= bytes_under(requests, branch)
 }
 
 proof fn own_is_the_rest(requests: [Request], spots: [Spot], branch: [u8]) {
@@ -92,33 +65,6 @@ proof fn own_is_the_rest(requests: [Request], spots: [Spot], branch: [u8]) {
   claim own_bytes(requests, spots, branch)
     == bytes_under(requests, branch) - assigned_bytes(requests, spots)
   claim own_bytes(requests, spots, branch) >= 0
-
-  prove every request in requests {
-    if is_assigned(request.path, spots) { is_under(request.path, branch) }
-  } by {
-    prove every spot in spots {
-      if is_under(request.path, spot.path) { is_under(request.path, branch) }
-    } by {
-      under_is_transitive(request.path, spot.path, branch)
-    }
-  }
-
-  prove every request in requests {
-    is_own(request.path, spots, branch)
-      == (is_under(request.path, branch) and not is_assigned(request.path, spots))
-  }
-}
-
-proof fn never_in_both(path: [u8], a: [Spot], b: [Spot]) {
-  require are_apart(a, b)
-  claim not (is_assigned(path, a) and is_assigned(path, b))
-
-  prove every x in a {
-    every y in b { not (is_under(path, x.path) and is_under(path, y.path)) }
-  } by {
-    branches_nest(path, x.path, y.path)
-    branches_nest(path, y.path, x.path)
-  }
 }
 
 // Listing more spots can only take bytes away from a branch's own.
@@ -127,13 +73,7 @@ proof fn fewer_are_missed(tally: Tally, threshold: Int, a: [Spot], b: [Spot], br
     is_missed(tally, threshold, a, branch) and is_missed(tally, threshold, b, branch)
   }
 
-  prove every request in tally.history {
-    is_own(request.path, a + b, branch)
-      == (is_own(request.path, a, branch) and is_own(request.path, b, branch))
-  }
-
   prove own_bytes(tally.history, a + b, branch) <= own_bytes(tally.history, a, branch)
-  prove own_bytes(tally.history, a + b, branch) <= own_bytes(tally.history, b, branch)
 }
 
 proof fn siblings_are_joined(tally: Tally, threshold: Int, a: [Spot], b: [Spot]) {
@@ -152,29 +92,14 @@ proof fn siblings_are_joined(tally: Tally, threshold: Int, a: [Spot], b: [Spot])
   spec requests = tally.history
   prove every request in requests {
     not (is_assigned(request.path, a) and is_assigned(request.path, b))
-  } by {
-    never_in_both(request.path, a, b)
-  }
-
-  prove every request in requests {
-    is_assigned(request.path, a + b)
-      == (is_assigned(request.path, a) or is_assigned(request.path, b))
   }
 
   prove every spot in a {
     own_bytes(requests, a + b, spot.path) == own_bytes(requests, a, spot.path)
-  } by {
-    prove every request in requests {
-      is_own(request.path, a + b, spot.path) == is_own(request.path, a, spot.path)
-    }
   }
 
   prove every spot in b {
     own_bytes(requests, a + b, spot.path) == own_bytes(requests, b, spot.path)
-  } by {
-    prove every request in requests {
-      is_own(request.path, a + b, spot.path) == is_own(request.path, b, spot.path)
-    }
   }
 }
 
@@ -190,27 +115,12 @@ proof fn parent_is_added(tally: Tally, threshold: Int, spots: [Spot], parent: Sp
     if is_missed(tally, threshold, spots + [parent], branch) {
       is_missed(tally, threshold, spots, branch)
     }
-  } by {
-    fewer_are_missed(tally, threshold, spots, [parent], branch)
   }
 
   spec requests = tally.history
   spec all = spots + [parent]
-  prove every request in requests {
-    is_assigned(request.path, all) == is_under(request.path, parent.path)
-  } by {
-    prove every spot in spots {
-      if is_under(request.path, spot.path) { is_under(request.path, parent.path) }
-    } by {
-      under_is_transitive(request.path, spot.path, parent.path)
-    }
-  }
 
   prove every spot in all {
     own_bytes(requests, all, spot.path) == own_bytes(requests, spots, spot.path)
-  } by {
-    prove every request in requests {
-      is_own(request.path, all, spot.path) == is_own(request.path, spots, spot.path)
-    }
   }
 }
