@@ -112,22 +112,7 @@ fn examine(tally: Tally, threshold: Int, branch: [u8], heavy: [[u8]]) -> Finding
     }
 
     more = examine(tally, threshold, child, below)
-    prove every spot in more.spots {
-      is_under(spot.path, branch) and spot.path.size > branch.size
-    } by {
-      under_is_transitive(spot.path, child, branch)
-    }
-
-    prove every other, _ in children {
-      if other != child {
-        every spot in more.spots { not is_under(spot.path, other) }
-      }
-    } by {
-      prove every spot in more.spots { other == child or not is_under(spot.path, other) } by {
-        one_child(spot.path, branch, child, other)
-      }
-    }
-
+    proof stay_under_one_child(more.spots, branch, child)
     proof siblings_are_apart(found.spots, more.spots, branch, child)
     proof own_is_the_rest(tally.history, found.spots + more.spots, branch)
     found.absorb(more, total.upper, proof_only(tally), proof_only(threshold))

@@ -6,6 +6,8 @@
 // remembers the most that a dropped branch can have had, and a new counter starts with that much
 // doubt.
 
+part proofs/tally
+
 import ./paths { Reach, is_under }
 
 // One request that the gateway served.
@@ -76,10 +78,6 @@ pub type Tally {
   claim surplus(@counters, @max_error) + (@limits.kept() + 1) * @max_error
     <= @limits.reach.max_depth * @total
 
-spec fn surplus(counters: Counters, max_error: Int) -> Int {
-  counters.entry_list().sum(entry => entry.value.upper - max_error)
-}
-
 spec fn is_bounded(counters: Counters, max_error: Int, branch: [u8], bytes: Int) -> Bool {
   if counters.get(branch) is some(counter) { counter.hold(bytes) } else { bytes <= max_error }
 }
@@ -92,6 +90,7 @@ pub fn Tally.new(limits: Limits) -> Tally {
 
 pub fn Tally.counters_in_use(self) -> Int { 1 + @counters.size }
 
+// A larger budget buys narrower bounds, whatever the traffic is.
 pub proof fn error_is_small(tally: Tally) {
   claim tally.max_error * tally.limits.budget <= 2 * tally.limits.reach.max_depth * tally.total
 }
@@ -142,7 +141,6 @@ fn Tally.record(edit self, request: Request, edit ends: List<Size>) {
     // Folding comes first, since halfway down a path it could drop the next counter's parent.
     if not @has_room_for(request.path, ends) { @fold() }
 
-    spec before = @counters
     count_along(edit @counters, @max_error, request, ends)
     @total += request.bytes
     if (ends.last() else 0) < request.path.size { @truncated += request.bytes }
@@ -161,12 +159,6 @@ fn Tally.record(edit self, request: Request, edit ends: List<Size>) {
   }
 
   @history = proof_only(@history + [request])
-}
-
-spec fn is_along(path: [u8], ends: [Size], branch: [u8]) -> Bool {
-  branch.size <= path.size
-    and path[..branch.size] == branch
-    and any end in ends { end == branch.size }
 }
 
 // Adds a request to the counter of each branch that ends at one of `ends`, making any that's
@@ -202,24 +194,6 @@ fn count_along(edit counters: Counters, max_error: Int, request: Request, ends: 
   }
 }
 
-spec fn is_counted(
-  before: Counters,
-  after: Counters,
-  max_error: Int,
-  request: Request,
-  ends: [Size],
-  branch: [u8],
-) -> Bool {
-  if not is_along(request.path, ends, branch) { return after.get(branch) == before.get(branch) }
-  counter = after.get(branch) else return false
-  counter.lower == (before.get(branch)?.lower else 0) + request.bytes
-    and counter.upper == (before.get(branch)?.upper else max_error) + request.bytes
-}
-
-spec fn missing(counters: Counters, path: [u8], ends: [Size]) -> Int {
-  ends.count(end => end <= path.size and not counters.has(path[..end]))
-}
-
 fn Tally.has_room_for(self, path: [u8], ends: [Size]) -> Bool {
   proved require every end in ends { end <= path.size }
   claim result == (1 + @counters.size + missing(@counters, path, ends) <= @limits.budget)
@@ -243,19 +217,6 @@ fn Tally.fold(edit self) {
   @max_error = cutoff
 }
 
-proof fn fold_is_paid_for(entries: [MapEntry<List<u8>, Bounds>], from: Int, to: Int, payers: Int) {
-  require from <= to, every entry in entries { from <= entry.value.upper }
-  require entries.count(entry => entry.value.upper >= to) >= payers
-  claim entries.filter(entry => entry.value.upper > to).sum(entry => entry.value.upper - to)
-      + payers * (to - from)
-    <= entries.sum(entry => entry.value.upper - from)
-
-  if entries.size > 0 {
-    last = entries[entries.size - 1]
-    fold_is_paid_for(entries[..entries.size - 1], from, to, payers - Int(last.value.upper >= to))
-  }
-}
-
 // Returns the upper bound that has `rank` others ahead of it, when they're sorted from the highest.
 fn upper_at_rank(counters: Counters, rank: Int) -> Int {
   require 0 <= rank < counters.size
@@ -274,16 +235,6 @@ fn upper_at_rank(counters: Counters, rank: Int) -> Int {
   prove unsorted.count(upper => upper >= found) == uppers.count(upper => upper >= found)
   prove unsorted == counters.entry_list().map(entry => entry.value.upper)
   found
-}
-
-proof fn rank_in_sorted(numbers: [Int], at: Int) {
-  require 0 <= at < numbers.size
-  require every i in 0..numbers.size {
-    every j in 0..i { numbers[j] <= numbers[i] }
-  }
-
-  claim numbers.count(n => n > numbers[at]) < numbers.size - at
-  claim numbers.count(n => n >= numbers[at]) >= numbers.size - at
 }
 
 // Returns bounds on the bytes under any branch, whether or not it has a counter.
@@ -306,9 +257,4 @@ pub fn Tally.bounds(self, branch: [u8]) -> Bounds {
 
   // A branch that's out of reach may have had any part of its nearest ancestor's traffic.
   if end == branch.size { nearest } else { Bounds { lower: 0, upper: nearest.upper } }
-}
-
-pub proof fn parent_has_more(requests: [Request], branch: [u8], ancestor: [u8]) {
-  require is_under(branch, ancestor), every request in requests { request.bytes >= 0 }
-  claim 0 <= bytes_under(requests, branch) <= bytes_under(requests, ancestor)
 }

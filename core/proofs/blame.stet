@@ -45,6 +45,23 @@ proof fn one_child(path: [u8], branch: [u8], a: [u8], b: [u8]) {
   claim if is_under(path, a) and is_under(path, b) { a == b }
 }
 
+proof fn stay_under_one_child(spots: [Spot], branch: [u8], child: [u8]) {
+  require is_child(child, branch), every spot in spots { is_under(spot.path, child) }
+  claim every spot in spots { is_under(spot.path, branch) and spot.path.size > branch.size } by {
+    under_is_transitive(spot.path, child, branch)
+  }
+
+  claim every other: [u8] {
+    every spot in spots {
+      if is_child(other, branch) and is_under(spot.path, other) { other == child }
+    }
+  } by {
+    prove if is_child(other, branch) and is_under(spot.path, other) { other == child } by {
+      one_child(spot.path, branch, child, other)
+    }
+  }
+}
+
 proof fn siblings_are_apart(earlier: [Spot], later: [Spot], branch: [u8], child: [u8]) {
   require is_child(child, branch), every spot in later { is_under(spot.path, child) }
   require every spot in earlier {
