@@ -136,5 +136,5 @@ export fn Finder.end_interval(edit self, share: Share) -> Report {
 
 // Returns the fewest bytes that make up `share` of `total`. A branch with no bytes is never heavy.
 fn threshold_for(total: Int, share: Share) -> Int {
-  max(1, total.mul_div(share, whole_share, :ceiling) else panic("a share is at most the whole"))
+  max(1, total.mul_div(share, whole_share, :ceiling) else never)
 }
