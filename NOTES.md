@@ -15,3 +15,19 @@
 4. A parent is never blamed for traffic that's already assigned to a reported child.
 5. The bounds are narrow enough to use, and a branch that's clearly heavy is never missed.
 6. A batch counts once and whole, in one interval, or is refused and changes nothing.
+
+## Other rules that a user would notice
+- A slash at the end makes a branch of its own: "/a/" is a child of "/a". Likewise "/" is the home
+  page, and not the root. A path needn't begin with a slash, so "host/a" is under "host".
+- A path may hold any bytes. It's never refused for its spelling, its length or its depth.
+- A request of 0 bytes is accepted, and takes no counter.
+- The threshold is the share of the total, rounded up, and at least 1 byte. A branch that has exactly
+  that is heavy. A share is from one millionth to 1, and is rounded to the nearest millionth.
+- Spots are in order of the lower bound on their own bytes, highest first, and then by path.
+- The budget includes the root's counter, and is at least twice the depth limit, so that a whole path
+  fits after a fold. The depth limit is at most 256, since a report takes stack for each level.
+- For a branch that's too deep or too long, the bounds run from 0 to the upper bound of its nearest
+  ancestor that isn't.
+- The library has no clock. An interval ends when the caller says so.
+- If the library runs out of memory, that finder's counts are lost, and it returns `ErrStopped` from
+  then on. The gateway and its other finders carry on.
