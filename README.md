@@ -103,7 +103,7 @@ These hold for the Stet library, for any options and any requests.
 ## What's only tested
 - The Go package: passing values in and out, its defaults, its lock, that each batch lands in one
   interval when goroutines race, and that running out of memory gives an error and not a crash.
-- Memory in bytes, as opposed to counters.
+- Memory in bytes, as opposed to counters, and that a report on the deepest tree fits the stack.
 - That counts are exact while the branches fit the budget, and that the counters stay a tree.
 - The order of the spots, that none is listed twice, how far apart `Own`'s bounds are, and `Truncated`.
 

@@ -62,6 +62,8 @@ pub fn Reach.split(self, path: [u8], edit ends: List<Size>) {
     invariant end <= path.size and is_cut(path, end) and end <= @max_path_bytes
     invariant ends.size == depth_of(path[..end]) and ends.size <= @max_depth
     invariant every e in ends { 1 <= e <= end and is_cut(path, e) and @covers(path[..e]) }
+
+    // No branch so far has been skipped.
     invariant every e in 1..=end {
       if is_cut(path, e) { ends.has(e) }
     }

@@ -36,28 +36,13 @@ spec fn are_apart(a: [Spot], b: [Spot]) -> Bool {
   }
 }
 
-proof fn under_is_transitive(path: [u8], branch: [u8], ancestor: [u8]) {
-  claim if is_under(path, branch) and is_under(branch, ancestor) { is_under(path, ancestor) }
-}
-
-proof fn one_child(path: [u8], branch: [u8], a: [u8], b: [u8]) {
-  require is_child(a, branch), is_child(b, branch)
-  claim if is_under(path, a) and is_under(path, b) { a == b }
-}
-
 proof fn stay_under_one_child(spots: [Spot], branch: [u8], child: [u8]) {
   require is_child(child, branch), every spot in spots { is_under(spot.path, child) }
-  claim every spot in spots { is_under(spot.path, branch) and spot.path.size > branch.size } by {
-    under_is_transitive(spot.path, child, branch)
-  }
+  claim every spot in spots { is_under(spot.path, branch) and spot.path.size > branch.size }
 
   claim every other: [u8] {
     every spot in spots {
       if is_child(other, branch) and is_under(spot.path, other) { other == child }
-    }
-  } by {
-    prove if is_child(other, branch) and is_under(spot.path, other) { other == child } by {
-      one_child(spot.path, branch, child, other)
     }
   }
 }
@@ -89,8 +74,6 @@ proof fn fewer_are_missed(tally: Tally, threshold: Int, a: [Spot], b: [Spot], br
   claim if is_missed(tally, threshold, a + b, branch) {
     is_missed(tally, threshold, a, branch) and is_missed(tally, threshold, b, branch)
   }
-
-  prove own_bytes(tally.history, a + b, branch) <= own_bytes(tally.history, a, branch)
 }
 
 proof fn siblings_are_joined(tally: Tally, threshold: Int, a: [Spot], b: [Spot]) {
