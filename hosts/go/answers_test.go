@@ -1,0 +1,52 @@
+package hotspot
+
+import (
+	"crypto/sha256"
+	"fmt"
+	"strings"
+	"testing"
+)
+
+// oddPaths stretches a flood's paths, so that some are long, some deep and some out of reach.
+func oddPaths(size int) []Request {
+	requests := flood(size)
+	for i := range requests {
+		path := &requests[i].Path
+		switch i % 8 {
+		case 0:
+			*path = "/" + strings.Repeat("long", i%160) + *path
+		case 1:
+			*path += strings.Repeat("/deep", i%23)
+		case 2:
+			*path = (*path)[1:]
+		case 3:
+			*path = (*path)[:i%len(*path)]
+		}
+	}
+	return requests
+}
+
+// The digests are of what the first, plain library said. However the requests are batched, every
+// counter that's listed has to be the same.
+func TestAnswersAreThoseOfThePlainLibrary(t *testing.T) {
+	for _, sample := range []struct {
+		options  Options
+		requests []Request
+		digest   string
+	}{
+		{Options{}, flood(200_000), "3a0f509e4ca07612"},
+		{Options{}, oddPaths(200_000), "366482ba1cc92dbf"},
+		{Options{Budget: 700, MaxDepth: 20, MaxPathBytes: 130}, oddPaths(50_000), "cf060c913ffb19f0"},
+	} {
+		f := newFinder(t, sample.options)
+		for _, batch := range []int{3, 512, len(sample.requests)} {
+			addAll(t, f, sample.requests, batch, 1)
+			answers := sha256.New()
+			for _, request := range sample.requests[len(sample.requests)-2000:] {
+				fmt.Fprint(answers, must(f.Bounds(request.Path)))
+			}
+			fmt.Fprint(answers, must(f.Peek(0.01)), must(f.EndInterval(0.000001)))
+			wantEqual(t, fmt.Sprintf("%x", answers.Sum(nil)[:8]), sample.digest)
+		}
+	}
+}
