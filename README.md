@@ -108,5 +108,5 @@ These hold for the Stet library, for any options and any requests.
 - The order of the spots, that none is listed twice, how far apart `Own`'s bounds are, and `Truncated`.
 
 ## Where things are
-hotspot.stet has the exported calls. In core/, paths.stet splits a path into branches, tally.stet
-counts and folds them, and blame.stet chooses the spots. NOTES.md has the open questions.
+hotspot.stet has the exported calls. core/paths.stet splits a path into branches. In plain/,
+tally.stet counts and folds them, and blame.stet chooses the spots. NOTES.md has the open questions.

@@ -3,9 +3,10 @@
 must be proved
 must only panic explicitly
 
-import ./core/blame { Spot }
 import ./core/paths { Reach, is_under }
-import ./core/tally { Bounds, Limits, Refusal, Request, Tally }
+import ./core/terms { Bounds, Limits, Refusal, Request, Spot }
+import ./plain/blame
+import ./plain/tally { Tally }
 
 export const deepest_level = paths.deepest_level
 
@@ -83,7 +84,7 @@ export fn Finder.new(options: Options) -> Finder fails InvalidOption {
 
 // Counts all of a batch, or fails and counts none of it.
 export fn Finder.add(edit self, batch: [Request]) fails Refusal {
-  claim succeeds == tally.fits(batch, Int.max_value() - old @tally.total)
+  claim succeeds == terms.fits(batch, Int.max_value() - old @tally.total)
   claim if succeeds { identical(@tally.history, old @tally.history + batch) }
   claim if fails { identical(self, old self) }
   claim @tally.limits == old @tally.limits

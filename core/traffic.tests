@@ -1,7 +1,8 @@
 // Generated traffic, and exact counts of it that share no code with the library.
 
 import ./paths { Reach }
-import ./tally { Limits, Request, Tally }
+import ./terms { Limits, Request }
+import ../plain/tally { Tally }
 
 // These overlap often. One begins with another, one is empty, and "a." sorts between "a" and "a/".
 pub table Name | text: Str {

@@ -2,20 +2,9 @@
 
 part proofs/blame
 
-import ./paths { is_under }
-import ./tally { Bounds, Request, Tally, bytes_under }
-
-// A branch that's heavy even without the traffic of the spots below it.
-pub data Spot {
-  // The root's is empty.
-  path: List<u8>,
-
-  // All the bytes under the branch.
-  total: Bounds,
-
-  // The bytes that are under the branch and aren't under a more specific spot.
-  own: Bounds,
-}
+import ../core/paths { is_under }
+import ../core/terms { Bounds, Request, Spot }
+import ./tally { Tally, bytes_under }
 
 // The true bytes under a branch that no more specific spot accounts for.
 pub spec fn own_bytes(requests: [Request], spots: [Spot], branch: [u8]) -> Int {

@@ -8,29 +8,16 @@
 
 part proofs/tally
 
-import ./paths { Reach, is_under }
-
-// One request that the gateway served.
-pub data Request { path: [u8], bytes: Int }
-
-// A number of bytes that's known to be from `lower` to `upper`, inclusive.
-pub data Bounds { lower: Int, upper: Int }
-
-pub spec fn Bounds.hold(self, bytes: Int) -> Bool { 0 <= @lower <= bytes <= @upper }
+import ../core/paths { is_under }
+import ../core/terms { Bounds, Limits, Refusal, Request, fits }
 
 // A branch's true total.
 pub spec fn bytes_under(requests: [Request], branch: [u8]) -> Int {
   requests.sum(request => if is_under(request.path, branch) { request.bytes } else { 0 })
 }
 
-// Why a batch was refused. `negative_bytes` has the index of the request.
-pub type Refusal = negative_bytes(Int) | total_too_large
-
-// The root's counter is part of the budget. After a fold, there has to be room for a whole path.
-pub data Limits { budget: Int, reach: Reach } where budget >= 2 * reach.max_depth
-
 // The most counters that a fold keeps, apart from the root's.
-fn Limits.kept(self) -> Int { (@budget - 1) / 2 }
+fn kept(limits: Limits) -> Int { (limits.budget - 1) / 2 }
 
 pub type Counters = Map<List<u8>, Bounds>
 
@@ -75,7 +62,7 @@ pub type Tally {
 
   // This is why the error stays small. A request adds its bytes to the surplus once for each level,
   // and a fold pays for raising `max_error` out of the surplus of over half the budget's counters.
-  claim surplus(@counters, @max_error) + (@limits.kept() + 1) * @max_error
+  claim surplus(@counters, @max_error) + (kept(@limits) + 1) * @max_error
     <= @limits.reach.max_depth * @total
 
 spec fn is_bounded(counters: Counters, max_error: Int, branch: [u8], bytes: Int) -> Bool {
@@ -109,11 +96,6 @@ pub fn Tally.add(edit self, batch: [Request]) fails Refusal {
 
     @record(request, edit ends)
   }
-}
-
-// True if a batch has no negative count, and no more than `room` bytes in all.
-pub spec fn fits(batch: [Request], room: Int) -> Bool {
-  batch.all(request => request.bytes >= 0) and batch.sum(request => request.bytes) <= room
 }
 
 fn check_batch(batch: [Request], room: Int) fails Refusal {
@@ -207,12 +189,12 @@ fn Tally.has_room_for(self, path: [u8], ends: [Size]) -> Bool {
 // Drops the quieter half of the counters. No counter's upper bound is above its parent's, so what's
 // left is still a tree.
 fn Tally.fold(edit self) {
-  proved require @counters.size > @limits.kept()
-  claim @counters.size <= @limits.kept()
+  proved require @counters.size > kept(@limits)
+  claim @counters.size <= kept(@limits)
   claim identical(@history, old @history) and @limits == old @limits and @total == old @total
 
-  cutoff = upper_at_rank(@counters, @limits.kept())
-  proof fold_is_paid_for(@counters.entry_list(), @max_error, cutoff, @limits.kept() + 1)
+  cutoff = upper_at_rank(@counters, kept(@limits))
+  proof fold_is_paid_for(@counters.entry_list(), @max_error, cutoff, kept(@limits) + 1)
   @counters.retain((_, counter) => counter.upper > cutoff)
   @max_error = cutoff
 }

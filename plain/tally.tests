@@ -1,4 +1,4 @@
-import ./traffic { Hit, SmallLimits, limits_of, send }
+import ../core/traffic { Hit, SmallLimits, limits_of, send }
 
 fn exactly(bytes: Int) -> Bounds { Bounds { lower: bytes, upper: bytes } }
 

@@ -1,4 +1,4 @@
-import ./traffic { Hit, SmallLimits, contains, exact_total, limits_of, send }
+import ../core/traffic { Hit, SmallLimits, contains, exact_total, limits_of, send }
 
 fn tally_of(requests: [(Str, Int)], budget: Int = 100) -> Tally {
   var tally = Tally.new(limits_of(budget, max_depth: 3))
