@@ -1,5 +1,6 @@
 // Generated traffic, and exact counts of it that share no code with the library.
 
+import random
 import ./paths { Reach }
 import ./terms { Limits, Request }
 import ../plain/tally { Tally }
@@ -61,4 +62,28 @@ pub fn prefixes(hits: [Hit]) -> Set<Text> {
 pub fn is_in_reach(limits: Limits, branch: Str) -> Bool {
   depth = branch.count("/") + if branch.starts_with("/") { 0 } else { 1 }
   branch.size <= limits.reach.max_path_bytes and depth <= limits.reach.max_depth
+}
+
+// Returns paths that often share branches. Their names end on every side of a hash's 16 bytes and
+// of a 64-byte block, and some have more levels than a row of hashes.
+pub fn tangled_paths(seed: u32, count: Size) -> List<List<u8>> {
+  var rng = random.new(seed), made = List<List<u8>>()
+  longest_name = [2, 8, 20, 70][rng.below(4)]
+  most_names = [2, 4, 12][rng.below(3)]
+  for _ in 0..count {
+    var path = List<u8>()
+    if made.size > 0 and rng.below(8) > 0 {
+      earlier = made[rng.below(made.size)]
+      path.extend(earlier.first_items(min(200, rng.below(2 * earlier.size + 1))))
+    }
+
+    for _ in 0..rng.below(most_names) {
+      if rng.below(10) > 0 { path.push('/') }
+      for _ in 0..rng.below(longest_name) { path.push([u8('a'), 'a', 'b', 0, 0xff][rng.below(5)]) }
+    }
+
+    made.push(path)
+  }
+
+  made
 }
