@@ -1,12 +1,10 @@
 // Gets requests ready to be counted. That needs no counters, so it can be done on any thread.
 
 import ./hashing { HashKey, block_size }
+import ./index { row_size }
 import ./paths { Reach }
 import ./room { make_room }
 import ./terms { Request }
-
-// The hashes are read this many at a time.
-pub const row_size = 8
 
 // A request that has some bytes, and is under at least one branch that can have a counter.
 pub data Item {
