@@ -17,6 +17,9 @@ pub type Index {
   filter: List<u32> = [],
 }
 
+// It has no room until it's reset.
+pub fn Index.new() -> Index { Index {} }
+
 // The ids that it has room for are those below this.
 pub fn Index.capacity(self) -> Size { @filter.size }
 

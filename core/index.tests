@@ -8,7 +8,7 @@ table Hash | value: u32 {
 }
 
 test "each id is found by its hash, however they collide" (hashes: List<Hash>, moved: u8) {
-  var index = Index {}
+  var index = Index.new()
   spare = u32(hashes.size + 1)
   index.reset(spare + 1)
   for at, hash in hashes { index.add(hash.value, u32(at + 1)) }

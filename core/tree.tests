@@ -1,0 +1,50 @@
+import random
+import ../plain/tally { Tally }
+import ./traffic { Hit, SmallLimits, limits_of, tangled_paths }
+
+const good_key = HashKey { first: 0x9e37_79b9_7f4a_7c15, second: 0xbf58_476d_1ce4_e5b9 }
+
+// With this key, nearly all short branches have the same hash. With the next, they differ only in
+// their first few bytes.
+const colliding_key = HashKey { first: 0, second: 0 }
+const weak_key = HashKey { first: 0, second: 1 }
+
+// Counts the requests in both a tree and the plain tally, `step` at a time, and compares them.
+fn expect_same_counts(limits: Limits, key: HashKey, requests: [Request], step: Size) {
+  var tree = Tree.new(limits, key), tally = Tally.new(limits)
+  var batch = tree.new_batch()
+  for some_requests in requests.chunks(step) {
+    expect batch.fill(some_requests) == some_requests.size
+    tree.add(batch)
+    tally.add(some_requests)
+    expect tree.counters == tally.counters_in_use() and tree.max_error == tally.max_error
+  }
+
+  for branch, counter in tally.counters { expect tree.bounds(branch, tally.total) == counter }
+  for request in requests.last_items(30) {
+    for branch in [request.path, request.path[..request.path.size / 2]] {
+      expect tree.bounds(branch, tally.total) == tally.bounds(branch)
+    }
+  }
+}
+
+test "short paths are counted as the plain tally does" (small: SmallLimits, hits: List<Hit>) {
+  paths = hits.map(hit => hit.path())
+  requests = List.filled_by(hits.size, i => Request { path: paths[i].bytes, bytes: hits[i].bytes })
+  for key in [good_key, colliding_key] { expect_same_counts(small.limits(), key, requests, 1) }
+}
+
+test "tangled paths are too, even if their hashes collide" (seed: u32) {
+  var rng = random.new(seed)
+  max_depth = [1, 3, 8, 9, 20][rng.below(5)]
+  budget = 2 * max_depth + [0, 30, 300, 10_000][rng.below(4)]
+  limits = limits_of(budget, max_depth, [20, 63, 64, 128, 1000][rng.below(5)])
+  most_bytes = [2, 1000, Int.max_value() / 400][rng.below(3)]
+  paths = tangled_paths(seed, 200)
+  requests = List.filled_by(400, _ => {
+    Request { path: paths[rng.below(paths.size)], bytes: rng.below(most_bytes) }
+  })
+
+  key = [good_key, good_key, weak_key, colliding_key][rng.below(4)]
+  expect_same_counts(limits, key, requests, 1 + rng.below(100))
+}
