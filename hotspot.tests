@@ -1,3 +1,8 @@
+import random
+import ./core/terms { Spot }
+import ./core/traffic { Hit, SmallLimits, tangled_paths }
+import ./plain/finder as plain
+
 const roomy = Options { budget: 100, max_depth: 4, max_path_bytes: 100 }
 const tenth = 100_000
 
@@ -58,4 +63,59 @@ test "a file that turns hot late in a flood of unique paths is found" {
   expect report.spots.map(spot => spot.path.utf8_lossy()) == ["/t3/d1/hot", ""]
   expect report.spots[0].total.lower <= 20_000 <= report.spots[0].total.upper
   expect report.max_error > 0
+}
+
+// Both finders, which have to give the same answer to every call.
+data Pair { fast: Finder, slow: plain.Finder }
+
+fn Pair.new(options: Options) -> Pair {
+  Pair { fast: Finder.new(options), slow: plain.Finder.new(options) }
+}
+
+fn refusal_of(add: fn() fails Refusal) -> Refusal? {
+  add() catch refusal { return refusal }
+  none
+}
+
+fn Pair.add(edit self, batch: [Request]) {
+  expect refusal_of(() => @fast.add(batch)) == refusal_of(() => @slow.add(batch))
+  for request in batch.first_items(3) {
+    expect @fast.bounds(request.path) == @slow.bounds(request.path)
+  }
+}
+
+fn Pair.expect_same_reports(self) {
+  for share in [1, 20_000, tenth, whole_share] { expect @fast.report(share) == @slow.report(share) }
+}
+
+test "short paths get the plain finder's answers" (small: SmallLimits, hits: List<Hit>) {
+  Limits { budget, reach } = small.limits()
+  var pair =
+    Pair(Options { budget, max_depth: reach.max_depth, max_path_bytes: reach.max_path_bytes })
+  for hit in hits { pair.add([request(hit.path(), hit.bytes)]) }
+  pair.expect_same_reports()
+}
+
+test "so do tangled paths, over several intervals and with batches that are refused" (seed: u32) {
+  var rng = random.new(seed)
+  max_depth = [1, 4, 16, 256][rng.below(4)]
+  budget = [2 * max_depth, 2 * max_depth + 200, Int.max_value()][rng.below(3)]
+  max_path_bytes = [30, 100, Int.max_value()][rng.below(3)]
+  most_bytes = [2, 1000, Int.max_value() / 100][rng.below(3)]
+  paths = tangled_paths(seed, 200)
+
+  var pair = Pair(Options { budget, max_depth, max_path_bytes })
+  for _ in 0..6 {
+    var batch = List.filled_by(rng.below([5, 100, 600][rng.below(3)]), _ => {
+      Request { path: paths[rng.below(paths.size)], bytes: rng.below(most_bytes) }
+    })
+
+    if batch.size > 0 and rng.below(6) == 0 { batch[rng.below(batch.size)].bytes = -1 }
+    pair.add(batch)
+    if rng.below(4) == 0 {
+      expect pair.fast.end_interval(1) == pair.slow.end_interval(1)
+    }
+  }
+
+  pair.expect_same_reports()
 }

@@ -3,6 +3,8 @@
 // A branch is a path that's cut off just before a slash, or at its end. So "/acme/img/a.png" is
 // under "/acme", "/acme/img" and itself. Every path is also under the root, which is "".
 
+must only panic explicitly
+
 // True if a request for `path` counts toward `branch`.
 pub spec fn is_under(path: [u8], branch: [u8]) -> Bool {
   branch.size <= path.size and path[..branch.size] == branch and is_cut(path, branch.size)

@@ -2,6 +2,23 @@
 
 import ./paths { Reach }
 
+// A share of the traffic is given in parts per million.
+pub const whole_share = 1_000_000
+pub type Share = Int where 1 <= it <= whole_share
+
+pub data Options {
+  // The most counters that there may be, including the root's. It's at least twice `max_depth`.
+  budget: Int,
+
+  // Branches that are deeper than this get no counters. It's from 1 to `deepest_level`.
+  max_depth: Int,
+
+  // Nor do branches whose paths are longer than this. It's at least 1.
+  max_path_bytes: Int,
+}
+
+pub type InvalidOption = budget | max_depth | max_path_bytes
+
 // One request that the gateway served.
 pub data Request { path: [u8], bytes: Int }
 
@@ -31,4 +48,24 @@ pub data Spot {
 
   // The bytes that are under the branch and aren't under a more specific spot.
   own: Bounds,
+}
+
+pub data Report {
+  // All the bytes in the interval.
+  total: Int,
+
+  // The bytes of its own that a branch had to be sure of, to be listed.
+  threshold: Int,
+
+  // The most that the bounds on any spot's total are apart.
+  max_error: Int,
+
+  // The bytes of requests whose paths were too deep or too long to be followed to their ends.
+  truncated: Int,
+
+  // The counters that are in use.
+  counters: Int,
+
+  // The heavy branches, busiest first.
+  spots: List<Spot>,
 }

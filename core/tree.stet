@@ -5,7 +5,7 @@
 // A run is indexed by the hash of its first branch. The deepest of a path's branches that's in the
 // index leads to where the path leaves the tree, and one comparison of text confirms that.
 
-part tree/folding
+part tree/folding, tree/spots
 
 import masks
 import ./batch { Batch, Item }
@@ -13,7 +13,7 @@ import ./cutoff { find_cutoff, mask_where }
 import ./hashing { HashKey, block_size, first_bytes, slashes_at }
 import ./index { Index }
 import ./room { make_room, resize }
-import ./terms { Bounds, Limits, Request }
+import ./terms { Bounds, Limits, Request, Spot }
 
 // The counters of the branches along one path, from level `first` to level `last`.
 data Run {
@@ -34,8 +34,8 @@ data Run {
 pub const root: u32 = 0
 
 pub type Tree {
-  limits: Limits,
-  key: HashKey,
+  pub readonly limits: Limits,
+  pub readonly key: HashKey,
 
   // No branch that's within reach and has no counter has had more than this.
   pub readonly max_error: Int = 0,

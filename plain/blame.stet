@@ -1,5 +1,7 @@
 // Decides which branches to blame for an interval's traffic.
 
+must only panic explicitly
+
 part proofs/blame
 
 import ../core/paths { is_under }

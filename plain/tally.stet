@@ -6,6 +6,8 @@
 // remembers the most that a dropped branch can have had, and a new counter starts with that much
 // doubt.
 
+must only panic explicitly
+
 part proofs/tally
 
 import ../core/paths { is_under }
