@@ -1,15 +1,20 @@
 // Finds the busiest branches of a path hierarchy in a flood of requests, in fixed memory.
 
-import ./core/batch { Batch }
+import ./core/batch { Batch, most_requests }
 import ./core/hashing { HashKey }
 import ./core/paths { Reach }
-import ./core/terms { Bounds, InvalidOption, Limits, Options, Refusal, Report, Request, Share }
+import ./core/terms {
+  Bounds, InvalidOption, Limits, Options, PackedRequest, Refusal, Report, Request, Share,
+}
 import ./core/tree { Tree }
 
 export const deepest_level = paths.deepest_level
 
 // A share of the traffic is given in parts per million.
 export const whole_share = terms.whole_share
+
+// The most requests that a `Parcel` holds.
+export const parcel_size = most_requests
 
 // Counts the traffic of the current interval.
 pub type Finder {
@@ -74,6 +79,48 @@ fn checked_sum(batch: [Request], room: Int) -> Int fails Refusal {
   }
 
   sum
+}
+
+// Requests that are ready for one finder to count. Filling a parcel doesn't touch the finder, so
+// other threads can do that while it's busy.
+pub type Parcel { total: Int = 0, batch: Batch } where total >= 0
+
+export fn Finder.new_parcel(self) -> Parcel {
+  claim result.total == 0
+
+  Parcel { batch: @tree.new_batch() }
+}
+
+// Replaces the contents, or fails and leaves them. `text` has the requests' paths in order, each
+// followed by one spare byte. A path may be cut off one byte past `max_path_bytes`.
+export fn Parcel.fill(edit self, text: [u8], requests: [PackedRequest]) fails Refusal {
+  require requests.size <= parcel_size
+  claim succeeds
+    == (requests.all(request => request.bytes >= 0)
+      and requests.sum(request => request.bytes) <= Int.max_value())
+  claim if succeeds { @total == requests.sum(request => request.bytes) }
+  claim if fails { identical(self, old self) }
+
+  var total = 0
+  for at, request in requests {
+    if request.bytes < 0 { fail :negative_bytes(at) }
+    if request.bytes > Int.max_value() - total { fail :total_too_large }
+    total += request.bytes
+  }
+
+  @total = total
+  @batch.fill_packed(text, requests)
+}
+
+// Counts all of a parcel that this finder made, or fails and counts none of it.
+export fn Finder.add_parcel(edit self, parcel: Parcel) fails Refusal {
+  claim succeeds == (parcel.total <= Int.max_value() - old @total)
+  claim if succeeds { @total == old @total + parcel.total } else { identical(self, old self) }
+
+  if parcel.total > Int.max_value() - @total { fail :total_too_large }
+  @tree.add(parcel.batch)
+  @total += parcel.total
+  @truncated += parcel.batch.truncated
 }
 
 // Returns bounds on the bytes that any branch has had so far in this interval.

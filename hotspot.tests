@@ -84,6 +84,19 @@ fn Pair.add(edit self, batch: [Request]) {
   }
 }
 
+// Gives the fast finder its requests in a parcel, as Go does.
+fn Pair.add_parcel(edit self, edit parcel: Parcel, batch: [Request]) {
+  text = batch.flat_map(request => concat([request.path, "?"]))
+  packed =
+    batch.map(request => PackedRequest { path_size: request.path.size, bytes: request.bytes })
+  refusal = refusal_of(() => {
+    parcel.fill(text, packed)
+    @fast.add_parcel(parcel)
+  })
+
+  expect (refusal is none) == (refusal_of(() => @slow.add(batch)) is none)
+}
+
 fn Pair.expect_same_reports(self) {
   for share in [1, 20_000, tenth, whole_share] { expect @fast.report(share) == @slow.report(share) }
 }
@@ -105,13 +118,19 @@ test "so do tangled paths, over several intervals and with batches that are refu
   paths = tangled_paths(seed, 200)
 
   var pair = Pair(Options { budget, max_depth, max_path_bytes })
-  for _ in 0..6 {
+  var parcel = pair.fast.new_parcel()
+  for _ in 0..8 {
     var batch = List.filled_by(rng.below([5, 100, 600][rng.below(3)]), _ => {
       Request { path: paths[rng.below(paths.size)], bytes: rng.below(most_bytes) }
     })
 
     if batch.size > 0 and rng.below(6) == 0 { batch[rng.below(batch.size)].bytes = -1 }
-    pair.add(batch)
+    if batch.size <= parcel_size and rng.below(2) == 0 {
+      pair.add_parcel(edit parcel, batch)
+    } else {
+      pair.add(batch)
+    }
+
     if rng.below(4) == 0 {
       expect pair.fast.end_interval(1) == pair.slow.end_interval(1)
     }

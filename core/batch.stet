@@ -4,7 +4,7 @@ import ./hashing { HashKey, block_size }
 import ./index { row_size }
 import ./paths { Reach }
 import ./room { make_room }
-import ./terms { Request }
+import ./terms { PackedRequest, Request }
 
 // A request that has some bytes, and is under at least one branch that can have a counter.
 pub data Item {
@@ -40,43 +40,69 @@ pub type Batch {
 
 pub fn Batch.new(reach: Reach, key: HashKey) -> Batch { Batch { reach, key } }
 
-// The most requests that `fill` takes at once, and the text after which it takes no more.
-const most_items = 512
+// A batch takes no more requests than this, and `fill` takes no more once it has this much text.
+pub const most_requests = 512
 const most_text = 32_768
 
 // Replaces the contents with the first few of `requests`, and returns how many it took. The caller
 // has checked their byte counts.
 pub fn Batch.fill(edit self, requests: [Request]) -> Size {
-  @items.clear()
-  @truncated = 0
+  @clear()
   var used: Size = 0, taken: Size = 0
-  for request in requests {
-    if taken == most_items or used >= most_text { break }
+  for request in requests.first_items(most_requests) {
+    if used >= most_text { break }
+
+    // One byte past the limit is enough to tell where a long path goes out of reach.
+    path = request.path[..min(request.path.size - 1, @reach.max_path_bytes) + 1]
+    make_room(edit @text, used + path.size + 1 + block_size, 0)
+    @text[used..used + path.size].copy_from(path)
+    @push(used, path.size, request.bytes)
+    used += path.size + 1
     taken += 1
-
-    // An empty response mustn't take counters from branches that have traffic.
-    if request.bytes == 0 { continue }
-
-    size = size_in_reach(request.path, @reach)
-    is_truncated = size < request.path.size
-    if is_truncated { @truncated += request.bytes }
-    if size == 0 { continue }
-
-    make_room(edit @text, used + size + 1 + block_size, 0)
-    @text[used..used + size].copy_from(request.path[..size])
-    @text[used + size] = '/'
-    @items.push(Item { bytes: request.bytes, start: used, size: size + 1, is_truncated })
-    used += size + 1
   }
 
   @hash_items()
   taken
 }
 
-// Returns the size of the longest branch of `path` that isn't too long.
-inline fn size_in_reach(path: [u8], reach: Reach) -> Size {
-  if path.size <= reach.max_path_bytes { return path.size }
-  path[..=reach.max_path_bytes].find_last('/') else 0
+// Replaces the contents with requests whose paths lie in `text`, each followed by one spare byte.
+// The caller has checked their byte counts.
+pub fn Batch.fill_packed(edit self, text: [u8], requests: [PackedRequest]) {
+  require requests.size <= most_requests
+
+  @clear()
+  make_room(edit @text, text.size + block_size, 0)
+  @text[..text.size].copy_from(text)
+  var used: Size = 0
+  for request in requests {
+    if not 0 <= request.path_size < text.size - used { panic("a path isn't within the text") }
+    @push(used, request.path_size, request.bytes)
+    used += request.path_size + 1
+  }
+
+  @hash_items()
+}
+
+fn Batch.clear(edit self) {
+  @items.clear()
+  @truncated = 0
+}
+
+// Adds a request whose path is in the text already.
+inline fn Batch.push(edit self, start: Size, path_size: Size, bytes: Int) {
+  // An empty response mustn't take counters from branches that have traffic.
+  if bytes == 0 { return }
+
+  var size = path_size
+  is_truncated = size > @reach.max_path_bytes
+  if is_truncated {
+    size = @text[start..=start + @reach.max_path_bytes].find_last('/') else 0
+    @truncated += bytes
+  }
+
+  if size == 0 { return }
+  @text[start + size] = '/'
+  @items.push(Item { bytes, start, size: size + 1, is_truncated })
 }
 
 // Hashes each item's branches, and cuts off those that are too deep.

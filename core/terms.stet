@@ -22,6 +22,9 @@ pub type InvalidOption = budget | max_depth | max_path_bytes
 // One request that the gateway served.
 pub data Request { path: [u8], bytes: Int }
 
+// A request whose path is passed apart from it, in a text with those of its batch.
+pub data PackedRequest { path_size: Int, bytes: Int }
+
 // Why a batch was refused. `negative_bytes` has the index of the request.
 pub type Refusal = negative_bytes(Int) | total_too_large
 

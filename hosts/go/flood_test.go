@@ -167,7 +167,7 @@ func BenchmarkAdd(b *testing.B) {
 			for i := 0; i < b.N; i += batch {
 				add(b, f, requests[i%len(requests):][:batch]...)
 			}
-			b.ReportMetric(float64(f.state.heap.size)/1e6, "MB-held")
+			b.ReportMetric(float64(bytesHeld(f))/1e6, "MB-held")
 		})
 	}
 }

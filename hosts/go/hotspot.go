@@ -93,11 +93,19 @@ type Report struct {
 
 // A Finder counts the traffic of the current interval. Any number of goroutines may use it at once.
 type Finder struct {
+	maxPathBytes int
+	parcels      chan *parcel // those that aren't in use
+	closing      sync.Once
+
 	mu      sync.Mutex
 	state   *C.state // nil once it's closed
 	handle  *C.hotspot_Finder
+	total   int64 // the bytes that this interval has accepted
 	stopped error
 }
+
+// How many batches can be got ready at once.
+const parcelCount = 4
 
 // New returns a Finder with no traffic. Close it to free its memory.
 func New(options Options) (*Finder, error) {
@@ -108,12 +116,26 @@ func New(options Options) (*Finder, error) {
 	}
 	state := (*C.state)(C.malloc(C.sizeof_state))
 	*state = C.state{}
-	f := &Finder{state: state, handle: C.finder_of(state)}
+	f := &Finder{
+		maxPathBytes: int(settings.max_path_bytes),
+		parcels:      make(chan *parcel, parcelCount),
+		state:        state,
+		handle:       C.finder_of(state),
+	}
 	err := f.call(func() C.hotspot_TryStatus {
 		return C.hotspot_try_Finder_new(&state.heap, &settings, &state.made)
 	})
 	if err == nil && state.made.kind != C.hotspot_FinderOrInvalidOption_ok {
 		err = fmt.Errorf("%w: %s", ErrOptions, optionRules[C.invalid_option(state)])
+	}
+	if err != nil {
+		f.free()
+		return nil, err
+	}
+	for range parcelCount {
+		p, parcelErr := newParcel(f.handle)
+		f.parcels <- p
+		err = cmp.Or(err, parcelErr)
 	}
 	if err != nil {
 		f.Close()
@@ -131,21 +153,57 @@ var optionRules = [...]string{
 // Add counts all of a batch, or returns an error and counts none of it. It keeps no reference to
 // the batch, so the caller may reuse it.
 func (f *Finder) Add(batch []Request) error {
-	var pinner runtime.Pinner
-	defer pinner.Unpin()
-	requests := make([]C.hotspot_Request, len(batch))
-	for i, request := range batch {
-		requests[i] = C.hotspot_Request{path: lend(&pinner, request.Path), bytes: C.int64_t(request.Bytes)}
+	p := <-f.parcels
+	defer func() { f.parcels <- p }()
+
+	// The first parcel is filled before the lock is taken, and most batches need no other.
+	var rest []Request
+	var err error
+	bytes, isValid := totalOf(batch)
+	if isValid {
+		rest, err = p.fill(batch, f.maxPathBytes)
 	}
-	slice := C.hotspot_RequestSlice{data: unsafe.SliceData(requests), size: C.size_t(len(requests))}
 
 	f.mu.Lock()
 	defer f.mu.Unlock()
+	if !isValid || bytes > math.MaxInt64-f.total {
+		return f.refuse(batch)
+	}
+	f.total += bytes
+	for {
+		f.stopped = cmp.Or(f.stopped, err)
+		err = f.call(func() C.hotspot_TryStatus {
+			return C.hotspot_try_Finder_add_parcel(&f.state.heap, f.handle, &p.state.handle, &f.state.added)
+		})
+		if err != nil || len(rest) == 0 {
+			return err
+		}
+		rest, err = p.fill(rest, f.maxPathBytes)
+	}
+}
+
+// totalOf adds up a batch's bytes. It returns false if a count is negative, or the sum overflows.
+func totalOf(batch []Request) (int64, bool) {
+	var total, signs int64
+	for i := range batch {
+		total += batch[i].Bytes
+		signs |= batch[i].Bytes | total
+	}
+	return total, signs >= 0
+}
+
+// refuse has the library say why a batch's bytes don't fit. The caller holds the lock.
+func (f *Finder) refuse(batch []Request) error {
+	requests := make([]C.hotspot_Request, len(batch))
+	for i, request := range batch {
+		requests[i].bytes = C.int64_t(request.Bytes)
+	}
+	slice := C.hotspot_RequestSlice{data: unsafe.SliceData(requests), size: C.size_t(len(requests))}
 	err := f.call(func() C.hotspot_TryStatus {
 		return C.hotspot_try_Finder_add(&f.state.heap, f.handle, slice, &f.state.added)
 	})
 	switch {
-	case err != nil || f.state.added.kind == C.hotspot_NothingOrRefusal_ok:
+	case err != nil:
 		return err
 	case C.refusal_kind(f.state) == C.hotspot_Refusal_negative_bytes:
 		return fmt.Errorf("%w in request %d", ErrNegativeBytes, C.refused_index(f.state))
@@ -180,19 +238,32 @@ func (f *Finder) Peek(share float64) (Report, error) {
 // EndInterval reports as Peek does, and starts the next interval. Each batch is in just one.
 func (f *Finder) EndInterval(share float64) (Report, error) {
 	return f.report(share, func(parts C.int64_t) C.hotspot_TryStatus {
+		f.total = 0
 		return C.hotspot_try_Finder_end_interval(&f.state.heap, f.handle, parts, &f.state.report)
 	})
 }
 
 // Close frees the Finder's memory. It's safe to call more than once.
 func (f *Finder) Close() {
+	f.closing.Do(func() {
+		var parcels [parcelCount]*parcel
+		for i := range parcels {
+			parcels[i] = <-f.parcels
+		}
+		f.free()
+		for _, p := range parcels {
+			p.close()
+			f.parcels <- p
+		}
+	})
+}
+
+func (f *Finder) free() {
 	f.mu.Lock()
 	defer f.mu.Unlock()
-	if f.state != nil {
-		C.hotspot_free_heap(&f.state.heap)
-		C.free(unsafe.Pointer(f.state))
-		f.state, f.handle = nil, nil
-	}
+	C.hotspot_free_heap(&f.state.heap)
+	C.free(unsafe.Pointer(f.state))
+	f.state, f.handle = nil, nil
 }
 
 // report has fill write a report to the state, and then moves that to Go's memory.
@@ -219,17 +290,21 @@ func (f *Finder) call(try func() C.hotspot_TryStatus) error {
 	if f.state == nil {
 		return ErrClosed
 	}
-	if f.stopped != nil {
-		return f.stopped
+	if f.stopped == nil {
+		f.stopped = attempt(try)
 	}
+	return f.stopped
+}
 
+// attempt makes one call into the library, and returns an error if it stopped.
+func attempt(try func() C.hotspot_TryStatus) error {
 	// The reason that a call stopped is kept by its thread.
 	runtime.LockOSThread()
 	defer runtime.UnlockOSThread()
 	if try() != C.hotspot_RETURNED {
-		f.stopped = fmt.Errorf("%w: %s", ErrStopped, C.GoString(C.hotspot_stopped()))
+		return fmt.Errorf("%w: %s", ErrStopped, C.GoString(C.hotspot_stopped()))
 	}
-	return f.stopped
+	return nil
 }
 
 // lend lets the library read s in place, until the pinner lets go.

@@ -72,7 +72,13 @@ func BenchmarkGateway(b *testing.B) {
 	}
 }
 
-// bytesHeld returns the memory that a finder has now.
+// bytesHeld returns the memory that a finder has now, in C and in Go. Nothing else may be using it.
 func bytesHeld(f *Finder) int {
-	return int(f.state.heap.size)
+	held := int(f.state.heap.size)
+	for range parcelCount {
+		p := <-f.parcels
+		held += int(p.state.heap.size) + cap(p.text) + 16*cap(p.requests)
+		f.parcels <- p
+	}
+	return held
 }
