@@ -66,6 +66,18 @@ pub inline fn Index.may_have_row(self, hashes: [u32], at: Size) -> u32 {
   found
 }
 
+// Returns an id that's likely to have the hash, or 0. It may miss one that's there.
+pub inline fn Index.guess(self, hash: u32) -> u32 {
+  at = hash & @mask
+  row = @slots[at..Int(at) + row_size]
+  var found: u32 = 0
+  for k in 0..row_size {
+    found |= if (row[k] ^ hash) & ~@mask == 0 { u32(1) << k } else { 0 }
+  }
+
+  row[found.trailing_zeros() % row_size] & if found == 0 { 0 } else { @mask }
+}
+
 // Returns the first id that may have the hash and that `is_it` accepts.
 pub inline fn Index.find(self, hash: u32, is_it: fn(u32) -> Bool) -> u32? {
   var at = hash & @mask

@@ -5,7 +5,7 @@
 // A run is indexed by the hash of its first branch. The deepest of a path's branches that's in the
 // index leads to where the path leaves the tree, and one comparison of text confirms that.
 
-part tree/folding, tree/spots
+part tree/chunks, tree/folding, tree/spots
 
 import masks
 import ./batch { Batch, Item }
@@ -72,13 +72,23 @@ pub fn Tree.new(limits: Limits, key: HashKey) -> Tree {
 pub fn Tree.new_batch(self) -> Batch { Batch.new(@limits.reach, @key) }
 
 // Counts a batch's requests. The caller has checked that their total fits.
-pub simd fn Tree.add(edit self, batch: Batch) {
+pub fn Tree.add(edit self, batch: Batch) {
   require batch.key == @key, batch.reach == @limits.reach
 
-  for item in batch.items { @add_one(batch, item) }
+  var rest = batch.items[..]
+  while rest.size > 0 {
+    sure_to_fit = min(min(rest.size, chunk_size), @room() / batch.depth)
+    if sure_to_fit >= least_chunk {
+      @add_chunk(batch, rest[..sure_to_fit])
+      rest = rest[sure_to_fit..]
+    } else {
+      @add_one(batch, rest[0])
+      rest = rest[1..]
+    }
+  }
 }
 
-inline fn Tree.add_one(edit self, batch: Batch, item: Item) {
+simd fn Tree.add_one(edit self, batch: Batch, item: Item) {
   var place = @find(batch, item)
   if item.depth - place.level > @room() {
     @fold()
@@ -118,19 +128,27 @@ inline fn Tree.find(self, batch: Batch, item: Item) -> Place {
 // Returns how many levels an item's path shares with a run's. If that's not all of the run's, it
 // also returns the size of their text.
 inline fn Tree.compare(self, run: Run, batch: Batch, item: Item) -> (Size, Size) {
-  var levels: Size = 0, size: Size = 0, done: Size = 0, wanted = ~u64(1)
-  loop {
-    ours = @text[run.start + done..][..block_size]
-    theirs = batch.text[item.start + done..][..block_size]
-    differing = masks.bitmask_x64(k => ours[k] != theirs[k]) | ~first_bytes(item.size - done)
-    slashes = slashes_at(theirs, 0) & wanted & ~differing & (differing -% 1)
+  var (slashes, is_over) = shared_slashes(@text, run.start, batch.text, item.start, item.size)
+  var levels = (slashes & ~1).count_ones(), size = slashes.bit_width(), done: Size = 0
+  while not is_over and levels < run.last {
+    hint.cold_path()
+    done += block_size
+    (slashes, is_over) =
+      shared_slashes(@text, run.start + done, batch.text, item.start + done, item.size - done)
     levels += slashes.count_ones()
     if slashes != 0 { size = done + slashes.bit_width() }
-    if differing != 0 or levels >= run.last { return (min(levels, Int(run.last)), size) }
-
-    done += block_size
-    wanted = u64.max_value()
   }
+
+  (min(levels, Int(run.last)), size)
+}
+
+// Compares a block of two texts, of which the second has `size` bytes left. Returns a mask of the
+// slashes before the first difference, and whether there is one.
+inline fn shared_slashes(a: [u8], a_at: Size, b: [u8], b_at: Size, size: Size) -> (u64, Bool) {
+  ours = a[a_at..a_at + block_size]
+  theirs = b[b_at..b_at + block_size]
+  same = masks.bitmask_x64(k => ours[k] == theirs[k]) & first_bytes(size)
+  (slashes_at(theirs, 0) & same & ~(same +% 1), same != u64.max_value())
 }
 
 // Makes a run of the counters that an item shares with the run `id`, and returns it. The rest keep
