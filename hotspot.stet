@@ -1,7 +1,7 @@
 // Finds the busiest branches of a path hierarchy in a flood of requests, in fixed memory.
 
 import ./core/batch { Batch, most_requests }
-import ./core/hashing { HashKey }
+import ./core/spelling { HashKey }
 import ./core/paths { Reach }
 import ./core/terms {
   Bounds, InvalidOption, Limits, Options, PackedRequest, Refusal, Report, Request, Share,
@@ -15,6 +15,7 @@ export const whole_share = terms.whole_share
 
 // The most requests that a `Parcel` holds.
 export const parcel_size = most_requests
+export const spare_text = spelling.head_size
 
 // Counts the traffic of the current interval.
 pub type Finder {
@@ -91,8 +92,9 @@ export fn Finder.new_parcel(self) -> Parcel {
   Parcel { batch: @tree.new_batch() }
 }
 
-// Replaces the contents, or fails and leaves them. `text` has the requests' paths in order, each
-// followed by one spare byte. A path may be cut off one byte past `max_path_bytes`.
+// Replaces the contents, or fails and leaves them. `text` has the requests' paths one after
+// another, and is read faster if it then has `spare_text` more bytes. A path may be cut off one
+// byte past `max_path_bytes`.
 export fn Parcel.fill(edit self, text: [u8], requests: [PackedRequest]) fails Refusal {
   require requests.size <= parcel_size
   claim succeeds
@@ -151,6 +153,6 @@ export fn Finder.end_interval(edit self, share: Share) -> Report {
 
   report = @report(share)
   (@total, @truncated) = (0, 0)
-  @tree = Tree.new(@tree.limits, @tree.key)
+  @tree.clear()
   report
 }

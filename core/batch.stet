@@ -1,127 +1,198 @@
 // Gets requests ready to be counted. That needs no counters, so it can be done on any thread.
 
-import ./hashing { HashKey, block_size }
+import hint
 import ./index { row_size }
 import ./paths { Reach }
 import ./room { make_room }
+import ./spelling { HashKey, Hasher, Head, ends_in, head_size }
 import ./terms { PackedRequest, Request }
-
-// A request that has some bytes, and is under at least one branch that can have a counter.
-pub data Item {
-  bytes: Int,
-
-  // Where its deepest such branch is in the text, with a slash added.
-  start: Size,
-  size: Size,
-
-  // It's under `depth` such branches, whose hashes begin at `first_hash`.
-  first_hash: u32 = 0,
-  depth: u16 = 0,
-
-  // True if its path went on from there.
-  is_truncated: Bool,
-}
-
-// The lists keep their memory from one use to the next, and `text` and `hashes` have spare room at
-// their ends.
-pub type Batch {
-  pub readonly reach: Reach,
-  pub readonly key: HashKey,
-  pub readonly items: List<Item> = [],
-  pub readonly text: List<u8> = [],
-  pub readonly hashes: List<u32> = [],
-
-  // The bytes of the requests whose paths went out of reach.
-  pub readonly truncated: Int = 0,
-
-  // The greatest depth of any item.
-  pub readonly depth: Size = 0,
-}
-
-pub fn Batch.new(reach: Reach, key: HashKey) -> Batch { Batch { reach, key } }
 
 // A batch takes no more requests than this, and `fill` takes no more once it has this much text.
 pub const most_requests = 512
 const most_text = 32_768
 
+// Each request is cut down to its deepest branch that can have a counter. Those without one, or
+// without any bytes, have a depth of 0.
+//
+// The lists keep their memory from one use to the next, and may be longer than `size`.
+pub type Batch {
+  pub readonly reach: Reach,
+  pub readonly key: HashKey,
+
+  pub readonly size: Size = 0,
+  pub readonly bytes: List<Int> = [],
+  pub readonly depths: List<u16> = [],
+  pub readonly heads: List<Head> = [],
+
+  // The hashes of all the first branches, then of all the second ones, and so on. In this and in
+  // `depths`, a whole row can be read from any request on.
+  pub readonly hashes: List<u32> = [],
+
+  // The whole text of the long paths, and where each request's is.
+  long_text: List<u8> = [],
+  long_spans: List<Span> = [],
+
+  // The bytes of the requests whose paths went out of reach.
+  pub readonly truncated: Int = 0,
+
+  // The greatest of the depths.
+  pub readonly depth: Size = 0,
+}
+
+data Span { start: Size = 0, end: Size = 0 }
+
+pub fn Batch.new(reach: Reach, key: HashKey) -> Batch { Batch { reach, key } }
+
+// Returns the hash of a request's branch that's just below `level`.
+pub inline fn Batch.hash_below(self, i: Size, level: Size) -> u32 { @hashes[level * @size + i] }
+
+pub inline fn Batch.has_long_paths(self) -> Bool { @long_spans.size > 0 }
+
+// Returns a request's spelled path, if it's long.
+pub inline fn Batch.long_path(self, i: Size) -> [u8]? {
+  span = try @long_spans.get(i)
+  if span.start < span.end { @long_text[span.start..span.end] } else { none }
+}
+
 // Replaces the contents with the first few of `requests`, and returns how many it took. The caller
 // has checked their byte counts.
-pub fn Batch.fill(edit self, requests: [Request]) -> Size {
-  @clear()
-  var used: Size = 0, taken: Size = 0
-  for request in requests.first_items(most_requests) {
-    if used >= most_text { break }
-
-    // One byte past the limit is enough to tell where a long path goes out of reach.
-    path = request.path[..min(request.path.size - 1, @reach.max_path_bytes) + 1]
-    make_room(edit @text, used + path.size + 1 + block_size, 0)
-    @text[used..used + path.size].copy_from(path)
-    @push(used, path.size, request.bytes)
-    used += path.size + 1
-    taken += 1
+pub simd fn Batch.fill(edit self, requests: [Request]) -> Size {
+  @start(min(requests.size, most_requests))
+  for i, request in requests[..@size] {
+    @put(i, request.path, request.bytes)
+    if @long_text.size >= most_text {
+      @size = i + 1
+      break
+    }
   }
 
-  @hash_items()
-  taken
+  @hash_all()
+  @size
 }
 
-// Replaces the contents with requests whose paths lie in `text`, each followed by one spare byte.
-// The caller has checked their byte counts.
-pub fn Batch.fill_packed(edit self, text: [u8], requests: [PackedRequest]) {
+// Replaces the contents with requests whose paths lie in `text`, one after another. It's quickest
+// if there's a head's worth of spare bytes after them. The caller has checked their byte counts.
+pub simd fn Batch.fill_packed(edit self, text: [u8], requests: [PackedRequest]) {
   require requests.size <= most_requests
 
-  @clear()
-  make_room(edit @text, text.size + block_size, 0)
-  @text[..text.size].copy_from(text)
-  var used: Size = 0
-  for request in requests {
-    if not 0 <= request.path_size < text.size - used { panic("a path isn't within the text") }
-    @push(used, request.path_size, request.bytes)
-    used += request.path_size + 1
+  @start(requests.size)
+  var i: Size = 0, at: Size = 0
+  loop {
+    (i, at) = @put_usual(text, requests, i, at)
+    request = requests.get(i) else break
+    @put(i, text[at..][..request.path_size], request.bytes)
+    (i, at) = (i + 1, at + request.path_size)
   }
 
-  @hash_items()
+  @hash_all()
 }
 
-fn Batch.clear(edit self) {
-  @items.clear()
-  @truncated = 0
+fn Batch.start(edit self, size: Size) {
+  make_room(edit @bytes, size, 0)
+  make_room(edit @depths, size + row_size, 0)
+  make_room(edit @heads, size, [0; head_size])
+  @long_text.clear()
+  @long_spans.clear()
+  (@size, @truncated) = (size, 0)
 }
 
-// Adds a request whose path is in the text already.
-inline fn Batch.push(edit self, start: Size, path_size: Size, bytes: Int) {
-  // An empty response mustn't take counters from branches that have traffic.
-  if bytes == 0 { return }
-
-  var size = path_size
-  is_truncated = size > @reach.max_path_bytes
-  if is_truncated {
-    size = @text[start..=start + @reach.max_path_bytes].find_last('/') else 0
-    @truncated += bytes
-  }
-
-  if size == 0 { return }
-  @text[start + size] = '/'
-  @items.push(Item { bytes, start, size: size + 1, is_truncated })
-}
-
-// Hashes each item's branches, and cuts off those that are too deep.
-simd fn Batch.hash_items(edit self) {
-  key = @key
-  max_depth = @reach.max_depth
-  var next: Size = 0, deepest: Size = 0
-  for edit item in @items {
-    make_room(edit @hashes, next + max_depth + row_size, 0)
-    (depth, size) = key.hash_all(@text, item.start, item.size, max_depth, edit @hashes, next)
-    if size < item.size and not item.is_truncated {
-      @truncated += item.bytes
-      item.is_truncated = true
+// Puts requests in, beginning with the one at `first` whose path is at `start`, for as long as they
+// have bytes and are short and within reach. Returns the same two numbers for the next one.
+simd fn Batch.put_usual(
+  edit self,
+  text: [u8],
+  requests: [PackedRequest],
+  first: Size,
+  start: Size,
+) -> (Size, Size) {
+  hint.no_inline()
+  edit bytes = @bytes[..requests.size]
+  edit depths = @depths[..requests.size]
+  edit heads = @heads[..requests.size]
+  longest = min(@reach.max_path_bytes, head_size - 1)
+  var at = start
+  for i in first..requests.size {
+    size = requests[i].path_size
+    if not 1 <= size <= longest or requests[i].bytes == 0 or at > text.size - head_size {
+      return (i, at)
     }
 
-    (item.size, item.first_hash, item.depth) = (size, u32(next), u16(depth))
-    next += depth
-    deepest = max(deepest, depth)
+    var head: Head = [0; head_size]
+    for k in 0..head_size { head[k] = text[at + k] }
+    depth = 1 + (ends_in(head) & ((u64(1) << size) - 1)).count_ones()
+    if depth > @reach.max_depth { return (i, at) }
+
+    heads[i] = head
+    heads[i][size] = '/'
+    (bytes[i], depths[i]) = (requests[i].bytes, u16(depth))
+    at += size
   }
 
+  (requests.size, at)
+}
+
+// Puts any request in.
+simd fn Batch.put(edit self, i: Size, path: [u8], bytes: Int) {
+  hint.no_inline()
+
+  // An empty response mustn't take counters from branches that have traffic.
+  (size, depth) = if bytes == 0 { (0, 0) } else { within_reach(path, @reach) }
+  if size < path.size { @truncated += bytes }
+  (@bytes[i], @depths[i]) = (bytes, u16(depth))
+
+  if size < head_size {
+    @heads[i][..size].copy_from(path[..size])
+    @heads[i][size] = '/'
+  } else {
+    @heads[i].copy_from(path[..head_size])
+    start = @long_text.size
+    @long_text.extend(path[..size])
+    @long_text.push('/')
+    @long_spans.grow_to(i, Span {})
+    @long_spans.push(Span { start, end: @long_text.size })
+  }
+}
+
+// Returns the size and depth of a path's deepest branch that's within reach.
+inline fn within_reach(path: [u8], reach: Reach) -> (Size, Size) {
+  size = if path.size <= reach.max_path_bytes {
+    path.size
+  } else {
+    path[..=reach.max_path_bytes].find_last('/') else 0
+  }
+
+  if size == 0 { return (0, 0) }
+  depth = 1 + path[1..size].count(byte => byte == '/')
+  if depth <= reach.max_depth { return (size, depth) }
+  (spelling.end_of_level(path, reach.max_depth), reach.max_depth)
+}
+
+simd fn Batch.hash_all(edit self) {
+  hint.no_inline()
+  var deepest: u16 = 0
+  for depth in @depths[..@size] { deepest = max(deepest, depth) }
   @depth = deepest
+  @depths[@size..][..row_size].fill(0)
+  make_room(edit @hashes, @depth * @size + row_size, 0)
+
+  // A long path's hashes come out wrong here, and are done again below.
+  (key, size) = (@key, @size)
+  heads = @heads[..size]
+  for i, depth in @depths[..size] {
+    var at = i
+    key.hash_head(heads[i], depth, hash => {
+      @hashes[at] = hash
+      at += size
+    })
+  }
+
+  for i, span in @long_spans {
+    if span.start == span.end { continue }
+    text = @long_text[span.start..span.end]
+    var hasher = Hasher.new(key), end: Size = 0
+    for level in 0..@depths[i] {
+      end = paths.child_end(text, end)
+      @hashes[level * size + i] = hasher.hash(text[..=end])
+    }
+  }
 }

@@ -8,33 +8,40 @@ fn filled(requests: [Request], reach: Reach) -> Batch {
   batch
 }
 
+fn packed(requests: [Request], reach: Reach) -> Batch {
+  var batch = Batch.new(reach, key)
+  text = requests.flat_map(request => copy request.path)
+  batch.fill_packed(text, requests.map(r => PackedRequest {
+    path_size: r.path.size,
+    bytes: r.bytes,
+  }))
+
+  batch
+}
+
 test "a batch has each path's branches, as `split` finds them" (seed: u32, depth: u8, size: u8) {
   reach = Reach { max_depth: 1 + depth % 24, max_path_bytes: 1 + Int(size) }
   paths = tangled_paths(seed, 40)
   requests = paths.map(path => Request { path, bytes: path.size % 5 })
-  batch = filled(requests, reach)
+  for batch in [filled(requests, reach), packed(requests, reach)] {
+    var ends = List<Size>(), truncated = 0, deepest = 0
+    for i, request in requests {
+      reach.split(request.path, edit ends)
+      if (ends.last() else 0) < request.path.size { truncated += request.bytes }
+      if request.bytes == 0 { ends.clear() }
+      expect batch.bytes[i] == request.bytes and batch.depths[i] == ends.size
+      deepest = max(deepest, ends.size)
 
-  var ends = List<Size>(), next = 0, truncated = 0
-  for request in requests {
-    reach.split(request.path, edit ends)
-    if (ends.last() else 0) < request.path.size { truncated += request.bytes }
-    if request.bytes == 0 or ends.is_empty() { continue }
+      text = concat([request.path[..ends.last() else 0], "/"])
+      expect batch.heads[i].starts_with(text.first_items(head_size))
+      expect batch.long_path(i) == if text.size > head_size { text[..] } else { none }
 
-    item = batch.items[next]
-    next += 1
-    expect item.bytes == request.bytes and item.depth == ends.size
-    expect batch.text[item.start..][..item.size]
-      == concat([request.path[..ends[ends.size - 1]], "/"])
-
-    // A branch's hash is the same wherever it lies, and whatever comes after it.
-    for level, end in ends {
-      alone = concat(["xyz", request.path[..end], "/", "?".repeat(block_size)])
-      expect batch.hashes[item.first_hash + level] == key.hash(alone, 3, end)
+      // A branch's hash is the same whatever comes after it.
+      for level, end in ends { expect batch.hash_below(i, level) == key.hash(text[..=end]) }
     }
-  }
 
-  expect batch.items.size == next and batch.truncated == truncated
-  expect batch.depth == (batch.items.map(item => Int(item.depth)).max() else 0)
+    expect batch.truncated == truncated and batch.depth == deepest
+  }
 }
 
 test "every byte of a branch goes into its hash" {

@@ -17,7 +17,12 @@ test "the cutoff is the one that sorting gives, whatever the guess" (seed: u32, 
   most = rng.below(weights.sum(weight => Int(weight)))
 
   expected = plain_cutoff(values, weights, most)
+  var above = 0
+  for at, value in values {
+    if value > expected { above += weights[at] }
+  }
+
   for guess in [0, 1, expected - floor, rng.below(range), Int.max_value()] {
-    expect find_cutoff(values, weights, most, floor, guess) == expected
+    expect find_cutoff(values, weights, most, floor, guess) == (expected, above)
   }
 }

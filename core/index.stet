@@ -1,117 +1,161 @@
-// A hash table of ids, with a filter that says at a glance which hashes it lacks. It keeps no keys,
-// so the caller has to check an id that it's given. Ids are never 0, and are never removed singly.
+// A hash table of ids. It keeps no keys, so the caller has to check an id that it's given.
+//
+// A bucket has four slots, and a word with a byte of the hash in each, or 0 if it's empty. So one
+// load nearly always shows that a hash is absent. An id whose bucket is full is displaced to the
+// next that isn't.
 
 import cpu/simd
-import ./room { resize }
+import ./room { make_room, resize }
 
-// Hashes and slots are looked at this many at a time.
-pub const row_size = 8
+// Hashes are looked up this many at a time.
+pub const row_size = 16
+pub type Row = [u32; row_size]
 
 pub type Index {
-  // Its low bits pick a hash's first slot. A slot has an id in those bits and the rest of the hash
-  // above them, or is 0 if it's empty.
-  mask: u32 = 0,
+  // By bucket. There's a power of two of them.
+  tags: List<u32> = [0],
+
+  // By slot.
+  ids: List<u32> = [0, 0, 0, 0],
+
+  // By id.
   slots: List<u32> = [],
 
-  // Each hash sets two bits in one word.
-  filter: List<u32> = [],
-}
+  displaced: List<Displaced> = [],
+} where tags.size >= 1 and ids.size == 4 * tags.size
 
-// It has no room until it's reset.
+data Displaced { hash: u32, slot: u32 }
+
 pub fn Index.new() -> Index { Index {} }
 
-// The ids that it has room for are those below this.
-pub fn Index.capacity(self) -> Size { @filter.size }
+// Makes room for the ids below `capacity`. Returns true if it had to be emptied for that.
+pub fn Index.grow(edit self, capacity: Size) -> Bool {
+  resize(edit @slots, capacity, 0)
+  if capacity <= @tags.size { return false }
 
-// Empties it, and makes room for the ids below `capacity`.
-pub fn Index.reset(edit self, capacity: Size) {
-  if capacity > @capacity() {
-    words = 1 << u64(max(capacity, row_size) - 1).bit_width()
-    self = Index { mask: u32(2 * words - 1) }
-    resize(edit @slots, 2 * words + row_size, 0)
-    resize(edit @filter, words, 0)
-  } else {
-    @slots.fill(0)
-    @filter.fill(0)
-  }
+  buckets = 1 << u64(capacity - 1).bit_width()
+  (@tags, @ids) = ([0], [0, 0, 0, 0])
+  (@tags, @ids) = (List.filled(buckets, u32(0)), List.filled(4 * buckets, u32(0)))
+  @displaced.clear()
+  true
+}
+
+pub fn Index.clear(edit self) {
+  @tags.fill(0)
+  @displaced.clear()
 }
 
 pub inline fn Index.add(edit self, hash: u32, id: u32) {
-  @filter[@word_of(hash)] |= bits_of(hash)
-  @overwrite(hash, 0, @slot_of(hash, id))
+  var bucket = @bucket_of(hash)
+  while zeros_in(@tags[bucket]) == 0 { bucket = (bucket + 1) % @tags.size }
+  slot = @take_slot(bucket, hash)
+  if bucket != @bucket_of(hash) { @displaced.push(Displaced { hash, slot }) }
+  @fill_slot(slot, id)
 }
 
-// Gives a hash to `to` in place of `from`, which has to have it.
-pub inline fn Index.reassign(edit self, hash: u32, from: u32, to: u32) {
-  @overwrite(hash, @slot_of(hash, from), @slot_of(hash, to))
+// Takes a slot for a hash, if it's plain at a glance that no id has it. Fill the slot before any
+// call but this one.
+pub inline fn Index.take_slot_if_new(edit self, hash: u32) -> u32? {
+  bucket = @bucket_of(hash)
+  tags = @tags[bucket]
+  if zeros_in(tags) == 0 or matches_in(tags, hash) != 0 { return none }
+  @take_slot(bucket, hash)
 }
 
-// If this is false, no id has the hash.
-pub inline fn Index.may_have(self, hash: u32) -> Bool {
-  bits_of(hash) & ~@filter[@word_of(hash)] == 0
+inline fn Index.take_slot(edit self, bucket: Size, hash: u32) -> u32 {
+  shift = zeros_in(@tags[bucket]).trailing_zeros() & 24
+  @tags[bucket] |= tag_of(hash) << shift
+  u32(4 * bucket + (shift >> 3))
 }
 
-// Returns a mask of `may_have` for the row of hashes that begins at `at`.
-pub inline fn Index.may_have_row(self, hashes: [u32], at: Size) -> u32 {
-  simd.enable_gathers()
-  row = hashes[at..at + row_size]
-  last_word = @mask >> 1
-  filter = @filter[..=last_word]
-  var lacking = [u32(0); row_size], found: u32 = 0
-  for k in 0..row_size { lacking[k] = bits_of(row[k]) & ~filter[row[k] & last_word] }
-  for k in 0..row_size {
-    found |= if lacking[k] == 0 { u32(1) << k } else { 0 }
+pub inline fn Index.fill_slot(edit self, slot: u32, id: u32) {
+  @ids[slot] = id
+  @slots[id] = slot
+}
+
+// Gives `to` the hash that `from` had.
+pub inline fn Index.reassign(edit self, from: u32, to: u32) { @fill_slot(@slots[from], to) }
+
+pub inline fn Index.remove_all(edit self, ids: [u32]) {
+  for id in ids { @empty_slot(@slots[id]) }
+
+  // A search stops at a bucket with room, so no id can stay displaced past one.
+  var moving = List<(u32, u32)>()
+  for Displaced { hash, slot } in @displaced.take() {
+    if @tags[slot >> 2] & byte_of(slot) != 0 { moving.push((hash, @ids[slot])) }
+    @empty_slot(slot)
   }
 
-  found
+  for (hash, id) in moving { @add(hash, id) }
 }
 
-// Returns an id that's likely to have the hash, or 0. It may miss one that's there.
-pub inline fn Index.guess(self, hash: u32) -> u32 {
-  at = hash & @mask
-  row = @slots[at..Int(at) + row_size]
-  var found: u32 = 0
-  for k in 0..row_size {
-    found |= if (row[k] ^ hash) & ~@mask == 0 { u32(1) << k } else { 0 }
-  }
+inline fn Index.empty_slot(edit self, slot: u32) { @tags[slot >> 2] &= ~byte_of(slot) }
 
-  row[found.trailing_zeros() % row_size] & if found == 0 { 0 } else { @mask }
-}
-
-// Returns the first id that may have the hash and that `is_it` accepts.
+// Returns an id that may have the hash and that `is_it` accepts.
 pub inline fn Index.find(self, hash: u32, is_it: fn(u32) -> Bool) -> u32? {
-  var at = hash & @mask
+  var bucket = @bucket_of(hash)
   loop {
-    for slot in @slots[at..Int(at) + row_size] {
-      if slot == 0 { return none }
-      if slot ^ hash <= @mask and is_it(slot & @mask) { return slot & @mask }
+    tags = @tags[bucket]
+    if matches_in(tags, hash) != 0 {
+      for k in 0..4 {
+        id = @ids[4 * bucket + k]
+        if (tags >> (8 * k)) & 0xff == tag_of(hash) and is_it(id) { return id }
+      }
     }
 
-    at = (at +% row_size) & @mask
+    if zeros_in(tags) != 0 { return none }
+    bucket = (bucket + 1) % @tags.size
   }
 }
 
-inline fn Index.overwrite(edit self, hash: u32, from: u32, to: u32) {
-  var at = hash & @mask
-  loop {
-    edit row = @slots[at..Int(at) + row_size]
-    var found: u32 = 0
+// Guesses an id for each lane of a row. Lane k has `depths[k]` hashes, which are `stride` apart and
+// begin at `hashes[k]`. The guess is for the last of those that seems to be present, or else is 0.
+pub inline fn Index.guess_row(self, hashes: [u32], stride: Size, depths: [u16]) -> Row {
+  require depths.size == row_size
+
+  simd.enable_gathers()
+  last_bucket = u32(@tags.size - 1)
+  var deepest: u16 = 0, counts: Row = [0; row_size]
+  for k in 0..row_size { deepest = max(deepest, depths[k]) }
+  for k in 0..row_size { counts[k] = depths[k] }
+
+  var buckets: Row = [0; row_size], matches: Row = [0; row_size]
+  for level in 0..deepest {
+    row = hashes[level * stride..][..row_size]
     for k in 0..row_size {
-      found |= if row[k] == from { u32(1) << k } else { 0 }
+      bucket = row[k] & last_bucket
+      found = matches_in(@tags[bucket], row[k])
+      is_hit = (found != 0) & (u32(level) < counts[k])
+      buckets[k] = if is_hit { bucket } else { buckets[k] }
+      matches[k] = if is_hit { found } else { matches[k] }
     }
-
-    if found != 0 {
-      row[found.trailing_zeros()] = to
-      return
-    }
-
-    at = (at +% row_size) & @mask
   }
+
+  var ids: Row = [0; row_size]
+  for k in 0..row_size {
+    found = matches[k]
+    first: u32 = if found & 0x80 != 0 {
+      0
+    } else if found & 0x8000 != 0 {
+      1
+    } else if found & 0x80_0000 != 0 {
+      2
+    } else {
+      3
+    }
+
+    id = @ids[((buckets[k] & last_bucket) <<% 2) | first]
+    ids[k] = if found != 0 { id } else { 0 }
+  }
+
+  ids
 }
 
-inline fn Index.slot_of(self, hash: u32, id: u32) -> u32 { (hash & ~@mask) | id }
-inline fn Index.word_of(self, hash: u32) -> u32 { hash & (@mask >> 1) }
+inline fn Index.bucket_of(self, hash: u32) -> Size { Int(hash) & (@tags.size - 1) }
 
-inline fn bits_of(hash: u32) -> u32 {
-  (u32(1) << Int(hash >> 27)) | (u32(1) << Int((hash >> 22) & 31))
-}
+inline fn tag_of(hash: u32) -> u32 { max(hash >> 24, 1) }
+inline fn byte_of(slot: u32) -> u32 { u32(0xff) << (8 * Int(slot & 3)) }
+
+// This is 0 just if no byte is. Otherwise its lowest bit is the top one of the first byte that is.
+inline fn zeros_in(word: u32) -> u32 { (word -% 0x0101_0101) & ~word & 0x8080_8080 }
+inline fn matches_in(tags: u32, hash: u32) -> u32 { zeros_in(tags ^ (tag_of(hash) * 0x0101_0101)) }

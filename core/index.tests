@@ -1,31 +1,61 @@
-// Few hashes, so that they collide and spill past a row. Some begin at the last slot.
-table Hash | value: u32 {
-  zero     | 0
-  one      | 1
-  tagged   | 0x8000_0001
-  last     | 0xffff_ffff
-  near_end | 0x1234_fffd
+// Few hashes, so that they collide and fill their buckets. Some are for the last bucket.
+table Hash  | value: u32 {
+  zero      | 0
+  same_tag  | 0x0100_0000
+  other_tag | 0x8000_0000
+  next      | 1
+  last      | 0xffff_ffff
 }
 
-test "each id is found by its hash, however they collide" (hashes: List<Hash>, moved: u8) {
+type Step = add(Hash) | add_if_new(Hash) | move_oldest | remove_every(Every)
+type Every = Int where 2 <= it <= 4
+
+test "each id is found by its hash, however they collide" (steps: List<Step>) {
+  var index = Index.new(), model = List<(u32, u32)>(), gone = List<(u32, u32)>()
+  _ = index.grow(steps.size + 1)
+  for at, step in steps {
+    id = u32(at + 1)
+    match step {
+      :add(hash) => {
+        index.add(hash.value, id)
+        model.push((hash.value, id))
+      }
+      :add_if_new(hash) => if index.take_slot_if_new(hash.value) is some(slot) {
+        expect model.all(entry => entry.0 != hash.value)
+        index.fill_slot(slot, id)
+        model.push((hash.value, id))
+      }
+      :move_oldest => if model.size > 0 {
+        index.reassign(model[0].1, id)
+        gone.push(model[0])
+        model[0].1 = id
+      }
+      :remove_every(n) => {
+        leaving = model.filter(entry => entry.1 % n == 0)
+        index.remove_all(leaving.map(entry => entry.1))
+        model.retain(entry => entry.1 % n != 0)
+        gone.extend(leaving)
+      }
+    }
+  }
+
+  for (hash, id) in model { expect index.find(hash, other => other == id) == id }
+  for (hash, id) in gone { expect index.find(hash, other => other == id) is none }
+
+  index.clear()
+  for hash in Hash.all { expect index.find(hash.value, _ => true) is none }
+}
+
+test "a guess is for the last of a lane's hashes that's present" {
   var index = Index.new()
-  spare = u32(hashes.size + 1)
-  index.reset(spare + 1)
-  for at, hash in hashes { index.add(hash.value, u32(at + 1)) }
-  if hashes.get(moved) is some(hash) { index.reassign(hash.value, u32(moved) + 1, spare) }
+  _ = index.grow(64)
 
-  for at, hash in hashes {
-    id = if at == moved { spare } else { u32(at + 1) }
-    expect index.may_have(hash.value) and index.find(hash.value, other => other == id) == id
-    expect index.find(hash.value, other => other == u32(moved) + 1) is none
-  }
+  // These share a bucket, so each is in another slot.
+  for id in 1..=u32(4) { index.add(id << 24, id) }
 
-  row = List.filled_by(row_size, k => Hash.all[k % Hash.all.size].value)
-  for k, hash in row {
-    expect (index.may_have_row(row, 0) >> k) & 1 == u32(Int(index.may_have(hash)))
-  }
-
-  index.reset(1)
-  expect index.may_have_row(row, 0) == 0
-  for hash in row { expect index.find(hash, _ => true) is none }
+  var hashes = List.filled(3 * row_size, u32(9 << 24)), depths = List.filled(row_size, u16(3))
+  for k in 0..4 { hashes[row_size + k] = u32(k + 1) << 24 }
+  (hashes[0], hashes[4], hashes[2 * row_size + 4]) = (4 << 24, 2 << 24, 3 << 24)
+  depths[4] = 2
+  expect index.guess_row(hashes, row_size, depths)[..6] == [1, 2, 3, 4, 2, 0]
 }

@@ -7,31 +7,21 @@
 
 part tree/chunks, tree/folding, tree/spots
 
+import hint
 import masks
-import ./batch { Batch, Item }
-import ./cutoff { find_cutoff, mask_where }
-import ./hashing { HashKey, block_size, first_bytes, slashes_at }
-import ./index { Index }
-import ./room { make_room, resize }
+import ./batch { Batch }
+import ./cutoff { find_cutoff, mask_where, take_first }
+import ./index { Index, row_size }
+import ./paths
+import ./room { resize }
+import ./spelling { HashKey, Head, end_of_level, head_size, is_long }
 import ./terms { Bounds, Limits, Request, Spot }
 
-// The counters of the branches along one path, from level `first` to level `last`.
-data Run {
-  // Where the last branch's whole path is in the text. It ends with a slash, where the next run's
-  // begins.
-  start: Size = 0,
+// A run has the counters of the branches along one path, from level `first` to level `last`.
+data Run { parent: u32 = 0, first: u16 = 0, last: u16 = 0 }
 
-  // How far apart their bounds are, which is what `max_error` was when they were made.
-  doubt: Int = 0,
-
-  parent: u32 = 0,
-  hash: u32 = 0,
-  first: u16 = 0,
-  last: u16 = 0,
-}
-
-// The root's run stands for level 0. It has no text, isn't indexed and is counted by the caller.
-pub const root: u32 = 0
+// The root's run stands for level 0. It isn't indexed, and the caller keeps its count.
+const root: u32 = 0
 
 pub type Tree {
   pub readonly limits: Limits,
@@ -46,27 +36,43 @@ pub type Tree {
   // The counters in use, including the root's.
   pub readonly counters: Int = 1,
 
-  // These three go by a run's id, and are in use below `size`. A fold scans the last two, which
-  // have each run's upper bound and its number of counters.
-  size: Size = 1,
-  runs: List<Run> = [],
-  uppers: List<Int> = [],
-  weights: List<u16> = [],
+  // These go by a run's id. Apart from the root's, an id is in use just if its upper bound is above
+  // `max_error`. A run's doubt is how far apart its bounds are, and its weight is its number of
+  // counters. Its text is that of its last branch.
+  runs: List<Run> = [Run {}],
+  uppers: List<Int> = [0],
+  doubts: List<Int> = [0],
+  weights: List<u16> = [0],
+  heads: List<Head> = [[0; head_size]],
+  long_texts: Map<u32, List<u8>> = Map(),
 
-  // A block can be read or written anywhere up to `text_size`.
-  text_size: Size = 0,
-  text: List<u8> = [],
+  // The ids below `size` are either in use or free.
+  size: Size = 1,
+  free: List<u32> = [],
 
   index: Index = Index.new(),
 }
+  where uppers.size == runs.size
+    and doubts.size == runs.size
+    and weights.size == runs.size
+    and heads.size == runs.size
 
 // Where a path leaves the tree, which is at level `level` of the run `id`.
 data Place { id: u32, level: Size }
 
 pub fn Tree.new(limits: Limits, key: HashKey) -> Tree {
-  var tree = Tree { limits, key }
-  tree.make_room_for(0, 0)
-  tree
+  claim result.limits == limits
+
+  Tree { limits, key }
+}
+
+// Forgets all the counts, and keeps the memory.
+pub fn Tree.clear(edit self) {
+  @uppers[..@size].fill(0)
+  @long_texts = Map()
+  @free.clear()
+  @index.clear()
+  (@max_error, @last_rise, @counters, @size) = (0, 0, 1, 1)
 }
 
 pub fn Tree.new_batch(self) -> Batch { Batch.new(@limits.reach, @key) }
@@ -75,32 +81,40 @@ pub fn Tree.new_batch(self) -> Batch { Batch.new(@limits.reach, @key) }
 pub fn Tree.add(edit self, batch: Batch) {
   require batch.key == @key, batch.reach == @limits.reach
 
-  var rest = batch.items[..]
-  while rest.size > 0 {
-    sure_to_fit = min(min(rest.size, chunk_size), @room() / batch.depth)
+  if batch.depth == 0 { return }
+  var done: Size = 0
+  while done < batch.size {
+    sure_to_fit = min(min(batch.size - done, chunk_size), @room() / batch.depth)
     if sure_to_fit >= least_chunk {
-      @add_chunk(batch, rest[..sure_to_fit])
-      rest = rest[sure_to_fit..]
+      @add_chunk(batch, done, sure_to_fit)
+      done += sure_to_fit
     } else {
-      @add_one(batch, rest[0])
-      rest = rest[1..]
+      @add_one(batch, done)
+      done += 1
     }
   }
 }
 
-simd fn Tree.add_one(edit self, batch: Batch, item: Item) {
-  var place = @find(batch, item)
-  if item.depth - place.level > @room() {
+simd fn Tree.add_one(edit self, batch: Batch, i: Size) {
+  hint.no_inline()
+  depth = batch.depths[i]
+  var place = @find(batch, i)
+  if depth - place.level > @room() {
     @fold()
-    place = @find(batch, item)
+    place = @find(batch, i)
   }
 
-  @make_room_for(2, 2 * item.size)
-  var id = place.id
-  if place.level < @runs[id].last { id = @split(id, batch, item) }
-  if place.level < item.depth { @add_leaf(id, place.level, batch, item) }
+  @make_room_for(2)
+  var id = @run_ending_at(place)
+  if place.level < depth {
+    leaf = @new_id()
+    @index.add(batch.hash_below(i, place.level), leaf)
+    @put_leaf(leaf, id, u16(place.level), depth, batch.heads[i], batch.bytes[i])
+    if batch.long_path(i) is some(text) { @long_texts[leaf] = text }
+  }
+
   while id != root {
-    @uppers[id] += item.bytes
+    @uppers[id] += batch.bytes[i]
     id = @runs[id].parent
   }
 }
@@ -108,15 +122,12 @@ simd fn Tree.add_one(edit self, batch: Batch, item: Item) {
 // How many more counters the budget allows.
 fn Tree.room(self) -> Int { @limits.budget - @counters }
 
-inline fn Tree.find(self, batch: Batch, item: Item) -> Place {
-  for level in reverse 1..=Int(item.depth) {
-    hash = batch.hashes[item.first_hash + level - 1]
-    if not @index.may_have(hash) { continue }
-
+inline fn Tree.find(self, batch: Batch, i: Size) -> Place {
+  for above in reverse 0..Int(batch.depths[i]) {
     var shared: Size = 0
-    found = @index.find(hash, id => {
-      shared = @compare(@runs[id], batch, item).0
-      @runs[id].first == level and shared >= level
+    found = @index.find(batch.hash_below(i, above), id => {
+      shared = @shared_levels(id, batch, i)
+      @runs[id].first == above + 1 and shared > above
     })
 
     if found is some(id) { return Place { id, level: shared } }
@@ -125,130 +136,117 @@ inline fn Tree.find(self, batch: Batch, item: Item) -> Place {
   Place { id: root, level: 0 }
 }
 
-// Returns how many levels an item's path shares with a run's. If that's not all of the run's, it
-// also returns the size of their text.
-inline fn Tree.compare(self, run: Run, batch: Batch, item: Item) -> (Size, Size) {
-  var (slashes, is_over) = shared_slashes(@text, run.start, batch.text, item.start, item.size)
-  var levels = (slashes & ~1).count_ones(), size = slashes.bit_width(), done: Size = 0
-  while not is_over and levels < run.last {
-    hint.cold_path()
-    done += block_size
-    (slashes, is_over) =
-      shared_slashes(@text, run.start + done, batch.text, item.start + done, item.size - done)
-    levels += slashes.count_ones()
-    if slashes != 0 { size = done + slashes.bit_width() }
+// Returns how many levels a request's path shares with a run's.
+inline fn Tree.shared_levels(self, id: u32, batch: Batch, i: Size) -> Size {
+  most = Int(min(@runs[id].last, batch.depths[i]))
+  shared = spelling.shared_in_heads(batch.heads[i], @heads[id])
+  if shared < most and batch.long_path(i) is some(path) and @heads[id] == batch.heads[i] {
+    return spelling.shared_in_texts(path, @text_of(id))
   }
 
-  (min(levels, Int(run.last)), size)
+  min(shared, most)
 }
 
-// Compares a block of two texts, of which the second has `size` bytes left. Returns a mask of the
-// slashes before the first difference, and whether there is one.
-inline fn shared_slashes(a: [u8], a_at: Size, b: [u8], b_at: Size, size: Size) -> (u64, Bool) {
-  ours = a[a_at..a_at + block_size]
-  theirs = b[b_at..b_at + block_size]
-  same = masks.bitmask_x64(k => ours[k] == theirs[k]) & first_bytes(size)
-  (slashes_at(theirs, 0) & same & ~(same +% 1), same != u64.max_value())
+// Returns a run's text, which may have other bytes after it.
+inline fn Tree.text_of(self, id: u32) -> [u8] {
+  if is_long(@heads[id], @runs[id].last) { @long_texts[id] } else { @heads[id] }
 }
 
-// Makes a run of the counters that an item shares with the run `id`, and returns it. The rest keep
-// the old id, so that their children needn't change.
-inline fn Tree.split(edit self, id: u32, batch: Batch, item: Item) -> u32 {
+// Returns the run that ends at a place, splitting the one that's there if it goes on. The lower
+// part keeps its id, so that its children needn't change.
+inline fn Tree.run_ending_at(edit self, place: Place) -> u32 {
+  Place { id, level } = place
   whole = @runs[id]
-  (level, size) = @compare(whole, batch, item)
-  top = @push(Run { ..whole, last: u16(level) }, @uppers[id], batch.text, item.start, size)
-  @index.reassign(whole.hash, id, top)
+  if level == whole.last { return id }
 
-  hash = @key.hash(@text, whole.start, next_slash(@text, whole.start + size) - whole.start)
-  @runs[id] = Run { ..whole, parent: top, hash, first: u16(level + 1) }
-  @weights[id] = u16(whole.last - level)
+  top = @new_id()
+  text = @text_of(id)
+  end = end_of_level(text, level)
+  hash = @key.hash(text[..=paths.child_end(text, end)])
+  if end >= head_size { @long_texts[top] = copy text[..=end] }
+
+  @put_run(top, Run { ..whole, last: u16(level) })
+  @put_run(id, Run { ..whole, parent: top, first: u16(level + 1) })
+  (@uppers[top], @doubts[top], @heads[top]) = (@uppers[id], @doubts[id], @heads[id])
+  @index.reassign(id, top)
   @index.add(hash, id)
   top
 }
 
-inline fn next_slash(text: [u8], from: Size) -> Size {
-  var at = from
-  loop {
-    slashes = slashes_at(text, at)
-    if slashes != 0 { return at + slashes.trailing_zeros() }
-    at += block_size
-  }
+// Gives counters to a path's branches below `level`, and counts a request in them. It's up to the
+// caller to index the run, and to keep its text if that's long.
+inline fn Tree.put_leaf(
+  edit self,
+  id: u32,
+  parent: u32,
+  level: u16,
+  depth: u16,
+  head: Head,
+  bytes: Int,
+) {
+  @put_run(id, Run { parent, first: level + 1, last: depth })
+  @uppers[id] = @max_error + bytes
+  @doubts[id] = @max_error
+  @heads[id] = head
+  @counters += depth - level
 }
 
-// Gives counters to an item's branches below `level`, and counts its bytes in them.
-inline fn Tree.add_leaf(edit self, parent: u32, level: Size, batch: Batch, item: Item) {
-  hash = batch.hashes[item.first_hash + level]
-  run = Run { doubt: @max_error, parent, hash, first: u16(level + 1), last: item.depth }
-  id = @push(run, @max_error + item.bytes, batch.text, item.start, item.size)
-  @index.add(hash, id)
-  @counters += item.depth - level
-}
-
-// Stores a run, with a copy of its text, and returns its id. There has to be room.
-inline fn Tree.push(edit self, run: Run, upper: Int, text: [u8], start: Size, size: Size) -> u32 {
-  id = @size
-  @size += 1
-  @runs[id] = Run { ..run, start: @text_size }
-  @uppers[id] = upper
+inline fn Tree.put_run(edit self, id: u32, run: Run) {
+  @runs[id] = run
   @weights[id] = run.last - run.first + 1
-
-  var done: Size = 0
-  loop {
-    @text[@text_size + done..][..block_size].copy_from(text[start + done..][..block_size])
-    done += block_size
-    if done >= size { break }
-  }
-
-  @text_size += size
-  u32(id)
 }
 
-// Makes room for some more runs, whose paths have `bytes` bytes in all.
-inline fn Tree.make_room_for(edit self, runs: Size, bytes: Size) {
-  make_room(edit @text, @text_size + bytes + block_size, 0)
+inline fn Tree.new_id(edit self) -> u32 { @free.pop() else panic("room was made for the run") }
+
+// Makes sure of ids for some more runs.
+inline fn Tree.make_room_for(edit self, runs: Size) {
+  if @free.size < runs { @add_ids(runs - @free.size) }
+}
+
+simd fn Tree.add_ids(edit self, count: Size) {
+  hint.no_inline()
 
   // Each run has a counter, so there are never more of them than the budget.
-  size = min(@size + runs, @limits.budget)
-  if size > @runs.size { @grow(min(size + @size / 8, @limits.budget)) }
+  size = min(@size + count, @limits.budget)
+  if size > @runs.size { @grow(min(size + @size / 16, @limits.budget)) }
+  for id in reverse @size..size { @free.push(u32(id)) }
+  @size = size
 }
 
-fn Tree.grow(edit self, size: Size) {
+simd fn Tree.grow(edit self, size: Size) {
   resize(edit @runs, size, Run {})
   resize(edit @uppers, size, 0)
+  resize(edit @doubts, size, 0)
   resize(edit @weights, size, 0)
-  if size > @index.capacity() { @reindex() }
+  resize(edit @heads, size, [0; head_size])
+  if not @index.grow(size) { return }
+
+  for id in 1..u32(@size) {
+    if not @is_in_use(id) { continue }
+    text = @text_of(id)
+    @index.add(@key.hash(text[..=end_of_level(text, @runs[id].first)]), id)
+  }
 }
 
-simd fn Tree.reindex(edit self) {
-  @index.reset(@runs.size)
-  for id in 1..@size { @index.add(@runs[id].hash, u32(id)) }
-}
+fn Tree.is_in_use(self, id: u32) -> Bool { @uppers[id] > @max_error }
 
 // Returns bounds on the bytes under any branch, whether or not it has a counter. `total` is the
 // root's count.
 pub simd fn Tree.bounds(self, branch: [u8], total: Int) -> Bounds {
   var batch = @new_batch()
   _ = batch.fill([Request { path: branch, bytes: 1 }])
-
-  var nearest = Bounds { lower: total, upper: total }
-  if batch.items.first() is some(item) {
-    place = @find(batch, item)
-    nearest = if place.level == item.depth {
-      @bounds_of(place.id)
-    } else {
-      Bounds { lower: 0, upper: @max_error }
-    }
+  place = @find(batch, 0)
+  nearest = if place.level == batch.depths[0] {
+    @bounds_of(place.id, total)
+  } else {
+    Bounds { lower: 0, upper: @max_error }
   }
 
   // A branch that's out of reach may have had any part of its nearest ancestor's traffic.
   if batch.truncated == 0 { nearest } else { Bounds { lower: 0, upper: nearest.upper } }
 }
 
-fn Tree.bounds_of(self, id: u32) -> Bounds {
-  Bounds { lower: @uppers[id] - @runs[id].doubt, upper: @uppers[id] }
-}
-
-// Returns where a run's text ends.
-inline fn Tree.end_of(self, id: Size) -> Size {
-  if id + 1 < @size { @runs[id + 1].start } else { @text_size }
+fn Tree.bounds_of(self, id: u32, total: Int) -> Bounds {
+  upper = if id == root { total } else { @uppers[id] }
+  Bounds { lower: upper - @doubts[id], upper }
 }

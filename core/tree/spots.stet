@@ -4,12 +4,12 @@ part of tree
 
 // Returns the branches that are sure to have at least `threshold` bytes of their own, busiest
 // first. `total` is the root's count.
-pub fn Tree.find_spots(self, total: Int, threshold: Int) -> List<Spot> {
+pub simd fn Tree.find_spots(self, total: Int, threshold: Int) -> List<Spot> {
   // A heavy run's parent is heavy too, and comes after it here. Only a run's last branch can be a
   // spot, as those above it have had no other bytes.
   var heavy: List<u32> = [root]
-  for id in 1..@size {
-    if @bounds_of(u32(id)).lower >= threshold { heavy.push(u32(id)) }
+  for id in 1..u32(@size) {
+    if @is_in_use(id) and @bounds_of(id, total).lower >= threshold { heavy.push(id) }
   }
 
   heavy.sort_by_int(id => -Int(@runs[id].last))
@@ -18,7 +18,7 @@ pub fn Tree.find_spots(self, total: Int, threshold: Int) -> List<Spot> {
   var explained_under = Map<u32, Bounds>(), spots = List<Spot>()
   nothing = Bounds { lower: 0, upper: 0 }
   for id in heavy {
-    all = if id == root { Bounds { lower: total, upper: total } } else { @bounds_of(id) }
+    all = @bounds_of(id, total)
     below = explained_under.get(id) else nothing
     var explained = Bounds { lower: below.lower, upper: min(below.upper, all.upper) }
 
@@ -41,6 +41,7 @@ pub fn Tree.find_spots(self, total: Int, threshold: Int) -> List<Spot> {
   spots
 }
 
-fn Tree.path_of(self, id: u32) -> [u8] {
-  if id == root { "" } else { @text[@runs[id].start..@end_of(id) - 1] }
+inline fn Tree.path_of(self, id: u32) -> [u8] {
+  text = @text_of(id)
+  text[..end_of_level(text, @runs[id].last)]
 }

@@ -57,19 +57,19 @@ func (p *parcel) fill(batch []Request, maxPathBytes int) ([]Request, error) {
 		if len(path) > maxPathBytes {
 			path = path[:maxPathBytes+1]
 		}
-		if used+len(path) >= len(text) {
-			text = slices.Grow(text[:used], len(path)+1)
+		if used+len(path)+C.hotspot_spare_text > len(text) {
+			text = slices.Grow(text[:used], len(path)+C.hotspot_spare_text)
 			text = text[:cap(text)]
 		}
 		copy(text[used:], path)
-		used += len(path) + 1
+		used += len(path)
 		requests[i] = C.hotspot_PackedRequest{path_size: C.int64_t(len(path)), bytes: C.int64_t(request.Bytes)}
 	}
 	p.text, p.requests = text, requests
 
 	return batch[len(requests):], attempt(func() C.hotspot_TryStatus {
 		return C.hotspot_try_Parcel_fill(&p.state.heap, &p.state.handle,
-			C.hotspot_Bytes{data: (*C.uint8_t)(unsafe.SliceData(text)), size: C.size_t(used)},
+			C.hotspot_Bytes{data: (*C.uint8_t)(unsafe.SliceData(text)), size: C.size_t(len(text))},
 			C.hotspot_PackedRequestSlice{data: unsafe.SliceData(requests), size: C.size_t(len(requests))},
 			&p.state.filled)
 	})
