@@ -34,6 +34,7 @@ import (
 	"math"
 	"runtime"
 	"sync"
+	"sync/atomic"
 	"unsafe"
 )
 
@@ -94,18 +95,22 @@ type Report struct {
 // A Finder counts the traffic of the current interval. Any number of goroutines may use it at once.
 type Finder struct {
 	maxPathBytes int
-	parcels      chan *parcel // those that aren't in use
+	failure      atomic.Pointer[error] // what every call returns, once it has stopped or is closed
 	closing      sync.Once
 
-	mu      sync.Mutex
-	state   *C.state // nil once it's closed
-	handle  *C.hotspot_Finder
-	total   int64 // the bytes that this interval has accepted
-	stopped error
-}
+	// queue.go explains these.
+	adding        chan struct{} // has a token for each call of Add that's running
+	spare, queued chan *parcel
+	hasCounter    atomic.Bool
 
-// How many batches can be got ready at once.
-const parcelCount = 4
+	// This puts the batches and the other calls in one order. It's taken before counting.
+	ordering sync.Mutex
+	total    int64 // the bytes that this interval has accepted, including those that are queued
+
+	counting sync.Mutex
+	state    *C.state
+	handle   *C.hotspot_Finder
+}
 
 // New returns a Finder with no traffic. Close it to free its memory.
 func New(options Options) (*Finder, error) {
@@ -118,7 +123,9 @@ func New(options Options) (*Finder, error) {
 	*state = C.state{}
 	f := &Finder{
 		maxPathBytes: int(settings.max_path_bytes),
-		parcels:      make(chan *parcel, parcelCount),
+		adding:       make(chan struct{}, mostAdding),
+		spare:        make(chan *parcel, parcelCount),
+		queued:       make(chan *parcel, parcelCount),
 		state:        state,
 		handle:       C.finder_of(state),
 	}
@@ -128,14 +135,10 @@ func New(options Options) (*Finder, error) {
 	if err == nil && state.made.kind != C.hotspot_FinderOrInvalidOption_ok {
 		err = fmt.Errorf("%w: %s", ErrOptions, optionRules[C.invalid_option(state)])
 	}
-	if err != nil {
-		f.free()
-		return nil, err
-	}
-	for range parcelCount {
-		p, parcelErr := newParcel(f.handle)
-		f.parcels <- p
-		err = cmp.Or(err, parcelErr)
+	for err == nil && len(f.spare) < parcelCount {
+		var p *parcel
+		p, err = newParcel(f.handle)
+		f.spare <- p
 	}
 	if err != nil {
 		f.Close()
@@ -153,33 +156,61 @@ var optionRules = [...]string{
 // Add counts all of a batch, or returns an error and counts none of it. It keeps no reference to
 // the batch, so the caller may reuse it.
 func (f *Finder) Add(batch []Request) error {
-	p := <-f.parcels
-	defer func() { f.parcels <- p }()
-
-	// The first parcel is filled before the lock is taken, and most batches need no other.
-	var rest []Request
-	var err error
-	bytes, isValid := totalOf(batch)
-	if isValid {
-		rest, err = p.fill(batch, f.maxPathBytes)
+	f.adding <- struct{}{}
+	defer func() { <-f.adding }()
+	if err := f.err(); err != nil {
+		return err
 	}
 
-	f.mu.Lock()
-	defer f.mu.Unlock()
+	// The first parcel is filled before the batch takes its turn, and most batches need no other.
+	p := <-f.spare
+	bytes, isValid := totalOf(batch)
+	var rest []Request
+	if isValid {
+		rest = f.fill(p, batch)
+	}
+
+	f.ordering.Lock()
+	defer f.ordering.Unlock()
 	if !isValid || bytes > math.MaxInt64-f.total {
+		f.spare <- p
 		return f.refuse(batch)
 	}
 	f.total += bytes
-	for {
-		f.stopped = cmp.Or(f.stopped, err)
-		err = f.call(func() C.hotspot_TryStatus {
-			return C.hotspot_try_Finder_add_parcel(&f.state.heap, f.handle, &p.state.handle, &f.state.added)
-		})
-		if err != nil || len(rest) == 0 {
-			return err
-		}
-		rest, err = p.fill(rest, f.maxPathBytes)
+
+	for len(rest) > 0 {
+		f.enqueue(p)
+		p = <-f.spare
+		rest = f.fill(p, rest)
 	}
+	if len(batch) >= leastQueued {
+		f.enqueue(p)
+	} else {
+		f.counting.Lock()
+		f.countQueued()
+		f.count(p)
+		f.counting.Unlock()
+		f.spare <- p
+	}
+	return f.err()
+}
+
+// fill puts the first requests of a batch in a parcel, and returns the rest.
+func (f *Finder) fill(p *parcel, batch []Request) []Request {
+	rest, err := p.fill(batch, f.maxPathBytes)
+	if err != nil {
+		f.stop(err)
+		return nil
+	}
+	return rest
+}
+
+// count adds a parcel whose bytes fit the total. If that stops the finder, later calls will say so.
+// The caller holds f.counting.
+func (f *Finder) count(p *parcel) {
+	_ = f.call(func() C.hotspot_TryStatus {
+		return C.hotspot_try_Finder_add_parcel(&f.state.heap, f.handle, &p.state.handle, &f.state.added)
+	})
 }
 
 // totalOf adds up a batch's bytes. It returns false if a count is negative, or the sum overflows.
@@ -192,13 +223,17 @@ func totalOf(batch []Request) (int64, bool) {
 	return total, signs >= 0
 }
 
-// refuse has the library say why a batch's bytes don't fit. The caller holds the lock.
+// refuse has the library say why a batch's bytes don't fit. The caller holds f.ordering.
 func (f *Finder) refuse(batch []Request) error {
 	requests := make([]C.hotspot_Request, len(batch))
 	for i, request := range batch {
 		requests[i].bytes = C.int64_t(request.Bytes)
 	}
 	slice := C.hotspot_RequestSlice{data: unsafe.SliceData(requests), size: C.size_t(len(requests))}
+
+	f.counting.Lock()
+	defer f.counting.Unlock()
+	f.countQueued()
 	err := f.call(func() C.hotspot_TryStatus {
 		return C.hotspot_try_Finder_add(&f.state.heap, f.handle, slice, &f.state.added)
 	})
@@ -218,8 +253,8 @@ func (f *Finder) Bounds(branch string) (Bounds, error) {
 	var pinner runtime.Pinner
 	defer pinner.Unpin()
 
-	f.mu.Lock()
-	defer f.mu.Unlock()
+	f.lock()
+	defer f.unlock()
 	var bounds C.hotspot_Bounds
 	err := f.call(func() C.hotspot_TryStatus {
 		return C.hotspot_try_Finder_bounds(&f.state.heap, f.handle, lend(&pinner, branch), &bounds)
@@ -246,24 +281,24 @@ func (f *Finder) EndInterval(share float64) (Report, error) {
 // Close frees the Finder's memory. It's safe to call more than once.
 func (f *Finder) Close() {
 	f.closing.Do(func() {
-		var parcels [parcelCount]*parcel
-		for i := range parcels {
-			parcels[i] = <-f.parcels
+		for range mostAdding {
+			f.adding <- struct{}{}
 		}
-		f.free()
-		for _, p := range parcels {
-			p.close()
-			f.parcels <- p
+		f.failure.Store(&ErrClosed)
+		for range mostAdding {
+			<-f.adding
 		}
-	})
-}
 
-func (f *Finder) free() {
-	f.mu.Lock()
-	defer f.mu.Unlock()
-	C.hotspot_free_heap(&f.state.heap)
-	C.free(unsafe.Pointer(f.state))
-	f.state, f.handle = nil, nil
+		// No call of Add has a parcel now, so after this they're all spare.
+		f.lock()
+		defer f.unlock()
+		for len(f.spare) > 0 {
+			(<-f.spare).close()
+		}
+		C.hotspot_free_heap(&f.state.heap)
+		C.free(unsafe.Pointer(f.state))
+		f.state, f.handle = nil, nil
+	})
 }
 
 // report has fill write a report to the state, and then moves that to Go's memory.
@@ -274,8 +309,8 @@ func (f *Finder) report(share float64, fill func(parts C.int64_t) C.hotspot_TryS
 	}
 	parts := C.int64_t(math.Round(share * C.hotspot_whole_share))
 
-	f.mu.Lock()
-	defer f.mu.Unlock()
+	f.lock()
+	defer f.unlock()
 	if err := f.call(func() C.hotspot_TryStatus { return fill(parts) }); err != nil {
 		return Report{}, err
 	}
@@ -285,15 +320,28 @@ func (f *Finder) report(share float64, fill func(parts C.int64_t) C.hotspot_TryS
 	})
 }
 
-// call makes one call into the library, if the Finder is still usable. The caller holds the lock.
+// call makes one call into the library, if the Finder is still usable. The caller holds f.counting.
 func (f *Finder) call(try func() C.hotspot_TryStatus) error {
-	if f.state == nil {
-		return ErrClosed
+	if err := f.err(); err != nil {
+		return err
 	}
-	if f.stopped == nil {
-		f.stopped = attempt(try)
+	err := attempt(try)
+	if err != nil {
+		f.stop(err)
 	}
-	return f.stopped
+	return err
+}
+
+func (f *Finder) stop(err error) {
+	f.failure.CompareAndSwap(nil, &err)
+}
+
+// err returns why the Finder can't be used any more, or nil if it can.
+func (f *Finder) err() error {
+	if err := f.failure.Load(); err != nil {
+		return *err
+	}
+	return nil
 }
 
 // attempt makes one call into the library, and returns an error if it stopped.

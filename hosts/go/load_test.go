@@ -4,7 +4,6 @@ import (
 	"fmt"
 	"math"
 	"math/rand"
-	"sync"
 	"testing"
 )
 
@@ -39,17 +38,11 @@ func gatewayTraffic(size int) []Request {
 
 // addAll shares out the requests among some goroutines, which add them in batches.
 func addAll(t testing.TB, f *Finder, requests []Request, batch, goroutines int) {
-	var adding sync.WaitGroup
-	for worker := range goroutines {
-		adding.Add(1)
-		go func() {
-			defer adding.Done()
-			for at := worker * batch; at < len(requests); at += goroutines * batch {
-				add(t, f, requests[at:min(at+batch, len(requests))]...)
-			}
-		}()
-	}
-	adding.Wait()
+	together(goroutines, func(worker int) {
+		for at := worker * batch; at < len(requests); at += goroutines * batch {
+			add(t, f, requests[at:min(at+batch, len(requests))]...)
+		}
+	})
 }
 
 // BenchmarkGateway pushes 20 million requests, in ten intervals. An interval starts from nothing, so
@@ -72,13 +65,9 @@ func BenchmarkGateway(b *testing.B) {
 	}
 }
 
-// bytesHeld returns the memory that a finder has now, in C and in Go. Nothing else may be using it.
+// bytesHeld returns the memory that the library has for a finder. No call of Add may be running.
 func bytesHeld(f *Finder) int {
-	held := int(f.state.heap.size)
-	for range parcelCount {
-		p := <-f.parcels
-		held += int(p.state.heap.size) + cap(p.text) + 16*cap(p.requests)
-		f.parcels <- p
-	}
-	return held
+	held := 0
+	eachParcel(f, func(p *parcel) { held += int(p.state.heap.size) })
+	return held + int(f.state.heap.size)
 }

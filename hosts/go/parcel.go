@@ -15,6 +15,7 @@ import "C"
 
 import (
 	"slices"
+	"sync"
 	"unsafe"
 )
 
@@ -23,12 +24,18 @@ const parcelText = 64 << 10
 
 // A parcel holds some requests that are ready to be counted. One goroutine uses it at a time.
 type parcel struct {
-	state *C.parcel_state // nil once it's closed
+	state *C.parcel_state
+}
 
-	// The library is given copies of the paths, since pinning each one takes far longer.
+// The library is given copies of the paths, since pinning each one takes far longer.
+type packing struct {
 	text     []byte
 	requests []C.hotspot_PackedRequest
 }
+
+var packings = sync.Pool{New: func() any {
+	return &packing{requests: make([]C.hotspot_PackedRequest, C.hotspot_parcel_size)}
+}}
 
 // newParcel returns an empty parcel for a finder that nothing else is using.
 func newParcel(finder *C.hotspot_Finder) (*parcel, error) {
@@ -42,12 +49,12 @@ func newParcel(finder *C.hotspot_Finder) (*parcel, error) {
 // fill replaces the contents with the first requests of a batch whose byte counts have been checked,
 // and returns the rest.
 func (p *parcel) fill(batch []Request, maxPathBytes int) ([]Request, error) {
-	if p.state == nil {
-		return nil, ErrClosed
-	}
-	count := min(len(batch), C.hotspot_parcel_size)
-	requests := slices.Grow(p.requests[:0], count)[:count]
-	text, used := p.text, 0
+	packed := packings.Get().(*packing)
+	defer packings.Put(packed)
+
+	count := min(len(batch), len(packed.requests))
+	requests := packed.requests[:count]
+	text, used := packed.text, 0
 	for i, request := range batch[:count] {
 		if used >= parcelText {
 			requests = requests[:i]
@@ -65,7 +72,7 @@ func (p *parcel) fill(batch []Request, maxPathBytes int) ([]Request, error) {
 		used += len(path)
 		requests[i] = C.hotspot_PackedRequest{path_size: C.int64_t(len(path)), bytes: C.int64_t(request.Bytes)}
 	}
-	p.text, p.requests = text, requests
+	packed.text = text
 
 	return batch[len(requests):], attempt(func() C.hotspot_TryStatus {
 		return C.hotspot_try_Parcel_fill(&p.state.heap, &p.state.handle,
@@ -78,5 +85,4 @@ func (p *parcel) fill(batch []Request, maxPathBytes int) ([]Request, error) {
 func (p *parcel) close() {
 	C.hotspot_free_heap(&p.state.heap)
 	C.free(unsafe.Pointer(p.state))
-	*p = parcel{}
 }
