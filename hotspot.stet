@@ -92,9 +92,9 @@ export fn Finder.new_parcel(self) -> Parcel {
   Parcel { batch: @tree.new_batch() }
 }
 
-// Replaces the contents, or fails and leaves them. `text` has the requests' paths one after
-// another, and is read faster if it then has `spare_text` more bytes. A path may be cut off one
-// byte past `max_path_bytes`.
+// Replaces the contents, or fails and leaves them. `text` has the requests' paths in order, each
+// followed by a slash, and is read faster if it then has `spare_text` more bytes. A path may be cut
+// off one byte past `max_path_bytes`.
 export fn Parcel.fill(edit self, text: [u8], requests: [PackedRequest]) fails Refusal {
   require requests.size <= parcel_size
   claim succeeds

@@ -86,7 +86,7 @@ fn Pair.add(edit self, batch: [Request]) {
 
 // Gives the fast finder its requests in a parcel, as Go does.
 fn Pair.add_parcel(edit self, edit parcel: Parcel, batch: [Request]) {
-  text = batch.flat_map(request => copy request.path)
+  text = batch.flat_map(request => concat([request.path, "/"]))
   packed =
     batch.map(request => PackedRequest { path_size: request.path.size, bytes: request.bytes })
   refusal = refusal_of(() => {

@@ -24,9 +24,10 @@ pub type Batch {
   pub readonly depths: List<u16> = [],
   pub readonly heads: List<Head> = [],
 
-  // The hashes of all the first branches, then of all the second ones, and so on. In this and in
-  // `depths`, a whole row can be read from any request on.
+  // The hashes of all the first branches, then `stride` further on those of the second ones, and so
+  // on, with a spare level. In this and in `depths`, a whole row can be read from any request on.
   pub readonly hashes: List<u32> = [],
+  pub readonly stride: Size = 0,
 
   // The whole text of the long paths, and where each request's is.
   long_text: List<u8> = [],
@@ -44,7 +45,17 @@ data Span { start: Size = 0, end: Size = 0 }
 pub fn Batch.new(reach: Reach, key: HashKey) -> Batch { Batch { reach, key } }
 
 // Returns the hash of a request's branch that's just below `level`.
-pub inline fn Batch.hash_below(self, i: Size, level: Size) -> u32 { @hashes[level * @size + i] }
+pub inline fn Batch.hash_below(self, i: Size, level: Size) -> u32 { @hashes[level * @stride + i] }
+
+// Starts to fetch all but the heads of some requests, which another core may have written.
+pub inline fn Batch.prefetch(self, first: Size, count: Size) {
+  for level in 0..@depth {
+    for i in 0..count by 16 { @hashes.prefetch(level * @stride + first + i + 15) }
+  }
+
+  for i in 0..count by 8 { @bytes.prefetch(first + i + 7) }
+  for i in 0..count by 32 { @depths.prefetch(first + i + 31) }
+}
 
 pub inline fn Batch.has_long_paths(self) -> Bool { @long_spans.size > 0 }
 
@@ -56,7 +67,7 @@ pub inline fn Batch.long_path(self, i: Size) -> [u8]? {
 
 // Replaces the contents with the first few of `requests`, and returns how many it took. The caller
 // has checked their byte counts.
-pub simd fn Batch.fill(edit self, requests: [Request]) -> Size {
+pub fn Batch.fill(edit self, requests: [Request]) -> Size {
   @start(min(requests.size, most_requests))
   for i, request in requests[..@size] {
     @put(i, request.path, request.bytes)
@@ -66,13 +77,14 @@ pub simd fn Batch.fill(edit self, requests: [Request]) -> Size {
     }
   }
 
-  @hash_all()
+  @depths[@size..][..row_size].fill(0)
   @size
 }
 
-// Replaces the contents with requests whose paths lie in `text`, one after another. It's quickest
-// if there's a head's worth of spare bytes after them. The caller has checked their byte counts.
-pub simd fn Batch.fill_packed(edit self, text: [u8], requests: [PackedRequest]) {
+// Replaces the contents with requests whose paths lie in `text`, each followed by a slash. It's
+// quickest if there's a head's worth of spare bytes after them. The caller has checked their byte
+// counts.
+pub fn Batch.fill_packed(edit self, text: [u8], requests: [PackedRequest]) {
   require requests.size <= most_requests
 
   @start(requests.size)
@@ -81,23 +93,26 @@ pub simd fn Batch.fill_packed(edit self, text: [u8], requests: [PackedRequest]) 
     (i, at) = @put_usual(text, requests, i, at)
     request = requests.get(i) else break
     @put(i, text[at..][..request.path_size], request.bytes)
-    (i, at) = (i + 1, at + request.path_size)
+    (i, at) = (i + 1, at + request.path_size + 1)
   }
 
-  @hash_all()
+  @depths[@size..][..row_size].fill(0)
 }
 
 fn Batch.start(edit self, size: Size) {
   make_room(edit @bytes, size, 0)
   make_room(edit @depths, size + row_size, 0)
   make_room(edit @heads, size, [0; head_size])
-  @long_text.clear()
+
+  // One huge path shouldn't hold on to its memory.
+  if @long_text.size > 4 * most_text { @long_text = [] } else { @long_text.clear() }
   @long_spans.clear()
-  (@size, @truncated) = (size, 0)
+  (@size, @stride, @truncated, @depth) = (size, size, 0, 0)
 }
 
 // Puts requests in, beginning with the one at `first` whose path is at `start`, for as long as they
-// have bytes and are short and within reach. Returns the same two numbers for the next one.
+// have bytes and are short, within reach and no deeper than an earlier one. Returns the same two
+// numbers for the next one.
 simd fn Batch.put_usual(
   edit self,
   text: [u8],
@@ -109,23 +124,26 @@ simd fn Batch.put_usual(
   edit bytes = @bytes[..requests.size]
   edit depths = @depths[..requests.size]
   edit heads = @heads[..requests.size]
-  longest = min(@reach.max_path_bytes, head_size - 1)
+  longest = u64(min(@reach.max_path_bytes, head_size - 1))
   var at = start
   for i in first..requests.size {
-    size = requests[i].path_size
-    if not 1 <= size <= longest or requests[i].bytes == 0 or at > text.size - head_size {
-      return (i, at)
-    }
+    PackedRequest { path_size: size, bytes: count } = requests[i]
+    if u64.wrap(size) > longest or count == 0 or at > text.size - head_size { return (i, at) }
 
-    var head: Head = [0; head_size]
-    for k in 0..head_size { head[k] = text[at + k] }
-    depth = 1 + (ends_in(head) & ((u64(1) << size) - 1)).count_ones()
-    if depth > @reach.max_depth { return (i, at) }
+    head = text[at..at + head_size]
+    ends = ends_in(head) & ((u64(2) <<% size) -% 1)
+    depth = ends.count_ones()
+    if depth > @depth or ends >> size == 0 { return (i, at) }
 
-    heads[i] = head
-    heads[i][size] = '/'
-    (bytes[i], depths[i]) = (requests[i].bytes, u16(depth))
-    at += size
+    heads[i].copy_from(head)
+    (bytes[i], depths[i]) = (count, u16(depth))
+    var to = i
+    @key.hash_head(head, ends, hash => {
+      @hashes[to] = hash
+      to += @stride
+    })
+
+    at += size + 1
   }
 
   (requests.size, at)
@@ -140,6 +158,9 @@ simd fn Batch.put(edit self, i: Size, path: [u8], bytes: Int) {
   if size < path.size { @truncated += bytes }
   (@bytes[i], @depths[i]) = (bytes, u16(depth))
 
+  @depth = max(@depth, depth)
+  make_room(edit @hashes, (@depth + 1) * @stride + row_size, 0)
+
   if size < head_size {
     @heads[i][..size].copy_from(path[..size])
     @heads[i][size] = '/'
@@ -150,6 +171,13 @@ simd fn Batch.put(edit self, i: Size, path: [u8], bytes: Int) {
     @long_text.push('/')
     @long_spans.grow_to(i, Span {})
     @long_spans.push(Span { start, end: @long_text.size })
+  }
+
+  text = if size < head_size { @heads[i][..] } else { @long_text.last_items(size + 1) }
+  var hasher = Hasher.new(@key), end: Size = 0
+  for level in 0..depth {
+    end = paths.child_end(text, end)
+    @hashes[level * @stride + i] = hasher.hash(text[..=end])
   }
 }
 
@@ -165,34 +193,4 @@ inline fn within_reach(path: [u8], reach: Reach) -> (Size, Size) {
   depth = 1 + path[1..size].count(byte => byte == '/')
   if depth <= reach.max_depth { return (size, depth) }
   (spelling.end_of_level(path, reach.max_depth), reach.max_depth)
-}
-
-simd fn Batch.hash_all(edit self) {
-  hint.no_inline()
-  var deepest: u16 = 0
-  for depth in @depths[..@size] { deepest = max(deepest, depth) }
-  @depth = deepest
-  @depths[@size..][..row_size].fill(0)
-  make_room(edit @hashes, @depth * @size + row_size, 0)
-
-  // A long path's hashes come out wrong here, and are done again below.
-  (key, size) = (@key, @size)
-  heads = @heads[..size]
-  for i, depth in @depths[..size] {
-    var at = i
-    key.hash_head(heads[i], depth, hash => {
-      @hashes[at] = hash
-      at += size
-    })
-  }
-
-  for i, span in @long_spans {
-    if span.start == span.end { continue }
-    text = @long_text[span.start..span.end]
-    var hasher = Hasher.new(key), end: Size = 0
-    for level in 0..@depths[i] {
-      end = paths.child_end(text, end)
-      @hashes[level * size + i] = hasher.hash(text[..=end])
-    }
-  }
 }

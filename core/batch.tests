@@ -10,7 +10,7 @@ fn filled(requests: [Request], reach: Reach) -> Batch {
 
 fn packed(requests: [Request], reach: Reach) -> Batch {
   var batch = Batch.new(reach, key)
-  text = requests.flat_map(request => copy request.path)
+  text = requests.flat_map(request => concat([request.path, "/"]))
   batch.fill_packed(text, requests.map(r => PackedRequest {
     path_size: r.path.size,
     bytes: r.bytes,

@@ -1,8 +1,8 @@
 // Finds where a fold has to cut, without sorting.
 
 import hint
-import masks
 import cpu/simd512
+import ./scanning
 
 // Returns the lowest cutoff that leaves no more than `most` weight above it, and that weight. There
 // has to be more than `most` above `floor`. It's quickest if the cutoff is about `guess` above
@@ -32,9 +32,9 @@ pub simd fn find_cutoff(
   var near_values = List<Int>(), near_weights = List<u16>()
   loop {
     for first in 0..values.size by 64 {
-      var near = mask_where(values, first, value => (value > low) & (value <= high))
+      var near = scanning.mask_where(values, first, value => (value > low) & (value <= high))
       while near != 0 {
-        at = first + take_first(edit near)
+        at = first + scanning.take_first(edit near)
         near_values.push(values[at])
         near_weights.push(weights[at])
       }
@@ -61,25 +61,6 @@ pub simd fn find_cutoff(
   }
 
   (high, above_high + weight_above(near_values, near_weights, high))
-}
-
-// Returns a mask of which of the 64 values from `first` on pass a test. There may be fewer.
-pub inline fn mask_where(values: [Int], first: Size, passes: fn(Int) -> Bool) -> u64 {
-  if first + 64 <= values.size {
-    block = values[first..first + 64]
-    return masks.bitmask_x64(k => passes(block[k]))
-  }
-
-  var found: u64 = 0
-  for k, value in values[first..] { found |= u64(Int(passes(value))) << k }
-  found
-}
-
-// Removes a mask's lowest bit, and returns its position.
-pub inline fn take_first(edit mask: u64) -> Size {
-  first = masks.first_set_bit(mask)
-  mask = masks.clear_first_set_bit(mask)
-  first
 }
 
 simd fn weight_above(values: [Int], weights: [u16], cutoff: Int) -> Int {

@@ -4,8 +4,9 @@
 // load nearly always shows that a hash is absent. An id whose bucket is full is displaced to the
 // next that isn't.
 
+import masks
 import cpu/simd
-import ./room { make_room, resize }
+import ./room { resize }
 
 // Hashes are looked up this many at a time.
 pub const row_size = 16
@@ -22,7 +23,7 @@ pub type Index {
   slots: List<u32> = [],
 
   displaced: List<Displaced> = [],
-} where tags.size >= 1 and ids.size == 4 * tags.size
+} where 1 <= tags.size <= 1 << 30 and ids.size == 4 * tags.size
 
 data Displaced { hash: u32, slot: u32 }
 
@@ -31,10 +32,11 @@ pub fn Index.new() -> Index { Index {} }
 // Makes room for the ids below `capacity`. Returns true if it had to be emptied for that.
 pub fn Index.grow(edit self, capacity: Size) -> Bool {
   resize(edit @slots, capacity, 0)
-  if capacity <= @tags.size { return false }
 
-  buckets = 1 << u64(capacity - 1).bit_width()
-  (@tags, @ids) = ([0], [0, 0, 0, 0])
+  // With up to five ids to four buckets, about one bucket in thirty is full.
+  if 4 * capacity <= 5 * @tags.size { return false }
+
+  buckets = 1 << u64((4 * capacity - 1) / 5).bit_width()
   (@tags, @ids) = (List.filled(buckets, u32(0)), List.filled(4 * buckets, u32(0)))
   @displaced.clear()
   true
@@ -53,13 +55,38 @@ pub inline fn Index.add(edit self, hash: u32, id: u32) {
   @fill_slot(slot, id)
 }
 
-// Takes a slot for a hash, if it's plain at a glance that no id has it. Fill the slot before any
-// call but this one.
-pub inline fn Index.take_slot_if_new(edit self, hash: u32) -> u32? {
-  bucket = @bucket_of(hash)
-  tags = @tags[bucket]
-  if zeros_in(tags) == 0 or matches_in(tags, hash) != 0 { return none }
-  @take_slot(bucket, hash)
+// A row of hashes' buckets as they are, and as they'd be with the hashes added.
+pub data Offers { slots: Row, before: Row, after: Row }
+
+// Finds a slot for each hash. Returns a mask of those that have one at a glance, and that plainly
+// no id has yet.
+pub inline fn Index.offer_row(self, hashes: [u32]) -> (Offers, u16) {
+  require hashes.size == row_size
+
+  simd.enable_gathers()
+  last_bucket = u32(@tags.size - 1)
+  var slots: Row = [0; row_size], before: Row = [0; row_size], after: Row = [0; row_size]
+  for k in 0..row_size {
+    bucket = hashes[k] & last_bucket
+    before[k] = @tags[bucket]
+    place = first_byte(zeros_in(before[k]))
+    slots[k] = (bucket << 2) | place
+    after[k] = before[k] | (tag_of(hashes[k]) << Int(8 * place))
+  }
+
+  are_new =
+    masks.bitmask_x16(k => (zeros_in(before[k]) != 0) & (matches_in(before[k], hashes[k]) == 0))
+  (Offers { slots, before, after }, are_new)
+}
+
+pub inline fn Index.prefetch(self, slot: u32) { @ids.prefetch(slot) }
+
+// Takes up an offer, unless its bucket has changed since.
+pub inline fn Index.accept(edit self, slot: u32, before: u32, after: u32, id: u32) -> Bool {
+  if @tags[slot >> 2] != before { return false }
+  @tags[slot >> 2] = after
+  @fill_slot(slot, id)
+  true
 }
 
 inline fn Index.take_slot(edit self, bucket: Size, hash: u32) -> u32 {
@@ -134,17 +161,7 @@ pub inline fn Index.guess_row(self, hashes: [u32], stride: Size, depths: [u16]) 
   var ids: Row = [0; row_size]
   for k in 0..row_size {
     found = matches[k]
-    first: u32 = if found & 0x80 != 0 {
-      0
-    } else if found & 0x8000 != 0 {
-      1
-    } else if found & 0x80_0000 != 0 {
-      2
-    } else {
-      3
-    }
-
-    id = @ids[((buckets[k] & last_bucket) <<% 2) | first]
+    id = @ids[((buckets[k] & last_bucket) << 2) | first_byte(found)]
     ids[k] = if found != 0 { id } else { 0 }
   }
 
@@ -158,4 +175,13 @@ inline fn byte_of(slot: u32) -> u32 { u32(0xff) << (8 * Int(slot & 3)) }
 
 // This is 0 just if no byte is. Otherwise its lowest bit is the top one of the first byte that is.
 inline fn zeros_in(word: u32) -> u32 { (word -% 0x0101_0101) & ~word & 0x8080_8080 }
+
+// Returns which byte has the lowest bit of what `zeros_in` returned.
+inline fn first_byte(zeros: u32) -> u32 {
+  var first: u32 = 3
+  first = if zeros & 0x80_0000 != 0 { 2 } else { first }
+  first = if zeros & 0x8000 != 0 { 1 } else { first }
+  if zeros & 0x80 != 0 { 0 } else { first }
+}
+
 inline fn matches_in(tags: u32, hash: u32) -> u32 { zeros_in(tags ^ (tag_of(hash) * 0x0101_0101)) }

@@ -20,9 +20,16 @@ test "each id is found by its hash, however they collide" (steps: List<Step>) {
         index.add(hash.value, id)
         model.push((hash.value, id))
       }
-      :add_if_new(hash) => if index.take_slot_if_new(hash.value) is some(slot) {
+      :add_if_new(hash) => {
+        (offers, are_new) = index.offer_row(List.filled(row_size, hash.value))
+        if are_new == 0 { continue }
+
+        // Only the first of the offers for a bucket can be taken up.
         expect model.all(entry => entry.0 != hash.value)
-        index.fill_slot(slot, id)
+        for k in 0..2 {
+          expect index.accept(offers.slots[k], offers.before[k], offers.after[k], id) == (k == 0)
+        }
+
         model.push((hash.value, id))
       }
       :move_oldest => if model.size > 0 {

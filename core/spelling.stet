@@ -10,7 +10,18 @@ pub const head_size = 64
 pub type Head = [u8; head_size]
 
 // Returns a mask of where branches end.
-pub inline fn ends_in(head: Head) -> u64 { masks.bitmask_x64(k => head[k] == '/') & ~1 }
+pub inline fn ends_in(head: [u8]) -> u64 {
+  require head.size == head_size
+
+  masks.bitmask_x64(k => head[k] == '/') & ~1
+}
+
+// Removes the first `count` ends from a mask.
+pub inline fn without_first(ends: u64, count: Size) -> u64 {
+  var left = ends
+  for _ in 0..count { left = masks.clear_first_set_bit(left) }
+  left
+}
 
 // True if a path's head doesn't have all of it.
 pub inline fn is_long(head: Head, depth: Size) -> Bool { ends_in(head).count_ones() < depth }
@@ -63,28 +74,50 @@ pub inline fn Hasher.hash(edit self, text: [u8]) -> u32 {
   u32.wrap(@key.mix(@state, low, high))
 }
 
-// Passes `put` the hash of each branch of a path that isn't long, from the top down.
-pub inline fn HashKey.hash_head(self, head: Head, depth: Size, put: fn(u32)) {
-  // Only every other one is used, so that one number picks both a state and its 16 bytes.
+// Passes `put` the hash of each branch that ends at one of `ends`, from the top down. It does two
+// at a time, which saves branches that are hard to predict, so a meaningless one may follow.
+pub inline fn HashKey.hash_head(self, head: [u8], ends: u64, put: fn(u32)) {
+  require head.size == head_size
+
+  states = @states_in(head)
+  var left = ends
+  while left != 0 {
+    for _ in 0..2 {
+      put(@finish(head, states, left))
+      left = masks.clear_first_set_bit(left)
+    }
+  }
+}
+
+// Returns the hash of the branch that ends at the first of `ends`.
+pub inline fn HashKey.hash_in_head(self, head: [u8], ends: u64) -> u32 {
+  require head.size == head_size
+
+  @finish(head, @states_in(head), ends)
+}
+
+// Returns the hasher's state before each 16 bytes of a head. They're at the even positions, so that
+// the offset of those bytes is also that of their state.
+inline fn HashKey.states_in(self, head: [u8]) -> [u64; 8] {
   var states = [@first; 8]
   for k in 0..3 {
     states[2 * k + 2] = @mix(states[2 * k], head.load_le64(16 * k), head.load_le64(16 * k + 8))
   }
 
-  var ends = ends_in(head)
-  for _ in 0..depth {
-    end = ends.trailing_zeros() & 63
-    at = end & 48
-    low = head.load_le64(at) & low_masks[end]
-    high = head.load_le64(at + 8) & high_masks[end]
-    put(u32.wrap(@mix(states[at >> 3], low, high)))
-    ends = masks.clear_first_set_bit(ends)
-  }
+  states
+}
+
+inline fn HashKey.finish(self, head: [u8], states: [u64; 8], ends: u64) -> u32 {
+  end = ends.trailing_zeros()
+  at = end & 48
+  low = head.load_le64(at) & low_masks[end]
+  high = head.load_le64(at + 8) & high_masks[end]
+  u32.wrap(@mix(states[at >> 3], low, high))
 }
 
 // For a branch that ends at each place in a head, these keep its part of its last 16 bytes.
-const low_masks: List<u64> = List.filled_by(head_size, end => low_bytes(end % 16 + 1))
-const high_masks: List<u64> = List.filled_by(head_size, end => low_bytes(end % 16 - 7))
+const low_masks: List<u64> = List.filled_by(head_size + 1, end => low_bytes(end % 16 + 1))
+const high_masks: List<u64> = List.filled_by(head_size + 1, end => low_bytes(end % 16 - 7))
 
 fn low_bytes(count: Int) -> u64 {
   if count >= 8 { u64.max_value() } else { (u64(1) << (8 * max(0, count))) - 1 }

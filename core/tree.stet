@@ -9,16 +9,14 @@ part tree/chunks, tree/folding, tree/spots
 
 import hint
 import masks
+import cpu/simd512
 import ./batch { Batch }
-import ./cutoff { find_cutoff, mask_where, take_first }
-import ./index { Index, row_size }
+import ./cutoff { find_cutoff }
+import ./index { Index, Row, row_size }
 import ./paths
 import ./room { resize }
 import ./spelling { HashKey, Head, end_of_level, head_size, is_long }
 import ./terms { Bounds, Limits, Request, Spot }
-
-// A run has the counters of the branches along one path, from level `first` to level `last`.
-data Run { parent: u32 = 0, first: u16 = 0, last: u16 = 0 }
 
 // The root's run stands for level 0. It isn't indexed, and the caller keeps its count.
 const root: u32 = 0
@@ -38,11 +36,12 @@ pub type Tree {
 
   // These go by a run's id. Apart from the root's, an id is in use just if its upper bound is above
   // `max_error`. A run's doubt is how far apart its bounds are, and its weight is its number of
-  // counters. Its text is that of its last branch.
-  runs: List<Run> = [Run {}],
+  // counters. Its depth and text are those of its last branch.
+  parents: List<u32> = [root],
+  depths: List<u16> = [0],
+  weights: List<u16> = [0],
   uppers: List<Int> = [0],
   doubts: List<Int> = [0],
-  weights: List<u16> = [0],
   heads: List<Head> = [[0; head_size]],
   long_texts: Map<u32, List<u8>> = Map(),
 
@@ -52,10 +51,11 @@ pub type Tree {
 
   index: Index = Index.new(),
 }
-  where uppers.size == runs.size
-    and doubts.size == runs.size
-    and weights.size == runs.size
-    and heads.size == runs.size
+  where depths.size == parents.size
+    and weights.size == parents.size
+    and uppers.size == parents.size
+    and doubts.size == parents.size
+    and heads.size == parents.size
 
 // Where a path leaves the tree, which is at level `level` of the run `id`.
 data Place { id: u32, level: Size }
@@ -82,6 +82,9 @@ pub fn Tree.add(edit self, batch: Batch) {
   require batch.key == @key, batch.reach == @limits.reach
 
   if batch.depth == 0 { return }
+  batch.prefetch(0, min(batch.size, chunk_size))
+  for i in 0..min(batch.size, chunk_size) { batch.heads.prefetch(i) }
+
   var done: Size = 0
   while done < batch.size {
     sure_to_fit = min(min(batch.size - done, chunk_size), @room() / batch.depth)
@@ -109,13 +112,16 @@ simd fn Tree.add_one(edit self, batch: Batch, i: Size) {
   if place.level < depth {
     leaf = @new_id()
     @index.add(batch.hash_below(i, place.level), leaf)
-    @put_leaf(leaf, id, u16(place.level), depth, batch.heads[i], batch.bytes[i])
+    (@parents[leaf], @depths[leaf], @weights[leaf]) = (id, depth, u16(depth - place.level))
+    (@uppers[leaf], @doubts[leaf]) = (@max_error + batch.bytes[i], @max_error)
+    @heads[leaf] = batch.heads[i]
+    @counters += @weights[leaf]
     if batch.long_path(i) is some(text) { @long_texts[leaf] = text }
   }
 
   while id != root {
     @uppers[id] += batch.bytes[i]
-    id = @runs[id].parent
+    id = @parents[id]
   }
 }
 
@@ -127,7 +133,7 @@ inline fn Tree.find(self, batch: Batch, i: Size) -> Place {
     var shared: Size = 0
     found = @index.find(batch.hash_below(i, above), id => {
       shared = @shared_levels(id, batch, i)
-      @runs[id].first == above + 1 and shared > above
+      @level_above(id) == above and shared > above
     })
 
     if found is some(id) { return Place { id, level: shared } }
@@ -138,7 +144,7 @@ inline fn Tree.find(self, batch: Batch, i: Size) -> Place {
 
 // Returns how many levels a request's path shares with a run's.
 inline fn Tree.shared_levels(self, id: u32, batch: Batch, i: Size) -> Size {
-  most = Int(min(@runs[id].last, batch.depths[i]))
+  most = Int(min(@depths[id], batch.depths[i]))
   shared = spelling.shared_in_heads(batch.heads[i], @heads[id])
   if shared < most and batch.long_path(i) is some(path) and @heads[id] == batch.heads[i] {
     return spelling.shared_in_texts(path, @text_of(id))
@@ -149,52 +155,46 @@ inline fn Tree.shared_levels(self, id: u32, batch: Batch, i: Size) -> Size {
 
 // Returns a run's text, which may have other bytes after it.
 inline fn Tree.text_of(self, id: u32) -> [u8] {
-  if is_long(@heads[id], @runs[id].last) { @long_texts[id] } else { @heads[id] }
+  if is_long(@heads[id], @depths[id]) { @long_texts[id] } else { @heads[id] }
 }
 
 // Returns the run that ends at a place, splitting the one that's there if it goes on. The lower
 // part keeps its id, so that its children needn't change.
 inline fn Tree.run_ending_at(edit self, place: Place) -> u32 {
   Place { id, level } = place
-  whole = @runs[id]
-  if level == whole.last { return id }
+  if level == @depths[id] { return id }
 
   top = @new_id()
-  text = @text_of(id)
-  end = end_of_level(text, level)
-  hash = @key.hash(text[..=paths.child_end(text, end)])
-  if end >= head_size { @long_texts[top] = copy text[..=end] }
+  ends = spelling.ends_in(@heads[id])
+  var hash: u32 = 0
+  if level < ends.count_ones() {
+    hash = @key.hash_in_head(@heads[id], spelling.without_first(ends, level))
+  } else {
+    hint.cold_path()
+    hash = @split_long_text(id, top, level)
+  }
 
-  @put_run(top, Run { ..whole, last: u16(level) })
-  @put_run(id, Run { ..whole, parent: top, first: u16(level + 1) })
+  (@parents[top], @depths[top], @weights[top]) =
+    (@parents[id], u16(level), u16(level - @level_above(id)))
+  (@parents[id], @weights[id]) = (top, @weights[id] - @weights[top])
   (@uppers[top], @doubts[top], @heads[top]) = (@uppers[id], @doubts[id], @heads[id])
   @index.reassign(id, top)
   @index.add(hash, id)
   top
 }
 
-// Gives counters to a path's branches below `level`, and counts a request in them. It's up to the
-// caller to index the run, and to keep its text if that's long.
-inline fn Tree.put_leaf(
-  edit self,
-  id: u32,
-  parent: u32,
-  level: u16,
-  depth: u16,
-  head: Head,
-  bytes: Int,
-) {
-  @put_run(id, Run { parent, first: level + 1, last: depth })
-  @uppers[id] = @max_error + bytes
-  @doubts[id] = @max_error
-  @heads[id] = head
-  @counters += depth - level
+// Gives `top` the text of a long run down to `level`, and returns the hash of the next branch.
+fn Tree.split_long_text(edit self, id: u32, top: u32, level: Size) -> u32 {
+  hint.no_inline()
+  text = @long_texts[id]
+  end = end_of_level(text, level)
+  hash = @key.hash(text[..=paths.child_end(text, end)])
+  if end >= head_size { @long_texts[top] = copy text[..=end] }
+  hash
 }
 
-inline fn Tree.put_run(edit self, id: u32, run: Run) {
-  @runs[id] = run
-  @weights[id] = run.last - run.first + 1
-}
+// Returns the depth of a run's parent.
+inline fn Tree.level_above(self, id: u32) -> Size { @depths[id] - @weights[id] }
 
 inline fn Tree.new_id(edit self) -> u32 { @free.pop() else panic("room was made for the run") }
 
@@ -208,13 +208,14 @@ simd fn Tree.add_ids(edit self, count: Size) {
 
   // Each run has a counter, so there are never more of them than the budget.
   size = min(@size + count, @limits.budget)
-  if size > @runs.size { @grow(min(size + @size / 16, @limits.budget)) }
+  if size > @parents.size { @grow(min(size + @size / 16, @limits.budget)) }
   for id in reverse @size..size { @free.push(u32(id)) }
   @size = size
 }
 
 simd fn Tree.grow(edit self, size: Size) {
-  resize(edit @runs, size, Run {})
+  resize(edit @parents, size, root)
+  resize(edit @depths, size, 0)
   resize(edit @uppers, size, 0)
   resize(edit @doubts, size, 0)
   resize(edit @weights, size, 0)
@@ -224,7 +225,7 @@ simd fn Tree.grow(edit self, size: Size) {
   for id in 1..u32(@size) {
     if not @is_in_use(id) { continue }
     text = @text_of(id)
-    @index.add(@key.hash(text[..=end_of_level(text, @runs[id].first)]), id)
+    @index.add(@key.hash(text[..=end_of_level(text, @level_above(id) + 1)]), id)
   }
 }
 

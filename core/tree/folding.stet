@@ -2,6 +2,8 @@
 
 part of tree
 
+import ../scanning
+
 // The parents have counted those bytes already, so it only takes freeing the runs. No run's upper
 // bound is above its parent's, so what's left is still a tree.
 simd fn Tree.fold(edit self) {
@@ -12,8 +14,8 @@ simd fn Tree.fold(edit self) {
 
   already_free = @free.size
   for first in 0..uppers.size by 64 {
-    var folded = mask_where(uppers, first, upper => (upper > floor) & (upper <= cutoff))
-    while folded != 0 { @free.push(u32(first + take_first(edit folded))) }
+    var folded = scanning.mask_where(uppers, first, upper => (upper > floor) & (upper <= cutoff))
+    while folded != 0 { @free.push(u32(first + scanning.take_first(edit folded))) }
   }
 
   @index.remove_all(@free[already_free..])

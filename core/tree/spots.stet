@@ -12,7 +12,7 @@ pub simd fn Tree.find_spots(self, total: Int, threshold: Int) -> List<Spot> {
     if @is_in_use(id) and @bounds_of(id, total).lower >= threshold { heavy.push(id) }
   }
 
-  heavy.sort_by_int(id => -Int(@runs[id].last))
+  heavy.sort_by_int(id => -Int(@depths[id]))
 
   // How many of a run's bytes the spots below it account for.
   var explained_under = Map<u32, Bounds>(), spots = List<Spot>()
@@ -31,7 +31,7 @@ pub simd fn Tree.find_spots(self, total: Int, threshold: Int) -> List<Spot> {
     }
 
     if id != root {
-      edit sum = explained_under.get_or_insert(@runs[id].parent, nothing)
+      edit sum = explained_under.get_or_insert(@parents[id], nothing)
       sum.lower += explained.lower
       sum.upper += min(explained.upper, total - sum.upper)
     }
@@ -43,5 +43,5 @@ pub simd fn Tree.find_spots(self, total: Int, threshold: Int) -> List<Spot> {
 
 inline fn Tree.path_of(self, id: u32) -> [u8] {
   text = @text_of(id)
-  text[..end_of_level(text, @runs[id].last)]
+  text[..end_of_level(text, @depths[id])]
 }

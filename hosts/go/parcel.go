@@ -37,6 +37,54 @@ var packings = sync.Pool{New: func() any {
 	return &packing{requests: make([]C.hotspot_PackedRequest, C.hotspot_parcel_size)}
 }}
 
+// pack takes the first requests of a batch, and returns how many.
+func (p *packing) pack(batch []Request, maxPathBytes int) int {
+	batch = batch[:min(len(batch), len(p.requests))]
+	used := 0
+	for i := 0; ; i++ {
+		i, used = p.packUsual(batch, i, used, min(maxPathBytes, 64))
+		if i == len(batch) || used >= parcelText {
+			return i
+		}
+
+		// One byte past the limit is enough to tell where a long path goes out of reach.
+		path := batch[i].Path
+		if len(path) > maxPathBytes {
+			path = path[:maxPathBytes+1]
+		}
+		p.text = slices.Grow(append(append(p.text[:used], path...), '/'), 2*C.hotspot_spare_text)
+		p.text = p.text[:cap(p.text)]
+		p.requests[i] = C.hotspot_PackedRequest{path_size: C.int64_t(len(path)), bytes: C.int64_t(batch[i].Bytes)}
+		used += len(path) + 1
+	}
+}
+
+// packUsual goes on from request i for as long as it can without a call, which takes paths of 32 to
+// longest bytes and room for them. It returns the next i, and how much of the text is then used.
+func (p *packing) packUsual(batch []Request, i, used, longest int) (int, int) {
+	text, requests := p.text, p.requests[:len(batch)]
+	for ; uint(i) < uint(len(batch)); i++ {
+		size := len(batch[i].Path)
+		if size < 32 || size > longest || used+2*C.hotspot_spare_text > len(text) {
+			break
+		}
+
+		// These two halves may overlap.
+		from, to := unsafe.Pointer(unsafe.StringData(batch[i].Path)), unsafe.Pointer(&text[used])
+		move32(to, from)
+		move32(unsafe.Add(to, size-32), unsafe.Add(from, size-32))
+		*(*byte)(unsafe.Add(to, size)) = '/'
+		requests[i] = C.hotspot_PackedRequest{path_size: C.int64_t(size), bytes: C.int64_t(batch[i].Bytes)}
+		used += size + 1
+	}
+	return i, used
+}
+
+func move32(to, from unsafe.Pointer) {
+	*(*[16]byte)(to) = *(*[16]byte)(from)
+	*(*[16]byte)(unsafe.Add(to, 16)) = *(*[16]byte)(unsafe.Add(from, 16))
+}
+
 // newParcel returns an empty parcel for a finder that nothing else is using.
 func newParcel(finder *C.hotspot_Finder) (*parcel, error) {
 	state := (*C.parcel_state)(C.malloc(C.sizeof_parcel_state))
@@ -52,27 +100,8 @@ func (p *parcel) fill(batch []Request, maxPathBytes int) ([]Request, error) {
 	packed := packings.Get().(*packing)
 	defer packings.Put(packed)
 
-	count := min(len(batch), len(packed.requests))
-	requests := packed.requests[:count]
-	text, used := packed.text, 0
-	for i, request := range batch[:count] {
-		if used >= parcelText {
-			requests = requests[:i]
-			break
-		}
-		path := request.Path
-		if len(path) > maxPathBytes {
-			path = path[:maxPathBytes+1]
-		}
-		if used+len(path)+C.hotspot_spare_text > len(text) {
-			text = slices.Grow(text[:used], len(path)+C.hotspot_spare_text)
-			text = text[:cap(text)]
-		}
-		copy(text[used:], path)
-		used += len(path)
-		requests[i] = C.hotspot_PackedRequest{path_size: C.int64_t(len(path)), bytes: C.int64_t(request.Bytes)}
-	}
-	packed.text = text
+	count := packed.pack(batch, maxPathBytes)
+	text, requests := packed.text, packed.requests[:count]
 
 	return batch[len(requests):], attempt(func() C.hotspot_TryStatus {
 		return C.hotspot_try_Parcel_fill(&p.state.heap, &p.state.handle,
