@@ -182,7 +182,7 @@ simd fn Batch.put(edit self, i: Size, path: [u8], bytes: Int) {
 }
 
 // Returns the size and depth of a path's deepest branch that's within reach.
-inline fn within_reach(path: [u8], reach: Reach) -> (Size, Size) {
+pub inline fn within_reach(path: [u8], reach: Reach) -> (Size, Size) {
   size = if path.size <= reach.max_path_bytes {
     path.size
   } else {

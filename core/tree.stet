@@ -10,13 +10,13 @@ part tree/chunks, tree/folding, tree/spots
 import hint
 import masks
 import cpu/simd512
-import ./batch { Batch }
+import ./batch { Batch, within_reach }
 import ./cutoff { find_cutoff }
 import ./index { Index, Row, row_size }
 import ./paths
 import ./room { resize }
-import ./spelling { HashKey, Head, end_of_level, head_size, is_long }
-import ./terms { Bounds, Limits, Request, Spot }
+import ./spelling { HashKey, Hasher, Head, end_of_level, head_size, is_long }
+import ./terms { Bounds, Limits, Spot }
 
 // The root's run stands for level 0. It isn't indexed, and the caller keeps its count.
 const root: u32 = 0
@@ -234,17 +234,31 @@ fn Tree.is_in_use(self, id: u32) -> Bool { @uppers[id] > @max_error }
 // Returns bounds on the bytes under any branch, whether or not it has a counter. `total` is the
 // root's count.
 pub simd fn Tree.bounds(self, branch: [u8], total: Int) -> Bounds {
-  var batch = @new_batch()
-  _ = batch.fill([Request { path: branch, bytes: 1 }])
-  place = @find(batch, 0)
-  nearest = if place.level == batch.depths[0] {
-    @bounds_of(place.id, total)
+  (size, depth) = within_reach(branch, @limits.reach)
+  nearest = if @run_with(concat([branch[..size], "/"]), depth) is some(id) {
+    @bounds_of(id, total)
   } else {
     Bounds { lower: 0, upper: @max_error }
   }
 
   // A branch that's out of reach may have had any part of its nearest ancestor's traffic.
-  if batch.truncated == 0 { nearest } else { Bounds { lower: 0, upper: nearest.upper } }
+  if size == branch.size { nearest } else { Bounds { lower: 0, upper: nearest.upper } }
+}
+
+// Returns the run that has a spelled branch's counter. It goes down from the root, which for one
+// branch is quicker than making a batch.
+inline fn Tree.run_with(self, text: [u8], depth: Size) -> u32? {
+  var hasher = Hasher.new(@key), id = root, end: Size = 0
+  for above in 0..depth {
+    end = paths.child_end(text, end)
+    if above < @depths[id] { continue }
+
+    id = try @index.find(hasher.hash(text[..=end]), other => {
+      @level_above(other) == above and @text_of(other).starts_with(text[..=end])
+    })
+  }
+
+  if id == root or @text_of(id).starts_with(text) { id } else { none }
 }
 
 fn Tree.bounds_of(self, id: u32, total: Int) -> Bounds {

@@ -1,5 +1,6 @@
 import random
 import ../plain/tally { Tally }
+import ./terms { Request }
 import ./traffic { Hit, SmallLimits, limits_of, tangled_paths }
 
 const good_key = HashKey { first: 0x9e37_79b9_7f4a_7c15, second: 0xbf58_476d_1ce4_e5b9 }
