@@ -1,5 +1,7 @@
 // Finds the busiest branches of a path hierarchy in a flood of requests, in fixed memory.
 
+must be proved
+
 import ./core/batch { Batch, most_requests }
 import ./core/spelling { HashKey }
 import ./core/paths { Reach }
@@ -55,6 +57,7 @@ export fn Finder.add(edit self, batch: [Request]) fails Refusal {
   claim succeeds == terms.fits(batch, Int.max_value() - old @total)
   claim if succeeds { @total == old @total + batch.sum(request => request.bytes) }
   claim if fails { identical(self, old self) }
+  claim @tree.limits == old @tree.limits
 
   @total += checked_sum(batch, Int.max_value() - @total)
   var done: Size = 0
@@ -118,6 +121,7 @@ export fn Parcel.fill(edit self, text: [u8], requests: [PackedRequest]) fails Re
 export fn Finder.add_parcel(edit self, parcel: Parcel) fails Refusal {
   claim succeeds == (parcel.total <= Int.max_value() - old @total)
   claim if succeeds { @total == old @total + parcel.total } else { identical(self, old self) }
+  claim @tree.limits == old @tree.limits
 
   if parcel.total > Int.max_value() - @total { fail :total_too_large }
   @tree.add(parcel.batch)
