@@ -1,6 +1,5 @@
 // Gets requests ready to be counted. That needs no counters, so it can be done on any thread.
 
-import hint
 import ./index { row_size }
 import ./paths { Reach }
 import ./room { make_room }
@@ -120,7 +119,6 @@ simd fn Batch.put_usual(
   first: Size,
   start: Size,
 ) -> (Size, Size) {
-  hint.no_inline()
   edit bytes = @bytes[..requests.size]
   edit depths = @depths[..requests.size]
   edit heads = @heads[..requests.size]
@@ -151,8 +149,6 @@ simd fn Batch.put_usual(
 
 // Puts any request in.
 simd fn Batch.put(edit self, i: Size, path: [u8], bytes: Int) {
-  hint.no_inline()
-
   // An empty response mustn't take counters from branches that have traffic.
   (size, depth) = if bytes == 0 { (0, 0) } else { within_reach(path, @reach) }
   if size < path.size { @truncated += bytes }

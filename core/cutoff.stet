@@ -1,7 +1,5 @@
 // Finds where a fold has to cut, without sorting.
 
-import hint
-import cpu/simd512
 import ./scanning
 
 // Returns the lowest cutoff that leaves no more than `most` weight above it, and that weight. There
@@ -15,8 +13,6 @@ pub simd fn find_cutoff(
   guess: Int,
 ) -> (Int, Int) {
   require weights.size == values.size, floor >= 0, guess >= 0
-
-  simd512.enable()
 
   // Look further and further from the guess, until the cutoff is above `low` and at most `high`.
   var spread = guess / 12 + 1
@@ -66,7 +62,6 @@ pub simd fn find_cutoff(
 simd fn weight_above(values: [Int], weights: [u16], cutoff: Int) -> Int {
   require weights.size == values.size
 
-  hint.no_inline()
   var sum = 0
   for at, value in values {
     sum += if value > cutoff { Int(weights[at]) } else { 0 }

@@ -5,7 +5,6 @@
 // next that isn't.
 
 import masks
-import cpu/simd
 import ./room { resize }
 
 // Hashes are looked up this many at a time.
@@ -33,7 +32,7 @@ pub fn Index.new() -> Index { Index {} }
 pub fn Index.grow(edit self, capacity: Size) -> Bool {
   resize(edit @slots, capacity, 0)
 
-  // With up to five ids to four buckets, about one bucket in thirty is full.
+  // With up to five ids to four buckets, at most about one bucket in 25 is full.
   if 4 * capacity <= 5 * @tags.size { return false }
 
   buckets = 1 << u64((4 * capacity - 1) / 5).bit_width()
@@ -63,14 +62,12 @@ pub data Offers { slots: Row, before: Row, after: Row }
 pub inline fn Index.offer_row(self, hashes: [u32]) -> (Offers, u16) {
   require hashes.size == row_size
 
-  simd.enable_gathers()
   last_bucket = u32(@tags.size - 1)
   var slots: Row = [0; row_size], before: Row = [0; row_size], after: Row = [0; row_size]
+  for k in 0..row_size { before[k] = @tags[hashes[k] & last_bucket] }
   for k in 0..row_size {
-    bucket = hashes[k] & last_bucket
-    before[k] = @tags[bucket]
     place = first_byte(zeros_in(before[k]))
-    slots[k] = (bucket << 2) | place
+    slots[k] = ((hashes[k] & last_bucket) << 2) | place
     after[k] = before[k] | (tag_of(hashes[k]) << Int(8 * place))
   }
 
@@ -140,7 +137,6 @@ pub inline fn Index.find(self, hash: u32, is_it: fn(u32) -> Bool) -> u32? {
 pub inline fn Index.guess_row(self, hashes: [u32], stride: Size, depths: [u16]) -> Row {
   require depths.size == row_size
 
-  simd.enable_gathers()
   last_bucket = u32(@tags.size - 1)
   var deepest: u16 = 0, counts: Row = [0; row_size]
   for k in 0..row_size { deepest = max(deepest, depths[k]) }
@@ -158,11 +154,15 @@ pub inline fn Index.guess_row(self, hashes: [u32], stride: Size, depths: [u16]) 
     }
   }
 
-  var ids: Row = [0; row_size]
+  // The loads have a loop to themselves, so that the others are vectorized.
+  var slots: Row = [0; row_size], ids: Row = [0; row_size]
   for k in 0..row_size {
-    found = matches[k]
-    id = @ids[((buckets[k] & last_bucket) << 2) | first_byte(found)]
-    ids[k] = if found != 0 { id } else { 0 }
+    slots[k] = ((buckets[k] & last_bucket) << 2) | first_byte(matches[k])
+  }
+
+  for k in 0..row_size { ids[k] = @ids[slots[k]] }
+  for k in 0..row_size {
+    ids[k] = if matches[k] != 0 { ids[k] } else { 0 }
   }
 
   ids

@@ -1,5 +1,3 @@
-import hint
-
 // Makes a list at least `size` long, by adding copies of `filler`. It grows by an eighth and
 // doesn't double, since these lists are most of a finder's memory.
 pub inline fn make_room<T: Plain>(edit list: List<T>, size: Size, filler: T) {
@@ -10,7 +8,6 @@ pub inline fn make_room<T: Plain>(edit list: List<T>, size: Size, filler: T) {
 pub fn resize<T: Plain>(edit list: List<T>, size: Size, filler: T) {
   require list.size <= size
 
-  hint.no_inline()
   list.reserve_exact(size - list.size)
   list.grow_to(size, filler)
 }

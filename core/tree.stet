@@ -7,9 +7,7 @@
 
 part tree/chunks, tree/folding, tree/spots
 
-import hint
 import masks
-import cpu/simd512
 import ./batch { Batch, within_reach }
 import ./cutoff { find_cutoff }
 import ./index { Index, Row, row_size }
@@ -99,7 +97,6 @@ pub fn Tree.add(edit self, batch: Batch) {
 }
 
 simd fn Tree.add_one(edit self, batch: Batch, i: Size) {
-  hint.no_inline()
   depth = batch.depths[i]
   var place = @find(batch, i)
   if depth - place.level > @room() {
@@ -170,7 +167,6 @@ inline fn Tree.run_ending_at(edit self, place: Place) -> u32 {
   if level < ends.count_ones() {
     hash = @key.hash_in_head(@heads[id], spelling.without_first(ends, level))
   } else {
-    hint.cold_path()
     hash = @split_long_text(id, top, level)
   }
 
@@ -185,7 +181,6 @@ inline fn Tree.run_ending_at(edit self, place: Place) -> u32 {
 
 // Gives `top` the text of a long run down to `level`, and returns the hash of the next branch.
 fn Tree.split_long_text(edit self, id: u32, top: u32, level: Size) -> u32 {
-  hint.no_inline()
   text = @long_texts[id]
   end = end_of_level(text, level)
   hash = @key.hash(text[..=paths.child_end(text, end)])
@@ -204,8 +199,6 @@ inline fn Tree.make_room_for(edit self, runs: Size) {
 }
 
 simd fn Tree.add_ids(edit self, count: Size) {
-  hint.no_inline()
-
   // Each run has a counter, so there are never more of them than the budget.
   size = min(@size + count, @limits.budget)
   if size > @parents.size { @grow(min(size + @size / 16, @limits.budget)) }

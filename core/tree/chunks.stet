@@ -2,8 +2,7 @@
 //
 // Between two folds, the order of the requests makes no difference. So a chunk that's sure to fit
 // goes through one step at a time, and each step is a short loop whose passes don't wait for one
-// another or depend on a branch that's hard to predict. The steps aren't inlined, so that each has
-// the registers to itself.
+// another or depend on a branch that's hard to predict.
 
 part of tree
 
@@ -28,7 +27,8 @@ data Chunk {
   leaves: [u32; chunk_size] = [0; chunk_size],
 } where size <= chunk_size
 
-simd fn Tree.add_chunk(edit self, batch: Batch, first: Size, size: Size) {
+// This isn't `simd`, so the steps aren't inlined, and each has the registers to itself.
+fn Tree.add_chunk(edit self, batch: Batch, first: Size, size: Size) {
   @make_room_for(2 * size)
   var chunk = Chunk { first, size }
   @guess_runs(batch, edit chunk)
@@ -46,7 +46,6 @@ simd fn Tree.add_chunk(edit self, batch: Batch, first: Size, size: Size) {
 
 // Guesses the deepest run that each request enters. A wrong guess only costs time.
 simd fn Tree.guess_runs(self, batch: Batch, edit chunk: Chunk) {
-  hint.no_inline()
   for row in 0..chunk.size.ceil_div(row_size) {
     at = chunk.first + row * row_size
     ids = @index.guess_row(batch.hashes[at..], batch.stride, batch.depths[at..at + row_size])
@@ -57,7 +56,6 @@ simd fn Tree.guess_runs(self, batch: Batch, edit chunk: Chunk) {
 // Finds how many levels each request shares with its run. Returns those that stop short of the
 // run's end, and those that have more levels.
 simd fn Tree.match_runs(self, batch: Batch, edit chunk: Chunk) -> (u64, u64) {
-  hint.no_inline()
   heads = batch.heads[chunk.first..][..chunk.size]
   var lasts = [u16(0); chunk_size]
   for i, head in heads {
@@ -86,7 +84,6 @@ simd fn Tree.match_runs(self, batch: Batch, edit chunk: Chunk) -> (u64, u64) {
 
 // Makes a run end at the place of each request in `chosen`.
 simd fn Tree.split_runs(edit self, chosen: u64, edit chunk: Chunk) {
-  hint.no_inline()
   var left = chosen
   while left != 0 {
     i = scanning.take_first(edit left)
@@ -102,8 +99,6 @@ simd fn Tree.split_runs(edit self, chosen: u64, edit chunk: Chunk) {
 // Gives an id and a place in the index to a leaf for each request in `chosen`, unless its next
 // branch may have a counter after all. Returns those that got one.
 simd fn Tree.index_leaves(edit self, batch: Batch, chosen: u64, edit chunk: Chunk) -> u64 {
-  hint.no_inline()
-  simd512.enable()
   var hashes = [u32(0); chunk_size]
   for i in 0..chunk.size {
     hashes[i] = batch.hash_below(chunk.first + i, chunk.levels[i])
@@ -135,7 +130,6 @@ simd fn Tree.index_leaves(edit self, batch: Batch, chosen: u64, edit chunk: Chun
       @uppers.prefetch(leaf)
       @doubts.prefetch(leaf)
     } else {
-      hint.cold_path()
       added &= ~(u64(1) << i)
     }
   }
@@ -146,7 +140,6 @@ simd fn Tree.index_leaves(edit self, batch: Batch, chosen: u64, edit chunk: Chun
 
 // Fills in those leaves, and counts their requests in them.
 simd fn Tree.store_leaves(edit self, batch: Batch, chosen: u64, chunk: Chunk) {
-  hint.no_inline()
   heads = batch.heads[chunk.first..][..chunk.size]
   bytes = batch.bytes[chunk.first..][..chunk.size]
   var left = chosen, added = 0
@@ -165,7 +158,6 @@ simd fn Tree.store_leaves(edit self, batch: Batch, chosen: u64, chunk: Chunk) {
 }
 
 fn Tree.store_long_texts(edit self, batch: Batch, chunk: Chunk) {
-  hint.no_inline()
   for i, leaf in chunk.leaves {
     if leaf != root and batch.long_path(chunk.first + i) is some(text) { @long_texts[leaf] = text }
   }
@@ -173,7 +165,6 @@ fn Tree.store_long_texts(edit self, batch: Batch, chunk: Chunk) {
 
 // Adds each request's bytes to its run and those above it, unless it's in `skipped`.
 simd fn Tree.count_upward(edit self, batch: Batch, skipped: u64, edit chunk: Chunk) {
-  hint.no_inline()
   bytes = batch.bytes[chunk.first..][..chunk.size]
   var climbing = ~skipped & (u64.max_value() >> (chunk_size - chunk.size))
   loop {

@@ -7,7 +7,6 @@ import ../scanning
 // The parents have counted those bytes already, so it only takes freeing the runs. No run's upper
 // bound is above its parent's, so what's left is still a tree.
 simd fn Tree.fold(edit self) {
-  hint.no_inline()
   (floor, uppers) = (@max_error, @uppers[..@size])
   (cutoff, kept) =
     find_cutoff(uppers, @weights[..@size], (@limits.budget - 1) / 2, floor, @last_rise)
