@@ -17,6 +17,8 @@ export const whole_share = terms.whole_share
 
 // The most requests that a `Parcel` holds.
 export const parcel_size = most_requests
+
+// How many bytes `Parcel.fill` likes to have after the last path.
 export const spare_text = spelling.head_size
 
 // Counts the traffic of the current interval.

@@ -62,3 +62,13 @@ test "a batch takes a limited part of many requests, or of long ones" {
   expect batch.fill(List.filled(600, Request { path: "/a".bytes, bytes: 1 })) == 512
   expect batch.fill(List.filled(3, Request { path: long, bytes: 1 })) == 2
 }
+
+test "a huge path is let go of when the batch is next filled" {
+  var batch = Batch.new(Reach { max_depth: 1, max_path_bytes: Int.max_value() }, key)
+  huge = List.filled(200_000, u8('a'))
+  _ = batch.fill([Request { path: huge, bytes: 1 }])
+  expect batch.long_path(0)?.size == huge.size + 1
+
+  _ = batch.fill([Request { path: "/a".bytes, bytes: 1 }])
+  expect batch.long_text.is_empty() and not batch.has_long_paths()
+}

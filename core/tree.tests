@@ -10,14 +10,18 @@ const good_key = HashKey { first: 0x9e37_79b9_7f4a_7c15, second: 0xbf58_476d_1ce
 const colliding_key = HashKey { first: 0, second: 0 }
 const weak_key = HashKey { first: 0, second: 1 }
 
-// Counts the requests in both a tree and the plain tally, `step` at a time, and compares them.
+// Counts the requests in both a tree and the plain tally, up to `step` at a time, and compares
+// them.
 fn expect_same_counts(limits: Limits, key: HashKey, requests: [Request], step: Size) {
   var tree = Tree.new(limits, key), tally = Tally.new(limits)
   var batch = tree.new_batch()
-  for some_requests in requests.chunks(step) {
-    expect batch.fill(some_requests) == some_requests.size
+  var rest = requests
+  while rest.size > 0 {
+    taken = batch.fill(rest.first_items(step))
+    expect taken > 0
     tree.add(batch)
-    tally.add(some_requests)
+    tally.add(rest[..taken])
+    rest = rest[taken..]
     expect tree.counters == tally.counters_in_use() and tree.max_error == tally.max_error
   }
 
@@ -35,7 +39,11 @@ test "short paths are counted as the plain tally does" (small: SmallLimits, hits
   for key in [good_key, colliding_key] { expect_same_counts(small.limits(), key, requests, 1) }
 }
 
-test "tangled paths are too, even if their hashes collide" (seed: u32) {
+test "tangled paths are too, even if their hashes collide" (seed: u32) { try_tangled_paths(seed) }
+
+test "so are paths too long for one batch to take them all" { try_tangled_paths(3_427_164_680) }
+
+fn try_tangled_paths(seed: u32) {
   var rng = random.new(seed)
   max_depth = [1, 3, 8, 9, 20][rng.below(5)]
   budget = 2 * max_depth + [0, 30, 300, 10_000][rng.below(4)]

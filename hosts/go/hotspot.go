@@ -53,6 +53,9 @@ var (
 	// ErrStopped means that the library ran out of memory, or hit a bug. The finder's counts are
 	// lost and it returns this from then on, so close it and make another.
 	ErrStopped = errors.New("hotspot: the finder has stopped")
+
+	// Add checks a batch's bytes first, so only a bug can make the library refuse a parcel.
+	errRefusedLate = fmt.Errorf("%w: a batch was refused after it was accepted", ErrStopped)
 )
 
 // Options limit a Finder's memory. A field that's left zero gets its default.
@@ -154,7 +157,8 @@ var optionRules = [...]string{
 }
 
 // Add counts all of a batch, or returns an error and counts none of it. It keeps no reference to
-// the batch, so the caller may reuse it.
+// the batch, so the caller may reuse it. The counting may go on after it returns, but any later
+// call sees all of it.
 func (f *Finder) Add(batch []Request) error {
 	f.adding <- struct{}{}
 	defer func() { <-f.adding }()
@@ -208,9 +212,12 @@ func (f *Finder) fill(p *parcel, batch []Request) []Request {
 // count adds a parcel whose bytes fit the total. If that stops the finder, later calls will say so.
 // The caller holds f.counting.
 func (f *Finder) count(p *parcel) {
-	_ = f.call(func() C.hotspot_TryStatus {
+	err := f.call(func() C.hotspot_TryStatus {
 		return C.hotspot_try_Finder_add_parcel(&f.state.heap, f.handle, &p.state.handle, &f.state.added)
 	})
+	if err == nil && f.state.added.kind != C.hotspot_NothingOrRefusal_ok {
+		f.stop(errRefusedLate)
+	}
 }
 
 // totalOf adds up a batch's bytes. It returns false if a count is negative, or the sum overflows.

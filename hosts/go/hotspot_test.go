@@ -58,6 +58,33 @@ func TestEveryFieldReachesGo(t *testing.T) {
 	wantEqual(t, must(f.EndInterval(0.25)), Report{Threshold: 1, Counters: 1})
 }
 
+func TestPathsOfEverySizeArePassedWhole(t *testing.T) {
+	name := "/" + strings.Repeat("0123456789abcdefghijklmnopqrstuvwxyz!", 4)
+	for _, limit := range []int{31, 32, 40, 63, 64, 65, 512} {
+		var batch []Request
+		want := Report{Threshold: 1, Counters: 1}
+		for size := len(name); size > 0; size-- {
+			bytes := int64(size)
+			batch = append(batch, Request{name[:size], bytes})
+			want.Total += bytes
+			if size > limit {
+				want.Truncated += bytes
+			} else {
+				want.Counters++
+				want.Spots = append(want.Spots, Spot{name[:size], Bounds{bytes, bytes}, Bounds{bytes, bytes}})
+			}
+		}
+		if want.Truncated > 0 {
+			root := Spot{"", Bounds{want.Total, want.Total}, Bounds{want.Truncated, want.Truncated}}
+			want.Spots = append([]Spot{root}, want.Spots...)
+		}
+
+		f := newFinder(t, Options{MaxPathBytes: limit})
+		add(t, f, batch...)
+		wantEqual(t, must(f.Peek(0.000001)), want)
+	}
+}
+
 func TestBadOptionsAreNamed(t *testing.T) {
 	for words, options := range map[string]Options{
 		"Budget must":   {Budget: 31},

@@ -101,14 +101,15 @@ func (p *parcel) fill(batch []Request, maxPathBytes int) ([]Request, error) {
 	defer packings.Put(packed)
 
 	count := packed.pack(batch, maxPathBytes)
-	text, requests := packed.text, packed.requests[:count]
-
-	return batch[len(requests):], attempt(func() C.hotspot_TryStatus {
-		return C.hotspot_try_Parcel_fill(&p.state.heap, &p.state.handle,
-			C.hotspot_Bytes{data: (*C.uint8_t)(unsafe.SliceData(text)), size: C.size_t(len(text))},
-			C.hotspot_PackedRequestSlice{data: unsafe.SliceData(requests), size: C.size_t(len(requests))},
-			&p.state.filled)
+	text := C.hotspot_Bytes{data: (*C.uint8_t)(unsafe.SliceData(packed.text)), size: C.size_t(len(packed.text))}
+	requests := C.hotspot_PackedRequestSlice{data: unsafe.SliceData(packed.requests), size: C.size_t(count)}
+	err := attempt(func() C.hotspot_TryStatus {
+		return C.hotspot_try_Parcel_fill(&p.state.heap, &p.state.handle, text, requests, &p.state.filled)
 	})
+	if err == nil && p.state.filled.kind != C.hotspot_NothingOrRefusal_ok {
+		err = errRefusedLate
+	}
+	return batch[count:], err
 }
 
 func (p *parcel) close() {
