@@ -25,9 +25,12 @@
   that is heavy. A share is from one millionth to 1, and is rounded to the nearest millionth.
 - Spots are in order of the lower bound on their own bytes, highest first, and then by path.
 - The budget includes the root's counter, and is at least twice the depth limit, so that a whole path
-  fits after a fold. The depth limit is at most 256, since a report takes stack for each level.
+  fits after a fold. The depth limit is at most 256.
 - For a branch that's too deep or too long, the bounds run from 0 to the upper bound of its nearest
   ancestor that isn't.
 - The library has no clock. An interval ends when the caller says so.
 - If the library runs out of memory, that finder's counts are lost, and it returns `ErrStopped` from
-  then on. The gateway and its other finders carry on.
+  then on. The gateway and its other finders carry on. If that happens while a queued batch is being
+  counted, its `Add` may have returned already, and a later call is the first to get the error.
+- A finder also stops in that way if it would store over a billion counters, which takes 100 GB.
+- Paths are hashed with a random key for each finder. No answer depends on the key.

@@ -73,22 +73,44 @@ func main() {
 
 | Option | Default | What it limits |
 |-|-|-|
-| `Budget` | 16,384 | The counters. Each takes about 100 bytes, and its path. |
+| `Budget` | 16,384 | The counters. Each takes up to about 120 bytes. One whose path has 64 or more takes that too, and 100 more. |
 | `MaxDepth` | 16 | The deepest level that gets counters. |
 | `MaxPathBytes` | 512 | The longest branch that gets one. |
 
 A request whose path goes past those last two still counts toward the branches above that point, and
 a report's `Truncated` has those requests' bytes.
 
-With the defaults, on one core, `go test -bench Add` measured about 3 million requests a second and
-under 2 MB for a flood of unique paths. The longest and deepest paths took that to 250,000 a second
-and under 10 MB. A report holds up `Add` while it's made, and needs working memory for the heavy
-branches. It took under a millisecond for that flood, and 30 ms when every counter was listed.
+## Speed and memory
+`go test -bench Gateway` pushes 20 million requests of a busy gateway's traffic, with the defaults,
+in batches of 512. On a shared machine with four cores it measured these, give or take a tenth:
+
+| | Time | Memory that the library holds |
+|-|-|-|
+| From one goroutine | 1.3 s | 1.5 MB |
+| From four at once | 1.3 s | 1.5 MB |
+
+- **Use batches of a few hundred.** A batch of 64 requests or more is queued, and a goroutine of the
+  finder's counts it while you fill the next, so that speed takes two cores. On one core the load
+  took about 2 s. `Add` waits if the queue is full, and a report or `Bounds` counts what's queued
+  first. A smaller batch is counted by its caller, and a lone request takes about 0.7 µs.
+- **Paths of 64 bytes or more are slower.** The longest and deepest took about 0.6 µs each, and a
+  flood of unique 500-byte paths held 13 MB.
+- **Memory** includes up to 0.45 MB for the queue with usual paths, whatever the budget. A finder
+  keeps most of its memory from one interval to the next. Go also pools about 35 KB for each
+  goroutine that's adding.
+- **A report** holds up `Add` while it's made, and needs working memory for the heavy branches. It
+  took 25 µs for that load, and 2 ms with a share of a millionth.
 
 ## What's proved
-These hold for the Stet library, for any options and any requests.
+These hold for the Stet library, for any options and any requests, in each call that returns.
+- The grand total is exact, and the threshold is the share of it. A new interval's total is 0.
+- A batch is refused just if it has a negative count or would overflow the total, and then nothing
+  changes. Otherwise all of its bytes go into the total.
+- Options are refused just if they're out of range.
+
+The library's counters are tuned for speed, and **aren't proved**. They're tested to give the very
+answers of a plain finder, in plain/, for which these are proved too:
 - A branch's true total lies between its bounds, whether they come from a report or from `Bounds`.
-- The grand total is exact.
 - There are never more counters than the budget, and none is for a branch that's too deep or too long.
 - A spot's `Own` bounds hold its true bytes outside the more specific spots, and those reach the
   threshold. So a parent is never blamed solely for a listed child's traffic.
@@ -96,17 +118,27 @@ These hold for the Stet library, for any options and any requests.
   2 × `MaxDepth` × total ÷ `Budget`, which is 0.2% of the total with the defaults.
 - A branch that's within `MaxDepth` and `MaxPathBytes` is listed if its own bytes reach
   `Threshold` + `MaxError` × (1 + the number of spots).
-- A batch is refused just if it has a negative count or would overflow the total, and then nothing
-  changes. Otherwise all of it counts. A new interval starts from nothing.
-- No index or sum in this project's Stet code goes out of range.
+- All of an accepted batch is counted, and a new interval starts from nothing.
+- No index or sum in the plain finder's code goes out of range.
 
 ## What's only tested
-- The Go package: passing values in and out, its defaults, its lock, that each batch lands in one
-  interval when goroutines race, and that running out of memory gives an error and not a crash.
-- Memory in bytes, as opposed to counters, and that a report on the deepest tree fits the stack.
+- That the library's bounds and reports are the plain finder's, even if hashes collide. So for the
+  library, each rule in the second list is only tested. Its indexes and sums are checked as it runs,
+  and one that's out of range would stop the finder with `ErrStopped`.
+- The Go package: passing values in and out, its defaults, its queue and locks, its own check that a
+  batch's bytes fit, that each batch lands in one interval when goroutines race, and that running out
+  of memory gives an error and not a crash.
+- Memory in bytes, as opposed to counters.
 - That counts are exact while the branches fit the budget, and that the counters stay a tree.
 - The order of the spots, that none is listed twice, how far apart `Own`'s bounds are, and `Truncated`.
 
 ## Where things are
-hotspot.stet has the exported calls. core/paths.stet splits a path into branches. In plain/,
-tally.stet counts and folds them, and blame.stet chooses the spots. NOTES.md has the open questions.
+| Place | What's there |
+|-|-|
+| hotspot.stet | The exported calls |
+| core/batch.stet, spelling.stet | Cutting requests down to size, and hashing their branches |
+| core/tree.stet, tree/ | The counters: counting, folding, and choosing the spots |
+| core/index.stet, cutoff.stet | The tree's hash table, and where a fold cuts |
+| plain/ | The plain finder and its proofs. Read this first to see what the answers should be |
+| hosts/go | The Go package. queue.go has how goroutines share a finder |
+| NOTES.md | The open questions |

@@ -20,7 +20,7 @@ pub spec fn depth_of(branch: [u8]) -> Int {
   if branch.size == 0 { 0 } else { 1 + branch[1..].count_of('/') }
 }
 
-// A report recurses once for each level, so this keeps it well within a thread's stack.
+// The plain finder recurses once for each level, so this keeps it well within a thread's stack.
 pub const deepest_level = 256
 
 // How far down a path counters are kept. Callers choose their paths, so without this one request
