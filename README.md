@@ -91,7 +91,7 @@ in batches of 512. On a shared machine with four cores it measured these, give o
 
 - **Use batches of a few hundred.** A batch of 64 requests or more is queued, and a goroutine of the
   finder's counts it while you fill the next, so that speed takes two cores. On one core the load
-  took about 2 s. `Add` waits if the queue is full, and a report or `Bounds` counts what's queued
+  took 1.7 s. `Add` waits if the queue is full, and a report or `Bounds` counts what's queued
   first. A smaller batch is counted by its caller, and a lone request takes about 0.7 µs.
 - **Paths of 64 bytes or more are slower.** The longest and deepest took about 0.6 µs each, and a
   flood of unique 500-byte paths held 13 MB.
