@@ -87,3 +87,15 @@ pub fn tangled_paths(seed: u32, count: Size) -> List<List<u8>> {
 
   made
 }
+
+// Returns a gateway's paths. Low numbers come up most, half of the paths never come again, and a
+// few don't fit in a head.
+pub fn flood_paths(seed: u32, count: Size) -> List<List<u8>> {
+  var rng = random.new(seed)
+  List.filled_by(count, i => {
+    tenant = rng.below(1 + rng.below(300))
+    folder = "d{rng.below(1 + rng.below(20))}".repeat(if rng.below(20) == 0 { 30 } else { 1 })
+    file = if rng.below(2) == 0 { "f{rng.below(1 + rng.below(50))}" } else { "{i}/items/all" }
+    "/t{tenant}/{folder}/{file}".into_bytes()
+  })
+}

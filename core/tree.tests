@@ -1,7 +1,8 @@
 import random
+import ../plain/blame
 import ../plain/tally { Tally }
 import ./terms { Request }
-import ./traffic { Hit, SmallLimits, limits_of, tangled_paths }
+import ./traffic { Hit, SmallLimits, flood_paths, limits_of, tangled_paths }
 
 const good_key = HashKey { first: 0x9e37_79b9_7f4a_7c15, second: 0xbf58_476d_1ce4_e5b9 }
 
@@ -11,15 +12,16 @@ const colliding_key = HashKey { first: 0, second: 0 }
 const weak_key = HashKey { first: 0, second: 1 }
 
 // Counts the requests in both a tree and the plain tally, up to `step` at a time, and compares
-// them.
-fn expect_same_counts(limits: Limits, key: HashKey, requests: [Request], step: Size) {
+// their counters and spots. Returns how many of the batches raised the error.
+fn expect_same_counts(limits: Limits, key: HashKey, requests: [Request], step: Size) -> Int {
   var tree = Tree.new(limits, key), tally = Tally.new(limits)
   var batch = tree.new_batch()
-  var rest = requests
+  var rest = requests, rises = 0
   while rest.size > 0 {
     taken = batch.fill(rest.first_items(step))
     expect taken > 0
     tree.add(batch)
+    if tree.max_error > tally.max_error { rises += 1 }
     tally.add(rest[..taken])
     rest = rest[taken..]
     expect tree.counters == tally.counters_in_use() and tree.max_error == tally.max_error
@@ -31,12 +33,18 @@ fn expect_same_counts(limits: Limits, key: HashKey, requests: [Request], step: S
       expect tree.bounds(branch, tally.total) == tally.bounds(branch)
     }
   }
+
+  for threshold in [1, 1 + tally.max_error / 2, 1 + tally.total / 50] {
+    expect tree.find_spots(tally.total, threshold) == blame.find_spots(tally, threshold)
+  }
+
+  rises
 }
 
 test "short paths are counted as the plain tally does" (small: SmallLimits, hits: List<Hit>) {
   paths = hits.map(hit => hit.path())
   requests = List.filled_by(hits.size, i => Request { path: paths[i].bytes, bytes: hits[i].bytes })
-  for key in [good_key, colliding_key] { expect_same_counts(small.limits(), key, requests, 1) }
+  for key in [good_key, colliding_key] { _ = expect_same_counts(small.limits(), key, requests, 1) }
 }
 
 test "tangled paths are too, even if their hashes collide" (seed: u32) { try_tangled_paths(seed) }
@@ -55,5 +63,15 @@ fn try_tangled_paths(seed: u32) {
   })
 
   key = [good_key, good_key, weak_key, colliding_key][rng.below(4)]
-  expect_same_counts(limits, key, requests, 1 + rng.below(100))
+  _ = expect_same_counts(limits, key, requests, 1 + rng.below(100))
+}
+
+test "so is a flood that folds thousands of counters at a time" (seed: u32) {
+  set_time_limit(120s)
+  var rng = random.new(seed)
+  limits = limits_of(2500 + rng.below(2000), max_depth: [4, 8][rng.below(2)])
+  most_bytes = [3, 100_000][rng.below(2)]
+  paths = flood_paths(seed, 5000)
+  requests = paths.map(path => Request { path, bytes: 1 + rng.below(most_bytes) })
+  expect expect_same_counts(limits, good_key, requests, 1 + rng.below(512)) >= 2
 }
