@@ -10,6 +10,16 @@ table Hash  | value: u32 {
 type Step = add(Hash) | add_if_new(Hash) | move_oldest | remove_every(Every)
 type Every = Int where 2 <= it <= 4
 
+// Returns the first id of a search that `is_it` accepts.
+fn Index.find(self, hash: u32, is_it: fn(u32) -> Bool) -> u32? {
+  var search = @search(hash)
+  while @next(edit search) is some(id) {
+    if is_it(id) { return id }
+  }
+
+  none
+}
+
 test "each id is found by its hash, however they collide" (steps: List<Step>) {
   var index = Index.new(), model = List<(u32, u32)>(), gone = List<(u32, u32)>()
   _ = index.grow(steps.size + 1)
@@ -27,7 +37,8 @@ test "each id is found by its hash, however they collide" (steps: List<Step>) {
         // Only the first of the offers for a bucket can be taken up.
         expect model.all(entry => entry.0 != hash.value)
         for k in 0..2 {
-          expect index.accept(offers.slots[k], offers.before[k], offers.after[k], id) == (k == 0)
+          (slot, before, after) = (offers.slots[k], offers.before[k], offers.after[k])
+          expect index.accept(slot, before, after, id, proof_only(hash.value)) == (k == 0)
         }
 
         model.push((hash.value, id))

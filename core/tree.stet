@@ -127,13 +127,11 @@ fn Tree.room(self) -> Int { @limits.budget - @counters }
 
 inline fn Tree.find(self, batch: Batch, i: Size) -> Place {
   for above in reverse 0..Int(batch.depths[i]) {
-    var shared: Size = 0
-    found = @index.find(batch.hash_below(i, above), id => {
+    var search = @index.search(batch.hash_below(i, above))
+    while @index.next(edit search) is some(id) {
       shared = @shared_levels(id, batch, i)
-      @level_above(id) == above and shared > above
-    })
-
-    if found is some(id) { return Place { id, level: shared } }
+      if @level_above(id) == above and shared > above { return Place { id, level: shared } }
+    }
   }
 
   Place { id: root, level: 0 }
@@ -246,12 +244,20 @@ inline fn Tree.run_with(self, text: [u8], depth: Size) -> u32? {
     end = paths.child_end(text, end)
     if above < @depths[id] { continue }
 
-    id = try @index.find(hasher.hash(text[..=end]), other => {
-      @level_above(other) == above and @text_of(other).starts_with(text[..=end])
-    })
+    id = try @run_starting_with(text[..=end], hasher.hash(text[..=end]), above)
   }
 
   if id == root or @text_of(id).starts_with(text) { id } else { none }
+}
+
+// Returns the run whose first branch is a spelled one, which is just below the level `above`.
+inline fn Tree.run_starting_with(self, text: [u8], hash: u32, above: Size) -> u32? {
+  var search = @index.search(hash)
+  while @index.next(edit search) is some(id) {
+    if @level_above(id) == above and @text_of(id).starts_with(text) { return id }
+  }
+
+  none
 }
 
 fn Tree.bounds_of(self, id: u32, total: Int) -> Bounds {

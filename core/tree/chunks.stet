@@ -121,7 +121,7 @@ simd fn Tree.index_leaves(edit self, batch: Batch, chosen: u64, edit chunk: Chun
   while left != 0 {
     i = scanning.take_first(edit left)
     leaf = free[next - 1]
-    if @index.accept(slots[i], before[i], after[i], leaf) {
+    if @index.accept(slots[i], before[i], after[i], leaf, proof_only(hashes[i])) {
       chunk.leaves[i] = leaf
       next -= 1
 
