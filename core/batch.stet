@@ -3,7 +3,7 @@
 import ./index { row_size }
 import ./paths { Reach }
 import ./room { make_room }
-import ./spelling { HashKey, Hasher, Head, ends_in, head_size }
+import ./spelling { HashKey, Hasher, Head, head_size }
 import ./terms { PackedRequest, Request }
 
 // A batch takes no more requests than this, and `fill` takes no more once it has this much text.
@@ -129,18 +129,13 @@ simd fn Batch.put_usual(
     if u64.wrap(size) > longest or count == 0 or at > text.size - head_size { return (i, at) }
 
     head = text[at..at + head_size]
-    ends = ends_in(head) & ((u64(2) <<% size) -% 1)
+    ends = spelling.ends_through(head, size)
     depth = ends.count_ones()
     if depth > @depth or ends >> size == 0 { return (i, at) }
 
     heads[i].copy_from(head)
     (bytes[i], depths[i]) = (count, u16(depth))
-    var to = i
-    @key.hash_head(head, ends, hash => {
-      @hashes[to] = hash
-      to += @stride
-    })
-
+    @key.hash_head(head, ends, edit @hashes, i, @stride, proof_only(size))
     at += size + 1
   }
 

@@ -5,8 +5,11 @@
 
 must only panic explicitly
 
+part proofs/paths
+
 // True if a request for `path` counts toward `branch`.
 pub spec fn is_under(path: [u8], branch: [u8]) -> Bool {
+  opaque
   branch.size <= path.size and path[..branch.size] == branch and is_cut(path, branch.size)
 }
 
@@ -17,6 +20,7 @@ pub spec fn is_cut(path: [u8], end: Int) -> Bool {
 
 // How many levels a branch is below the root.
 pub spec fn depth_of(branch: [u8]) -> Int {
+  opaque
   if branch.size == 0 { 0 } else { 1 + branch[1..].count_of('/') }
 }
 
@@ -38,8 +42,15 @@ pub fn child_end(path: [u8], end: Size) -> Size {
   claim end < result <= path.size
   claim result == path.size or path[result] == '/'
   claim every at in end + 1..result { path[at] != '/' }
+  claim if is_cut(path, end) {
+    path[..result] == branch_at(path, depth_of(path[..end]) + 1)
+      and depth_of(path[..result]) == depth_of(path[..end]) + 1
+  }
 
-  end + 1 + path[end + 1..].find_or_end('/')
+  next = end + 1 + path[end + 1..].find_or_end('/')
+  proof if is_cut(path, end) { one_level_down(path, end, next) }
+  prove is_under(path, path[..next])
+  next
 }
 
 // Sets `ends` to the size of each branch that `path` is under and that's within reach, shortest
@@ -78,10 +89,4 @@ pub fn Reach.split(self, path: [u8], edit ends: List<Size>) {
   }
 
   prove every e in end + 1..=path.size { depth_of(path[..e]) > ends.size }
-}
-
-proof fn one_level_down(path: [u8], end: Int, next: Int) {
-  require 0 <= end < next <= path.size, is_cut(path, end)
-  require every at in end + 1..next { path[at] != '/' }
-  claim depth_of(path[..next]) == depth_of(path[..end]) + 1
 }

@@ -4,43 +4,158 @@
 // other than one at the very start, and to someone who knows its depth it doesn't matter what comes
 // after it. Its *head* is a block with the start of that text, which for most paths is all of it.
 
+must only panic explicitly
+
+part proofs/spelling
+
 import masks
+import ./paths { branch_at, depth_of, is_cut, is_under, longer_is_deeper, one_level_down, share }
 
 pub const head_size = 64
 pub type Head = [u8; head_size]
 
+// True if a text starts with a spelled path.
+pub spec fn spells(text: [u8], path: [u8]) -> Bool {
+  is_under(text, path) and path.size < text.size
+}
+
+pub spec fn is_head_of(head: [u8], path: [u8]) -> Bool {
+  opaque
+  head.size == head_size
+    and if path.size < head_size { is_under(head, path) } else { head == path[..head_size] }
+}
+
 // Returns a mask of where branches end.
 pub inline fn ends_in(head: [u8]) -> u64 {
   require head.size == head_size
+  claim are_ends(result, head, 0, head_size - 1) and result.count_ones() == depth_of(head) - 1
 
-  masks.bitmask_x64(k => head[k] == '/') & ~1
+  ends = masks.bitmask_x64(k => head[k] == '/') & ~1
+  proof ends_are_counted(ends, head, head_size - 1)
+  ends
 }
 
-// Removes the first `count` ends from a mask.
-pub inline fn without_first(ends: u64, count: Size) -> u64 {
-  var left = ends
-  for _ in 0..count { left = masks.clear_first_set_bit(left) }
-  left
+// Returns a mask of where the branches of a short path end, if it's at the start of `head`. The
+// last of them is missing unless a slash follows the path.
+pub inline fn ends_through(head: [u8], size: Size) -> u64 {
+  require head.size == head_size, size < head_size
+  claim are_ends(result, head, 0, size)
+  claim if result >> size != 0 {
+    size > 0 and is_under(head, head[..size]) and result.count_ones() == depth_of(head[..size])
+  }
+
+  ends = ends_in(head) & ((u64(2) <<% size) -% 1)
+  proof ends_are_counted(ends, head, size)
+  prove (ends >> size != 0) == has_bit(ends, size)
+  ends
 }
 
 // True if a path's head doesn't have all of it.
-pub inline fn is_long(head: Head, depth: Size) -> Bool { ends_in(head).count_ones() < depth }
+pub inline fn is_long(head: Head, depth: Size) -> Bool {
+  claim result == (depth_of(head) <= depth)
+
+  ends_in(head).count_ones() < depth
+}
+
+// A path's branch is in its head just if it's less deep than the head.
+pub proof fn short_branches(head: [u8], path: [u8], branch: [u8]) {
+  require is_head_of(head, path), is_under(path, branch)
+  claim is_head_of(head, branch)
+  claim (branch.size < head_size) == (depth_of(branch) < depth_of(head))
+  claim if branch.size < head_size { spells(head, branch) }
+
+  if branch.size >= head_size {
+    prove head == branch[..head_size]
+    longer_is_deeper(branch, head_size, branch.size)
+  } else {
+    prove is_under(head, branch)
+  }
+}
 
 // Returns how many levels two heads share. It may count past the end of either path.
 pub inline fn shared_in_heads(a: Head, b: Head) -> Size {
+  claim result < head_size and share_in_heads(a, b, result)
+
   same = masks.bitmask_x64(k => a[k] == b[k])
-  (ends_in(a) & same & ~(same +% 1)).count_ones()
+  ends = ends_in(a) & same & ~(same +% 1)
+  spec end = (~same).trailing_zeros()
+  prove same & ~(same +% 1) == low_bits(end)
+  prove every k in 0..64 { has_bit(low_bits(end), k) == (k < end) }
+  prove every k in 0..end { has_bit(same, k) }
+  prove end == 64 or not has_bit(same, end)
+  prove are_ends(ends, a, 0, end - 1)
+  proof ends_are_counted(ends, a, end - 1)
+  prove differ_at(a, b, end) and ends.count_ones() == ends_before(a, end)
+  ends.count_ones()
 }
 
-// Returns how many levels two spelled paths share.
+spec fn differ_at(a: [u8], b: [u8], end: Int) -> Bool {
+  0 <= end <= min(a.size, b.size)
+    and (every at in 0..end { a[at] == b[at] })
+    and (end == min(a.size, b.size) or a[end] != b[end])
+}
+
+pub spec fn share_in_heads(a: [u8], b: [u8], levels: Int) -> Bool {
+  opaque
+  any end in 0..=head_size { differ_at(a, b, end) and levels == ends_before(a, end) }
+}
+
+// The heads settle how many levels two paths share, unless both are long and begin alike.
+pub proof fn heads_tell(head_a: [u8], head_b: [u8], a: [u8], b: [u8], levels: Int) {
+  spec most = min(depth_of(a), depth_of(b))
+
+  require is_head_of(head_a, a), is_head_of(head_b, b), share_in_heads(head_a, head_b, levels)
+
+  claim share(a, b, min(levels, most))
+    or levels < most and head_a == head_b and a.size >= head_size and b.size >= head_size
+
+  end = range_list(0, head_size + 1)
+      .first_where(end => differ_at(head_a, head_b, end) and levels == ends_before(head_a, end))
+    else 0
+  prove differ_at(head_a, head_b, end) and levels == ends_before(head_a, end)
+  if a.size > 0 and b.size > 0 {
+    prove agrees(head_a, head_size, a) and agrees(head_b, head_size, b)
+    if not (levels < most and end == head_size and a.size >= head_size and b.size >= head_size) {
+      levels_before_a_difference(head_a, end, a, b)
+    }
+  }
+}
+
+// Returns how many levels two spelled paths share, if they have the same head.
 pub fn shared_in_texts(a: [u8], b: [u8]) -> Size {
-  a.common_prefix(b)[1..].count(byte => byte == '/')
+  spec path_a = a[..a.size - 1]
+  spec path_b = b[..b.size - 1]
+  proved require a.size > 1
+    and b.size > 1
+    and a[0] == b[0]
+    and a[a.size - 1] == '/'
+    and b[b.size - 1] == '/'
+  claim share(path_a, path_b, result)
+
+  same = a.common_prefix(b)
+  prove agrees(a, same.size, path_a) and agrees(a, same.size, path_b)
+  proof levels_before_a_difference(a, same.size, path_a, path_b)
+  prove ends_before(a, same.size) <= min(depth_of(path_a), depth_of(path_b)) by {
+    longer_is_deeper(a, same.size, a.size)
+    longer_is_deeper(b, same.size, b.size)
+    prove a[..same.size] == b[..same.size]
+  }
+
+  same[1..].count(byte => byte == '/')
 }
 
 // Returns where the branch at `level` ends.
 pub inline fn end_of_level(text: [u8], level: Size) -> Size {
+  proved require level <= depth_of(text)
+  claim result <= text.size and text[..result] == branch_at(text, level)
+
   var end: Size = 0
-  for _ in 0..level { end += 1 + text[end + 1..].find_or_end('/') }
+  for above in 0..level {
+    invariant end <= text.size and text[..end] == branch_at(text, above)
+
+    end = paths.child_end(text, end)
+  }
+
   end
 }
 
@@ -54,53 +169,146 @@ pub fn HashKey.random() -> HashKey {
 
 // Returns the hash of a spelled branch.
 pub fn HashKey.hash(self, text: [u8]) -> u32 {
+  proved require text.last() == '/'
+  claim result == @hash_of(text[..text.size - 1])
+
   var hasher = Hasher.new(self)
   hasher.hash(text)
 }
 
 // Hashes ever longer branches of one path, without going over their starts again.
-pub type Hasher { key: HashKey, state: u64, done: Size = 0 }
+pub type Hasher { pub readonly key: HashKey, state: u64, done: Size = 0 }
+
+// True if all that the hasher has taken in is from the first `end` bytes of a text.
+pub spec fn Hasher.is_within(self, text: [u8], end: Int) -> Bool {
+  @done <= end <= text.size and @done % 16 == 0 and @state == @key.state_after(text[..@done])
+}
 
 pub fn Hasher.new(key: HashKey) -> Hasher { Hasher { key, state: key.first } }
 
 pub inline fn Hasher.hash(edit self, text: [u8]) -> u32 {
+  proved require text.last() == '/' and @is_within(text, text.size - 1)
+  claim @key == old @key and @is_within(text, text.size - 1)
+  claim result == @key.hash_of(text[..text.size - 1])
+
   while @done + 16 < text.size {
+    invariant @key == old @key and @is_within(text, text.size - 1)
+
+    proof block_is_mixed(@key, text, @done)
     @state = @key.mix(@state, text.load_le64(@done), text.load_le64(@done + 8))
     @done += 16
   }
 
   low = text[@done..].load_le64_padded()
   high = text[min(@done + 8, text.size)..].load_le64_padded()
+  prove low == word_at(text, @done) and high == word_at(text, @done + 8)
+  prove text[..text.size - 1] + ['/'] == text
   u32.wrap(@key.mix(@state, low, high))
 }
 
-// Passes `put` the hash of each branch that ends at one of `ends`, from the top down. It does two
-// at a time, which saves branches that are hard to predict, so a meaningless one may follow.
-pub inline fn HashKey.hash_head(self, head: [u8], ends: u64, put: fn(u32)) {
+// Stores the hash of each branch that ends at one of `ends`, from the top down, at `first` and then
+// `stride` apart. It does two at a time, which saves branches that are hard to predict, so a
+// meaningless one may follow.
+pub inline fn HashKey.hash_head(
+  self,
+  head: [u8],
+  ends: u64,
+  edit hashes: [u32],
+  first: Size,
+  stride: Size,
+  size: ProofOnly<Int>,
+) {
+  spec depth = ends.count_ones()
   require head.size == head_size
+  proved require are_ends(ends, head, 0, size)
+    and first < stride
+    and (depth + 1) * stride <= hashes.size
+  claim every level in 0..depth {
+    hashes[level * stride + first] == @hash_of(branch_at(head, level + 1))
+  }
+
+  claim every at in 0..hashes.size { at % stride == first or hashes[at] == (old hashes)[at] }
 
   states = @states_in(head)
-  var left = ends
+  var left = ends, to = first
+  spec var from = 0
+  spec var done = 0
   while left != 0 {
-    for _ in 0..2 {
-      put(@finish(head, states, left))
+    invariant to == done * stride + first
+      and 0 <= done
+      and left.count_ones() == max(0, depth - done)
+    invariant left == 0
+      or are_ends(left, head, from, size)
+        and 0 <= from < head_size
+        and is_cut(head, from)
+        and depth_of(head[..from]) == done
+    invariant every level in 0..min(done, depth) {
+      hashes[level * stride + first] == @hash_of(branch_at(head, level + 1))
+    }
+
+    invariant every at in 0..hashes.size { at % stride == first or hashes[at] == (old hashes)[at] }
+
+    for k in 0..2 {
+      invariant to == done * stride + first
+        and 0 <= done < depth + k
+        and left.count_ones() == max(0, depth - done)
+      invariant left == 0
+        or are_ends(left, head, from, size)
+          and 0 <= from < head_size
+          and is_cut(head, from)
+          and depth_of(head[..from]) == done
+      invariant every level in 0..min(done, depth) {
+        hashes[level * stride + first] == @hash_of(branch_at(head, level + 1))
+      }
+
+      invariant every at in 0..hashes.size {
+        at % stride == first or hashes[at] == (old hashes)[at]
+      }
+
+      proof if left != 0 { next_end(left, head, from, size) }
+      prove to % stride == first and to < hashes.size
+      hashes[to] = @finish(head, states, left)
+      spec from = left.trailing_zeros()
+      spec done += 1
       left = masks.clear_first_set_bit(left)
+      to += stride
     }
   }
 }
 
-// Returns the hash of the branch that ends at the first of `ends`.
-pub inline fn HashKey.hash_in_head(self, head: [u8], ends: u64) -> u32 {
+// Returns the hash of the branch that's just below `level`, which has to end in the head.
+pub inline fn HashKey.hash_in_head(self, head: [u8], level: Size) -> u32 {
   require head.size == head_size
+  proved require level + 1 < depth_of(head)
+  claim result == @hash_of(branch_at(head, level + 1))
 
-  @finish(head, @states_in(head), ends)
+  var left = ends_in(head)
+  spec var from = 0
+  for above in 0..level {
+    invariant are_ends(left, head, from, head_size - 1)
+      and left.count_ones() == depth_of(head) - 1 - above
+    invariant 0 <= from < head_size and is_cut(head, from) and depth_of(head[..from]) == above
+
+    proof next_end(left, head, from, head_size - 1)
+    spec from = left.trailing_zeros()
+    left = masks.clear_first_set_bit(left)
+  }
+
+  proof next_end(left, head, from, head_size - 1)
+  @finish(head, @states_in(head), left)
 }
 
 // Returns the hasher's state before each 16 bytes of a head. They're at the even positions, so that
 // the offset of those bytes is also that of their state.
 inline fn HashKey.states_in(self, head: [u8]) -> [u64; 8] {
+  require head.size == head_size
+  claim every k in 0..4 { result[2 * k] == @state_after(head[..16 * k]) }
+
   var states = [@first; 8]
   for k in 0..3 {
+    invariant every j in 0..=k { states[2 * j] == @state_after(head[..16 * j]) }
+
+    proof block_is_mixed(self, head, 16 * k)
     states[2 * k + 2] = @mix(states[2 * k], head.load_le64(16 * k), head.load_le64(16 * k + 8))
   }
 
@@ -108,10 +316,25 @@ inline fn HashKey.states_in(self, head: [u8]) -> [u64; 8] {
 }
 
 inline fn HashKey.finish(self, head: [u8], states: [u64; 8], ends: u64) -> u32 {
+  spec first = ends.trailing_zeros()
+  require head.size == head_size
+  proved require every k in 0..4 { states[2 * k] == @state_after(head[..16 * k]) }
+  claim if ends != 0 and head[first] == '/' { result == @hash_of(head[..first]) }
+
   end = ends.trailing_zeros()
   at = end & 48
   low = head.load_le64(at) & low_masks[end]
   high = head.load_le64(at + 8) & high_masks[end]
+  proof if ends != 0 and head[end] == '/' {
+    prove at == end - end % 16 and at >> 3 == 2 * (end / 16)
+    prove low_masks[end] == low_bytes(end + 1 - at)
+      and high_masks[end] == low_bytes(end + 1 - (at + 8))
+    word_is_masked(head, at, end + 1)
+    word_is_masked(head, at + 8, end + 1)
+    prove head[..end] + ['/'] == head[..end + 1]
+    prove states[at >> 3] == @state_after(head[..end + 1][..at])
+  }
+
   u32.wrap(@mix(states[at >> 3], low, high))
 }
 

@@ -160,12 +160,11 @@ inline fn Tree.run_ending_at(edit self, place: Place) -> u32 {
   if level == @depths[id] { return id }
 
   top = @new_id()
-  ends = spelling.ends_in(@heads[id])
   var hash: u32 = 0
-  if level < ends.count_ones() {
-    hash = @key.hash_in_head(@heads[id], spelling.without_first(ends, level))
-  } else {
+  if is_long(@heads[id], level + 1) {
     hash = @split_long_text(id, top, level)
+  } else {
+    hash = @key.hash_in_head(@heads[id], level)
   }
 
   (@parents[top], @depths[top], @weights[top]) =

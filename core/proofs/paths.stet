@@ -1,0 +1,72 @@
+// How a path's branches are related. With these, other proofs needn't look at its bytes.
+
+part of paths
+
+pub proof fn longer_is_deeper(path: [u8], short: Int, long: Int) {
+  require 0 <= short <= long <= path.size
+  claim depth_of(path[..short]) <= depth_of(path[..long])
+  claim if short < long and is_cut(path, short) { depth_of(path[..short]) < depth_of(path[..long]) }
+}
+
+pub proof fn one_level_down(path: [u8], end: Int, next: Int) {
+  require 0 <= end < next <= path.size, is_cut(path, end)
+  require every at in end + 1..next { path[at] != '/' }
+  claim depth_of(path[..next]) == depth_of(path[..end]) + 1
+}
+
+// Every path is under itself, and under the root.
+pub proof fn is_under_itself(path: [u8]) {
+  about depth_of(path)
+  claim is_under(path, path) and is_under(path, [])
+  claim 0 <= depth_of(path) <= path.size and (depth_of(path) == 0) == (path.size == 0)
+}
+
+pub proof fn branches_are_higher(path: [u8], branch: [u8]) {
+  about is_under(path, branch)
+  claim if is_under(path, branch) {
+    branch.size <= path.size
+      and depth_of(branch) <= depth_of(path)
+      and (depth_of(branch) < depth_of(path) and branch.size < path.size or branch == path)
+  }
+
+  if is_under(path, branch) { longer_is_deeper(path, branch.size, path.size) }
+}
+
+pub proof fn is_under_ancestors(path: [u8], branch: [u8], higher: [u8]) {
+  about is_under(path, branch), is_under(branch, higher)
+  claim if is_under(path, branch) and is_under(branch, higher) { is_under(path, higher) }
+}
+
+pub proof fn branches_are_in_line(path: [u8], branch: [u8], higher: [u8]) {
+  about is_under(path, branch), is_under(path, higher)
+  claim if is_under(path, branch)
+      and is_under(path, higher)
+      and depth_of(higher) <= depth_of(branch) {
+    is_under(branch, higher)
+  }
+
+  if is_under(path, branch) and is_under(path, higher) and branch.size < higher.size {
+    longer_is_deeper(path, branch.size, higher.size)
+  }
+}
+
+// The branch of `path` at a level, or all of it if it isn't that deep.
+pub spec fn branch_at(path: [u8], level: Int) -> [u8] {
+  opaque
+
+  claim is_under(path, result) and depth_of(result) == max(0, min(level, depth_of(path)))
+
+  if level <= 0 { return [] }
+  end = branch_at(path, level - 1).size
+  if end == path.size { return path }
+  next = end + 1 + path[end + 1..].find_or_end('/')
+  one_level_down(path, end, next)
+  path[..next]
+}
+
+// True if `levels` is how many levels two paths have in common.
+pub spec fn share(a: [u8], b: [u8], levels: Int) -> Bool {
+  0 <= levels <= min(depth_of(a), depth_of(b))
+    and is_under(b, branch_at(a, levels))
+    and (levels == depth_of(a) or not is_under(b, branch_at(a, levels + 1)))
+}
