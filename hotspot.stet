@@ -90,9 +90,11 @@ fn checked_sum(batch: [Request], room: Int) -> Int fails Refusal {
 // Requests that are ready for one finder to count. Filling a parcel doesn't touch the finder, so
 // other threads can do that while it's busy.
 pub type Parcel { total: Int = 0, batch: Batch } where total >= 0
+  claim @batch.is_filled() and @total == @batch.requests.sum(request => request.bytes)
 
 export fn Finder.new_parcel(self) -> Parcel {
-  claim result.total == 0
+  claim result.batch.requests.size == 0
+  claim result.batch.key == @tree.key and result.batch.reach == @tree.limits.reach
 
   Parcel { batch: @tree.new_batch() }
 }
@@ -102,21 +104,31 @@ export fn Finder.new_parcel(self) -> Parcel {
 // off one byte past `max_path_bytes`.
 export fn Parcel.fill(edit self, text: [u8], requests: [PackedRequest]) fails Refusal {
   require requests.size <= parcel_size
-  claim succeeds
-    == (requests.all(request => request.bytes >= 0)
-      and requests.sum(request => request.bytes) <= Int.max_value())
+  claim succeeds == batch.are_ready(text, requests)
+  claim if succeeds { terms.are_unpacked(@batch.requests, text, requests) }
   claim if succeeds { @total == requests.sum(request => request.bytes) }
   claim if fails { identical(self, old self) }
+  claim @batch.key == old @batch.key and @batch.reach == old @batch.reach
 
-  var total = 0
+  var total = 0, start = 0
   for at, request in requests {
+    invariant start == terms.path_start(requests, at) and 0 <= start <= text.size + 1
+    invariant total == requests[..at].sum(request => request.bytes) and total >= 0
+    invariant every i in 0..at { terms.lies_in(text, requests, i) and requests[i].bytes >= 0 }
+
     if request.bytes < 0 { fail :negative_bytes(at) }
     if request.bytes > Int.max_value() - total { fail :total_too_large }
+    if not 0 <= request.path_size <= text.size - start { fail :path_outside_text(at) }
     total += request.bytes
+    start += request.path_size + 1
   }
 
-  @total = total
   @batch.fill_packed(text, requests)
+  @total = total
+  prove every n in 0..=requests.size {
+    @batch.requests[..n].sum(request => request.bytes)
+      == requests[..n].sum(request => request.bytes)
+  }
 }
 
 // Counts all of a parcel that this finder made, or fails and counts none of it.

@@ -65,6 +65,18 @@ test "a file that turns hot late in a flood of unique paths is found" {
   expect report.max_error > 0
 }
 
+test "a parcel refuses a path that isn't in its text, and keeps what it had" {
+  var finder = Finder.new(roomy)
+  var parcel = finder.new_parcel()
+  first = PackedRequest { path_size: 2, bytes: 5 }
+  parcel.fill("/a", [first])
+
+  second = PackedRequest { path_size: each(3, -1, Int.max_value(), Int.min_value()), bytes: 1 }
+  expect parcel.fill("/b//c", [first, second]) fails :path_outside_text(1)
+  finder.add_parcel(parcel)
+  expect finder.bounds("/a") == Bounds { lower: 5, upper: 5 } and finder.report(tenth).total == 5
+}
+
 // Both finders, which have to give the same answer to every call.
 data Pair { fast: Finder, slow: plain.Finder }
 

@@ -36,6 +36,18 @@ pub spec fn Reach.covers(self, branch: [u8]) -> Bool {
   branch.size <= @max_path_bytes and depth_of(branch) <= @max_depth
 }
 
+// The deepest branch of a path that's within reach.
+pub spec fn Reach.nearest(self, path: [u8]) -> [u8] {
+  opaque
+
+  claim is_under(path, result) and @covers(result) and (result == path) == @covers(path)
+  claim every level in 0..=depth_of(path) {
+    @covers(branch_at(path, level)) == (level <= depth_of(result))
+  }
+
+  last_that_fits(path, @max_depth, @max_path_bytes)
+}
+
 // Returns where the next branch of `path` ends, after the one that ends at `end`.
 pub fn child_end(path: [u8], end: Size) -> Size {
   require end < path.size

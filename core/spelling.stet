@@ -186,6 +186,27 @@ pub spec fn Hasher.is_within(self, text: [u8], end: Int) -> Bool {
 
 pub fn Hasher.new(key: HashKey) -> Hasher { Hasher { key, state: key.first } }
 
+// Moves `end` on to where a spelled path's next branch ends, and returns that branch's hash.
+pub inline fn Hasher.hash_next(
+  edit self,
+  text: [u8],
+  edit end: Size,
+  path: ProofOnly<List<u8>>,
+) -> u32 {
+  proved require spells(text, path)
+    and @is_within(text, end)
+    and end < path.size
+    and is_under(path, text[..end])
+  claim @key == old @key and @is_within(text, end) and end <= path.size
+  claim text[..end] == branch_at(path, depth_of(text[..old end]) + 1)
+    and result == @key.hash_of(text[..end])
+
+  prove is_under(text, text[..end])
+  end = paths.child_end(text, end)
+  prove is_under(path, text[..end])
+  @hash(text[..=end])
+}
+
 pub inline fn Hasher.hash(edit self, text: [u8]) -> u32 {
   proved require text.last() == '/' and @is_within(text, text.size - 1)
   claim @key == old @key and @is_within(text, text.size - 1)
@@ -204,6 +225,44 @@ pub inline fn Hasher.hash(edit self, text: [u8]) -> u32 {
   prove low == word_at(text, @done) and high == word_at(text, @done + 8)
   prove text[..text.size - 1] + ['/'] == text
   u32.wrap(@key.mix(@state, low, high))
+}
+
+// Stores the hash of each of a spelled path's `depth` branches, from the top down, at `first` and
+// then `stride` apart.
+pub inline fn HashKey.hash_text(
+  self,
+  text: [u8],
+  depth: Size,
+  edit hashes: [u32],
+  first: Size,
+  stride: Size,
+  path: ProofOnly<List<u8>>,
+) {
+  proved require spells(text, path)
+    and depth == depth_of(path)
+    and first < stride
+    and depth * stride <= hashes.size
+  claim every level in 0..depth {
+    hashes[level * stride + first] == @hash_of(branch_at(path, level + 1))
+  }
+
+  claim every at in 0..hashes.size { at % stride == first or hashes[at] == (old hashes)[at] }
+
+  var hasher = Hasher.new(self), end: Size = 0
+  for level in 0..depth {
+    invariant hasher.key == self
+      and hasher.is_within(text, end)
+      and text[..end] == branch_at(path, level)
+    invariant every above in 0..level {
+      hashes[above * stride + first] == @hash_of(branch_at(path, above + 1))
+    }
+
+    invariant every at in 0..hashes.size { at % stride == first or hashes[at] == (old hashes)[at] }
+
+    hash = hasher.hash_next(text, edit end, path)
+    prove (level * stride + first) % stride == first
+    hashes[level * stride + first] = hash
+  }
 }
 
 // Stores the hash of each branch that ends at one of `ends`, from the top down, at `first` and then

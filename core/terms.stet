@@ -25,8 +25,37 @@ pub data Request { path: [u8], bytes: Int }
 // A request whose path is passed apart from it, in a text with those of its batch.
 pub data PackedRequest { path_size: Int, bytes: Int }
 
-// Why a batch was refused. `negative_bytes` has the index of the request.
-pub type Refusal = negative_bytes(Int) | total_too_large
+// Where a packed request's path starts. Each of those before it is followed by one more byte.
+pub spec fn path_start(packed: [PackedRequest], i: Int) -> Int {
+  require 0 <= i <= packed.size
+
+  packed[..i].sum(request => request.path_size + 1)
+}
+
+pub spec fn lies_in(text: [u8], packed: [PackedRequest], i: Int) -> Bool {
+  0 <= i < packed.size
+    and 0 <= path_start(packed, i) <= path_start(packed, i) + packed[i].path_size <= text.size
+}
+
+// True if `requests` are just the packed ones, in order.
+pub spec fn are_unpacked(requests: [Request], text: [u8], packed: [PackedRequest]) -> Bool {
+  requests.size == packed.size
+    and every i in 0..packed.size { is_unpacked(requests[i], text, packed, i) }
+}
+
+pub spec fn is_unpacked(request: Request, text: [u8], packed: [PackedRequest], i: Int) -> Bool {
+  lies_in(text, packed, i)
+    and request.bytes == packed[i].bytes
+    and request.path == text[path_start(packed, i)..][..packed[i].path_size]
+}
+
+// Why a batch was refused. The numbers are the index of the request.
+pub type Refusal = negative_bytes(Int) | total_too_large | path_outside_text(Int)
+
+// The bytes of the requests whose paths are too deep or too long.
+pub spec fn truncated_bytes(requests: [Request], reach: Reach) -> Int {
+  requests.sum(request => if reach.covers(request.path) { 0 } else { request.bytes })
+}
 
 // True if a batch has no negative count, and no more than `room` bytes in all.
 pub spec fn fits(batch: [Request], room: Int) -> Bool {

@@ -70,3 +70,36 @@ pub spec fn share(a: [u8], b: [u8], levels: Int) -> Bool {
     and is_under(b, branch_at(a, levels))
     and (levels == depth_of(a) or not is_under(b, branch_at(a, levels + 1)))
 }
+
+// The deepest branch of `path` that's at `level` or above, and has at most `most` bytes.
+spec fn last_that_fits(path: [u8], level: Int, most: Int) -> [u8] {
+  require level >= 0, most >= 0
+  claim is_under(path, result) and result.size <= most and depth_of(result) <= level
+  claim every other in depth_of(result) + 1..=min(level, depth_of(path)) {
+    branch_at(path, other).size > most
+  }
+
+  if branch_at(path, level).size <= most {
+    branch_at(path, level)
+  } else {
+    last_that_fits(path, level - 1, most)
+  }
+}
+
+pub proof fn nearest_has_the_rest(reach: Reach, path: [u8], branch: [u8]) {
+  about reach.nearest(path), is_under(path, branch)
+  claim is_under(reach.nearest(path), branch) == (is_under(path, branch) and reach.covers(branch))
+
+  if is_under(path, branch) { prove branch == branch_at(path, depth_of(branch)) }
+}
+
+// A caller may cut a path off one byte past the limit, since it counts the same.
+pub proof fn long_paths_may_be_cut_off(reach: Reach, path: [u8]) {
+  spec cut = path[..reach.max_path_bytes + 1]
+
+  require path.size > reach.max_path_bytes
+
+  claim reach.nearest(cut) == reach.nearest(path) and not reach.covers(cut)
+
+  prove is_under(path, reach.nearest(cut)) and is_under(cut, reach.nearest(path))
+}
