@@ -6,17 +6,8 @@ part proofs/blame
 
 import ../core/paths { is_under }
 import ../core/terms { Bounds, Request, Spot }
-import ./tally { Tally, bytes_under }
-
-// The true bytes under a branch that no more specific spot accounts for.
-pub spec fn own_bytes(requests: [Request], spots: [Spot], branch: [u8]) -> Int {
-  requests.sum(request => if is_own(request.path, spots, branch) { request.bytes } else { 0 })
-}
-
-pub spec fn is_own(path: [u8], spots: [Spot], branch: [u8]) -> Bool {
-  is_under(path, branch)
-    and not any spot in spots { spot.path.size > branch.size and is_under(path, spot.path) }
-}
+import ../core/truth { bytes_under, own_bytes }
+import ./tally { Tally }
 
 // True if a spot's bounds are right, and it really has `threshold` bytes of its own.
 pub spec fn is_fair(tally: Tally, threshold: Int, spots: [Spot], spot: Spot) -> Bool {

@@ -7,6 +7,7 @@ import ../core/paths { Reach, deepest_level, is_under }
 import ../core/terms {
   Bounds, InvalidOption, Limits, Options, Refusal, Report, Request, Share, whole_share,
 }
+import ../core/truth
 import ./blame
 import ./tally { Tally }
 
@@ -61,7 +62,7 @@ pub fn Finder.add(edit self, batch: [Request]) fails Refusal {
 
 // Returns bounds on the bytes that any branch has had so far in this interval.
 pub fn Finder.bounds(self, branch: [u8]) -> Bounds {
-  claim result.lower <= tally.bytes_under(@tally.history, branch) <= result.upper
+  claim result.lower <= truth.bytes_under(@tally.history, branch) <= result.upper
   claim if @tally.limits.reach.covers(branch) { result.upper - result.lower <= @tally.max_error }
 
   @tally.bounds(branch)

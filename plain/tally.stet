@@ -12,11 +12,7 @@ part proofs/tally
 
 import ../core/paths { is_under }
 import ../core/terms { Bounds, Limits, Refusal, Request, fits }
-
-// A branch's true total.
-pub spec fn bytes_under(requests: [Request], branch: [u8]) -> Int {
-  requests.sum(request => if is_under(request.path, branch) { request.bytes } else { 0 })
-}
+import ../core/truth { bytes_under }
 
 // The most counters that a fold keeps, apart from the root's.
 fn kept(limits: Limits) -> Int { (limits.budget - 1) / 2 }
