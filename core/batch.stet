@@ -52,7 +52,7 @@ data Span { start: Size = 0, end: Size = 0 }
 pub spec fn Batch.path(self, i: Int) -> [u8] {
   opaque
 
-  claim @reach.covers(result)
+  claim @reach.covers(result) and result.size <= 1 << 48
 
   if @requests.get(i) is some(request) and request.bytes > 0 {
     @reach.nearest(request.path)

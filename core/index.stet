@@ -26,7 +26,7 @@ pub type Index {
   ids: List<u32> = [0, 0, 0, 0],
 
   // By id.
-  pub readonly slots: List<u32> = [],
+  pub readonly slots: List<u32> = [0],
 
   displaced: List<Displaced> = [],
 
@@ -56,7 +56,7 @@ pub spec fn Index.has_sizes_of(self, other: Index) -> Bool {
 }
 
 pub fn Index.new() -> Index {
-  claim result.is_valid() and result.is_empty() and result.slots.size == 0
+  claim result.is_valid() and result.is_empty() and result.slots.size == 1
 
   Index {}
 }

@@ -3,9 +3,9 @@
 // Each change that tree.stet makes has a function here, and proofs/model.stet shows that it keeps
 // the model sound.
 
-part proofs/model
+part proofs/model, proofs/crowding
 
-import ./paths { branch_at, depth_of, is_under }
+import ./paths { branch_at, depth_of, is_under, share }
 import ./terms { Limits, Request }
 import ./truth { all_bytes, are_counts, bytes_under, higher_has_more }
 
@@ -98,7 +98,8 @@ pub spec fn Model.has_right_bounds(self, run: Run) -> Bool {
   0 <= run.doubt <= @max_error <= run.upper <= @total()
     and run.upper - run.doubt <= bytes_under(@history, run.path)
     and bytes_under(@history, run.first()) <= run.upper
-    and (run.parent == 0 or run.upper <= @run(run.parent).upper)
+    and (run.parent == 0
+      or run.upper <= @run(run.parent).upper and run.doubt >= @run(run.parent).doubt)
 }
 
 // This is why the error stays small. A request adds its bytes to the surplus once for each level,
@@ -110,6 +111,41 @@ pub spec fn Model.is_narrow(self) -> Bool {
 // How far the counters' upper bounds are above `floor`, added up.
 spec fn surplus(runs: [Run], floor: Int) -> Int {
   runs.sum(run => run.weight() * (run.upper - floor))
+}
+
+pub spec fn Model.is_run(self, id: Int) -> Bool { id == 0 or @is_used(id) }
+
+// True if the run `id` has the counter of a path's branch at `level`.
+pub spec fn Model.is_place(self, path: [u8], id: Int, level: Int) -> Bool {
+  0 <= level <= depth_of(path)
+    and (id == 0 and level == 0 or @is_used(id) and @run(id).has(branch_at(path, level)))
+}
+
+// True if a path has no counter below `level`.
+pub spec fn Model.is_exit(self, path: [u8], level: Int) -> Bool {
+  level == depth_of(path) or not @has_counter(branch_at(path, level + 1))
+}
+
+// True if this has the counters that `before` had, and each of its runs ends where it did.
+pub spec fn Model.refines(self, before: Model) -> Bool {
+  @history == before.history
+    and @counters() == before.counters()
+    and (every id in 0..before.runs.size {
+      not before.is_used(id) or @run(id).path == before.run(id).path
+    })
+    and every branch: [u8] { @has_counter(branch) == before.has_counter(branch) }
+}
+
+// True if this differs from `before` only in the ids that aren't in use.
+pub spec fn Model.is_like(self, before: Model) -> Bool {
+  @refines(before) and every id: Int { @run(id) == before.run(id) }
+}
+
+// True if the runs are ready for the requests, and their bytes fit.
+pub spec fn Model.can_count(self, requests: [Request]) -> Bool {
+  opaque
+  @total() + all_bytes(requests) <= Int.max_value()
+    and every request in requests { @is_ready_for(request) }
 }
 
 // With more ids, which aren't in use.

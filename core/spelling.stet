@@ -121,6 +121,18 @@ pub proof fn heads_tell(head_a: [u8], head_b: [u8], a: [u8], b: [u8], levels: In
   }
 }
 
+// Two paths with one head share all the levels of any that's short.
+pub proof fn same_heads_share_more(head: [u8], a: [u8], b: [u8], levels: Int) {
+  require is_head_of(head, a),
+    is_head_of(head, b),
+    share_in_heads(head, head, levels),
+    levels < depth_of(b)
+  claim b.size >= head_size and (a.size < head_size or a[0] == b[0])
+
+  short_branches(head, b, b)
+  prove levels == ends_before(head, head_size)
+}
+
 // Returns how many levels two spelled paths share, if they have the same head.
 pub fn shared_in_texts(a: [u8], b: [u8]) -> Size {
   spec path_a = a[..a.size - 1]

@@ -1,6 +1,6 @@
 // What's really so of an interval's requests. The claims measure a finder's answers against this.
 
-import ./paths { is_under }
+import ./paths { Reach, is_under }
 import ./terms { Request, Spot }
 
 pub spec fn all_bytes(requests: [Request]) -> Int { requests.sum(request => request.bytes) }
@@ -22,6 +22,13 @@ pub spec fn own_bytes(requests: [Request], spots: [Spot], branch: [u8]) -> Int {
 pub spec fn is_own(path: [u8], spots: [Spot], branch: [u8]) -> Bool {
   is_under(path, branch)
     and not any spot in spots { spot.path.size > branch.size and is_under(path, spot.path) }
+}
+
+// True if a list has the root, and each branch that's within reach and has had any bytes.
+pub spec fn has_every_branch(branches: [List<u8>], requests: [Request], reach: Reach) -> Bool {
+  branches.has([]) and every branch: [u8] {
+    if reach.covers(branch) and bytes_under(requests, branch) > 0 { branches.has(branch) }
+  }
 }
 
 pub proof fn root_has_all(requests: [Request]) {

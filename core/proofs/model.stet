@@ -69,6 +69,56 @@ pub proof fn next_starts_a_run(model: Model, id: Int, path: [u8]) {
   }
 }
 
+// The deepest run that a path enters is the one that it leaves the tree from.
+pub proof fn exit_is_found(model: Model, path: [u8], id: Int, level: Int) {
+  require model.is_sound(), model.is_run(id), share(path, model.run(id).path, level)
+  require id == 0 or level > model.run(id).above
+  require every other in 0..model.runs.size {
+    if model.is_used(other) and is_under(path, model.run(other).first()) {
+      id != 0 and model.run(other).above <= model.run(id).above
+    }
+  }
+
+  claim model.is_place(path, id, level) and model.is_exit(path, level)
+
+  run_is_sound(model, id)
+  root_is_sound(model)
+  next = branch_at(path, level + 1)
+  if level < depth_of(path) and model.has_counter(next) {
+    owner = model.owner(next)
+    run_is_sound(model, owner)
+    prove is_under(next, model.run(owner).first())
+    prove is_under(next, branch_at(path, level))
+    has_one_counter(model, id, owner, branch_at(path, level))
+  }
+}
+
+// A branch that has a counter and enters a run either ends in it, or goes on into one just below.
+pub proof fn passes_through(model: Model, path: [u8], id: Int) {
+  spec run = model.run(id)
+  spec next = branch_at(path, depth_of(run.path) + 1)
+
+  require model.is_sound(),
+    model.has_counter(path),
+    path.size > 0,
+    id == 0 or run.is_used() and is_under(path, run.first())
+
+  claim if depth_of(path) <= depth_of(run.path) {
+    is_under(run.path, path)
+  } else {
+    any other in 0..model.runs.size { model.is_used(other) and model.run(other).first() == next }
+  }
+
+  owner = model.owner(path)
+  root_is_sound(model)
+  runs_are_apart(model, id, owner)
+  prove is_under(model.run(owner).path, run.path)
+  if depth_of(path) > depth_of(run.path) {
+    prove is_under(model.runs[owner].path, next)
+    next_starts_a_run(model, id, path)
+  }
+}
+
 pub proof fn counter_is_right(model: Model, id: Int, branch: [u8]) {
   spec run = model.run(id)
 
@@ -119,7 +169,6 @@ pub proof fn grown_is_sound(model: Model, size: Int) {
   require model.is_sound(), size >= model.runs.size
 
   claim after.is_sound() and after.counters() == model.counters() and after.runs.size == size
-  claim after.runs.count(run => run.is_used()) == model.runs.count(run => run.is_used())
   claim every id: Int { after.run(id) == model.run(id) }
 
   prove after.is_tree()
@@ -334,7 +383,6 @@ pub proof fn counted_is_sound(model: Model, requests: [Request]) {
   require model.is_sound(), every request in requests { model.is_ready_for(request) }
 
   claim after.is_sound() and after.counters() == model.counters()
-  claim after.runs.count(run => run.is_used()) == model.runs.count(run => run.is_used())
   claim every id: Int { after.run(id) == model.run(id).counted(requests) }
 
   prove every id in 0..after.runs.size { after.is_linked(after.runs[id]) } by {

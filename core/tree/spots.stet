@@ -9,7 +9,9 @@ pub simd fn Tree.find_spots(self, total: Int, threshold: Int) -> List<Spot> {
   // spot, as those above it have had no other bytes.
   var heavy: List<u32> = [root]
   for id in 1..u32(@size) {
-    if @is_in_use(id) and @bounds_of(id, total).lower >= threshold { heavy.push(id) }
+    if @is_in_use(id) and @bounds_of(id, total, proof_only([])).lower >= threshold {
+      heavy.push(id)
+    }
   }
 
   heavy.sort_by_int(id => -Int(@depths[id]))
@@ -18,7 +20,7 @@ pub simd fn Tree.find_spots(self, total: Int, threshold: Int) -> List<Spot> {
   var explained_under = Map<u32, Bounds>(), spots = List<Spot>()
   nothing = Bounds { lower: 0, upper: 0 }
   for id in heavy {
-    all = @bounds_of(id, total)
+    all = @bounds_of(id, total, proof_only([]))
     below = explained_under.get(id) else nothing
     var explained = Bounds { lower: below.lower, upper: min(below.upper, all.upper) }
 

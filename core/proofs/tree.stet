@@ -1,0 +1,196 @@
+// What it takes for a tree's lists to stand for its model.
+
+part of tree
+
+// True between a tree's public calls.
+pub spec fn Tree.is_valid(self) -> Bool {
+  opaque
+  @is_settled() and (@max_error == 0 or is_crowded(@model.history, @limits))
+}
+
+// True if no request is on its way up.
+spec fn Tree.is_settled(self) -> Bool { @is_whole() and @climbs.is_empty() }
+
+spec fn Tree.is_whole(self) -> Bool { @is_readable() and @is_indexed() and are_free(@free, @model) }
+
+spec fn Tree.is_readable(self) -> Bool {
+  @has_model() and @stores_all(@model.runs) and are_long_texts(@long_texts, @model.runs)
+}
+
+spec fn Tree.has_model(self) -> Bool {
+  @model.is_sound()
+    and @model.limits == @limits
+    and @model.max_error == @max_error
+    and @model.runs.size == @size
+    and 1 <= @size <= @parents.size <= min(@limits.budget, most_ids)
+    and 0 <= @max_error <= @model.total() <= Int.max_value()
+    and @model.counters() <= @limits.budget
+    and @last_rise >= 0
+}
+
+spec fn Tree.is_indexed(self) -> Bool {
+  @index.is_valid()
+    and @index.slots.size == @parents.size
+    and are_hashes(@index.hashes, @key, @model)
+}
+
+spec fn are_hashes(hashes: SpecMap<u32, u32>, key: HashKey, model: Model) -> Bool {
+  opaque
+  every id: u32 {
+    hashes.get(id)
+      == if model.is_used(id) { some(key.hash_of(model.run(id).first())) } else { none }
+  }
+}
+
+// True if a list has each id that isn't in use, once.
+spec fn are_free(free: [u32], model: Model) -> Bool {
+  opaque
+  (every id in free { 0 < id < model.runs.size and not model.is_used(id) })
+    and (every j in 0..free.size {
+      every i in 0..j { free[i] != free[j] }
+    })
+    and every id in 1..model.runs.size {
+      model.is_used(id) or any other in free { other == id }
+    }
+}
+
+spec fn are_long_texts(texts: Map<u32, List<u8>>, runs: [Run]) -> Bool {
+  opaque
+  every id: u32 { is_long_text(texts, id, runs.get(id) else Run {}) }
+}
+
+spec fn is_long_text(texts: Map<u32, List<u8>>, id: u32, run: Run) -> Bool {
+  if run.path.size >= head_size {
+    texts.get(id) is some(text) and text == run.path + ['/']
+  } else {
+    not texts.has(id)
+  }
+}
+
+spec fn Tree.stores_all(self, runs: [Run]) -> Bool {
+  @counters == 1 + runs.sum(run => run.weight())
+    and every id in 0..@parents.size { @stores(id, runs.get(id) else Run {}) }
+}
+
+spec fn Tree.stores(self, id: Int, run: Run) -> Bool {
+  require 0 <= id < @parents.size
+
+  has_fields = @parents[id] == run.parent
+    and @depths[id] == depth_of(run.path)
+    and @weights[id] == run.weight()
+    and @doubts[id] == run.doubt
+    and is_head_of(@heads[id], run.path)
+  if run.is_used() {
+    has_fields and @max_error < @uppers[id] == run.upper + paid(@climbs, run.path)
+  } else {
+    (id != 0 or has_fields) and 0 <= @uppers[id] <= if id < @size { @max_error } else { 0 }
+  }
+}
+
+// True if a batch is filled, is for this tree, and has some request that gets a counter.
+spec fn Tree.takes(self, batch: Batch) -> Bool {
+  batch.is_filled() and batch.key == @key and batch.reach == @limits.reach and batch.depth > 0
+}
+
+// True if there are ids for that many more runs, or for as many as the budget allows.
+spec fn Tree.has_ids_for(self, runs: Int) -> Bool { @free.size >= runs or @size == @limits.budget }
+
+// There's a free id for each counter that the ids outnumber, and for each that could be split off.
+proof fn ids_are_left(free: [u32], model: Model, id: Int) {
+  require model.is_sound(), are_free(free, model)
+  claim free.size >= model.runs.size - model.counters() + max(0, model.run(id).weight() - 1)
+
+  runs_have_counters(model, id)
+  root_is_sound(model)
+  unused_are_counted(free, model, model.runs.size)
+}
+
+proof fn unused_are_counted(free: [u32], model: Model, end: Int) {
+  require are_free(free, model), 1 <= end <= model.runs.size
+  claim free.count(id => id < end) + model.runs[..end].count(run => run.is_used()) >= end - 1
+
+  if end > 1 {
+    unused_are_counted(free, model, end - 1)
+    prove free.count(id => id < end)
+      == free.count(id => id < end - 1) + free.count(id => id == end - 1)
+    prove model.is_used(end - 1) or free.count(id => id == end - 1) > 0
+  }
+}
+
+proof fn last_id_is_taken(free: [u32], before: Model, after: Model) {
+  require are_free(free, before), free.size > 0, after.runs.size == before.runs.size
+  require every id in 0..after.runs.size {
+    after.is_used(id) == (before.is_used(id) or id == free[free.size - 1])
+  }
+
+  claim are_free(free[..free.size - 1], after)
+}
+
+proof fn split_is_indexed(
+  model: Model,
+  hashes: SpecMap<u32, u32>,
+  key: HashKey,
+  id: u32,
+  top: u32,
+  level: Int,
+) {
+  spec next = branch_at(model.run(id).path, level + 1)
+
+  require model.is_sound(),
+    are_hashes(hashes, key, model),
+    model.is_used(id),
+    0 < top < model.runs.size,
+    not model.is_used(top)
+  require model.runs[id].above < level < depth_of(model.runs[id].path)
+
+  claim hashes.has(id)
+    and are_hashes(
+      hashes.without(id).with_entry(top, hashes[id]).with_entry(id, key.hash_of(next)),
+      key,
+      model.split(id, top, level),
+    )
+
+  run_is_sound(model, id)
+  split_is_sound(model, id, top, level)
+}
+
+proof fn split_has_long_texts(
+  model: Model,
+  before: Map<u32, List<u8>>,
+  after: Map<u32, List<u8>>,
+  id: u32,
+  top: u32,
+  level: Int,
+) {
+  require are_long_texts(before, model.runs), id < model.runs.size, top < model.runs.size, id != top
+  require is_long_text(after, top, Run { path: branch_at(model.runs[id].path, level) })
+  require every other: u32 { other == top or after.get(other) == before.get(other) }
+  claim are_long_texts(after, model.split(id, top, level).runs)
+
+  prove every other: u32 {
+    is_long_text(after, other, model.split(id, top, level).run(other))
+  } by {
+    prove is_long_text(before, other, model.run(other))
+  }
+}
+
+// A text that has a path tells which branches it's under.
+proof fn text_tells(text: [u8], path: [u8], branch: [u8]) {
+  require spelling.spells(text, path), 0 < depth_of(branch) <= depth_of(path)
+  claim (branch + ['/']).is_prefix_of(text) == is_under(path, branch)
+
+  if (branch + ['/']).is_prefix_of(text) { prove is_under(text, branch) }
+  if is_under(path, branch) { prove is_under(text, branch) and branch.size < text.size }
+}
+
+// What the lists say of the counters that they hold.
+proof fn weights_agree(tree: Tree, cutoff: Int, end: Int) {
+  require tree.is_settled(), cutoff >= tree.max_error, 0 <= end <= tree.size
+  claim weight_over(tree.uppers[..end], tree.weights[..tree.size], cutoff)
+    == tree.model.runs[..end].sum(run => if run.upper > cutoff { run.weight() } else { 0 })
+
+  if end > 0 {
+    weights_agree(tree, cutoff, end - 1)
+    run_is_sound(tree.model, end - 1)
+  }
+}
