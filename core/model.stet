@@ -7,7 +7,7 @@ part proofs/model, proofs/crowding
 
 import ./paths { branch_at, depth_of, is_under, share }
 import ./terms { Limits, Request }
-import ./truth { all_bytes, are_counts, bytes_under, higher_has_more }
+import ./truth { Standard, all_bytes, are_counts, bytes_under, higher_has_more }
 
 // The counters of the branches of `path` that are below the level `above`. The root's run has none,
 // and nor does one that isn't in use.
@@ -46,6 +46,10 @@ pub spec fn Model.kept(self) -> Int { (@limits.budget - 1) / 2 }
 
 pub spec fn Model.has_counter(self, branch: [u8]) -> Bool {
   any run in @runs { is_under(run.path, branch) }
+}
+
+pub spec fn Model.standard(self, threshold: Int) -> Standard {
+  Standard { requests: @history, reach: @limits.reach, threshold, max_error: @max_error }
 }
 
 pub spec fn Model.is_sound(self) -> Bool {

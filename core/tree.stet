@@ -5,7 +5,7 @@
 // A run is indexed by the hash of its first branch. The deepest of a path's branches that's in the
 // index leads to where the path leaves the tree, and one comparison of text confirms that.
 
-part tree/chunks, tree/climbing, tree/folding, tree/spots, proofs/tree, proofs/chunks
+part tree/chunks, tree/climbing, tree/folding, tree/spots, proofs/tree, proofs/chunks, proofs/spots
 
 import masks
 import ./batch { Batch, within_reach }

@@ -1,5 +1,7 @@
 // What's really so of an interval's requests. The claims measure a finder's answers against this.
 
+part proofs/truth
+
 import ./paths { Reach, is_under }
 import ./terms { Request, Spot }
 
@@ -31,11 +33,53 @@ pub spec fn has_every_branch(branches: [List<u8>], requests: [Request], reach: R
   }
 }
 
-pub proof fn root_has_all(requests: [Request]) {
-  claim bytes_under(requests, []) == all_bytes(requests)
+pub spec fn spots_below(spots: [Spot], branch: [u8]) -> Int {
+  spots.count(spot => is_under(spot.path, branch) and spot.path != branch)
 }
 
-pub proof fn higher_has_more(requests: [Request], branch: [u8], higher: [u8]) {
-  require are_counts(requests), is_under(branch, higher)
-  claim 0 <= bytes_under(requests, branch) <= bytes_under(requests, higher) <= all_bytes(requests)
+// What a report's spots are judged by.
+pub spec data Standard { requests: List<Request>, reach: Reach, threshold: Int, max_error: Int }
+
+pub spec fn Standard.is_met_by(self, spots: [Spot]) -> Bool {
+  are_distinct(spots)
+    and (every spot in spots { @is_fair(spots, spot) })
+    and every branch: [u8] { not @is_missed(spots, branch) }
+}
+
+// The doubt about a branch's own bytes comes from its counter and those of the spots below it.
+pub spec fn Standard.doubt_about(self, spots: [Spot], branch: [u8]) -> Int {
+  @max_error * (1 + spots_below(spots, branch))
+}
+
+// True if a spot's bounds are right and narrow, and it really has `threshold` bytes of its own.
+pub spec fn Standard.is_fair(self, spots: [Spot], spot: Spot) -> Bool {
+  @reach.covers(spot.path)
+    and spot.total.hold(bytes_under(@requests, spot.path))
+    and spot.total.upper - spot.total.lower <= @max_error
+    and spot.own.hold(own_bytes(@requests, spots, spot.path))
+    and spot.own.upper - spot.own.lower <= @doubt_about(spots, spot.path)
+    and spot.own.lower >= @threshold
+}
+
+// True if a branch isn't listed, though it's within reach and heavy beyond all doubt.
+pub spec fn Standard.is_missed(self, spots: [Spot], branch: [u8]) -> Bool {
+  @reach.covers(branch)
+    and not (any spot in spots { spot.path == branch })
+    and own_bytes(@requests, spots, branch) >= @threshold + @doubt_about(spots, branch)
+}
+
+pub spec fn are_distinct(spots: [Spot]) -> Bool {
+  every j in 0..spots.size {
+    every i in 0..j { spots[i].path != spots[j].path }
+  }
+}
+
+// True if the spots go from the highest lower bound on their own bytes, and then by path.
+pub spec fn are_in_order(spots: [Spot]) -> Bool {
+  every j in 0..spots.size {
+    every i in 0..j {
+      spots[i].own.lower > spots[j].own.lower
+        or spots[i].own.lower == spots[j].own.lower and spots[i].path < spots[j].path
+    }
+  }
 }

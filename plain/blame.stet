@@ -40,7 +40,7 @@ pub fn find_spots(tally: Tally, threshold: Int) -> List<Spot> {
   spots.sort_with(is_listed_before)
 
   prove every branch: [u8] { not is_missed(tally, threshold, spots, branch) } by {
-    same_own_bytes(tally.history, unsorted, spots, branch)
+    truth.same_own_bytes(tally.history, unsorted, spots, branch)
   }
 
   spots

@@ -56,11 +56,6 @@ proof fn siblings_are_apart(earlier: [Spot], later: [Spot], branch: [u8], child:
   claim are_apart(earlier, later)
 }
 
-proof fn same_own_bytes(requests: [Request], a: [Spot], b: [Spot], branch: [u8]) {
-  require is_permutation(a, b)
-  claim own_bytes(requests, a, branch) == own_bytes(requests, b, branch)
-}
-
 proof fn own_is_the_rest(requests: [Request], spots: [Spot], branch: [u8]) {
   require every request in requests { request.bytes >= 0 }
   require every spot in spots { is_under(spot.path, branch) and spot.path.size > branch.size }

@@ -1,0 +1,62 @@
+// How the true totals of branches and spots are related.
+
+part of truth
+
+pub proof fn root_has_all(requests: [Request]) {
+  claim bytes_under(requests, []) == all_bytes(requests)
+}
+
+pub proof fn higher_has_more(requests: [Request], branch: [u8], higher: [u8]) {
+  require are_counts(requests), is_under(branch, higher)
+  claim 0 <= bytes_under(requests, branch) <= bytes_under(requests, higher) <= all_bytes(requests)
+}
+
+pub proof fn spot_elsewhere_changes_nothing(
+  requests: [Request],
+  spots: [Spot],
+  spot: Spot,
+  branch: [u8],
+) {
+  require spot.path == branch or not is_under(spot.path, branch)
+  claim own_bytes(requests, spots + [spot], branch) == own_bytes(requests, spots, branch)
+  claim spots_below(spots + [spot], branch) == spots_below(spots, branch)
+
+  prove every request in requests {
+    is_own(request.path, spots + [spot], branch) == is_own(request.path, spots, branch)
+  }
+}
+
+pub proof fn spot_below_takes_its_bytes(requests: [Request], spots: [Spot], at: Int, branch: [u8]) {
+  require are_counts(requests),
+    0 <= at < spots.size,
+    is_under(spots[at].path, branch),
+    spots[at].path != branch
+  claim own_bytes(requests, spots, branch) + bytes_under(requests, spots[at].path)
+    <= bytes_under(requests, branch)
+}
+
+pub proof fn higher_has_more_spots(requests: [Request], spots: [Spot], branch: [u8], higher: [u8]) {
+  require are_counts(requests), is_under(branch, higher)
+  claim spots_below(spots, branch) <= spots_below(spots, higher)
+  claim own_bytes(requests, spots, higher) + bytes_under(requests, branch)
+    <= own_bytes(requests, spots, branch) + bytes_under(requests, higher)
+}
+
+pub proof fn order_does_not_matter(standard: Standard, a: [Spot], b: [Spot]) {
+  require is_permutation(a, b), standard.is_met_by(a)
+  claim standard.is_met_by(b)
+
+  prove every spot in b { standard.is_fair(b, spot) } by {
+    same_own_bytes(standard.requests, a, b, spot.path)
+  }
+
+  prove every branch: [u8] { not standard.is_missed(b, branch) } by {
+    same_own_bytes(standard.requests, a, b, branch)
+  }
+}
+
+pub proof fn same_own_bytes(requests: [Request], a: [Spot], b: [Spot], branch: [u8]) {
+  require is_permutation(a, b)
+  claim own_bytes(requests, a, branch) == own_bytes(requests, b, branch)
+  claim spots_below(a, branch) == spots_below(b, branch)
+}
