@@ -2,13 +2,17 @@
 
 must be proved
 
+// Strangers choose the paths, and a panic would lose the counts in the middle of an overload.
+must only panic explicitly
+
 import ./core/batch { Batch, most_requests }
 import ./core/spelling { HashKey }
-import ./core/paths { Reach }
+import ./core/paths { Reach, is_under }
 import ./core/terms {
   Bounds, InvalidOption, Limits, Options, PackedRequest, Refusal, Report, Request, Share,
 }
-import ./core/tree { Tree }
+import ./core/tree { Tree, valid_tree_keeps_the_rules }
+import ./core/truth { Standard, all_bytes, bytes_under }
 
 export const deepest_level = paths.deepest_level
 
@@ -31,6 +35,54 @@ pub type Finder {
   // Scratch space for `add`.
   batch: Batch,
 } where total >= 0
+  claim @tree.is_valid() and @batch.key == @tree.key and @batch.reach == @tree.limits.reach
+
+  // The grand total is exact, and so is the part of it that went out of reach.
+  claim @total == all_bytes(@tree.model.history)
+  claim @truncated == terms.truncated_bytes(@tree.model.history, @tree.limits.reach)
+
+  // No call changes the options, or what the finder's parcels were made for.
+  claim every method {
+    @tree.limits == old @tree.limits and @tree.key == old @tree.key
+  }
+
+// Every request that this interval has accepted, in order.
+spec fn Finder.history(self) -> [Request] { @tree.model.history }
+
+// These hold of a finder whatever it has been given.
+pub proof fn counters_are_limited_and_narrow(finder: Finder) {
+  spec limits = finder.tree.limits
+  spec max_error = finder.tree.max_error
+
+  // Memory is bounded.
+  claim finder.tree.is_within_limits()
+
+  // A larger budget buys narrower bounds, and counts are exact while the branches fit it.
+  claim 0 <= max_error * limits.budget <= 2 * limits.reach.max_depth * finder.total
+  claim if truth.all_branches_fit(finder.history(), limits) { max_error == 0 }
+
+  valid_tree_keeps_the_rules(finder.tree)
+}
+
+// Everything that a report promises about the requests that `finder` has been given.
+spec fn is_true_of(report: Report, finder: Finder, share: Share) -> Bool {
+  (requests, limits) = (finder.history(), finder.tree.limits)
+  standard = Standard {
+    requests,
+    reach: limits.reach,
+    threshold: report.threshold,
+    max_error: report.max_error,
+  }
+
+  report.total == all_bytes(requests)
+    and report.threshold == max(1, (report.total * share).ceil_div(1_000_000))
+    and report.truncated == terms.truncated_bytes(requests, limits.reach)
+    and report.counters == finder.tree.stored_counters()
+    and report.counters <= limits.budget
+    and report.max_error == finder.tree.max_error
+    and standard.is_met_by(report.spots)
+    and truth.are_in_order(report.spots)
+}
 
 export fn Finder.new(options: Options) -> Finder fails InvalidOption {
   claim succeeds
@@ -39,6 +91,7 @@ export fn Finder.new(options: Options) -> Finder fails InvalidOption {
       and options.budget >= 2 * options.max_depth)
   claim if succeeds {
     result.total == 0
+      and result.history().is_empty()
       and result.tree.limits.budget == options.budget
       and result.tree.limits.reach.max_depth == options.max_depth
       and result.tree.limits.reach.max_path_bytes == options.max_path_bytes
@@ -58,14 +111,24 @@ export fn Finder.new(options: Options) -> Finder fails InvalidOption {
 export fn Finder.add(edit self, batch: [Request]) fails Refusal {
   claim succeeds == terms.fits(batch, Int.max_value() - old @total)
   claim if succeeds { @total == old @total + batch.sum(request => request.bytes) }
-  claim if fails { identical(self, old self) }
-  claim @tree.limits == old @tree.limits
+  claim if succeeds {
+    @history() == (old self).history() + batch
+  } else {
+    identical(self, old self)
+  }
 
+  proof valid_tree_keeps_the_rules(@tree)
   @total += checked_sum(batch, Int.max_value() - @total)
   var done: Size = 0
   while done < batch.size {
+    invariant done <= batch.size and @tree.model.history == old @tree.model.history + batch[..done]
+    invariant @tree.is_valid() and @batch.key == @tree.key and @batch.reach == @tree.limits.reach
+    invariant @truncated == terms.truncated_bytes(@tree.model.history, @tree.limits.reach)
+
     done += @batch.fill(batch[done..])
+    prove all_bytes(batch[..done]) <= all_bytes(batch)
     @tree.add(@batch)
+    proof truth.truncated_is_part(@tree.model.history, @tree.limits.reach)
     @truncated += @batch.truncated
   }
 }
@@ -133,23 +196,45 @@ export fn Parcel.fill(edit self, text: [u8], requests: [PackedRequest]) fails Re
 
 // Counts all of a parcel that this finder made, or fails and counts none of it.
 export fn Finder.add_parcel(edit self, parcel: Parcel) fails Refusal {
+  require parcel.batch.key == @tree.key, parcel.batch.reach == @tree.limits.reach
+  claim if succeeds { @history() == (old self).history() + parcel.batch.requests }
   claim succeeds == (parcel.total <= Int.max_value() - old @total)
   claim if succeeds { @total == old @total + parcel.total } else { identical(self, old self) }
-  claim @tree.limits == old @tree.limits
 
   if parcel.total > Int.max_value() - @total { fail :total_too_large }
   @tree.add(parcel.batch)
+  proof valid_tree_keeps_the_rules(@tree)
+  proof truth.truncated_is_part(@tree.model.history, @tree.limits.reach)
   @total += parcel.total
   @truncated += parcel.batch.truncated
 }
 
 // Returns bounds on the bytes that any branch has had so far in this interval.
-export fn Finder.bounds(self, branch: [u8]) -> Bounds { @tree.bounds(branch, @total) }
+export fn Finder.bounds(self, branch: [u8]) -> Bounds {
+  claim 0 <= result.lower <= bytes_under(@history(), branch) <= result.upper <= @total
+  claim if @tree.limits.reach.covers(branch) {
+    result.upper - result.lower <= @tree.max_error
+  } else {
+    result.lower == 0
+  }
+
+  @tree.bounds(branch, @total)
+}
 
 // Reports on the interval so far. A branch is heavy if it has `share` of all the bytes.
 export fn Finder.report(self, share: Share) -> Report {
-  claim result.total == @total
-  claim result.threshold == max(1, (@total * share).ceil_div(1_000_000))
+  claim is_true_of(result, self, share)
+
+  // Whoever is blamed had a request, with some bytes, that no more specific spot is blamed for.
+  claim every spot in result.spots {
+    any request in @history() {
+      request.bytes > 0 and is_under(request.path, spot.path) and every other in result.spots {
+        if is_under(request.path, other.path) { other.path.size <= spot.path.size }
+      }
+    }
+  }
+
+  proof valid_tree_keeps_the_rules(@tree)
 
   // A branch with no bytes is never heavy.
   threshold = max(1, @total.mul_div(share, whole_share, :ceiling) else never)
@@ -165,9 +250,8 @@ export fn Finder.report(self, share: Share) -> Report {
 
 // Reports on the interval, and starts the next one from nothing.
 export fn Finder.end_interval(edit self, share: Share) -> Report {
-  claim result.total == old @total and @total == 0
-  claim result.threshold == max(1, (result.total * share).ceil_div(1_000_000))
-  claim @tree.limits == old @tree.limits
+  claim is_true_of(result, old self, share)
+  claim @history().is_empty() and @total == 0 and @tree.counters == 1 and @tree.max_error == 0
 
   report = @report(share)
   (@total, @truncated) = (0, 0)

@@ -13,9 +13,9 @@ import ./cutoff { find_cutoff, weight_over }
 import ./index { Index, Row, most_ids, row_size }
 import ./model {
   Model, Run, counted_is_sound, counter_is_right, folded_is_sound, grown_is_sound, has_one_counter,
-  is_crowded, leaf_is_sound, new_is_sound, next_starts_a_run, exit_is_found, passes_through,
-  no_counter_is_quiet, no_room_is_crowded, reordered_is_sound, root_is_sound, run_is_sound,
-  runs_are_apart, runs_have_counters, split_is_sound, stays_crowded,
+  is_crowded, leaf_is_sound, new_is_sound, next_starts_a_run, error_is_small, exit_is_found,
+  passes_through, no_counter_is_quiet, no_room_is_crowded, reordered_is_sound, root_is_sound,
+  run_is_sound, runs_are_apart, runs_have_counters, split_is_sound, stays_crowded,
 }
 import ./paths { branch_at, depth_of, is_under, share }
 import ./room { resize }
@@ -65,6 +65,30 @@ pub type Tree {
     and uppers.size == parents.size
     and doubts.size == parents.size
     and heads.size == parents.size
+
+// The counters that the lists really hold, including the root's.
+pub spec fn Tree.stored_counters(self) -> Int { 1 + weight_over(@uppers, @weights, @max_error) }
+
+// True if the lists hold no more counters than the budget, have room for no more runs than that,
+// and have no counter or text for a branch that's out of reach.
+pub spec fn Tree.is_within_limits(self) -> Bool {
+  @stored_counters() <= @limits.budget
+    and @uppers.size <= @limits.budget
+    and (every id, upper in @uppers { upper <= @max_error or @is_within_reach(id) })
+    and every id, text in @long_texts {
+      @uppers.get(id) is some(upper)
+        and upper > @max_error
+        and text.size <= @limits.reach.max_path_bytes + 1
+    }
+}
+
+spec fn Tree.is_within_reach(self, id: Int) -> Bool {
+  require 0 <= id < @uppers.size
+
+  text = if @long_texts.get(u32.wrap(id)) is some(long) { long[..] } else { @heads[id][..] }
+  1 <= @weights[id] <= @depths[id] <= @limits.reach.max_depth
+    and @limits.reach.covers(branch_at(text, @depths[id]))
+}
 
 // Where a path leaves the tree, which is at level `level` of the run `id`.
 data Place { id: u32, level: Size }
@@ -463,14 +487,14 @@ inline fn Tree.new_id(edit self) -> u32 {
 
 // Makes sure of ids for some more runs.
 inline fn Tree.make_room_for(edit self, runs: Size) {
-  proved require @is_settled()
+  proved require @is_settled() and runs <= 2 * chunk_size
   claim @is_settled() and @has_ids_for(runs) and @model.is_like(old @model)
 
   if @free.size < runs { @add_ids(runs - @free.size) }
 }
 
 simd fn Tree.add_ids(edit self, count: Size) {
-  proved require @is_settled()
+  proved require @is_settled() and count <= 2 * chunk_size
   claim @is_settled() and @has_ids_for(old @free.size + count) and @model.is_like(old @model)
 
   // Each run has a counter, so there are never more of them than the budget.

@@ -3,7 +3,7 @@
 part proofs/truth
 
 import ./paths { Reach, is_under }
-import ./terms { Request, Spot }
+import ./terms { Limits, Request, Spot }
 
 pub spec fn all_bytes(requests: [Request]) -> Int { requests.sum(request => request.bytes) }
 
@@ -24,6 +24,13 @@ pub spec fn own_bytes(requests: [Request], spots: [Spot], branch: [u8]) -> Int {
 pub spec fn is_own(path: [u8], spots: [Spot], branch: [u8]) -> Bool {
   is_under(path, branch)
     and not any spot in spots { spot.path.size > branch.size and is_under(path, spot.path) }
+}
+
+// True if the root and all the branches that could get a counter are no more than the budget.
+pub spec fn all_branches_fit(requests: [Request], limits: Limits) -> Bool {
+  any branches: List<List<u8>> {
+    branches.size <= limits.budget and has_every_branch(branches, requests, limits.reach)
+  }
 }
 
 // True if a list has the root, and each branch that's within reach and has had any bytes.

@@ -39,7 +39,12 @@ pub fn find_spots(tally: Tally, threshold: Int) -> List<Spot> {
   spec unsorted = spots
   spots.sort_with(is_listed_before)
 
+  prove every spot in spots { is_fair(tally, threshold, spots, spot) } by {
+    truth.same_own_bytes(tally.history, unsorted, spots, spot.path)
+  }
+
   prove every branch: [u8] { not is_missed(tally, threshold, spots, branch) } by {
+    prove not is_missed(tally, threshold, unsorted, branch) and spots.size == unsorted.size
     truth.same_own_bytes(tally.history, unsorted, spots, branch)
   }
 

@@ -5,9 +5,7 @@ part of model
 // True if there are more branches with traffic than the budget has counters.
 pub spec fn is_crowded(requests: [Request], limits: Limits) -> Bool {
   opaque
-  every branches: List<List<u8>> {
-    if truth.has_every_branch(branches, requests, limits.reach) { branches.size > limits.budget }
-  }
+  not truth.all_branches_fit(requests, limits)
 }
 
 pub proof fn stays_crowded(before: [Request], after: [Request], limits: Limits) {

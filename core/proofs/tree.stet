@@ -194,3 +194,45 @@ proof fn weights_agree(tree: Tree, cutoff: Int, end: Int) {
     run_is_sound(tree.model, end - 1)
   }
 }
+
+// All that a finder needs to know of a valid tree.
+pub proof fn valid_tree_keeps_the_rules(tree: Tree) {
+  spec history = tree.model.history
+
+  require tree.is_valid()
+
+  claim are_counts(history)
+    and tree.model.limits == tree.limits
+    and tree.model.max_error == tree.max_error
+  claim tree.is_within_limits() and tree.counters == tree.stored_counters()
+  claim 0 <= tree.max_error
+    and tree.max_error * tree.limits.budget <= 2 * tree.limits.reach.max_depth * all_bytes(history)
+  claim if truth.all_branches_fit(history, tree.limits) { tree.max_error == 0 }
+
+  root_is_sound(tree.model)
+  error_is_small(tree.model)
+  weights_agree(tree, tree.max_error, tree.size)
+  prove every id, run in tree.model.runs { run.upper > tree.max_error or run.weight() == 0 } by {
+    run_is_sound(tree.model, id)
+  }
+
+  prove tree.model.weight_over(tree.max_error) == tree.counters - 1
+  prove every end in tree.size..=tree.uppers.size {
+    weight_over(tree.uppers[..end], tree.weights, tree.max_error) == tree.counters - 1
+  }
+
+  prove every id, upper in tree.uppers { upper <= tree.max_error or tree.is_within_reach(id) } by {
+    run = tree.model.run(id)
+    run_is_sound(tree.model, id)
+    prove is_long_text(tree.long_texts, u32(id), run)
+    spelling.short_branches(tree.heads[id], run.path, run.path)
+    prove spells(run.path + ['/'], run.path)
+  }
+
+  prove every id, text in tree.long_texts {
+    tree.model.is_used(id) and text.size <= tree.limits.reach.max_path_bytes + 1
+  } by {
+    run_is_sound(tree.model, id)
+    prove is_long_text(tree.long_texts, id, tree.model.run(id))
+  }
+}

@@ -60,3 +60,8 @@ pub proof fn same_own_bytes(requests: [Request], a: [Spot], b: [Spot], branch: [
   claim own_bytes(requests, a, branch) == own_bytes(requests, b, branch)
   claim spots_below(a, branch) == spots_below(b, branch)
 }
+
+pub proof fn truncated_is_part(requests: [Request], reach: Reach) {
+  require are_counts(requests)
+  claim 0 <= terms.truncated_bytes(requests, reach) <= all_bytes(requests)
+}
