@@ -243,6 +243,8 @@ simd fn Batch.put_usual(
   first: Size,
   start: Size,
 ) -> (Size, Size) {
+  // This takes the guards out of the loop.
+  require requests.size <= @heads.size, requests.size <= @bytes.size, requests.size <= @depths.size
   proved require are_ready(text, requests) and @has_unpacked(text, requests, first, start)
   claim @has_unpacked(text, requests, result.0, result.1)
     and @reach == old @reach

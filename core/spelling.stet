@@ -301,7 +301,7 @@ pub inline fn HashKey.hash_head(
   claim every at in 0..hashes.size { at % stride == first or hashes[at] == (old hashes)[at] }
 
   states = @states_in(head)
-  var left = ends, to = first
+  var left = ends, to: Int = first
   spec var from = 0
   spec var done = 0
   while left != 0 {
@@ -338,10 +338,13 @@ pub inline fn HashKey.hash_head(
 
       proof if left != 0 { next_end(left, head, from, size) }
       prove to % stride == first and to < hashes.size
-      hashes[to] = @finish(head, states, left)
-      spec from = left.trailing_zeros()
-      spec done += 1
+
+      // Moving on first is quicker, as the next branch then never waits for this hash.
+      next = left
       left = masks.clear_first_set_bit(left)
+      hashes[to] = @finish(head, states, next)
+      spec from = next.trailing_zeros()
+      spec done += 1
       to += stride
     }
   }
