@@ -109,6 +109,7 @@ export fn Finder.new(options: Options) -> Finder fails InvalidOption {
 
 // Counts all of a batch, or fails and counts none of it.
 export fn Finder.add(edit self, batch: [Request]) fails Refusal {
+  claim terminates
   claim succeeds == terms.fits(batch, Int.max_value() - old @total)
   claim if succeeds { @total == old @total + batch.sum(request => request.bytes) }
   claim if succeeds {
@@ -167,6 +168,7 @@ export fn Finder.new_parcel(self) -> Parcel {
 // off one byte past `max_path_bytes`.
 export fn Parcel.fill(edit self, text: [u8], requests: [PackedRequest]) fails Refusal {
   require requests.size <= parcel_size
+  claim terminates
   claim succeeds == batch.are_ready(text, requests)
   claim if succeeds { terms.are_unpacked(@batch.requests, text, requests) }
   claim if succeeds { @total == requests.sum(request => request.bytes) }
@@ -197,6 +199,7 @@ export fn Parcel.fill(edit self, text: [u8], requests: [PackedRequest]) fails Re
 // Counts all of a parcel that this finder made, or fails and counts none of it.
 export fn Finder.add_parcel(edit self, parcel: Parcel) fails Refusal {
   require parcel.batch.key == @tree.key, parcel.batch.reach == @tree.limits.reach
+  claim terminates
   claim if succeeds { @history() == (old self).history() + parcel.batch.requests }
   claim succeeds == (parcel.total <= Int.max_value() - old @total)
   claim if succeeds { @total == old @total + parcel.total } else { identical(self, old self) }
@@ -211,6 +214,7 @@ export fn Finder.add_parcel(edit self, parcel: Parcel) fails Refusal {
 
 // Returns bounds on the bytes that any branch has had so far in this interval.
 export fn Finder.bounds(self, branch: [u8]) -> Bounds {
+  claim terminates
   claim 0 <= result.lower <= bytes_under(@history(), branch) <= result.upper <= @total
   claim if @tree.limits.reach.covers(branch) {
     result.upper - result.lower <= @tree.max_error
@@ -223,6 +227,7 @@ export fn Finder.bounds(self, branch: [u8]) -> Bounds {
 
 // Reports on the interval so far. A branch is heavy if it has `share` of all the bytes.
 export fn Finder.report(self, share: Share) -> Report {
+  claim terminates
   claim is_true_of(result, self, share)
 
   // Whoever is blamed had a request, with some bytes, that no more specific spot is blamed for.
@@ -250,6 +255,7 @@ export fn Finder.report(self, share: Share) -> Report {
 
 // Reports on the interval, and starts the next one from nothing.
 export fn Finder.end_interval(edit self, share: Share) -> Report {
+  claim terminates
   claim is_true_of(result, old self, share)
   claim @history().is_empty() and @total == 0 and @tree.counters == 1 and @tree.max_error == 0
 

@@ -188,6 +188,7 @@ pub fn Batch.fill_packed(edit self, text: [u8], requests: [PackedRequest]) {
   var i: Size = 0, at: Size = 0
   loop {
     invariant @has_unpacked(text, requests, i, at) and @reach == old @reach and @key == old @key
+    decreases requests.size - i
 
     (i, at) = @put_usual(text, requests, i, at)
     request = requests.get(i) else break
@@ -246,7 +247,8 @@ simd fn Batch.put_usual(
   // This takes the guards out of the loop.
   require requests.size <= @heads.size, requests.size <= @bytes.size, requests.size <= @depths.size
   proved require are_ready(text, requests) and @has_unpacked(text, requests, first, start)
-  claim @has_unpacked(text, requests, result.0, result.1)
+  claim result.0 >= first
+    and @has_unpacked(text, requests, result.0, result.1)
     and @reach == old @reach
     and @key == old @key
 

@@ -36,6 +36,7 @@ pub simd fn find_cutoff(
   while above_high > most {
     invariant floor <= low <= high and spread >= 1
     invariant above_high == weight_over(values, weights, high)
+    decreases Int.max_value() - high
 
     spread = spread.saturating_mul(4)
     (low, high) = (high, high.saturating_add(spread))
@@ -46,6 +47,7 @@ pub simd fn find_cutoff(
   loop {
     invariant floor <= low <= high and spread >= 1
     invariant above_high == weight_over(values, weights, high) and above_high <= most
+    decreases low - floor
 
     gather(values, weights, low, high, edit near_values, edit near_weights)
     above_low = above_high + weight_above(near_values, near_weights, low)

@@ -39,7 +39,7 @@ data Displaced { hash: u32, slot: u32 }
 // True if the table has just what `hashes` says, where a search will find it.
 pub spec fn Index.is_valid(self) -> Bool {
   opaque
-  @is_linked() and @is_reachable() and @knows_displaced()
+  @slots.size < @ids.size and @is_linked() and @is_reachable() and @knows_displaced()
 }
 
 pub spec fn Index.is_empty(self) -> Bool {
@@ -80,6 +80,7 @@ pub fn Index.grow(edit self, capacity: Size) -> Bool {
 }
 
 pub fn Index.clear(edit self) {
+  proved require @is_valid()
   claim @is_valid() and @is_empty() and @has_sizes_of(old self)
 
   @tags.fill(0)
@@ -94,6 +95,7 @@ pub inline fn Index.add(edit self, hash: u32, id: u32) {
   var bucket = @bucket_of(hash)
   while zeros_in(@tags[bucket]) == 0 {
     invariant bucket < @tags.size and @is_full_between(@bucket_of(hash), bucket)
+    decreases @buckets_to_room(bucket)
 
     bucket = (bucket + 1) % @tags.size
   }
@@ -264,7 +266,10 @@ pub inline fn Index.search(self, hash: u32) -> Search {
 pub inline fn Index.next(self, edit search: Search) -> u32? {
   proved require @is_valid() and search.bucket < @tags.size
   claim search.hash == old search.hash and search.bucket < @tags.size
-  claim if result is some(id) { @hashes.has(id) }
+  claim if result is some(id) {
+    @hashes.has(id) and @steps_left(search) < @steps_left(old search)
+  }
+
   claim every id: u32 {
     if @is_ahead(old search, id) {
       result is some(found) and (found == id or @is_ahead(search, id))
@@ -276,6 +281,9 @@ pub inline fn Index.next(self, edit search: Search) -> u32? {
     invariant every id: u32 {
       if @is_ahead(old search, id) { @is_ahead(search, id) }
     }
+
+    invariant @steps_left(search) <= @steps_left(old search)
+    decreases @steps_left(search)
 
     proof search_gets_there(self, search)
     spec start = search

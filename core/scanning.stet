@@ -29,7 +29,7 @@ pub inline fn mask_where(values: [Int], first: Size, passes: fn(Int) -> Bool) ->
 // Removes a mask's lowest bit, and returns its position.
 pub inline fn take_first(edit mask: u64) -> Size {
   require mask != 0
-  claim result < 64 and has_bit(old mask, result)
+  claim result < 64 and has_bit(old mask, result) and mask < old mask
   claim every k in 0..result { not has_bit(old mask, k) }
   claim every k in 0..64 { has_bit(mask, k) == (has_bit(old mask, k) and k != result) }
 

@@ -232,6 +232,7 @@ inline fn Tree.count_from(edit self, place: Place, batch: Batch, i: Size) {
   while id != root {
     invariant @stores_all(@model.runs) and requests_of(@climbs) == [request] and @climbs.size == 1
     invariant request.bytes == 0 and id == root or @climbs[0].is_at(@model, id)
+    decreases depth_of(@model.run(id).path)
 
     id = @climb(id, batch.bytes[i], proof_only(0))
   }
@@ -322,6 +323,8 @@ inline fn Tree.find(self, batch: Batch, i: Size) -> Place {
           @index.is_ahead(search, other)
         }
       }
+
+      decreases @index.steps_left(search)
 
       prove @model.is_used(id)
       proof run_is_sound(@model, id)
@@ -659,6 +662,8 @@ inline fn Tree.run_starting_with(self, text: [u8], hash: u32, above: Size) -> u3
         @index.is_ahead(search, other)
       }
     }
+
+    decreases @index.steps_left(search)
 
     prove @model.is_used(id)
     proof run_is_sound(@model, id)

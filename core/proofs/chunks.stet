@@ -90,6 +90,13 @@ spec fn Chunk.are_still_climbing(self, climbing: u64, skipped: u64) -> Bool {
   }
 }
 
+// True if each request in `chosen` is at most `height` levels below the root.
+spec fn Chunk.is_within(self, model: Model, chosen: u64, height: Int) -> Bool {
+  height >= 0 and every i in 0..chunk_size {
+    not has_bit(chosen, i) or depth_of(model.run(@ids[i]).path) <= height
+  }
+}
+
 // The requests, with no bytes for those in `skipped`.
 spec fn leaving_out(requests: [Request], skipped: u64) -> [Request] {
   opaque

@@ -80,6 +80,39 @@ pub spec fn Index.is_ahead(self, search: Search, id: u32) -> Bool {
     }
 }
 
+// There are more slots than ids, so some bucket has room.
+spec fn Index.bucket_with_room(self) -> Int {
+  opaque
+
+  claim 0 <= result < @tags.size and (not @is_valid() or zeros_in(@tags[result]) != 0)
+
+  if @is_valid() { is_never_full(self) }
+  @tags.find_where(word => zeros_in(word) != 0) else 0
+}
+
+proof fn is_never_full(index: Index) {
+  require index.is_valid()
+  claim any word in index.tags { zeros_in(word) != 0 }
+
+  if every word in index.tags { zeros_in(word) == 0 } {
+    prove every slot in 0..index.ids.size { index.tag_at(slot) != 0 } by {
+      zeros_are_found(index.tags[slot / 4])
+    }
+
+    pigeonhole_in_range(index.ids, id => Int(id), 0, index.slots.size)
+  }
+}
+
+spec fn Index.buckets_to_room(self, bucket: Int) -> Int {
+  end = @bucket_with_room()
+  if bucket <= end { end - bucket } else { max(0, end + @tags.size - bucket) }
+}
+
+// A search ends within this many steps.
+pub spec fn Index.steps_left(self, search: Search) -> Int {
+  5 * @buckets_to_room(search.bucket) + max(0, 4 - search.place)
+}
+
 // True if `after` is `before` with a hash's tag in a place that was empty.
 spec fn is_put(before: u32, after: u32, place: Int, hash: u32) -> Bool {
   tag_in(before, place) == 0 and every k in 0..4 {

@@ -122,6 +122,7 @@ inline fn Tree.add_each(
   while left != 0 {
     invariant @is_valid() and have_same_totals(@model.history, before + leaving_out(requests, left))
     invariant every i in size..chunk_size { not has_bit(left, i) }
+    decreases left
 
     spec earlier = left
     i = scanning.take_first(edit left)
@@ -269,6 +270,7 @@ inline fn Tree.run_through(self, lowest: u32, level: Size) -> u32 {
     invariant @model.is_run(id)
       and is_under(path, @model.run(id).path)
       and level <= depth_of(@model.run(id).path)
+    decreases depth_of(@model.run(id).path)
 
     proof run_is_sound(@model, id)
     id = @parents[id]
@@ -483,10 +485,17 @@ simd fn Tree.count_upward(edit self, batch: Batch, skipped: u64, edit chunk: Chu
     has_bit(climbing, i) == (i < chunk.size and not has_bit(skipped, i))
   }
 
+  spec var height = @limits.reach.max_depth
+  prove every id in chunk.ids { depth_of(@model.run(id).path) <= height } by {
+    run_is_sound(@model, id)
+  }
+
   loop {
     invariant @stores_all(@model.runs) and requests_of(@climbs) == requests_of(old @climbs)
     invariant chunk.is_climbing(@model, batch, @climbs, 0, skipped)
       and chunk.are_still_climbing(climbing, skipped)
+    invariant chunk.is_within(@model, climbing, height)
+    decreases height
 
     spec earlier = climbing
     climbing &= masks.bitmask_x64(i => chunk.ids[i] != root)
@@ -496,8 +505,17 @@ simd fn Tree.count_upward(edit self, batch: Batch, skipped: u64, edit chunk: Chu
 
     if climbing == 0 { break }
 
+    prove has_bit(climbing, masks.first_set_bit(climbing)) and height > 0
     var left = climbing
     while left != 0 {
+      invariant chunk.is_within(@model, climbing, height)
+      invariant every i in 0..chunk_size {
+        not has_bit(climbing, i)
+          or has_bit(left, i)
+          or depth_of(@model.run(chunk.ids[i]).path) < height
+      }
+
+      decreases left
       invariant @stores_all(@model.runs) and requests_of(@climbs) == requests_of(old @climbs)
       invariant chunk.is_climbing(@model, batch, @climbs, 0, skipped)
         and chunk.are_still_climbing(climbing, skipped)
@@ -508,5 +526,7 @@ simd fn Tree.count_upward(edit self, batch: Batch, skipped: u64, edit chunk: Chu
       i = scanning.take_first(edit left)
       chunk.ids[i] = @climb(chunk.ids[i], bytes[i], proof_only(i))
     }
+
+    spec height -= 1
   }
 }

@@ -125,6 +125,7 @@ inline fn Tree.climb(edit self, id: u32, bytes: Int, i: ProofOnly<Int>) -> u32 {
     and id != root
     and bytes == @climbs[i].request.bytes
   claim @stores_all(@model.runs)
+    and depth_of(@model.run(result).path) < depth_of(@model.run(id).path)
   claim is_one_step(@climbs, old @climbs, i, @model.run(id).above)
     and @climbs[i].is_at(@model, result)
 
