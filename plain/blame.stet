@@ -6,22 +6,25 @@ part proofs/blame
 
 import ../core/paths { is_under }
 import ../core/terms { Bounds, Request, Spot }
-import ../core/truth { bytes_under, own_bytes }
+import ../core/truth { Standard, bytes_under, own_bytes, spots_below }
 import ./tally { Tally }
 
-// True if a spot's bounds are right, and it really has `threshold` bytes of its own.
-pub spec fn is_fair(tally: Tally, threshold: Int, spots: [Spot], spot: Spot) -> Bool {
-  spot.total.hold(bytes_under(tally.history, spot.path))
-    and spot.total.upper - spot.total.lower <= tally.max_error
-    and spot.own.hold(own_bytes(tally.history, spots, spot.path))
-    and spot.own.lower >= threshold
+// The library's spots are judged by the same standard.
+pub spec fn standard_of(tally: Tally, threshold: Int) -> Standard {
+  Standard {
+    requests: tally.history,
+    reach: tally.limits.reach,
+    threshold,
+    max_error: tally.max_error,
+  }
 }
 
-// True if a branch isn't listed, though it's within reach and heavy beyond all doubt.
-pub spec fn is_missed(tally: Tally, threshold: Int, spots: [Spot], branch: [u8]) -> Bool {
-  tally.limits.reach.covers(branch)
-    and not (any spot in spots { spot.path == branch })
-    and own_bytes(tally.history, spots, branch) >= threshold + tally.max_error * (1 + spots.size)
+spec fn is_fair(tally: Tally, threshold: Int, spots: [Spot], spot: Spot) -> Bool {
+  standard_of(tally, threshold).is_fair(spots, spot)
+}
+
+spec fn is_missed(tally: Tally, threshold: Int, spots: [Spot], branch: [u8]) -> Bool {
+  standard_of(tally, threshold).is_missed(spots, branch)
 }
 
 // The spots in one subtree, and how many bytes they account for together.
@@ -31,23 +34,13 @@ type Findings { spots: List<Spot> = [], explained: Bounds = Bounds { lower: 0, u
 // first.
 pub fn find_spots(tally: Tally, threshold: Int) -> List<Spot> {
   require threshold >= 1
-  claim every spot in result { is_fair(tally, threshold, result, spot) }
-  claim every branch: [u8] { not is_missed(tally, threshold, result, branch) }
+  claim standard_of(tally, threshold).is_met_by(result) and truth.are_in_order(result)
 
   heavy = heavy_branches(tally, threshold)
   var spots = examine(tally, threshold, "", heavy).spots
   spec unsorted = spots
   spots.sort_with(is_listed_before)
-
-  prove every spot in spots { is_fair(tally, threshold, spots, spot) } by {
-    truth.same_own_bytes(tally.history, unsorted, spots, spot.path)
-  }
-
-  prove every branch: [u8] { not is_missed(tally, threshold, spots, branch) } by {
-    prove not is_missed(tally, threshold, unsorted, branch) and spots.size == unsorted.size
-    truth.same_own_bytes(tally.history, unsorted, spots, branch)
-  }
-
+  proof truth.order_does_not_matter(standard_of(tally, threshold), unsorted, spots)
   spots
 }
 
@@ -56,6 +49,8 @@ fn heavy_branches(tally: Tally, threshold: Int) -> List<[u8]> {
   claim every branch, counter in tally.counters {
     if counter.lower >= threshold { result.has(branch) }
   }
+
+  claim every branch in result { tally.limits.reach.covers(branch) }
 
   var heavy = List<[u8]>()
   for branch, counter in tally.counters {
@@ -71,7 +66,9 @@ fn is_listed_before(a: Spot, b: Spot) -> Bool {
 
 // Finds the spots at or below `branch`. `heavy` has the branches there that are worth a look.
 fn examine(tally: Tally, threshold: Int, branch: [u8], heavy: [[u8]]) -> Findings {
-  proved require threshold >= 1, every path in heavy { is_under(path, branch) }
+  proved require threshold >= 1,
+    every path in heavy { is_under(path, branch) and tally.limits.reach.covers(path) }
+  proved require tally.limits.reach.covers(branch)
   claim are_sound(tally, threshold, result)
   claim every spot in result.spots { is_under(spot.path, branch) }
   claim not is_missed(tally, threshold, result.spots, branch)
@@ -98,6 +95,7 @@ fn examine(tally: Tally, threshold: Int, branch: [u8], heavy: [[u8]]) -> Finding
       }
     }
 
+    prove is_under(below[0], child) and tally.limits.reach.covers(below[0])
     more = examine(tally, threshold, child, below)
     proof stay_under_one_child(more.spots, branch, child)
     proof siblings_are_apart(found.spots, more.spots, branch, child)
@@ -132,7 +130,9 @@ fn examine(tally: Tally, threshold: Int, branch: [u8], heavy: [[u8]]) -> Finding
 fn by_child(branch: [u8], heavy: [[u8]]) -> Map<[u8], List<[u8]>> {
   proved require every path in heavy { is_under(path, branch) }
   claim every child, group in result {
-    is_child(child, branch) and every path in group { is_under(path, child) }
+    is_child(child, branch)
+      and group.size > 0
+      and every path in group { is_under(path, child) and heavy.has(path) }
   }
 
   claim every path in heavy {

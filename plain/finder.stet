@@ -20,12 +20,9 @@ spec fn is_true_of(report: Report, counted: Tally, share: Share) -> Bool {
     and report.counters <= limits.budget
     and report.max_error == counted.max_error
     and report.max_error * limits.budget <= 2 * limits.reach.max_depth * report.total
-    and (every spot in report.spots {
-      blame.is_fair(counted, report.threshold, report.spots, spot)
-    })
-    and every branch: [u8] {
-      not blame.is_missed(counted, report.threshold, report.spots, branch)
-    }
+    and report.truncated == terms.truncated_bytes(counted.history, limits.reach)
+    and blame.standard_of(counted, report.threshold).is_met_by(report.spots)
+    and truth.are_in_order(report.spots)
 }
 
 // Counts the traffic of the current interval.

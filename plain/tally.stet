@@ -39,6 +39,7 @@ pub type Tally {
 }
   claim every request in @history { request.bytes >= 0 }
   claim @total == @history.sum(request => request.bytes)
+  claim @truncated == terms.truncated_bytes(@history, @limits.reach)
   claim 0 <= @max_error <= @total and 0 <= @truncated <= @total
 
   // Memory is bounded.
@@ -122,6 +123,7 @@ fn Tally.record(edit self, request: Request, edit ends: List<Size>) {
     if not @has_room_for(request.path, ends) { @fold() }
 
     count_along(edit @counters, @max_error, request, ends)
+    prove @limits.reach.covers(request.path) == ((ends.last() else 0) == request.path.size)
     @total += request.bytes
     if (ends.last() else 0) < request.path.size { @truncated += request.bytes }
 
@@ -236,5 +238,6 @@ pub fn Tally.bounds(self, branch: [u8]) -> Bounds {
   }
 
   // A branch that's out of reach may have had any part of its nearest ancestor's traffic.
+  proof truth.higher_has_more(@history, branch, branch[..end])
   if end == branch.size { nearest } else { Bounds { lower: 0, upper: nearest.upper } }
 }

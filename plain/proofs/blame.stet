@@ -24,7 +24,7 @@ spec fn are_sound(tally: Tally, threshold: Int, found: Findings) -> Bool {
 }
 
 spec fn are_fair(tally: Tally, threshold: Int, spots: [Spot]) -> Bool {
-  every spot in spots { is_fair(tally, threshold, spots, spot) }
+  truth.are_distinct(spots) and every spot in spots { is_fair(tally, threshold, spots, spot) }
 }
 
 // True if no spot of one list is under a spot of the other.
@@ -62,6 +62,7 @@ proof fn own_is_the_rest(requests: [Request], spots: [Spot], branch: [u8]) {
   claim own_bytes(requests, spots, branch)
     == bytes_under(requests, branch) - assigned_bytes(requests, spots)
   claim own_bytes(requests, spots, branch) >= 0
+  claim spots_below(spots, branch) == spots.size
 }
 
 // Listing more spots can only take bytes away from a branch's own.
@@ -69,6 +70,9 @@ proof fn fewer_are_missed(tally: Tally, threshold: Int, a: [Spot], b: [Spot], br
   claim if is_missed(tally, threshold, a + b, branch) {
     is_missed(tally, threshold, a, branch) and is_missed(tally, threshold, b, branch)
   }
+
+  prove tally.max_error * spots_below(a + b, branch) >= tally.max_error * spots_below(a, branch)
+  prove tally.max_error * spots_below(a + b, branch) >= tally.max_error * spots_below(b, branch)
 }
 
 proof fn siblings_are_joined(tally: Tally, threshold: Int, a: [Spot], b: [Spot]) {
@@ -91,10 +95,12 @@ proof fn siblings_are_joined(tally: Tally, threshold: Int, a: [Spot], b: [Spot])
 
   prove every spot in a {
     own_bytes(requests, a + b, spot.path) == own_bytes(requests, a, spot.path)
+      and spots_below(b, spot.path) == 0
   }
 
   prove every spot in b {
     own_bytes(requests, a + b, spot.path) == own_bytes(requests, b, spot.path)
+      and spots_below(a, spot.path) == 0
   }
 }
 
@@ -110,6 +116,8 @@ proof fn parent_is_added(tally: Tally, threshold: Int, spots: [Spot], parent: Sp
     if is_missed(tally, threshold, spots + [parent], branch) {
       is_missed(tally, threshold, spots, branch)
     }
+  } by {
+    fewer_are_missed(tally, threshold, spots, [parent], branch)
   }
 
   spec requests = tally.history
@@ -117,5 +125,8 @@ proof fn parent_is_added(tally: Tally, threshold: Int, spots: [Spot], parent: Sp
 
   prove every spot in all {
     own_bytes(requests, all, spot.path) == own_bytes(requests, spots, spot.path)
+      and spots_below(all, spot.path) == spots_below(spots, spot.path)
+  } by {
+    truth.spot_elsewhere_changes_nothing(requests, spots, parent, spot.path)
   }
 }
