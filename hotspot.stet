@@ -179,7 +179,6 @@ export fn Parcel.fill(edit self, text: [u8], requests: [PackedRequest]) fails Re
   for at, request in requests {
     invariant start == terms.path_start(requests, at) and 0 <= start <= text.size + 1
     invariant total == requests[..at].sum(request => request.bytes) and total >= 0
-    invariant every i in 0..at { terms.lies_in(text, requests, i) and requests[i].bytes >= 0 }
 
     if request.bytes < 0 { fail :negative_bytes(at) }
     if request.bytes > Int.max_value() - total { fail :total_too_large }

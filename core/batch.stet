@@ -213,9 +213,6 @@ inline fn Batch.finish(edit self, size: Size) {
 
   @size = size
   @depths[@size..][..row_size].fill(0)
-  prove every i in 0..size { @holds(i) } by {
-    prove (old self).holds(i) and @path(i) == (old self).path(i)
-  }
 }
 
 fn Batch.start(edit self, size: Size) {
@@ -255,8 +252,6 @@ simd fn Batch.put_usual(
   longest = u64(min(@reach.max_path_bytes, head_size - 1))
   var at = start
   for i in first..requests.size {
-    invariant @has_unpacked(text, requests, i, at) and @reach == old @reach and @key == old @key
-
     PackedRequest { path_size: size, bytes: count } = requests[i]
     if u64.wrap(size) > longest or count == 0 or at > text.size - head_size { return (i, at) }
 
@@ -264,7 +259,6 @@ simd fn Batch.put_usual(
     ends = spelling.ends_through(head, size)
     if ends.count_ones() > @depth or ends >> size == 0 { return (i, at) }
 
-    prove head[..size] == text[at..][..size]
     @put_short(i, head, ends, count, proof_only(size))
     at += size + 1
   }
@@ -333,7 +327,6 @@ simd fn Batch.put(edit self, i: Size, path: [u8], bytes: Int) {
   prove spelling.spells(text, path[..size])
   @key.hash_text(text, depth, edit @hashes, i, @stride, proof_only(path[..size]))
 
-  prove @path(i) == path[..size]
   prove is_head_of(@heads[i], path[..size])
   prove @long_text_of(i) == if size >= head_size { path[..size] + ['/'] } else { [] }
   proof request_is_put(old self, self, Request { path, bytes })

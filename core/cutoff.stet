@@ -92,20 +92,18 @@ inline fn gather(
   spec var done = 0
   for first in 0..values.size by 64 {
     invariant done == min(first, values.size) and near_weights.size == near_values.size <= done
+
+    // The near values stand in for all those so far.
     invariant is_gathered(values[..done], weights, low, high, near_values, near_weights)
 
     spec end = min(first + 64, values.size)
     var near = scanning.mask_where(values, first, value => (value > low) & (value <= high))
     while near != 0 {
-      invariant first <= done <= end and near_weights.size == near_values.size <= done
-      invariant is_gathered(values[..done], weights, low, high, near_values, near_weights)
       invariant every k in 0..64 {
         has_bit(near, k) == (done <= first + k < end and low < values[first + k] <= high)
       }
 
-      spec left = near
       at = first + scanning.take_first(edit near)
-      prove every i in done..at { not has_bit(left, i - first) }
       proof skip_far_values(values, weights, low, high, near_values, near_weights, done, at)
       proof add_near_value(values, weights, low, high, near_values, near_weights, at)
       near_values.push(values[at])
@@ -113,7 +111,6 @@ inline fn gather(
       spec done = at + 1
     }
 
-    prove every i in done..end { not has_bit(near, i - first) }
     proof skip_far_values(values, weights, low, high, near_values, near_weights, done, end)
     spec done = end
   }
@@ -126,8 +123,6 @@ simd fn weight_above(values: [Int], weights: [u16], cutoff: Int) -> Int {
 
   var sum = 0
   for at, value in values {
-    invariant sum == weight_over(values[..at], weights, cutoff) and 0 <= sum <= at << 16
-
     sum += if value > cutoff { Int(weights[at]) } else { 0 }
   }
 

@@ -94,6 +94,7 @@ pub inline fn Index.add(edit self, hash: u32, id: u32) {
 
   var bucket = @bucket_of(hash)
   while zeros_in(@tags[bucket]) == 0 {
+    // A search will pass the same buckets, and they're all full.
     invariant bucket < @tags.size and @is_full_between(@bucket_of(hash), bucket)
     decreases @buckets_to_room(bucket)
 
@@ -217,7 +218,6 @@ pub inline fn Index.remove_all(edit self, ids: [u32]) {
   spec staying = @hashes
   var moving = List<(u32, u32)>()
   for at, Displaced { hash, slot } in @displaced.take() {
-    invariant @is_part_of(old self) and @displaced.is_empty()
     invariant is_split(staying, @hashes, moving)
     invariant every j in 0..at { @tag_at((old @displaced)[j].slot) == 0 }
 
@@ -245,9 +245,6 @@ inline fn Index.empty_slot(edit self, slot: u32) {
   proof byte_is_masked(@tags[slot >> 2], slot)
   @hashes = proof_only(if @tag_at(slot) == 0 { @hashes } else { @hashes.without(@ids[slot]) })
   @tags[slot >> 2] &= ~byte_of(slot)
-  prove every other in 0..@ids.size {
-    @tag_at(other) == if other == slot { 0 } else { (old self).tag_at(other) }
-  }
 }
 
 // How far a search for a hash has got.
@@ -277,7 +274,6 @@ pub inline fn Index.next(self, edit search: Search) -> u32? {
   }
 
   loop {
-    invariant search.hash == old search.hash and search.bucket < @tags.size
     invariant every id: u32 {
       if @is_ahead(old search, id) { @is_ahead(search, id) }
     }
@@ -290,8 +286,6 @@ pub inline fn Index.next(self, edit search: Search) -> u32? {
     tags = @tags[search.bucket]
     if matches_in(tags, search.hash) != 0 {
       for k in search.place..4 {
-        invariant search.hash == old search.hash and search.bucket < @tags.size
-
         if (tags >> (8 * k)) & 0xff == tag_of(search.hash) {
           search.place = k + 1
           return @ids[4 * search.bucket + k]
@@ -313,11 +307,7 @@ pub inline fn Index.guess_row(self, hashes: [u32], stride: Size, depths: [u16]) 
 
   last_bucket = u32(@tags.size - 1)
   var deepest: u16 = 0, counts: Row = [0; row_size]
-  for k in 0..row_size {
-    invariant deepest * stride + row_size <= hashes.size
-
-    deepest = max(deepest, depths[k])
-  }
+  for k in 0..row_size { deepest = max(deepest, depths[k]) }
 
   for k in 0..row_size { counts[k] = depths[k] }
 
@@ -327,8 +317,6 @@ pub inline fn Index.guess_row(self, hashes: [u32], stride: Size, depths: [u16]) 
 
     row = hashes[level * stride..][..row_size]
     for k in 0..row_size {
-      invariant every j in 0..row_size { @is_guess(buckets[j], matches[j]) }
-
       bucket = row[k] & last_bucket
       found = matches_in(@tags[bucket], row[k])
       proof match_is_a_guess(self, row[k])
@@ -351,10 +339,6 @@ pub inline fn Index.guess_row(self, hashes: [u32], stride: Size, depths: [u16]) 
 
   for k in 0..row_size { ids[k] = @ids[slots[k]] }
   for k in 0..row_size {
-    invariant every j in 0..row_size {
-      if j < k and matches[j] == 0 { ids[j] == 0 } else { ids[j] == @ids[slots[j]] }
-    }
-
     ids[k] = if matches[k] != 0 { ids[k] } else { 0 }
   }
 

@@ -60,7 +60,6 @@ pub fn child_end(path: [u8], end: Size) -> Size {
   }
 
   next = end + 1 + path[end + 1..].find_or_end('/')
-  proof if is_cut(path, end) { one_level_down(path, end, next) }
   prove is_under(path, path[..next])
   next
 }
@@ -95,7 +94,6 @@ pub fn Reach.split(self, path: [u8], edit ends: List<Size>) {
 
     next = child_end(path, end)
     if next > @max_path_bytes { return }
-    proof one_level_down(path, end, next)
     ends.push(next)
     end = next
   }

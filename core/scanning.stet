@@ -17,11 +17,7 @@ pub inline fn mask_where(values: [Int], first: Size, passes: fn(Int) -> Bool) ->
   }
 
   var found: u64 = 0
-  for k, value in values[first..] {
-    invariant every j in 0..64 { has_bit(found, j) == (j < k and passes(values[first + j])) }
-
-    found |= u64(Int(passes(value))) << k
-  }
+  for k, value in values[first..] { found |= u64(Int(passes(value))) << k }
 
   found
 }

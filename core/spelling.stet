@@ -63,13 +63,6 @@ pub proof fn short_branches(head: [u8], path: [u8], branch: [u8]) {
   claim is_head_of(head, branch)
   claim (branch.size < head_size) == (depth_of(branch) < depth_of(head))
   claim if branch.size < head_size { spells(head, branch) }
-
-  if branch.size >= head_size {
-    prove head == branch[..head_size]
-    longer_is_deeper(branch, head_size, branch.size)
-  } else {
-    prove is_under(head, branch)
-  }
 }
 
 // Returns how many levels two heads share. It may count past the end of either path.
@@ -81,9 +74,6 @@ pub inline fn shared_in_heads(a: Head, b: Head) -> Size {
   spec end = (~same).trailing_zeros()
   prove same & ~(same +% 1) == low_bits(end)
   prove every k in 0..64 { has_bit(low_bits(end), k) == (k < end) }
-  prove every k in 0..end { has_bit(same, k) }
-  prove end == 64 or not has_bit(same, end)
-  prove are_ends(ends, a, 0, end - 1)
   proof ends_are_counted(ends, a, end - 1)
   prove differ_at(a, b, end) and ends.count_ones() == ends_before(a, end)
   ends.count_ones()
@@ -114,7 +104,6 @@ pub proof fn heads_tell(head_a: [u8], head_b: [u8], a: [u8], b: [u8], levels: In
     else 0
   prove differ_at(head_a, head_b, end) and levels == ends_before(head_a, end)
   if a.size > 0 and b.size > 0 {
-    prove agrees(head_a, head_size, a) and agrees(head_b, head_size, b)
     if not (levels < most and end == head_size and a.size >= head_size and b.size >= head_size) {
       levels_before_a_difference(head_a, end, a, b)
     }
@@ -128,9 +117,6 @@ pub proof fn same_heads_share_more(head: [u8], a: [u8], b: [u8], levels: Int) {
     share_in_heads(head, head, levels),
     levels < depth_of(b)
   claim b.size >= head_size and (a.size < head_size or a[0] == b[0])
-
-  short_branches(head, b, b)
-  prove levels == ends_before(head, head_size)
 }
 
 // Returns how many levels two spelled paths share, if they have the same head.
@@ -145,13 +131,8 @@ pub fn shared_in_texts(a: [u8], b: [u8]) -> Size {
   claim share(path_a, path_b, result)
 
   same = a.common_prefix(b)
-  prove agrees(a, same.size, path_a) and agrees(a, same.size, path_b)
   proof levels_before_a_difference(a, same.size, path_a, path_b)
-  prove ends_before(a, same.size) <= min(depth_of(path_a), depth_of(path_b)) by {
-    longer_is_deeper(a, same.size, a.size)
-    longer_is_deeper(b, same.size, b.size)
-    prove a[..same.size] == b[..same.size]
-  }
+  prove ends_before(a, same.size) <= min(depth_of(path_a), depth_of(path_b))
 
   same[1..].count(byte => byte == '/')
 }
@@ -215,7 +196,6 @@ pub inline fn Hasher.hash_next(
 
   prove is_under(text, text[..end])
   end = paths.child_end(text, end)
-  prove is_under(path, text[..end])
   @hash(text[..=end])
 }
 
@@ -225,8 +205,6 @@ pub inline fn Hasher.hash(edit self, text: [u8]) -> u32 {
   claim result == @key.hash_of(text[..text.size - 1])
 
   while @done + 16 < text.size {
-    invariant @key == old @key and @is_within(text, text.size - 1)
-
     proof block_is_mixed(@key, text, @done)
     @state = @key.mix(@state, text.load_le64(@done), text.load_le64(@done + 8))
     @done += 16
@@ -269,10 +247,7 @@ pub inline fn HashKey.hash_text(
       hashes[above * stride + first] == @hash_of(branch_at(path, above + 1))
     }
 
-    invariant every at in 0..hashes.size { at % stride == first or hashes[at] == (old hashes)[at] }
-
     hash = hasher.hash_next(text, edit end, path)
-    prove (level * stride + first) % stride == first
     hashes[level * stride + first] = hash
   }
 }

@@ -96,7 +96,6 @@ data Place { id: u32, level: Size }
 pub fn Tree.new(limits: Limits, key: HashKey) -> Tree {
   claim result.is_valid() and result.model.history.is_empty() and result.limits == limits
 
-  proof new_is_sound(limits)
   Tree { limits, key, model: proof_only(Model { limits }) }
 }
 
@@ -147,7 +146,6 @@ pub fn Tree.add(edit self, batch: Batch) {
       @add_chunk(batch, done, sure_to_fit)
       done += sure_to_fit
     } else {
-      prove all_bytes(batch.requests[..done + 1]) <= all_bytes(batch.requests)
       @add_one(batch, done)
       done += 1
     }
@@ -289,7 +287,6 @@ fn Tree.room(self) -> Int {
   proved require @is_settled()
   claim result == @limits.budget - @counters
 
-  proof runs_have_counters(@model, 0)
   @limits.budget - @counters
 }
 
@@ -359,7 +356,6 @@ inline fn Tree.shared_levels(self, id: u32, batch: Batch, i: Size) -> Size {
   proved require @is_readable() and @model.is_run(id) and batch.holds(i)
   claim share(batch.path(i), path, result)
 
-  proof root_is_sound(@model)
   most = Int(min(@depths[id], batch.depths[i]))
   shared = spelling.shared_in_heads(batch.heads[i], @heads[id])
   proof spelling.heads_tell(batch.heads[i], @heads[id], batch.path(i), path, shared)
@@ -377,7 +373,6 @@ inline fn Tree.text_of(self, id: u32) -> [u8] {
   proved require @is_readable() and @model.is_run(id)
   claim spells(result, path) and (path.size < head_size or result == path + ['/'])
 
-  proof root_is_sound(@model)
   proof spelling.short_branches(@heads[id], path, path)
   prove is_long_text(@long_texts, id, @model.run(id))
   if is_long(@heads[id], @depths[id]) { @long_texts[id] } else { @heads[id] }
@@ -475,7 +470,6 @@ inline fn Tree.level_above(self, id: u32) -> Size {
   proved require @is_readable() and @model.is_used(id)
   claim result == @model.run(id).above
 
-  proof run_is_sound(@model, id)
   @depths[id] - @weights[id]
 }
 
@@ -537,7 +531,6 @@ simd fn Tree.grow(edit self, size: Size) {
 
   proof root_is_sound(@model)
   for id in 1..u32(@size) {
-    invariant @index.is_valid() and @index.slots.size == size
     invariant every other: u32 {
       @index.hashes.get(other)
         == if other < id and @model.is_used(other) {
@@ -583,7 +576,6 @@ pub simd fn Tree.bounds(self, branch: [u8], total: Int) -> Bounds {
     result.lower == 0
   }
 
-  proof root_is_sound(@model)
   (size, depth) = within_reach(branch, @limits.reach)
   nearest = if @run_with(concat([branch[..size], "/"]), depth) is some(id) {
     @bounds_of(id, total, proof_only(path))
@@ -626,7 +618,6 @@ inline fn Tree.run_with(self, text: [u8], depth: Size) -> u32? {
     if above < @depths[id] { continue }
 
     proof if @model.has_counter(path) { passes_through(@model, path, id) }
-    prove is_under(text, next) and text[..=end] == next + ['/']
     id = try @run_starting_with(text[..=end], hasher.hash(text[..=end]), above)
     proof run_is_sound(@model, id)
   }
@@ -634,7 +625,6 @@ inline fn Tree.run_with(self, text: [u8], depth: Size) -> u32? {
   if id == root { return id }
   found = @text_of(id)
   proof text_tells(found, @model.run(id).path, path)
-  proof if @model.has_counter(path) { passes_through(@model, path, id) }
   if found.starts_with(text) { id } else { none }
 }
 
@@ -653,10 +643,8 @@ inline fn Tree.run_starting_with(self, text: [u8], hash: u32, above: Size) -> u3
     }
   }
 
-  prove text == branch + ['/']
   var search = @index.search(hash)
   while @index.next(edit search) is some(id) {
-    invariant search.bucket < @index.tags.size
     invariant every other: u32 {
       if @model.is_used(other) and @model.run(other).first() == branch {
         @index.is_ahead(search, other)
@@ -665,7 +653,6 @@ inline fn Tree.run_starting_with(self, text: [u8], hash: u32, above: Size) -> u3
 
     decreases @index.steps_left(search)
 
-    prove @model.is_used(id)
     proof run_is_sound(@model, id)
     if @level_above(id) != above { continue }
     found = @text_of(id)

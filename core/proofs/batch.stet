@@ -13,12 +13,6 @@ spec fn Batch.is_partly_filled(self) -> Bool {
     and @truncated == truncated_bytes(@requests, @reach)
 }
 
-// A request's hashes are those at its position in each level.
-proof fn is_in_column(level: Int, stride: Int, i: Int) {
-  require 0 <= level, 0 <= i < stride
-  claim (level * stride + i) % stride == i
-}
-
 // True if a batch has all that `before` had for its requests.
 spec fn Batch.keeps(self, before: Batch) -> Bool {
   spec done = before.requests.size
@@ -66,12 +60,8 @@ proof fn request_is_kept(before: Batch, after: Batch, i: Int) {
   require every span in before.long_spans { span.end <= before.long_text.size }
   claim after.holds(i)
 
-  prove after.path(i) == before.path(i)
-  prove after.long_text_of(i) == before.long_text_of(i)
   prove every level in 0..before.depths[i] {
     after.hashes[level * after.stride + i] == before.hashes[level * before.stride + i]
-  } by {
-    is_in_column(level, before.stride, i)
   }
 }
 
@@ -102,8 +92,6 @@ proof fn bytes_fit(batch: Batch, text: [u8], packed: [PackedRequest], done: Int,
   prove every n in 0..=done {
     truncated_bytes(batch.requests[..n], batch.reach) <= packed[..n].sum(request => request.bytes)
   }
-
-  prove packed[..done + 1].sum(request => request.bytes) <= packed.sum(request => request.bytes)
 }
 
 // `size` is that of the longest branch that isn't too long.
@@ -112,8 +100,4 @@ proof fn nearest_is_found(reach: Reach, path: [u8], size: Int) {
   require every end in size + 1..=min(path.size, reach.max_path_bytes) { not is_cut(path, end) }
   claim is_under(path, path[..size])
   claim reach.nearest(path) == branch_at(path[..size], reach.max_depth)
-
-  prove is_under(path, path[..size])
-  prove is_under(path[..size], reach.nearest(path))
-  prove reach.covers(branch_at(path[..size], reach.max_depth))
 }

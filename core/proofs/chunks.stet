@@ -119,10 +119,6 @@ spec fn have_same_totals(a: [Request], b: [Request]) -> Bool {
 proof fn fewer_are_less(requests: [Request], skipped: u64) {
   require are_counts(requests)
   claim all_bytes(leaving_out(requests, skipped)) <= all_bytes(requests)
-
-  prove every n in 0..=requests.size {
-    all_bytes(leaving_out(requests, skipped)[..n]) <= all_bytes(requests[..n])
-  }
 }
 
 proof fn one_more_is_in(
@@ -151,8 +147,6 @@ proof fn row_joins_mask(mask: u64, bits: u16, row: Int) {
   claim every j in 0..64 {
     has_bit(mask | (u64(bits) <<% (16 * row)), j)
       == (has_bit(mask, j) or 16 * row <= j < 16 * row + 16 and has_bit(bits, j - 16 * row))
-  } by {
-    cases row
   }
 }
 
@@ -186,7 +180,6 @@ proof fn leaf_is_planted(
   claim are_hashes(hashes.with_entry(leaf, key.hash_of(run.first())), key, after)
     and are_free(free[..free.size - 1], after)
 
-  run_is_sound(model, leaf)
   if model.has_counter(run.first()) {
     next_starts_a_run(model, parent, path)
     prove hashes.get(u32(model.owner(run.first()))) == key.hash_of(run.first())
@@ -257,7 +250,5 @@ proof fn chunk_is_ready(
   fewer_are_less(chunk.requests(batch), unsure)
   prove every i in 0..chunk.size { model.is_ready_for(requests[i]) } by {
     prove chunk.path(batch, i) == model.limits.reach.nearest(requests[i].path)
-    prove model.runs[if has_bit(added, i) { chunk.leaves[i] } else { chunk.ids[i] }].path
-      == chunk.path(batch, i)
   }
 }

@@ -12,12 +12,6 @@ pub proof fn stays_crowded(before: [Request], after: [Request], limits: Limits) 
   require is_crowded(before, limits),
     every branch: [u8] { bytes_under(before, branch) <= bytes_under(after, branch) }
   claim is_crowded(after, limits)
-
-  prove every branches: List<List<u8>> {
-    if truth.has_every_branch(branches, after, limits.reach) {
-      truth.has_every_branch(branches, before, limits.reach)
-    }
-  }
 }
 
 // A list that has each branch of a run has as many of them as the run has counters.
@@ -52,7 +46,6 @@ proof fn runs_are_listed(model: Model, branches: [List<u8>], end: Int) {
 
   if end > 0 {
     run = model.runs[end - 1]
-    run_is_sound(model, end - 1)
     runs_are_listed(model, branches, end - 1)
     prove every level in run.above + 1..=depth_of(run.path) {
       model.has_counter(branch_at(run.path, level))
@@ -103,7 +96,6 @@ pub proof fn no_room_is_crowded(model: Model, request: Request, level: Int) {
     }
 
     prove every deeper in level + 1..=depth_of(path) { branches.has(branch_at(path, deeper)) } by {
-      prove is_under(request.path, branch_at(path, deeper))
       prove bytes_under(after, branch_at(path, deeper)) > 0
     }
 
@@ -112,8 +104,6 @@ pub proof fn no_room_is_crowded(model: Model, request: Request, level: Int) {
     prove every branch in branches {
       not (is_in_runs(model.runs, model.runs.size, branch)
         and Run { path, above: level }.has(branch))
-    } by {
-      prove is_under(branch, branch_at(path, level + 1))
     }
 
     prove not is_in_runs(model.runs, model.runs.size, [])

@@ -95,9 +95,7 @@ proof fn is_never_full(index: Index) {
   claim any word in index.tags { zeros_in(word) != 0 }
 
   if every word in index.tags { zeros_in(word) == 0 } {
-    prove every slot in 0..index.ids.size { index.tag_at(slot) != 0 } by {
-      zeros_are_found(index.tags[slot / 4])
-    }
+    prove every slot in 0..index.ids.size { index.tag_at(slot) != 0 }
 
     pigeonhole_in_range(index.ids, id => Int(id), 0, index.slots.size)
   }
@@ -152,7 +150,7 @@ proof fn same_tags_cancel(a: u32, b: u32) {
 
 proof fn tag_is_put(word: u32, place: Int, hash: u32) {
   require 0 <= place < 4, tag_in(word, place) == 0
-  claim is_put(word, word | (tag_of(hash) << (8 * place)), place, hash) by { cases place }
+  claim is_put(word, word | (tag_of(hash) << (8 * place)), place, hash)
 }
 
 proof fn offer_is_made(last_bucket: u32, hash: u32, before: u32) {
@@ -169,7 +167,6 @@ proof fn offer_is_made(last_bucket: u32, hash: u32, before: u32) {
     )
   }
 
-  zeros_are_found(before)
   matches_are_found(before, hash)
   if is_new_in(before, hash) { tag_is_put(before, place, hash) }
 }
@@ -195,7 +192,6 @@ proof fn slot_is_filled(before: Index, after: Index, hash: u32, id: u32, slot: u
 
   prove after.is_linked()
   prove after.is_reachable()
-  prove after.knows_displaced()
 }
 
 // A search that gets to an id's bucket finds its tag there, and can't stop before that.
@@ -226,13 +222,7 @@ proof fn offered_hash_is_absent(index: Index, hash: u32, slot: u32, before: u32,
   require slot < index.ids.size, index.tags[slot / 4] == before
   claim every id: u32 { index.hashes.get(id) != hash }
 
-  search = Search { hash, bucket: index.bucket_of(hash) }
-  prove every id: u32 {
-    if index.hashes.get(id) == hash { index.is_ahead(search, id) }
-  }
-
   zeros_are_found(before)
-  search_gets_there(index, search)
 }
 
 proof fn byte_is_masked(word: u32, slot: u32) {
@@ -268,10 +258,6 @@ proof fn rest_are_at_home(whole: Index, part: Index) {
   require whole.is_valid(), part.is_part_of(whole), part.displaced.is_empty()
   require every entry in whole.displaced { part.tag_at(entry.slot) == 0 }
   claim part.is_valid()
-
-  prove every id: u32 {
-    if part.hashes.has(id) { part.slots[id] / 4 == part.bucket_of(part.hashes[id]) }
-  }
 }
 
 // True if `matches` is 0, or picks a slot of the bucket that has an id.
@@ -293,7 +279,4 @@ proof fn guess_is_an_id(index: Index, bucket: u32, matches: u32) {
   require index.is_valid(), index.is_guess(bucket, matches)
 
   claim slot < index.ids.size and (matches == 0 or index.hashes.has(index.ids[slot]))
-
-  prove slot / 4 == index.bucket_of(bucket) and slot % 4 == first_byte(matches)
-  prove matches == 0 or index.tag_at(slot) != 0
 }

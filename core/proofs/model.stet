@@ -42,9 +42,6 @@ pub proof fn has_one_counter(model: Model, id: Int, other: Int, branch: [u8]) {
   require model.is_sound(), model.run(id).has(branch), model.run(other).has(branch)
   claim id == other
 
-  run_is_sound(model, id)
-  run_is_sound(model, other)
-  prove is_under(branch, model.run(id).first()) and is_under(branch, model.run(other).first())
   runs_are_apart(model, id, other)
   runs_are_apart(model, other, id)
 }
@@ -62,8 +59,6 @@ pub proof fn next_starts_a_run(model: Model, id: Int, path: [u8]) {
 
   owner = model.owner(next)
   run_is_sound(model, id)
-  run_is_sound(model, owner)
-  prove is_under(next, model.run(id).path)
   if model.run(owner).above < depth_of(model.run(id).path) {
     has_one_counter(model, id, owner, model.run(id).path)
   }
@@ -82,13 +77,10 @@ pub proof fn exit_is_found(model: Model, path: [u8], id: Int, level: Int) {
   claim model.is_place(path, id, level) and model.is_exit(path, level)
 
   run_is_sound(model, id)
-  root_is_sound(model)
   next = branch_at(path, level + 1)
   if level < depth_of(path) and model.has_counter(next) {
     owner = model.owner(next)
     run_is_sound(model, owner)
-    prove is_under(next, model.run(owner).first())
-    prove is_under(next, branch_at(path, level))
     has_one_counter(model, id, owner, branch_at(path, level))
   }
 }
@@ -110,13 +102,8 @@ pub proof fn passes_through(model: Model, path: [u8], id: Int) {
   }
 
   owner = model.owner(path)
-  root_is_sound(model)
   runs_are_apart(model, id, owner)
-  prove is_under(model.run(owner).path, run.path)
-  if depth_of(path) > depth_of(run.path) {
-    prove is_under(model.runs[owner].path, next)
-    next_starts_a_run(model, id, path)
-  }
+  if depth_of(path) > depth_of(run.path) { next_starts_a_run(model, id, path) }
 }
 
 pub proof fn counter_is_right(model: Model, id: Int, branch: [u8]) {
@@ -128,7 +115,6 @@ pub proof fn counter_is_right(model: Model, id: Int, branch: [u8]) {
 
   run_is_sound(model, id)
   higher_has_more(model.history, run.path, branch)
-  higher_has_more(model.history, branch, run.first())
 }
 
 pub proof fn no_counter_is_quiet(model: Model, branch: [u8]) {
@@ -144,7 +130,6 @@ pub proof fn error_is_small(model: Model) {
   require model.is_sound()
   claim model.max_error * model.limits.budget <= 2 * model.limits.reach.max_depth * model.total()
 
-  prove every run in model.runs { run.weight() * (run.upper - model.max_error) >= 0 }
   prove surplus(model.runs, model.max_error) >= 0
 }
 
@@ -154,11 +139,6 @@ pub proof fn runs_have_counters(model: Model, id: Int) {
   claim model.runs.count(run => run.is_used()) + max(1, model.run(id).weight()) <= model.counters()
 
   prove every run in model.runs { run.weight() >= Int(run.is_used()) }
-
-  if model.is_used(id) {
-    rest = model.runs.with_item_at(id, Run {})
-    prove rest.count(run => run.is_used()) <= rest.sum(run => run.weight())
-  }
 }
 
 pub proof fn new_is_sound(limits: Limits) { claim Model { limits }.is_sound() }
@@ -291,8 +271,6 @@ proof fn one_counter_a_level(model: Model, id: Int) {
       run => if is_under(path, run.path) { run.weight() } else { 0 },
       run => if is_under(parent, run.path) { run.weight() } else { 0 },
     )
-  } else {
-    prove every run in model.runs { not is_under(path, run.path) or run.weight() == 0 }
   }
 }
 
@@ -321,14 +299,11 @@ proof fn gain_is_small(model: Model, requests: [Request]) {
     (earlier, request) = (requests[..requests.size - 1], requests[requests.size - 1])
     gain_is_small(model, earlier)
     one_more_gain(model.runs, earlier, request)
-    prove earlier + [request] == requests
     if request.bytes > 0 {
       nearest = model.limits.reach.nearest(request.path)
       one_counter_a_level(model, model.runs.find_where(run => run.path == nearest) else 0)
       prove every id, run in model.runs {
         is_under(request.path, run.path) == is_under(nearest, run.path)
-      } by {
-        run_is_sound(model, id)
       }
 
       prove weight_along(model.runs, request.path) == weight_along(model.runs, nearest)
@@ -346,16 +321,6 @@ proof fn surplus_gains(runs: [Run], requests: [Request], floor: Int) {
   if runs.size > 0 { surplus_gains(runs[..runs.size - 1], requests, floor) }
 }
 
-// A request that enters a run goes all the way through it.
-proof fn goes_through(model: Model, id: Int, request: Request) {
-  require model.is_sound(), model.is_used(id), model.is_ready_for(request), request.bytes > 0
-  claim is_under(request.path, model.run(id).first()) == is_under(request.path, model.run(id).path)
-
-  run_is_sound(model, id)
-  nearest = model.limits.reach.nearest(request.path)
-  runs_are_apart(model, id, model.runs.find_where(run => run.path == nearest) else 0)
-}
-
 proof fn counted_run_is_right(model: Model, id: Int, requests: [Request]) {
   spec after = model.counted(requests)
 
@@ -368,10 +333,10 @@ proof fn counted_run_is_right(model: Model, id: Int, requests: [Request]) {
   run = model.run(id)
   run_is_sound(model, id)
   higher_has_more(requests, run.path, model.run(run.parent).path)
+
+  // A request that enters a run goes all the way through it.
   prove every request in requests {
     request.bytes == 0 or is_under(request.path, run.first()) == is_under(request.path, run.path)
-  } by {
-    goes_through(model, id, request)
   }
 
   prove bytes_under(requests, run.first()) == bytes_under(requests, run.path)
@@ -490,8 +455,6 @@ pub proof fn reordered_is_sound(model: Model, history: [Request]) {
 
   claim after.is_sound() and after.total() == model.total()
 
-  truth.root_has_all(history)
   truth.root_has_all(model.history)
   prove after.is_tree()
-  prove after.is_right()
 }

@@ -28,8 +28,6 @@ pub proof fn branches_are_higher(path: [u8], branch: [u8]) {
       and depth_of(branch) <= depth_of(path)
       and (depth_of(branch) < depth_of(path) and branch.size < path.size or branch == path)
   }
-
-  if is_under(path, branch) { longer_is_deeper(path, branch.size, path.size) }
 }
 
 pub proof fn is_under_ancestors(path: [u8], branch: [u8], higher: [u8]) {
@@ -43,10 +41,6 @@ pub proof fn branches_are_in_line(path: [u8], branch: [u8], higher: [u8]) {
       and is_under(path, higher)
       and depth_of(higher) <= depth_of(branch) {
     is_under(branch, higher)
-  }
-
-  if is_under(path, branch) and is_under(path, higher) and branch.size < higher.size {
-    longer_is_deeper(path, branch.size, higher.size)
   }
 }
 

@@ -46,10 +46,8 @@ proof fn finished_branches(text: [u8], end: Int, path: [u8], branch: [u8]) {
 
   if branch.size < end {
     prove text[..branch.size] == branch and text[branch.size] == '/'
-    longer_is_deeper(text, branch.size, end)
   } else {
     prove text[..end] == branch[..end]
-    longer_is_deeper(branch, end, branch.size)
   }
 }
 
@@ -73,24 +71,16 @@ proof fn levels_before_a_difference(text: [u8], end: Int, a: [u8], b: [u8]) {
 
   claim share(a, b, levels)
 
-  finished_branches(text, end, a, a)
   finished_branches(text, end, b, b)
   if levels > 0 {
     (mine, theirs) = (branch_at(a, levels), branch_at(b, levels))
-    finished_branches(text, end, a, mine)
     finished_branches(text, end, b, theirs)
     finished_is_under(text, end, a, mine)
-    finished_is_under(text, end, b, theirs)
-    prove mine == theirs
   }
 
   if levels < min(depth_of(a), depth_of(b)) {
     next = branch_at(a, levels + 1)
     finished_branches(text, end, a, next)
-    prove not is_under(b, next) by {
-      unfold is_under(b, next)
-      unfold is_under(a, next)
-    }
   }
 }
 
@@ -133,17 +123,12 @@ proof fn block_is_mixed(key: HashKey, text: [u8], at: Int) {
   claim key.state_after(text[..at + 16])
     == key.mix(key.state_after(text[..at]), text.load_le64(at), text.load_le64(at + 8))
 
-  loads_64(text, at)
-  loads_64(text, at + 8)
   prove word_at(text[..at + 16], at) == text.load_le64(at)
-  prove word_at(text[..at + 16], at + 8) == text.load_le64(at + 8)
 }
 
 proof fn mask_pads_with_zeros(text: [u8], at: Int, size: Int) {
   require 0 <= at, at + 8 <= text.size, 0 <= size <= 8
-  claim text.load_le64(at) & low_bits(8 * size) == text[at..at + size].load_le64_padded() by {
-    cases size
-  }
+  claim text.load_le64(at) & low_bits(8 * size) == text[at..at + size].load_le64_padded()
 }
 
 proof fn word_is_masked(text: [u8], at: Int, end: Int) {
@@ -152,8 +137,6 @@ proof fn word_is_masked(text: [u8], at: Int, end: Int) {
 
   size = max(0, min(end - at, 8))
   mask_pads_with_zeros(text, at, size)
-  prove low_bytes(end - at) == low_bits(8 * size)
-  prove word_at(text[..end], at) == text[at..at + size].load_le64_padded()
 }
 
 // The lowest of the ends is that of the next branch.
@@ -169,7 +152,4 @@ proof fn next_end(mask: u64, head: [u8], from: Int, to: Int) {
   claim masks.clear_first_set_bit(mask).count_ones() == mask.count_ones() - 1
 
   prove end == masks.first_set_bit(mask)
-  prove every at in from + 1..end { not has_bit(mask, at) }
-  one_level_down(head, from, end)
-  prove is_under(head, head[..end])
 }

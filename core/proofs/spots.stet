@@ -143,7 +143,6 @@ proof fn heavy_runs_are_queued(model: Model, threshold: Int, queue: [u32]) {
     id == root or any other in queue { other == model.run(id).parent }
   } by {
     run_is_sound(model, id)
-    prove queue.has(u32(model.run(id).parent))
   }
 
   prove every branch: [u8] {
@@ -173,17 +172,10 @@ proof fn parent_comes_later(model: Model, queue: [u32]) {
   // No later run is at or below the first.
   claim is_decided(model, queue[1..], model.run(queue[0]).path)
 
-  root_is_sound(model)
-  prove every id in queue { model.is_linked(model.run(id)) } by { run_is_sound(model, id) }
-  prove every j in 1..queue.size { queue[j] == root or model.run(queue[j]).parent != queue[0] }
   prove every j in 1..queue.size {
     not is_under(model.run(queue[j]).path, model.run(queue[0]).path)
   } by {
     runs_are_apart(model, queue[0], queue[j])
-  }
-
-  prove if queue.size > 1 {
-    not is_under(model.run(queue[1]).path, model.run(queue[0]).path)
   }
 }
 
@@ -226,17 +218,6 @@ proof fn next_is_summed(
   } by {
     first_has_all(model, queue, request.path)
   }
-
-  prove every spot in spots {
-    waits_at(model, queue, spot.path, queue[0]) == is_under(spot.path, path)
-  } by {
-    first_has_all(model, queue, spot.path)
-  }
-
-  prove every request in model.history {
-    truth.is_own(request.path, spots, path)
-      == (is_under(request.path, path) and not has_a_spot(spots, request.path))
-  }
 }
 
 // The branches that a run decides are those that it has the counters of.
@@ -251,9 +232,6 @@ proof fn newly_decided(model: Model, queue: [u32], branch: [u8]) {
   claim bytes_under(model.history, branch) <= bytes_under(model.history, run.path) + model.max_error
   claim branch == run.path or bytes_under(model.history, branch) <= run.upper
 
-  root_is_sound(model)
-  run_is_sound(model, queue[0])
-  parent_comes_later(model, queue)
   if branch != run.path { counter_is_right(model, queue[0], branch) }
 }
 
@@ -272,7 +250,6 @@ proof fn spot_is_chosen(model: Model, threshold: Int, queue: [u32], spots: [Spot
   claim bytes_waiting(model, queue, all, queue[0]) == bytes_under(model.history, spot.path)
     and spots_waiting(model, queue, all, queue[0]) >= 1
 
-  root_is_sound(model)
   parent_comes_later(model, queue)
   prove every other in spots { not is_under(spot.path, other.path) }
   prove every other in all { standard.is_fair(all, other) } by {
@@ -286,18 +263,13 @@ proof fn spot_is_chosen(model: Model, threshold: Int, queue: [u32], spots: [Spot
       truth.spot_elsewhere_changes_nothing(model.history, spots, spot, branch)
     } else {
       newly_decided(model, queue, branch)
-      prove all[spots.size].path != branch
       truth.spot_below_takes_its_bytes(model.history, all, spots.size, branch)
-      prove model.max_error * truth.spots_below(all, branch) >= 0
     }
   }
 
   prove every request in model.history {
     (has_a_spot(all, request.path) and waits_at(model, queue, request.path, queue[0]))
       == is_under(request.path, spot.path)
-  } by {
-    first_has_all(model, queue, request.path)
-    prove all[spots.size].path == spot.path
   }
 
   first_has_all(model, queue, spot.path)
@@ -319,16 +291,12 @@ proof fn run_is_passed_over(model: Model, threshold: Int, queue: [u32], spots: [
 
   claim are_chosen(model, threshold, queue[1..], spots)
 
-  root_is_sound(model)
-  run_is_sound(model, queue[0])
   if queue[0] != root { counter_is_right(model, queue[0], run.path) }
   prove every branch: [u8] {
     not (is_decided(model, queue[1..], branch) and standard.is_missed(spots, branch))
   } by {
     newly_decided(model, queue, branch)
     truth.higher_has_more_spots(model.history, spots, run.path, branch)
-    prove model.max_error * truth.spots_below(spots, branch)
-      >= model.max_error * truth.spots_below(spots, run.path)
   }
 }
 
@@ -349,19 +317,14 @@ proof fn waits_move_up(model: Model, queue: [u32], path: [u8], id: u32) {
     waits_at(model, queue[1..], path, id) == waits_at(model, queue, path, id)
   }
 
-  root_is_sound(model)
   parent_comes_later(model, queue)
-  run_is_sound(model, queue[0])
   if is_under(path, run.path) {
     prove every other in queue[1..] {
       not is_under(path, model.run(other).path) or depth_of(model.run(other).path) <= run.above
     } by {
-      run_is_sound(model, other)
-      prove is_under(run.path, model.run(other).path)
       has_one_counter(model, queue[0], other, model.run(other).path)
     }
 
-    run_is_sound(model, id)
     runs_are_apart(model, id, run.parent)
     prove model.is_run(id)
     prove if waits_at(model, queue[1..], path, id) {
@@ -390,7 +353,6 @@ proof fn sums_move_up(model: Model, queue: [u32], earlier: [Spot], spots: [Spot]
         or has_a_spot(spots, request.path) == has_a_spot(earlier, request.path))
   } by {
     waits_move_up(model, queue, request.path, id)
-    first_has_all(model, queue, request.path)
   }
 
   prove every spot in spots {
@@ -398,12 +360,8 @@ proof fn sums_move_up(model: Model, queue: [u32], earlier: [Spot], spots: [Spot]
         == (waits_at(model, queue, spot.path, id)
           or is_parent and waits_at(model, queue, spot.path, first))
       and not (waits_at(model, queue, spot.path, id) and waits_at(model, queue, spot.path, first))
-  } by {
-    waits_move_up(model, queue, spot.path, id)
-    first_has_all(model, queue, spot.path)
   }
 
   waits_move_up(model, queue, model.run(first).path, id)
   prove spots_waiting(model, queue, spots, id) == spots_waiting(model, queue, earlier, id)
-  prove bytes_waiting(model, queue, spots, id) == bytes_waiting(model, queue, earlier, id)
 }

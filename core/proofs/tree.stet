@@ -101,7 +101,6 @@ proof fn ids_are_left(free: [u32], model: Model, id: Int) {
   claim free.size >= model.runs.size - model.counters() + max(0, model.run(id).weight() - 1)
 
   runs_have_counters(model, id)
-  root_is_sound(model)
   unused_are_counted(free, model, model.runs.size)
 }
 
@@ -109,12 +108,7 @@ proof fn unused_are_counted(free: [u32], model: Model, end: Int) {
   require are_free(free, model), 1 <= end <= model.runs.size
   claim free.count(id => id < end) + model.runs[..end].count(run => run.is_used()) >= end - 1
 
-  if end > 1 {
-    unused_are_counted(free, model, end - 1)
-    prove free.count(id => id < end)
-      == free.count(id => id < end - 1) + free.count(id => id == end - 1)
-    prove model.is_used(end - 1) or free.count(id => id == end - 1) > 0
-  }
+  if end > 1 { unused_are_counted(free, model, end - 1) }
 }
 
 proof fn last_id_is_taken(free: [u32], before: Model, after: Model) {
@@ -166,12 +160,6 @@ proof fn split_has_long_texts(
   require is_long_text(after, top, Run { path: branch_at(model.runs[id].path, level) })
   require every other: u32 { other == top or after.get(other) == before.get(other) }
   claim are_long_texts(after, model.split(id, top, level).runs)
-
-  prove every other: u32 {
-    is_long_text(after, other, model.split(id, top, level).run(other))
-  } by {
-    prove is_long_text(before, other, model.run(other))
-  }
 }
 
 // A text that has a path tells which branches it's under.
@@ -180,7 +168,6 @@ proof fn text_tells(text: [u8], path: [u8], branch: [u8]) {
   claim (branch + ['/']).is_prefix_of(text) == is_under(path, branch)
 
   if (branch + ['/']).is_prefix_of(text) { prove is_under(text, branch) }
-  if is_under(path, branch) { prove is_under(text, branch) and branch.size < text.size }
 }
 
 // What the lists say of the counters that they hold.

@@ -20,10 +20,6 @@ pub proof fn spot_elsewhere_changes_nothing(
   require spot.path == branch or not is_under(spot.path, branch)
   claim own_bytes(requests, spots + [spot], branch) == own_bytes(requests, spots, branch)
   claim spots_below(spots + [spot], branch) == spots_below(spots, branch)
-
-  prove every request in requests {
-    is_own(request.path, spots + [spot], branch) == is_own(request.path, spots, branch)
-  }
 }
 
 pub proof fn spot_below_takes_its_bytes(requests: [Request], spots: [Spot], at: Int, branch: [u8]) {

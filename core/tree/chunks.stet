@@ -130,7 +130,6 @@ inline fn Tree.add_each(
     @add_one(batch, first + i)
   }
 
-  prove leaving_out(requests, 0) == requests
   proof reordered_is_sound(@model, before + requests)
   proof if @max_error > 0 { stays_crowded(@model.history, before + requests, @limits) }
   @model = proof_only(Model { ..@model, history: before + requests })
@@ -146,8 +145,6 @@ simd fn Tree.guess_runs(self, batch: Batch, edit chunk: Chunk) {
   claim every id in chunk.ids { @model.is_run(id) }
 
   for row in 0..chunk.size.ceil_div(row_size) {
-    invariant every id in chunk.ids { @model.is_run(id) }
-
     at = chunk.first + row * row_size
     ids = @index.guess_row(batch.hashes[at..], batch.stride, batch.depths[at..at + row_size])
     chunk.ids[row * row_size..][..row_size].copy_from(ids)
@@ -174,10 +171,6 @@ simd fn Tree.match_runs(self, batch: Batch, edit chunk: Chunk) -> (u64, u64) {
   heads = batch.heads[chunk.first..][..chunk.size]
   var lasts = [u16(0); chunk_size]
   for i, head in heads {
-    invariant every j in 0..chunk_size {
-      lasts[j] == if j < i { @depths[chunk.ids[j]] } else { 0 }
-    }
-
     invariant every j in 0..i {
       spelling.share_in_heads(heads[j], @heads[chunk.ids[j]], chunk.levels[j])
     }
@@ -193,11 +186,6 @@ simd fn Tree.match_runs(self, batch: Batch, edit chunk: Chunk) -> (u64, u64) {
   spec in_heads = chunk.levels
   chunk.depths[..chunk.size].copy_from(batch.depths[chunk.first..][..chunk.size])
   for i in 0..chunk_size {
-    invariant every j in 0..chunk_size {
-      chunk.levels[j]
-        == if j < i { min(in_heads[j], min(lasts[j], chunk.depths[j])) } else { in_heads[j] }
-    }
-
     chunk.levels[i] = min(chunk.levels[i], min(lasts[i], chunk.depths[i]))
   }
 
@@ -267,9 +255,6 @@ inline fn Tree.run_through(self, lowest: u32, level: Size) -> u32 {
   proof root_is_sound(@model)
   var id = lowest
   while id != root and @level_above(id) >= level {
-    invariant @model.is_run(id)
-      and is_under(path, @model.run(id).path)
-      and level <= depth_of(@model.run(id).path)
     decreases depth_of(@model.run(id).path)
 
     proof run_is_sound(@model, id)
@@ -438,8 +423,6 @@ simd fn Tree.store_leaves(
     )
     stored = proof_only(stored.with_item_at(leaf, @model.run(leaf)))
   }
-
-  prove stored == @model.runs
 }
 
 fn Tree.store_long_texts(

@@ -59,13 +59,7 @@ inline fn Tree.start_climbs(
   @climbs = proof_only(
     requests.map(request => Climb { request, level: depth_of(@limits.reach.nearest(request.path)) })
   )
-  prove every id in 0..@size { paid(@climbs, @model.runs[id].path) == 0 } by {
-    run_is_sound(@model, id)
-    prove every climb in @climbs {
-      not is_under(climb.request.path, @model.runs[id].path)
-        or depth_of(@model.runs[id].path) <= climb.level
-    }
-  }
+  prove every id in 0..@size { paid(@climbs, @model.runs[id].path) == 0 }
 }
 
 // Fills in a leaf that the model has, and adds the request of climb `i` to it.
@@ -183,14 +177,12 @@ proof fn one_step_up(model: Model, climbs: [Climb], i: Int, id: Int) {
     requests_of(climbs)[j].bytes >= 0 and after[j].request.bytes >= 0
   }
 
-  prove requests_of(after) == requests_of(climbs)
   prove paid(after, run.path) <= all_bytes(requests_of(after))
   prove every other in 0..model.runs.size {
     (is_under(climbs[i].request.path, model.runs[other].path)
         and run.above < depth_of(model.runs[other].path) <= climbs[i].level)
       == (other == id)
   } by {
-    run_is_sound(model, other)
     if run.has(model.runs[other].path) { has_one_counter(model, id, other, model.runs[other].path) }
   }
 }

@@ -11,7 +11,6 @@ simd fn Tree.fold(edit self) {
   claim @is_settled() and @counters <= 1 + @model.kept() and @model.history == old @model.history
 
   (floor, uppers) = (@max_error, @uppers[..@size])
-  proof weights_agree(self, floor, @size)
   prove every id, run in @model.runs { run.upper > floor or run.weight() == 0 } by {
     run_is_sound(@model, id)
   }
@@ -55,19 +54,7 @@ inline fn drop_long_texts(
   proved require every id, run in model.runs { not run.is_used() or uppers[id] == run.upper }
   claim are_long_texts(texts, model.folded(cutoff).runs)
 
-  prove every id, _ in texts { id < uppers.size } by {
-    prove is_long_text(texts, id, model.run(id))
-  }
-
   texts.retain((id, _) => uppers[id] > cutoff)
-  prove every id: u32 {
-    texts.get(id)
-      == if id < uppers.size and uppers[id] > cutoff { (old texts).get(id) } else { none }
-  }
-
-  prove every id: u32 { is_long_text(texts, id, model.folded(cutoff).run(id)) } by {
-    prove is_long_text(old texts, id, model.run(id))
-  }
 }
 
 // Adds to a list the position of each value that's above `low` and at most `high`.
@@ -80,7 +67,6 @@ inline fn push_between(values: [Int], low: Int, high: Int, edit found: List<u32>
   spec var done = 0
   for first in 0..values.size by 64 {
     invariant done == min(first, values.size) and (old found).is_prefix_of(found)
-    invariant are_between(found[start..], values, low, high, done)
 
     spec end = min(first + 64, values.size)
     var left = scanning.mask_where(values, first, value => (value > low) & (value <= high))
@@ -91,15 +77,11 @@ inline fn push_between(values: [Int], low: Int, high: Int, edit found: List<u32>
         has_bit(left, k) == (done <= first + k < end and low < values[first + k] <= high)
       }
 
-      spec before = left
       at = first + scanning.take_first(edit left)
-      prove every i in done..at { not has_bit(before, i - first) }
       found.push(u32(at))
-      prove found[start..][found.size - start - 1] == at
       spec done = at + 1
     }
 
-    prove every i in done..end { not has_bit(left, i - first) }
     spec done = end
   }
 }

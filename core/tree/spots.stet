@@ -127,8 +127,6 @@ inline fn Tree.last_bounds(self, id: u32, total: Int) -> Bounds {
     and result.upper - result.lower <= @max_error
   claim id == root or result.upper == run.upper and result.lower == run.upper - run.doubt
 
-  proof root_is_sound(@model)
-  proof run_is_sound(@model, id)
   @bounds_of(id, total, proof_only(run.path))
 }
 
@@ -136,7 +134,6 @@ inline fn Tree.path_of(self, id: u32) -> [u8] {
   proved require @is_readable() and @model.is_run(id)
   claim result == @model.run(id).path
 
-  proof root_is_sound(@model)
   text = @text_of(id)
   text[..end_of_level(text, @depths[id])]
 }
