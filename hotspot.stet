@@ -221,6 +221,9 @@ export fn Finder.bounds(self, branch: [u8]) -> Bounds {
     result.lower == 0
   }
 
+  // So the bounds also hold for the whole of any path that its caller cut off.
+  claim bytes_under(@history(), @tree.limits.reach.nearest(branch)) <= result.upper
+
   @tree.bounds(branch, @total)
 }
 

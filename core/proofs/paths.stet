@@ -93,7 +93,9 @@ pub proof fn long_paths_may_be_cut_off(reach: Reach, path: [u8]) {
 
   require path.size > reach.max_path_bytes
 
-  claim reach.nearest(cut) == reach.nearest(path) and not reach.covers(cut)
+  claim reach.nearest(cut) == reach.nearest(path)
+    and not reach.covers(cut)
+    and not reach.covers(path)
 
   prove is_under(path, reach.nearest(cut)) and is_under(cut, reach.nearest(path))
 }

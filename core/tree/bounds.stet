@@ -8,6 +8,7 @@ pub simd fn Tree.bounds(self, branch: [u8], total: Int) -> Bounds {
   spec path = @limits.reach.nearest(branch)
   proved require @is_valid() and total == @model.total()
   claim result.hold(bytes_under(@model.history, branch)) and result.upper <= total
+  claim bytes_under(@model.history, path) <= result.upper
   claim if @limits.reach.covers(branch) {
     result.upper - result.lower <= @max_error
   } else {
