@@ -15,6 +15,7 @@
 4. A parent is never blamed for traffic that's already assigned to a reported child.
 5. The bounds are narrow enough to use, and a branch that's clearly heavy is never missed.
 6. A batch counts once and whole, in one interval, or is refused and changes nothing.
+7. No path or byte count can make a call panic or loop forever.
 
 ## Other rules that a user would notice
 - A slash at the end makes a branch of its own: "/a/" is a child of "/a". Likewise "/" is the home

@@ -102,43 +102,69 @@ in batches of 512. On a shared machine with four cores it measured these, give o
   took 25 µs for that load, and 2 ms with a share of a millionth.
 
 ## What's proved
-These hold for the Stet library, for any options and any requests, in each call that returns.
-- The grand total is exact, and the threshold is the share of it. A new interval's total is 0.
-- A batch is refused just if it has a negative count or would overflow the total, and then nothing
-  changes. Otherwise all of its bytes go into the total.
-- Options are refused just if they're out of range.
+These hold for the Stet calls that Go makes, for any options, any requests and any hash key, even
+one under which every path collides. `stet prove --list-claims` lists the claims.
 
-The library's counters are tuned for speed, and **aren't proved**. They're tested to give the very
-answers of a plain finder, in plain/, for which these are proved too:
+**Counting**
+- A parcel holds just the paths and byte counts that were packed in it. All of an accepted batch or
+  parcel is counted, once, and a new interval starts from nothing.
+- A batch is refused just if it has a negative count or would overflow the total, or in a parcel, if
+  a path isn't in the text. Then nothing changes. Options are refused just if they're out of range.
+- The grand total and `Truncated` are exact, and the threshold is the share of the total.
+
+**Bounds**
 - A branch's true total lies between its bounds, whether they come from a report or from `Bounds`.
-- There are never more counters than the budget, and none is for a branch that's too deep or too long.
+- For a branch within `MaxDepth` and `MaxPathBytes` they're at most `MaxError` apart. That's at most
+  2 × `MaxDepth` × total ÷ `Budget`, which is 0.2% of the total with the defaults.
+- `MaxError` is 0, so counts are exact, while the root and the branches within those limits that have
+  had any bytes are no more than the budget.
+
+**Memory**
+- There are never more counters stored than the budget, and `Counters` is how many there are. No
+  counter or stored path is for a branch that's too deep or too long.
+
+**Spots.** Here a branch's *doubt* is `MaxError` × (1 + the number of spots below it).
 - A spot's `Own` bounds hold its true bytes outside the more specific spots, and those reach the
   threshold. So a parent is never blamed solely for a listed child's traffic.
-- The bounds on a spot's total are at most `MaxError` apart, and that's at most
-  2 × `MaxDepth` × total ÷ `Budget`, which is 0.2% of the total with the defaults.
-- A branch that's within `MaxDepth` and `MaxPathBytes` is listed if its own bytes reach
-  `Threshold` + `MaxError` × (1 + the number of spots).
-- All of an accepted batch is counted, and a new interval starts from nothing.
-- No index or sum in the plain finder's code goes out of range.
+- A spot's `Own` bounds are at most its doubt apart.
+- A branch that's within `MaxDepth` and `MaxPathBytes` is listed if its own bytes reach `Threshold`
+  plus its doubt.
+- No spot is listed twice, and they're in order of `Own.Lower`, highest first, and then by path.
+
+**Stopping**
+- No index, sum or conversion can go out of range, and each call that counts or reports comes to an
+  end. The one panic is for a finder that would store over a billion counters.
+
+### Where the proofs stop
+- They begin at the exported Stet calls, so nothing in Go is proved. Go cuts a long path off one byte
+  past `MaxPathBytes`. It's proved that such a path counts toward the same branches within the limits.
+- They cover calls that return, so not running out of memory, which stops the finder.
+- They limit counters and stored paths, and not bytes of memory or time.
+- They assume that Stet's standard library does what it says.
+- Two mistakes of a caller are checked at run time, and stop the call: a parcel of over 512 requests,
+  and one that another finder made. The Go package makes neither.
 
 ## What's only tested
-- That the library's bounds and reports are the plain finder's, even if hashes collide. So for the
-  library, each rule in the second list is only tested. Its indexes and sums are checked as it runs,
-  and one that's out of range would stop the finder with `ErrStopped`.
-- The Go package: passing values in and out, its defaults, its queue and locks, its own check that a
-  batch's bytes fit, that each batch lands in one interval when goroutines race, and that running out
-  of memory gives an error and not a crash.
-- Memory in bytes, as opposed to counters.
-- That counts are exact while the branches fit the budget, and that the counters stay a tree.
-- The order of the spots, that none is listed twice, how far apart `Own`'s bounds are, and `Truncated`.
+- The Go package: packing paths, passing values in and out, its defaults, its queue and locks, its own
+  check that a batch's bytes fit, that each batch lands in one interval when goroutines race, and that
+  running out of memory gives an error and not a crash.
+- Memory in bytes, including the parcels'.
+- Which reason a refusal gives, and that the upper bound of a branch that's too deep or too long is no
+  more than its nearest ancestor's.
+- That the library's answers are the very ones of the plain finder in plain/, and so don't depend on
+  the hash key or on how requests are batched. The tests include colliding hashes and folds of
+  thousands of counters. The plain finder is proved to keep the same rules on bounds, the budget and
+  spots, but its exact counts are only tested.
 
 ## Where things are
 | Place | What's there |
 |-|-|
-| hotspot.stet | The exported calls |
+| hotspot.stet | The exported calls, and their claims |
+| core/truth.stet | What the claims mean by a true total, a fair spot and a missed branch |
 | core/batch.stet, spelling.stet | Cutting requests down to size, and hashing their branches |
 | core/tree.stet, tree/ | The counters: counting, folding, and choosing the spots |
 | core/index.stet, cutoff.stet | The tree's hash table, and where a fold cuts |
-| plain/ | The plain finder and its proofs. Read this first to see what the answers should be |
+| core/model.stet, proofs/ | What the tree stands for, and the lemmas. None of it is compiled |
+| plain/ | The plain finder. Read this first to see what the answers should be |
 | hosts/go | The Go package. queue.go has how goroutines share a finder |
 | NOTES.md | The open questions |
