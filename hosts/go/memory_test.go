@@ -1,6 +1,7 @@
 package hotspot
 
 import (
+	"math/rand"
 	"strconv"
 	"strings"
 	"testing"
@@ -57,4 +58,38 @@ func TestReportsLeaveNoMemoryBehind(t *testing.T) {
 		wantEqual(t, len(must(f.EndInterval(0.000001)).Spots), len(batch))
 	}
 	wantToHoldAtMost(t, f, promisedBytes(budget, pathBytes))
+}
+
+// Whatever a finder has been through, its options alone limit its memory. Each wave of traffic has
+// its own length of path, folders, busy paths and report.
+func TestNoTrafficMakesAFinderOutgrowItsOptions(t *testing.T) {
+	for seed := range int64(16) {
+		t.Run(strconv.FormatInt(seed, 10), func(t *testing.T) {
+			random := rand.New(rand.NewSource(seed))
+			pick := func(choices ...int) int { return choices[random.Intn(len(choices))] }
+			options := Options{Budget: 2000 + random.Intn(3000), MaxPathBytes: pick(64, 200, 512, 2000)}
+			f := newFinder(t, options)
+
+			for wave := range 16 {
+				size := 1 + random.Intn(options.MaxPathBytes*9/8)
+				perFolder, perBusy := pick(0, 0, 2, 50), pick(3, 100, 10_000)
+				batch := make([]Request, options.Budget*pick(1, 4, 6)/4)
+				for i := range batch {
+					batch[i] = Request{pathOf(size, wave<<16+i), 1}
+					if perFolder > 0 {
+						batch[i].Path = pathOf(size-8, wave<<16+i/perFolder) + pathOf(8, i)
+					}
+					if i%perBusy == 0 {
+						batch[i].Bytes = 1000
+					}
+				}
+
+				add(t, f, batch...)
+				must(f.Bounds(batch[0].Path))
+				report := []func(float64) (Report, error){f.Peek, f.Peek, f.EndInterval}[random.Intn(3)]
+				must(report(1 / float64(pick(1, 100, 1_000_000))))
+				wantToHoldAtMost(t, f, promisedBytes(options.Budget, options.MaxPathBytes))
+			}
+		})
+	}
 }
