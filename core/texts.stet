@@ -1,0 +1,150 @@
+// Keeps texts by id, end to end in one list.
+//
+// If each text had its own block of memory, the few that outlast a fold would keep the memory
+// around them from going to texts of other sizes. Here they're moved together, and all the rest is
+// free for any text.
+
+must only panic explicitly
+
+import ./room { resize }
+
+pub type Texts {
+  // Ids are below the first of these, and no text is longer than the second.
+  pub readonly id_count: Int,
+  pub readonly longest: Int,
+
+  // The texts take up the first `used` bytes.
+  pub readonly bytes: List<u8> = [],
+  used: Size = 0,
+
+  // By id. An id without a text has an empty span, or none.
+  spans: List<Span> = [],
+
+  // The ids that have a text, in the order of their spans.
+  order: List<u32> = [],
+} where id_count >= 0 and longest >= 0
+  // There's never room for more than the longest text for each id, and no byte is wasted.
+  claim @used <= @bytes.size <= @id_count * @longest
+  claim @used == @spans.sum(span => span.size)
+
+  claim @spans.size <= min(@id_count, 1 << 33)
+  claim every id, span in @spans {
+    span.size <= @longest
+      and span.end() <= @used
+      and (span == Span {} or span.size > 0 and any other in @order { other == id })
+  }
+
+  claim are_end_to_end(@spans, @order, @used)
+
+data Span { start: Size = 0, size: Size = 0 }
+
+spec fn Span.end(self) -> Int { @start + @size }
+
+// True if some ids have texts, which lie one right after another from 0 to `end`.
+spec fn are_end_to_end(spans: [Span], ids: [u32], end: Int) -> Bool {
+  start_at(spans, ids, 0, end) == 0
+    and (every k, id in ids {
+      id < spans.size and spans[id].size > 0 and spans[id].end() == start_at(spans, ids, k + 1, end)
+    })
+    and every j in 0..ids.size {
+      every i in 0..j { spans[ids[i]].end() <= spans[ids[j]].start }
+    }
+}
+
+// Where the text of `ids[k]` starts, or `end` if that's past the last.
+spec fn start_at(spans: [Span], ids: [u32], k: Int, end: Int) -> Int {
+  if ids.get(k) is some(id) and spans.get(id) is some(span) { span.start } else { end }
+}
+
+pub fn Texts.new(id_count: Int, longest: Int) -> Texts {
+  require id_count >= 0, longest >= 0
+  claim result.id_count == id_count and result.longest == longest
+  claim every id: u32 { result.text(id).is_empty() }
+
+  Texts { id_count, longest }
+}
+
+// Returns an id's text, which is empty if it has none.
+pub inline fn Texts.text(self, id: u32) -> [u8] {
+  span = @spans.get(id) else Span {}
+  @bytes[span.start..][..span.size]
+}
+
+// Gives a text to an id that has none.
+pub fn Texts.add(edit self, id: u32, text: [u8]) {
+  proved require id < @id_count and @text(id).is_empty() and 1 <= text.size <= @longest
+  claim @text(id) == text
+  claim every other: u32 { other == id or @text(other) == (old self).text(other) }
+
+  if id >= @spans.size {
+    resize(edit @spans, min(Int(id) + 1 + @spans.size / 8, @id_count), Span {})
+  }
+
+  (start, end) = (@used, @used + text.size)
+  @spans[id] = Span { start, size: text.size }
+  @order.push(id)
+  proof sum_bounds(@spans, span => span.size, 0, @longest)
+  if end > @bytes.size {
+    resize(edit @bytes, min(end + @bytes.size / 8, @id_count.saturating_mul(@longest)), 0)
+  }
+
+  @bytes[start..end].copy_from(text)
+  @used = end
+}
+
+// Drops the texts of the ids that fail a test, and closes the gaps.
+pub fn Texts.retain(edit self, keeps: pure fn(u32) -> Bool) {
+  claim every id: u32 {
+    @text(id) == if (old self).text(id).size > 0 and keeps(id) { (old self).text(id) } else { [] }
+  }
+
+  spec before = old self
+  var kept: Size = 0, end: Size = 0
+  for at in 0..@order.size {
+    // The texts from here on are where they were, and the kept ones have been moved below them.
+    spec rest = start_at(before.spans, before.order, at, @used)
+
+    invariant kept <= at and end <= rest <= @used and @used == before.used
+    invariant @bytes.size == before.bytes.size and @bytes[rest..] == before.bytes[rest..]
+    invariant @order.size == before.order.size and @order[at..] == before.order[at..]
+    invariant @spans.size == before.spans.size
+    invariant end + @used - rest == @spans.sum(span => span.size)
+    invariant are_end_to_end(@spans, @order[..kept], end)
+    invariant every k in 0..kept { before.spans[@order[k]].start < rest }
+    invariant every id, span in @spans {
+      was = before.spans[id]
+      if was.size == 0 or was.start >= rest {
+        span == was
+      } else if keeps(u32.wrap(id)) {
+        span.end() <= end
+          and span.size == was.size
+          and @bytes[span.start..span.end()] == before.bytes[was.start..was.end()]
+          and any k in 0..kept { @order[k] == id }
+      } else {
+        span == Span {}
+      }
+    }
+
+    id = @order[at]
+    Span { start, size } = @spans[id]
+    if keeps(id) {
+      @bytes.copy_items(start, end, size)
+      (@spans[id], @order[kept]) = (Span { start: end, size }, id)
+      (kept, end) = (kept + 1, end + size)
+    } else {
+      @spans[id] = Span {}
+    }
+  }
+
+  @order.truncate(kept)
+  @used = end
+}
+
+// Drops all the texts, and keeps the memory.
+pub fn Texts.clear(edit self) {
+  claim every id: u32 { @text(id).is_empty() }
+
+  @spans.fill(Span {})
+  @order.clear()
+  @used = 0
+}
