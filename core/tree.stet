@@ -25,6 +25,7 @@ import ./paths { branch_at, depth_of, is_under, share }
 import ./room { resize }
 import ./spelling { HashKey, Hasher, Head, end_of_level, head_size, is_head_of, is_long, spells }
 import ./terms { Bounds, Limits, Request, Spot }
+import ./texts { Texts }
 import ./truth { all_bytes, are_counts, bytes_under, higher_has_more }
 
 // The root's run stands for level 0. It isn't indexed, and the caller keeps its count.
@@ -52,7 +53,7 @@ pub type Tree {
   uppers: List<Int> = [0],
   doubts: List<Int> = [0],
   heads: List<Head> = [[0; head_size]],
-  long_texts: Map<u32, List<u8>> = Map(),
+  long_texts: Texts,
 
   // The ids below `size` are either in use or free.
   size: Size = 1,
@@ -73,23 +74,25 @@ pub type Tree {
 // The counters that the lists really hold, including the root's.
 pub spec fn Tree.stored_counters(self) -> Int { 1 + weight_over(@uppers, @weights, @max_error) }
 
-// True if the lists hold no more counters than the budget, have room for no more runs than that,
-// and have no counter or text for a branch that's out of reach.
+// True if the lists hold no more counters than the budget, have room for no more runs or long
+// paths than that, and have no counter or text for a branch that's out of reach.
 pub spec fn Tree.is_within_limits(self) -> Bool {
   @stored_counters() <= @limits.budget
     and @uppers.size <= @limits.budget
     and (every id, upper in @uppers { upper <= @max_error or @is_within_reach(id) })
-    and every id, text in @long_texts {
-      @uppers.get(id) is some(upper)
-        and upper > @max_error
-        and text.size <= @limits.reach.max_path_bytes + 1
+    and @long_texts.bytes.size <= @limits.budget * (@limits.reach.max_path_bytes + 1)
+    and every id: u32 {
+      @long_texts.text(id).size <= @limits.reach.max_path_bytes + 1
+        and (@long_texts.text(id).is_empty()
+          or @uppers.get(id) is some(upper) and upper > @max_error)
     }
 }
 
 spec fn Tree.is_within_reach(self, id: Int) -> Bool {
   require 0 <= id < @uppers.size
 
-  text = if @long_texts.get(u32.wrap(id)) is some(long) { long[..] } else { @heads[id][..] }
+  long = @long_texts.text(u32.wrap(id))
+  text = if long.is_empty() { @heads[id][..] } else { long }
   1 <= @weights[id] <= @depths[id] <= @limits.reach.max_depth
     and @limits.reach.covers(branch_at(text, @depths[id]))
 }
@@ -97,7 +100,8 @@ spec fn Tree.is_within_reach(self, id: Int) -> Bool {
 pub fn Tree.new(limits: Limits, key: HashKey) -> Tree {
   claim result.is_valid() and result.model.history.is_empty() and result.limits == limits
 
-  Tree { limits, key, model: proof_only(Model { limits }) }
+  long_texts = Texts.new(limits.budget, limits.reach.max_path_bytes.saturating_add(1))
+  Tree { limits, key, long_texts, model: proof_only(Model { limits }) }
 }
 
 // Forgets all the counts, and keeps the memory.
@@ -107,7 +111,7 @@ pub fn Tree.clear(edit self) {
 
   proof root_is_sound(@model)
   @uppers[..@size].fill(0)
-  @long_texts = Map()
+  @long_texts.clear()
   @free.clear()
   @index.clear()
   (@max_error, @last_rise, @counters, @size) = (0, 0, 1, 1)
@@ -279,7 +283,7 @@ inline fn Tree.add_leaf(edit self, parent: u32, level: Size, batch: Batch, i: Si
     proof_only(0),
     stored,
   )
-  if batch.long_path(i) is some(text) { @long_texts[leaf] = text }
+  if batch.long_path(i) is some(text) { @long_texts.add(leaf, text) }
   prove are_long_texts(@long_texts, @model.runs)
 }
 

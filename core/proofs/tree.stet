@@ -26,6 +26,13 @@ spec fn Tree.has_model(self) -> Bool {
     and 0 <= @max_error <= @model.total() <= Int.max_value()
     and @model.counters() <= @limits.budget
     and @last_rise >= 0
+    and has_room_for_paths(@long_texts, @limits)
+}
+
+// True if a store takes a spelled path for each id, and no more than that.
+spec fn has_room_for_paths(texts: Texts, limits: Limits) -> Bool {
+  texts.id_count == limits.budget
+    and texts.longest == min(limits.reach.max_path_bytes + 1, Int.max_value())
 }
 
 spec fn Tree.is_indexed(self) -> Bool {
@@ -54,17 +61,13 @@ spec fn are_free(free: [u32], model: Model) -> Bool {
     }
 }
 
-spec fn are_long_texts(texts: Map<u32, List<u8>>, runs: [Run]) -> Bool {
+spec fn are_long_texts(texts: Texts, runs: [Run]) -> Bool {
   opaque
   every id: u32 { is_long_text(texts, id, runs.get(id) else Run {}) }
 }
 
-spec fn is_long_text(texts: Map<u32, List<u8>>, id: u32, run: Run) -> Bool {
-  if run.path.size >= head_size {
-    texts.get(id) is some(text) and text == run.path + ['/']
-  } else {
-    not texts.has(id)
-  }
+spec fn is_long_text(texts: Texts, id: u32, run: Run) -> Bool {
+  texts.text(id) == if run.path.size >= head_size { run.path + ['/'] } else { [] }
 }
 
 spec fn Tree.stores_all(self, runs: [Run]) -> Bool {
@@ -150,15 +153,15 @@ proof fn split_is_indexed(
 
 proof fn split_has_long_texts(
   model: Model,
-  before: Map<u32, List<u8>>,
-  after: Map<u32, List<u8>>,
+  before: Texts,
+  after: Texts,
   id: u32,
   top: u32,
   level: Int,
 ) {
   require are_long_texts(before, model.runs), id < model.runs.size, top < model.runs.size, id != top
   require is_long_text(after, top, Run { path: branch_at(model.runs[id].path, level) })
-  require every other: u32 { other == top or after.get(other) == before.get(other) }
+  require every other: u32 { other == top or after.text(other) == before.text(other) }
   claim are_long_texts(after, model.split(id, top, level).runs)
 }
 
@@ -216,8 +219,9 @@ pub proof fn valid_tree_keeps_the_rules(tree: Tree) {
     prove spells(run.path + ['/'], run.path)
   }
 
-  prove every id, text in tree.long_texts {
-    tree.model.is_used(id) and text.size <= tree.limits.reach.max_path_bytes + 1
+  prove every id: u32 {
+    text = tree.long_texts.text(id)
+    text.is_empty() or tree.model.is_used(id) and text.size <= tree.limits.reach.max_path_bytes + 1
   } by {
     run_is_sound(tree.model, id)
     prove is_long_text(tree.long_texts, id, tree.model.run(id))

@@ -432,8 +432,9 @@ fn Tree.store_long_texts(
   added: ProofOnly<u64>,
   before: ProofOnly<List<Run>>,
 ) {
-  proved require are_long_texts(@long_texts, before)
-    and batch.is_filled()
+  proved require @has_model()
+    and are_long_texts(@long_texts, before)
+    and @takes(batch)
     and chunk.is_in(batch)
     and chunk.has_leaves(@model, batch, added, before)
   proved require every i in 0..chunk_size { has_bit(added, i) == (chunk.leaves[i] != root) }
@@ -441,12 +442,13 @@ fn Tree.store_long_texts(
 
   for i, leaf in chunk.leaves {
     invariant every id: u32 {
-      is_long_text(@long_texts, id, @model.run(id))
-        or not @long_texts.has(id)
-          and any j in i..chunk_size { has_bit(added, j) and chunk.leaves[j] == id }
+      is_to_come = any j in i..chunk_size { has_bit(added, j) and chunk.leaves[j] == id }
+      is_long_text(@long_texts, id, if is_to_come { Run {} } else { @model.run(id) })
     }
 
-    if leaf != root and batch.long_path(chunk.first + i) is some(text) { @long_texts[leaf] = text }
+    if leaf != root and batch.long_path(chunk.first + i) is some(text) {
+      @long_texts.add(leaf, text)
+    }
   }
 }
 

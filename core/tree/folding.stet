@@ -44,17 +44,12 @@ simd fn Tree.fold(edit self) {
   prove @stores_all(@model.runs)
 }
 
-inline fn drop_long_texts(
-  edit texts: Map<u32, List<u8>>,
-  uppers: [Int],
-  cutoff: Int,
-  model: ProofOnly<Model>,
-) {
+inline fn drop_long_texts(edit texts: Texts, uppers: [Int], cutoff: Int, model: ProofOnly<Model>) {
   proved require are_long_texts(texts, model.runs) and uppers.size == model.runs.size
   proved require every id, run in model.runs { not run.is_used() or uppers[id] == run.upper }
   claim are_long_texts(texts, model.folded(cutoff).runs)
 
-  texts.retain((id, _) => uppers[id] > cutoff)
+  texts.retain(id => uppers[id] > cutoff)
 }
 
 // Adds to a list the position of each value that's above `low` and at most `high`.

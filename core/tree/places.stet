@@ -90,7 +90,7 @@ inline fn Tree.text_of(self, id: u32) -> [u8] {
 
   proof spelling.short_branches(@heads[id], path, path)
   prove is_long_text(@long_texts, id, @model.run(id))
-  if is_long(@heads[id], @depths[id]) { @long_texts[id] } else { @heads[id] }
+  if is_long(@heads[id], @depths[id]) { @long_texts.text(id) } else { @heads[id] }
 }
 
 // Returns the depth of a run's parent.
@@ -163,27 +163,27 @@ inline fn Tree.store_split(edit self, id: u32, top: u32, level: Size) {
 
 // Gives `top` the text of a long run down to `level`, and returns the hash of the next branch.
 fn split_long_text(
-  edit texts: Map<u32, List<u8>>,
+  edit texts: Texts,
   key: HashKey,
   id: u32,
   top: u32,
   level: Size,
   path: ProofOnly<List<u8>>,
 ) -> u32 {
-  proved require texts.get(id) is some(text)
-    and text == path + ['/']
+  proved require texts.text(id) == path + ['/']
     and level < depth_of(path)
-    and not texts.has(top)
+    and texts.text(top).is_empty()
+    and top < texts.id_count
   claim result == key.hash_of(branch_at(path, level + 1))
   claim is_long_text(texts, top, Run { path: branch_at(path, level) })
-  claim every other: u32 { other == top or texts.get(other) == (old texts).get(other) }
+  claim every other: u32 { other == top or texts.text(other) == (old texts).text(other) }
 
-  text = texts[id]
+  text = texts.text(id)
   prove spells(text, path)
   end = end_of_level(text, level)
   prove text[..end] == branch_at(path, level)
   var hasher = Hasher.new(key), next = end
   hash = hasher.hash_next(text, edit next, path)
-  if end >= head_size { texts[top] = copy text[..=end] }
+  if end >= head_size { texts.add(top, copy text[..=end]) }
   hash
 }
