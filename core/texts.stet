@@ -72,7 +72,8 @@ pub inline fn Texts.text(self, id: u32) -> [u8] {
 
 // Gives a text to an id that has none.
 pub fn Texts.add(edit self, id: u32, text: [u8]) {
-  proved require id < @id_count and @text(id).is_empty() and 1 <= text.size <= @longest
+  require id < @id_count, 1 <= text.size <= @longest
+  proved require @text(id).is_empty()
   claim @text(id) == text
   claim every other: u32 { other == id or @text(other) == (old self).text(other) }
 
