@@ -255,14 +255,11 @@ export fn Finder.report(self, share: Share) -> Report {
   }
 }
 
-// Reports on the interval, and starts the next one from nothing.
-export fn Finder.end_interval(edit self, share: Share) -> Report {
+// Forgets the interval so far, and starts the next one from nothing.
+export fn Finder.start_interval(edit self) {
   claim terminates
-  claim is_true_of(result, old self, share)
   claim @history().is_empty() and @total == 0 and @tree.counters == 1 and @tree.max_error == 0
 
-  report = @report(share)
   (@total, @truncated) = (0, 0)
   @tree.clear()
-  report
 }

@@ -8,6 +8,13 @@ const tenth = 100_000
 
 fn request(path: Str, bytes: Int) -> Request { Request { path: path.bytes, bytes } }
 
+// Makes the two calls that Go's EndInterval does.
+fn Finder.end_interval(edit self, share: Share) -> Report {
+  report = @report(share)
+  @start_interval()
+  report
+}
+
 test "an option that's out of range is named" {
   expect Finder.new(Options { ..roomy, budget: each(7, 0, Int.min_value()) }) fails :budget
   expect Finder.new(Options { ..roomy, max_path_bytes: 0 }) fails :max_path_bytes

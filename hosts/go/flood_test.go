@@ -97,6 +97,7 @@ func TestHostilePathsDoNotMakeMemoryGrow(t *testing.T) {
 			add(t, f, Request{strings.Repeat("/", 4<<20), 1}, Request{strings.Repeat("x", 4<<20), 1})
 		}
 		if i%500 == 0 && i < 50_000 {
+			f.state.report_heap.limit = f.state.heap.limit - f.state.heap.size
 			must(f.EndInterval(0.000001))
 		}
 	}

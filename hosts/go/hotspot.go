@@ -16,8 +16,16 @@ typedef struct {
 	hotspot_Heap heap;
 	hotspot_FinderOrInvalidOption made;
 	hotspot_NothingOrRefusal added;
+
+	// A heap keeps the memory that's been freed in it. So each report gets a new one, which goes with it.
+	hotspot_Heap report_heap;
 	hotspot_Report report;
 } state;
+
+static void free_report(state *s) {
+	hotspot_free_heap(&s->report_heap);
+	s->report_heap = (hotspot_Heap){0};
+}
 
 static hotspot_Finder *finder_of(state *s) { return &s->made.ok; }
 static hotspot_InvalidOption invalid_option(state *s) { return s->made.failed; }
@@ -272,16 +280,22 @@ func (f *Finder) Bounds(branch string) (Bounds, error) {
 // Peek reports on the interval so far. A branch is heavy if it has the given share of all the
 // bytes, such as 0.05. The share is rounded to the nearest millionth.
 func (f *Finder) Peek(share float64) (Report, error) {
-	return f.report(share, func(parts C.int64_t) C.hotspot_TryStatus {
-		return C.hotspot_try_Finder_report(&f.state.heap, f.handle, parts, &f.state.report)
-	})
+	f.lock()
+	defer f.unlock()
+	return f.report(share)
 }
 
 // EndInterval reports as Peek does, and starts the next interval. Each batch is in just one.
 func (f *Finder) EndInterval(share float64) (Report, error) {
-	return f.report(share, func(parts C.int64_t) C.hotspot_TryStatus {
-		f.total = 0
-		return C.hotspot_try_Finder_end_interval(&f.state.heap, f.handle, parts, &f.state.report)
+	f.lock()
+	defer f.unlock()
+	report, err := f.report(share)
+	if err != nil {
+		return Report{}, err
+	}
+	f.total = 0
+	return report, f.call(func() C.hotspot_TryStatus {
+		return C.hotspot_try_Finder_start_interval(&f.state.heap, f.handle)
 	})
 }
 
@@ -302,29 +316,29 @@ func (f *Finder) Close() {
 		for len(f.spare) > 0 {
 			(<-f.spare).close()
 		}
+		C.free_report(f.state)
 		C.hotspot_free_heap(&f.state.heap)
 		C.free(unsafe.Pointer(f.state))
 		f.state, f.handle = nil, nil
 	})
 }
 
-// report has fill write a report to the state, and then moves that to Go's memory.
-func (f *Finder) report(share float64, fill func(parts C.int64_t) C.hotspot_TryStatus) (Report, error) {
+// report has the library make a report, and moves it to Go's memory. The caller has called f.lock.
+func (f *Finder) report(share float64) (Report, error) {
 	// This is written so as to refuse NaN too.
 	if !(share >= 1.0/C.hotspot_whole_share && share <= 1) {
 		return Report{}, ErrShare
 	}
 	parts := C.int64_t(math.Round(share * C.hotspot_whole_share))
 
-	f.lock()
-	defer f.unlock()
-	if err := f.call(func() C.hotspot_TryStatus { return fill(parts) }); err != nil {
+	err := f.call(func() C.hotspot_TryStatus {
+		return C.hotspot_try_Finder_report(&f.state.report_heap, f.handle, parts, &f.state.report)
+	})
+	if err != nil {
 		return Report{}, err
 	}
-	report := goReport(&f.state.report)
-	return report, f.call(func() C.hotspot_TryStatus {
-		return C.hotspot_try_drop_Report(&f.state.heap, &f.state.report)
-	})
+	defer C.free_report(f.state)
+	return goReport(&f.state.report), nil
 }
 
 // call makes one call into the library, if the Finder is still usable. The caller holds f.counting.

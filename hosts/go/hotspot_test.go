@@ -129,3 +129,12 @@ func TestRunningOutOfMemoryLeavesTheGatewayUp(t *testing.T) {
 
 	add(t, newFinder(t, Options{}), Request{"/a", 1})
 }
+
+func TestRunningOutOfMemoryInAReportStopsTheFinder(t *testing.T) {
+	f := newFinder(t, Options{MaxPathBytes: 1 << 30})
+	add(t, f, Request{strings.Repeat("x", 2<<20), 1})
+	f.state.report_heap.limit = 1 << 20
+	_, err := f.EndInterval(1)
+	wantError(t, err, ErrStopped, "Memory")
+	wantError(t, f.Add([]Request{{"/a", 1}}), ErrStopped, "Memory")
+}

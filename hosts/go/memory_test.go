@@ -18,7 +18,7 @@ func wantToHoldAtMost(t *testing.T, f *Finder, most int) {
 	t.Helper()
 	f.lock()
 	defer f.unlock()
-	if held := int(f.state.heap.size); held > most {
+	if held := int(f.state.heap.size + f.state.report_heap.size); held > most {
 		t.Fatalf("the finder holds %d bytes, and was promised to hold at most %d", held, most)
 	}
 }
