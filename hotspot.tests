@@ -22,6 +22,13 @@ test "an option that's out of range is named" {
   _ = Finder.new(Options { ..roomy, budget: 8 })
 }
 
+// The claims hold for any key, so a fixed one would pass them, and let strangers make paths
+// collide.
+test "each finder hashes with a key of its own" {
+  (one, other) = (Finder.new(roomy).tree.key, Finder.new(roomy).tree.key)
+  expect one.first != other.first and one.second != other.second
+}
+
 test "a report leaves the interval open, and ending it starts the next from nothing" {
   var finder = Finder.new(roomy)
   finder.add([request("/a/x", 95), request("/b/1/2/3/4", 6)])
