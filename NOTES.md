@@ -4,16 +4,24 @@
 - **What is "heavy"?** The spec doesn't say. The caller names a share of the interval's bytes when it
   asks for a report.
 - **What if the bounds can't settle whether a branch is heavy?** It isn't listed. The spec forbids
-  false blame, so a branch is listed only if its *lower* bound reaches the threshold.
+  false blame, so a branch is listed only if its *lower* bound reaches the threshold. Its bytes then
+  go to an ancestor, so a folder or the root can be listed for a file that's only just heavy.
+- **May a parent of many spots be left out?** It can be, since each spot below it is taken at its upper
+  bound and their doubts add up. With the defaults, a share of 1% and 80 spots below it, a tenant that
+  had 2% of its own wasn't listed, though `MaxError` was a 57th of the threshold. The report could
+  also have a list of branches that *may* be heavy, which would cover the last question too.
 - **Are two spellings of a path the same path?** No. Paths are compared byte for byte, since only the
   gateway knows which spellings it routes alike. It should pass the path that it routed on.
+- **Should one negative count refuse its whole batch?** It does. Go's `ContentLength` is -1 when it's
+  unknown, so a gateway that passes that loses those batches, with an error. They could count as 0.
 
 ## Rules that must always hold
 1. A branch's true total lies between its reported bounds.
 2. The grand total is exact.
-3. There are never more counters than the budget, and long or deep paths can't make memory grow.
+3. There are never more counters than the budget, and the options alone limit memory, whatever paths
+   have come and whatever reports were made.
 4. A parent is never blamed for traffic that's already assigned to a reported child.
-5. The bounds are narrow enough to use, and a branch that's clearly heavy is never missed.
+5. The bounds are narrow enough to use, and a branch that's heavy beyond their doubt is never missed.
 6. A batch counts once and whole, in one interval, or is refused and changes nothing.
 7. No path or byte count can make a call panic or loop forever.
 

@@ -68,12 +68,13 @@ func main() {
   you routed on, without its query. To rank by requests, give each one 1 byte.
 - **A spot** has bounds on its `Total`, and on its `Own` bytes, which leave out the spots below it.
 - **`Peek`** reports without ending the interval, and **`Bounds`** answers for any branch that you name.
-- **`MaxError`** in a report is the doubt about one count. If it isn't well below the report's
-  `Threshold`, heavy branches may be left out, so raise the budget.
+- **`MaxError`** in a report is the doubt about one count. A branch is only sure to be listed if its
+  own bytes pass `Threshold` by `MaxError`, and by that much again for each spot below it. So a
+  parent of many spots may be left out even when `MaxError` is small. A larger budget lowers it.
 
 | Option | Default | What it limits |
 |-|-|-|
-| `Budget` | 16,384 | The counters. Each takes up to about 120 bytes. One whose path has 64 or more takes that too, and 100 more. |
+| `Budget` | 16,384 | The counters. Each takes up to about 130 bytes, and one whose path has 64 or more needs room for that too. |
 | `MaxDepth` | 16 | The deepest level that gets counters. |
 | `MaxPathBytes` | 512 | The longest branch that gets one. |
 
@@ -94,12 +95,13 @@ in batches of 512. On a shared machine with four cores it measured these, give o
   took 1.7 s. `Add` waits if the queue is full, and a report or `Bounds` counts what's queued
   first. A smaller batch is counted by its caller, and a lone request takes about 0.7 µs.
 - **Paths of 64 bytes or more are slower.** The longest and deepest took about 0.6 µs each, and a
-  flood of unique 500-byte paths held 13 MB.
-- **Memory** includes up to 0.45 MB for the queue with usual paths, whatever the budget. A finder
-  keeps most of its memory from one interval to the next. Go also pools about 35 KB for each
-  goroutine that's adding.
-- **A report** holds up `Add` while it's made, and needs working memory for the heavy branches. It
-  took 25 µs for that load, and 2 ms with a share of a millionth.
+  flood of unique 500-byte paths held 12 MB.
+- **Whatever the traffic,** the counters take at most about `Budget` × (`MaxPathBytes` + 220) bytes,
+  which is 12 MB with the defaults. A finder keeps its memory from one interval to the next.
+- **The queue** adds up to 0.45 MB with usual paths, whatever the budget. Hostile ones took it to
+  1.8 MB, or 6 MB with a `MaxDepth` of 256. Go also pools about 35 KB for each goroutine that's adding.
+- **A report** holds up `Add` while it's made, and needs working memory for the heavy branches until
+  it returns. It took 30 µs for that load, and 1.3 ms with a share of a millionth.
 
 ## What's proved
 These hold for the Stet calls that Go makes, for any options, any requests and any hash key, even
@@ -122,6 +124,7 @@ one under which every path collides. `stet prove --list-claims` lists the claims
 **Memory**
 - There are never more counters stored than the budget, and `Counters` is how many there are. No
   counter or stored path is for a branch that's too deep or too long.
+- Long paths are stored with no gaps between them, in at most `Budget` × (`MaxPathBytes` + 1) bytes.
 
 **Spots.** Here a branch's *doubt* is `MaxError` × (1 + the number of spots below it).
 - A spot's `Own` bounds hold its true bytes outside the more specific spots, and those reach the
@@ -139,7 +142,7 @@ one under which every path collides. `stet prove --list-claims` lists the claims
 - They begin at the exported Stet calls, so nothing in Go is proved. Go cuts a long path off one byte
   past `MaxPathBytes`. It's proved that such a path counts toward the same branches within the limits.
 - They cover calls that return, so not running out of memory, which stops the finder.
-- They limit counters and stored paths, and not bytes of memory or time.
+- They limit counters and stored paths, and not the rest of the memory, or time.
 - They assume that Stet's standard library does what it says.
 - Two mistakes of a caller are checked at run time, and stop the call: a parcel of over 512 requests,
   and one that another finder made. The Go package makes neither.
@@ -147,8 +150,10 @@ one under which every path collides. `stet prove --list-claims` lists the claims
 ## What's only tested
 - The Go package: packing paths, passing values in and out, its defaults, its queue and locks, its own
   check that a batch's bytes fit, that each batch lands in one interval when goroutines race, and that
-  running out of memory gives an error and not a crash.
-- Memory in bytes, including the parcels'.
+  running out of memory gives an error and not a crash. `EndInterval` is two proved calls, one to
+  report and one to start again, and Go's lock keeps batches from coming between them.
+- Memory in bytes, including the parcels' and what a report leaves behind.
+- That each finder has a hash key of its own.
 - Which reason a refusal gives, and that the upper bound of a branch that's too deep or too long is no
   more than its nearest ancestor's.
 - That the library's answers are the very ones of the plain finder in plain/, and so don't depend on
@@ -163,7 +168,7 @@ one under which every path collides. `stet prove --list-claims` lists the claims
 | core/truth.stet | What the claims mean by a true total, a fair spot and a missed branch |
 | core/batch.stet, spelling.stet | Cutting requests down to size, and hashing their branches |
 | core/tree.stet, tree/ | The counters: counting, folding, and choosing the spots |
-| core/index.stet, cutoff.stet | The tree's hash table, and where a fold cuts |
+| core/index.stet, texts.stet, cutoff.stet | The tree's hash table, its long paths, and where a fold cuts |
 | core/model.stet, proofs/ | What the tree stands for, and the lemmas. None of it is compiled |
 | plain/ | The plain finder. Read this first to see what the answers should be |
 | hosts/go | The Go package. queue.go has how goroutines share a finder |
