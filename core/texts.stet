@@ -84,6 +84,8 @@ pub fn Texts.add(edit self, id: u32, text: [u8]) {
   (start, end) = (@used, @used + text.size)
   @spans[id] = Span { start, size: text.size }
   @order.push(id)
+
+  // No id has more than the longest text, so room for that much is always enough.
   proof sum_bounds(@spans, span => span.size, 0, @longest)
   if end > @bytes.size {
     resize(edit @bytes, min(end + @bytes.size / 8, @id_count.saturating_mul(@longest)), 0)
