@@ -62,8 +62,9 @@ var (
 	// lost and it returns this from then on, so close it and make another.
 	ErrStopped = errors.New("hotspot: the finder has stopped")
 
-	// Add checks a batch's bytes first, so only a bug can make the library refuse a parcel.
-	errRefusedLate = fmt.Errorf("%w: a batch was refused after it was accepted", ErrStopped)
+	// Add checks a batch's bytes as the library does, so only a bug can make the two disagree.
+	errRefusedLate  = fmt.Errorf("%w: a batch was refused after it was accepted", ErrStopped)
+	errAcceptedLate = fmt.Errorf("%w: a batch was accepted after it was refused", ErrStopped)
 )
 
 // Options limit a Finder's memory. A field that's left zero gets its default.
@@ -255,6 +256,9 @@ func (f *Finder) refuse(batch []Request) error {
 	switch {
 	case err != nil:
 		return err
+	case f.state.added.kind == C.hotspot_NothingOrRefusal_ok:
+		f.stop(errAcceptedLate)
+		return f.err()
 	case C.refusal_kind(f.state) == C.hotspot_Refusal_negative_bytes:
 		return fmt.Errorf("%w in request %d", ErrNegativeBytes, C.refused_index(f.state))
 	default:

@@ -138,3 +138,12 @@ func TestRunningOutOfMemoryInAReportStopsTheFinder(t *testing.T) {
 	wantError(t, err, ErrStopped, "Memory")
 	wantError(t, f.Add([]Request{{"/a", 1}}), ErrStopped, "Memory")
 }
+
+// Only a bug could put Go's total out of step with the library's, so this plants one.
+func TestAWrongRefusalIsNotBlamedOnTheBatch(t *testing.T) {
+	f := newFinder(t, Options{})
+	f.total = math.MaxInt64
+	wantError(t, f.Add([]Request{{"/a", 1}}), ErrStopped, "accepted after")
+	_, err := f.Peek(1)
+	wantError(t, err, ErrStopped, "accepted after")
+}
