@@ -1,31 +1,29 @@
 # Notes
 
 ## Open questions about the spec
-- **What is "heavy"?** The spec doesn't say. The caller names a share of the interval's bytes when it
-  asks for a report.
-- **What if the bounds can't settle whether a branch is heavy?** It isn't listed. The spec forbids
-  false blame, so a branch is listed only if its *lower* bound reaches the threshold. Its bytes then
-  go to an ancestor, so a folder or the root can be listed for a file that's only just heavy.
-- **May a parent of many spots be left out?** It can be, since each spot below it is taken at its upper
-  bound and their doubts add up. With the defaults, a share of 1% and 80 spots below it, a tenant that
-  had 2% of its own wasn't listed, though `MaxError` was a 57th of the threshold. The report could
-  also have a list of branches that *may* be heavy, which would cover the last question too.
-- **Are two spellings of a path the same path?** No. Paths are compared byte for byte, since only the
-  gateway knows which spellings it routes alike. It should pass the path that it routed on.
-- **Should one negative count refuse its whole batch?** It does. Go's `ContentLength` is -1 when it's
-  unknown, so a gateway that passes that loses those batches, with an error. They could count as 0.
+None.
 
 ## Rules that must always hold
 1. A branch's true total lies between its reported bounds.
 2. The grand total is exact.
-3. There are never more counters than the budget, and the options alone limit memory, whatever paths
-   have come and whatever reports were made.
+3. There are never more counters than the budget, in the interval and its baseline together, and the
+   options alone limit memory, whatever paths have come and whatever reports were made.
 4. A parent is never blamed for traffic that's already assigned to a reported child.
 5. The bounds are narrow enough to use, and a branch that's heavy beyond their doubt is never missed.
 6. A batch counts once and whole, in one interval, or is refused and changes nothing.
 7. No path or byte count can make a call panic or loop forever.
+8. A surge's true growth and own growth lie between their bounds, even where the baseline folded it
+   away. So nothing that didn't grow is a surge, and no parent is blamed for a listed child's growth.
+9. Bounds on own growth are at most the branch's margin apart, and a branch within the limits whose
+   own growth reaches the threshold plus its margin is always listed.
+10. A baseline is exactly one ended interval, with its batches whole, and never changes until it's
+    replaced. A comparison that's refused ends and changes nothing.
 
 ## Other rules that a user would notice
+- A branch is listed only if its *lower* bound reaches the threshold, and there's no list of those
+  that may be heavy. The bytes of one that's left out go to an ancestor, so a folder or the root can
+  be listed for a file that's only just heavy. The same goes for growth.
+- One negative count refuses its whole batch. That includes the -1 of an unknown `ContentLength`.
 - A slash at the end makes a branch of its own: "/a/" is a child of "/a". Likewise "/" is the home
   page, and not the root. A path needn't begin with a slash, so "host/a" is under "host".
 - A path may hold any bytes. It's never refused for its spelling, its length or its depth.
@@ -34,9 +32,21 @@
   that is heavy. A share is from one millionth to 1, and is rounded to the nearest millionth.
 - Spots are in order of the lower bound on their own bytes, highest first, and then by path.
 - The budget includes the root's counter, and is at least twice the depth limit, so that a whole path
-  fits after a fold. The depth limit is at most 256.
+  fits after a fold. With a baseline, each interval gets half of it, rounded down, so it's at least
+  four times the depth limit. The depth limit is at most 256.
 - For a branch that's too deep or too long, the bounds run from 0 to the upper bound of its nearest
   ancestor that isn't.
+- A scale is from one millionth to 1,000, and is rounded to the nearest millionth. As with a share,
+  the range is checked before the rounding.
+- A comparison is refused if the scale times the baseline's total is over 2^63 - 1. The doubt can
+  still be up to twice that, so it's unsigned.
+- Growth is worked out exactly, and only a surge's final bounds are rounded, outward. So own growth
+  that's a fraction of a byte short of the threshold doesn't reach it.
+- Surges are in order of the lower bound on their own growth, once it's rounded, and then by path.
+- With no baseline yet, a comparison lists no surge, so the interval counts as quiet. An empty
+  interval is a baseline like any other.
+- The old form of ending always replaces the baseline. Each interval that ends without replacing it
+  adds 1 to its age.
 - The library has no clock. An interval ends when the caller says so.
 - If the library runs out of memory, that finder's counts are lost, and it returns `ErrStopped` from
   then on. The gateway and its other finders carry on. If that happens while a queued batch is being
