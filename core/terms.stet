@@ -6,6 +6,12 @@ import ./paths { Reach }
 pub const whole_share = 1_000_000
 pub type Share = Int where 1 <= it <= whole_share
 
+// So is the scale that a baseline is multiplied by, which makes growth a whole number of
+// millionths.
+pub const whole_scale = 1_000_000
+pub const largest_scale = 1000 * whole_scale
+pub type Scale = Int where 1 <= it <= largest_scale
+
 pub data Options {
   // The most counters that there may be, including the root's. It's at least twice `max_depth`.
   budget: Int,
@@ -100,4 +106,20 @@ pub data Report {
 
   // The heavy branches, busiest first.
   spots: List<Spot>,
+}
+
+// A branch that grew by the threshold, even without the growth of the surges below it.
+pub data Surge {
+  // The root's is empty.
+  path: List<u8>,
+
+  // All the bytes under the branch, in this interval and in the baseline. Neither is scaled.
+  now: Bounds,
+  baseline: Bounds,
+
+  // Its bytes now, less the scale times those in the baseline.
+  growth: Bounds,
+
+  // The same, but without the bytes of either interval that are under a more specific surge.
+  own_growth: Bounds,
 }

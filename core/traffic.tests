@@ -47,6 +47,15 @@ pub fn exact_total(hits: [Hit], branch: Str) -> Int {
   hits.sum(hit => if contains(branch, hit.path()) { Int(hit.bytes) } else { 0 })
 }
 
+// The bytes for which `branch` would be the most specific of the listed branches.
+pub fn exact_own(hits: [Hit], listed: [Text], branch: Str) -> Int {
+  hits.sum(hit => {
+    path = hit.path()
+    is_explained = listed.any(other => other.size > branch.size and contains(other, path))
+    if contains(branch, path) and not is_explained { Int(hit.bytes) } else { 0 }
+  })
+}
+
 // Every prefix of every path. Those that end inside a name make good branches to ask about too.
 pub fn prefixes(hits: [Hit]) -> Set<Text> {
   var found = Set<Text>()

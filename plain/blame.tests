@@ -1,4 +1,4 @@
-import ../core/traffic { Hit, SmallLimits, contains, exact_total, limits_of, send }
+import ../core/traffic { Hit, SmallLimits, contains, exact_own, exact_total, limits_of, send }
 
 fn tally_of(requests: [(Str, Int)], budget: Int = 100) -> Tally {
   var tally = Tally.new(limits_of(budget, max_depth: 3))
@@ -43,15 +43,6 @@ test "a parent isn't blamed for what a child had before it was folded" {
 
   // The folder has 96 bytes of its own, though its counter is 126 above the file's.
   expect blamed(tally, 100) == "/t/d/late=500"
-}
-
-// The bytes for which `branch` would be the most specific of the listed branches.
-fn exact_own(hits: [Hit], listed: [Text], branch: Str) -> Int {
-  hits.sum(hit => {
-    path = hit.path()
-    is_explained = listed.any(other => other.size > branch.size and contains(other, path))
-    if contains(branch, path) and not is_explained { Int(hit.bytes) } else { 0 }
-  })
 }
 
 test "spots are right, and none is missed" (small: SmallLimits, hits: List<Hit>, extra: u8) {
