@@ -123,3 +123,24 @@ pub data Surge {
   // The same, but without the bytes of either interval that are under a more specific surge.
   own_growth: Bounds,
 }
+
+// How an interval differs from the baseline.
+pub data Comparison {
+  // All of the baseline's bytes, and the counters that it has.
+  baseline_total: Int,
+  baseline_counters: Int,
+
+  // This is 1 if the baseline is the interval just before.
+  baseline_age: Int,
+
+  // This interval's `max_error` plus the scale times the baseline's, rounded up. Each of those can
+  // be nearly the largest total, so their sum needn't fit in an Int.
+  doubt: u64,
+
+  // Those with the most growth of their own come first.
+  surges: List<Surge>,
+}
+
+// Why a comparison was refused. The second is for a scale that takes the baseline's total past the
+// largest Int.
+pub type ComparisonRefusal = option_is_off | scaled_total_too_large

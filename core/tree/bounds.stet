@@ -1,4 +1,4 @@
-// Looks up the bounds of one branch.
+// Looks up the bounds of one branch, and lists the branches that are worth looking up.
 
 part of tree
 
@@ -26,6 +26,22 @@ pub simd fn Tree.bounds(self, branch: [u8], total: Int) -> Bounds {
   // A branch that's out of reach may have had any part of its nearest ancestor's traffic.
   proof higher_has_more(@model.history, branch, path)
   if size == branch.size { nearest } else { Bounds { lower: 0, upper: nearest.upper } }
+}
+
+// Returns the root, and each branch that's sure to have `threshold` bytes in all.
+pub simd fn Tree.heavy_branches(self, total: Int, threshold: Int) -> List<[u8]> {
+  proved require @is_valid() and total == @model.total()
+
+  var heavy: List<[u8]> = [""]
+  for id in 1..u32(@size) {
+    if not @is_in_use(id) or @last_bounds(id, total).lower < threshold { continue }
+    path = @path_of(id)
+    for above in @level_above(id)..Int(@depths[id]) {
+      heavy.push(path[..end_of_level(path, above + 1)])
+    }
+  }
+
+  heavy
 }
 
 // Returns the run that has a spelled branch's counter. It goes down from the root, which for one
