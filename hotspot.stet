@@ -5,11 +5,13 @@ must be proved
 // Strangers choose the paths, and a panic would lose the counts in the middle of an overload.
 must only panic explicitly
 
+import ./core/baseline { Baseline }
 import ./core/batch { Batch, most_requests }
 import ./core/spelling { HashKey }
 import ./core/paths { Reach, is_under }
 import ./core/terms {
-  Bounds, InvalidOption, Limits, Options, PackedRequest, Refusal, Report, Request, Share,
+  Bounds, Choice, Comparison, ComparisonRefusal, InvalidOption, Limits, Options, PackedRequest,
+  Refusal, Report, Request, Scale, Share,
 }
 import ./core/tree { Tree, valid_tree_keeps_the_rules }
 import ./core/truth { Standard, all_bytes, bytes_under }
@@ -18,6 +20,10 @@ export const deepest_level = paths.deepest_level
 
 // A share of the traffic is given in parts per million.
 export const whole_share = terms.whole_share
+
+// So is the scale that a baseline is multiplied by.
+export const whole_scale = terms.whole_scale
+export const largest_scale = terms.largest_scale
 
 // The most requests that a `Parcel` holds.
 export const parcel_size = most_requests
@@ -34,6 +40,10 @@ pub type Finder {
 
   // Scratch space for `add`.
   batch: Batch,
+
+  // Even with the option, there's no baseline until an interval has been chosen for it.
+  keeps_baseline: Bool,
+  baseline: Baseline? = none,
 } where total >= 0
   claim @tree.is_valid() and @batch.key == @tree.key and @batch.reach == @tree.limits.reach
 
@@ -88,23 +98,24 @@ export fn Finder.new(options: Options) -> Finder fails InvalidOption {
   claim succeeds
     == (1 <= options.max_depth <= 256
       and options.max_path_bytes >= 1
-      and options.budget >= 2 * options.max_depth)
+      and options.budget >= (if options.keeps_baseline { 4 } else { 2 }) * options.max_depth)
   claim if succeeds {
     result.total == 0
       and result.history().is_empty()
-      and result.tree.limits.budget == options.budget
+      and result.tree.limits.budget == options.budget / (if options.keeps_baseline { 2 } else { 1 })
       and result.tree.limits.reach.max_depth == options.max_depth
       and result.tree.limits.reach.max_path_bytes == options.max_path_bytes
   }
 
-  Options { budget, max_depth, max_path_bytes } = options
+  Options { max_depth, max_path_bytes, keeps_baseline, .. } = options
+  budget = if keeps_baseline { options.budget / 2 } else { options.budget }
   if not 1 <= max_depth <= deepest_level { fail :max_depth }
   if max_path_bytes < 1 { fail :max_path_bytes }
   if budget < 2 * max_depth { fail :budget }
 
   limits = Limits { budget, reach: Reach { max_depth, max_path_bytes } }
   tree = Tree.new(limits, HashKey.random())
-  Finder { batch: tree.new_batch(), tree }
+  Finder { batch: tree.new_batch(), tree, keeps_baseline }
 }
 
 // Counts all of a batch, or fails and counts none of it.
@@ -243,8 +254,7 @@ export fn Finder.report(self, share: Share) -> Report {
 
   proof valid_tree_keeps_the_rules(@tree)
 
-  // A branch with no bytes is never heavy.
-  threshold = max(1, @total.mul_div(share, whole_share, :ceiling) else never)
+  threshold = @threshold(share)
   Report {
     total: @total,
     threshold,
@@ -255,10 +265,37 @@ export fn Finder.report(self, share: Share) -> Report {
   }
 }
 
-// Forgets the interval so far, and starts the next one from nothing.
-export fn Finder.start_interval(edit self) {
+// A branch with no bytes is never heavy.
+fn Finder.threshold(self, share: Share) -> Int {
+  max(1, @total.mul_div(share, whole_share, :ceiling) else never)
+}
+
+// Compares the interval so far with `scale` times the baseline, or returns none if there's no
+// baseline yet. A surge has to reach the threshold of a report with the same share.
+export fn Finder.compare(self, share: Share, scale: Scale) -> Comparison? fails ComparisonRefusal {
+  if not @keeps_baseline { fail :option_is_off }
+  kept = try @baseline
+  kept.compare(@tree, @total, scale, @threshold(share))
+}
+
+// Ends the interval, and starts the next one from nothing. If the finder keeps a baseline, `choice`
+// says whether the interval replaces it. `is_quiet` is true if its comparison listed no surge.
+export fn Finder.start_interval(edit self, choice: Choice = :replace, is_quiet: Bool = true) {
   claim terminates
   claim @history().is_empty() and @total == 0 and @tree.counters == 1 and @tree.max_error == 0
+
+  replaces = match choice {
+    :replace => true
+    :keep => false
+    :replace_if_quiet => is_quiet
+  }
+
+  if edit @baseline is some(kept) {
+    if replaces { kept.replace(edit @tree, @total) } else { kept.keep() }
+  } else if replaces and @keeps_baseline {
+    fresh = Tree.new(@tree.limits, @tree.key)
+    @baseline = Baseline.new(replace(edit @tree, fresh), @total)
+  }
 
   (@total, @truncated) = (0, 0)
   @tree.clear()

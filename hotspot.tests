@@ -1,5 +1,5 @@
 import random
-import ./core/terms { Spot }
+import ./core/terms { Spot, Surge }
 import ./core/traffic { Hit, SmallLimits, tangled_paths }
 import ./plain/finder as plain
 
@@ -13,6 +13,18 @@ fn Finder.end_interval(edit self, share: Share) -> Report {
   report = @report(share)
   @start_interval()
   report
+}
+
+// Makes the three calls that Go's EndAndCompare does.
+fn Finder.end_and_compare(
+  edit self,
+  share: Share,
+  scale: Scale,
+  choice: Choice,
+) -> (Report, Comparison?) {
+  (report, comparison) = (@report(share), @compare(share, scale))
+  @start_interval(choice, is_quiet: (comparison?.surges.size else 0) == 0)
+  (report, comparison)
 }
 
 test "an option that's out of range is named" {
@@ -91,6 +103,60 @@ test "a parcel refuses a path that isn't in its text, and keeps what it had" {
   expect finder.bounds("/a") == Bounds { lower: 5, upper: 5 } and finder.report(tenth).total == 5
 }
 
+const comparing = Options { ..roomy, keeps_baseline: true }
+
+test "a baseline takes half the budget, rounded down" {
+  expect Finder.new(Options { ..comparing, budget: each(15, -1, Int.min_value()) }) fails :budget
+  var finder = Finder.new(Options { ..comparing, budget: each(16, 17) })
+  var half = Finder.new(Options { ..roomy, budget: 8 })
+  for interval in 0..3 {
+    for i in 0..100 {
+      path = "/{i % 7}/{i + interval}"
+      finder.add([request(path, i)])
+      half.add([request(path, i)])
+    }
+
+    expect finder.end_interval(1) == half.end_interval(1)
+  }
+}
+
+test "an empty interval is a baseline like any other" {
+  var finder = Finder.new(comparing)
+  expect finder.compare(tenth, whole_scale) is none
+  finder.start_interval()
+  finder.add([request("/a", 5)])
+
+  (nothing, all) = (Bounds { lower: 0, upper: 0 }, Bounds { lower: 5, upper: 5 })
+  surge = Surge { path: "/a".bytes, now: all, baseline: nothing, growth: all, own_growth: all }
+  expect finder.compare(tenth, each(1, largest_scale)) == Comparison {
+    baseline_total: 0,
+    baseline_counters: 1,
+    baseline_age: 1,
+    doubt: 0,
+    surges: [surge],
+  }
+}
+
+test "a scale may take the baseline's total up to the largest, and not a fraction past it" {
+  var finder = Finder.new(comparing)
+  finder.add([request("/a", Int.max_value())])
+  finder.start_interval()
+  expect finder.compare(tenth, whole_scale) is not none
+  expect finder.compare(tenth, whole_scale + 1) fails :scaled_total_too_large
+
+  // One and a half times this is half a byte over.
+  finder.add([request("/a", Int.max_value() / 3 * 2 + 1)])
+  finder.start_interval()
+  expect finder.compare(tenth, 1_500_000) fails :scaled_total_too_large
+}
+
+test "a finder without the option keeps no baseline" {
+  var finder = Finder.new(roomy)
+  finder.start_interval(each(Choice.all))
+  expect finder.baseline is none
+  expect finder.compare(tenth, whole_scale) fails :option_is_off
+}
+
 // Both finders, which have to give the same answer to every call.
 data Pair { fast: Finder, slow: plain.Finder }
 
@@ -163,4 +229,26 @@ test "so do tangled paths, over several intervals and with batches that are refu
   }
 
   pair.expect_same_reports()
+}
+
+data Interval { hits: List<Hit>, choice: Choice? }
+
+test "so do comparisons, however each interval is ended" (
+  small: SmallLimits,
+  intervals: List<Interval>,
+) {
+  Limits { budget, reach } = small.limits()
+  Reach { max_depth, max_path_bytes } = reach
+  var pair =
+    Pair(Options { budget: 2 * budget + 1, max_depth, max_path_bytes, keeps_baseline: true })
+  for Interval { hits, choice } in intervals {
+    for hit in hits { pair.add([request(hit.path(), hit.bytes)]) }
+    expect pair.fast.compare(1, 333_333) == pair.slow.compare(1, 333_333)
+    if choice is some(chosen) {
+      expect pair.fast.end_and_compare(tenth, whole_scale, chosen)
+        == pair.slow.end_and_compare(tenth, whole_scale, chosen)
+    } else {
+      expect pair.fast.end_interval(tenth) == pair.slow.end_interval(tenth)
+    }
+  }
 }

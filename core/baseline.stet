@@ -17,6 +17,15 @@ pub type Baseline {
 
 pub fn Baseline.new(take tree: Tree, total: Int) -> Baseline { Baseline { tree, total } }
 
+// Takes an interval's tree, and gives back the one that it had, so that its memory is used again.
+pub fn Baseline.replace(edit self, edit tree: Tree, total: Int) {
+  swap(edit @tree, edit tree)
+  (@total, @age) = (total, 1)
+}
+
+// Notes that an interval has ended without replacing it.
+pub fn Baseline.keep(edit self) { @age += 1 }
+
 // Compares it with the interval in `now`, whose root's count is `total`.
 pub fn Baseline.compare(self, now: Tree, total: Int, scale: Scale, threshold: Int) -> Comparison
     fails ComparisonRefusal {

@@ -13,7 +13,8 @@ pub const largest_scale = 1000 * whole_scale
 pub type Scale = Int where 1 <= it <= largest_scale
 
 pub data Options {
-  // The most counters that there may be, including the root's. It's at least twice `max_depth`.
+  // The most counters that there may be, including the root's. It's at least twice `max_depth`,
+  // or four times with a baseline.
   budget: Int,
 
   // Branches that are deeper than this get no counters. It's from 1 to `deepest_level`.
@@ -21,6 +22,9 @@ pub data Options {
 
   // Nor do branches whose paths are longer than this. It's at least 1.
   max_path_bytes: Int,
+
+  // If this is true, one ended interval is kept to compare others with. It takes half the budget.
+  keeps_baseline: Bool = false,
 }
 
 pub type InvalidOption = budget | max_depth | max_path_bytes
@@ -144,3 +148,6 @@ pub data Comparison {
 // Why a comparison was refused. The second is for a scale that takes the baseline's total past the
 // largest Int.
 pub type ComparisonRefusal = option_is_off | scaled_total_too_large
+
+// Whether an interval that ends becomes the baseline. It's quiet if no surge was listed for it.
+pub type Choice = replace | keep | replace_if_quiet

@@ -5,10 +5,12 @@ must only panic explicitly
 
 import ../core/paths { Reach, deepest_level, is_under }
 import ../core/terms {
-  Bounds, InvalidOption, Limits, Options, Refusal, Report, Request, Share, whole_share,
+  Bounds, Choice, Comparison, ComparisonRefusal, InvalidOption, Limits, Options, Refusal, Report,
+  Request, Scale, Share, whole_scale, whole_share,
 }
 import ../core/truth
 import ./blame
+import ./growth
 import ./tally { Tally }
 
 // Everything that a report promises about the requests that `counted` has been given.
@@ -26,25 +28,30 @@ spec fn is_true_of(report: Report, counted: Tally, share: Share) -> Bool {
 }
 
 // Counts the traffic of the current interval.
-pub type Finder { tally: Tally }
+pub type Finder { tally: Tally, keeps_baseline: Bool, baseline: Baseline? = none }
+
+data Baseline { tally: Tally, age: Int }
 
 pub fn Finder.new(options: Options) -> Finder fails InvalidOption {
   claim succeeds
     == (1 <= options.max_depth <= 256
       and options.max_path_bytes >= 1
-      and options.budget >= 2 * options.max_depth)
+      and options.budget >= (if options.keeps_baseline { 4 } else { 2 }) * options.max_depth)
   claim if succeeds {
     result.tally.history.size == 0
-      and result.tally.limits.budget == options.budget
+      and result.tally.limits.budget
+        == options.budget / (if options.keeps_baseline { 2 } else { 1 })
       and result.tally.limits.reach.max_depth == options.max_depth
       and result.tally.limits.reach.max_path_bytes == options.max_path_bytes
   }
 
-  Options { budget, max_depth, max_path_bytes } = options
+  Options { budget, max_depth, max_path_bytes, keeps_baseline } = options
   if not 1 <= max_depth <= deepest_level { fail :max_depth }
   if max_path_bytes < 1 { fail :max_path_bytes }
-  if budget < 2 * max_depth { fail :budget }
-  Finder { tally: Tally.new(Limits { budget, reach: Reach { max_depth, max_path_bytes } }) }
+  intervals = if keeps_baseline { 2 } else { 1 }
+  if budget < 2 * intervals * max_depth { fail :budget }
+  limits = Limits { budget: budget / intervals, reach: Reach { max_depth, max_path_bytes } }
+  Finder { tally: Tally.new(limits), keeps_baseline }
 }
 
 // Counts all of a batch, or fails and counts none of it.
@@ -90,14 +97,55 @@ pub fn Finder.report(self, share: Share) -> Report {
   }
 }
 
+// Compares the interval so far with the baseline, if there is one yet.
+pub fn Finder.compare(self, share: Share, scale: Scale) -> Comparison? fails ComparisonRefusal {
+  if not @keeps_baseline { fail :option_is_off }
+  Baseline { tally: before, age } = try @baseline
+  if before.total.mul_div(scale, whole_scale, :ceiling) is none { fail :scaled_total_too_large }
+
+  doubt = i128(@tally.max_error) * whole_scale + i128(before.max_error) * scale
+  Comparison {
+    baseline_total: before.total,
+    baseline_counters: before.counters_in_use(),
+    baseline_age: age,
+    doubt: u64((doubt + whole_scale - 1) / whole_scale),
+    surges: growth.find_surges(@tally, before, scale, threshold_for(@tally.total, share)),
+  }
+}
+
 // Reports on the interval, and starts the next one from nothing.
 pub fn Finder.end_interval(edit self, share: Share) -> Report {
   claim is_true_of(result, old @tally, share)
   claim @tally.history.size == 0 and @tally.limits == old @tally.limits
 
   report = @report(share)
-  @tally = Tally.new(@tally.limits)
+  @start_interval(is_new_baseline: @keeps_baseline)
   report
+}
+
+// The same, but it also compares, and `choice` says whether the interval becomes the baseline.
+pub fn Finder.end_and_compare(
+  edit self,
+  share: Share,
+  scale: Scale,
+  choice: Choice,
+) -> (Report, Comparison?) fails ComparisonRefusal {
+  (report, comparison) = (@report(share), @compare(share, scale))
+  has_surge = comparison is some(found) and found.surges.size > 0
+  @start_interval(
+    is_new_baseline: choice == :replace or choice == :replace_if_quiet and not has_surge
+  )
+  (report, comparison)
+}
+
+fn Finder.start_interval(edit self, is_new_baseline: Bool) {
+  if is_new_baseline {
+    @baseline = Baseline { tally: @tally, age: 1 }
+  } else if edit @baseline is some(kept) {
+    kept.age += 1
+  }
+
+  @tally = Tally.new(@tally.limits)
 }
 
 // Returns the fewest bytes that make up `share` of `total`. A branch with no bytes is never heavy.

@@ -299,7 +299,7 @@ func (f *Finder) EndInterval(share float64) (Report, error) {
 	}
 	f.total = 0
 	return report, f.call(func() C.hotspot_TryStatus {
-		return C.hotspot_try_Finder_start_interval(&f.state.heap, f.handle)
+		return C.hotspot_try_Finder_start_interval(&f.state.heap, f.handle, C.hotspot_Choice_replace, true)
 	})
 }
 
