@@ -20,6 +20,7 @@ typedef struct {
 	// A heap keeps the memory that's been freed in it. So each report gets a new one, which goes with it.
 	hotspot_Heap report_heap;
 	hotspot_Report report;
+	hotspot_ComparisonOrNoneOrComparisonRefusal compared;
 } state;
 
 static void free_report(state *s) {
@@ -58,6 +59,12 @@ var (
 	ErrTotalTooLarge = errors.New("hotspot: the interval's total would overflow an int64")
 	ErrClosed        = errors.New("hotspot: the finder is closed")
 
+	// These refuse a comparison, as ErrShare does.
+	ErrBaselineOff         = errors.New("hotspot: comparing needs the KeepBaseline option")
+	ErrScale               = errors.New("hotspot: a scale must be from 0.000001 to 1000")
+	ErrChoice              = errors.New("hotspot: a choice must be Replace, Keep or ReplaceIfQuiet")
+	ErrScaledTotalTooLarge = errors.New("hotspot: the scale times the baseline's total would overflow an int64")
+
 	// ErrStopped means that the library ran out of memory, or hit a bug. The finder's counts are
 	// lost and it returns this from then on, so close it and make another.
 	ErrStopped = errors.New("hotspot: the finder has stopped")
@@ -75,6 +82,9 @@ type Options struct {
 	MaxDepth int
 	// MaxPathBytes is the length of the longest branch that gets a counter. The default is 512.
 	MaxPathBytes int
+	// KeepBaseline makes the Finder keep one ended interval, to compare others with. Each of the two
+	// gets half of Budget, which then has to be at least 4*MaxDepth.
+	KeepBaseline bool
 }
 
 // A Request is one request that was served. Its Path is compared byte for byte, so pass the one
@@ -130,6 +140,7 @@ func New(options Options) (*Finder, error) {
 		budget:         C.int64_t(cmp.Or(options.Budget, 16384)),
 		max_depth:      C.int64_t(cmp.Or(options.MaxDepth, 16)),
 		max_path_bytes: C.int64_t(cmp.Or(options.MaxPathBytes, 512)),
+		keeps_baseline: C.bool(options.KeepBaseline),
 	}
 	state := (*C.state)(C.malloc(C.sizeof_state))
 	*state = C.state{}
@@ -160,7 +171,7 @@ func New(options Options) (*Finder, error) {
 }
 
 var optionRules = [...]string{
-	C.hotspot_InvalidOption_budget:         "Budget must be at least twice MaxDepth",
+	C.hotspot_InvalidOption_budget:         "Budget must be at least twice MaxDepth, or four times with KeepBaseline",
 	C.hotspot_InvalidOption_max_depth:      fmt.Sprint("MaxDepth must be from 1 to ", C.hotspot_deepest_level),
 	C.hotspot_InvalidOption_max_path_bytes: "MaxPathBytes can't be negative",
 }
@@ -289,7 +300,8 @@ func (f *Finder) Peek(share float64) (Report, error) {
 	return f.report(share)
 }
 
-// EndInterval reports as Peek does, and starts the next interval. Each batch is in just one.
+// EndInterval reports as Peek does, and starts the next interval. Each batch is in just one. With
+// KeepBaseline, the interval that ends becomes the baseline.
 func (f *Finder) EndInterval(share float64) (Report, error) {
 	f.lock()
 	defer f.unlock()
@@ -297,9 +309,14 @@ func (f *Finder) EndInterval(share float64) (Report, error) {
 	if err != nil {
 		return Report{}, err
 	}
+	return report, f.startInterval(C.hotspot_Choice_replace, true)
+}
+
+// startInterval ends the interval, once it's been reported. The caller has called f.lock.
+func (f *Finder) startInterval(choice C.hotspot_Choice, isQuiet bool) error {
 	f.total = 0
-	return report, f.call(func() C.hotspot_TryStatus {
-		return C.hotspot_try_Finder_start_interval(&f.state.heap, f.handle, C.hotspot_Choice_replace, true)
+	return f.call(func() C.hotspot_TryStatus {
+		return C.hotspot_try_Finder_start_interval(&f.state.heap, f.handle, choice, C.bool(isQuiet))
 	})
 }
 
@@ -320,7 +337,7 @@ func (f *Finder) Close() {
 		for len(f.spare) > 0 {
 			(<-f.spare).close()
 		}
-		C.free_report(f.state)
+		f.freeReport()
 		C.hotspot_free_heap(&f.state.heap)
 		C.free(unsafe.Pointer(f.state))
 		f.state, f.handle = nil, nil
@@ -329,11 +346,10 @@ func (f *Finder) Close() {
 
 // report has the library make a report, and moves it to Go's memory. The caller has called f.lock.
 func (f *Finder) report(share float64) (Report, error) {
-	// This is written so as to refuse NaN too.
-	if !(share >= 1.0/C.hotspot_whole_share && share <= 1) {
+	parts, ok := inParts(share, C.hotspot_whole_share, C.hotspot_whole_share)
+	if !ok {
 		return Report{}, ErrShare
 	}
-	parts := C.int64_t(math.Round(share * C.hotspot_whole_share))
 
 	err := f.call(func() C.hotspot_TryStatus {
 		return C.hotspot_try_Finder_report(&f.state.report_heap, f.handle, parts, &f.state.report)
@@ -341,8 +357,21 @@ func (f *Finder) report(share float64) (Report, error) {
 	if err != nil {
 		return Report{}, err
 	}
-	defer C.free_report(f.state)
+	defer f.freeReport()
 	return goReport(&f.state.report), nil
+}
+
+// freeReport frees the library's last report or comparison.
+func (f *Finder) freeReport() { C.free_report(f.state) }
+
+// inParts rounds a number to the nearest part, where 1 is whole parts. It returns false unless the
+// number is from one part to most parts.
+func inParts(number, whole, most float64) (C.int64_t, bool) {
+	// This is written so as to refuse NaN too.
+	if !(number >= 1/whole && number <= most/whole) {
+		return 0, false
+	}
+	return C.int64_t(math.Round(number * whole)), true
 }
 
 // call makes one call into the library, if the Finder is still usable. The caller holds f.counting.
@@ -400,13 +429,18 @@ func goReport(from *C.hotspot_Report) Report {
 	}
 	for i := range from.spots.size {
 		spot := &unsafe.Slice(from.spots.data, from.spots.size)[i]
-		path := ""
-		if spot.path.size > 0 {
-			path = string(unsafe.Slice((*byte)(spot.path.data), spot.path.size))
-		}
+		path := goPath(&spot.path.data, spot.path.size)
 		report.Spots = append(report.Spots, Spot{path, goBounds(spot.total), goBounds(spot.own)})
 	}
 	return report
+}
+
+// goPath copies a path. An empty one has a placeholder for its pointer, which Go mustn't hold.
+func goPath(data **C.uint8_t, size C.size_t) string {
+	if size == 0 {
+		return ""
+	}
+	return string(unsafe.Slice((*byte)(*data), size))
 }
 
 func goBounds(from C.hotspot_Bounds) Bounds {

@@ -1,0 +1,144 @@
+package hotspot
+
+/*
+#include "lib/hotspot.h"
+
+typedef hotspot_ComparisonOrNoneOrComparisonRefusal compared;
+
+static hotspot_ComparisonOrNone *comparison_of(compared *c) { return &c->ok; }
+static hotspot_ComparisonRefusal refusal_of(compared *c) { return c->failed; }
+*/
+import "C"
+
+import "unsafe"
+
+// A Surge is a branch that grew by the report's Threshold, even without the growth of the surges
+// below it.
+type Surge struct {
+	Path      string // The root's is "".
+	Now       Bounds // all the bytes under Path in this interval
+	Baseline  Bounds // and in the baseline, unscaled
+	Growth    Bounds // Now, less the scale times Baseline
+	OwnGrowth Bounds // the same, without either interval's bytes under a more specific surge
+}
+
+// A Comparison says how an interval differs from the baseline.
+type Comparison struct {
+	HasBaseline      bool  // If there's none yet, the other fields are zero.
+	BaselineTotal    int64 // all of its bytes, exactly
+	BaselineCounters int   // the counters that it has
+	BaselineAge      int64 // 1 if it's the interval just before
+
+	// Doubt is the report's MaxError plus the scale times the baseline's, rounded up. Each of those can
+	// be nearly the largest int64.
+	Doubt uint64
+
+	Surges []Surge // by OwnGrowth.Lower, highest first
+}
+
+// A Choice says whether an interval that ends becomes the baseline. The zero value isn't one.
+type Choice int
+
+const (
+	Replace        Choice = iota + 1 // It does.
+	Keep                             // It doesn't, and the baseline gets older.
+	ReplaceIfQuiet                   // It does unless its comparison lists a surge.
+)
+
+var choices = map[Choice]C.hotspot_Choice{
+	Replace:        C.hotspot_Choice_replace,
+	Keep:           C.hotspot_Choice_keep,
+	ReplaceIfQuiet: C.hotspot_Choice_replace_if_quiet,
+}
+
+var comparisonRefusals = [...]error{
+	C.hotspot_ComparisonRefusal_option_is_off:          ErrBaselineOff,
+	C.hotspot_ComparisonRefusal_scaled_total_too_large: ErrScaledTotalTooLarge,
+}
+
+// PeekAndCompare reports as Peek does, and compares the same requests with the baseline. That's first
+// multiplied by scale, such as 0.25 a quarter of the way through an interval. The scale is rounded to
+// the nearest millionth.
+func (f *Finder) PeekAndCompare(share, scale float64) (Report, Comparison, error) {
+	f.lock()
+	defer f.unlock()
+	return f.compare(share, scale)
+}
+
+// EndAndCompare answers as PeekAndCompare does, and starts the next interval. The choice says whether
+// the one that ends becomes the baseline. If it's refused, nothing ends or changes.
+func (f *Finder) EndAndCompare(share, scale float64, choice Choice) (Report, Comparison, error) {
+	chosen, ok := choices[choice]
+	if !ok {
+		return Report{}, Comparison{}, ErrChoice
+	}
+
+	f.lock()
+	defer f.unlock()
+	report, comparison, err := f.compare(share, scale)
+	if err != nil {
+		return Report{}, Comparison{}, err
+	}
+	return report, comparison, f.startInterval(chosen, len(comparison.Surges) == 0)
+}
+
+// compare has the library make a report and a comparison. The caller has called f.lock.
+func (f *Finder) compare(share, scale float64) (Report, Comparison, error) {
+	comparison, err := f.comparison(share, scale)
+	if err != nil {
+		return Report{}, Comparison{}, err
+	}
+	report, err := f.report(share)
+	if err != nil {
+		return Report{}, Comparison{}, err
+	}
+	return report, comparison, nil
+}
+
+func (f *Finder) comparison(share, scale float64) (Comparison, error) {
+	shareParts, ok := inParts(share, C.hotspot_whole_share, C.hotspot_whole_share)
+	if !ok {
+		return Comparison{}, ErrShare
+	}
+	scaleParts, ok := inParts(scale, C.hotspot_whole_scale, C.hotspot_largest_scale)
+	if !ok {
+		return Comparison{}, ErrScale
+	}
+
+	err := f.call(func() C.hotspot_TryStatus {
+		return C.hotspot_try_Finder_compare(&f.state.report_heap, f.handle, shareParts, scaleParts, &f.state.compared)
+	})
+	if err != nil {
+		return Comparison{}, err
+	}
+	defer f.freeReport()
+	compared := &f.state.compared
+	if compared.kind != C.hotspot_ComparisonOrNoneOrComparisonRefusal_ok {
+		return Comparison{}, comparisonRefusals[C.refusal_of(compared)]
+	}
+	if found := C.comparison_of(compared); found.is_some {
+		return goComparison(&found.value), nil
+	}
+	return Comparison{}, nil
+}
+
+func goComparison(from *C.hotspot_Comparison) Comparison {
+	comparison := Comparison{
+		HasBaseline:      true,
+		BaselineTotal:    int64(from.baseline_total),
+		BaselineCounters: int(from.baseline_counters),
+		BaselineAge:      int64(from.baseline_age),
+		Doubt:            uint64(from.doubt),
+	}
+	for i := range from.surges.size {
+		surge := &unsafe.Slice(from.surges.data, from.surges.size)[i]
+		comparison.Surges = append(comparison.Surges, Surge{
+			Path:      goPath(&surge.path.data, surge.path.size),
+			Now:       goBounds(surge.now),
+			Baseline:  goBounds(surge.baseline),
+			Growth:    goBounds(surge.growth),
+			OwnGrowth: goBounds(surge.own_growth),
+		})
+	}
+	return comparison
+}
