@@ -1,4 +1,5 @@
-// Demo plays a gateway through three overloads, and prints each interval's report.
+// Demo plays a gateway through three overloads, and prints each interval's report. Then it plays one
+// that lasts several intervals, and prints what grew.
 package main
 
 import (
@@ -44,6 +45,9 @@ func main() {
 	if err := run(os.Stdout); err != nil {
 		log.Fatal(err)
 	}
+	if err := runLongOverload(os.Stdout); err != nil {
+		log.Fatal(err)
+	}
 }
 
 func run(out io.Writer) error {
@@ -54,15 +58,7 @@ func run(out io.Writer) error {
 	defer finder.Close()
 
 	for _, overload := range overloads {
-		var serving sync.WaitGroup
-		for worker := range workers {
-			serving.Add(1)
-			go func() {
-				defer serving.Done()
-				serve(finder, overload, rand.New(rand.NewSource(int64(worker))))
-			}()
-		}
-		serving.Wait()
+		serveInterval(finder, 0, overload.path)
 
 		// A real gateway would do this on a time.Ticker, while its workers carry on.
 		report, err := finder.EndInterval(heavyShare)
@@ -74,14 +70,27 @@ func run(out io.Writer) error {
 	return nil
 }
 
+// serveInterval has the workers serve one interval's requests. Most of the paths come from busyPath.
+func serveInterval(finder *hotspot.Finder, seed int64, busyPath func(*rand.Rand) string) {
+	var serving sync.WaitGroup
+	for worker := range int64(workers) {
+		serving.Add(1)
+		go func() {
+			defer serving.Done()
+			serve(finder, busyPath, rand.New(rand.NewSource(seed*workers+worker)))
+		}()
+	}
+	serving.Wait()
+}
+
 // serve stands for one of the gateway's workers, which pushes what it has served in batches.
-func serve(finder *hotspot.Finder, overload overload, random *rand.Rand) {
+func serve(finder *hotspot.Finder, busyPath func(*rand.Rand) string, random *rand.Rand) {
 	batch := make([]hotspot.Request, batchSize)
 	for range batchesPerWorker {
 		for i := range batch {
 			path := fmt.Sprintf("/tenant%d/dir%d/%d.html", random.Intn(300), random.Intn(20), random.Intn(1000))
 			if random.Intn(100) < 60 {
-				path = overload.path(random)
+				path = busyPath(random)
 			}
 			batch[i] = hotspot.Request{Path: path, Bytes: random.Int63n(40_000)}
 		}
@@ -96,13 +105,17 @@ func serve(finder *hotspot.Finder, overload overload, random *rand.Rand) {
 func printReport(out io.Writer, title string, report hotspot.Report) {
 	fmt.Fprintf(out, "%s: %d bytes, %d counters\n", title, report.Total, report.Counters)
 	for _, spot := range report.Spots {
-		// Paths come from strangers, so they're quoted.
-		name := fmt.Sprintf("%q", spot.Path)
-		if spot.Path == "" {
-			name = "everything else"
-		}
 		fmt.Fprintf(out, "  %-26s %4.1f%%  own %d..%d  total %d..%d\n",
-			name, 100*float64(spot.Own.Lower)/float64(report.Total),
+			nameOf(spot.Path), 100*float64(spot.Own.Lower)/float64(report.Total),
 			spot.Own.Lower, spot.Own.Upper, spot.Total.Lower, spot.Total.Upper)
 	}
+}
+
+func nameOf(branch string) string {
+	if branch == "" {
+		return "everything else"
+	}
+
+	// Paths come from strangers, so they're quoted.
+	return fmt.Sprintf("%q", branch)
 }

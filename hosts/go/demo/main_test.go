@@ -24,3 +24,20 @@ func TestEachOverloadIsBlamedOnItsCause(t *testing.T) {
 		t.Errorf("the demo printed:\n%s", &out)
 	}
 }
+
+func TestALongOverloadIsListedUntilItEnds(t *testing.T) {
+	var out strings.Builder
+	if err := runLongOverload(&out); err != nil {
+		t.Fatal(err)
+	}
+
+	got := regexp.MustCompile(`no baseline|age \d+|"[^"]*"|everything else`).FindAllString(out.String(), -1)
+	want := []string{
+		"no baseline", "age 1",
+		"age 1", `"/hooli/export"`, "age 2", `"/hooli/export"`, "age 3", `"/hooli/export"`,
+		"age 4",
+	}
+	if !slices.Equal(got, want) {
+		t.Errorf("the demo printed:\n%s", &out)
+	}
+}
