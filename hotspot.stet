@@ -14,7 +14,7 @@ import ./core/terms {
   Refusal, Report, Request, Scale, Share,
 }
 import ./core/tree { Tree, valid_tree_keeps_the_rules }
-import ./core/truth { Standard, all_bytes, bytes_under }
+import ./core/truth { Standard, all_bytes, bytes_under, is_outside }
 
 export const deepest_level = paths.deepest_level
 
@@ -44,6 +44,9 @@ pub type Finder {
   // Even with the option, there's no baseline until an interval has been chosen for it.
   keeps_baseline: Bool,
   baseline: Baseline? = none,
+
+  // The budget in the options. It's only there for the claims, and takes no memory.
+  budget: ProofOnly<Int>,
 } where total >= 0
   claim @tree.is_valid() and @batch.key == @tree.key and @batch.reach == @tree.limits.reach
 
@@ -51,10 +54,22 @@ pub type Finder {
   claim @total == all_bytes(@tree.model.history)
   claim @truncated == terms.truncated_bytes(@tree.model.history, @tree.limits.reach)
 
+  // Each interval has its part of the budget, and the same limits as the other.
+  claim @tree.limits.budget == if @keeps_baseline { @budget / 2 } else { @budget }
+  claim if @baseline is some(kept) {
+    @keeps_baseline and kept.tree.limits == @tree.limits and kept.tree.key == @tree.key
+  }
+
   // No call changes the options, or what the finder's parcels were made for.
   claim every method {
-    @tree.limits == old @tree.limits and @tree.key == old @tree.key
+    @tree.limits == old @tree.limits
+      and @tree.key == old @tree.key
+      and @keeps_baseline == old @keeps_baseline
+      and @budget == old @budget
   }
+
+  // Only the end of an interval touches the baseline.
+  claim every method except [start_interval] { identical(@baseline, old @baseline) }
 
 // Every request that this interval has accepted, in order.
 spec fn Finder.history(self) -> [Request] { @tree.model.history }
@@ -72,6 +87,17 @@ pub proof fn counters_are_limited_and_narrow(finder: Finder) {
   claim if truth.all_branches_fit(finder.history(), limits) { max_error == 0 }
 
   valid_tree_keeps_the_rules(finder.tree)
+}
+
+// The baseline is limited as the current interval is, and the budget covers them both.
+pub proof fn the_baseline_is_within_the_budget(finder: Finder) {
+  claim if finder.baseline is some(kept) {
+    kept.tree.is_within_limits()
+      and finder.tree.stored_counters() + kept.tree.stored_counters() <= finder.budget
+  }
+
+  valid_tree_keeps_the_rules(finder.tree)
+  if finder.baseline is some(kept) { valid_tree_keeps_the_rules(kept.tree) }
 }
 
 // Everything that a report promises about the requests that `finder` has been given.
@@ -102,6 +128,9 @@ export fn Finder.new(options: Options) -> Finder fails InvalidOption {
   claim if succeeds {
     result.total == 0
       and result.history().is_empty()
+      and result.baseline is none
+      and result.keeps_baseline == options.keeps_baseline
+      and result.budget == options.budget
       and result.tree.limits.budget == options.budget / (if options.keeps_baseline { 2 } else { 1 })
       and result.tree.limits.reach.max_depth == options.max_depth
       and result.tree.limits.reach.max_path_bytes == options.max_path_bytes
@@ -115,7 +144,7 @@ export fn Finder.new(options: Options) -> Finder fails InvalidOption {
 
   limits = Limits { budget, reach: Reach { max_depth, max_path_bytes } }
   tree = Tree.new(limits, HashKey.random())
-  Finder { batch: tree.new_batch(), tree, keeps_baseline }
+  Finder { batch: tree.new_batch(), tree, keeps_baseline, budget: proof_only(options.budget) }
 }
 
 // Counts all of a batch, or fails and counts none of it.
@@ -273,6 +302,28 @@ fn Finder.threshold(self, share: Share) -> Int {
 // Compares the interval so far with `scale` times the baseline, or returns none if there's no
 // baseline yet. A surge has to reach the threshold of a report with the same share.
 export fn Finder.compare(self, share: Share, scale: Scale) -> Comparison? fails ComparisonRefusal {
+  spec threshold = max(1, (all_bytes(@history()) * share).ceil_div(1_000_000))
+  claim terminates
+  claim fails
+    == (not @keeps_baseline
+      or @baseline is some(kept) and scale * kept.total > 1_000_000 * Int.max_value())
+  claim if succeeds { (result is none) == (@baseline is none) }
+  claim if succeeds and result is some(comparison) and @baseline is some(kept) {
+    kept.is_compared_in(comparison, @tree, scale, threshold)
+  }
+
+  // Whoever is blamed has more bytes than the scaled baseline had, and had a request, with some
+  // bytes, that no more specific surge is blamed for.
+  claim if succeeds and result is some(comparison) and @baseline is some(kept) {
+    every surge in comparison.surges {
+      1_000_000 * bytes_under(@history(), surge.path)
+          > scale * bytes_under(kept.tree.model.history, surge.path)
+        and any request in @history() {
+          request.bytes > 0 and is_outside(request.path, comparison.surges, surge.path)
+        }
+    }
+  }
+
   if not @keeps_baseline { fail :option_is_off }
   kept = try @baseline
   kept.compare(@tree, @total, scale, @threshold(share))
@@ -283,6 +334,15 @@ export fn Finder.compare(self, share: Share, scale: Scale) -> Comparison? fails 
 export fn Finder.start_interval(edit self, choice: Choice = :replace, is_quiet: Bool = true) {
   claim terminates
   claim @history().is_empty() and @total == 0 and @tree.counters == 1 and @tree.max_error == 0
+
+  // The baseline is then all of the interval that ended, or else just what it was.
+  claim if @keeps_baseline and (choice == :replace or choice == :replace_if_quiet and is_quiet) {
+    @baseline is some(kept) and identical(kept.tree, old @tree) and kept.age == 1
+  } else if old @baseline is some(before) {
+    @baseline is some(kept) and identical(kept.tree, before.tree) and kept.age == before.age + 1
+  } else {
+    @baseline is none
+  }
 
   replaces = match choice {
     :replace => true

@@ -2,7 +2,11 @@
 
 must only panic explicitly
 
-import ./terms { Bounds, Scale, Surge, whole_scale }
+part proofs/growth
+
+import ./paths { is_under }
+import ./terms { Bounds, Request, Scale, Surge, whole_scale }
+import ./truth { Change, bytes_outside, bytes_under, is_outside, surges_below }
 
 // A branch that may be a surge, with bounds on its bytes in each interval.
 pub data Candidate { path: [u8], now: Bounds, baseline: Bounds }
@@ -15,37 +19,90 @@ data Growth { lower: i128, upper: i128 }
 data Outermost { path: [u8], growth: Growth }
 
 // Returns the candidates whose own growth is sure to reach `threshold`, highest first.
-pub fn find_surges(take candidates: List<Candidate>, scale: Scale, threshold: Int) -> List<Surge> {
-  proved require threshold >= 1
+pub fn find_surges(
+  take candidates: List<Candidate>,
+  scale: Scale,
+  threshold: Int,
+  change: ProofOnly<Change>,
+) -> List<Surge> {
+  proved require is_about(change, scale, threshold) and are_candidates(change, candidates)
+  claim change.is_told_by(result) and truth.are_surges_in_order(result)
 
+  spec given = candidates
   candidates.sort_by(candidate => sort_key(candidate.path))
-  var surges = List<Surge>(), outermost = List<Outermost>()
-  for Candidate { path, now, baseline } in reverse candidates {
-    growth = growth_between(baseline, now, scale)
-    first_below = (outermost.find_last_where(other => not contains(path, other.path)) else -1) + 1
-    own = own_growth(growth, outermost[first_below..], threshold) else continue
+  proof candidates_are_sorted(change, given, candidates)
 
-    surges.push(Surge { path, now, baseline, growth: growth.rounded(), own_growth: own.rounded() })
-    outermost.truncate(first_below)
-    outermost.push(Outermost { path, growth })
-  }
-
+  var surges = choose_surges(candidates, scale, threshold, change)
+  spec unsorted = surges
   surges.sort_by(surge => (-surge.own_growth.lower, surge.path[..]))
+  proof order_does_not_matter(change, unsorted, surges)
   surges
 }
 
 // In this order, the branches below each one come straight after it. The paths alone wouldn't do,
 // as "/a.b" is between "/a" and "/a/b".
 fn sort_key(branch: [u8]) -> List<u8> {
+  claim result == key_of(branch)
+
   if branch.is_empty() { [] } else { concat([branch, "/"]) }
 }
 
-// True if `path` is below `branch`.
+// It goes backward, so the surges below a candidate are the latest to have been found.
+fn choose_surges(
+  candidates: [Candidate],
+  scale: Scale,
+  threshold: Int,
+  change: ProofOnly<Change>,
+) -> List<Surge> {
+  proved require is_about(change, scale, threshold) and are_candidates(change, candidates)
+  proved require are_sorted(candidates)
+  claim change.is_told_by(result)
+
+  var surges = List<Surge>(), outermost = List<Outermost>()
+  proof nothing_is_chosen(change, candidates)
+  for at, Candidate { path, now, baseline } in reverse candidates {
+    invariant are_chosen(change, candidates, at, surges) and are_summed(change, surges, outermost)
+    invariant are_stacked(candidates, at, outermost)
+
+    growth = growth_between(baseline, now, scale)
+    first = first_below(outermost, path)
+    proof next_is_ready(change, candidates, at, surges, outermost, first, growth)
+    own = own_growth(growth, outermost[first..], threshold) else {
+      proof candidate_is_passed_over(change, candidates, at, surges)
+      continue
+    }
+
+    surge = Surge { path, now, baseline, growth: growth.rounded(), own_growth: own.rounded() }
+    top = Outermost { path, growth }
+    proof surge_is_chosen(change, candidates, at, surges, surge)
+    proof surge_is_summed(change, surges, outermost, first, surge, top)
+    proof surge_is_stacked(candidates, at, outermost, first, top)
+    surges.push(surge)
+    outermost.truncate(first)
+    outermost.push(top)
+  }
+
+  proof all_are_chosen(change, candidates, surges)
+  surges
+}
+
+// Returns where the surges at the end that are under `branch` begin.
+fn first_below(outermost: [Outermost], branch: [u8]) -> Size {
+  claim is_first_below(outermost, branch, result)
+
+  (outermost.find_last_where(surge => not contains(branch, surge.path)) else -1) + 1
+}
+
 fn contains(branch: [u8], path: [u8]) -> Bool {
-  branch.is_empty() or path.get(branch.size) == '/' and path.starts_with(branch)
+  claim result == is_under(path, branch)
+
+  branch.is_empty()
+    or path.starts_with(branch) and (path.size == branch.size or path[branch.size] == '/')
 }
 
 fn growth_between(baseline: Bounds, now: Bounds, scale: Scale) -> Growth {
+  claim is_between(result, baseline, now, scale)
+
   Growth {
     lower: i128(now.lower) * whole_scale - i128(baseline.upper) * scale,
     upper: i128(now.upper) * whole_scale - i128(baseline.lower) * scale,
@@ -55,9 +112,23 @@ fn growth_between(baseline: Bounds, now: Bounds, scale: Scale) -> Growth {
 // Returns the growth that the surges below don't explain, if that's sure to reach the threshold.
 // They're taken at their upper bounds, so that their doubt can't be blamed on this branch.
 fn own_growth(growth: Growth, below: [Outermost], threshold: Int) -> Growth? {
+  proved require threshold >= 1 and growth.lower <= growth.upper <= most_growth
+  proved require every surge in below { surge.growth.is_gain() }
+  claim (result is not none) == (growth.lower - uppers_of(below) >= whole_scale * threshold)
+  claim if result is some(own) {
+    own.lower == growth.lower - uppers_of(below)
+      and own.upper == growth.upper - lowers_of(below)
+      and own.lower <= growth.lower
+      and own.is_gain()
+  }
+
   least = i128(threshold) * whole_scale
   var own = growth
-  for surge in below {
+  for at, surge in below {
+    invariant own.lower == growth.lower - uppers_of(below[..at])
+    invariant own.upper == growth.upper - lowers_of(below[..at])
+    invariant own.lower <= own.upper <= growth.upper and own.lower <= growth.lower
+
     // Each surge grew, so the rest could only take more away.
     if own.lower < least { return none }
     own = Growth { lower: own.lower - surge.growth.upper, upper: own.upper - surge.growth.lower }
@@ -68,5 +139,9 @@ fn own_growth(growth: Growth, below: [Outermost], threshold: Int) -> Growth? {
 
 // Rounds outward, to whole bytes.
 fn Growth.rounded(self) -> Bounds {
+  proved require @is_gain()
+  claim whole_scale * result.lower <= @lower < whole_scale * (result.lower + 1)
+  claim whole_scale * (result.upper - 1) < @upper <= whole_scale * result.upper
+
   Bounds { lower: Int(@lower / whole_scale), upper: Int((@upper + whole_scale - 1) / whole_scale) }
 }

@@ -9,7 +9,7 @@
 // of these files without them.
 
 part tree/bounds, tree/chunks, tree/climbing, tree/folding, tree/ids, tree/places, tree/spots
-part proofs/chunks, proofs/spots, proofs/tree
+part proofs/bounds, proofs/chunks, proofs/spots, proofs/tree
 
 import masks
 import ./batch { Batch, within_reach }

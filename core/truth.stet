@@ -3,7 +3,7 @@
 part proofs/truth
 
 import ./paths { Reach, is_under }
-import ./terms { Limits, Request, Spot }
+import ./terms { Bounds, Limits, Request, Spot, Surge }
 
 pub spec fn all_bytes(requests: [Request]) -> Int { requests.sum(request => request.bytes) }
 
@@ -87,6 +87,100 @@ pub spec fn are_in_order(spots: [Spot]) -> Bool {
     every i in 0..j {
       spots[i].own.lower > spots[j].own.lower
         or spots[i].own.lower == spots[j].own.lower and spots[i].path < spots[j].path
+    }
+  }
+}
+
+// The true bytes under a branch that no more specific surge accounts for.
+pub spec fn bytes_outside(requests: [Request], surges: [Surge], branch: [u8]) -> Int {
+  requests.sum(request => if is_outside(request.path, surges, branch) { request.bytes } else { 0 })
+}
+
+pub spec fn is_outside(path: [u8], surges: [Surge], branch: [u8]) -> Bool {
+  is_under(path, branch)
+    and not any surge in surges { surge.path.size > branch.size and is_under(path, surge.path) }
+}
+
+pub spec fn surges_below(surges: [Surge], branch: [u8]) -> Int {
+  surges.count(surge => is_under(surge.path, branch) and surge.path != branch)
+}
+
+// What a comparison's surges are judged by. The scale, and so all true growth, is in millionths.
+pub spec data Change {
+  requests: List<Request>,
+  baseline: List<Request>,
+  scale: Int,
+  reach: Reach,
+  threshold: Int,
+  doubt: Int,
+}
+
+pub spec fn Change.growth(self, branch: [u8]) -> Int {
+  1_000_000 * bytes_under(@requests, branch) - @scale * bytes_under(@baseline, branch)
+}
+
+pub spec fn Change.own_growth(self, surges: [Surge], branch: [u8]) -> Int {
+  1_000_000 * bytes_outside(@requests, surges, branch)
+    - @scale * bytes_outside(@baseline, surges, branch)
+}
+
+// This is a branch's margin, without the one byte that's for rounding.
+pub spec fn Change.doubt_about(self, surges: [Surge], branch: [u8]) -> Int {
+  @doubt * (1 + surges_below(surges, branch))
+}
+
+pub spec fn Change.is_told_by(self, surges: [Surge]) -> Bool {
+  are_distinct_surges(surges)
+    and (every surge in surges { @is_fair(surges, surge) })
+    and every branch: [u8] { not @is_missed(surges, branch) }
+}
+
+// True if a surge's bounds are right and narrow, and it really grew by `threshold` of its own.
+pub spec fn Change.is_fair(self, surges: [Surge], surge: Surge) -> Bool {
+  path = surge.path
+  @reach.covers(path)
+    and surge.now.hold(bytes_under(@requests, path))
+    and surge.baseline.hold(bytes_under(@baseline, path))
+    and @are_narrow(surge.now, surge.baseline)
+    and is_rounded_from(surge.growth, @growth(path), @doubt)
+    and is_rounded_from(surge.own_growth, @own_growth(surges, path), @doubt_about(surges, path))
+    and surge.growth.lower >= surge.own_growth.lower >= @threshold
+}
+
+// True if the doubt covers the width of a branch's bounds now, and the scale times the baseline's.
+pub spec fn Change.are_narrow(self, now: Bounds, baseline: Bounds) -> Bool {
+  1_000_000 * (now.upper - now.lower) + @scale * (baseline.upper - baseline.lower)
+    <= 1_000_000 * @doubt
+}
+
+// True if some bounds hold a value, and are at most a byte further apart than the doubt. With no
+// doubt, they're that value rounded down and up.
+pub spec fn is_rounded_from(bounds: Bounds, millionths: Int, doubt: Int) -> Bool {
+  1_000_000 * bounds.lower <= millionths <= 1_000_000 * bounds.upper
+    and bounds.upper - bounds.lower <= doubt + 1
+    and (doubt > 0 or 1_000_000 * (bounds.upper - 1) < millionths < 1_000_000 * (bounds.lower + 1))
+}
+
+// True if a branch isn't listed, though it's within reach and grew beyond all doubt.
+pub spec fn Change.is_missed(self, surges: [Surge], branch: [u8]) -> Bool {
+  @reach.covers(branch)
+    and not (any surge in surges { surge.path == branch })
+    and @own_growth(surges, branch) >= 1_000_000 * (@threshold + @doubt_about(surges, branch))
+}
+
+pub spec fn are_distinct_surges(surges: [Surge]) -> Bool {
+  every j in 0..surges.size {
+    every i in 0..j { surges[i].path != surges[j].path }
+  }
+}
+
+// True if the surges go from the highest lower bound on their own growth, and then by path.
+pub spec fn are_surges_in_order(surges: [Surge]) -> Bool {
+  every j in 0..surges.size {
+    every i in 0..j {
+      surges[i].own_growth.lower > surges[j].own_growth.lower
+        or surges[i].own_growth.lower == surges[j].own_growth.lower
+          and surges[i].path < surges[j].path
     }
   }
 }

@@ -30,17 +30,33 @@ pub simd fn Tree.bounds(self, branch: [u8], total: Int) -> Bounds {
 
 // Returns the root, and each branch that's sure to have `threshold` bytes in all.
 pub simd fn Tree.heavy_branches(self, total: Int, threshold: Int) -> List<[u8]> {
-  proved require @is_valid() and total == @model.total()
+  proved require @is_valid() and total == @model.total() and threshold >= 1
+  claim are_all_heavy_branches(@model, threshold, result)
 
+  proof root_is_sound(@model)
   var heavy: List<[u8]> = [""]
   for id in 1..u32(@size) {
-    if not @is_in_use(id) or @last_bounds(id, total).lower < threshold { continue }
+    invariant are_listed(@model, threshold, heavy, id, 0)
+
+    if not @is_in_use(id) or @last_bounds(id, total).lower < threshold {
+      proof run_is_listed(@model, threshold, heavy, id, 0)
+      continue
+    }
+
+    proof run_is_sound(@model, id)
     path = @path_of(id)
+    prove are_listed(@model, threshold, heavy, id, @model.run(id).above)
     for above in @level_above(id)..Int(@depths[id]) {
+      invariant are_listed(@model, threshold, heavy, id, above)
+
+      proof branch_is_listed(@model, threshold, heavy, id, above)
       heavy.push(path[..end_of_level(path, above + 1)])
     }
+
+    proof run_is_listed(@model, threshold, heavy, id, @depths[id])
   }
 
+  proof all_are_listed(@model, threshold, heavy)
   heavy
 }
 
