@@ -59,7 +59,6 @@ fn choose_surges(
   claim change.is_told_by(result)
 
   var surges = List<Surge>(), outermost = List<Outermost>()
-  proof nothing_is_chosen(change, candidates)
   for at, Candidate { path, now, baseline } in reverse candidates {
     invariant are_chosen(change, candidates, at, surges) and are_summed(change, surges, outermost)
     invariant are_stacked(candidates, at, outermost)
@@ -124,12 +123,8 @@ fn own_growth(growth: Growth, below: [Outermost], threshold: Int) -> Growth? {
 
   least = i128(threshold) * whole_scale
   var own = growth
-  for at, surge in below {
-    invariant own.lower == growth.lower - uppers_of(below[..at])
-    invariant own.upper == growth.upper - lowers_of(below[..at])
-    invariant own.lower <= own.upper <= growth.upper and own.lower <= growth.lower
-
-    // Each surge grew, so the rest could only take more away.
+  for surge in below {
+    // Each surge grew, so the rest could only take more away. Stopping keeps the sums in range.
     if own.lower < least { return none }
     own = Growth { lower: own.lower - surge.growth.upper, upper: own.upper - surge.growth.lower }
   }

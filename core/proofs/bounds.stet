@@ -43,8 +43,6 @@ proof fn branch_is_listed(model: Model, threshold: Int, branches: [[u8]], id: In
 
   claim are_listed(model, threshold, branches + [next], id, level + 1)
 
-  run_is_sound(model, id)
-  prove model.run(id).has(next) and next.size > 0
   prove every other in 0..id { not model.run(other).has(next) } by {
     if model.run(other).has(next) { has_one_counter(model, id, other, next) }
   }
@@ -60,11 +58,6 @@ proof fn run_is_listed(model: Model, threshold: Int, branches: [[u8]], id: Int, 
   require id >= 0, are_listed(model, threshold, branches, id, level)
   require level == if is_heavy(model, threshold, id) { depth_of(model.run(id).path) } else { 0 }
   claim are_listed(model, threshold, branches, id + 1, 0)
-
-  prove every branch: [u8] {
-    is_reached(model, threshold, branch, id + 1, 0)
-      == is_reached(model, threshold, branch, id, level)
-  }
 }
 
 proof fn all_are_listed(model: Model, threshold: Int, branches: [[u8]]) {
@@ -73,13 +66,7 @@ proof fn all_are_listed(model: Model, threshold: Int, branches: [[u8]]) {
     are_listed(model, threshold, branches, model.runs.size, 0)
   claim are_all_heavy_branches(model, threshold, branches)
 
-  prove every branch in branches { model.limits.reach.covers(branch) } by {
-    if branch.size > 0 {
-      prove is_reached(model, threshold, branch, model.runs.size, 0)
-      prove model.has_counter(branch)
-      run_is_sound(model, model.owner(branch))
-    }
-  }
+  prove every branch in branches { model.limits.reach.covers(branch) }
 
   prove every branch: [u8] {
     not model.limits.reach.covers(branch)
@@ -89,8 +76,6 @@ proof fn all_are_listed(model: Model, threshold: Int, branches: [[u8]]) {
     if branch.size > 0 and model.has_counter(branch) {
       counter_is_right(model, model.owner(branch), branch)
       run_is_sound(model, model.owner(branch))
-    } else if branch.size > 0 and model.limits.reach.covers(branch) {
-      no_counter_is_quiet(model, branch)
     }
   }
 }

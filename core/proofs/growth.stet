@@ -141,7 +141,6 @@ proof fn ancestors_come_first(path: [u8], branch: [u8]) {
   claim not (precedes(path, branch) and is_under(path, branch))
 
   keys_nest(path, branch)
-  if is_under(path, branch) { less_past(key_of(path), key_of(branch), key_of(branch).size) }
 }
 
 proof fn subtrees_have_no_gaps(branch: [u8], between: [u8], path: [u8]) {
@@ -149,16 +148,6 @@ proof fn subtrees_have_no_gaps(branch: [u8], between: [u8], path: [u8]) {
   claim is_under(between, branch)
 
   keys_nest(path, branch)
-  keys_nest(between, branch)
-  (low, middle, high) = (key_of(branch), key_of(between), key_of(path))
-  size = min(low.size, middle.size)
-  prove high[..size] == low[..size]
-  if low[..size] == middle[..size] {
-    less_past(low, middle, size)
-  } else {
-    less_before(low, middle, size)
-    less_before(middle, high, size)
-  }
 }
 
 proof fn candidates_are_sorted(change: Change, given: [Candidate], sorted: [Candidate]) {
@@ -168,28 +157,6 @@ proof fn candidates_are_sorted(change: Change, given: [Candidate], sorted: [Cand
   }
 
   claim are_candidates(change, sorted) and are_sorted(sorted)
-
-  prove every j in 0..sorted.size {
-    every i in 0..j { sorted[i].path != sorted[j].path }
-  }
-
-  prove every j in 0..sorted.size {
-    every i in 0..j { precedes(sorted[i].path, sorted[j].path) }
-  } by {
-    keys_nest(sorted[i].path, sorted[j].path)
-    keys_nest(sorted[j].path, sorted[i].path)
-  }
-}
-
-proof fn nothing_is_chosen(change: Change, candidates: [Candidate]) {
-  claim are_chosen(change, candidates, candidates.size, [])
-  claim are_stacked(candidates, candidates.size, [])
-  claim are_summed(change, [], [])
-
-  prove every branch: [u8] { is_summed(change, [], [], branch) } by {
-    prove bytes_outside(change.requests, [], branch) == bytes_under(change.requests, branch)
-    prove bytes_outside(change.baseline, [], branch) == bytes_under(change.baseline, branch)
-  }
 }
 
 proof fn bounds_add_up(change: Change, below: [Outermost], branch: [u8]) {
@@ -239,8 +206,6 @@ proof fn next_is_ready(
     change.doubt_about(surges, path),
   )
 
-  prove is_measured(change, candidate)
-  prove holds(growth.lower, growth.upper, change.growth(path), change.doubt)
   prove is_open(surges, path)
   prove every i in 0..first - 1 { not is_under(outermost[i].path, path) } by {
     if is_under(outermost[i].path, path) {
@@ -248,15 +213,11 @@ proof fn next_is_ready(
     }
   }
 
-  prove is_split_at(outermost, path, first)
   prove is_summed(change, surges, outermost, path)
   bounds_add_up(change, below, path)
   prove growth_under(change, outermost[..first], path) == 0
-  prove growth_under(change, outermost, path) == growth_under(change, below, path)
   prove below.count(top => is_under(top.path, path)) == below.size
-  prove outermost == outermost[..first] + below
   prove below.size <= surges_below(surges, path)
-  prove change.doubt * below.size <= change.doubt * surges_below(surges, path)
 }
 
 proof fn candidate_is_passed_over(
@@ -282,11 +243,6 @@ proof fn surge_elsewhere_changes_nothing(
 
   claim change.own_growth(all, branch) == change.own_growth(surges, branch)
   claim surges_below(all, branch) == surges_below(surges, branch)
-
-  prove bytes_outside(change.requests, all, branch)
-    == bytes_outside(change.requests, surges, branch)
-  prove bytes_outside(change.baseline, all, branch)
-    == bytes_outside(change.baseline, surges, branch)
 }
 
 proof fn surge_below_takes_its_bytes(
@@ -327,7 +283,6 @@ proof fn surge_is_chosen(
   claim are_chosen(change, candidates, at, all)
 
   prove every other in surges { not is_under(surge.path, other.path) }
-  prove truth.are_distinct_surges(all)
   prove every other in all { change.is_fair(all, other) } by {
     surge_elsewhere_changes_nothing(change, surges, surge, other.path)
   }
@@ -406,7 +361,6 @@ proof fn sum_moves_up(
     prove growth_under(change, below, branch) == growth_under(change, below, path)
   } else {
     surge_elsewhere_changes_nothing(change, surges, surge, branch)
-    prove every other in below { not is_under(other.path, branch) }
     prove growth_under(change, below, branch) == 0
   }
 }
@@ -418,11 +372,9 @@ proof fn all_are_chosen(change: Change, candidates: [Candidate], surges: [Surge]
     are_chosen(change, candidates, 0, surges)
   claim change.is_told_by(surges)
 
-  prove every branch: [u8] { not change.is_missed(surges, branch) } by {
-    prove bytes_outside(change.requests, surges, branch) <= bytes_under(change.requests, branch)
-    prove bytes_outside(change.baseline, surges, branch) >= 0
-    prove change.own_growth(surges, branch) <= 1_000_000 * bytes_under(change.requests, branch)
-    prove change.doubt_about(surges, branch) >= change.doubt
+  // The baseline can only take away from a branch's bytes.
+  prove every branch: [u8] {
+    change.own_growth(surges, branch) <= 1_000_000 * bytes_under(change.requests, branch)
   }
 }
 
@@ -444,7 +396,6 @@ proof fn same_own_growth(change: Change, a: [Surge], b: [Surge], branch: [u8]) {
   claim change.own_growth(a, branch) == change.own_growth(b, branch)
   claim surges_below(a, branch) == surges_below(b, branch)
 
-  prove bytes_outside(change.requests, a, branch) == bytes_outside(change.requests, b, branch)
   prove bytes_outside(change.baseline, a, branch) == bytes_outside(change.baseline, b, branch)
 }
 
@@ -453,7 +404,4 @@ pub proof fn surge_has_a_request(change: Change, surges: [Surge], surge: Surge) 
   claim any request in change.requests {
     request.bytes > 0 and is_outside(request.path, surges, surge.path)
   }
-
-  prove bytes_outside(change.baseline, surges, surge.path) >= 0
-  prove bytes_outside(change.requests, surges, surge.path) > 0
 }

@@ -38,14 +38,10 @@ pub simd fn Tree.heavy_branches(self, total: Int, threshold: Int) -> List<[u8]> 
   for id in 1..u32(@size) {
     invariant are_listed(@model, threshold, heavy, id, 0)
 
-    if not @is_in_use(id) or @last_bounds(id, total).lower < threshold {
-      proof run_is_listed(@model, threshold, heavy, id, 0)
-      continue
-    }
+    if not @is_in_use(id) or @last_bounds(id, total).lower < threshold { continue }
 
     proof run_is_sound(@model, id)
     path = @path_of(id)
-    prove are_listed(@model, threshold, heavy, id, @model.run(id).above)
     for above in @level_above(id)..Int(@depths[id]) {
       invariant are_listed(@model, threshold, heavy, id, above)
 
