@@ -138,5 +138,5 @@ fn Growth.rounded(self) -> Bounds {
   claim whole_scale * result.lower <= @lower < whole_scale * (result.lower + 1)
   claim whole_scale * (result.upper - 1) < @upper <= whole_scale * result.upper
 
-  Bounds { lower: Int(@lower / whole_scale), upper: Int((@upper + whole_scale - 1) / whole_scale) }
+  Bounds { lower: Int(@lower / whole_scale), upper: -Int((-@upper).floor_div(whole_scale)) }
 }
