@@ -42,11 +42,10 @@ None.
   still be up to twice that, so it's unsigned.
 - Growth is worked out exactly, and only a surge's final bounds are rounded, outward. So own growth
   that's a fraction of a byte short of the threshold doesn't reach it.
-- Surges are in order of the lower bound on their own growth, once it's rounded, and then by path.
+- Surges are ordered by their rounded bounds, so two that differ by less than a byte may go by path.
 - With no baseline yet, a comparison lists no surge, so the interval counts as quiet. An empty
   interval is a baseline like any other.
-- The old form of ending always replaces the baseline. Each interval that ends without replacing it
-  adds 1 to its age.
+- Go's zero `Choice` is refused, so a caller can't replace the baseline by leaving it unset.
 - The library has no clock. An interval ends when the caller says so.
 - If the library runs out of memory, that finder's counts are lost, and it returns `ErrStopped` from
   then on. The gateway and its other finders carry on. If that happens while a queued batch is being

@@ -3,7 +3,7 @@
 Tells a Go gateway whether an overload comes from one file, one folder or a whole tenant. Push it
 batches of request paths with byte counts. At the end of each interval it lists the most specific
 heavy branches, and lists a parent only for the bytes that those don't explain. It keeps a limited
-tree of counters, and gives bounds on every count.
+tree of counters, and gives bounds on every count. It can also list what grew since a normal interval.
 
 The library is written in Stet, and hosts/go is the Go package that calls it through cgo.
 
@@ -14,7 +14,8 @@ You need Stet, a C compiler and Go 1.22 or later.
     cd hosts/go
     go run ./demo
 
-The demo plays a gateway through three overloads. In hosts/go, `go test ./...` runs the Go tests.
+The demo plays a gateway through three overloads, and then one that lasts several intervals. In
+hosts/go, `go test ./...` runs the Go tests.
 
 ## Use it
 In your own module, with this project in ../hotspot:
@@ -77,9 +78,42 @@ func main() {
 | `Budget` | 16,384 | The counters. Each takes up to about 130 bytes, and one whose path has 64 or more needs room for that too. |
 | `MaxDepth` | 16 | The deepest level that gets counters. |
 | `MaxPathBytes` | 512 | The longest branch that gets one. |
+| `KeepBaseline` | off | With it, an interval and its baseline each get half of `Budget`, rounded down. |
 
-A request whose path goes past those last two still counts toward the branches above that point, and
-a report's `Truncated` has those requests' bytes.
+A request whose path goes past `MaxDepth` or `MaxPathBytes` still counts toward the branches above
+that point, and a report's `Truncated` has those requests' bytes.
+
+## See what grew
+The heaviest branches in an overload are often those of a normal day. With `KeepBaseline`, a finder
+keeps one ended interval as its *baseline*, and lists the *surges* since then. Its ordinary reports
+are those of a finder with half the budget.
+
+```go
+// Here a branch is a surge if it grew by 2% of this interval's bytes.
+report, comparison, err := finder.EndAndCompare(0.02, 1, hotspot.ReplaceIfQuiet)
+if err != nil {
+	log.Fatal(err)
+}
+for _, surge := range comparison.Surges {
+	fmt.Printf("%q +%d of %d\n", surge.Path, surge.OwnGrowth.Lower, report.Total)
+}
+```
+
+- **A surge** has bounds on its bytes `Now` and in the `Baseline`, and on its `Growth`, which is the
+  first less the scale times the second. Its `OwnGrowth` leaves out the surges below it, in both
+  intervals. A branch is listed if the lower bound on that reaches the report's `Threshold`, even if
+  its parent or the total shrank.
+- **The scale** allows for unequal lengths. `PeekAndCompare(0.02, 0.25)` suits a quarter of the way
+  through an interval, and changes nothing.
+- **The choice** says whether the interval becomes the baseline: `Replace`, `Keep`, or
+  `ReplaceIfQuiet`, which does so unless a surge was listed. `EndInterval` always replaces it. A
+  lasting change is never quiet, so watch `BaselineAge`, and use `Replace` to accept a new normal.
+- **`HasBaseline`** is false until an interval has become one, and then nothing is listed.
+- **`Doubt`** is `MaxError` plus the scale times the baseline's. A branch's *margin* is `Doubt`, as
+  much again for each surge below it, and one byte. It's only sure to be listed if its own growth
+  passes `Threshold` by that margin.
+- **A refusal** ends and changes nothing. It's `ErrBaselineOff`, `ErrShare`, `ErrScale`, `ErrChoice` or
+  `ErrScaledTotalTooLarge`.
 
 ## Speed and memory
 `go test -bench Gateway` pushes 20 million requests of a busy gateway's traffic, with the defaults,
@@ -97,11 +131,14 @@ in batches of 512. On a shared machine with four cores it measured these, give o
 - **Paths of 64 bytes or more are slower.** The longest and deepest took about 0.6 µs each, and a
   flood of unique 500-byte paths held 12 MB.
 - **Whatever the traffic,** the counters take at most about `Budget` × (`MaxPathBytes` + 220) bytes,
-  which is 12 MB with the defaults. A finder keeps its memory from one interval to the next.
+  which is 12 MB with the defaults. That includes any baseline's. A finder keeps its memory from one
+  interval to the next.
 - **The queue** adds up to 0.45 MB with usual paths, whatever the budget. Hostile ones took it to
   1.8 MB, or 6 MB with a `MaxDepth` of 256. Go also pools about 35 KB for each goroutine that's adding.
 - **A report** holds up `Add` while it's made, and needs working memory for the heavy branches until
   it returns. It took 30 µs for that load, and 1.3 ms with a share of a millionth.
+- **A comparison** does the same. With its report it took 0.2 ms for that load, and 3.5 ms with a
+  share of a millionth. At that share, hostile paths took 30 ms, or 0.2 s with a `MaxDepth` of 256.
 
 ## What's proved
 These hold for the Stet calls that Go makes, for any options, any requests and any hash key, even
@@ -114,7 +151,7 @@ one under which every path collides. `stet prove --list-claims` lists the claims
   a path isn't in the text. Then nothing changes. Options are refused just if they're out of range.
 - The grand total and `Truncated` are exact, and the threshold is the share of the total.
 
-**Bounds**
+**Bounds.** With `KeepBaseline`, the budget here is an interval's half.
 - A branch's true total lies between its bounds, whether they come from a report or from `Bounds`.
 - For a branch within `MaxDepth` and `MaxPathBytes` they're at most `MaxError` apart. That's at most
   2 × `MaxDepth` × total ÷ `Budget`, which is 0.2% of the total with the defaults.
@@ -122,8 +159,9 @@ one under which every path collides. `stet prove --list-claims` lists the claims
   had any bytes are no more than the budget.
 
 **Memory**
-- There are never more counters stored than the budget, and `Counters` is how many there are. No
-  counter or stored path is for a branch that's too deep or too long.
+- There are never more counters stored than the budget, in the interval and its baseline together,
+  and `Counters` and `BaselineCounters` are how many there are. No counter or stored path is for a
+  branch that's too deep or too long.
 - Long paths are stored with no gaps between them, in at most `Budget` × (`MaxPathBytes` + 1) bytes.
 
 **Spots.** Here a branch's *doubt* is `MaxError` × (1 + the number of spots below it).
@@ -134,9 +172,27 @@ one under which every path collides. `stet prove --list-claims` lists the claims
   plus its doubt.
 - No spot is listed twice, and they're in order of `Own.Lower`, highest first, and then by path.
 
+**The baseline**
+- It's all of the requests of one ended interval, and only the end of an interval touches it. Then
+  it's replaced just if the choice says so, and otherwise only its age changes, by 1.
+- A comparison is refused just if the option is off, or the scale takes the baseline's total past the
+  largest. It changes nothing, and says that there's no baseline just if there's none.
+- `BaselineTotal` is exact, and `Doubt` is as defined above, rounded up.
+
+**Surges**
+- A surge's true bytes in each interval, its growth and its own growth lie between their bounds, even
+  where the baseline folded it away. Its growth and own growth both reach the threshold. So nothing
+  that didn't grow is a surge, and no parent is blamed for a listed child's growth.
+- Its `OwnGrowth` bounds are at most its margin apart, and its `Growth` bounds at most `Doubt` + 1. If
+  `Doubt` is 0, they're the true values rounded down and up.
+- A branch that's within `MaxDepth` and `MaxPathBytes` is listed if its own growth reaches `Threshold`
+  plus its margin, and no branch beyond those limits is.
+- No surge is listed twice, and they're in order of `OwnGrowth.Lower`, highest first, and then by path.
+
 **Stopping**
-- No index, sum or conversion can go out of range, and each call that counts or reports comes to an
-  end. The one panic is for a finder that would store over a billion counters.
+- No index, sum or conversion can go out of range, except a baseline's age after 2^63 intervals. Each
+  call that counts, reports or compares comes to an end. The one other panic is for a finder that
+  would store over a billion counters.
 
 ### Where the proofs stop
 - They begin at the exported Stet calls, so nothing in Go is proved. Go cuts a long path off one byte
@@ -151,7 +207,9 @@ one under which every path collides. `stet prove --list-claims` lists the claims
 - The Go package: packing paths, passing values in and out, its defaults, its queue and locks, its own
   check that a batch's bytes fit, that each batch lands in one interval when goroutines race, and that
   running out of memory gives an error and not a crash. `EndInterval` is two proved calls, one to
-  report and one to start again, and Go's lock keeps batches from coming between them.
+  report and one to start again, and Go's lock keeps batches from coming between them. The same goes
+  for a comparison and its report. Go also checks and rounds the share and the scale, checks the
+  choice, and tells the library whether the interval was quiet.
 - Memory in bytes, including the parcels' and what a report leaves behind.
 - That each finder has a hash key of its own.
 - Which reason a refusal gives, and that the upper bound of a branch that's too deep or too long is no
@@ -159,17 +217,18 @@ one under which every path collides. `stet prove --list-claims` lists the claims
 - That the library's answers are the very ones of the plain finder in plain/, and so don't depend on
   the hash key or on how requests are batched. The tests include colliding hashes and folds of
   thousands of counters. The plain finder is proved to keep the same rules on bounds, the budget and
-  spots, but its exact counts are only tested.
+  spots, but its exact counts, its baseline and its surges are only tested.
 
 ## Where things are
 | Place | What's there |
 |-|-|
 | hotspot.stet | The exported calls, and their claims |
-| core/truth.stet | What the claims mean by a true total, a fair spot and a missed branch |
+| core/truth.stet | What the claims mean by a true total, a fair spot or surge, and a missed branch |
 | core/batch.stet, spelling.stet | Cutting requests down to size, and hashing their branches |
 | core/tree.stet, tree/ | The counters: counting, folding, and choosing the spots |
+| core/baseline.stet, growth.stet | The interval that's kept, and choosing the surges |
 | core/index.stet, texts.stet, cutoff.stet | The tree's hash table, its long paths, and where a fold cuts |
 | core/model.stet, proofs/ | What the tree stands for, and the lemmas. None of it is compiled |
 | plain/ | The plain finder. Read this first to see what the answers should be |
 | hosts/go | The Go package. queue.go has how goroutines share a finder |
-| NOTES.md | The open questions |
+| NOTES.md | The rules that must always hold, and some smaller ones |
