@@ -5,29 +5,34 @@ None.
 
 ## Rules that must always hold
 1. A branch's true total lies between its reported bounds.
-2. The grand total is exact.
+2. The grand total is exact, and so is the number of requests, including those of 0 bytes.
 3. There are never more counters than the budget, in the interval and its baseline together, and the
    options alone limit memory, whatever paths have come and whatever reports were made.
 4. A parent is never blamed for traffic that's already assigned to a reported child.
 5. The bounds are narrow enough to use, and a branch that's heavy beyond their doubt is never missed.
 6. A batch counts once and whole, in one interval, or is refused and changes nothing.
-7. No path or byte count can make a call panic or loop forever.
+7. No path, byte count or charge can make a call panic or loop forever.
 8. A surge's true growth and own growth lie between their bounds, even where the baseline folded it
    away. So nothing that didn't grow is a surge, and no parent is blamed for a listed child's growth.
 9. Bounds on own growth are at most the branch's margin apart, and a branch within the limits whose
    own growth reaches the threshold plus its margin is always listed.
 10. A baseline is exactly one ended interval, with its batches whole, and never changes until it's
     replaced. A comparison that's refused ends and changes nothing.
+11. Each request that's counted bears the charge exactly once, in the total and in every branch that
+    it's under, however the requests were batched. Every figure in bytes is in that weight.
 
 ## Other rules that a user would notice
 - A branch is listed only if its *lower* bound reaches the threshold, and there's no list of those
   that may be heavy. The bytes of one that's left out go to an ancestor, so a folder or the root can
   be listed for a file that's only just heavy. The same goes for growth.
-- One negative count refuses its whole batch. That includes the -1 of an unknown `ContentLength`.
+- One negative count refuses its whole batch. That includes the -1 of an unknown `ContentLength`,
+  even if the charge would make up for it.
+- A charge has no upper limit. A batch is refused if its bytes and charges together would take the
+  total past 2^63 - 1, so with a huge charge even requests of 0 bytes can be.
 - A slash at the end makes a branch of its own: "/a/" is a child of "/a". Likewise "/" is the home
   page, and not the root. A path needn't begin with a slash, so "host/a" is under "host".
 - A path may hold any bytes. It's never refused for its spelling, its length or its depth.
-- A request of 0 bytes is accepted, and takes no counter.
+- A request of 0 bytes is accepted. It takes counters only if there's a charge.
 - The threshold is the share of the total, rounded up, and at least 1 byte. A branch that has exactly
   that is heavy. A share is from one millionth to 1, and is rounded to the nearest millionth.
 - Spots are in order of the lower bound on their own bytes, highest first, and then by path.
