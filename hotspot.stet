@@ -33,6 +33,9 @@ export const spare_text = spelling.head_size
 
 // Counts the traffic of the current interval.
 pub type Finder {
+  // The number of requests so far, including those of 0 bytes.
+  requests: Int = 0,
+
   // All the bytes so far, and those of requests whose paths went out of reach.
   total: Int = 0,
   truncated: Int = 0,
@@ -50,7 +53,8 @@ pub type Finder {
 } where total >= 0
   claim @tree.is_valid() and @batch.key == @tree.key and @batch.reach == @tree.limits.reach
 
-  // The grand total is exact, and so is the part of it that went out of reach.
+  // The number of requests is exact, as are the grand total and its part that went out of reach.
+  claim @requests == @tree.model.history.size
   claim @total == all_bytes(@tree.model.history)
   claim @truncated == terms.truncated_bytes(@tree.model.history, @tree.limits.reach)
 
@@ -110,7 +114,8 @@ spec fn is_true_of(report: Report, finder: Finder, share: Share) -> Bool {
     max_error: report.max_error,
   }
 
-  report.total == all_bytes(requests)
+  report.requests == requests.size
+    and report.total == all_bytes(requests)
     and report.threshold == max(1, (report.total * share).ceil_div(1_000_000))
     and report.truncated == terms.truncated_bytes(requests, limits.reach)
     and report.counters == finder.tree.stored_counters()
@@ -160,6 +165,7 @@ export fn Finder.add(edit self, batch: [Request]) fails Refusal {
 
   proof valid_tree_keeps_the_rules(@tree)
   @total += checked_sum(batch, Int.max_value() - @total)
+  @requests += batch.size
   var done: Size = 0
   while done < batch.size {
     invariant done <= batch.size and @tree.model.history == old @tree.model.history + batch[..done]
@@ -247,6 +253,7 @@ export fn Finder.add_parcel(edit self, parcel: Parcel) fails Refusal {
   @tree.add(parcel.batch)
   proof valid_tree_keeps_the_rules(@tree)
   proof truth.truncated_is_part(@tree.model.history, @tree.limits.reach)
+  @requests += parcel.batch.size
   @total += parcel.total
   @truncated += parcel.batch.truncated
 }
@@ -285,6 +292,7 @@ export fn Finder.report(self, share: Share) -> Report {
 
   threshold = @threshold(share)
   Report {
+    requests: @requests,
     total: @total,
     threshold,
     max_error: @tree.max_error,
@@ -357,6 +365,6 @@ export fn Finder.start_interval(edit self, choice: Choice = :replace, is_quiet: 
     @baseline = Baseline.new(replace(edit @tree, fresh), @total)
   }
 
-  (@total, @truncated) = (0, 0)
+  (@requests, @total, @truncated) = (0, 0, 0)
   @tree.clear()
 }

@@ -46,13 +46,41 @@ test "a report leaves the interval open, and ending it starts the next from noth
   finder.add([request("/a/x", 95), request("/b/1/2/3/4", 6)])
   all = Bounds { lower: 95, upper: 95 }
   spots: List<Spot> = [Spot { path: "/a/x".bytes, total: all, own: all }]
-  expected = Report { total: 101, threshold: 11, max_error: 0, truncated: 6, counters: 7, spots }
+  expected = Report {
+    requests: 2,
+    total: 101,
+    threshold: 11,
+    max_error: 0,
+    truncated: 6,
+    counters: 7,
+    spots,
+  }
+
   expect finder.report(tenth) == expected
   expect finder.bounds("/a") == all
   expect finder.end_interval(tenth) == expected
 
-  expect finder.report(tenth)
-    == Report { total: 0, threshold: 1, max_error: 0, truncated: 0, counters: 1, spots: [] }
+  expect finder.report(tenth) == Report {
+    requests: 0,
+    total: 0,
+    threshold: 1,
+    max_error: 0,
+    truncated: 0,
+    counters: 1,
+    spots: [],
+  }
+}
+
+test "requests of 0 bytes are among a report's requests, and refused ones aren't" {
+  var finder = Finder.new(roomy)
+  var parcel = finder.new_parcel()
+  parcel.fill("/a/", [PackedRequest { path_size: 2, bytes: 0 }])
+  finder.add_parcel(parcel)
+  finder.add(List.filled(600, request("/a", 0)))
+  expect finder.add([request("/a", 0), request("/a", -1)]) fails :negative_bytes(1)
+
+  report = finder.report(tenth)
+  expect report.requests == 601 and report.total == 0 and report.counters == 1
 }
 
 test "a branch with exactly the share is heavy" {

@@ -93,6 +93,9 @@ pub data Spot {
 }
 
 pub data Report {
+  // The number of requests in the interval, including those of 0 bytes.
+  requests: Int,
+
   // All the bytes in the interval.
   total: Int,
 

@@ -16,7 +16,8 @@ import ./tally { Tally }
 // Everything that a report promises about the requests that `counted` has been given.
 spec fn is_true_of(report: Report, counted: Tally, share: Share) -> Bool {
   limits = counted.limits
-  report.total == counted.history.sum(request => request.bytes)
+  report.requests == counted.history.size
+    and report.total == counted.history.sum(request => request.bytes)
     and report.threshold == max(1, (report.total * share).ceil_div(1_000_000))
     and report.counters == 1 + counted.counters.size
     and report.counters <= limits.budget
@@ -88,6 +89,7 @@ pub fn Finder.report(self, share: Share) -> Report {
   proof tally.error_is_small(@tally)
   threshold = threshold_for(@tally.total, share)
   Report {
+    requests: @tally.requests,
     total: @tally.total,
     threshold,
     max_error: @tally.max_error,

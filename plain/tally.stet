@@ -22,6 +22,9 @@ pub type Counters = Map<List<u8>, Bounds>
 pub type Tally {
   pub readonly limits: Limits,
 
+  // The number of requests, including those of 0 bytes.
+  pub readonly requests: Int = 0,
+
   // The root's counter, which is exact.
   pub readonly total: Int = 0,
 
@@ -38,7 +41,7 @@ pub type Tally {
   pub readonly history: ProofOnly<List<Request>> = proof_only([]),
 }
   claim every request in @history { request.bytes >= 0 }
-  claim @total == @history.sum(request => request.bytes)
+  claim @requests == @history.size and @total == @history.sum(request => request.bytes)
   claim @truncated == terms.truncated_bytes(@history, @limits.reach)
   claim 0 <= @max_error <= @total and 0 <= @truncated <= @total
 
@@ -140,6 +143,7 @@ fn Tally.record(edit self, request: Request, edit ends: List<Size>) {
         + if is_under(request.path, branch) { request.bytes } else { 0 }
   }
 
+  @requests += 1
   @history = proof_only(@history + [request])
 }
 

@@ -26,6 +26,11 @@ func oddPaths(size int) []Request {
 	return requests
 }
 
+// firstFields prints the fields that a report had in the first library.
+func firstFields(r Report) string {
+	return fmt.Sprintf("{%v %v %v %v %v %v}", r.Total, r.Threshold, r.MaxError, r.Truncated, r.Counters, r.Spots)
+}
+
 // The digests are of what the first, plain library said. However the requests are batched, every
 // counter that's listed has to be the same.
 func TestAnswersAreThoseOfThePlainLibrary(t *testing.T) {
@@ -45,7 +50,9 @@ func TestAnswersAreThoseOfThePlainLibrary(t *testing.T) {
 			for _, request := range sample.requests[len(sample.requests)-2000:] {
 				fmt.Fprint(answers, must(f.Bounds(request.Path)))
 			}
-			fmt.Fprint(answers, must(f.Peek(0.01)), must(f.EndInterval(0.000001)))
+			peeked, ended := must(f.Peek(0.01)), must(f.EndInterval(0.000001))
+			wantEqual(t, ended.Requests, int64(len(sample.requests)))
+			fmt.Fprint(answers, firstFields(peeked), " ", firstFields(ended))
 			wantEqual(t, fmt.Sprintf("%x", answers.Sum(nil)[:8]), sample.digest)
 		}
 	}

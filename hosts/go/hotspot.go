@@ -106,6 +106,7 @@ type Spot struct {
 
 // A Report describes an interval.
 type Report struct {
+	Requests  int64  // the number of requests, exactly, including those of 0 bytes
 	Total     int64  // all the bytes, exactly
 	Threshold int64  // the least Own.Lower that gets a branch listed
 	MaxError  int64  // the most that the bounds on any spot's Total are apart
@@ -421,6 +422,7 @@ func lend(pinner *runtime.Pinner, s string) C.hotspot_Bytes {
 
 func goReport(from *C.hotspot_Report) Report {
 	report := Report{
+		Requests:  int64(from.requests),
 		Total:     int64(from.total),
 		Threshold: int64(from.threshold),
 		MaxError:  int64(from.max_error),

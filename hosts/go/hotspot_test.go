@@ -49,7 +49,7 @@ func TestEveryFieldReachesGo(t *testing.T) {
 	wantEqual(t, must(f.Bounds("/t/a")), Bounds{0, 3})
 	wantEqual(t, must(f.Bounds("")), Bounds{315, 315})
 
-	want := Report{Total: 315, Threshold: 79, MaxError: 3, Truncated: 60, Counters: 4, Spots: []Spot{
+	want := Report{Requests: 5, Total: 315, Threshold: 79, MaxError: 3, Truncated: 60, Counters: 4, Spots: []Spot{
 		{"/t/\xff\x00", Bounds{200, 203}, Bounds{200, 203}},
 		{"", Bounds{315, 315}, Bounds{112, 115}},
 	}}
@@ -62,7 +62,7 @@ func TestPathsOfEverySizeArePassedWhole(t *testing.T) {
 	name := "/" + strings.Repeat("0123456789abcdefghijklmnopqrstuvwxyz!", 4)
 	for _, limit := range []int{31, 32, 40, 63, 64, 65, 512} {
 		var batch []Request
-		want := Report{Threshold: 1, Counters: 1}
+		want := Report{Requests: int64(len(name)), Threshold: 1, Counters: 1}
 		for size := len(name); size > 0; size-- {
 			bytes := int64(size)
 			batch = append(batch, Request{name[:size], bytes})

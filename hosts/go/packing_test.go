@@ -60,7 +60,9 @@ func TestAnyBatchReachesTheLibraryWhole(t *testing.T) {
 
 		report := must(f.Peek(1))
 		report.Spots = nil
-		wantEqual(t, report, Report{Total: totals[""], Threshold: totals[""], Truncated: truncated, Counters: len(totals)})
+		wantEqual(t, report, Report{
+			Requests: int64(len(requests)), Total: totals[""], Threshold: totals[""], Truncated: truncated, Counters: len(totals),
+		})
 		for branch, exact := range totals {
 			if bounds := must(f.Bounds(branch)); bounds != (Bounds{exact, exact}) {
 				t.Fatalf("with seed %d, %q has %v and not %d", seed, branch, bounds, exact)
