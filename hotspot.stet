@@ -10,8 +10,8 @@ import ./core/batch { Batch, most_requests }
 import ./core/spelling { HashKey }
 import ./core/paths { Reach, is_under }
 import ./core/terms {
-  Bounds, Choice, Comparison, ComparisonRefusal, InvalidOption, Limits, Options, PackedRequest,
-  Refusal, Report, Request, Scale, Share,
+  Bounds, Charge, Choice, Comparison, ComparisonRefusal, InvalidOption, Limits, Options,
+  PackedRequest, Refusal, Report, Request, Scale, Share,
 }
 import ./core/tree { Tree, valid_tree_keeps_the_rules }
 import ./core/truth { Standard, all_bytes, bytes_under, is_outside }
@@ -40,6 +40,9 @@ pub type Finder {
   total: Int = 0,
   truncated: Int = 0,
   tree: Tree,
+
+  // What each request weighs on top of its bytes. All the other counts of bytes include it.
+  charge: Charge,
 
   // Scratch space for `add`.
   batch: Batch,
@@ -70,12 +73,13 @@ pub type Finder {
       and @tree.key == old @tree.key
       and @keeps_baseline == old @keeps_baseline
       and @budget == old @budget
+      and @charge == old @charge
   }
 
   // Only the end of an interval touches the baseline.
   claim every method except [start_interval] { identical(@baseline, old @baseline) }
 
-// Every request that this interval has accepted, in order.
+// Every request that this interval has accepted, in order, with the charge added to its bytes.
 spec fn Finder.history(self) -> [Request] { @tree.model.history }
 
 // These hold of a finder whatever it has been given.
@@ -129,69 +133,81 @@ export fn Finder.new(options: Options) -> Finder fails InvalidOption {
   claim succeeds
     == (1 <= options.max_depth <= 256
       and options.max_path_bytes >= 1
+      and options.charge >= 0
       and options.budget >= (if options.keeps_baseline { 4 } else { 2 }) * options.max_depth)
   claim if succeeds {
     result.total == 0
       and result.history().is_empty()
       and result.baseline is none
       and result.keeps_baseline == options.keeps_baseline
+      and result.charge == options.charge
       and result.budget == options.budget
       and result.tree.limits.budget == options.budget / (if options.keeps_baseline { 2 } else { 1 })
       and result.tree.limits.reach.max_depth == options.max_depth
       and result.tree.limits.reach.max_path_bytes == options.max_path_bytes
   }
 
-  Options { max_depth, max_path_bytes, keeps_baseline, .. } = options
+  Options { max_depth, max_path_bytes, keeps_baseline, charge, .. } = options
   budget = if keeps_baseline { options.budget / 2 } else { options.budget }
   if not 1 <= max_depth <= deepest_level { fail :max_depth }
   if max_path_bytes < 1 { fail :max_path_bytes }
   if budget < 2 * max_depth { fail :budget }
+  if charge < 0 { fail :charge }
 
   limits = Limits { budget, reach: Reach { max_depth, max_path_bytes } }
   tree = Tree.new(limits, HashKey.random())
-  Finder { batch: tree.new_batch(), tree, keeps_baseline, budget: proof_only(options.budget) }
+  Finder {
+    batch: tree.new_batch(),
+    tree,
+    charge,
+    keeps_baseline,
+    budget: proof_only(options.budget),
+  }
 }
 
 // Counts all of a batch, or fails and counts none of it.
 export fn Finder.add(edit self, batch: [Request]) fails Refusal {
   claim terminates
-  claim succeeds == terms.fits(batch, Int.max_value() - old @total)
-  claim if succeeds { @total == old @total + batch.sum(request => request.bytes) }
+  claim succeeds == terms.fits(batch, @charge, Int.max_value() - old @total)
   claim if succeeds {
-    @history() == (old self).history() + batch
+    @total == old @total + batch.sum(request => request.bytes + @charge)
+  }
+
+  claim if succeeds {
+    terms.is_added(@history(), (old self).history(), batch, @charge)
   } else {
     identical(self, old self)
   }
 
   proof valid_tree_keeps_the_rules(@tree)
-  @total += checked_sum(batch, Int.max_value() - @total)
+  @total += checked_sum(batch, @charge, Int.max_value() - @total)
   @requests += batch.size
   var done: Size = 0
   while done < batch.size {
-    invariant done <= batch.size and @tree.model.history == old @tree.model.history + batch[..done]
+    invariant done <= batch.size
+      and terms.is_added(@tree.model.history, old @tree.model.history, batch[..done], @charge)
     invariant @tree.is_valid() and @batch.key == @tree.key and @batch.reach == @tree.limits.reach
     invariant @truncated == terms.truncated_bytes(@tree.model.history, @tree.limits.reach)
 
-    done += @batch.fill(batch[done..])
-    prove all_bytes(batch[..done]) <= all_bytes(batch)
+    done += @batch.fill(batch[done..], @charge)
     @tree.add(@batch)
     proof truth.truncated_is_part(@tree.model.history, @tree.limits.reach)
     @truncated += @batch.truncated
   }
 }
 
-fn checked_sum(batch: [Request], room: Int) -> Int fails Refusal {
+fn checked_sum(batch: [Request], charge: Charge, room: Int) -> Int fails Refusal {
   require room >= 0
-  claim succeeds == terms.fits(batch, room)
+  claim succeeds == terms.fits(batch, charge, room)
   claim if succeeds {
-    result == batch.sum(request => request.bytes) and 0 <= result <= room
+    result == batch.sum(request => request.bytes + charge) and 0 <= result <= room
   }
 
   var sum = 0
   for at, request in batch {
     if request.bytes < 0 { fail :negative_bytes(at) }
-    if request.bytes > room - sum { fail :total_too_large }
-    sum += request.bytes
+    if request.bytes > room - sum - charge { fail :total_too_large }
+    sum += request.bytes + charge
   }
 
   sum
@@ -199,14 +215,14 @@ fn checked_sum(batch: [Request], room: Int) -> Int fails Refusal {
 
 // Requests that are ready for one finder to count. Filling a parcel doesn't touch the finder, so
 // other threads can do that while it's busy.
-pub type Parcel { total: Int = 0, batch: Batch } where total >= 0
+pub type Parcel { total: Int = 0, charge: Charge, batch: Batch } where total >= 0
   claim @batch.is_filled() and @total == @batch.requests.sum(request => request.bytes)
 
 export fn Finder.new_parcel(self) -> Parcel {
-  claim result.batch.requests.size == 0
+  claim result.batch.requests.size == 0 and result.charge == @charge
   claim result.batch.key == @tree.key and result.batch.reach == @tree.limits.reach
 
-  Parcel { batch: @tree.new_batch() }
+  Parcel { charge: @charge, batch: @tree.new_batch() }
 }
 
 // Replaces the contents, or fails and leaves them. `text` has the requests' paths in order, each
@@ -215,35 +231,36 @@ export fn Finder.new_parcel(self) -> Parcel {
 export fn Parcel.fill(edit self, text: [u8], requests: [PackedRequest]) fails Refusal {
   require requests.size <= parcel_size
   claim terminates
-  claim succeeds == batch.are_ready(text, requests)
-  claim if succeeds { terms.are_unpacked(@batch.requests, text, requests) }
-  claim if succeeds { @total == requests.sum(request => request.bytes) }
+  claim succeeds == batch.are_ready(text, requests, @charge)
+  claim if succeeds { terms.are_unpacked(@batch.requests, text, requests, @charge) }
+  claim if succeeds { @total == requests.sum(request => request.bytes + @charge) }
   claim if fails { identical(self, old self) }
-  claim @batch.key == old @batch.key and @batch.reach == old @batch.reach
+  claim @batch.key == old @batch.key and @batch.reach == old @batch.reach and @charge == old @charge
 
   var total = 0, start = 0
   for at, request in requests {
     invariant start == terms.path_start(requests, at) and 0 <= start <= text.size + 1
-    invariant total == requests[..at].sum(request => request.bytes) and total >= 0
+    invariant total == requests[..at].sum(request => request.bytes + @charge) and total >= 0
 
     if request.bytes < 0 { fail :negative_bytes(at) }
-    if request.bytes > Int.max_value() - total { fail :total_too_large }
+    if request.bytes > Int.max_value() - total - @charge { fail :total_too_large }
     if not 0 <= request.path_size <= text.size - start { fail :path_outside_text(at) }
-    total += request.bytes
+    total += request.bytes + @charge
     start += request.path_size + 1
   }
 
-  @batch.fill_packed(text, requests)
+  @batch.fill_packed(text, requests, @charge)
   @total = total
   prove every n in 0..=requests.size {
     @batch.requests[..n].sum(request => request.bytes)
-      == requests[..n].sum(request => request.bytes)
+      == requests[..n].sum(request => request.bytes + @charge)
   }
 }
 
 // Counts all of a parcel that this finder made, or fails and counts none of it.
 export fn Finder.add_parcel(edit self, parcel: Parcel) fails Refusal {
   require parcel.batch.key == @tree.key, parcel.batch.reach == @tree.limits.reach
+  require parcel.charge == @charge
   claim terminates
   claim if succeeds { @history() == (old self).history() + parcel.batch.requests }
   claim succeeds == (parcel.total <= Int.max_value() - old @total)

@@ -31,6 +31,7 @@ test "an option that's out of range is named" {
   expect Finder.new(Options { ..roomy, budget: each(7, 0, Int.min_value()) }) fails :budget
   expect Finder.new(Options { ..roomy, max_path_bytes: 0 }) fails :max_path_bytes
   expect Finder.new(Options { ..roomy, max_depth: each(0, 257, Int.max_value()) }) fails :max_depth
+  expect Finder.new(Options { ..roomy, charge: each(-1, Int.min_value()) }) fails :charge
   _ = Finder.new(Options { ..roomy, budget: 8 })
 }
 
@@ -129,6 +130,44 @@ test "a parcel refuses a path that isn't in its text, and keeps what it had" {
   expect parcel.fill("/b//c", [first, second]) fails :path_outside_text(1)
   finder.add_parcel(parcel)
   expect finder.bounds("/a") == Bounds { lower: 5, upper: 5 } and finder.report(tenth).total == 5
+}
+
+test "a charge doesn't make up for a negative count" {
+  var finder = Finder.new(Options { ..roomy, charge: each(1, 100) })
+  var parcel = finder.new_parcel()
+  expect finder.add([request("/a", 0), request("/a", -1)]) fails :negative_bytes(1)
+  expect parcel.fill("/a/", [PackedRequest { path_size: 2, bytes: -1 }]) fails :negative_bytes(0)
+}
+
+test "charges may take the total up to the largest, and not past it" {
+  var finder = Finder.new(Options { ..roomy, charge: Int.max_value() })
+  var parcel = finder.new_parcel()
+  empty = PackedRequest { path_size: 2, bytes: 0 }
+  expect finder.add([request("/a", each(1, Int.max_value()))]) fails :total_too_large
+  expect finder.add([request("/a", 0), request("/a", 0)]) fails :total_too_large
+  expect parcel.fill("/a/", [PackedRequest { ..empty, bytes: 1 }]) fails :total_too_large
+  expect parcel.fill("/a//a/", [empty, empty]) fails :total_too_large
+
+  parcel.fill("/a/", [empty])
+  finder.add_parcel(parcel)
+  expect finder.add_parcel(parcel) fails :total_too_large
+  expect finder.report(tenth).requests == 1 and finder.report(tenth).total == Int.max_value()
+}
+
+test "a charge gives the answers of requests that are that much larger" (
+  small: SmallLimits,
+  charge: u8,
+  hits: List<Hit>,
+) {
+  Limits { budget, reach } = small.limits()
+  options = Options { budget, max_depth: reach.max_depth, max_path_bytes: reach.max_path_bytes }
+  var charged = Finder.new(Options { ..options, charge }), larger = Finder.new(options)
+  for hit in hits {
+    charged.add([request(hit.path(), hit.bytes)])
+    larger.add([request(hit.path(), Int(hit.bytes) + charge)])
+  }
+
+  expect charged.report(1) == larger.report(1)
 }
 
 const comparing = Options { ..roomy, keeps_baseline: true }
@@ -237,7 +276,8 @@ test "so do tangled paths, over several intervals and with batches that are refu
   most_bytes = [2, 1000, Int.max_value() / 100][rng.below(3)]
   paths = tangled_paths(seed, 200)
 
-  var pair = Pair(Options { budget, max_depth, max_path_bytes })
+  charge = each(0, [1, 2000, Int.max_value() / 500][seed % 3])
+  var pair = Pair(Options { budget, max_depth, max_path_bytes, charge })
   var parcel = pair.fast.new_parcel()
   for _ in 0..8 {
     var batch = List.filled_by(rng.below([5, 100, 600][rng.below(3)]), _ => {
@@ -267,8 +307,8 @@ test "so do comparisons, however each interval is ended" (
 ) {
   Limits { budget, reach } = small.limits()
   Reach { max_depth, max_path_bytes } = reach
-  var pair =
-    Pair(Options { budget: 2 * budget + 1, max_depth, max_path_bytes, keeps_baseline: true })
+  options = Options { budget: 2 * budget + 1, max_depth, max_path_bytes, keeps_baseline: true }
+  var pair = Pair(Options { ..options, charge: each(0, 3) })
   for Interval { hits, choice } in intervals {
     for hit in hits { pair.add([request(hit.path(), hit.bytes)]) }
     expect pair.fast.compare(1, 333_333) == pair.slow.compare(1, 333_333)

@@ -12,7 +12,7 @@ fn count(limits: Limits, requests: [Request]) -> (Tree, Tally) {
   var tree = Tree.new(limits, key), tally = Tally.new(limits)
   var batch = tree.new_batch(), rest = requests
   while rest.size > 0 {
-    rest = rest[batch.fill(rest)..]
+    rest = rest[batch.fill(rest, charge: 0)..]
     tree.add(batch)
   }
 

@@ -8,14 +8,18 @@ import ./index { row_size }
 import ./paths { Reach, branch_at, depth_of, is_cut, is_under }
 import ./room { make_room }
 import ./spelling { HashKey, Hasher, Head, head_size, is_head_of }
-import ./terms { PackedRequest, Request, fits, is_unpacked, lies_in, path_start, truncated_bytes }
+import ./terms {
+  Charge, PackedRequest, Request, are_charged, fits, is_unpacked, lies_in, path_start,
+  truncated_bytes,
+}
 
 // A batch takes no more requests than this, and `fill` takes no more once it has this much text.
 pub const most_requests = 512
 const most_text = 32_768
 
 // Each request is cut down to its deepest branch that can have a counter. Those without one, or
-// without any bytes, have a depth of 0.
+// without any bytes, have a depth of 0. The charge is added as a request goes in, so from here on a
+// request's bytes include it.
 //
 // The lists keep their memory from one use to the next, and may be longer than `size`.
 pub type Batch {
@@ -42,7 +46,7 @@ pub type Batch {
   // The greatest of the depths.
   pub readonly depth: Size = 0,
 
-  // The requests as they were given. They're only there for the claims, and take no memory.
+  // The requests, with their charges. They're only there for the claims, and take no memory.
   pub readonly requests: ProofOnly<List<Request>> = proof_only([]),
 }
 
@@ -150,9 +154,10 @@ pub inline fn Batch.long_path(self, i: Size) -> [u8]? {
 
 // Replaces the contents with the first few of `requests`, and returns how many it took. The caller
 // has checked their byte counts.
-pub fn Batch.fill(edit self, requests: [Request]) -> Size {
-  proved require fits(requests, Int.max_value())
-  claim min(1, requests.size) <= result <= requests.size and @requests == requests[..result]
+pub fn Batch.fill(edit self, requests: [Request], charge: Charge) -> Size {
+  proved require fits(requests, charge, Int.max_value())
+  claim min(1, requests.size) <= result <= requests.size
+  claim are_charged(@requests, requests[..result], charge)
   claim @is_filled() and @reach == old @reach and @key == old @key
 
   @start(min(requests.size, most_requests))
@@ -160,11 +165,11 @@ pub fn Batch.fill(edit self, requests: [Request]) -> Size {
   for i, request in requests[..@size] {
     invariant taken == @size
     invariant @is_partly_filled()
-      and @requests == requests[..i]
+      and are_charged(@requests, requests[..i], charge)
       and @size == min(requests.size, most_requests)
     invariant @reach == old @reach and @key == old @key
 
-    @put(i, request.path, request.bytes)
+    @put(i, request.path, request.bytes + charge)
     if @long_text.size >= most_text {
       taken = i + 1
       break
@@ -178,32 +183,34 @@ pub fn Batch.fill(edit self, requests: [Request]) -> Size {
 // Replaces the contents with requests whose paths lie in `text`, each followed by a slash. It's
 // quickest if there's a head's worth of spare bytes after them. The caller has checked their byte
 // counts.
-pub fn Batch.fill_packed(edit self, text: [u8], requests: [PackedRequest]) {
+pub fn Batch.fill_packed(edit self, text: [u8], requests: [PackedRequest], charge: Charge) {
   require requests.size <= most_requests
-  proved require are_ready(text, requests)
-  claim @is_filled() and terms.are_unpacked(@requests, text, requests)
+  proved require are_ready(text, requests, charge)
+  claim @is_filled() and terms.are_unpacked(@requests, text, requests, charge)
   claim @reach == old @reach and @key == old @key
 
   @start(requests.size)
   var i: Size = 0, at: Size = 0
   loop {
-    invariant @has_unpacked(text, requests, i, at) and @reach == old @reach and @key == old @key
+    invariant @has_unpacked(text, requests, charge, i, at)
+      and @reach == old @reach
+      and @key == old @key
     decreases requests.size - i
 
-    (i, at) = @put_usual(text, requests, i, at)
+    (i, at) = @put_usual(text, requests, charge, i, at)
     request = requests.get(i) else break
-    proof bytes_fit(self, text, requests, i, at)
-    @put(i, text[at..][..request.path_size], request.bytes)
+    proof bytes_fit(self, text, requests, charge, i, at)
+    @put(i, text[at..][..request.path_size], request.bytes + charge)
     (i, at) = (i + 1, at + request.path_size + 1)
   }
 
   @finish(@size)
 }
 
-// True if each request's path lies in the text, and their bytes fit.
-pub spec fn are_ready(text: [u8], requests: [PackedRequest]) -> Bool {
+// True if each request's path lies in the text, and their bytes and charges fit.
+pub spec fn are_ready(text: [u8], requests: [PackedRequest], charge: Int) -> Bool {
   (every i in 0..requests.size { lies_in(text, requests, i) and requests[i].bytes >= 0 })
-    and requests.sum(request => request.bytes) <= Int.max_value()
+    and requests.sum(request => request.bytes + charge) <= Int.max_value()
 }
 
 // Ends the filling, after `size` requests.
@@ -238,21 +245,23 @@ simd fn Batch.put_usual(
   edit self,
   text: [u8],
   requests: [PackedRequest],
+  charge: Charge,
   first: Size,
   start: Size,
 ) -> (Size, Size) {
   // This takes the guards out of the loop.
   require requests.size <= @heads.size, requests.size <= @bytes.size, requests.size <= @depths.size
-  proved require are_ready(text, requests) and @has_unpacked(text, requests, first, start)
+  proved require are_ready(text, requests, charge)
+    and @has_unpacked(text, requests, charge, first, start)
   claim result.0 >= first
-    and @has_unpacked(text, requests, result.0, result.1)
+    and @has_unpacked(text, requests, charge, result.0, result.1)
     and @reach == old @reach
     and @key == old @key
 
   longest = u64(min(@reach.max_path_bytes, head_size - 1))
   var at = start
   for i in first..requests.size {
-    PackedRequest { path_size: size, bytes: count } = requests[i]
+    (size, count) = (requests[i].path_size, requests[i].bytes + charge)
     if u64.wrap(size) > longest or count == 0 or at > text.size - head_size { return (i, at) }
 
     head = text[at..at + head_size]
@@ -302,7 +311,7 @@ simd fn Batch.put(edit self, i: Size, path: [u8], bytes: Int) {
   proved require bytes >= 0 and @truncated + bytes <= Int.max_value()
   claim @is_partly_filled() and @follows(old self, path, bytes)
 
-  // An empty response mustn't take counters from branches that have traffic.
+  // A request that weighs nothing mustn't take counters from branches that have traffic.
   (size, depth) = if bytes == 0 { (0, 0) } else { within_reach(path, @reach) }
   if size < path.size { @truncated += bytes }
   (@bytes[i], @depths[i]) = (bytes, u16(depth))

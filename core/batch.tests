@@ -2,19 +2,20 @@ import ./traffic { tangled_paths }
 
 const key = HashKey { first: 0x9e37_79b9_7f4a_7c15, second: 0xbf58_476d_1ce4_e5b9 }
 
-fn filled(requests: [Request], reach: Reach) -> Batch {
+fn filled(requests: [Request], reach: Reach, charge: Charge = 0) -> Batch {
   var batch = Batch.new(reach, key)
-  expect batch.fill(requests) == requests.size
+  expect batch.fill(requests, charge) == requests.size
   batch
 }
 
-fn packed(requests: [Request], reach: Reach) -> Batch {
+fn packed(requests: [Request], reach: Reach, charge: Charge = 0) -> Batch {
   var batch = Batch.new(reach, key)
   text = requests.flat_map(request => concat([request.path, "/"]))
-  batch.fill_packed(text, requests.map(r => PackedRequest {
-    path_size: r.path.size,
-    bytes: r.bytes,
-  }))
+  batch.fill_packed(
+    text,
+    requests.map(r => PackedRequest { path_size: r.path.size, bytes: r.bytes }),
+    charge,
+  )
 
   batch
 }
@@ -23,13 +24,15 @@ test "a batch has each path's branches, as `split` finds them" (seed: u32, depth
   reach = Reach { max_depth: 1 + depth % 24, max_path_bytes: 1 + Int(size) }
   paths = tangled_paths(seed, 40)
   requests = paths.map(path => Request { path, bytes: path.size % 5 })
-  for batch in [filled(requests, reach), packed(requests, reach)] {
+  charge = each(0, 7)
+  for batch in [filled(requests, reach, charge), packed(requests, reach, charge)] {
     var ends = List<Size>(), truncated = 0, deepest = 0
     for i, request in requests {
+      weight = request.bytes + charge
       reach.split(request.path, edit ends)
-      if (ends.last() else 0) < request.path.size { truncated += request.bytes }
-      if request.bytes == 0 { ends.clear() }
-      expect batch.bytes[i] == request.bytes and batch.depths[i] == ends.size
+      if (ends.last() else 0) < request.path.size { truncated += weight }
+      if weight == 0 { ends.clear() }
+      expect batch.bytes[i] == weight and batch.depths[i] == ends.size
       deepest = max(deepest, ends.size)
 
       text = concat([request.path[..ends.last() else 0], "/"])
@@ -59,16 +62,16 @@ test "every byte of a branch goes into its hash" {
 test "a batch takes a limited part of many requests, or of long ones" {
   var batch = Batch.new(Reach { max_depth: 1, max_path_bytes: 100_000 }, key)
   long = List.filled(20_000, u8('a'))
-  expect batch.fill(List.filled(600, Request { path: "/a".bytes, bytes: 1 })) == 512
-  expect batch.fill(List.filled(3, Request { path: long, bytes: 1 })) == 2
+  expect batch.fill(List.filled(600, Request { path: "/a".bytes, bytes: 1 }), charge: 0) == 512
+  expect batch.fill(List.filled(3, Request { path: long, bytes: 1 }), charge: 0) == 2
 }
 
 test "a huge path is let go of when the batch is next filled" {
   var batch = Batch.new(Reach { max_depth: 1, max_path_bytes: Int.max_value() }, key)
   huge = List.filled(200_000, u8('a'))
-  _ = batch.fill([Request { path: huge, bytes: 1 }])
+  _ = batch.fill([Request { path: huge, bytes: 1 }], charge: 0)
   expect batch.long_path(0)?.size == huge.size + 1
 
-  _ = batch.fill([Request { path: "/a".bytes, bytes: 1 }])
+  _ = batch.fill([Request { path: "/a".bytes, bytes: 1 }], charge: 0)
   expect batch.long_text.is_empty() and not batch.has_long_paths()
 }

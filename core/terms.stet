@@ -12,6 +12,9 @@ pub const whole_scale = 1_000_000
 pub const largest_scale = 1000 * whole_scale
 pub type Scale = Int where 1 <= it <= largest_scale
 
+// The bytes that each request weighs on top of its own.
+pub type Charge = Int where it >= 0
+
 pub data Options {
   // The most counters that there may be, including the root's. It's at least twice `max_depth`,
   // or four times with a baseline.
@@ -25,12 +28,28 @@ pub data Options {
 
   // If this is true, one ended interval is kept to compare others with. It takes half the budget.
   keeps_baseline: Bool = false,
+
+  // Each request weighs its bytes plus this, which is at least 0. Every answer that's in bytes is
+  // in that weight.
+  charge: Int = 0,
 }
 
-pub type InvalidOption = budget | max_depth | max_path_bytes
+pub type InvalidOption = budget | max_depth | max_path_bytes | charge
 
 // One request that the gateway served.
 pub data Request { path: [u8], bytes: Int }
+
+// True if `counted` are just the `given` requests, in order, each with the charge added once.
+pub spec fn are_charged(counted: [Request], given: [Request], charge: Int) -> Bool {
+  counted.size == given.size and every i in 0..given.size {
+    counted[i].path == given[i].path and counted[i].bytes == given[i].bytes + charge
+  }
+}
+
+// True if `after` is `before` and then a batch, with its charges.
+pub spec fn is_added(after: [Request], before: [Request], batch: [Request], charge: Int) -> Bool {
+  before.is_prefix_of(after) and are_charged(after[before.size..], batch, charge)
+}
 
 // A request whose path is passed apart from it, in a text with those of its batch.
 pub data PackedRequest { path_size: Int, bytes: Int }
@@ -47,15 +66,26 @@ pub spec fn lies_in(text: [u8], packed: [PackedRequest], i: Int) -> Bool {
     and 0 <= path_start(packed, i) <= path_start(packed, i) + packed[i].path_size <= text.size
 }
 
-// True if `requests` are just the packed ones, in order.
-pub spec fn are_unpacked(requests: [Request], text: [u8], packed: [PackedRequest]) -> Bool {
+// True if `requests` are just the packed ones, in order, each with the charge added once.
+pub spec fn are_unpacked(
+  requests: [Request],
+  text: [u8],
+  packed: [PackedRequest],
+  charge: Int,
+) -> Bool {
   requests.size == packed.size
-    and every i in 0..packed.size { is_unpacked(requests[i], text, packed, i) }
+    and every i in 0..packed.size { is_unpacked(requests[i], text, packed, i, charge) }
 }
 
-pub spec fn is_unpacked(request: Request, text: [u8], packed: [PackedRequest], i: Int) -> Bool {
+pub spec fn is_unpacked(
+  request: Request,
+  text: [u8],
+  packed: [PackedRequest],
+  i: Int,
+  charge: Int,
+) -> Bool {
   lies_in(text, packed, i)
-    and request.bytes == packed[i].bytes
+    and request.bytes == packed[i].bytes + charge
     and request.path == text[path_start(packed, i)..][..packed[i].path_size]
 }
 
@@ -67,9 +97,9 @@ pub spec fn truncated_bytes(requests: [Request], reach: Reach) -> Int {
   requests.sum(request => if reach.covers(request.path) { 0 } else { request.bytes })
 }
 
-// True if a batch has no negative count, and no more than `room` bytes in all.
-pub spec fn fits(batch: [Request], room: Int) -> Bool {
-  batch.all(request => request.bytes >= 0) and batch.sum(request => request.bytes) <= room
+// True if a batch has no negative count, and no more than `room` bytes in all with its charges.
+pub spec fn fits(batch: [Request], charge: Int, room: Int) -> Bool {
+  batch.all(request => request.bytes >= 0) and batch.sum(request => request.bytes + charge) <= room
 }
 
 // The root's counter is part of the budget. After a fold, there has to be room for a whole path.
@@ -96,7 +126,7 @@ pub data Report {
   // The number of requests in the interval, including those of 0 bytes.
   requests: Int,
 
-  // All the bytes in the interval.
+  // All the bytes in the interval, including the charges.
   total: Int,
 
   // The bytes of its own that a branch had to be sure of, to be listed.

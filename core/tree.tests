@@ -18,7 +18,7 @@ fn expect_same_counts(limits: Limits, key: HashKey, requests: [Request], step: S
   var batch = tree.new_batch()
   var rest = requests, rises = 0
   while rest.size > 0 {
-    taken = batch.fill(rest.first_items(step))
+    taken = batch.fill(rest.first_items(step), charge: 0)
     expect taken > 0
     tree.add(batch)
     if tree.max_error > tally.max_error { rises += 1 }

@@ -5,8 +5,8 @@ must only panic explicitly
 
 import ../core/paths { Reach, deepest_level, is_under }
 import ../core/terms {
-  Bounds, Choice, Comparison, ComparisonRefusal, InvalidOption, Limits, Options, Refusal, Report,
-  Request, Scale, Share, whole_scale, whole_share,
+  Bounds, Charge, Choice, Comparison, ComparisonRefusal, InvalidOption, Limits, Options, Refusal,
+  Report, Request, Scale, Share, whole_scale, whole_share,
 }
 import ../core/truth
 import ./blame
@@ -29,7 +29,7 @@ spec fn is_true_of(report: Report, counted: Tally, share: Share) -> Bool {
 }
 
 // Counts the traffic of the current interval.
-pub type Finder { tally: Tally, keeps_baseline: Bool, baseline: Baseline? = none }
+pub type Finder { tally: Tally, charge: Charge, keeps_baseline: Bool, baseline: Baseline? = none }
 
 data Baseline { tally: Tally, age: Int }
 
@@ -37,32 +37,38 @@ pub fn Finder.new(options: Options) -> Finder fails InvalidOption {
   claim succeeds
     == (1 <= options.max_depth <= 256
       and options.max_path_bytes >= 1
+      and options.charge >= 0
       and options.budget >= (if options.keeps_baseline { 4 } else { 2 }) * options.max_depth)
   claim if succeeds {
     result.tally.history.size == 0
+      and result.charge == options.charge
       and result.tally.limits.budget
         == options.budget / (if options.keeps_baseline { 2 } else { 1 })
       and result.tally.limits.reach.max_depth == options.max_depth
       and result.tally.limits.reach.max_path_bytes == options.max_path_bytes
   }
 
-  Options { budget, max_depth, max_path_bytes, keeps_baseline } = options
+  Options { budget, max_depth, max_path_bytes, keeps_baseline, charge } = options
   if not 1 <= max_depth <= deepest_level { fail :max_depth }
   if max_path_bytes < 1 { fail :max_path_bytes }
   intervals = if keeps_baseline { 2 } else { 1 }
   if budget < 2 * intervals * max_depth { fail :budget }
+  if charge < 0 { fail :charge }
   limits = Limits { budget: budget / intervals, reach: Reach { max_depth, max_path_bytes } }
-  Finder { tally: Tally.new(limits), keeps_baseline }
+  Finder { tally: Tally.new(limits), charge, keeps_baseline }
 }
 
 // Counts all of a batch, or fails and counts none of it.
 pub fn Finder.add(edit self, batch: [Request]) fails Refusal {
-  claim succeeds == terms.fits(batch, Int.max_value() - old @tally.total)
-  claim if succeeds { identical(@tally.history, old @tally.history + batch) }
-  claim if fails { identical(self, old self) }
-  claim @tally.limits == old @tally.limits
+  claim succeeds == terms.fits(batch, @charge, Int.max_value() - old @tally.total)
+  claim if succeeds {
+    terms.is_added(@tally.history, old @tally.history, batch, @charge)
+  }
 
-  @tally.add(batch)
+  claim if fails { identical(self, old self) }
+  claim @tally.limits == old @tally.limits and @charge == old @charge
+
+  @tally.add(batch, @charge)
 }
 
 // Returns bounds on the bytes that any branch has had so far in this interval.

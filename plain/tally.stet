@@ -11,7 +11,7 @@ must only panic explicitly
 part proofs/tally
 
 import ../core/paths { is_under }
-import ../core/terms { Bounds, Limits, Refusal, Request, fits }
+import ../core/terms { Bounds, Charge, Limits, Refusal, Request, fits }
 import ../core/truth { bytes_under }
 
 // The most counters that a fold keeps, apart from the root's.
@@ -37,7 +37,8 @@ pub type Tally {
   // The bytes of requests whose paths went out of reach.
   pub readonly truncated: Int = 0,
 
-  // Every request of the interval. It's only there for the claims, and takes no memory.
+  // Every request of the interval, with its charge. It's only there for the claims, and takes no
+  // memory.
   pub readonly history: ProofOnly<List<Request>> = proof_only([]),
 }
   claim every request in @history { request.bytes >= 0 }
@@ -85,30 +86,36 @@ pub proof fn error_is_small(tally: Tally) {
 }
 
 // Counts all of a batch, or fails and counts none of it.
-pub fn Tally.add(edit self, batch: [Request]) fails Refusal {
-  claim succeeds == fits(batch, Int.max_value() - old @total)
-  claim if succeeds { identical(@history, old @history + batch) } else { identical(self, old self) }
+pub fn Tally.add(edit self, batch: [Request], charge: Charge = 0) fails Refusal {
+  claim succeeds == fits(batch, charge, Int.max_value() - old @total)
+  claim if succeeds {
+    terms.is_added(@history, old @history, batch, charge)
+  } else {
+    identical(self, old self)
+  }
+
   claim @limits == old @limits
 
-  check_batch(batch, Int.max_value() - @total)
+  check_batch(batch, charge, Int.max_value() - @total)
 
   var ends = List<Size>()
   for at, request in batch {
-    invariant identical(@history, old @history + batch[..at]) and @limits == old @limits
+    invariant terms.is_added(@history, old @history, batch[..at], charge) and @limits == old @limits
+    invariant @total == old @total + batch[..at].sum(request => request.bytes + charge)
 
-    @record(request, edit ends)
+    @record(Request { ..request, bytes: request.bytes + charge }, edit ends)
   }
 }
 
-fn check_batch(batch: [Request], room: Int) fails Refusal {
+fn check_batch(batch: [Request], charge: Charge, room: Int) fails Refusal {
   require room >= 0
-  claim succeeds == fits(batch, room)
+  claim succeeds == fits(batch, charge, room)
 
   var left = room
   for at, request in batch {
     if request.bytes < 0 { fail :negative_bytes(at) }
-    if request.bytes > left { fail :total_too_large }
-    left -= request.bytes
+    if request.bytes > left - charge { fail :total_too_large }
+    left -= request.bytes + charge
   }
 }
 
@@ -118,7 +125,7 @@ fn Tally.record(edit self, request: Request, edit ends: List<Size>) {
   claim identical(@history, old @history + [request]) and @limits == old @limits
   claim @total == old @total + request.bytes
 
-  // An empty response mustn't take counters from branches that have traffic.
+  // A request that weighs nothing mustn't take counters from branches that have traffic.
   if request.bytes > 0 {
     @limits.reach.split(request.path, edit ends)
 

@@ -77,20 +77,38 @@ spec fn Batch.follows(self, before: Batch, path: [u8], bytes: Int) -> Bool {
 }
 
 // True if the batch has the first `done` of the packed requests, and the next path is at `at`.
-spec fn Batch.has_unpacked(self, text: [u8], packed: [PackedRequest], done: Int, at: Int) -> Bool {
+spec fn Batch.has_unpacked(
+  self,
+  text: [u8],
+  packed: [PackedRequest],
+  charge: Int,
+  done: Int,
+  at: Int,
+) -> Bool {
   @is_partly_filled()
     and @size == packed.size
     and @requests.size == done <= packed.size
     and at == path_start(packed, done)
-    and every i in 0..done { is_unpacked(@requests[i], text, packed, i) }
+    and every i in 0..done { is_unpacked(@requests[i], text, packed, i, charge) }
 }
 
-proof fn bytes_fit(batch: Batch, text: [u8], packed: [PackedRequest], done: Int, at: Int) {
-  require are_ready(text, packed), batch.has_unpacked(text, packed, done, at), done < packed.size
-  claim batch.truncated + packed[done].bytes <= Int.max_value()
+proof fn bytes_fit(
+  batch: Batch,
+  text: [u8],
+  packed: [PackedRequest],
+  charge: Int,
+  done: Int,
+  at: Int,
+) {
+  require charge >= 0,
+    are_ready(text, packed, charge),
+    batch.has_unpacked(text, packed, charge, done, at),
+    done < packed.size
+  claim batch.truncated + packed[done].bytes + charge <= Int.max_value()
 
   prove every n in 0..=done {
-    truncated_bytes(batch.requests[..n], batch.reach) <= packed[..n].sum(request => request.bytes)
+    truncated_bytes(batch.requests[..n], batch.reach)
+      <= packed[..n].sum(request => request.bytes + charge)
   }
 }
 
