@@ -41,6 +41,7 @@ import (
 	"errors"
 	"fmt"
 	"math"
+	"math/bits"
 	"runtime"
 	"sync"
 	"sync/atomic"
@@ -74,7 +75,8 @@ var (
 	errAcceptedLate = fmt.Errorf("%w: a batch was accepted after it was refused", ErrStopped)
 )
 
-// Options limit a Finder's memory. A field that's left zero gets its default.
+// Options limit a Finder's memory, and say what a request weighs. A field that's left zero gets its
+// default.
 type Options struct {
 	// Budget is the most counters that there may be. It's at least 2*MaxDepth. The default is 16384.
 	Budget int
@@ -85,6 +87,9 @@ type Options struct {
 	// KeepBaseline makes the Finder keep one ended interval, to compare others with. Each of the two
 	// gets half of Budget, which then has to be at least 4*MaxDepth.
 	KeepBaseline bool
+	// Charge is a fixed cost in bytes, such as for headers. Each request weighs its Bytes plus this, and
+	// every answer that's in bytes is in that weight. It can't be negative. The default is 0.
+	Charge int64
 }
 
 // A Request is one request that was served. Its Path is compared byte for byte, so pass the one
@@ -107,7 +112,7 @@ type Spot struct {
 // A Report describes an interval.
 type Report struct {
 	Requests  int64  // the number of requests, exactly, including those of 0 bytes
-	Total     int64  // all the bytes, exactly
+	Total     int64  // all the bytes, exactly, including Charge for each request
 	Threshold int64  // the least Own.Lower that gets a branch listed
 	MaxError  int64  // the most that the bounds on any spot's Total are apart
 	Truncated int64  // the bytes of requests whose paths went past MaxDepth or MaxPathBytes
@@ -118,6 +123,7 @@ type Report struct {
 // A Finder counts the traffic of the current interval. Any number of goroutines may use it at once.
 type Finder struct {
 	maxPathBytes int
+	charge       int64
 	failure      atomic.Pointer[error] // what every call returns, once it has stopped or is closed
 	closing      sync.Once
 
@@ -128,7 +134,7 @@ type Finder struct {
 
 	// This puts the batches and the other calls in one order. It's taken before counting.
 	ordering sync.Mutex
-	total    int64 // the bytes that this interval has accepted, including those that are queued
+	total    int64 // the bytes and charges that this interval has accepted, including those that are queued
 
 	counting sync.Mutex
 	state    *C.state
@@ -142,11 +148,13 @@ func New(options Options) (*Finder, error) {
 		max_depth:      C.int64_t(cmp.Or(options.MaxDepth, 16)),
 		max_path_bytes: C.int64_t(cmp.Or(options.MaxPathBytes, 512)),
 		keeps_baseline: C.bool(options.KeepBaseline),
+		charge:         C.int64_t(options.Charge),
 	}
 	state := (*C.state)(C.malloc(C.sizeof_state))
 	*state = C.state{}
 	f := &Finder{
 		maxPathBytes: int(settings.max_path_bytes),
+		charge:       options.Charge,
 		adding:       make(chan struct{}, mostAdding),
 		spare:        make(chan *parcel, parcelCount),
 		queued:       make(chan *parcel, parcelCount),
@@ -175,6 +183,7 @@ var optionRules = [...]string{
 	C.hotspot_InvalidOption_budget:         "Budget must be at least twice MaxDepth, or four times with KeepBaseline",
 	C.hotspot_InvalidOption_max_depth:      fmt.Sprint("MaxDepth must be from 1 to ", C.hotspot_deepest_level),
 	C.hotspot_InvalidOption_max_path_bytes: "MaxPathBytes can't be negative",
+	C.hotspot_InvalidOption_charge:         "Charge can't be negative",
 }
 
 // Add counts all of a batch, or returns an error and counts none of it. It keeps no reference to
@@ -189,7 +198,7 @@ func (f *Finder) Add(batch []Request) error {
 
 	// The first parcel is filled before the batch takes its turn, and most batches need no other.
 	p := <-f.spare
-	bytes, isValid := totalOf(batch)
+	bytes, isValid := totalOf(batch, f.charge)
 	var rest []Request
 	if isValid {
 		rest = f.fill(p, batch)
@@ -241,14 +250,17 @@ func (f *Finder) count(p *parcel) {
 	}
 }
 
-// totalOf adds up a batch's bytes. It returns false if a count is negative, or the sum overflows.
-func totalOf(batch []Request) (int64, bool) {
-	var total, signs int64
+// totalOf adds up a batch's bytes and charges. It returns false if a count is negative, or the sum
+// overflows.
+func totalOf(batch []Request, charge int64) (int64, bool) {
+	overflow, charges := bits.Mul64(uint64(len(batch)), uint64(charge))
+	total := int64(charges)
+	signs := total
 	for i := range batch {
 		total += batch[i].Bytes
 		signs |= batch[i].Bytes | total
 	}
-	return total, signs >= 0
+	return total, overflow == 0 && signs >= 0
 }
 
 // refuse has the library say why a batch's bytes don't fit. The caller holds f.ordering.

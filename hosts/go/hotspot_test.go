@@ -90,6 +90,7 @@ func TestBadOptionsAreNamed(t *testing.T) {
 		"Budget must":   {Budget: 31},
 		"from 1 to 256": {MaxDepth: 257},
 		"MaxPathBytes":  {MaxPathBytes: -1},
+		"Charge":        {Charge: -1},
 	} {
 		_, err := New(options)
 		wantError(t, err, ErrOptions, words)
