@@ -1,5 +1,6 @@
 // Demo plays a gateway through three overloads, and prints each interval's report. Then it plays one
-// that lasts several intervals, and prints what grew.
+// that lasts several intervals, and prints what grew. Last comes a retry storm, without a charge and
+// with one.
 package main
 
 import (
@@ -48,6 +49,11 @@ func main() {
 	if err := runLongOverload(os.Stdout); err != nil {
 		log.Fatal(err)
 	}
+	for _, charge := range []int64{0, requestCharge} {
+		if err := runRetryStorm(os.Stdout, charge); err != nil {
+			log.Fatal(err)
+		}
+	}
 }
 
 func run(out io.Writer) error {
@@ -88,7 +94,7 @@ func serve(finder *hotspot.Finder, busyPath func(*rand.Rand) string, random *ran
 	batch := make([]hotspot.Request, batchSize)
 	for range batchesPerWorker {
 		for i := range batch {
-			path := fmt.Sprintf("/tenant%d/dir%d/%d.html", random.Intn(300), random.Intn(20), random.Intn(1000))
+			path := usualPath(random)
 			if random.Intn(100) < 60 {
 				path = busyPath(random)
 			}
@@ -100,6 +106,10 @@ func serve(finder *hotspot.Finder, busyPath func(*rand.Rand) string, random *ran
 			log.Print(err)
 		}
 	}
+}
+
+func usualPath(random *rand.Rand) string {
+	return fmt.Sprintf("/tenant%d/dir%d/%d.html", random.Intn(300), random.Intn(20), random.Intn(1000))
 }
 
 func printReport(out io.Writer, title string, report hotspot.Report) {

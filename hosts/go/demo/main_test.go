@@ -41,3 +41,21 @@ func TestALongOverloadIsListedUntilItEnds(t *testing.T) {
 		t.Errorf("the demo printed:\n%s", &out)
 	}
 }
+
+func TestARetryStormIsListedOnlyWithACharge(t *testing.T) {
+	for charge, spots := range map[int64][]string{
+		0:             {"everything else"},
+		requestCharge: {"everything else", `"/acme/api/login"`},
+	} {
+		var out strings.Builder
+		if err := runRetryStorm(&out, charge); err != nil {
+			t.Fatal(err)
+		}
+
+		// The real bytes are the same either way.
+		got := regexp.MustCompile(`"[^"]*"|everything else|\d+ requests.*`).FindAllString(out.String(), -1)
+		if !slices.Equal(got, append(spots, "250000 requests really had 1893288919 bytes")) {
+			t.Errorf("the demo printed:\n%s", &out)
+		}
+	}
+}
