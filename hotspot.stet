@@ -14,7 +14,7 @@ import ./core/terms {
   PackedRequest, Refusal, Report, Request, Scale, Share,
 }
 import ./core/tree { Tree, valid_tree_keeps_the_rules }
-import ./core/truth { Standard, all_bytes, bytes_under, is_outside }
+import ./core/truth { Standard, all_bytes, bytes_under, is_outside, requests_under }
 
 export const deepest_level = paths.deepest_level
 
@@ -81,6 +81,9 @@ pub type Finder {
 
 // Every request that this interval has accepted, in order, with the charge added to its bytes.
 spec fn Finder.history(self) -> [Request] { @tree.model.history }
+
+// What a reader gets by taking the charges off a report's total.
+spec fn Finder.real_bytes(self) -> Int { @total - @charge * @requests }
 
 // These hold of a finder whatever it has been given.
 pub proof fn counters_are_limited_and_narrow(finder: Finder) {
@@ -179,9 +182,23 @@ export fn Finder.add(edit self, batch: [Request]) fails Refusal {
     identical(self, old self)
   }
 
+  // Taking the charges off the total leaves the real bytes, and a branch gains one charge for each
+  // request that's under it.
+  claim if succeeds { @real_bytes() == (old self).real_bytes() + all_bytes(batch) }
+  claim if succeeds {
+    every branch: [u8] {
+      bytes_under(@history(), branch)
+        == bytes_under((old self).history(), branch)
+          + bytes_under(batch, branch)
+          + @charge * requests_under(batch, branch)
+    }
+  } by {
+    truth.branch_bears_each_charge(@history(), (old self).history(), batch, @charge, branch)
+  }
+
   proof valid_tree_keeps_the_rules(@tree)
   @total += checked_sum(batch, @charge, Int.max_value() - @total)
-  @requests += batch.size
+  @requests = more_requests(@requests, batch.size)
   var done: Size = 0
   while done < batch.size {
     invariant done <= batch.size
@@ -190,10 +207,25 @@ export fn Finder.add(edit self, batch: [Request]) fails Refusal {
     invariant @truncated == terms.truncated_bytes(@tree.model.history, @tree.limits.reach)
 
     done += @batch.fill(batch[done..], @charge)
+    proof truth.total_bears_each_charge(
+      @tree.model.history + @batch.requests,
+      old @tree.model.history,
+      batch[..done],
+      @charge,
+    )
+    prove batch[..done].sum(request => request.bytes + @charge)
+      <= batch.sum(request => request.bytes + @charge)
     @tree.add(@batch)
     proof truth.truncated_is_part(@tree.model.history, @tree.limits.reach)
     @truncated += @batch.truncated
   }
+
+  proof truth.total_bears_each_charge(@tree.model.history, old @tree.model.history, batch, @charge)
+}
+
+// At a billion requests a second, an interval would have to last 292 years to overflow this.
+fn more_requests(requests: Int, more: Size) -> Int {
+  requests.checked_add(more) else panic("an interval has fewer than 2^63 requests")
 }
 
 fn checked_sum(batch: [Request], charge: Charge, room: Int) -> Int fails Refusal {
@@ -234,6 +266,10 @@ export fn Parcel.fill(edit self, text: [u8], requests: [PackedRequest]) fails Re
   claim succeeds == batch.are_ready(text, requests, @charge)
   claim if succeeds { terms.are_unpacked(@batch.requests, text, requests, @charge) }
   claim if succeeds { @total == requests.sum(request => request.bytes + @charge) }
+  claim if succeeds {
+    @total - @charge * @batch.size == requests.sum(request => request.bytes)
+  }
+
   claim if fails { identical(self, old self) }
   claim @batch.key == old @batch.key and @batch.reach == old @batch.reach and @charge == old @charge
 
@@ -270,7 +306,7 @@ export fn Finder.add_parcel(edit self, parcel: Parcel) fails Refusal {
   @tree.add(parcel.batch)
   proof valid_tree_keeps_the_rules(@tree)
   proof truth.truncated_is_part(@tree.model.history, @tree.limits.reach)
-  @requests += parcel.batch.size
+  @requests = more_requests(@requests, parcel.batch.size)
   @total += parcel.total
   @truncated += parcel.batch.truncated
 }

@@ -169,6 +169,7 @@ pub fn Batch.fill(edit self, requests: [Request], charge: Charge) -> Size {
       and @size == min(requests.size, most_requests)
     invariant @reach == old @reach and @key == old @key
 
+    proof next_fits(self, requests, charge)
     @put(i, request.path, request.bytes + charge)
     if @long_text.size >= most_text {
       taken = i + 1

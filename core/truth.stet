@@ -16,6 +16,10 @@ pub spec fn bytes_under(requests: [Request], branch: [u8]) -> Int {
   requests.sum(request => if is_under(request.path, branch) { request.bytes } else { 0 })
 }
 
+pub spec fn requests_under(requests: [Request], branch: [u8]) -> Int {
+  requests.count(request => is_under(request.path, branch))
+}
+
 // The true bytes under a branch that no more specific spot accounts for.
 pub spec fn own_bytes(requests: [Request], spots: [Spot], branch: [u8]) -> Int {
   requests.sum(request => if is_own(request.path, spots, branch) { request.bytes } else { 0 })

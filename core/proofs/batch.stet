@@ -92,6 +92,21 @@ spec fn Batch.has_unpacked(
     and every i in 0..done { is_unpacked(@requests[i], text, packed, i, charge) }
 }
 
+proof fn next_fits(batch: Batch, given: [Request], charge: Int) {
+  spec done = batch.requests.size
+
+  require charge >= 0, fits(given, charge, Int.max_value()), done < given.size
+  require batch.is_partly_filled(), are_charged(batch.requests, given[..done], charge)
+
+  claim 0 <= batch.truncated <= Int.max_value() - given[done].bytes - charge
+
+  prove every n in 0..=done {
+    0
+      <= truncated_bytes(batch.requests[..n], batch.reach)
+      <= given[..n].sum(request => request.bytes + charge)
+  }
+}
+
 proof fn bytes_fit(
   batch: Batch,
   text: [u8],

@@ -61,3 +61,42 @@ pub proof fn truncated_is_part(requests: [Request], reach: Reach) {
   require are_counts(requests)
   claim 0 <= terms.truncated_bytes(requests, reach) <= all_bytes(requests)
 }
+
+pub proof fn total_bears_each_charge(
+  after: [Request],
+  before: [Request],
+  batch: [Request],
+  charge: Int,
+) {
+  require terms.is_added(after, before, batch, charge)
+  claim all_bytes(after) == all_bytes(before) + batch.sum(request => request.bytes + charge)
+  claim all_bytes(after) == all_bytes(before) + all_bytes(batch) + charge * batch.size
+
+  if batch.size > 0 {
+    total_bears_each_charge(after[..after.size - 1], before, batch[..batch.size - 1], charge)
+  }
+}
+
+pub proof fn branch_bears_each_charge(
+  after: [Request],
+  before: [Request],
+  batch: [Request],
+  charge: Int,
+  branch: [u8],
+) {
+  require terms.is_added(after, before, batch, charge)
+  claim bytes_under(after, branch)
+    == bytes_under(before, branch)
+      + bytes_under(batch, branch)
+      + charge * requests_under(batch, branch)
+
+  if batch.size > 0 {
+    branch_bears_each_charge(
+      after[..after.size - 1],
+      before,
+      batch[..batch.size - 1],
+      charge,
+      branch,
+    )
+  }
+}
