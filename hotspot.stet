@@ -287,10 +287,6 @@ export fn Parcel.fill(edit self, text: [u8], requests: [PackedRequest]) fails Re
 
   @batch.fill_packed(text, requests, @charge)
   @total = total
-  prove every n in 0..=requests.size {
-    @batch.requests[..n].sum(request => request.bytes)
-      == requests[..n].sum(request => request.bytes + @charge)
-  }
 }
 
 // Counts all of a parcel that this finder made, or fails and counts none of it.

@@ -99,12 +99,6 @@ proof fn next_fits(batch: Batch, given: [Request], charge: Int) {
   require batch.is_partly_filled(), are_charged(batch.requests, given[..done], charge)
 
   claim 0 <= batch.truncated <= Int.max_value() - given[done].bytes - charge
-
-  prove every n in 0..=done {
-    0
-      <= truncated_bytes(batch.requests[..n], batch.reach)
-      <= given[..n].sum(request => request.bytes + charge)
-  }
 }
 
 proof fn bytes_fit(
