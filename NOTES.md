@@ -55,5 +55,6 @@ None.
 - If the library runs out of memory, that finder's counts are lost, and it returns `ErrStopped` from
   then on. The gateway and its other finders carry on. If that happens while a queued batch is being
   counted, its `Add` may have returned already, and a later call is the first to get the error.
-- A finder also stops in that way if it would store over a billion counters, which takes 100 GB.
+- A finder also stops in that way if it would store over a billion counters, which takes 100 GB,
+  or if one interval had 2^63 requests, which takes centuries.
 - Paths are hashed with a random key for each finder. No answer depends on the key.

@@ -14,8 +14,8 @@ You need Stet, a C compiler and Go 1.22 or later.
     cd hosts/go
     go run ./demo
 
-The demo plays a gateway through three overloads, and then one that lasts several intervals. In
-hosts/go, `go test ./...` runs the Go tests.
+The demo plays a gateway through three overloads, one that lasts several intervals, and a retry storm
+that's only found with a charge. In hosts/go, `go test ./...` runs the Go tests.
 
 ## Use it
 In your own module, with this project in ../hotspot:
@@ -68,20 +68,35 @@ func main() {
   when the traffic that's left over is heavy. Paths are compared byte for byte, so pass the one that
   you routed on, without its query. To rank by requests, give each one 1 byte.
 - **A spot** has bounds on its `Total`, and on its `Own` bytes, which leave out the spots below it.
+- **`Requests`** in a report is the exact number in the interval, including those of 0 bytes.
 - **`Peek`** reports without ending the interval, and **`Bounds`** answers for any branch that you name.
 - **`MaxError`** in a report is the doubt about one count. A branch is only sure to be listed if its
   own bytes pass `Threshold` by `MaxError`, and by that much again for each spot below it. So a
   parent of many spots may be left out even when `MaxError` is small. A larger budget lowers it.
 
-| Option | Default | What it limits |
+| Option | Default | What it sets |
 |-|-|-|
-| `Budget` | 16,384 | The counters. Each takes up to about 130 bytes, and one whose path has 64 or more needs room for that too. |
+| `Budget` | 16,384 | The most counters. Each takes up to about 130 bytes, and one whose path has 64 or more needs room for that too. |
 | `MaxDepth` | 16 | The deepest level that gets counters. |
 | `MaxPathBytes` | 512 | The longest branch that gets one. |
 | `KeepBaseline` | off | With it, an interval and its baseline each get half of `Budget`, rounded down. |
+| `Charge` | 0 | The bytes that each request weighs on top of its own. |
 
 A request whose path goes past `MaxDepth` or `MaxPathBytes` still counts toward the branches above
 that point, and a report's `Truncated` has those requests' bytes.
+
+## Charge for each request
+A retry storm can overload a gateway with hardly any bytes. Set `Charge` to what a request costs in
+headers and work, and go on passing each reply's real size.
+
+```go
+finder, err := hotspot.New(hotspot.Options{Charge: 2000})
+```
+
+Each request then weighs its bytes plus the charge, so even one of 0 bytes takes counters. Every
+figure in bytes is in that weight, whether it's from a report, `Bounds` or a comparison, and so are
+the bytes that the rest of this page speaks of. An interval's real bytes are
+`report.Total - charge*report.Requests`.
 
 ## See what grew
 The heaviest branches in an overload are often those of a normal day. With `KeepBaseline`, a finder
@@ -147,9 +162,12 @@ one under which every path collides. `stet prove --list-claims` lists the claims
 **Counting**
 - A parcel holds just the paths and byte counts that were packed in it. All of an accepted batch or
   parcel is counted, once, and a new interval starts from nothing.
-- A batch is refused just if it has a negative count or would overflow the total, or in a parcel, if
-  a path isn't in the text. Then nothing changes. Options are refused just if they're out of range.
-- The grand total and `Truncated` are exact, and the threshold is the share of the total.
+- Each request that's counted bears the charge once, in the total and in the true total of every branch
+  that it's under, whichever batch or parcel it came in. No call changes the charge.
+- A batch is refused just if it has a negative count, whatever the charge, or if its bytes and charges
+  would overflow the total, or in a parcel, if a path isn't in the text. Then nothing changes. Options
+  are refused just if they're out of range.
+- `Requests`, the grand total and `Truncated` are exact, and the threshold is the share of the total.
 
 **Bounds.** With `KeepBaseline`, the budget here is an interval's half.
 - A branch's true total lies between its bounds, whether they come from a report or from `Bounds`.
@@ -191,8 +209,8 @@ one under which every path collides. `stet prove --list-claims` lists the claims
 
 **Stopping**
 - No index, sum or conversion can go out of range, except a baseline's age after 2^63 intervals. Each
-  call that counts, reports or compares comes to an end. The one other panic is for a finder that
-  would store over a billion counters.
+  call that counts, reports or compares comes to an end. The two other panics are for a finder that
+  would store over a billion counters, and for an interval of 2^63 requests.
 
 ### Where the proofs stop
 - They begin at the exported Stet calls, so nothing in Go is proved. Go cuts a long path off one byte
@@ -205,11 +223,12 @@ one under which every path collides. `stet prove --list-claims` lists the claims
 
 ## What's only tested
 - The Go package: packing paths, passing values in and out, its defaults, its queue and locks, its own
-  check that a batch's bytes fit, that each batch lands in one interval when goroutines race, and that
-  running out of memory gives an error and not a crash. `EndInterval` is two proved calls, one to
-  report and one to start again, and Go's lock keeps batches from coming between them. The same goes
-  for a comparison and its report. Go also checks and rounds the share and the scale, checks the
-  choice, and tells the library whether the interval was quiet.
+  check that a batch's bytes and charges fit, that each batch lands in one interval when goroutines
+  race, and that running out of memory gives an error and not a crash. `EndInterval` is two proved
+  calls, one to report and one to start again, and Go's lock keeps batches from coming between them.
+  The same goes for a comparison and its report. Go also checks and rounds the share and the scale,
+  checks the choice, and tells the library whether the interval was quiet.
+- That a charge gives the very answers of a finder without one whose requests are that much larger.
 - Memory in bytes, including the parcels' and what a report leaves behind.
 - That each finder has a hash key of its own.
 - Which reason a refusal gives, and that the upper bound of a branch that's too deep or too long is no
@@ -224,7 +243,7 @@ one under which every path collides. `stet prove --list-claims` lists the claims
 |-|-|
 | hotspot.stet | The exported calls, and their claims |
 | core/truth.stet | What the claims mean by a true total, a fair spot or surge, and a missed branch |
-| core/batch.stet, spelling.stet | Cutting requests down to size, and hashing their branches |
+| core/batch.stet, spelling.stet | Charging requests, cutting them down to size, and hashing their branches |
 | core/tree.stet, tree/ | The counters: counting, folding, and choosing the spots |
 | core/baseline.stet, growth.stet | The interval that's kept, and choosing the surges |
 | core/index.stet, texts.stet, cutoff.stet | The tree's hash table, its long paths, and where a fold cuts |
