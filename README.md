@@ -156,48 +156,51 @@ in batches of 512. On a shared machine with four cores it measured these, give o
   share of a millionth. At that share, hostile paths took 30 ms, or 0.2 s with a `MaxDepth` of 256.
 
 ## What's proved
-These hold for the Stet calls that Go makes, for any options, any requests and any hash key, even
-one under which every path collides. `stet prove --list-claims` lists the claims.
+These hold for the Stet library that the Go package calls, for any options and any requests, even if
+every path has the same hash. `stet prove --list-claims` lists the claims.
 
-**Counting**
-- A parcel holds just the paths and byte counts that were packed in it. All of an accepted batch or
-  parcel is counted, once, and a new interval starts from nothing.
-- Each request that's counted bears the charge once, in the total and in the true total of every branch
-  that it's under, whichever batch or parcel it came in. No call changes the charge.
-- A batch is refused just if it has a negative count, whatever the charge, or if its bytes and charges
-  would overflow the total, or in a parcel, if a path isn't in the text. Then nothing changes. Options
-  are refused just if they're out of range.
-- `Requests`, the grand total and `Truncated` are exact, and the threshold is the share of the total.
+**Counting.** Go's `Add` hands a batch to the library in *parcels* of up to 512 requests. The proofs
+are about parcels, so it's only tested that `Add` counts all of a batch or none of it.
+- A parcel that's accepted is counted whole and once, with just the paths and bytes that it was given.
+- Each request that's counted bears the charge once, in the total and in every branch that it's under.
+  No call changes the charge.
+- A parcel is refused just if it has a negative count, if its bytes and charges would overflow the
+  total, or if Go packed it with a path missing. Then nothing changes.
+- `Requests`, the grand total and `Truncated` are exact, and a new interval starts from nothing.
+- `Threshold` is the share of the total, rounded up, and at least 1.
+- Options are refused just if they're out of range.
 
 **Bounds.** With `KeepBaseline`, the budget here is an interval's half.
 - A branch's true total lies between its bounds, whether they come from a report or from `Bounds`.
 - For a branch within `MaxDepth` and `MaxPathBytes` they're at most `MaxError` apart. That's at most
   2 × `MaxDepth` × total ÷ `Budget`, which is 0.2% of the total with the defaults.
-- `MaxError` is 0, so counts are exact, while the root and the branches within those limits that have
-  had any bytes are no more than the budget.
+- Counts are exact, and `MaxError` is 0, as long as the budget has room for the root and for every
+  branch within those limits that has had any bytes.
 
 **Memory**
 - There are never more counters stored than the budget, in the interval and its baseline together,
   and `Counters` and `BaselineCounters` are how many there are. No counter or stored path is for a
   branch that's too deep or too long.
-- Long paths are stored with no gaps between them, in at most `Budget` × (`MaxPathBytes` + 1) bytes.
+- Paths of 64 bytes or more take at most `Budget` × (`MaxPathBytes` + 1) bytes in all.
 
-**Spots.** Here a branch's *doubt* is `MaxError` × (1 + the number of spots below it).
+**Spots.** Here a branch's *margin* is `MaxError` × (1 + the number of spots below it).
 - A spot's `Own` bounds hold its true bytes outside the more specific spots, and those reach the
-  threshold. So a parent is never blamed solely for a listed child's traffic.
-- A spot's `Own` bounds are at most its doubt apart.
+  threshold. So a parent is never blamed solely for a listed child's traffic. But a child that's only
+  just heavy may not be listed, and then its parent can be blamed in its place.
+- A spot's `Own` bounds are at most its margin apart.
 - A branch that's within `MaxDepth` and `MaxPathBytes` is listed if its own bytes reach `Threshold`
-  plus its doubt.
+  plus its margin.
 - No spot is listed twice, and they're in order of `Own.Lower`, highest first, and then by path.
 
 **The baseline**
 - It's all of the requests of one ended interval, and only the end of an interval touches it. Then
   it's replaced just if the choice says so, and otherwise only its age changes, by 1.
-- A comparison is refused just if the option is off, or the scale takes the baseline's total past the
-  largest. It changes nothing, and says that there's no baseline just if there's none.
-- `BaselineTotal` is exact, and `Doubt` is as defined above, rounded up.
+- Given a valid share and scale, a comparison is refused just if `KeepBaseline` is off, or the scale
+  times the baseline's total would overflow an int64. Comparing changes nothing.
+- `HasBaseline` is right, `BaselineTotal` is exact, and `Doubt` is `MaxError` plus the scale times the
+  baseline's, rounded up.
 
-**Surges**
+**Surges.** Here a branch's *margin* is `Doubt` × (1 + the number of surges below it) + 1.
 - A surge's true bytes in each interval, its growth and its own growth lie between their bounds, even
   where the baseline folded it away. Its growth and own growth both reach the threshold. So nothing
   that didn't grow is a surge, and no parent is blamed for a listed child's growth.
@@ -208,9 +211,9 @@ one under which every path collides. `stet prove --list-claims` lists the claims
 - No surge is listed twice, and they're in order of `OwnGrowth.Lower`, highest first, and then by path.
 
 **Stopping**
-- No index, sum or conversion can go out of range, except a baseline's age after 2^63 intervals. Each
-  call that counts, reports or compares comes to an end. The two other panics are for a finder that
-  would store over a billion counters, and for an interval of 2^63 requests.
+- Each call that counts, reports or compares comes to an end.
+- No index, sum or conversion can go wrong. A valid call only panics if a finder would store over a
+  billion counters, if an interval has 2^63 requests, or if a baseline is kept for 2^63 intervals.
 
 ### Where the proofs stop
 - They begin at the exported Stet calls, so nothing in Go is proved. Go cuts a long path off one byte
@@ -218,19 +221,20 @@ one under which every path collides. `stet prove --list-claims` lists the claims
 - They cover calls that return, so not running out of memory, which stops the finder.
 - They limit counters and stored paths, and not the rest of the memory, or time.
 - They assume that Stet's standard library does what it says.
-- Two mistakes of a caller are checked at run time, and stop the call: a parcel of over 512 requests,
-  and one that another finder made. The Go package makes neither.
+- A call that isn't valid is stopped at run time. That's one with a share, scale or choice that's out
+  of range, or with a parcel that's too large or is another finder's. The Go package makes none.
 
 ## What's only tested
-- The Go package: packing paths, passing values in and out, its defaults, its queue and locks, its own
-  check that a batch's bytes and charges fit, that each batch lands in one interval when goroutines
-  race, and that running out of memory gives an error and not a crash. `EndInterval` is two proved
-  calls, one to report and one to start again, and Go's lock keeps batches from coming between them.
-  The same goes for a comparison and its report. Go also checks and rounds the share and the scale,
-  checks the choice, and tells the library whether the interval was quiet.
+- Go's part in adding: checking a batch's bytes and charges, packing it into parcels, and queueing them.
+- That each batch lands in one interval when goroutines race. Reporting, comparing and starting the
+  next interval are separate proved calls, and only Go's lock keeps batches from coming between them.
+- The rest of the Go package: its defaults, passing values in and out, checking the choice, checking and
+  rounding the share and the scale, and telling the library whether an interval was quiet.
+- That running out of memory gives an error and not a crash. The tests put a limit on the library's
+  memory. If the whole machine runs out, the process can still be killed.
 - That a charge gives the very answers of a finder without one whose requests are that much larger.
 - Memory in bytes, including the parcels' and what a report leaves behind.
-- That each finder has a hash key of its own.
+- That each finder hashes paths with a random key of its own.
 - Which reason a refusal gives, and that the upper bound of a branch that's too deep or too long is no
   more than its nearest ancestor's.
 - That the library's answers are the very ones of the plain finder in plain/, and so don't depend on
@@ -251,3 +255,4 @@ one under which every path collides. `stet prove --list-claims` lists the claims
 | plain/ | The plain finder. Read this first to see what the answers should be |
 | hosts/go | The Go package. queue.go has how goroutines share a finder |
 | NOTES.md | The rules that must always hold, and some smaller ones |
+| REVIEWS.md | What reviews tried and found |
