@@ -85,6 +85,11 @@ spec fn Finder.history(self) -> [Request] { @tree.model.history }
 // What a reader gets by taking the charges off a report's total.
 spec fn Finder.real_bytes(self) -> Int { @total - @charge * @requests }
 
+// All the bytes that the baseline was given, or 0 if there's none.
+spec fn Finder.baseline_bytes(self) -> Int {
+  if @baseline is some(kept) { all_bytes(kept.tree.model.history) } else { 0 }
+}
+
 // These hold of a finder whatever it has been given.
 pub proof fn counters_are_limited_and_narrow(finder: Finder) {
   spec limits = finder.tree.limits
@@ -387,8 +392,17 @@ export fn Finder.compare(self, share: Share, scale: Scale) -> Comparison? fails 
 }
 
 // Ends the interval, and starts the next one from nothing. If the finder keeps a baseline, `choice`
-// says whether the interval replaces it. `is_quiet` is true if its comparison listed no surge.
-export fn Finder.start_interval(edit self, choice: Choice = :replace, is_quiet: Bool = true) {
+// says whether the interval replaces it. `scale` is the one that it was compared at, and
+// `has_surge` is true if that listed any.
+export fn Finder.start_interval(
+  edit self,
+  choice: Choice = :replace,
+  scale: Scale = whole_scale,
+  has_surge: Bool = false,
+) {
+  spec bytes = all_bytes((old self).history())
+  spec normal = (old self).baseline_bytes()
+  spec is_quiet = not has_surge and bytes > 0 and 2 * 1_000_000 * bytes >= scale * normal
   claim terminates
   claim @history().is_empty() and @total == 0 and @tree.counters == 1 and @tree.max_error == 0
 
@@ -401,10 +415,15 @@ export fn Finder.start_interval(edit self, choice: Choice = :replace, is_quiet: 
     @baseline is none
   }
 
+  // Unless the caller insists, an outage is never taken as normal, whatever was listed for it.
+  claim if choice != :replace and @baseline is some(kept) and kept.age == 1 {
+    @baseline_bytes() > 0 and 2_000_000 * @baseline_bytes() >= scale * normal
+  }
+
   replaces = match choice {
     :replace => true
     :keep => false
-    :replace_if_quiet => is_quiet
+    :replace_if_quiet => not has_surge
   }
 
   if edit @baseline is some(kept) {

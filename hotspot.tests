@@ -23,7 +23,7 @@ fn Finder.end_and_compare(
   choice: Choice,
 ) -> (Report, Comparison?) {
   (report, comparison) = (@report(share), @compare(share, scale))
-  @start_interval(choice, is_quiet: (comparison?.surges.size else 0) == 0)
+  @start_interval(choice, scale, has_surge: (comparison?.surges.size else 0) > 0)
   (report, comparison)
 }
 

@@ -15,7 +15,7 @@ pub type Baseline {
   // How many intervals have ended since it began.
   pub readonly age: Int = 1,
 }
-  claim @tree.is_valid() and @total == all_bytes(@tree.model.history)
+  claim @tree.is_valid() and @total == all_bytes(@tree.model.history) and @age >= 1
 
 pub fn Baseline.new(take tree: Tree, total: Int) -> Baseline {
   proved require tree.is_valid() and total == all_bytes(tree.model.history)

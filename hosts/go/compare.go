@@ -79,7 +79,8 @@ func (f *Finder) EndAndCompare(share, scale float64, choice Choice) (Report, Com
 	if err != nil {
 		return Report{}, Comparison{}, err
 	}
-	return report, comparison, f.startInterval(chosen, len(comparison.Surges) == 0)
+	scaleParts, _ := inParts(scale, C.hotspot_whole_scale, C.hotspot_largest_scale) // The comparison has checked it.
+	return report, comparison, f.startInterval(chosen, scaleParts, len(comparison.Surges) > 0)
 }
 
 // compare has the library make a report and a comparison. The caller has called f.lock.

@@ -322,14 +322,14 @@ func (f *Finder) EndInterval(share float64) (Report, error) {
 	if err != nil {
 		return Report{}, err
 	}
-	return report, f.startInterval(C.hotspot_Choice_replace, true)
+	return report, f.startInterval(C.hotspot_Choice_replace, C.hotspot_whole_scale, false)
 }
 
 // startInterval ends the interval, once it's been reported. The caller has called f.lock.
-func (f *Finder) startInterval(choice C.hotspot_Choice, isQuiet bool) error {
+func (f *Finder) startInterval(choice C.hotspot_Choice, scaleParts C.int64_t, hasSurge bool) error {
 	f.total = 0
 	return f.call(func() C.hotspot_TryStatus {
-		return C.hotspot_try_Finder_start_interval(&f.state.heap, f.handle, choice, C.bool(isQuiet))
+		return C.hotspot_try_Finder_start_interval(&f.state.heap, f.handle, choice, scaleParts, C.bool(hasSurge))
 	})
 }
 
