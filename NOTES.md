@@ -20,6 +20,8 @@ None.
     replaced. A comparison that's refused ends and changes nothing.
 11. Each request that's counted bears the charge exactly once, in the total and in every branch that
     it's under, however the requests were batched. Every figure in bytes is in that weight.
+12. "If quiet" never makes a baseline of an interval that's empty, or has less than half of the scaled
+    baseline's total.
 
 ## Other rules that a user would notice
 - A branch is listed only if its *lower* bound reaches the threshold, and there's no list of those
@@ -48,8 +50,9 @@ None.
 - Growth is worked out exactly, and only a surge's final bounds are rounded, outward. So own growth
   that's a fraction of a byte short of the threshold doesn't reach it.
 - Surges are ordered by their rounded bounds, so two that differ by less than a byte may go by path.
-- With no baseline yet, a comparison lists no surge, so the interval counts as quiet. An empty
-  interval is a baseline like any other.
+- Half of the scaled baseline's total is worked out exactly, from the rounded scale. The totals include
+  the charges, so without a charge an interval whose requests all have 0 bytes counts as empty.
+- `Replace` and `EndInterval` make a baseline even of an empty interval, and it's then like any other.
 - Go's zero `Choice` is refused, so a caller can't replace the baseline by leaving it unset.
 - The library has no clock. An interval ends when the caller says so.
 - If the library runs out of memory, that finder's counts are lost, and it returns `ErrStopped` from

@@ -121,8 +121,14 @@ for _, surge := range comparison.Surges {
 - **The scale** allows for unequal lengths. `PeekAndCompare(0.02, 0.25)` suits a quarter of the way
   through an interval, and changes nothing.
 - **The choice** says whether the interval becomes the baseline: `Replace`, `Keep`, or
-  `ReplaceIfQuiet`, which does so unless a surge was listed. `EndInterval` always replaces it. A
-  lasting change is never quiet, so watch `BaselineAge`, and use `Replace` to accept a new normal.
+  `ReplaceIfQuiet`. `EndInterval` always replaces it.
+- **An interval is quiet** if it lists no surge, its total is above 0, and its total is at least half
+  of the scale times the baseline's. With no baseline yet, the last of those doesn't apply. So an
+  outage doesn't become the baseline. The rule has limits:
+  - A slow rise or fall still becomes the baseline step by step, and lists no surge.
+  - A lasting surge is never quiet, and nor is a lasting drop below half. Nor is normal traffic against
+    a flood that became the baseline, whose doubt can hide a surge. In each of those `BaselineAge`
+    keeps growing, so watch it, and use `Replace` to accept a new normal.
 - **`HasBaseline`** is false until an interval has become one, and then nothing is listed.
 - **`Doubt`** is `MaxError` plus the scale times the baseline's. A branch's *margin* is `Doubt`, as
   much again for each surge below it, and one byte. It's only sure to be listed if its own growth
@@ -195,6 +201,8 @@ are about parcels, so it's only tested that `Add` counts all of a batch or none 
 **The baseline**
 - It's all of the requests of one ended interval, and only the end of an interval touches it. Then
   it's replaced just if the choice says so, and otherwise only its age changes, by 1.
+- `ReplaceIfQuiet` never makes a baseline of an interval that's empty, or has less than half of the
+  scale times the baseline's total. It makes one of any other, unless Go says that a surge was listed.
 - Given a valid share and scale, a comparison is refused just if `KeepBaseline` is off, or the scale
   times the baseline's total would overflow an int64. Comparing changes nothing.
 - `HasBaseline` is right, `BaselineTotal` is exact, and `Doubt` is `MaxError` plus the scale times the
@@ -229,7 +237,8 @@ are about parcels, so it's only tested that `Add` counts all of a batch or none 
 - That each batch lands in one interval when goroutines race. Reporting, comparing and starting the
   next interval are separate proved calls, and only Go's lock keeps batches from coming between them.
 - The rest of the Go package: its defaults, passing values in and out, checking the choice, checking and
-  rounding the share and the scale, and telling the library whether an interval was quiet.
+  rounding the share and the scale, and telling the library, at an interval's end, the scale and
+  whether a surge was listed.
 - That running out of memory gives an error and not a crash. The tests put a limit on the library's
   memory. If the whole machine runs out, the process can still be killed.
 - That a charge gives the very answers of a finder without one whose requests are that much larger.

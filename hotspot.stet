@@ -423,7 +423,7 @@ export fn Finder.start_interval(
   replaces = match choice {
     :replace => true
     :keep => false
-    :replace_if_quiet => not has_surge
+    :replace_if_quiet => not has_surge and not @is_outage(scale)
   }
 
   if edit @baseline is some(kept) {
@@ -435,4 +435,11 @@ export fn Finder.start_interval(
 
   (@requests, @total, @truncated) = (0, 0, 0)
   @tree.clear()
+}
+
+// True if the interval is empty, or has less than half of `scale` times the baseline's total. It
+// lists no surge, but normal traffic would be one against it.
+fn Finder.is_outage(self, scale: Scale) -> Bool {
+  @total == 0
+    or @baseline is some(kept) and i128(@total) * 2 * whole_scale < i128(kept.total) * scale
 }

@@ -187,7 +187,7 @@ test "a baseline takes half the budget, rounded down" {
   }
 }
 
-test "an empty interval is a baseline like any other" {
+test "an empty interval that replaces the baseline is one like any other" {
   var finder = Finder.new(comparing)
   expect finder.compare(tenth, whole_scale) is none
   finder.start_interval()
@@ -309,12 +309,13 @@ test "so do comparisons, however each interval is ended" (
   Reach { max_depth, max_path_bytes } = reach
   options = Options { budget: 2 * budget + 1, max_depth, max_path_bytes, keeps_baseline: true }
   var pair = Pair(Options { ..options, charge: each(0, 3) })
+  scale: Scale = each(whole_scale, 2_500_000)
   for Interval { hits, choice } in intervals {
     for hit in hits { pair.add([request(hit.path(), hit.bytes)]) }
     expect pair.fast.compare(1, 333_333) == pair.slow.compare(1, 333_333)
     if choice is some(chosen) {
-      expect pair.fast.end_and_compare(tenth, whole_scale, chosen)
-        == pair.slow.end_and_compare(tenth, whole_scale, chosen)
+      expect pair.fast.end_and_compare(tenth, scale, chosen)
+        == pair.slow.end_and_compare(tenth, scale, chosen)
     } else {
       expect pair.fast.end_interval(tenth) == pair.slow.end_interval(tenth)
     }

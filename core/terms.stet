@@ -182,5 +182,6 @@ pub data Comparison {
 // largest Int.
 pub type ComparisonRefusal = option_is_off | scaled_total_too_large
 
-// Whether an interval that ends becomes the baseline. It's quiet if no surge was listed for it.
+// Whether an interval that ends becomes the baseline. It's quiet if no surge was listed for it, and
+// its total is above 0 and at least half of the scale times any baseline's.
 pub type Choice = replace | keep | replace_if_quiet

@@ -140,9 +140,10 @@ pub fn Finder.end_and_compare(
 ) -> (Report, Comparison?) fails ComparisonRefusal {
   (report, comparison) = (@report(share), @compare(share, scale))
   has_surge = comparison is some(found) and found.surges.size > 0
-  @start_interval(
-    is_new_baseline: choice == :replace or choice == :replace_if_quiet and not has_surge
-  )
+  normal = comparison?.baseline_total else 0
+  least = normal.mul_div(scale, 2 * whole_scale, :ceiling) else never
+  is_quiet = not has_surge and report.total > 0 and report.total >= least
+  @start_interval(is_new_baseline: choice == :replace or choice == :replace_if_quiet and is_quiet)
   (report, comparison)
 }
 

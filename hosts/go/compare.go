@@ -40,9 +40,12 @@ type Comparison struct {
 type Choice int
 
 const (
-	Replace        Choice = iota + 1 // It does.
-	Keep                             // It doesn't, and the baseline gets older.
-	ReplaceIfQuiet                   // It does unless its comparison lists a surge.
+	Replace Choice = iota + 1 // It does.
+	Keep                      // It doesn't, and the baseline gets older.
+
+	// It does if it lists no surge, and its total is above 0 and at least half of the scale times the
+	// baseline's. A lasting surge or drop below half is never quiet, so watch BaselineAge.
+	ReplaceIfQuiet
 )
 
 var choices = map[Choice]C.hotspot_Choice{

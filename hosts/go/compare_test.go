@@ -57,10 +57,11 @@ func TestASmallTenantJumpsAndStaysUp(t *testing.T) {
 	wantEqual(t, mustCompare(f.EndAndCompare(0.1, 1, Keep)).Comparison,
 		Comparison{HasBaseline: true, BaselineTotal: 1200, BaselineCounters: 6, BaselineAge: 1})
 
-	// A quiet interval replaces a baseline of any age, even if it's empty.
+	// A quiet interval replaces a baseline of any age.
+	add(t, f, Request{"/big/a", 600})
 	wantEqual(t, mustCompare(f.EndAndCompare(0.1, 1, ReplaceIfQuiet)).BaselineAge, 2)
 	wantEqual(t, mustCompare(f.PeekAndCompare(0.1, 1)).Comparison,
-		Comparison{HasBaseline: true, BaselineCounters: 1, BaselineAge: 1})
+		Comparison{HasBaseline: true, BaselineTotal: 600, BaselineCounters: 3, BaselineAge: 1})
 }
 
 func TestKeepingNoBaselineLeavesNone(t *testing.T) {
