@@ -112,6 +112,7 @@ type Spot struct {
 // A Report describes an interval.
 type Report struct {
 	Requests  int64  // the number of requests, exactly, including those of 0 bytes
+	Refused   int64  // the number in batches that Add refused, exactly, which are in no other figure
 	Total     int64  // all the bytes, exactly, including Charge for each request
 	Threshold int64  // the least Own.Lower that gets a branch listed
 	MaxError  int64  // the most that the bounds on any spot's Total are apart
