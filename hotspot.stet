@@ -33,8 +33,9 @@ export const spare_text = spelling.head_size
 
 // Counts the traffic of the current interval.
 pub type Finder {
-  // The number of requests so far, including those of 0 bytes.
+  // The number of requests so far, including those of 0 bytes, and of those that were refused.
   requests: Int = 0,
+  refused: Int = 0,
 
   // All the bytes so far, and those of requests whose paths went out of reach.
   total: Int = 0,
@@ -85,6 +86,15 @@ spec fn Finder.history(self) -> [Request] { @tree.model.history }
 // What a reader gets by taking the charges off a report's total.
 spec fn Finder.real_bytes(self) -> Int { @total - @charge * @requests }
 
+// The number of requests that this interval's report accounts for, one way or the other.
+spec fn Finder.given(self) -> Int { @history().size + @refused }
+
+// True if all that has changed since `before` is that `count` more requests were refused.
+spec fn Finder.only_refused(self, count: Int, before: Finder) -> Bool {
+  @refused == before.refused + count
+    and identical(Finder { ..self, refused: before.refused }, before)
+}
+
 // All the bytes that the baseline was given, or 0 if there's none.
 spec fn Finder.baseline_bytes(self) -> Int {
   if @baseline is some(kept) { all_bytes(kept.tree.model.history) } else { 0 }
@@ -127,6 +137,7 @@ spec fn is_true_of(report: Report, finder: Finder, share: Share) -> Bool {
   }
 
   report.requests == requests.size
+    and report.refused == finder.refused
     and report.total == all_bytes(requests)
     and report.threshold == max(1, (report.total * share).ceil_div(1_000_000))
     and report.truncated == terms.truncated_bytes(requests, limits.reach)
@@ -146,6 +157,7 @@ export fn Finder.new(options: Options) -> Finder fails InvalidOption {
   claim if succeeds {
     result.total == 0
       and result.history().is_empty()
+      and result.refused == 0
       and result.baseline is none
       and result.keeps_baseline == options.keeps_baseline
       and result.charge == options.charge
@@ -184,8 +196,11 @@ export fn Finder.add(edit self, batch: [Request]) fails Refusal {
   claim if succeeds {
     terms.is_added(@history(), (old self).history(), batch, @charge)
   } else {
-    identical(self, old self)
+    @only_refused(batch.size, old self)
   }
+
+  // No request goes missing, or is both counted and refused.
+  claim @given() == (old self).given() + batch.size
 
   // Taking the charges off the total leaves the real bytes, and a branch gains one charge for each
   // request that's under it.
@@ -301,7 +316,9 @@ export fn Finder.add_parcel(edit self, parcel: Parcel) fails Refusal {
   claim terminates
   claim if succeeds { @history() == (old self).history() + parcel.batch.requests }
   claim succeeds == (parcel.total <= Int.max_value() - old @total)
-  claim if succeeds { @total == old @total + parcel.total } else { identical(self, old self) }
+  claim if succeeds { @total == old @total + parcel.total }
+  claim if fails { @only_refused(parcel.batch.requests.size, old self) }
+  claim @given() == (old self).given() + parcel.batch.requests.size
 
   if parcel.total > Int.max_value() - @total { fail :total_too_large }
   @tree.add(parcel.batch)
@@ -347,6 +364,7 @@ export fn Finder.report(self, share: Share) -> Report {
   threshold = @threshold(share)
   Report {
     requests: @requests,
+    refused: @refused,
     total: @total,
     threshold,
     max_error: @tree.max_error,
@@ -405,6 +423,7 @@ export fn Finder.start_interval(
   spec is_quiet = not has_surge and bytes > 0 and 2 * 1_000_000 * bytes >= scale * normal
   claim terminates
   claim @history().is_empty() and @total == 0 and @tree.counters == 1 and @tree.max_error == 0
+  claim @refused == 0
 
   // The baseline is then all of the interval that ended, or else just what it was.
   claim if @keeps_baseline and (choice == :replace or choice == :replace_if_quiet and is_quiet) {

@@ -49,6 +49,7 @@ test "a report leaves the interval open, and ending it starts the next from noth
   spots: List<Spot> = [Spot { path: "/a/x".bytes, total: all, own: all }]
   expected = Report {
     requests: 2,
+    refused: 0,
     total: 101,
     threshold: 11,
     max_error: 0,
@@ -63,6 +64,7 @@ test "a report leaves the interval open, and ending it starts the next from noth
 
   expect finder.report(tenth) == Report {
     requests: 0,
+    refused: 0,
     total: 0,
     threshold: 1,
     max_error: 0,

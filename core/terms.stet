@@ -126,6 +126,9 @@ pub data Report {
   // The number of requests in the interval, including those of 0 bytes.
   requests: Int,
 
+  // The number of requests in the batches that were refused. They're in no other figure.
+  refused: Int,
+
   // All the bytes in the interval, including the charges.
   total: Int,
 

@@ -96,6 +96,7 @@ pub fn Finder.report(self, share: Share) -> Report {
   threshold = threshold_for(@tally.total, share)
   Report {
     requests: @tally.requests,
+    refused: 0,
     total: @tally.total,
     threshold,
     max_error: @tally.max_error,

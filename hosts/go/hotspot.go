@@ -436,6 +436,7 @@ func lend(pinner *runtime.Pinner, s string) C.hotspot_Bytes {
 func goReport(from *C.hotspot_Report) Report {
 	report := Report{
 		Requests:  int64(from.requests),
+		Refused:   int64(from.refused),
 		Total:     int64(from.total),
 		Threshold: int64(from.threshold),
 		MaxError:  int64(from.max_error),
