@@ -10,7 +10,8 @@ None.
    options alone limit memory, whatever paths have come and whatever reports were made.
 4. A parent is never blamed for traffic that's already assigned to a reported child.
 5. The bounds are narrow enough to use, and a branch that's heavy beyond their doubt is never missed.
-6. A batch counts once and whole, in one interval, or is refused and changes nothing.
+6. Each request that's given to a working finder is either counted or reported as refused, once and in
+   one interval, with the rest of its batch. A refused batch changes that number and nothing else.
 7. No path, byte count or charge can make a call panic or loop forever.
 8. A surge's true growth and own growth lie between their bounds, even where the baseline folded it
    away. So nothing that didn't grow is a surge, and no parent is blamed for a listed child's growth.
@@ -29,6 +30,7 @@ None.
   be listed for a file that's only just heavy. The same goes for growth.
 - One negative count refuses its whole batch. That includes the -1 of an unknown `ContentLength`,
   even if the charge would make up for it.
+- Refused requests have no say in whether an interval is quiet, and a baseline doesn't keep their number.
 - A charge has no upper limit. A batch is refused if its bytes and charges together would take the
   total past 2^63 - 1, so with a huge charge even requests of 0 bytes can be.
 - A slash at the end makes a branch of its own: "/a/" is a child of "/a". Likewise "/" is the home
@@ -59,5 +61,5 @@ None.
   then on. The gateway and its other finders carry on. If that happens while a queued batch is being
   counted, its `Add` may have returned already, and a later call is the first to get the error.
 - A finder also stops in that way if it would store over a billion counters, which takes 100 GB,
-  or if one interval had 2^63 requests, which takes centuries.
+  or if one interval counted or refused 2^63 requests, which takes centuries.
 - Paths are hashed with a random key for each finder. No answer depends on the key.

@@ -67,8 +67,13 @@ func main() {
 - **A branch** is a path cut off before a slash, or at its end. The root is `""`, and it's listed
   when the traffic that's left over is heavy. Paths are compared byte for byte, so pass the one that
   you routed on, without its query. To rank by requests, give each one 1 byte.
+- **`Bytes`** should be the bytes that were really sent, and not a declared length. A `ContentLength`
+  is -1 for a streamed reply, and a backend can declare one so large that no other batch fits.
 - **A spot** has bounds on its `Total`, and on its `Own` bytes, which leave out the spots below it.
 - **`Requests`** in a report is the exact number in the interval, including those of 0 bytes.
+- **`Refused`** is the exact number of requests in the interval's refused batches. `Add` refuses a
+  whole batch if it has a negative count, or would take the total past 2^63 - 1. Those requests are in
+  no other figure, so unless this is 0, the report leaves out some traffic.
 - **`Peek`** reports without ending the interval, and **`Bounds`** answers for any branch that you name.
 - **`MaxError`** in a report is the doubt about one count. A branch is only sure to be listed if its
   own bytes pass `Threshold` by `MaxError`, and by that much again for each spot below it. So a
@@ -171,7 +176,9 @@ are about parcels, so it's only tested that `Add` counts all of a batch or none 
 - Each request that's counted bears the charge once, in the total and in every branch that it's under.
   No call changes the charge.
 - A parcel is refused just if it has a negative count, if its bytes and charges would overflow the
-  total, or if Go packed it with a path missing. Then nothing changes.
+  total, or if Go packed it with a path missing. Then none of it is counted.
+- Each request that's given to the library's finder goes into `Requests` or `Refused`, once. A refusal
+  changes `Refused` and nothing else. It's only tested that Go gives it each batch that `Add` refuses.
 - `Requests`, the grand total and `Truncated` are exact, and a new interval starts from nothing.
 - `Threshold` is the share of the total, rounded up, and at least 1.
 - Options are refused just if they're out of range.
@@ -221,7 +228,7 @@ are about parcels, so it's only tested that `Add` counts all of a batch or none 
 **Stopping**
 - Each call that counts, reports or compares comes to an end.
 - No index, sum or conversion can go wrong. A valid call only panics if a finder would store over a
-  billion counters, if an interval has 2^63 requests, or if a baseline is kept for 2^63 intervals.
+  billion counters, if an interval counts or refuses 2^63 requests, or if a baseline is kept for 2^63 intervals.
 
 ### Where the proofs stop
 - They begin at the exported Stet calls, so nothing in Go is proved. Go cuts a long path off one byte
@@ -234,7 +241,7 @@ are about parcels, so it's only tested that `Add` counts all of a batch or none 
 
 ## What's only tested
 - Go's part in adding: checking a batch's bytes and charges, packing it into parcels, and queueing them.
-- That each batch lands in one interval when goroutines race. Reporting, comparing and starting the
+- That each batch is counted or refused in one interval when goroutines race. Reporting, comparing and starting the
   next interval are separate proved calls, and only Go's lock keeps batches from coming between them.
 - The rest of the Go package: its defaults, passing values in and out, checking the choice, checking and
   rounding the share and the scale, and telling the library, at an interval's end, the scale and

@@ -185,7 +185,7 @@ export fn Finder.new(options: Options) -> Finder fails InvalidOption {
   }
 }
 
-// Counts all of a batch, or fails and counts none of it.
+// Counts all of a batch, or fails and only notes how many requests it had.
 export fn Finder.add(edit self, batch: [Request]) fails Refusal {
   claim terminates
   claim succeeds == terms.fits(batch, @charge, Int.max_value() - old @total)
@@ -217,7 +217,12 @@ export fn Finder.add(edit self, batch: [Request]) fails Refusal {
   }
 
   proof valid_tree_keeps_the_rules(@tree)
-  @total += checked_sum(batch, @charge, Int.max_value() - @total)
+  sum = checked_sum(batch, @charge, Int.max_value() - @total) catch refusal {
+    @refused = more_requests(@refused, batch.size)
+    fail refusal
+  }
+
+  @total += sum
   @requests = more_requests(@requests, batch.size)
   var done: Size = 0
   while done < batch.size {
@@ -279,7 +284,8 @@ export fn Finder.new_parcel(self) -> Parcel {
 
 // Replaces the contents, or fails and leaves them. `text` has the requests' paths in order, each
 // followed by a slash, and is read faster if it then has `spare_text` more bytes. A path may be cut
-// off one byte past `max_path_bytes`.
+// off one byte past `max_path_bytes`. The finder doesn't hear of a failure here, so to have those
+// requests reported as refused, give them to `Finder.add`.
 export fn Parcel.fill(edit self, text: [u8], requests: [PackedRequest]) fails Refusal {
   require requests.size <= parcel_size
   claim terminates
@@ -309,7 +315,7 @@ export fn Parcel.fill(edit self, text: [u8], requests: [PackedRequest]) fails Re
   @total = total
 }
 
-// Counts all of a parcel that this finder made, or fails and counts none of it.
+// Counts all of a parcel that this finder made, or fails and only notes how many requests it had.
 export fn Finder.add_parcel(edit self, parcel: Parcel) fails Refusal {
   require parcel.batch.key == @tree.key, parcel.batch.reach == @tree.limits.reach
   require parcel.charge == @charge
@@ -320,7 +326,11 @@ export fn Finder.add_parcel(edit self, parcel: Parcel) fails Refusal {
   claim if fails { @only_refused(parcel.batch.requests.size, old self) }
   claim @given() == (old self).given() + parcel.batch.requests.size
 
-  if parcel.total > Int.max_value() - @total { fail :total_too_large }
+  if parcel.total > Int.max_value() - @total {
+    @refused = more_requests(@refused, parcel.batch.size)
+    fail :total_too_large
+  }
+
   @tree.add(parcel.batch)
   proof valid_tree_keeps_the_rules(@tree)
   proof truth.truncated_is_part(@tree.model.history, @tree.limits.reach)
@@ -452,7 +462,7 @@ export fn Finder.start_interval(
     @baseline = Baseline.new(replace(edit @tree, fresh), @total)
   }
 
-  (@requests, @total, @truncated) = (0, 0, 0)
+  (@requests, @refused, @total, @truncated) = (0, 0, 0, 0)
   @tree.clear()
 }
 

@@ -74,7 +74,7 @@ test "a report leaves the interval open, and ending it starts the next from noth
   }
 }
 
-test "requests of 0 bytes are among a report's requests, and refused ones aren't" {
+test "requests of 0 bytes are among a report's requests, and refused ones are apart" {
   var finder = Finder.new(roomy)
   var parcel = finder.new_parcel()
   parcel.fill("/a/", [PackedRequest { path_size: 2, bytes: 0 }])
@@ -83,7 +83,10 @@ test "requests of 0 bytes are among a report's requests, and refused ones aren't
   expect finder.add([request("/a", 0), request("/a", -1)]) fails :negative_bytes(1)
 
   report = finder.report(tenth)
-  expect report.requests == 601 and report.total == 0 and report.counters == 1
+  expect report.requests == 601
+    and report.refused == 2
+    and report.total == 0
+    and report.counters == 1
 }
 
 test "a branch with exactly the share is heavy" {
@@ -153,7 +156,8 @@ test "charges may take the total up to the largest, and not past it" {
   parcel.fill("/a/", [empty])
   finder.add_parcel(parcel)
   expect finder.add_parcel(parcel) fails :total_too_large
-  expect finder.report(tenth).requests == 1 and finder.report(tenth).total == Int.max_value()
+  report = finder.report(tenth)
+  expect report.requests == 1 and report.refused == 4 and report.total == Int.max_value()
 }
 
 test "a charge gives the answers of requests that are that much larger" (
@@ -245,16 +249,14 @@ fn Pair.add(edit self, batch: [Request]) {
   }
 }
 
-// Gives the fast finder its requests in a parcel, as Go does.
+// Gives the fast finder its requests in a parcel, or by `add` if they can't go in one, as Go does.
 fn Pair.add_parcel(edit self, edit parcel: Parcel, batch: [Request]) {
   text = batch.flat_map(request => concat([request.path, "/"]))
   packed =
     batch.map(request => PackedRequest { path_size: request.path.size, bytes: request.bytes })
-  refusal = refusal_of(() => {
-    parcel.fill(text, packed)
-    @fast.add_parcel(parcel)
-  })
-
+  is_filled = refusal_of(() => parcel.fill(text, packed)) is none
+  refusal = refusal_of(() => if is_filled { @fast.add_parcel(parcel) } else { @fast.add(batch) })
+  expect is_filled or refusal is not none
   expect (refusal is none) == (refusal_of(() => @slow.add(batch)) is none)
 }
 

@@ -29,7 +29,13 @@ spec fn is_true_of(report: Report, counted: Tally, share: Share) -> Bool {
 }
 
 // Counts the traffic of the current interval.
-pub type Finder { tally: Tally, charge: Charge, keeps_baseline: Bool, baseline: Baseline? = none }
+pub type Finder {
+  tally: Tally,
+  refused: Int = 0,
+  charge: Charge,
+  keeps_baseline: Bool,
+  baseline: Baseline? = none,
+}
 
 data Baseline { tally: Tally, age: Int }
 
@@ -58,17 +64,24 @@ pub fn Finder.new(options: Options) -> Finder fails InvalidOption {
   Finder { tally: Tally.new(limits), charge, keeps_baseline }
 }
 
-// Counts all of a batch, or fails and counts none of it.
+// Counts all of a batch, or fails and only notes how many requests it had.
 pub fn Finder.add(edit self, batch: [Request]) fails Refusal {
   claim succeeds == terms.fits(batch, @charge, Int.max_value() - old @tally.total)
   claim if succeeds {
     terms.is_added(@tally.history, old @tally.history, batch, @charge)
   }
 
-  claim if fails { identical(self, old self) }
+  claim if fails {
+    identical(Finder { ..self, refused: old @refused }, old self)
+  }
+
+  claim @refused == old @refused + if fails { batch.size } else { 0 }
   claim @tally.limits == old @tally.limits and @charge == old @charge
 
-  @tally.add(batch, @charge)
+  @tally.add(batch, @charge) catch refusal {
+    @refused = @refused.checked_add(batch.size) else panic("fewer than 2^63 requests are refused")
+    fail refusal
+  }
 }
 
 // Returns bounds on the bytes that any branch has had so far in this interval.
@@ -96,7 +109,7 @@ pub fn Finder.report(self, share: Share) -> Report {
   threshold = threshold_for(@tally.total, share)
   Report {
     requests: @tally.requests,
-    refused: 0,
+    refused: @refused,
     total: @tally.total,
     threshold,
     max_error: @tally.max_error,
@@ -155,7 +168,7 @@ fn Finder.start_interval(edit self, is_new_baseline: Bool) {
     kept.age += 1
   }
 
-  @tally = Tally.new(@tally.limits)
+  (@tally, @refused) = (Tally.new(@tally.limits), 0)
 }
 
 // Returns the fewest bytes that make up `share` of `total`. A branch with no bytes is never heavy.

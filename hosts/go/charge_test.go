@@ -153,7 +153,7 @@ func TestAChargeIsLikeLargerRepliesHoweverTheyAreBatched(t *testing.T) {
 func TestAChargeDoesNotMakeUpForANegativeCount(t *testing.T) {
 	f := newFinder(t, Options{Charge: 100})
 	wantError(t, f.Add([]Request{{"/a", 0}, {"/a", -1}}), ErrNegativeBytes, "request 1")
-	wantEqual(t, must(f.Peek(1)), Report{Threshold: 1, Counters: 1})
+	wantEqual(t, must(f.Peek(1)), Report{Refused: 2, Threshold: 1, Counters: 1})
 }
 
 // If Go's sum and the library's disagreed, the finder would stop.

@@ -93,7 +93,8 @@ type Options struct {
 }
 
 // A Request is one request that was served. Its Path is compared byte for byte, so pass the one
-// that it was routed on, without the query.
+// that it was routed on, without the query. Bytes are those that were really sent, and not a declared
+// length, which may be -1 or huge.
 type Request struct {
 	Path  string
 	Bytes int64
@@ -187,7 +188,8 @@ var optionRules = [...]string{
 	C.hotspot_InvalidOption_charge:         "Charge can't be negative",
 }
 
-// Add counts all of a batch, or returns an error and counts none of it. It keeps no reference to
+// Add counts all of a batch, or returns an error and counts none of it. The requests of a batch that
+// gets ErrNegativeBytes or ErrTotalTooLarge are in the report's Refused. It keeps no reference to
 // the batch, so the caller may reuse it. The counting may go on after it returns, but any later
 // call sees all of it.
 func (f *Finder) Add(batch []Request) error {
@@ -264,7 +266,7 @@ func totalOf(batch []Request, charge int64) (int64, bool) {
 	return total, overflow == 0 && signs >= 0
 }
 
-// refuse has the library say why a batch's bytes don't fit. The caller holds f.ordering.
+// refuse has the library note a batch whose bytes don't fit, and say why. The caller holds f.ordering.
 func (f *Finder) refuse(batch []Request) error {
 	requests := make([]C.hotspot_Request, len(batch))
 	for i, request := range batch {

@@ -97,7 +97,7 @@ func TestBadOptionsAreNamed(t *testing.T) {
 	}
 }
 
-func TestRefusedCallsChangeNothing(t *testing.T) {
+func TestRefusedCallsChangeOnlyTheNumberRefused(t *testing.T) {
 	f := newFinder(t, Options{})
 	add(t, f, Request{"/a", 5})
 	before := must(f.Peek(0.000001))
@@ -108,6 +108,7 @@ func TestRefusedCallsChangeNothing(t *testing.T) {
 		_, err := f.EndInterval(share)
 		wantError(t, err, ErrShare, "")
 	}
+	before.Refused = 5
 	wantEqual(t, must(f.Peek(0.000001)), before)
 }
 
