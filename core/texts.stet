@@ -6,6 +6,7 @@
 
 must only panic explicitly
 
+import cost
 import ./room { resize }
 
 pub type Texts {
@@ -100,6 +101,9 @@ pub fn Texts.retain(edit self, keeps: pure fn(u32) -> Bool) {
   claim every id: u32 {
     @text(id) == if (old self).text(id).size > 0 and keeps(id) { (old self).text(id) } else { [] }
   }
+
+  // Whoever sets off a fold pays for this, so its work can't depend on how long the texts are.
+  claim cost.steps() <= 4 * (old @order.size + 1)
 
   spec before = old self
   var kept: Size = 0, end: Size = 0

@@ -1,6 +1,8 @@
 package hotspot
 
 import (
+	"fmt"
+	"math/rand"
 	"runtime"
 	"strconv"
 	"strings"
@@ -74,4 +76,33 @@ func TestLongPathsWithRisingCountsDoNotSlowShortOnes(t *testing.T) {
 	short := numbered(4_000_000, strings.Repeat("/x", 15))
 	report := wantNoStall(t, Options{MaxPathBytes: 8192}, ofSize(8192, falling), ofSize(8192, rising), short)
 	wantEqual(t, report.Total, 3_600_400_000)
+}
+
+// The mild run has the same counters as the hostile one, for paths of 8 bytes. The later paths are
+// short, or just long enough to be stored as the earlier ones are, or so deep that folds come often.
+func TestEarlierPathsDoNotSlowLaterOnesWhateverTheirCounts(t *testing.T) {
+	random := rand.New(rand.NewSource(1))
+	for _, later := range []struct {
+		name     string
+		maxDepth int
+		requests []Request
+	}{
+		{"short", 16, numbered(300_000, strings.Repeat("/x", 15))},
+		{"stored", 16, numbered(300_000, strings.Repeat("/xyz", 15))},
+		{"deep", 256, numbered(20_000, strings.Repeat("/", 255))},
+	} {
+		for _, order := range []string{"rising", "falling", "sawtooth", "drawn"} {
+			size, tooth := 2048+random.Intn(6145), 2+random.Intn(1000)
+			counts := make([]int64, 4000+random.Intn(4000))
+			for i := range counts {
+				rank := map[string]int{"rising": i, "falling": len(counts) - i, "sawtooth": i % tooth, "drawn": random.Intn(len(counts))}
+				counts[i] = 100 * int64(1+rank[order])
+			}
+
+			t.Run(fmt.Sprintf("%s after %d %s of %d bytes", later.name, len(counts), order, size), func(t *testing.T) {
+				options := Options{MaxDepth: later.maxDepth, MaxPathBytes: size}
+				wantNoStall(t, options, ofSize(8, counts), ofSize(size, counts), later.requests)
+			})
+		}
+	}
 }
