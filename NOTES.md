@@ -23,6 +23,7 @@ None.
     it's under, however the requests were batched. Every figure in bytes is in that weight.
 12. "If quiet" never makes a baseline of an interval that's empty, or has less than half of the scaled
     baseline's total.
+13. A short request costs about the same, however long the earlier paths were and whatever their counts.
 
 ## Other rules that a user would notice
 - A branch is listed only if its *lower* bound reaches the threshold, and there's no list of those

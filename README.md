@@ -155,7 +155,8 @@ in batches of 512. On a shared machine with four cores it measured these, give o
   took 1.7 s. `Add` waits if the queue is full, and a report or `Bounds` counts what's queued
   first. A smaller batch is counted by its caller, and a lone request takes about 0.7 µs.
 - **Paths of 64 bytes or more are slower.** The longest and deepest took about 0.6 µs each, and a
-  flood of unique 500-byte paths held 12 MB.
+  flood of unique 500-byte paths held 12 MB. They hardly slow the requests after them, whatever their
+  counts: 4 million short ones took 0.5 s after 8,000 paths of 8,192 bytes.
 - **Whatever the traffic,** the counters take at most about `Budget` × (`MaxPathBytes` + 220) bytes,
   which is 12 MB with the defaults. That includes any baseline's. A finder keeps its memory from one
   interval to the next.
@@ -234,7 +235,8 @@ are about parcels, so it's only tested that `Add` counts all of a batch or none 
 - They begin at the exported Stet calls, so nothing in Go is proved. Go cuts a long path off one byte
   past `MaxPathBytes`. It's proved that such a path counts toward the same branches within the limits.
 - They cover calls that return, so not running out of memory, which stops the finder.
-- They limit counters and stored paths, and not the rest of the memory, or time.
+- They limit counters and stored paths, and not the rest of the memory. Of time, they only show that the
+  steps it takes to drop stored paths don't depend on their lengths.
 - They assume that Stet's standard library does what it says.
 - A call that isn't valid is stopped at run time. That's one with a share, scale or choice that's out
   of range, or with a parcel that's too large or is another finder's. The Go package makes none.
@@ -250,6 +252,7 @@ are about parcels, so it's only tested that `Add` counts all of a batch or none 
   memory. If the whole machine runs out, the process can still be killed.
 - That a charge gives the very answers of a finder without one whose requests are that much larger.
 - Memory in bytes, including the parcels' and what a report leaves behind.
+- That requests take about as long after long paths as after short ones.
 - That each finder hashes paths with a random key of its own.
 - Which reason a refusal gives, and that the upper bound of a branch that's too deep or too long is no
   more than its nearest ancestor's.

@@ -34,3 +34,13 @@ test "the room between short texts that are kept goes to a long one" {
   texts.add(0, "cdef")
   expect texts.bytes.size == room and texts.bytes[..8] == "ababcdef".bytes
 }
+
+test "a small gap is only closed if the list can't grow" {
+  var texts = Texts.new(each(8, 100), 2)
+  for id in 0..u32(8) { texts.add(id, "{id}.") }
+  texts.retain(id => id > 0)
+  texts.add(0, "ab")
+
+  expected = if texts.id_count == 8 { "1.2.3.4.5.6.7.ab" } else { "0.1.2.3.4.5.6.7.ab" }
+  expect texts.bytes[..texts.used] == expected.bytes
+}

@@ -49,7 +49,9 @@ func timeAfter(t *testing.T, options Options, earlier, later []Request) (time.Du
 	start := cpuTime()
 	addAll(t, f, later, 500, 1)
 	report := must(f.Peek(1))
-	return cpuTime() - start, report
+	took := cpuTime() - start
+	wantToHoldAtMost(t, f, promisedBytes(16384, options.MaxPathBytes))
+	return took, report
 }
 
 // wantNoStall checks that some later requests take at most twice as long after the hostile ones as
