@@ -34,5 +34,9 @@ func TestTheFirstExampleRunsFromAVendoredCopy(t *testing.T) {
 	wantEqual(t, os.WriteFile(filepath.Join(gateway, "main.go"), []byte(program), 0o666), nil)
 
 	shell(t, gateway, "go mod init gateway; "+setUp+"; go mod vendor; mv ../hotspot ../away")
+
+	// Another compiler, or other flags, may need a file that this build doesn't.
+	const listFiles = "find lib -type f ! -name '.*' | sort"
+	wantEqual(t, shell(t, filepath.Join(gateway, "vendor/hotspot"), listFiles), shell(t, ".", listFiles))
 	wantEqual(t, shell(t, gateway, "go run ."), printed)
 }
