@@ -64,6 +64,9 @@ func main() {
     "/acme/video/launch.mp4" 700..700 of 1000
     "/acme/img" 250..250 of 1000
 
+To vendor it, build the library first and then run `go mod vendor`. The copy has the built library, so
+it needs neither this project nor Stet, but it's only for the system that the library was built for.
+
 - **A branch** is a path cut off before a slash, or at its end. The root is `""`, and it's listed
   when the traffic that's left over is heavy. Paths are compared byte for byte, so pass the one that
   you routed on, without its query. To rank by requests, give each one 1 byte.

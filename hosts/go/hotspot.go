@@ -37,7 +37,7 @@ import "C"
 
 import (
 	"cmp"
-	_ "embed"
+	"embed"
 	"errors"
 	"fmt"
 	"math"
@@ -48,10 +48,11 @@ import (
 	"unsafe"
 )
 
-// Go's cache doesn't look at an archive in LDFLAGS. This makes it notice each new build.
+// Go only knows of the files in lib if they're embedded. So this has `go mod vendor` copy them, and
+// Go's cache notice each new build. The linker leaves them out of the program.
 //
-//go:embed lib/libhotspot.a
-var _ string
+//go:embed lib
+var _ embed.FS
 
 var (
 	ErrOptions       = errors.New("hotspot: invalid options")
