@@ -8,6 +8,27 @@ import (
 	"testing"
 )
 
+// hasWholeBatches reports whether an answer, at a share of 0.01 and a scale of 1, is right for batches
+// that each have 7 bytes for /x and 7 for /y.
+func hasWholeBatches(got answer) bool {
+	isPair := len(got.Surges) == 2 && got.Surges[0].Path == "/x"
+	if isPair {
+		twin := got.Surges[0]
+		twin.Path = "/y"
+		isPair = got.Surges[1] == twin && twin.Now == exactly(got.Total/2) && twin.Baseline == exactly(got.BaselineTotal/2)
+	}
+	return isPair == (got.HasBaseline && (got.Total-got.BaselineTotal)/2 >= got.Threshold) && (isPair || got.Surges == nil)
+}
+
+func TestTheRootIsTheOneSurgeIfNeitherChildGrewEnough(t *testing.T) {
+	f := withBaseline(t, Options{}, Request{"/x", 2849}, Request{"/y", 2849})
+	add(t, f, Request{"/x", 2905}, Request{"/y", 2905})
+	got := mustCompare(f.PeekAndCompare(0.01, 1))
+	wantEqual(t, got.Threshold, 59)
+	wantEqual(t, got.Surges, []Surge{exactSurge("", 5810, 5698, 112, 112)})
+	wantEqual(t, hasWholeBatches(got), true)
+}
+
 // Each batch has 7 bytes for /x, which come first, and 7 for /y, which come last. The sizes are of
 // batches that are counted at once, that are queued, and that need several parcels.
 func TestRacingBatchesLandWholeInOneBaseline(t *testing.T) {
@@ -16,13 +37,7 @@ func TestRacingBatchesLandWholeInOneBaseline(t *testing.T) {
 	var finished atomic.Int64
 	var total int64
 	wantXLikeY := func(got answer) {
-		isPair := len(got.Surges) == 2 && got.Surges[0].Path == "/x"
-		if isPair {
-			twin := got.Surges[0]
-			twin.Path = "/y"
-			isPair = got.Surges[1] == twin && twin.Now == exactly(got.Total/2) && twin.Baseline == exactly(got.BaselineTotal/2)
-		}
-		if isPair != (got.HasBaseline && (got.Total-got.BaselineTotal)/2 >= got.Threshold) || !isPair && got.Surges != nil {
+		if !hasWholeBatches(got) {
 			t.Errorf("a batch was split: %+v", got)
 		}
 	}
