@@ -29,6 +29,32 @@ func TestTheRootIsTheOneSurgeIfNeitherChildGrewEnough(t *testing.T) {
 	wantEqual(t, hasWholeBatches(got), true)
 }
 
+// A race seldom gives two totals that are close, so this tries the check on all that are.
+func TestWholeBatchesAreToldFromSplitOnes(t *testing.T) {
+	f := newFinder(t, Options{KeepBaseline: true})
+	end := func(batches int64, halves []Request) answer {
+		add(t, f, append([]Request{{"/x", 7 * batches}, {"/y", 7 * batches}}, halves...)...)
+		return mustCompare(f.EndAndCompare(0.01, 1, Replace))
+	}
+	wantEqual(t, hasWholeBatches(end(5, nil)), true)
+
+	for _, before := range []int64{0, 1, 49, 50, 99, 100, 407, 1800} {
+		for now := max(0, before-2); now <= before+before/40+2; now++ {
+			for _, halves := range [][]Request{nil, {{"/x", 7}}, {{"/y", 7}}, {{"/x", 7}, {"/x", 7}}} {
+				end(before, nil)
+				if got := end(now, halves); hasWholeBatches(got) != (halves == nil) {
+					t.Errorf("%d batches, and then %d and %v, were misjudged: %+v", before, now, halves, got)
+				}
+			}
+
+			end(before, []Request{{"/x", 7}})
+			if got := end(now, nil); hasWholeBatches(got) {
+				t.Errorf("%d batches and a half, and then %d, were misjudged: %+v", before, now, got)
+			}
+		}
+	}
+}
+
 // Each batch has 7 bytes for /x, which come first, and 7 for /y, which come last. The sizes are of
 // batches that are counted at once, that are queued, and that need several parcels.
 func TestRacingBatchesLandWholeInOneBaseline(t *testing.T) {
