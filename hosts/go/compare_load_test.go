@@ -3,6 +3,7 @@ package hotspot
 import (
 	"fmt"
 	"math/rand"
+	"slices"
 	"strings"
 	"sync/atomic"
 	"testing"
@@ -11,13 +12,19 @@ import (
 // hasWholeBatches reports whether an answer, at a share of 0.01 and a scale of 1, is right for batches
 // that each have 7 bytes for /x and 7 for /y.
 func hasWholeBatches(got answer) bool {
-	isPair := len(got.Surges) == 2 && got.Surges[0].Path == "/x"
-	if isPair {
-		twin := got.Surges[0]
-		twin.Path = "/y"
-		isPair = got.Surges[1] == twin && twin.Now == exactly(got.Total/2) && twin.Baseline == exactly(got.BaselineTotal/2)
+	now, before := got.Total/2, got.BaselineTotal/2
+	var spots []Spot
+	if now > 0 {
+		spots = []Spot{exactSpot("/x", now, now), exactSpot("/y", now, now)}
 	}
-	return isPair == (got.HasBaseline && (got.Total-got.BaselineTotal)/2 >= got.Threshold) && (isPair || got.Surges == nil)
+
+	var surges []Surge
+	if growth := now - before; got.HasBaseline && growth >= got.Threshold {
+		surges = []Surge{exactSurge("/x", now, before, growth, growth), exactSurge("/y", now, before, growth, growth)}
+	} else if got.HasBaseline && 2*growth >= got.Threshold {
+		surges = []Surge{exactSurge("", 2*now, 2*before, 2*growth, 2*growth)}
+	}
+	return got.Total%14 == 0 && got.BaselineTotal%14 == 0 && slices.Equal(got.Spots, spots) && slices.Equal(got.Surges, surges)
 }
 
 func TestTheRootIsTheOneSurgeIfNeitherChildGrewEnough(t *testing.T) {
