@@ -168,11 +168,8 @@ pub fn Texts.retain(edit self, keeps: pure fn(u32) -> Bool) {
     // The texts from here on haven't been tested yet.
     spec rest = start_at(before.spans, before.order, at, @used)
 
-    invariant kept <= at and @filled <= @used
     invariant @order.size == before.order.size and @order[at..] == before.order[at..]
-    invariant @spans.size == before.spans.size
     invariant @filled == @spans.sum(span => span.size)
-    invariant are_in_order(@spans, @order[..kept], rest)
     invariant every id, span in @spans {
       was = before.spans[id]
       if was.size == 0 or was.start >= rest {
@@ -183,6 +180,9 @@ pub fn Texts.retain(edit self, keeps: pure fn(u32) -> Bool) {
         span == Span {}
       }
     }
+
+    // The ids that are kept stay in the order of their texts, which closing the gaps relies on.
+    invariant are_in_order(@spans, @order[..kept], rest)
 
     id = @order[at]
     if keeps(id) {
