@@ -232,7 +232,8 @@ are about parcels, so it's only tested that `Add` counts all of a batch or none 
 **Stopping**
 - Each call that counts, reports or compares comes to an end.
 - No index, sum or conversion can go wrong. A valid call only panics if a finder would store over a
-  billion counters, if an interval counts or refuses 2^63 requests, or if a baseline is kept for 2^63 intervals.
+  billion counters, if an interval counts or refuses 2^63 requests, or if a baseline is kept for
+  2^63 intervals.
 
 ### Where the proofs stop
 - They begin at the exported Stet calls, so nothing in Go is proved. Go cuts a long path off one byte
@@ -246,8 +247,9 @@ are about parcels, so it's only tested that `Add` counts all of a batch or none 
 
 ## What's only tested
 - Go's part in adding: checking a batch's bytes and charges, packing it into parcels, and queueing them.
-- That each batch is counted or refused in one interval when goroutines race. Reporting, comparing and starting the
-  next interval are separate proved calls, and only Go's lock keeps batches from coming between them.
+- That each batch is counted or refused in one interval when goroutines race. Reporting, comparing and
+  starting the next interval are separate proved calls, and only Go's lock keeps batches from coming
+  between them.
 - The rest of the Go package: its defaults, passing values in and out, checking the choice, checking and
   rounding the share and the scale, and telling the library, at an interval's end, the scale and
   whether a surge was listed.
@@ -256,6 +258,7 @@ are about parcels, so it's only tested that `Add` counts all of a batch or none 
 - That a charge gives the very answers of a finder without one whose requests are that much larger.
 - Memory in bytes, including the parcels' and what a report leaves behind.
 - That requests take about as long after long paths as after short ones.
+- That the first example on this page runs from a vendored copy.
 - That each finder hashes paths with a random key of its own.
 - Which reason a refusal gives, and that the upper bound of a branch that's too deep or too long is no
   more than its nearest ancestor's.

@@ -33,8 +33,10 @@ export const spare_text = spelling.head_size
 
 // Counts the traffic of the current interval.
 pub type Finder {
-  // The number of requests so far, including those of 0 bytes, and of those that were refused.
+  // The number of requests so far, including those of 0 bytes.
   requests: Int = 0,
+
+  // The number in batches that were refused. They're in no other count.
   refused: Int = 0,
 
   // All the bytes so far, and those of requests whose paths went out of reach.
@@ -466,8 +468,8 @@ export fn Finder.start_interval(
   @tree.clear()
 }
 
-// True if the interval is empty, or has less than half of `scale` times the baseline's total. It
-// lists no surge, but normal traffic would be one against it.
+// True if the interval is empty, or has less than half of `scale` times the baseline's total.
+// Normal traffic would be a surge against such a baseline.
 fn Finder.is_outage(self, scale: Scale) -> Bool {
   @total == 0
     or @baseline is some(kept) and i128(@total) * 2 * whole_scale < i128(kept.total) * scale

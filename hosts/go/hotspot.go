@@ -329,7 +329,8 @@ func (f *Finder) EndInterval(share float64) (Report, error) {
 	return report, f.startInterval(C.hotspot_Choice_replace, C.hotspot_whole_scale, false)
 }
 
-// startInterval ends the interval, once it's been reported. The caller has called f.lock.
+// startInterval ends the interval, once it's been reported. The scale and the surges are those of its
+// comparison, and only matter to ReplaceIfQuiet. The caller has called f.lock.
 func (f *Finder) startInterval(choice C.hotspot_Choice, scaleParts C.int64_t, hasSurge bool) error {
 	f.total = 0
 	return f.call(func() C.hotspot_TryStatus {

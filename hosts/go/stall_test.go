@@ -55,8 +55,8 @@ func timeAfter(t *testing.T, options Options, earlier, later []Request) (time.Du
 }
 
 // wantNoStall checks that some later requests take at most twice as long after the hostile ones as
-// after the mild ones, and returns the report of the hostile run. Noise only adds time, so the
-// hostile run gets a few tries.
+// after the mild ones, and returns the report of the hostile run. Times are noisy, so the two
+// get a few tries.
 func wantNoStall(t *testing.T, options Options, mild, hostile, later []Request) (report Report) {
 	var usual, took time.Duration
 	for range 3 {
