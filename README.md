@@ -239,8 +239,7 @@ are about parcels, so it's only tested that `Add` counts all of a batch or none 
 - They begin at the exported Stet calls, so nothing in Go is proved. Go cuts a long path off one byte
   past `MaxPathBytes`. It's proved that such a path counts toward the same branches within the limits.
 - They cover calls that return, so not running out of memory, which stops the finder.
-- They limit counters and stored paths, and not the rest of the memory. Of time, they only show that the
-  steps it takes to drop stored paths don't depend on their lengths.
+- They limit counters and stored paths, and not the rest of the memory, or time.
 - They assume that Stet's standard library does what it says.
 - A call that isn't valid is stopped at run time. That's one with a share, scale or choice that's out
   of range, or with a parcel that's too large or is another finder's. The Go package makes none.

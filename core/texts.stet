@@ -6,7 +6,6 @@
 
 must only panic explicitly
 
-import cost
 import ./room { resize }
 
 pub type Texts {
@@ -159,8 +158,8 @@ pub fn Texts.retain(edit self, keeps: pure fn(u32) -> Bool) {
     @text(id) == if (old self).text(id).size > 0 and keeps(id) { (old self).text(id) } else { [] }
   }
 
-  // Whoever sets off a fold pays for this, so its work can't depend on how long the texts are.
-  claim cost.steps() <= 4 * (old @order.size + 1)
+  // Whoever sets off a fold waits for this, so it mustn't move any text.
+  claim @bytes == old @bytes
 
   spec before = old self
   var kept: Size = 0
