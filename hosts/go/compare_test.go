@@ -109,6 +109,17 @@ func TestAScaleIsRoundedToTheNearestMillionth(t *testing.T) {
 	}
 }
 
+// /a grew by 99.25, and /b by 99.75.
+func TestSurgesThatRoundAlikeGoByPath(t *testing.T) {
+	f := withBaseline(t, Options{}, Request{"/a", 3}, Request{"/b", 1})
+	add(t, f, Request{"/a", 100}, Request{"/b", 100})
+	growth := Bounds{99, 100}
+	wantEqual(t, mustCompare(f.PeekAndCompare(0.1, 0.25)).Surges, []Surge{
+		{"/a", exactly(100), exactly(3), growth, growth},
+		{"/b", exactly(100), exactly(1), growth, growth},
+	})
+}
+
 func TestWhatTheBaselineFoldedAwayIsNoSurge(t *testing.T) {
 	requests := []Request{{"/hot", 5000}}
 	for i := range 1000 {
@@ -183,4 +194,15 @@ func TestComparingNeedsTheOption(t *testing.T) {
 	wantError(t, errorOf(f.PeekAndCompare(0.1, 1)), ErrBaselineOff, "")
 	wantError(t, errorOf(f.EndAndCompare(0.1, 1, Replace)), ErrBaselineOff, "")
 	wantEqual(t, must(f.Peek(1)).Total, 5)
+}
+
+func TestTheFirstOfSeveralFaultsIsNamed(t *testing.T) {
+	open, closed := newFinder(t, Options{}), newFinder(t, Options{})
+	closed.Close()
+	for f, last := range map[*Finder]error{open: ErrBaselineOff, closed: ErrClosed} {
+		wantError(t, errorOf(f.EndAndCompare(0, 0, 0)), ErrChoice, "")
+		wantError(t, errorOf(f.EndAndCompare(0, 0, Keep)), ErrShare, "")
+		wantError(t, errorOf(f.EndAndCompare(0.1, 0, Keep)), ErrScale, "")
+		wantError(t, errorOf(f.EndAndCompare(0.1, 1, Keep)), last, "")
+	}
 }

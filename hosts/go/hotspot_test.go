@@ -2,6 +2,7 @@ package hotspot
 
 import (
 	"errors"
+	"fmt"
 	"math"
 	"reflect"
 	"strings"
@@ -56,6 +57,37 @@ func TestEveryFieldReachesGo(t *testing.T) {
 	wantEqual(t, must(f.Peek(0.25)), want)
 	wantEqual(t, must(f.EndInterval(0.25)), want)
 	wantEqual(t, must(f.EndInterval(0.25)), Report{Threshold: 1, Counters: 1})
+}
+
+func TestPathsWithDoubledSlashesAreUnderTheHomePage(t *testing.T) {
+	f := newFinder(t, Options{})
+	for i := range 20 {
+		add(t, f, Request{fmt.Sprintf("//scan%d.php", i), 100})
+	}
+	wantEqual(t, must(f.Peek(0.2)), Report{Requests: 20, Total: 2000, Threshold: 400, Counters: 22, Spots: []Spot{
+		exactSpot("/", 2000, 2000),
+	}})
+}
+
+func TestASlashAtTheEndNamesAnotherBranch(t *testing.T) {
+	f := newFinder(t, Options{})
+	add(t, f, Request{"/acme/img/a.png", 900}, Request{"/acme/", 100})
+	for branch, bytes := range map[string]int64{
+		"": 1000, "/acme": 1000, "/acme/img": 900, "/acme/": 100, "/acme/img/": 0, "/": 0,
+	} {
+		wantEqual(t, must(f.Bounds(branch)), exactly(bytes))
+	}
+}
+
+func TestAShareIsRoundedAfterItsRangeIsChecked(t *testing.T) {
+	f := newFinder(t, Options{})
+	add(t, f, Request{"/a", 3_000_000})
+	wantEqual(t, must(f.Peek(0.0000014)).Threshold, 3)
+	wantEqual(t, must(f.Peek(0.0000016)).Threshold, 6)
+	for _, share := range []float64{0.0000009, 1.0000001} {
+		_, err := f.Peek(share)
+		wantError(t, err, ErrShare, "")
+	}
 }
 
 func TestPathsOfEverySizeArePassedWhole(t *testing.T) {

@@ -70,3 +70,29 @@ func TestAnEmptyIntervalIsOnlyABaselineIfTheCallerInsists(t *testing.T) {
 		HasBaseline: true, BaselineCounters: 1, BaselineAge: 1, Surges: []Surge{exactSurge("/a", 600, 0, 600, 600)},
 	})
 }
+
+func TestHalfIsWorkedOutFromTheRoundedScale(t *testing.T) {
+	for scale, half := range map[float64]int64{0.0000014: 5, 0.0000016: 10} {
+		for now, baseline := range map[int64]int64{half: half, half - 1: 10_000_000} {
+			f := withBaseline(t, Options{}, Request{"/a", 10_000_000})
+			add(t, f, Request{"/a", now})
+			wantEqual(t, mustCompare(f.EndAndCompare(0.02, scale, ReplaceIfQuiet)).Surges, nil)
+			wantEqual(t, mustCompare(f.PeekAndCompare(0.02, 1)).BaselineTotal, baseline)
+		}
+	}
+}
+
+func TestRefusedRequestsHaveNoSayInWhatIsQuiet(t *testing.T) {
+	f := withBaseline(t, Options{}, Request{"/a", 1000})
+	add(t, f, Request{"/a", 500})
+	wantError(t, f.Add([]Request{{"/b", 9000}, {"/c", -1}}), ErrNegativeBytes, "request 1")
+	ended := mustCompare(f.EndAndCompare(0.02, 1, ReplaceIfQuiet))
+	wantEqual(t, ended.Requests, 1)
+	wantEqual(t, ended.Refused, 2)
+	wantEqual(t, ended.Total, 500)
+	wantEqual(t, ended.Surges, nil)
+
+	next := mustCompare(f.PeekAndCompare(0.02, 1))
+	wantEqual(t, next.BaselineTotal, 500)
+	wantEqual(t, next.BaselineAge, 1)
+}

@@ -41,6 +41,18 @@ func TestAReportHasTheRequestsThatWereRefused(t *testing.T) {
 	}
 }
 
+func TestARefusedEndKeepsTheNumberRefused(t *testing.T) {
+	f := newFinder(t, Options{KeepBaseline: true})
+	wantError(t, f.Add([]Request{{"/a", -1}}), ErrNegativeBytes, "request 0")
+	_, err := f.EndInterval(0)
+	wantError(t, err, ErrShare, "")
+	wantError(t, errorOf(f.EndAndCompare(0.1, 0, Replace)), ErrScale, "")
+
+	got := mustCompare(f.PeekAndCompare(0.1, 1))
+	wantEqual(t, got.Refused, 1)
+	wantEqual(t, got.HasBaseline, false)
+}
+
 // Some batches have a -1. Others have over half of the largest total, so an interval only takes one.
 func TestEachRacingRequestIsCountedOrRefusedOnce(t *testing.T) {
 	const workers, batches = 6, 200
