@@ -48,12 +48,6 @@ const (
 	ReplaceIfQuiet
 )
 
-var choices = map[Choice]C.hotspot_Choice{
-	Replace:        C.hotspot_Choice_replace,
-	Keep:           C.hotspot_Choice_keep,
-	ReplaceIfQuiet: C.hotspot_Choice_replace_if_quiet,
-}
-
 var comparisonRefusals = [...]error{
 	C.hotspot_ComparisonRefusal_option_is_off:          ErrBaselineOff,
 	C.hotspot_ComparisonRefusal_scaled_total_too_large: ErrScaledTotalTooLarge,
@@ -63,32 +57,39 @@ var comparisonRefusals = [...]error{
 // multiplied by scale, such as 0.25 a quarter of the way through an interval. The scale is rounded to
 // the nearest millionth.
 func (f *Finder) PeekAndCompare(share, scale float64) (Report, Comparison, error) {
+	shareParts, scaleParts, err := roundShareAndScale(share, scale)
+	if err != nil {
+		return Report{}, Comparison{}, err
+	}
+
 	f.lock()
 	defer f.unlock()
-	return f.compare(share, scale)
+	return f.reportAndCompare(shareParts, scaleParts)
 }
 
 // EndAndCompare answers as PeekAndCompare does, and starts the next interval. The choice says whether
 // the one that ends becomes the baseline. If it's refused, nothing ends or changes.
 func (f *Finder) EndAndCompare(share, scale float64, choice Choice) (Report, Comparison, error) {
-	chosen, ok := choices[choice]
-	if !ok {
+	if !choice.isValid() {
 		return Report{}, Comparison{}, ErrChoice
+	}
+	shareParts, scaleParts, err := roundShareAndScale(share, scale)
+	if err != nil {
+		return Report{}, Comparison{}, err
 	}
 
 	f.lock()
 	defer f.unlock()
-	report, comparison, err := f.compare(share, scale)
+	report, comparison, err := f.reportAndCompare(shareParts, scaleParts)
 	if err != nil {
 		return Report{}, Comparison{}, err
 	}
-	scaleParts, _ := inParts(scale, C.hotspot_whole_scale, C.hotspot_largest_scale) // The comparison has checked it.
-	return report, comparison, f.startInterval(chosen, scaleParts, len(comparison.Surges) > 0)
+	return report, comparison, f.startInterval(choice, scaleParts, len(comparison.Surges) > 0)
 }
 
-// compare has the library make a report and a comparison. The caller has called f.lock.
-func (f *Finder) compare(share, scale float64) (Report, Comparison, error) {
-	comparison, err := f.comparison(share, scale)
+// reportAndCompare gives both answers for the same requests. The caller has called f.lock.
+func (f *Finder) reportAndCompare(share roundedShare, scale roundedScale) (Report, Comparison, error) {
+	comparison, err := f.compare(share, scale)
 	if err != nil {
 		return Report{}, Comparison{}, err
 	}
@@ -99,18 +100,10 @@ func (f *Finder) compare(share, scale float64) (Report, Comparison, error) {
 	return report, comparison, nil
 }
 
-func (f *Finder) comparison(share, scale float64) (Comparison, error) {
-	shareParts, ok := inParts(share, C.hotspot_whole_share, C.hotspot_whole_share)
-	if !ok {
-		return Comparison{}, ErrShare
-	}
-	scaleParts, ok := inParts(scale, C.hotspot_whole_scale, C.hotspot_largest_scale)
-	if !ok {
-		return Comparison{}, ErrScale
-	}
-
+// compare has the library make a comparison, and moves it to Go's memory. The caller has called f.lock.
+func (f *Finder) compare(share roundedShare, scale roundedScale) (Comparison, error) {
 	err := f.call(func() C.hotspot_TryStatus {
-		return C.hotspot_try_Finder_compare(&f.state.report_heap, f.handle, shareParts, scaleParts, &f.state.compared)
+		return C.hotspot_try_Finder_compare(&f.state.report_heap, f.handle, C.int64_t(share), C.int64_t(scale), &f.state.compared)
 	})
 	if err != nil {
 		return Comparison{}, err

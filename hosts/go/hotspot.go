@@ -312,29 +312,39 @@ func (f *Finder) Bounds(branch string) (Bounds, error) {
 // Peek reports on the interval so far. A branch is heavy if it has the given share of all the
 // bytes, such as 0.05. The share is rounded to the nearest millionth.
 func (f *Finder) Peek(share float64) (Report, error) {
+	shareParts, err := roundShare(share)
+	if err != nil {
+		return Report{}, err
+	}
+
 	f.lock()
 	defer f.unlock()
-	return f.report(share)
+	return f.report(shareParts)
 }
 
 // EndInterval reports as Peek does, and starts the next interval. Each batch is in just one. With
 // KeepBaseline, the interval that ends becomes the baseline.
 func (f *Finder) EndInterval(share float64) (Report, error) {
-	f.lock()
-	defer f.unlock()
-	report, err := f.report(share)
+	shareParts, err := roundShare(share)
 	if err != nil {
 		return Report{}, err
 	}
-	return report, f.startInterval(C.hotspot_Choice_replace, C.hotspot_whole_scale, false)
+
+	f.lock()
+	defer f.unlock()
+	report, err := f.report(shareParts)
+	if err != nil {
+		return Report{}, err
+	}
+	return report, f.startInterval(Replace, unscaled, false)
 }
 
 // startInterval ends the interval, once it's been reported. The scale and the surges are those of its
 // comparison, and only matter to ReplaceIfQuiet. The caller has called f.lock.
-func (f *Finder) startInterval(choice C.hotspot_Choice, scaleParts C.int64_t, hasSurge bool) error {
+func (f *Finder) startInterval(choice Choice, scale roundedScale, hasSurge bool) error {
 	f.total = 0
 	return f.call(func() C.hotspot_TryStatus {
-		return C.hotspot_try_Finder_start_interval(&f.state.heap, f.handle, choice, scaleParts, C.bool(hasSurge))
+		return C.hotspot_try_Finder_start_interval(&f.state.heap, f.handle, choices[choice], C.int64_t(scale), C.bool(hasSurge))
 	})
 }
 
@@ -363,14 +373,9 @@ func (f *Finder) Close() {
 }
 
 // report has the library make a report, and moves it to Go's memory. The caller has called f.lock.
-func (f *Finder) report(share float64) (Report, error) {
-	parts, ok := inParts(share, C.hotspot_whole_share, C.hotspot_whole_share)
-	if !ok {
-		return Report{}, ErrShare
-	}
-
+func (f *Finder) report(share roundedShare) (Report, error) {
 	err := f.call(func() C.hotspot_TryStatus {
-		return C.hotspot_try_Finder_report(&f.state.report_heap, f.handle, parts, &f.state.report)
+		return C.hotspot_try_Finder_report(&f.state.report_heap, f.handle, C.int64_t(share), &f.state.report)
 	})
 	if err != nil {
 		return Report{}, err
@@ -381,16 +386,6 @@ func (f *Finder) report(share float64) (Report, error) {
 
 // freeReport frees the library's last report or comparison.
 func (f *Finder) freeReport() { C.free_report(f.state) }
-
-// inParts rounds a number to the nearest part, where 1 is whole parts. It returns false unless the
-// number is from one part to most parts.
-func inParts(number, whole, most float64) (C.int64_t, bool) {
-	// This is written so as to refuse NaN too.
-	if !(number >= 1/whole && number <= most/whole) {
-		return 0, false
-	}
-	return C.int64_t(math.Round(number * whole)), true
-}
 
 // call makes one call into the library, if the Finder is still usable. The caller holds f.counting.
 func (f *Finder) call(try func() C.hotspot_TryStatus) error {
