@@ -1,17 +1,5 @@
 package hotspot
 
-/*
-#include "lib/hotspot.h"
-
-typedef hotspot_ComparisonOrNoneOrComparisonRefusal compared;
-
-static hotspot_ComparisonOrNone *comparison_of(compared *c) { return &c->ok; }
-static hotspot_ComparisonRefusal refusal_of(compared *c) { return c->failed; }
-*/
-import "C"
-
-import "unsafe"
-
 // A Surge is a branch that grew by the report's Threshold, even without the growth of the surges
 // below it.
 type Surge struct {
@@ -48,11 +36,6 @@ const (
 	ReplaceIfQuiet
 )
 
-var comparisonRefusals = [...]error{
-	C.hotspot_ComparisonRefusal_option_is_off:          ErrBaselineOff,
-	C.hotspot_ComparisonRefusal_scaled_total_too_large: ErrScaledTotalTooLarge,
-}
-
 // PeekAndCompare reports as Peek does, and compares the same requests with the baseline. That's first
 // multiplied by scale, such as 0.25 a quarter of the way through an interval. The scale is rounded to
 // the nearest millionth.
@@ -85,57 +68,4 @@ func (f *Finder) EndAndCompare(share, scale float64, choice Choice) (Report, Com
 		return Report{}, Comparison{}, err
 	}
 	return report, comparison, f.startInterval(choice, scaleParts, len(comparison.Surges) > 0)
-}
-
-// reportAndCompare gives both answers for the same requests. The caller has called f.lock.
-func (f *Finder) reportAndCompare(share roundedShare, scale roundedScale) (Report, Comparison, error) {
-	comparison, err := f.compare(share, scale)
-	if err != nil {
-		return Report{}, Comparison{}, err
-	}
-	report, err := f.report(share)
-	if err != nil {
-		return Report{}, Comparison{}, err
-	}
-	return report, comparison, nil
-}
-
-// compare has the library make a comparison, and moves it to Go's memory. The caller has called f.lock.
-func (f *Finder) compare(share roundedShare, scale roundedScale) (Comparison, error) {
-	err := f.call(func() C.hotspot_TryStatus {
-		return C.hotspot_try_Finder_compare(&f.state.report_heap, f.handle, C.int64_t(share), C.int64_t(scale), &f.state.compared)
-	})
-	if err != nil {
-		return Comparison{}, err
-	}
-	defer f.freeReport()
-	compared := &f.state.compared
-	if compared.kind != C.hotspot_ComparisonOrNoneOrComparisonRefusal_ok {
-		return Comparison{}, comparisonRefusals[C.refusal_of(compared)]
-	}
-	if found := C.comparison_of(compared); found.is_some {
-		return goComparison(&found.value), nil
-	}
-	return Comparison{}, nil
-}
-
-func goComparison(from *C.hotspot_Comparison) Comparison {
-	comparison := Comparison{
-		HasBaseline:      true,
-		BaselineTotal:    int64(from.baseline_total),
-		BaselineCounters: int(from.baseline_counters),
-		BaselineAge:      int64(from.baseline_age),
-		Doubt:            uint64(from.doubt),
-	}
-	for i := range from.surges.size {
-		surge := &unsafe.Slice(from.surges.data, from.surges.size)[i]
-		comparison.Surges = append(comparison.Surges, Surge{
-			Path:      goPath(&surge.path.data, surge.path.size),
-			Now:       goBounds(surge.now),
-			Baseline:  goBounds(surge.baseline),
-			Growth:    goBounds(surge.growth),
-			OwnGrowth: goBounds(surge.own_growth),
-		})
-	}
-	return comparison
 }

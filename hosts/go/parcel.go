@@ -101,7 +101,7 @@ func (p *parcel) fill(batch []Request, maxPathBytes int) ([]Request, error) {
 	defer packings.Put(packed)
 
 	count := packed.pack(batch, maxPathBytes)
-	text := C.hotspot_Bytes{data: (*C.uint8_t)(unsafe.SliceData(packed.text)), size: C.size_t(len(packed.text))}
+	text := cBytes(packed.text)
 	requests := C.hotspot_PackedRequestSlice{data: unsafe.SliceData(packed.requests), size: C.size_t(count)}
 	err := attempt(func() C.hotspot_TryStatus {
 		return C.hotspot_try_Parcel_fill(&p.state.heap, &p.state.handle, text, requests, &p.state.filled)
