@@ -64,6 +64,10 @@ func (f *Finder) acceptOrRefuse(batch []Request) error {
 func totalOf(batch []Request, charge int64) (int64, bool) {
 	overflow, charges := bits.Mul64(uint64(len(batch)), uint64(charge))
 	total := int64(charges)
+
+	// Two numbers that aren't negative can only overflow to one that is. So the first fault of either
+	// kind sets a sign bit, and signs keeps that bit even if the total wraps back. This way the loop
+	// needs no test for each request.
 	signs := total
 	for i := range batch {
 		total += batch[i].Bytes

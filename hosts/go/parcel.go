@@ -19,8 +19,21 @@ import (
 	"unsafe"
 )
 
-// A parcel takes no more requests once it has this much text.
-const parcelText = 64 << 10
+const (
+	// A parcel takes no more requests once it has this much text.
+	parcelText = 64 << 10
+
+	// A usual path is one that two moves of a fixed size can copy, which is quicker than a call of copy.
+	// One move takes its start and the other its end. They'd read outside a shorter path, and miss the
+	// middle of a longer one.
+	moveSize      = 32
+	shortestUsual = moveSize
+	longestUsual  = 2 * moveSize
+
+	// This much room takes any usual path, and the spare bytes that the library likes to have after the
+	// last one. Its slash is the first of those.
+	usualRoom = longestUsual + C.hotspot_spare_text
+)
 
 // A parcel holds some requests that are ready to be counted. One goroutine uses it at a time.
 type parcel struct {
@@ -42,7 +55,7 @@ func (p *packing) pack(batch []Request, maxPathBytes int) int {
 	batch = batch[:min(len(batch), len(p.requests))]
 	used := 0
 	for i := 0; ; i++ {
-		i, used = p.packUsual(batch, i, used, min(maxPathBytes, 64))
+		i, used = p.packUsual(batch, i, used, min(maxPathBytes, longestUsual))
 		if i == len(batch) || used >= parcelText {
 			return i
 		}
@@ -52,27 +65,27 @@ func (p *packing) pack(batch []Request, maxPathBytes int) int {
 		if len(path) > maxPathBytes {
 			path = path[:maxPathBytes+1]
 		}
-		p.text = slices.Grow(append(append(p.text[:used], path...), '/'), 2*C.hotspot_spare_text)
+		p.text = slices.Grow(append(append(p.text[:used], path...), '/'), usualRoom)
 		p.text = p.text[:cap(p.text)]
 		p.requests[i] = C.hotspot_PackedRequest{path_size: C.int64_t(len(path)), bytes: C.int64_t(batch[i].Bytes)}
 		used += len(path) + 1
 	}
 }
 
-// packUsual goes on from request i for as long as it can without a call, which takes paths of 32 to
-// longest bytes and room for them. It returns the next i, and how much of the text is then used.
+// packUsual goes on from request i for as long as it can without a call, which takes usual paths of at
+// most longest bytes, and room for them. It returns the next i, and how much of the text is then used.
 func (p *packing) packUsual(batch []Request, i, used, longest int) (int, int) {
 	text, requests := p.text, p.requests[:len(batch)]
 	for ; uint(i) < uint(len(batch)); i++ {
 		size := len(batch[i].Path)
-		if size < 32 || size > longest || used+2*C.hotspot_spare_text > len(text) {
+		if size < shortestUsual || size > longest || used+usualRoom > len(text) {
 			break
 		}
 
 		// These two halves may overlap.
 		from, to := unsafe.Pointer(unsafe.StringData(batch[i].Path)), unsafe.Pointer(&text[used])
-		move32(to, from)
-		move32(unsafe.Add(to, size-32), unsafe.Add(from, size-32))
+		move(to, from)
+		move(unsafe.Add(to, size-moveSize), unsafe.Add(from, size-moveSize))
 		*(*byte)(unsafe.Add(to, size)) = '/'
 		requests[i] = C.hotspot_PackedRequest{path_size: C.int64_t(size), bytes: C.int64_t(batch[i].Bytes)}
 		used += size + 1
@@ -80,9 +93,12 @@ func (p *packing) packUsual(batch []Request, i, used, longest int) (int, int) {
 	return i, used
 }
 
-func move32(to, from unsafe.Pointer) {
-	*(*[16]byte)(to) = *(*[16]byte)(from)
-	*(*[16]byte)(unsafe.Add(to, 16)) = *(*[16]byte)(unsafe.Add(from, 16))
+// move copies moveSize bytes. It takes two steps, since Go calls memmove for a larger array that may
+// overlap its source.
+func move(to, from unsafe.Pointer) {
+	const step = moveSize / 2
+	*(*[step]byte)(to) = *(*[step]byte)(from)
+	*(*[step]byte)(unsafe.Add(to, step)) = *(*[step]byte)(unsafe.Add(from, step))
 }
 
 // newParcel returns an empty parcel for a finder that nothing else is using.
