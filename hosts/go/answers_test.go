@@ -3,28 +3,8 @@ package hotspot
 import (
 	"crypto/sha256"
 	"fmt"
-	"strings"
 	"testing"
 )
-
-// oddPaths stretches a flood's paths, so that some are long, some deep and some out of reach.
-func oddPaths(size int) []Request {
-	requests := flood(size)
-	for i := range requests {
-		path := &requests[i].Path
-		switch i % 8 {
-		case 0:
-			*path = "/" + strings.Repeat("long", i%160) + *path
-		case 1:
-			*path += strings.Repeat("/deep", i%23)
-		case 2:
-			*path = (*path)[1:]
-		case 3:
-			*path = (*path)[:i%len(*path)]
-		}
-	}
-	return requests
-}
 
 // firstFields prints the fields that a report had in the first library.
 func firstFields(r Report) string {

@@ -8,16 +8,6 @@ import (
 	"testing"
 )
 
-func repeated(count int, request Request) []Request {
-	batch := make([]Request, count)
-	for i := range batch {
-		batch[i] = request
-	}
-	return batch
-}
-
-func exactSpot(path string, total, own int64) Spot { return Spot{path, exactly(total), exactly(own)} }
-
 func TestARetryStormIsFoundOnlyWithACharge(t *testing.T) {
 	for charge, want := range map[int64]Report{
 		0: {Requests: 11, Total: 9000, Threshold: 1800, Counters: 3, Spots: []Spot{

@@ -7,32 +7,6 @@ import (
 	"testing"
 )
 
-type answer struct {
-	Report
-	Comparison
-}
-
-func mustCompare(report Report, comparison Comparison, err error) answer {
-	return answer{report, must(comparison, err)}
-}
-
-func errorOf(_ Report, _ Comparison, err error) error { return err }
-
-// withBaseline returns a finder whose first interval had these requests, and was ended the old way.
-func withBaseline(t testing.TB, options Options, batch ...Request) *Finder {
-	options.KeepBaseline = true
-	f := newFinder(t, options)
-	add(t, f, batch...)
-	must(f.EndInterval(0.1))
-	return f
-}
-
-func exactly(bytes int64) Bounds { return Bounds{bytes, bytes} }
-
-func exactSurge(path string, now, baseline, growth, own int64) Surge {
-	return Surge{path, exactly(now), exactly(baseline), exactly(growth), exactly(own)}
-}
-
 func TestASmallTenantJumpsAndStaysUp(t *testing.T) {
 	f := newFinder(t, Options{KeepBaseline: true})
 	add(t, f, Request{"/big/a", 600}, Request{"/big/b", 300}, Request{"/small/x", 100})

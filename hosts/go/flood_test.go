@@ -2,31 +2,10 @@ package hotspot
 
 import (
 	"fmt"
-	"math/rand"
 	"strings"
 	"sync"
 	"testing"
 )
-
-// flood returns requests that are mostly for paths that never come again. A file is hot throughout,
-// its folder is too, and another tenant joins in for the last third.
-func flood(size int) []Request {
-	random := rand.New(rand.NewSource(1))
-	requests := make([]Request, size)
-	for i := range requests {
-		path := fmt.Sprintf("/tenant%d/dir%d/%x", random.Intn(500), random.Intn(40), random.Int63())
-		switch roll := random.Intn(100); {
-		case roll < 15:
-			path = "/acme/video/launch.mp4"
-		case roll < 25:
-			path = fmt.Sprintf("/acme/video/%x", random.Int63())
-		case roll < 55 && i > size*2/3:
-			path = fmt.Sprintf("/late/%x/%x", random.Intn(1000), random.Int63())
-		}
-		requests[i] = Request{path, random.Int63n(100_000)}
-	}
-	return requests
-}
 
 // ancestry returns the branches that a path is under, most specific first.
 func ancestry(path string) []string {

@@ -1,46 +1,11 @@
 package hotspot
 
 import (
-	"errors"
 	"fmt"
 	"math"
-	"reflect"
 	"strings"
 	"testing"
 )
-
-func must[T any](value T, err error) T {
-	if err != nil {
-		panic(err)
-	}
-	return value
-}
-
-func newFinder(t testing.TB, options Options) *Finder {
-	f := must(New(options))
-	t.Cleanup(f.Close)
-	return f
-}
-
-func add(t testing.TB, f *Finder, batch ...Request) {
-	if err := f.Add(batch); err != nil {
-		t.Error(err)
-	}
-}
-
-func wantError(t *testing.T, got, want error, words string) {
-	t.Helper()
-	if !errors.Is(got, want) || !strings.Contains(got.Error(), words) {
-		t.Errorf("got %v, want %v with %q", got, want, words)
-	}
-}
-
-func wantEqual[T any](t *testing.T, got, want T) {
-	t.Helper()
-	if !reflect.DeepEqual(got, want) {
-		t.Errorf("got %+v, want %+v", got, want)
-	}
-}
 
 func TestEveryFieldReachesGo(t *testing.T) {
 	f := newFinder(t, Options{Budget: 5, MaxDepth: 2})

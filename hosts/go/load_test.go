@@ -2,48 +2,8 @@ package hotspot
 
 import (
 	"fmt"
-	"math"
-	"math/rand"
 	"testing"
 )
-
-// gatewayTraffic returns what a busy gateway serves. A few of its 2,000 tenants get most of the
-// requests. Two thirds are for files, which have a like skew, and the rest have an id in the middle
-// that never comes again.
-func gatewayTraffic(size int) []Request {
-	random := rand.New(rand.NewSource(1))
-	tenants := rand.NewZipf(random, 1.1, 1, 2000-1)
-	files := rand.NewZipf(random, 1.1, 1, 100_000-1)
-	areas := []string{"static", "assets", "media"}
-	kinds := []string{"images", "video", "scripts", "styles", "docs"}
-	resources := []string{"users", "orders", "carts", "jobs"}
-	actions := []string{"items", "status", "events"}
-
-	requests := make([]Request, size)
-	for i := range requests {
-		var path string
-		if random.Intn(3) > 0 {
-			file := files.Uint64()
-			folder := file * 7919 % 150
-			path = fmt.Sprintf("/tenant-%04d/%s/%s/set%d/f%05d.png",
-				tenants.Uint64(), areas[folder%3], kinds[folder/3%5], folder/15, file)
-		} else {
-			path = fmt.Sprintf("/tenant-%04d/api/v2/%s/%016x/%s",
-				tenants.Uint64(), resources[random.Intn(4)], random.Uint64(), actions[random.Intn(3)])
-		}
-		requests[i] = Request{path, 200 + int64(min(400_000, math.Exp(9.2+1.2*random.NormFloat64())))}
-	}
-	return requests
-}
-
-// addAll shares out the requests among some goroutines, which add them in batches.
-func addAll(t testing.TB, f *Finder, requests []Request, batch, goroutines int) {
-	together(goroutines, func(worker int) {
-		for at := worker * batch; at < len(requests); at += goroutines * batch {
-			add(t, f, requests[at:min(at+batch, len(requests))]...)
-		}
-	})
-}
 
 // BenchmarkGateway pushes 20 million requests, in ten intervals. An interval starts from nothing, so
 // each can have the same ones.

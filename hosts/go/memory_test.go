@@ -3,7 +3,6 @@ package hotspot
 import (
 	"math/rand"
 	"strconv"
-	"strings"
 	"testing"
 )
 
@@ -21,12 +20,6 @@ func wantToHoldAtMost(t *testing.T, f *Finder, most int) {
 	if held := int(f.state.heap.size + f.state.report_heap.size); held > most {
 		t.Fatalf("the finder holds %d bytes, and was promised to hold at most %d", held, most)
 	}
-}
-
-// pathOf returns a path of one level and the given size, which ends with a number.
-func pathOf(size, number int) string {
-	digits := strconv.Itoa(number)
-	return "/" + strings.Repeat("x", max(0, size-1-len(digits))) + digits
 }
 
 // A few paths of each length are busy enough to outlast the folds.

@@ -5,33 +5,9 @@ import (
 	"math"
 	"runtime"
 	"strings"
-	"sync"
 	"sync/atomic"
 	"testing"
 )
-
-// batchOf returns a batch of 1,000,000 bytes, nearly all of which are in its last request.
-func batchOf(size, name int) []Request {
-	batch := make([]Request, size)
-	for i := range batch {
-		batch[i] = Request{fmt.Sprintf("/%d/%d", name, i), 1}
-	}
-	batch[size-1] = Request{"/hot", 1_000_000 - int64(size-1)}
-	return batch
-}
-
-// together runs several goroutines, and waits for them.
-func together(count int, work func(worker int)) {
-	var running sync.WaitGroup
-	for worker := range count {
-		running.Add(1)
-		go func() {
-			defer running.Done()
-			work(worker)
-		}()
-	}
-	running.Wait()
-}
 
 // The sizes are of batches that are counted at once, that are queued, and that need more parcels
 // than there are.
