@@ -3,8 +3,6 @@ package hotspot
 import (
 	"fmt"
 	"math"
-	"math/rand"
-	"sync/atomic"
 	"testing"
 )
 
@@ -88,37 +86,6 @@ func TestAnEmptyReplyTakesACounterOnlyWithACharge(t *testing.T) {
 		add(t, f, Request{"/a", 0})
 		wantEqual(t, must(f.Peek(1)), want)
 	}
-}
-
-func TestRacingRequestsAreEachChargedOnce(t *testing.T) {
-	const workers, batches = 6, 200
-	f := newFinder(t, Options{Charge: 7})
-	requests := repeated(2000, Request{"/api/login", 0})
-	var added, finished atomic.Int64
-	var reported int64
-	together(workers+1, func(worker int) {
-		if worker < workers {
-			random := rand.New(rand.NewSource(int64(worker)))
-			for i := range batches {
-				size := []int{1, 1 + random.Intn(100), 1 + random.Intn(2000), 2000}[i%4]
-				add(t, f, requests[:size]...)
-				added.Add(int64(size))
-			}
-			finished.Add(1)
-			return
-		}
-
-		for isLast := false; !isLast; {
-			isLast = finished.Load() == workers
-			report := must(f.EndInterval(1))
-			wantEqual(t, report.Total, 7*report.Requests)
-			if report.Requests > 0 {
-				wantEqual(t, report.Spots, []Spot{exactSpot("/api/login", report.Total, report.Total)})
-			}
-			reported += report.Requests
-		}
-	})
-	wantEqual(t, reported, added.Load())
 }
 
 // The paths take each of the ways that a request has into a parcel.

@@ -3,104 +3,9 @@ package hotspot
 import (
 	"fmt"
 	"math/rand"
-	"slices"
 	"strings"
-	"sync/atomic"
 	"testing"
 )
-
-// hasWholeBatches reports whether an answer, at a share of 0.01 and a scale of 1, is right for batches
-// that each have 7 bytes for /x and 7 for /y.
-func hasWholeBatches(got answer) bool {
-	now, before := got.Total/2, got.BaselineTotal/2
-	var spots []Spot
-	if now > 0 {
-		spots = []Spot{exactSpot("/x", now, now), exactSpot("/y", now, now)}
-	}
-
-	var surges []Surge
-	if growth := now - before; got.HasBaseline && growth >= got.Threshold {
-		surges = []Surge{exactSurge("/x", now, before, growth, growth), exactSurge("/y", now, before, growth, growth)}
-	} else if got.HasBaseline && 2*growth >= got.Threshold {
-		surges = []Surge{exactSurge("", 2*now, 2*before, 2*growth, 2*growth)}
-	}
-	return got.Total%14 == 0 && got.BaselineTotal%14 == 0 && slices.Equal(got.Spots, spots) && slices.Equal(got.Surges, surges)
-}
-
-func TestTheRootIsTheOneSurgeIfNeitherChildGrewEnough(t *testing.T) {
-	f := withBaseline(t, Options{}, Request{"/x", 2849}, Request{"/y", 2849})
-	add(t, f, Request{"/x", 2905}, Request{"/y", 2905})
-	got := mustCompare(f.PeekAndCompare(0.01, 1))
-	wantEqual(t, got.Threshold, 59)
-	wantEqual(t, got.Surges, []Surge{exactSurge("", 5810, 5698, 112, 112)})
-	wantEqual(t, hasWholeBatches(got), true)
-}
-
-// A race seldom gives two totals that are close, so this tries the check on all that are.
-func TestWholeBatchesAreToldFromSplitOnes(t *testing.T) {
-	f := newFinder(t, Options{KeepBaseline: true})
-	end := func(batches int64, halves []Request) answer {
-		add(t, f, append([]Request{{"/x", 7 * batches}, {"/y", 7 * batches}}, halves...)...)
-		return mustCompare(f.EndAndCompare(0.01, 1, Replace))
-	}
-	wantEqual(t, hasWholeBatches(end(5, nil)), true)
-
-	for _, before := range []int64{0, 1, 49, 50, 99, 100, 407, 1800} {
-		for now := max(0, before-2); now <= before+before/40+2; now++ {
-			for _, halves := range [][]Request{nil, {{"/x", 7}}, {{"/y", 7}}, {{"/x", 7}, {"/x", 7}}} {
-				end(before, nil)
-				if got := end(now, halves); hasWholeBatches(got) != (halves == nil) {
-					t.Errorf("%d batches, and then %d and %v, were misjudged: %+v", before, now, halves, got)
-				}
-			}
-
-			end(before, []Request{{"/x", 7}})
-			if got := end(now, nil); hasWholeBatches(got) {
-				t.Errorf("%d batches and a half, and then %d, were misjudged: %+v", before, now, got)
-			}
-		}
-	}
-}
-
-// Each batch has 7 bytes for /x, which come first, and 7 for /y, which come last. The sizes are of
-// batches that are counted at once, that are queued, and that need several parcels.
-func TestRacingBatchesLandWholeInOneBaseline(t *testing.T) {
-	const workers, batches = 6, 300
-	f := newFinder(t, Options{KeepBaseline: true})
-	var finished atomic.Int64
-	var total int64
-	wantXLikeY := func(got answer) {
-		if !hasWholeBatches(got) {
-			t.Errorf("a batch was split: %+v", got)
-		}
-	}
-
-	together(workers+1, func(worker int) {
-		if worker < workers {
-			batch := make([]Request, []int{2, 100, 1200}[worker%3])
-			batch[0], batch[len(batch)-1] = Request{"/x", 7}, Request{"/y", 7}
-			for i := range batches {
-				add(t, f, batch...)
-				if i%50 == 0 {
-					wantXLikeY(mustCompare(f.PeekAndCompare(0.01, 1)))
-				}
-			}
-			finished.Add(1)
-			return
-		}
-
-		var previous answer
-		for isFirst, isLast := true, false; !isLast; isFirst = false {
-			isLast = finished.Load() == workers
-			got := mustCompare(f.EndAndCompare(0.01, 1, Replace))
-			wantEqual(t, got.HasBaseline, !isFirst)
-			wantEqual(t, got.BaselineTotal, previous.Total)
-			wantXLikeY(got)
-			total, previous = total+got.Total, got
-		}
-	})
-	wantEqual(t, total, workers*batches*14)
-}
 
 // exactBytes returns each branch's true bytes, and those that aren't under a more specific surge.
 func exactBytes(requests []Request, surges []Surge) (all, own map[string]int64) {

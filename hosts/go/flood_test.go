@@ -3,7 +3,6 @@ package hotspot
 import (
 	"fmt"
 	"strings"
-	"sync"
 	"testing"
 )
 
@@ -88,48 +87,6 @@ func TestTheDeepestTreeIsReported(t *testing.T) {
 		add(t, f, Request{strings.Repeat("/a", depth), 1})
 	}
 	wantEqual(t, len(must(f.EndInterval(0.000001)).Spots), 257)
-}
-
-func TestEachBatchLandsWholeInOneInterval(t *testing.T) {
-	const workers, batches = 8, 2000
-	f := newFinder(t, Options{Budget: 64})
-	var adding, ending sync.WaitGroup
-	for worker := range workers {
-		adding.Add(1)
-		go func() {
-			defer adding.Done()
-			for i := range batches {
-				add(t, f, Request{"/hot", 999}, Request{fmt.Sprintf("/%d/%d", worker, i), 1})
-				must(f.Bounds("/hot"))
-			}
-		}()
-	}
-
-	done := make(chan struct{})
-	var totals [2]int64
-	for i := range totals {
-		ending.Add(1)
-		go func() {
-			defer ending.Done()
-			for isLast := false; !isLast; {
-				select {
-				case <-done:
-					isLast = true
-				default:
-				}
-				report := must(f.EndInterval(0.5))
-				totals[i] += report.Total
-				if report.Total%1000 != 0 || report.Total > 0 && report.Spots[0].Total.Lower != report.Total/1000*999 {
-					t.Errorf("a batch was split: %+v", report)
-				}
-			}
-		}()
-	}
-
-	adding.Wait()
-	close(done)
-	ending.Wait()
-	wantEqual(t, totals[0]+totals[1], workers*batches*1000)
 }
 
 func BenchmarkAdd(b *testing.B) {

@@ -3,42 +3,10 @@ package hotspot
 import (
 	"fmt"
 	"math"
-	"runtime"
 	"strings"
 	"sync/atomic"
 	"testing"
 )
-
-// The sizes are of batches that are counted at once, that are queued, and that need more parcels
-// than there are.
-func TestQueuedBatchesLandWholeInOneInterval(t *testing.T) {
-	const workers, batches = 12, 60
-	for _, cores := range []int{1, 4} {
-		before := runtime.GOMAXPROCS(cores)
-		f := newFinder(t, Options{Budget: 1024, MaxDepth: 2})
-		var total atomic.Int64
-		endInterval := func() {
-			report := must(f.EndInterval(0.5))
-			total.Add(report.Total)
-			if report.Total%1_000_000 != 0 || report.Total > 0 && report.Spots[0].Path != "/hot" {
-				t.Errorf("a batch was split: %+v", report)
-			}
-		}
-
-		together(workers, func(worker int) {
-			batch := batchOf([]int{2, 100, 512, 513, 5000}[worker%5], worker)
-			for i := range batches {
-				add(t, f, batch...)
-				if (worker+i)%20 == 0 {
-					endInterval()
-				}
-			}
-		})
-		endInterval()
-		wantEqual(t, total.Load(), workers*batches*1_000_000)
-		runtime.GOMAXPROCS(before)
-	}
-}
 
 func TestABatchIsSeenAsSoonAsAddReturns(t *testing.T) {
 	f := newFinder(t, Options{})

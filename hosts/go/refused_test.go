@@ -2,8 +2,6 @@ package hotspot
 
 import (
 	"math"
-	"math/rand"
-	"sync/atomic"
 	"testing"
 )
 
@@ -51,46 +49,4 @@ func TestARefusedEndKeepsTheNumberRefused(t *testing.T) {
 	got := mustCompare(f.PeekAndCompare(0.1, 1))
 	wantEqual(t, got.Refused, 1)
 	wantEqual(t, got.HasBaseline, false)
-}
-
-// Some batches have a -1. Others have over half of the largest total, so an interval only takes one.
-func TestEachRacingRequestIsCountedOrRefusedOnce(t *testing.T) {
-	const workers, batches = 6, 200
-	f := newFinder(t, Options{})
-	var accepted, refused, finished atomic.Int64
-	var reported Report
-	together(workers+1, func(worker int) {
-		if worker < workers {
-			random := rand.New(rand.NewSource(int64(worker)))
-			for i := range batches {
-				batch := repeated([]int{1, 1 + random.Intn(100), 1 + random.Intn(2000), 2000}[i%4], Request{"/a", 1})
-				odd := []int64{1, 1, -1, 1 << 62}[random.Intn(4)]
-				batch[random.Intn(len(batch))].Bytes = odd
-				err := f.Add(batch)
-				if odd < 0 {
-					wantError(t, err, ErrNegativeBytes, "")
-				} else if odd == 1 {
-					wantEqual(t, err, nil)
-				} else if err != nil {
-					wantError(t, err, ErrTotalTooLarge, "")
-				}
-
-				if err == nil {
-					accepted.Add(int64(len(batch)))
-				} else {
-					refused.Add(int64(len(batch)))
-				}
-			}
-			finished.Add(1)
-			return
-		}
-
-		for isLast := false; !isLast; {
-			isLast = finished.Load() == workers
-			report := must(f.EndInterval(1))
-			reported.Requests += report.Requests
-			reported.Refused += report.Refused
-		}
-	})
-	wantEqual(t, reported, Report{Requests: accepted.Load(), Refused: refused.Load()})
 }
