@@ -7,26 +7,6 @@ import (
 	"testing"
 )
 
-// exactBytes returns each branch's true bytes, and those that aren't under a more specific surge.
-func exactBytes(requests []Request, surges []Surge) (all, own map[string]int64) {
-	all, own = map[string]int64{}, map[string]int64{}
-	isListed := map[string]bool{}
-	for _, surge := range surges {
-		isListed[surge.Path] = true
-	}
-	for _, request := range requests {
-		isAssigned := false
-		for _, branch := range ancestry(request.Path) {
-			all[branch] += request.Bytes
-			if !isAssigned {
-				own[branch] += request.Bytes
-			}
-			isAssigned = isAssigned || isListed[branch]
-		}
-	}
-	return all, own
-}
-
 // The ticket's story: a small tenant gains 3% of the traffic, in paths that never come again.
 func TestAJumpInAFloodAgreesWithExactCounts(t *testing.T) {
 	requests := gatewayTraffic(60_000)
@@ -45,8 +25,12 @@ func TestAJumpInAFloodAgreesWithExactCounts(t *testing.T) {
 
 	surges := mustCompare(f.PeekAndCompare(0.000001, 1)).Surges
 	wantEqual(t, len(surges) > 20, true)
-	allNow, ownNow := exactBytes(now, surges)
-	allBefore, ownBefore := exactBytes(normal, surges)
+	var paths []string
+	for _, surge := range surges {
+		paths = append(paths, surge.Path)
+	}
+	allNow, ownNow := exactBytes(now, paths)
+	allBefore, ownBefore := exactBytes(normal, paths)
 	for _, surge := range surges {
 		path := surge.Path
 		wantWithin(t, path, surge.Now, allNow[path])

@@ -6,23 +6,6 @@ import (
 	"testing"
 )
 
-// ancestry returns the branches that a path is under, most specific first.
-func ancestry(path string) []string {
-	branches := []string{path}
-	for path != "" {
-		path = path[:max(0, strings.LastIndex(path, "/"))]
-		branches = append(branches, path)
-	}
-	return branches
-}
-
-func wantWithin(t *testing.T, branch string, bounds Bounds, exact int64) {
-	t.Helper()
-	if exact < bounds.Lower || exact > bounds.Upper {
-		t.Fatalf("%q has %d bytes, outside %v", branch, exact, bounds)
-	}
-}
-
 func TestAFloodAgreesWithExactCounts(t *testing.T) {
 	const budget = 1024
 	f := newFinder(t, Options{Budget: budget, MaxDepth: 3})
@@ -36,23 +19,12 @@ func TestAFloodAgreesWithExactCounts(t *testing.T) {
 
 	report := must(f.Peek(0.05))
 	var paths []string
-	totals, own := map[string]int64{}, map[string]int64{}
 	for _, spot := range report.Spots {
 		paths = append(paths, spot.Path)
-		own[spot.Path] = 0
 	}
 	wantEqual(t, paths, []string{"", "/acme/video/launch.mp4", "/acme/video", "/late"})
 
-	for _, request := range requests {
-		isAssigned := false
-		for _, branch := range ancestry(request.Path) {
-			totals[branch] += request.Bytes
-			if _, isListed := own[branch]; isListed && !isAssigned {
-				own[branch] += request.Bytes
-				isAssigned = true
-			}
-		}
-	}
+	totals, own := exactBytes(requests, paths)
 	wantEqual(t, report.Total, totals[""])
 	for _, spot := range report.Spots {
 		wantWithin(t, spot.Path, spot.Total, totals[spot.Path])

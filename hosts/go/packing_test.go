@@ -1,6 +1,7 @@
 package hotspot
 
 import (
+	"maps"
 	"math/rand"
 	"strings"
 	"testing"
@@ -46,15 +47,13 @@ func TestAnyBatchReachesTheLibraryWhole(t *testing.T) {
 		f := newFinder(t, options)
 		addAll(t, f, requests, []int{1, 63, 64, 512, 513, 1500}[random.Intn(6)], 1+random.Intn(4))
 
-		totals, truncated := map[string]int64{}, int64(0)
+		// A branch has a counter just if it's within reach and has had some bytes.
+		totals, _ := exactBytes(requests, nil)
+		maps.DeleteFunc(totals, func(branch string, bytes int64) bool { return bytes == 0 || !isInReach(branch) })
+		var truncated int64
 		for _, request := range requests {
 			if !isInReach(request.Path) {
 				truncated += request.Bytes
-			}
-			for _, branch := range ancestry(request.Path) {
-				if request.Bytes > 0 && isInReach(branch) {
-					totals[branch] += request.Bytes
-				}
 			}
 		}
 
