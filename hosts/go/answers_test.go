@@ -6,13 +6,13 @@ import (
 	"testing"
 )
 
-// firstFields prints the fields that a report had in the first library.
-func firstFields(r Report) string {
+// digestedFields prints the fields of a report that the digests cover.
+func digestedFields(r Report) string {
 	return fmt.Sprintf("{%v %v %v %v %v %v}", r.Total, r.Threshold, r.MaxError, r.Truncated, r.Counters, r.Spots)
 }
 
-// The digests are of what the first, plain library said. However the requests are batched, every
-// counter that's listed has to be the same.
+// The digests were recorded from a build that counted as plain/ does, so only a change to the rules
+// should change one. However the requests are batched, every counter that's listed has to be the same.
 func TestAnswersAreThoseOfThePlainLibrary(t *testing.T) {
 	for _, sample := range []struct {
 		options  Options
@@ -32,7 +32,7 @@ func TestAnswersAreThoseOfThePlainLibrary(t *testing.T) {
 			}
 			peeked, ended := must(f.Peek(0.01)), must(f.EndInterval(0.000001))
 			wantEqual(t, ended.Requests, int64(len(sample.requests)))
-			fmt.Fprint(answers, firstFields(peeked), " ", firstFields(ended))
+			fmt.Fprint(answers, digestedFields(peeked), " ", digestedFields(ended))
 			wantEqual(t, fmt.Sprintf("%x", answers.Sum(nil)[:8]), sample.digest)
 		}
 	}

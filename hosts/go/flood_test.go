@@ -2,6 +2,7 @@ package hotspot
 
 import (
 	"fmt"
+	"math/rand"
 	"strings"
 	"testing"
 )
@@ -35,21 +36,36 @@ func TestAFloodAgreesWithExactCounts(t *testing.T) {
 	}
 }
 
-func TestHostilePathsDoNotMakeMemoryGrow(t *testing.T) {
-	const budget, pathBytes = 1024, 512
-	f := newFinder(t, Options{Budget: budget, MaxPathBytes: pathBytes})
+// A small tenant gains 3% of the traffic, in paths that never come again.
+func TestAJumpInAFloodAgreesWithExactCounts(t *testing.T) {
+	requests := gatewayTraffic(60_000)
+	normal, now := requests[:30_000], requests[30_000:]
+	for i := range 900 {
+		now = append(now, Request{fmt.Sprintf("/tenant-1500/%x", i), 20_000})
+	}
+	rand.New(rand.NewSource(1)).Shuffle(len(now), func(i, j int) { now[i], now[j] = now[j], now[i] })
+	f := withBaseline(t, Options{Budget: 8192}, normal...)
+	add(t, f, now...)
 
-	// The finder stops if it ever holds more than this, even in the middle of a call.
-	f.state.heap.limit = 2 * budget * (pathBytes + 100)
-	for i := range 100_000 {
-		add(t, f, Request{fmt.Sprintf("/%0480d", i) + strings.Repeat("/x", 40), 1})
-		if i%10_000 == 0 {
-			add(t, f, Request{strings.Repeat("/", 4<<20), 1}, Request{strings.Repeat("x", 4<<20), 1})
-		}
-		if i%500 == 0 && i < 50_000 {
-			f.state.report_heap.limit = f.state.heap.limit - f.state.heap.size
-			must(f.EndInterval(0.000001))
-		}
+	got := mustCompare(f.PeekAndCompare(0.02, 1))
+	if len(got.Surges) != 1 || got.Surges[0].Path != "/tenant-1500" || got.Doubt == 0 {
+		t.Fatalf("got %+v", got.Comparison)
+	}
+
+	surges := mustCompare(f.PeekAndCompare(0.000001, 1)).Surges
+	wantEqual(t, len(surges) > 20, true)
+	var paths []string
+	for _, surge := range surges {
+		paths = append(paths, surge.Path)
+	}
+	allNow, ownNow := exactBytes(now, paths)
+	allBefore, ownBefore := exactBytes(normal, paths)
+	for _, surge := range surges {
+		path := surge.Path
+		wantWithin(t, path, surge.Now, allNow[path])
+		wantWithin(t, path, surge.Baseline, allBefore[path])
+		wantWithin(t, path, surge.Growth, allNow[path]-allBefore[path])
+		wantWithin(t, path, surge.OwnGrowth, ownNow[path]-ownBefore[path])
 	}
 }
 
@@ -61,22 +77,10 @@ func TestTheDeepestTreeIsReported(t *testing.T) {
 	wantEqual(t, len(must(f.EndInterval(0.000001)).Spots), 257)
 }
 
-func BenchmarkAdd(b *testing.B) {
-	const size, batch = 1 << 20, 256
-	steady, hostile := make([]Request, size), make([]Request, size/16)
-	for i := range steady {
-		steady[i] = Request{fmt.Sprintf("/tenant%d/dir%d/file%d.png", i%20, i%7, i%31), 1000}
+func TestTheDeepestTreeIsCompared(t *testing.T) {
+	f := withBaseline(t, Options{MaxDepth: 256})
+	for depth := range 258 {
+		add(t, f, Request{strings.Repeat("/a", depth), 1})
 	}
-	for i := range hostile {
-		hostile[i] = Request{fmt.Sprintf("/%0480d", i) + strings.Repeat("/x", 15), 1000}
-	}
-	for name, requests := range map[string][]Request{"steady": steady, "flood": flood(size), "hostile": hostile} {
-		b.Run(name, func(b *testing.B) {
-			f := newFinder(b, Options{})
-			for i := 0; i < b.N; i += batch {
-				add(b, f, requests[i%len(requests):][:batch]...)
-			}
-			b.ReportMetric(float64(bytesHeld(f))/1e6, "MB-held")
-		})
-	}
+	wantEqual(t, len(mustCompare(f.EndAndCompare(0.000001, 1, Keep)).Surges), 257)
 }

@@ -93,3 +93,30 @@ func wantEqual[T any](t *testing.T, got, want T) {
 		t.Errorf("got %+v, want %+v", got, want)
 	}
 }
+
+// eachParcel visits a finder's parcels. No call of Add may be running.
+func eachParcel(f *Finder, visit func(p *parcel)) {
+	f.lock()
+	defer f.unlock()
+	for range parcelCount {
+		p := <-f.spare
+		visit(p)
+		f.spare <- p
+	}
+}
+
+// promisedBytes returns what README.md says that a finder may hold, apart from its queue, if no path
+// is longer than longest.
+func promisedBytes(budget, longest int) int {
+	return budget * (longest + 220)
+}
+
+// wantToHoldAtMost checks the memory of a finder's counters. No call of Add may be running.
+func wantToHoldAtMost(t *testing.T, f *Finder, most int) {
+	t.Helper()
+	f.lock()
+	defer f.unlock()
+	if held := int(f.state.heap.size + f.state.report_heap.size); held > most {
+		t.Fatalf("the finder holds %d bytes, and was promised to hold at most %d", held, most)
+	}
+}

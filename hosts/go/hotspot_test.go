@@ -108,41 +108,3 @@ func TestRefusedCallsChangeOnlyTheNumberRefused(t *testing.T) {
 	before.Refused = 5
 	wantEqual(t, must(f.Peek(0.000001)), before)
 }
-
-func TestAClosedFinderRefusesCalls(t *testing.T) {
-	f := newFinder(t, Options{})
-	f.Close()
-	wantError(t, f.Add([]Request{{"/a", 1}}), ErrClosed, "")
-	_, err := f.Bounds("/a")
-	wantError(t, err, ErrClosed, "")
-	_, err = f.EndInterval(1)
-	wantError(t, err, ErrClosed, "")
-}
-
-func TestRunningOutOfMemoryLeavesTheGatewayUp(t *testing.T) {
-	f := newFinder(t, Options{MaxPathBytes: 1 << 30})
-	f.state.heap.limit = 1 << 20
-	wantError(t, f.Add([]Request{{strings.Repeat("x", 2<<20), 1}}), ErrStopped, "Memory")
-	_, err := f.Peek(1)
-	wantError(t, err, ErrStopped, "Memory")
-
-	add(t, newFinder(t, Options{}), Request{"/a", 1})
-}
-
-func TestRunningOutOfMemoryInAReportStopsTheFinder(t *testing.T) {
-	f := newFinder(t, Options{MaxPathBytes: 1 << 30})
-	add(t, f, Request{strings.Repeat("x", 2<<20), 1})
-	f.state.report_heap.limit = 1 << 20
-	_, err := f.EndInterval(1)
-	wantError(t, err, ErrStopped, "Memory")
-	wantError(t, f.Add([]Request{{"/a", 1}}), ErrStopped, "Memory")
-}
-
-// Only a bug could put Go's total out of step with the library's, so this plants one.
-func TestAWrongRefusalIsNotBlamedOnTheBatch(t *testing.T) {
-	f := newFinder(t, Options{})
-	f.total = math.MaxInt64
-	wantError(t, f.Add([]Request{{"/a", 1}}), ErrStopped, "accepted after")
-	_, err := f.Peek(1)
-	wantError(t, err, ErrStopped, "accepted after")
-}

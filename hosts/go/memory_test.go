@@ -1,26 +1,12 @@
 package hotspot
 
 import (
+	"fmt"
 	"math/rand"
 	"strconv"
+	"strings"
 	"testing"
 )
-
-// promisedBytes returns what README.md says that a finder may hold, apart from its queue, if no path
-// is longer than longest.
-func promisedBytes(budget, longest int) int {
-	return budget * (120 + longest + 100)
-}
-
-// wantToHoldAtMost checks the memory of a finder's counters. No call of Add may be running.
-func wantToHoldAtMost(t *testing.T, f *Finder, most int) {
-	t.Helper()
-	f.lock()
-	defer f.unlock()
-	if held := int(f.state.heap.size + f.state.report_heap.size); held > most {
-		t.Fatalf("the finder holds %d bytes, and was promised to hold at most %d", held, most)
-	}
-}
 
 // A few paths of each length are busy enough to outlast the folds.
 func TestPathsThatGetLongerDoNotMakeMemoryGrow(t *testing.T) {
@@ -85,4 +71,52 @@ func TestNoTrafficMakesAFinderOutgrowItsOptions(t *testing.T) {
 			}
 		})
 	}
+}
+
+func TestHostilePathsDoNotMakeMemoryGrow(t *testing.T) {
+	const budget, pathBytes = 1024, 512
+	f := newFinder(t, Options{Budget: budget, MaxPathBytes: pathBytes})
+
+	// The finder stops if it ever holds more than this, even in the middle of a call.
+	f.state.heap.limit = 2 * budget * (pathBytes + 100)
+	for i := range 100_000 {
+		add(t, f, Request{fmt.Sprintf("/%0480d", i) + strings.Repeat("/x", 40), 1})
+		if i%10_000 == 0 {
+			add(t, f, Request{strings.Repeat("/", 4<<20), 1}, Request{strings.Repeat("x", 4<<20), 1})
+		}
+		if i%500 == 0 && i < 50_000 {
+			f.state.report_heap.limit = f.state.heap.limit - f.state.heap.size
+			must(f.EndInterval(0.000001))
+		}
+	}
+}
+
+// Both intervals fill their halves with long paths, which are all surges.
+func TestABaselineFitsInTheSameMemory(t *testing.T) {
+	const budget, pathBytes = 4096, 512
+	f := withBaseline(t, Options{Budget: budget})
+	batch := make([]Request, budget/2-1)
+	for wave := range 16 {
+		for i := range batch {
+			batch[i] = Request{pathOf(32*(wave+1), wave<<16+i), 1}
+		}
+		add(t, f, batch...)
+		got := mustCompare(f.EndAndCompare(0.000001, 0.000001, []Choice{Replace, ReplaceIfQuiet, Replace}[wave%3]))
+		wantEqual(t, len(got.Surges), len(batch))
+		wantEqual(t, got.Counters+got.BaselineCounters <= budget, true)
+		wantToHoldAtMost(t, f, promisedBytes(budget, pathBytes))
+	}
+}
+
+func TestHostilePathsDoNotMakeParcelsGrow(t *testing.T) {
+	f := newFinder(t, Options{})
+	eachParcel(f, func(p *parcel) { p.state.heap.limit = 400_000 })
+	for _, path := range []string{"/", "/x", "/" + strings.Repeat("x", 100), "/" + strings.Repeat("x", 511)} {
+		batch := make([]Request, 10_000)
+		for i, long := 0, strings.Repeat(path, 10_000); i < len(batch); i++ {
+			batch[i] = Request{long, 1}
+		}
+		add(t, f, batch...)
+	}
+	wantEqual(t, must(f.Peek(1)).Total, 40_000)
 }

@@ -2,6 +2,7 @@ package hotspot
 
 import (
 	"fmt"
+	"strings"
 	"testing"
 )
 
@@ -30,4 +31,24 @@ func bytesHeld(f *Finder) int {
 	held := 0
 	eachParcel(f, func(p *parcel) { held += int(p.state.heap.size) })
 	return held + int(f.state.heap.size)
+}
+
+func BenchmarkAdd(b *testing.B) {
+	const size, batch = 1 << 20, 256
+	steady, hostile := make([]Request, size), make([]Request, size/16)
+	for i := range steady {
+		steady[i] = Request{fmt.Sprintf("/tenant%d/dir%d/file%d.png", i%20, i%7, i%31), 1000}
+	}
+	for i := range hostile {
+		hostile[i] = Request{fmt.Sprintf("/%0480d", i) + strings.Repeat("/x", 15), 1000}
+	}
+	for name, requests := range map[string][]Request{"steady": steady, "flood": flood(size), "hostile": hostile} {
+		b.Run(name, func(b *testing.B) {
+			f := newFinder(b, Options{})
+			for i := 0; i < b.N; i += batch {
+				add(b, f, requests[i%len(requests):][:batch]...)
+			}
+			b.ReportMetric(float64(bytesHeld(f))/1e6, "MB-held")
+		})
+	}
 }
