@@ -1,4 +1,9 @@
 // Finds the busiest branches of a path hierarchy in a flood of requests, in fixed memory.
+//
+// Go's traffic comes in parcels. Its goroutines call `Parcel.fill` side by side, and one at a time
+// calls `Finder.add_parcel`. The other way in, `Finder.add`, takes a whole batch of any size, and
+// Go only calls it to have one refused. Both ways check each request by `sum_with`, and end in
+// `Figures.count` or `Figures.refuse`.
 
 must be proved
 
@@ -31,8 +36,8 @@ export const parcel_size = most_requests
 // How many bytes `Parcel.fill` likes to have after the last path.
 export const spare_text = spelling.head_size
 
-// Counts the traffic of the current interval.
-pub type Finder {
+// What's known exactly about an interval.
+type Figures {
   // The number of requests so far, including those of 0 bytes.
   requests: Int = 0,
 
@@ -42,6 +47,31 @@ pub type Finder {
   // All the bytes so far, and those of requests whose paths went out of reach.
   total: Int = 0,
   truncated: Int = 0,
+} where total >= 0
+  claim 0 <= @truncated <= @total
+
+// Counts a batch that was accepted, and whose bytes and charges come to `total`.
+inline fn Figures.count(edit self, batch: Batch, total: Int) {
+  proved require batch.is_filled() and total == all_bytes(batch.requests)
+  proved require 0 <= total <= Int.max_value() - @total
+
+  prove every i in 0..batch.size { batch.holds(i) and batch.requests[i].bytes >= 0 }
+  proof truth.truncated_is_part(batch.requests, batch.reach)
+  @requests = more_requests(@requests, batch.size)
+  @total += total
+  @truncated += batch.truncated
+}
+
+inline fn Figures.refuse(edit self, requests: Size) { @refused = more_requests(@refused, requests) }
+
+// At a billion requests a second, an interval would have to last 292 years to overflow this.
+fn more_requests(requests: Int, more: Size) -> Int {
+  requests.checked_add(more) else panic("an interval has fewer than 2^63 requests")
+}
+
+// Counts the traffic of the current interval.
+pub type Finder {
+  figures: Figures = Figures {},
   tree: Tree,
 
   // What each request weighs on top of its bytes. All the other counts of bytes include it.
@@ -56,13 +86,13 @@ pub type Finder {
 
   // The budget in the options. It's only there for the claims, and takes no memory.
   budget: ProofOnly<Int>,
-} where total >= 0
+}
   claim @tree.is_valid() and @batch.key == @tree.key and @batch.reach == @tree.limits.reach
 
   // The number of requests is exact, as are the grand total and its part that went out of reach.
-  claim @requests == @tree.model.history.size
-  claim @total == all_bytes(@tree.model.history)
-  claim @truncated == terms.truncated_bytes(@tree.model.history, @tree.limits.reach)
+  claim @figures.requests == @tree.model.history.size
+  claim @figures.total == all_bytes(@tree.model.history)
+  claim @figures.truncated == terms.truncated_bytes(@tree.model.history, @tree.limits.reach)
 
   // Each interval has its part of the budget, and the same limits as the other.
   claim @tree.limits.budget == if @keeps_baseline { @budget / 2 } else { @budget }
@@ -86,15 +116,16 @@ pub type Finder {
 spec fn Finder.history(self) -> [Request] { @tree.model.history }
 
 // What a reader gets by taking the charges off a report's total.
-spec fn Finder.real_bytes(self) -> Int { @total - @charge * @requests }
+spec fn Finder.real_bytes(self) -> Int { @figures.total - @charge * @figures.requests }
 
 // The number of requests that this interval's report accounts for, one way or the other.
-spec fn Finder.given(self) -> Int { @history().size + @refused }
+spec fn Finder.given(self) -> Int { @history().size + @figures.refused }
 
 // True if all that has changed since `before` is that `count` more requests were refused.
 spec fn Finder.only_refused(self, count: Int, before: Finder) -> Bool {
-  @refused == before.refused + count
-    and identical(Finder { ..self, refused: before.refused }, before)
+  @figures.refused == before.figures.refused + count
+    and Figures { ..@figures, refused: before.figures.refused } == before.figures
+    and identical(Finder { ..self, figures: before.figures }, before)
 }
 
 // All the bytes that the baseline was given, or 0 if there's none.
@@ -111,7 +142,7 @@ pub proof fn counters_are_limited_and_narrow(finder: Finder) {
   claim finder.tree.is_within_limits()
 
   // A larger budget buys narrower bounds, and counts are exact while the branches fit it.
-  claim 0 <= max_error * limits.budget <= 2 * limits.reach.max_depth * finder.total
+  claim 0 <= max_error * limits.budget <= 2 * limits.reach.max_depth * finder.figures.total
   claim if truth.all_branches_fit(finder.history(), limits) { max_error == 0 }
 
   valid_tree_keeps_the_rules(finder.tree)
@@ -139,7 +170,7 @@ spec fn is_true_of(report: Report, finder: Finder, share: Share) -> Bool {
   }
 
   report.requests == requests.size
-    and report.refused == finder.refused
+    and report.refused == finder.figures.refused
     and report.total == all_bytes(requests)
     and report.threshold == max(1, (report.total * share).ceil_div(1_000_000))
     and report.truncated == terms.truncated_bytes(requests, limits.reach)
@@ -157,9 +188,9 @@ export fn Finder.new(options: Options) -> Finder fails InvalidOption {
       and options.charge >= 0
       and options.budget >= (if options.keeps_baseline { 4 } else { 2 }) * options.max_depth)
   claim if succeeds {
-    result.total == 0
+    result.figures.total == 0
       and result.history().is_empty()
-      and result.refused == 0
+      and result.figures.refused == 0
       and result.baseline is none
       and result.keeps_baseline == options.keeps_baseline
       and result.charge == options.charge
@@ -185,91 +216,6 @@ export fn Finder.new(options: Options) -> Finder fails InvalidOption {
     keeps_baseline,
     budget: proof_only(options.budget),
   }
-}
-
-// Counts all of a batch, or fails and only notes how many requests it had.
-export fn Finder.add(edit self, batch: [Request]) fails Refusal {
-  claim terminates
-  claim succeeds == terms.fits(batch, @charge, Int.max_value() - old @total)
-  claim if succeeds {
-    @total == old @total + batch.sum(request => request.bytes + @charge)
-  }
-
-  claim if succeeds {
-    terms.is_added(@history(), (old self).history(), batch, @charge)
-  } else {
-    @only_refused(batch.size, old self)
-  }
-
-  // No request goes missing, or is both counted and refused.
-  claim @given() == (old self).given() + batch.size
-
-  // Taking the charges off the total leaves the real bytes, and a branch gains one charge for each
-  // request that's under it.
-  claim if succeeds { @real_bytes() == (old self).real_bytes() + all_bytes(batch) }
-  claim if succeeds {
-    every branch: [u8] {
-      bytes_under(@history(), branch)
-        == bytes_under((old self).history(), branch)
-          + bytes_under(batch, branch)
-          + @charge * requests_under(batch, branch)
-    }
-  } by {
-    truth.branch_bears_each_charge(@history(), (old self).history(), batch, @charge, branch)
-  }
-
-  proof valid_tree_keeps_the_rules(@tree)
-  sum = checked_sum(batch, @charge, Int.max_value() - @total) catch refusal {
-    @refused = more_requests(@refused, batch.size)
-    fail refusal
-  }
-
-  @total += sum
-  @requests = more_requests(@requests, batch.size)
-  var done: Size = 0
-  while done < batch.size {
-    invariant done <= batch.size
-      and terms.is_added(@tree.model.history, old @tree.model.history, batch[..done], @charge)
-    invariant @tree.is_valid() and @batch.key == @tree.key and @batch.reach == @tree.limits.reach
-    invariant @truncated == terms.truncated_bytes(@tree.model.history, @tree.limits.reach)
-
-    done += @batch.fill(batch[done..], @charge)
-    proof truth.total_bears_each_charge(
-      @tree.model.history + @batch.requests,
-      old @tree.model.history,
-      batch[..done],
-      @charge,
-    )
-    prove batch[..done].sum(request => request.bytes + @charge)
-      <= batch.sum(request => request.bytes + @charge)
-    @tree.add(@batch)
-    proof truth.truncated_is_part(@tree.model.history, @tree.limits.reach)
-    @truncated += @batch.truncated
-  }
-
-  proof truth.total_bears_each_charge(@tree.model.history, old @tree.model.history, batch, @charge)
-}
-
-// At a billion requests a second, an interval would have to last 292 years to overflow this.
-fn more_requests(requests: Int, more: Size) -> Int {
-  requests.checked_add(more) else panic("an interval has fewer than 2^63 requests")
-}
-
-fn checked_sum(batch: [Request], charge: Charge, room: Int) -> Int fails Refusal {
-  require room >= 0
-  claim succeeds == terms.fits(batch, charge, room)
-  claim if succeeds {
-    result == batch.sum(request => request.bytes + charge) and 0 <= result <= room
-  }
-
-  var sum = 0
-  for at, request in batch {
-    if request.bytes < 0 { fail :negative_bytes(at) }
-    if request.bytes > room - sum - charge { fail :total_too_large }
-    sum += request.bytes + charge
-  }
-
-  sum
 }
 
 // Requests that are ready for one finder to count. Filling a parcel doesn't touch the finder, so
@@ -306,10 +252,8 @@ export fn Parcel.fill(edit self, text: [u8], requests: [PackedRequest]) fails Re
     invariant start == terms.path_start(requests, at) and 0 <= start <= text.size + 1
     invariant total == requests[..at].sum(request => request.bytes + @charge) and total >= 0
 
-    if request.bytes < 0 { fail :negative_bytes(at) }
-    if request.bytes > Int.max_value() - total - @charge { fail :total_too_large }
+    total = sum_with(total, at, request.bytes, @charge, Int.max_value())
     if not 0 <= request.path_size <= text.size - start { fail :path_outside_text(at) }
-    total += request.bytes + @charge
     start += request.path_size + 1
   }
 
@@ -323,28 +267,104 @@ export fn Finder.add_parcel(edit self, parcel: Parcel) fails Refusal {
   require parcel.charge == @charge
   claim terminates
   claim if succeeds { @history() == (old self).history() + parcel.batch.requests }
-  claim succeeds == (parcel.total <= Int.max_value() - old @total)
-  claim if succeeds { @total == old @total + parcel.total }
+  claim succeeds == (parcel.total <= Int.max_value() - old @figures.total)
+  claim if succeeds { @figures.total == old @figures.total + parcel.total }
   claim if fails { @only_refused(parcel.batch.requests.size, old self) }
   claim @given() == (old self).given() + parcel.batch.requests.size
 
-  if parcel.total > Int.max_value() - @total {
-    @refused = more_requests(@refused, parcel.batch.size)
+  if parcel.total > Int.max_value() - @figures.total {
+    @figures.refuse(parcel.batch.size)
     fail :total_too_large
   }
 
   @tree.add(parcel.batch)
+  @figures.count(parcel.batch, parcel.total)
+}
+
+// Counts all of a batch, or fails and only notes how many requests it had. It suits a caller with
+// one thread, such as a test. Go gives it just the batches that don't fit, without their paths, so
+// that the library notes them and says why.
+export fn Finder.add(edit self, batch: [Request]) fails Refusal {
+  claim terminates
+  claim succeeds == terms.fits(batch, @charge, Int.max_value() - old @figures.total)
+  claim if succeeds {
+    @figures.total == old @figures.total + batch.sum(request => request.bytes + @charge)
+  }
+
+  claim if succeeds {
+    terms.is_added(@history(), (old self).history(), batch, @charge)
+  } else {
+    @only_refused(batch.size, old self)
+  }
+
+  // No request goes missing, or is both counted and refused.
+  claim @given() == (old self).given() + batch.size
+
+  // Taking the charges off the total leaves the real bytes, and a branch gains one charge for each
+  // request that's under it.
+  claim if succeeds { @real_bytes() == (old self).real_bytes() + all_bytes(batch) }
+  claim if succeeds {
+    every branch: [u8] {
+      bytes_under(@history(), branch)
+        == bytes_under((old self).history(), branch)
+          + bytes_under(batch, branch)
+          + @charge * requests_under(batch, branch)
+    }
+  } by {
+    truth.branch_bears_each_charge(@history(), (old self).history(), batch, @charge, branch)
+  }
+
   proof valid_tree_keeps_the_rules(@tree)
-  proof truth.truncated_is_part(@tree.model.history, @tree.limits.reach)
-  @requests = more_requests(@requests, parcel.batch.size)
-  @total += parcel.total
-  @truncated += parcel.batch.truncated
+  check_batch(batch, @charge, Int.max_value() - @figures.total) catch refusal {
+    @figures.refuse(batch.size)
+    fail refusal
+  }
+
+  var done: Size = 0
+  while done < batch.size {
+    invariant done <= batch.size
+      and terms.is_added(@tree.model.history, old @tree.model.history, batch[..done], @charge)
+
+    done += @batch.fill(batch[done..], @charge)
+    proof truth.total_bears_each_charge(
+      @tree.model.history + @batch.requests,
+      old @tree.model.history,
+      batch[..done],
+      @charge,
+    )
+    prove batch[..done].sum(request => request.bytes + @charge)
+      <= batch.sum(request => request.bytes + @charge)
+    @tree.add(@batch)
+    @figures.count(@batch, @batch.total())
+  }
+
+  proof truth.total_bears_each_charge(@tree.model.history, old @tree.model.history, batch, @charge)
+}
+
+fn check_batch(batch: [Request], charge: Charge, room: Int) fails Refusal {
+  require room >= 0
+  claim succeeds == terms.fits(batch, charge, room)
+
+  var sum = 0
+  for at, request in batch { sum = sum_with(sum, at, request.bytes, charge, room) }
+}
+
+// Adds the bytes and the charge of the request at `at` to the sum of those before it. Fails if its
+// count is negative, or the sum would pass `room`.
+inline fn sum_with(sum: Int, at: Int, bytes: Int, charge: Charge, room: Int) -> Int fails Refusal {
+  proved require 0 <= sum <= room
+  claim succeeds == (bytes >= 0 and sum + bytes + charge <= room)
+  claim if succeeds { result == sum + bytes + charge }
+
+  if bytes < 0 { fail :negative_bytes(at) }
+  if bytes > room - sum - charge { fail :total_too_large }
+  sum + bytes + charge
 }
 
 // Returns bounds on the bytes that any branch has had so far in this interval.
 export fn Finder.bounds(self, branch: [u8]) -> Bounds {
   claim terminates
-  claim 0 <= result.lower <= bytes_under(@history(), branch) <= result.upper <= @total
+  claim 0 <= result.lower <= bytes_under(@history(), branch) <= result.upper <= @figures.total
   claim if @tree.limits.reach.covers(branch) {
     result.upper - result.lower <= @tree.max_error
   } else {
@@ -354,7 +374,7 @@ export fn Finder.bounds(self, branch: [u8]) -> Bounds {
   // So the bounds also hold for the whole of any path that its caller cut off.
   claim bytes_under(@history(), @tree.limits.reach.nearest(branch)) <= result.upper
 
-  @tree.bounds(branch, @total)
+  @tree.bounds(branch, @figures.total)
 }
 
 // Reports on the interval so far. A branch is heavy if it has `share` of all the bytes.
@@ -375,20 +395,20 @@ export fn Finder.report(self, share: Share) -> Report {
 
   threshold = @threshold(share)
   Report {
-    requests: @requests,
-    refused: @refused,
-    total: @total,
+    requests: @figures.requests,
+    refused: @figures.refused,
+    total: @figures.total,
     threshold,
     max_error: @tree.max_error,
-    truncated: @truncated,
+    truncated: @figures.truncated,
     counters: @tree.counters,
-    spots: @tree.find_spots(@total, threshold),
+    spots: @tree.find_spots(@figures.total, threshold),
   }
 }
 
 // A branch with no bytes is never heavy.
 fn Finder.threshold(self, share: Share) -> Int {
-  max(1, @total.mul_div(share, whole_share, :ceiling) else never)
+  max(1, @figures.total.mul_div(share, whole_share, :ceiling) else never)
 }
 
 // Compares the interval so far with `scale` times the baseline, or returns none if there's no
@@ -418,7 +438,7 @@ export fn Finder.compare(self, share: Share, scale: Scale) -> Comparison? fails 
 
   if not @keeps_baseline { fail :option_is_off }
   kept = try @baseline
-  kept.compare(@tree, @total, scale, @threshold(share))
+  kept.compare(@tree, @figures.total, scale, @threshold(share))
 }
 
 // Ends the interval, and starts the next one from nothing. If the finder keeps a baseline, `choice`
@@ -434,8 +454,11 @@ export fn Finder.start_interval(
   spec normal = (old self).baseline_bytes()
   spec is_quiet = not has_surge and bytes > 0 and 2 * 1_000_000 * bytes >= scale * normal
   claim terminates
-  claim @history().is_empty() and @total == 0 and @tree.counters == 1 and @tree.max_error == 0
-  claim @refused == 0
+  claim @history().is_empty()
+    and @figures.total == 0
+    and @tree.counters == 1
+    and @tree.max_error == 0
+  claim @figures.refused == 0
 
   // The baseline is then all of the interval that ended, or else just what it was.
   claim if @keeps_baseline and (choice == :replace or choice == :replace_if_quiet and is_quiet) {
@@ -458,19 +481,19 @@ export fn Finder.start_interval(
   }
 
   if edit @baseline is some(kept) {
-    if replaces { kept.replace(edit @tree, @total) } else { kept.keep() }
+    if replaces { kept.replace(edit @tree, @figures.total) } else { kept.keep() }
   } else if replaces and @keeps_baseline {
     fresh = Tree.new(@tree.limits, @tree.key)
-    @baseline = Baseline.new(replace(edit @tree, fresh), @total)
+    @baseline = Baseline.new(replace(edit @tree, fresh), @figures.total)
   }
 
-  (@requests, @refused, @total, @truncated) = (0, 0, 0, 0)
+  @figures = Figures {}
   @tree.clear()
 }
 
 // True if the interval is empty, or has less than half of `scale` times the baseline's total.
 // Normal traffic would be a surge against such a baseline.
 fn Finder.is_outage(self, scale: Scale) -> Bool {
-  @total == 0
-    or @baseline is some(kept) and i128(@total) * 2 * whole_scale < i128(kept.total) * scale
+  @figures.total == 0
+    or @baseline is some(kept) and i128(@figures.total) * 2 * whole_scale < i128(kept.total) * scale
 }

@@ -114,6 +114,22 @@ pub fn Batch.new(reach: Reach, key: HashKey) -> Batch {
   Batch { reach, key }
 }
 
+// Returns all of the requests' bytes, with their charges.
+pub inline fn Batch.total(self) -> Int {
+  proved require @is_filled() and @requests.sum(request => request.bytes) <= Int.max_value()
+  claim result == @requests.sum(request => request.bytes) and result >= 0
+
+  prove every i in 0..@size { @holds(i) and @bytes[i] == @requests[i].bytes >= 0 }
+  var total = 0
+  for i in 0..@size {
+    invariant total == @requests[..i].sum(request => request.bytes) and total >= 0
+
+    total += @bytes[i]
+  }
+
+  total
+}
+
 // Returns the hash of a request's branch that's just below `level`.
 pub inline fn Batch.hash_below(self, i: Size, level: Size) -> u32 {
   proved require @has_room() and i < @size and level <= @depth and @depth > 0
