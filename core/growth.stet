@@ -109,7 +109,7 @@ fn growth_between(baseline: Bounds, now: Bounds, scale: Scale) -> Growth {
 }
 
 // Returns the growth that the surges below don't explain, if that's sure to reach the threshold.
-// They're taken at their upper bounds, so that their doubt can't be blamed on this branch.
+// They're taken at their upper bounds, so that their errors can't be blamed on this branch.
 fn own_growth(growth: Growth, below: [Outermost], threshold: Int) -> Growth? {
   proved require threshold >= 1 and growth.lower <= growth.upper <= most_growth
   proved require every surge in below { surge.growth.is_gain() }

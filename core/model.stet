@@ -15,13 +15,17 @@ pub spec data Run {
   path: List<u8> = [],
   above: Int = 0,
   parent: Int = 0,
+
+  // Its bounds are from `upper - width` to `upper`.
   upper: Int = 0,
-  doubt: Int = 0,
+  width: Int = 0,
 }
 
 pub spec fn Run.is_used(self) -> Bool { @path.size > 0 }
-pub spec fn Run.weight(self) -> Int { depth_of(@path) - @above }
 pub spec fn Run.first(self) -> [u8] { branch_at(@path, @above + 1) }
+
+// How many counters it has.
+pub spec fn Run.length(self) -> Int { depth_of(@path) - @above }
 
 pub spec fn Run.has(self, branch: [u8]) -> Bool {
   is_under(@path, branch) and depth_of(branch) > @above
@@ -39,7 +43,7 @@ pub spec fn Model.is_used(self, id: Int) -> Bool { @run(id).is_used() }
 pub spec fn Model.total(self) -> Int { all_bytes(@history) }
 
 // The counters, including the root's.
-pub spec fn Model.counters(self) -> Int { 1 + @runs.sum(run => run.weight()) }
+pub spec fn Model.counters(self) -> Int { 1 + @runs.sum(run => run.length()) }
 
 // The most counters that a fold keeps, apart from the root's.
 pub spec fn Model.kept(self) -> Int { (@limits.budget - 1) / 2 }
@@ -99,11 +103,11 @@ pub spec fn Model.is_right(self) -> Bool {
 }
 
 pub spec fn Model.has_right_bounds(self, run: Run) -> Bool {
-  0 <= run.doubt <= @max_error <= run.upper <= @total()
-    and run.upper - run.doubt <= bytes_under(@history, run.path)
+  0 <= run.width <= @max_error <= run.upper <= @total()
+    and run.upper - run.width <= bytes_under(@history, run.path)
     and bytes_under(@history, run.first()) <= run.upper
     and (run.parent == 0
-      or run.upper <= @run(run.parent).upper and run.doubt >= @run(run.parent).doubt)
+      or run.upper <= @run(run.parent).upper and run.width >= @run(run.parent).width)
 }
 
 // This is why the error stays small. A request adds its bytes to the surplus once for each level,
@@ -114,7 +118,7 @@ pub spec fn Model.is_narrow(self) -> Bool {
 
 // How far the counters' upper bounds are above `floor`, added up.
 spec fn surplus(runs: [Run], floor: Int) -> Int {
-  runs.sum(run => run.weight() * (run.upper - floor))
+  runs.sum(run => run.length() * (run.upper - floor))
 }
 
 pub spec fn Model.is_run(self, id: Int) -> Bool { id == 0 or @is_used(id) }
@@ -179,7 +183,7 @@ pub spec fn Model.with_leaf(self, leaf: Int, parent: Int, path: [u8]) -> Model {
 }
 
 pub spec fn Model.leaf(self, parent: Int, path: [u8]) -> Run {
-  Run { path, above: depth_of(@run(parent).path), parent, upper: @max_error, doubt: @max_error }
+  Run { path, above: depth_of(@run(parent).path), parent, upper: @max_error, width: @max_error }
 }
 
 // With some requests added to each counter that they're under.
@@ -207,6 +211,6 @@ pub spec fn Run.folded(self, cutoff: Int) -> Run {
 }
 
 // How many counters have upper bounds above `cutoff`.
-pub spec fn Model.weight_over(self, cutoff: Int) -> Int {
-  @runs.sum(run => if run.upper > cutoff { run.weight() } else { 0 })
+pub spec fn Model.counters_over(self, cutoff: Int) -> Int {
+  @runs.sum(run => if run.upper > cutoff { run.length() } else { 0 })
 }

@@ -13,7 +13,7 @@ part proofs/bounds, proofs/chunks, proofs/spots, proofs/tree
 
 import masks
 import ./batch { Batch, within_reach }
-import ./cutoff { find_cutoff, weight_over }
+import ./cutoff { find_cutoff, counters_over }
 import ./index { Index, Row, most_ids, row_size }
 import ./model {
   Model, Run, counted_is_sound, counter_is_right, error_is_small, exit_is_found, folded_is_sound,
@@ -45,13 +45,13 @@ pub type Tree {
   pub readonly counters: Int = 1,
 
   // These go by a run's id. Apart from the root's, an id is in use just if its upper bound is above
-  // `max_error`. A run's doubt is how far apart its bounds are, and its weight is its number of
+  // `max_error`. A run's width is how far apart its bounds are, and its length is its number of
   // counters. Its depth and text are those of its last branch.
   parents: List<u32> = [root],
   depths: List<u16> = [0],
-  weights: List<u16> = [0],
+  lengths: List<u16> = [0],
   uppers: List<Int> = [0],
-  doubts: List<Int> = [0],
+  widths: List<Int> = [0],
   heads: List<Head> = [[0; head_size]],
   long_texts: Texts,
 
@@ -66,13 +66,13 @@ pub type Tree {
   climbs: ProofOnly<List<Climb>> = proof_only([]),
 }
   where depths.size == parents.size
-    and weights.size == parents.size
+    and lengths.size == parents.size
     and uppers.size == parents.size
-    and doubts.size == parents.size
+    and widths.size == parents.size
     and heads.size == parents.size
 
 // The counters that the lists really hold, including the root's.
-pub spec fn Tree.stored_counters(self) -> Int { 1 + weight_over(@uppers, @weights, @max_error) }
+pub spec fn Tree.stored_counters(self) -> Int { 1 + counters_over(@uppers, @lengths, @max_error) }
 
 // True if the lists hold no more counters than the budget, have room for no more runs or long
 // paths than that, and have no counter or text for a branch that's out of reach.
@@ -93,7 +93,7 @@ spec fn Tree.is_within_reach(self, id: Int) -> Bool {
 
   long = @long_texts.text(u32.wrap(id))
   text = if long.is_empty() { @heads[id][..] } else { long }
-  1 <= @weights[id] <= @depths[id] <= @limits.reach.max_depth
+  1 <= @lengths[id] <= @depths[id] <= @limits.reach.max_depth
     and @limits.reach.covers(branch_at(text, @depths[id]))
 }
 

@@ -57,8 +57,9 @@ pub spec fn Standard.is_met_by(self, spots: [Spot]) -> Bool {
     and every branch: [u8] { not @is_missed(spots, branch) }
 }
 
-// The doubt about a branch's own bytes comes from its counter and those of the spots below it.
-pub spec fn Standard.doubt_about(self, spots: [Spot], branch: [u8]) -> Int {
+// How far apart the bounds on a branch's own bytes may be. Its counter can be off by `max_error`,
+// and so can that of each spot below it.
+pub spec fn Standard.margin(self, spots: [Spot], branch: [u8]) -> Int {
   @max_error * (1 + spots_below(spots, branch))
 }
 
@@ -68,15 +69,15 @@ pub spec fn Standard.is_fair(self, spots: [Spot], spot: Spot) -> Bool {
     and spot.total.hold(bytes_under(@requests, spot.path))
     and spot.total.upper - spot.total.lower <= @max_error
     and spot.own.hold(own_bytes(@requests, spots, spot.path))
-    and spot.own.upper - spot.own.lower <= @doubt_about(spots, spot.path)
+    and spot.own.upper - spot.own.lower <= @margin(spots, spot.path)
     and spot.own.lower >= @threshold
 }
 
-// True if a branch isn't listed, though it's within reach and heavy beyond all doubt.
+// True if a branch isn't listed, though it's within reach and passes the threshold by its margin.
 pub spec fn Standard.is_missed(self, spots: [Spot], branch: [u8]) -> Bool {
   @reach.covers(branch)
     and not (any spot in spots { spot.path == branch })
-    and own_bytes(@requests, spots, branch) >= @threshold + @doubt_about(spots, branch)
+    and own_bytes(@requests, spots, branch) >= @threshold + @margin(spots, branch)
 }
 
 pub spec fn are_distinct(spots: [Spot]) -> Bool {
@@ -129,7 +130,7 @@ pub spec fn Change.own_growth(self, surges: [Surge], branch: [u8]) -> Int {
 }
 
 // This is a branch's margin, without the one byte that's for rounding.
-pub spec fn Change.doubt_about(self, surges: [Surge], branch: [u8]) -> Int {
+pub spec fn Change.unrounded_margin(self, surges: [Surge], branch: [u8]) -> Int {
   @doubt * (1 + surges_below(surges, branch))
 }
 
@@ -147,7 +148,11 @@ pub spec fn Change.is_fair(self, surges: [Surge], surge: Surge) -> Bool {
     and surge.baseline.hold(bytes_under(@baseline, path))
     and @are_narrow(surge.now, surge.baseline)
     and is_rounded_from(surge.growth, @growth(path), @doubt)
-    and is_rounded_from(surge.own_growth, @own_growth(surges, path), @doubt_about(surges, path))
+    and is_rounded_from(
+      surge.own_growth,
+      @own_growth(surges, path),
+      @unrounded_margin(surges, path),
+    )
     and surge.growth.lower >= surge.own_growth.lower >= @threshold
 }
 
@@ -157,19 +162,20 @@ pub spec fn Change.are_narrow(self, now: Bounds, baseline: Bounds) -> Bool {
     <= 1_000_000 * @doubt
 }
 
-// True if some bounds hold a value, and are at most a byte further apart than the doubt. With no
-// doubt, they're that value rounded down and up.
-pub spec fn is_rounded_from(bounds: Bounds, millionths: Int, doubt: Int) -> Bool {
+// True if some bounds hold a value, and are at most a byte further apart than `width`. If that's 0,
+// they're the value rounded down and up.
+pub spec fn is_rounded_from(bounds: Bounds, millionths: Int, width: Int) -> Bool {
   1_000_000 * bounds.lower <= millionths <= 1_000_000 * bounds.upper
-    and bounds.upper - bounds.lower <= doubt + 1
-    and (doubt > 0 or 1_000_000 * (bounds.upper - 1) < millionths < 1_000_000 * (bounds.lower + 1))
+    and bounds.upper - bounds.lower <= width + 1
+    and (width > 0 or 1_000_000 * (bounds.upper - 1) < millionths < 1_000_000 * (bounds.lower + 1))
 }
 
-// True if a branch isn't listed, though it's within reach and grew beyond all doubt.
+// True if a branch isn't listed, though it's within reach and its own growth passes the threshold
+// by its margin.
 pub spec fn Change.is_missed(self, surges: [Surge], branch: [u8]) -> Bool {
   @reach.covers(branch)
     and not (any surge in surges { surge.path == branch })
-    and @own_growth(surges, branch) >= 1_000_000 * (@threshold + @doubt_about(surges, branch))
+    and @own_growth(surges, branch) >= 1_000_000 * (@threshold + @unrounded_margin(surges, branch))
 }
 
 pub spec fn are_distinct_surges(surges: [Surge]) -> Bool {

@@ -59,16 +59,16 @@ test "spots are right, and none is missed" (small: SmallLimits, hits: List<Hit>,
     expect threshold <= spot.own.lower <= exact_own(hits, listed, spot.name()) <= spot.own.upper
   }
 
-  // The doubt about a branch's own bytes comes from its counter and those of the spots below it.
+  // A branch's margin comes from its counter and those of the spots below it.
   // If nothing was folded there's none, and then this pins down the whole list.
   for branch in traffic.prefixes(hits) {
     if not traffic.is_in_reach(tally.limits, branch) { continue }
-    doubt =
+    margin =
       tally.max_error * (1 + listed.count(other => other != branch and contains(branch, other)))
     if spots.first_where(spot => spot.name() == branch) is some(spot) {
-      expect spot.own.upper - spot.own.lower <= doubt
+      expect spot.own.upper - spot.own.lower <= margin
     } else {
-      expect exact_own(hits, listed, branch) < threshold + doubt
+      expect exact_own(hits, listed, branch) < threshold + margin
     }
   }
 }

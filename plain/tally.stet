@@ -3,8 +3,8 @@
 // A counter covers all the traffic under its branch, so a request adds to one counter on each
 // level. When the budget runs out, the quieter half of the counters are folded into their parents.
 // That only takes dropping them, as the parents have counted those bytes already. `max_error`
-// remembers the most that a dropped branch can have had, and a new counter starts with that much
-// doubt.
+// remembers the most that a dropped branch can have had, and a new counter's bounds start that far
+// apart.
 
 must only panic explicitly
 

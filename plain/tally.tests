@@ -17,7 +17,7 @@ test "counts are exact while the branches fit the budget" {
   expect tally.bounds("/never") == exactly(0)
 }
 
-test "a quiet branch is folded into its parent, and comes back with doubt" {
+test "a quiet branch is folded into its parent, and comes back with wider bounds" {
   var tally = Tally.new(limits_of(5, max_depth: 2))
   for (path, bytes) in [("/a/busy", 100), ("/a/x", 3), ("/a/y", 2), ("/a/z", 1)] {
     send(edit tally, path, bytes)

@@ -2,7 +2,8 @@
 
 part of tree
 
-// True if a list's branches are within reach, and it has each that's heavy beyond doubt, once.
+// True if a list's branches are within reach, and it has each that passes the threshold by
+// `max_error`, once.
 pub spec fn are_all_heavy_branches(model: Model, threshold: Int, branches: [[u8]]) -> Bool {
   are_different_branches(branches)
     and (every branch in branches { model.limits.reach.covers(branch) })

@@ -35,7 +35,7 @@ spec fn Chunk.has_leaf(self, model: Model, batch: Batch, i: Int) -> Bool {
       above: @levels[i],
       parent: @ids[i],
       upper: model.max_error,
-      doubt: model.max_error,
+      width: model.max_error,
     }
 }
 
@@ -170,13 +170,13 @@ proof fn leaf_is_planted(
     model.runs.size <= most_ids
   require model.is_run(parent),
     is_under(path, model.run(parent).path),
-    run.weight() > 0,
+    run.length() > 0,
     model.limits.reach.covers(path),
     path.size <= 1 << 48
   require every id: u32 { hashes.get(id) != key.hash_of(run.first()) }
 
   claim 0 < leaf < model.runs.size and model.runs[leaf] == Run {}
-  claim after.is_sound() and after.counters() == model.counters() + run.weight()
+  claim after.is_sound() and after.counters() == model.counters() + run.length()
   claim are_hashes(hashes.with_entry(leaf, key.hash_of(run.first())), key, after)
     and are_free(free[..free.size - 1], after)
 

@@ -42,7 +42,7 @@ proof fn runs_are_listed(model: Model, branches: [List<u8>], end: Int) {
   }
 
   claim branches.count(branch => is_in_runs(model.runs, end, branch))
-    >= model.runs[..end].sum(run => run.weight())
+    >= model.runs[..end].sum(run => run.length())
 
   if end > 0 {
     run = model.runs[end - 1]

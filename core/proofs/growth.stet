@@ -106,8 +106,8 @@ spec fn is_right(change: Change, top: Outermost) -> Bool {
     and holds(top.growth.lower, top.growth.upper, change.growth(top.path), change.doubt)
 }
 
-spec fn holds(lower: Int, upper: Int, millionths: Int, doubt: Int) -> Bool {
-  lower <= millionths <= upper and upper - lower <= 1_000_000 * doubt
+spec fn holds(lower: Int, upper: Int, millionths: Int, width: Int) -> Bool {
+  lower <= millionths <= upper and upper - lower <= 1_000_000 * width
 }
 
 spec fn Growth.is_gain(self) -> Bool { 0 <= @lower <= @upper <= most_growth }
@@ -203,7 +203,7 @@ proof fn next_is_ready(
     growth.lower - uppers_of(below),
     growth.upper - lowers_of(below),
     change.own_growth(surges, path),
-    change.doubt_about(surges, path),
+    change.unrounded_margin(surges, path),
   )
 
   prove is_open(surges, path)

@@ -111,7 +111,7 @@ pub proof fn counter_is_right(model: Model, id: Int, branch: [u8]) {
 
   require model.is_sound(), run.has(branch)
 
-  claim 0 <= run.upper - run.doubt <= bytes_under(model.history, branch) <= run.upper
+  claim 0 <= run.upper - run.width <= bytes_under(model.history, branch) <= run.upper
 
   run_is_sound(model, id)
   higher_has_more(model.history, run.path, branch)
@@ -136,9 +136,9 @@ pub proof fn error_is_small(model: Model) {
 // Each run has a counter, and some have more.
 pub proof fn runs_have_counters(model: Model, id: Int) {
   require model.is_sound()
-  claim model.runs.count(run => run.is_used()) + max(1, model.run(id).weight()) <= model.counters()
+  claim model.runs.count(run => run.is_used()) + max(1, model.run(id).length()) <= model.counters()
 
-  prove every run in model.runs { run.weight() >= Int(run.is_used()) }
+  prove every run in model.runs { run.length() >= Int(run.is_used()) }
 }
 
 pub proof fn new_is_sound(limits: Limits) { claim Model { limits }.is_sound() }
@@ -208,12 +208,12 @@ pub proof fn leaf_is_sound(model: Model, leaf: Int, parent: Int, path: [u8]) {
   require model.is_sound(), 0 < leaf < model.runs.size, not model.is_used(leaf)
   require parent == 0 or model.is_used(parent)
   require is_under(path, model.run(parent).path),
-    run.weight() > 0,
+    run.length() > 0,
     model.limits.reach.covers(path),
     path.size <= 1 << 48
   require not model.has_counter(run.first())
 
-  claim after.is_sound() and after.counters() == model.counters() + run.weight()
+  claim after.is_sound() and after.counters() == model.counters() + run.length()
 
   run_is_sound(model, leaf)
   run_is_sound(model, parent)
@@ -253,7 +253,7 @@ proof fn one_counter_a_level(model: Model, id: Int) {
   require model.is_sound()
   decreases depth_of(path)
 
-  claim weight_along(model.runs, path) == depth_of(path)
+  claim counters_along(model.runs, path) == depth_of(path)
 
   run_is_sound(model, id)
   if model.is_used(id) {
@@ -268,24 +268,24 @@ proof fn one_counter_a_level(model: Model, id: Int) {
     sum_differs_at(
       model.runs,
       id,
-      run => if is_under(path, run.path) { run.weight() } else { 0 },
-      run => if is_under(parent, run.path) { run.weight() } else { 0 },
+      run => if is_under(path, run.path) { run.length() } else { 0 },
+      run => if is_under(parent, run.path) { run.length() } else { 0 },
     )
   }
 }
 
-spec fn weight_along(runs: [Run], path: [u8]) -> Int {
-  runs.sum(run => if is_under(path, run.path) { run.weight() } else { 0 })
+spec fn counters_along(runs: [Run], path: [u8]) -> Int {
+  runs.sum(run => if is_under(path, run.path) { run.length() } else { 0 })
 }
 
 // What some requests add to the surplus.
 spec fn gain(runs: [Run], requests: [Request]) -> Int {
-  runs.sum(run => run.weight() * bytes_under(requests, run.path))
+  runs.sum(run => run.length() * bytes_under(requests, run.path))
 }
 
 proof fn one_more_gain(runs: [Run], requests: [Request], request: Request) {
   claim gain(runs, requests + [request])
-    == gain(runs, requests) + request.bytes * weight_along(runs, request.path)
+    == gain(runs, requests) + request.bytes * counters_along(runs, request.path)
 
   if runs.size > 0 { one_more_gain(runs[..runs.size - 1], requests, request) }
 }
@@ -306,15 +306,15 @@ proof fn gain_is_small(model: Model, requests: [Request]) {
         is_under(request.path, run.path) == is_under(nearest, run.path)
       }
 
-      prove weight_along(model.runs, request.path) == weight_along(model.runs, nearest)
-      prove request.bytes * weight_along(model.runs, request.path)
+      prove counters_along(model.runs, request.path) == counters_along(model.runs, nearest)
+      prove request.bytes * counters_along(model.runs, request.path)
         <= model.limits.reach.max_depth * request.bytes
     }
   }
 }
 
 proof fn surplus_gains(runs: [Run], requests: [Request], floor: Int) {
-  require every run in runs { run.is_used() or run.weight() == 0 }
+  require every run in runs { run.is_used() or run.length() == 0 }
   claim surplus(runs.map(run => run.counted(requests)), floor)
     == surplus(runs, floor) + gain(runs, requests)
 
@@ -388,9 +388,9 @@ pub proof fn counted_is_sound(model: Model, requests: [Request]) {
 // Raising `max_error` lowers the surplus by the rise, for each counter that's at least that high.
 proof fn fold_is_paid_for(runs: [Run], from: Int, to: Int) {
   require from <= to,
-    every run in runs { run.weight() == 0 or run.weight() > 0 and from <= run.upper }
+    every run in runs { run.length() == 0 or run.length() > 0 and from <= run.upper }
   claim surplus(runs.map(run => run.folded(to)), to)
-      + (to - from) * runs.sum(run => if run.upper > to - 1 { run.weight() } else { 0 })
+      + (to - from) * runs.sum(run => if run.upper > to - 1 { run.length() } else { 0 })
     <= surplus(runs, from)
 
   if runs.size > 0 { fold_is_paid_for(runs[..runs.size - 1], from, to) }
@@ -399,9 +399,9 @@ proof fn fold_is_paid_for(runs: [Run], from: Int, to: Int) {
 pub proof fn folded_is_sound(model: Model, cutoff: Int) {
   spec after = model.folded(cutoff)
 
-  require model.is_sound(), cutoff > model.max_error, model.weight_over(cutoff - 1) > model.kept()
+  require model.is_sound(), cutoff > model.max_error, model.counters_over(cutoff - 1) > model.kept()
 
-  claim after.is_sound() and after.counters() == 1 + model.weight_over(cutoff)
+  claim after.is_sound() and after.counters() == 1 + model.counters_over(cutoff)
   claim every id: Int { after.run(id) == model.run(id).folded(cutoff) }
 
   prove any run in model.runs { run.upper >= cutoff }
@@ -440,7 +440,7 @@ pub proof fn folded_is_sound(model: Model, cutoff: Int) {
 
   prove after.is_right()
   fold_is_paid_for(model.runs, model.max_error, cutoff)
-  prove (cutoff - model.max_error) * model.weight_over(cutoff - 1)
+  prove (cutoff - model.max_error) * model.counters_over(cutoff - 1)
     >= (cutoff - model.max_error) * (model.kept() + 1)
 }
 

@@ -19,7 +19,7 @@ spec fn are_heavy(model: Model, threshold: Int, ids: [u32], end: Int) -> Bool {
 }
 
 spec fn is_heavy(model: Model, threshold: Int, id: Int) -> Bool {
-  model.is_used(id) and model.run(id).upper - model.run(id).doubt >= threshold
+  model.is_used(id) and model.run(id).upper - model.run(id).width >= threshold
 }
 
 spec fn is_queue(model: Model, queue: [u32]) -> Bool {
@@ -287,7 +287,7 @@ proof fn run_is_passed_over(model: Model, threshold: Int, queue: [u32], spots: [
     are_chosen(model, threshold, queue, spots)
   require (if queue[0] == root { bytes_under(model.history, run.path) } else { run.upper })
       - explained
-    < threshold + standard.doubt_about(spots, run.path)
+    < threshold + standard.margin(spots, run.path)
 
   claim are_chosen(model, threshold, queue[1..], spots)
 

@@ -71,7 +71,7 @@ spec fn is_long_text(texts: Texts, id: u32, run: Run) -> Bool {
 }
 
 spec fn Tree.stores_all(self, runs: [Run]) -> Bool {
-  @counters == 1 + runs.sum(run => run.weight())
+  @counters == 1 + runs.sum(run => run.length())
     and every id in 0..@parents.size { @stores(id, runs.get(id) else Run {}) }
 }
 
@@ -80,8 +80,8 @@ spec fn Tree.stores(self, id: Int, run: Run) -> Bool {
 
   has_fields = @parents[id] == run.parent
     and @depths[id] == depth_of(run.path)
-    and @weights[id] == run.weight()
-    and @doubts[id] == run.doubt
+    and @lengths[id] == run.length()
+    and @widths[id] == run.width
     and is_head_of(@heads[id], run.path)
   if run.is_used() {
     has_fields and @max_error < @uppers[id] == run.upper + paid(@climbs, run.path)
@@ -101,7 +101,7 @@ spec fn Tree.has_ids_for(self, runs: Int) -> Bool { @free.size >= runs or @size 
 // There's a free id for each counter that the ids outnumber, and for each that could be split off.
 proof fn ids_are_left(free: [u32], model: Model, id: Int) {
   require model.is_sound(), are_free(free, model)
-  claim free.size >= model.runs.size - model.counters() + max(0, model.run(id).weight() - 1)
+  claim free.size >= model.runs.size - model.counters() + max(0, model.run(id).length() - 1)
 
   runs_have_counters(model, id)
   unused_are_counted(free, model, model.runs.size)
@@ -174,13 +174,13 @@ proof fn text_tells(text: [u8], path: [u8], branch: [u8]) {
 }
 
 // What the lists say of the counters that they hold.
-proof fn weights_agree(tree: Tree, cutoff: Int, end: Int) {
+proof fn lengths_agree(tree: Tree, cutoff: Int, end: Int) {
   require tree.is_settled(), cutoff >= tree.max_error, 0 <= end <= tree.size
-  claim weight_over(tree.uppers[..end], tree.weights[..tree.size], cutoff)
-    == tree.model.runs[..end].sum(run => if run.upper > cutoff { run.weight() } else { 0 })
+  claim counters_over(tree.uppers[..end], tree.lengths[..tree.size], cutoff)
+    == tree.model.runs[..end].sum(run => if run.upper > cutoff { run.length() } else { 0 })
 
   if end > 0 {
-    weights_agree(tree, cutoff, end - 1)
+    lengths_agree(tree, cutoff, end - 1)
     run_is_sound(tree.model, end - 1)
   }
 }
@@ -201,14 +201,14 @@ pub proof fn valid_tree_keeps_the_rules(tree: Tree) {
 
   root_is_sound(tree.model)
   error_is_small(tree.model)
-  weights_agree(tree, tree.max_error, tree.size)
-  prove every id, run in tree.model.runs { run.upper > tree.max_error or run.weight() == 0 } by {
+  lengths_agree(tree, tree.max_error, tree.size)
+  prove every id, run in tree.model.runs { run.upper > tree.max_error or run.length() == 0 } by {
     run_is_sound(tree.model, id)
   }
 
-  prove tree.model.weight_over(tree.max_error) == tree.counters - 1
+  prove tree.model.counters_over(tree.max_error) == tree.counters - 1
   prove every end in tree.size..=tree.uppers.size {
-    weight_over(tree.uppers[..end], tree.weights, tree.max_error) == tree.counters - 1
+    counters_over(tree.uppers[..end], tree.lengths, tree.max_error) == tree.counters - 1
   }
 
   prove every id, upper in tree.uppers { upper <= tree.max_error or tree.is_within_reach(id) } by {

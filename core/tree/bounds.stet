@@ -140,7 +140,7 @@ fn Tree.bounds_of(self, id: u32, total: Int, branch: ProofOnly<List<u8>>) -> Bou
     and result.upper <= total
     and result.upper - result.lower <= @max_error
   claim if id != root {
-    result.upper == run.upper and result.lower == run.upper - run.doubt
+    result.upper == run.upper and result.lower == run.upper - run.width
   }
 
   proof root_is_sound(@model)
@@ -152,5 +152,5 @@ fn Tree.bounds_of(self, id: u32, total: Int, branch: ProofOnly<List<u8>>) -> Bou
   }
 
   upper = if id == root { total } else { @uppers[id] }
-  Bounds { lower: upper - @doubts[id], upper }
+  Bounds { lower: upper - @widths[id], upper }
 }

@@ -362,7 +362,7 @@ simd fn Tree.index_leaves(edit self, batch: Batch, chosen: u64, edit chunk: Chun
       // Stores wait for the cache one at a time, but these don't.
       @heads.prefetch(leaf)
       @uppers.prefetch(leaf)
-      @doubts.prefetch(leaf)
+      @widths.prefetch(leaf)
     } else {
       prove every j in 0..chunk_size {
         has_bit(added & ~(u64(1) << i), j) == (has_bit(added, j) and j != i)

@@ -83,7 +83,7 @@ inline fn Tree.store_leaf(
   proved require run.parent == parent
     and run.above == level
     and depth_of(run.path) == depth
-    and run.upper == @max_error == run.doubt
+    and run.upper == @max_error == run.width
     and is_head_of(head, run.path)
   proved require 0 <= i < @climbs.size
     and @climbs[i].is_at(@model, leaf)
@@ -92,9 +92,9 @@ inline fn Tree.store_leaf(
   claim is_one_step(@climbs, old @climbs, i, level) and @climbs[i].is_at(@model, parent)
 
   proof one_step_up(@model, @climbs, i, leaf)
-  prove @counters + run.weight() <= @model.counters() by {
+  prove @counters + run.length() <= @model.counters() by {
     prove every id in 0..@size {
-      stored.with_item_at(leaf, run)[id].weight() <= @model.runs[id].weight()
+      stored.with_item_at(leaf, run)[id].length() <= @model.runs[id].length()
     } by {
       run_is_sound(@model, id)
     }
@@ -103,8 +103,8 @@ inline fn Tree.store_leaf(
   }
 
   @heads[leaf] = head
-  (@uppers[leaf], @doubts[leaf]) = (@max_error + bytes, @max_error)
-  (@parents[leaf], @depths[leaf], @weights[leaf]) = (parent, depth, depth - level)
+  (@uppers[leaf], @widths[leaf]) = (@max_error + bytes, @max_error)
+  (@parents[leaf], @depths[leaf], @lengths[leaf]) = (parent, depth, depth - level)
   @counters += depth - level
   @climbs = proof_only(@climbs.with_item_at(i, Climb { request: @climbs[i].request, level }))
 }
@@ -189,8 +189,8 @@ proof fn one_step_up(model: Model, climbs: [Climb], i: Int, id: Int) {
 
 proof fn lighter_in_all(light: [Run], heavy: [Run]) {
   require light.size == heavy.size,
-    every id in 0..light.size { light[id].weight() <= heavy[id].weight() }
-  claim light.sum(run => run.weight()) <= heavy.sum(run => run.weight())
+    every id in 0..light.size { light[id].length() <= heavy[id].length() }
+  claim light.sum(run => run.length()) <= heavy.sum(run => run.length())
 
   if light.size > 0 {
     lighter_in_all(light[..light.size - 1], heavy[..light.size - 1])

@@ -11,15 +11,15 @@ simd fn Tree.fold(edit self) {
   claim @is_settled() and @counters <= 1 + @model.kept() and @model.history == old @model.history
 
   (floor, uppers) = (@max_error, @uppers[..@size])
-  prove every id, run in @model.runs { run.upper > floor or run.weight() == 0 } by {
+  prove every id, run in @model.runs { run.upper > floor or run.length() == 0 } by {
     run_is_sound(@model, id)
   }
 
-  prove @model.weight_over(floor) == @counters - 1
+  prove @model.counters_over(floor) == @counters - 1
   (cutoff, kept) =
-    find_cutoff(uppers, @weights[..@size], (@limits.budget - 1) / 2, floor, @last_rise)
-  proof weights_agree(self, cutoff, @size)
-  proof weights_agree(self, cutoff - 1, @size)
+    find_cutoff(uppers, @lengths[..@size], (@limits.budget - 1) / 2, floor, @last_rise)
+  proof lengths_agree(self, cutoff, @size)
+  proof lengths_agree(self, cutoff - 1, @size)
   proof folded_is_sound(@model, cutoff)
   proof root_is_sound(@model)
 

@@ -52,8 +52,8 @@ simd fn Tree.grow(edit self, size: Size) {
   resize(edit @parents, size, root)
   resize(edit @depths, size, 0)
   resize(edit @uppers, size, 0)
-  resize(edit @doubts, size, 0)
-  resize(edit @weights, size, 0)
+  resize(edit @widths, size, 0)
+  resize(edit @lengths, size, 0)
   resize(edit @heads, size, [0; head_size])
   prove @is_readable()
   if not @index.grow(size) { return }

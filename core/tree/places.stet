@@ -98,7 +98,7 @@ inline fn Tree.level_above(self, id: u32) -> Size {
   proved require @is_readable() and @model.is_used(id)
   claim result == @model.run(id).above
 
-  @depths[id] - @weights[id]
+  @depths[id] - @lengths[id]
 }
 
 // Returns the run that ends at a place, splitting the one that's there if it goes on. The lower
@@ -154,10 +154,10 @@ inline fn Tree.store_split(edit self, id: u32, top: u32, level: Size) {
   proof split_is_sound(@model, id, top, level)
   prove @stores(id, @model.runs[id])
   proof spelling.short_branches(@heads[id], @model.runs[id].path, runs[top].path)
-  top_weight = u16(level - (@depths[id] - @weights[id]))
-  (@parents[top], @depths[top], @weights[top]) = (@parents[id], u16(level), top_weight)
-  (@parents[id], @weights[id]) = (top, @weights[id] - top_weight)
-  (@uppers[top], @doubts[top], @heads[top]) = (@uppers[id], @doubts[id], @heads[id])
+  top_length = u16(level - (@depths[id] - @lengths[id]))
+  (@parents[top], @depths[top], @lengths[top]) = (@parents[id], u16(level), top_length)
+  (@parents[id], @lengths[id]) = (top, @lengths[id] - top_length)
+  (@uppers[top], @widths[top], @heads[top]) = (@uppers[id], @widths[id], @heads[id])
   prove @stores(top, runs[top]) and @stores(id, runs[id])
 }
 

@@ -125,7 +125,7 @@ inline fn Tree.last_bounds(self, id: u32, total: Int) -> Bounds {
   claim result.hold(bytes_under(@model.history, run.path))
     and result.upper <= total
     and result.upper - result.lower <= @max_error
-  claim id == root or result.upper == run.upper and result.lower == run.upper - run.doubt
+  claim id == root or result.upper == run.upper and result.lower == run.upper - run.width
 
   @bounds_of(id, total, proof_only(run.path))
 }
