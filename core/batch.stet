@@ -6,7 +6,7 @@ part proofs/batch
 
 import ./index { row_size }
 import ./paths { Reach, branch_at, depth_of, is_cut, is_under }
-import ./room { make_room }
+import ./room { grow_to_at_least }
 import ./spelling { HashKey, Hasher, Head, head_size, is_head_of }
 import ./terms {
   Charge, PackedRequest, Request, are_charged, fits, is_unpacked, lies_in, path_start,
@@ -244,9 +244,9 @@ fn Batch.start(edit self, size: Size) {
   claim @is_partly_filled() and @requests.size == 0 and @size == size
   claim @reach == old @reach and @key == old @key
 
-  make_room(edit @bytes, size, 0)
-  make_room(edit @depths, size + row_size, 0)
-  make_room(edit @heads, size, [0; head_size])
+  grow_to_at_least(edit @bytes, size, 0)
+  grow_to_at_least(edit @depths, size + row_size, 0)
+  grow_to_at_least(edit @heads, size, [0; head_size])
 
   // One huge path shouldn't hold on to its memory.
   if @long_text.size > 4 * most_text { @long_text = [] } else { @long_text.clear() }
@@ -335,7 +335,7 @@ simd fn Batch.put(edit self, i: Size, path: [u8], bytes: Int) {
   @requests = proof_only(@requests + [Request { path, bytes }])
 
   @depth = max(@depth, depth)
-  make_room(edit @hashes, (@depth + 1) * @stride + row_size, 0)
+  grow_to_at_least(edit @hashes, (@depth + 1) * @stride + row_size, 0)
 
   if size < head_size {
     @heads[i][..size].copy_from(path[..size])

@@ -2,7 +2,7 @@ must only panic explicitly
 
 // Makes a list at least `size` long, by adding copies of `filler`. It grows by an eighth and
 // doesn't double, since these lists are most of a finder's memory.
-pub inline fn make_room<T: Plain>(edit list: List<T>, size: Size, filler: T) {
+pub inline fn grow_to_at_least<T: Plain>(edit list: List<T>, size: Size, filler: T) {
   proved require size <= 1 << 40
   claim list.size >= max(size, old list.size) and identical(list[..old list.size], old list)
 

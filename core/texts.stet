@@ -35,14 +35,14 @@ pub type Texts {
       and (span == Span {} or span.size > 0 and any other in @order { other == id })
   }
 
-  claim are_in_order(@spans, @order, @used)
+  claim lie_one_after_another(@spans, @order, @used)
 
 data Span { start: Size = 0, size: Size = 0 }
 
 spec fn Span.end(self) -> Int { @start + @size }
 
 // True if some ids have texts, which lie one after another, before `end`.
-spec fn are_in_order(spans: [Span], ids: [u32], end: Int) -> Bool {
+spec fn lie_one_after_another(spans: [Span], ids: [u32], end: Int) -> Bool {
   (every id in ids {
     id < spans.size and spans[id].size > 0 and spans[id].end() <= end
   })
@@ -88,7 +88,7 @@ pub fn Texts.add(edit self, id: u32, text: [u8]) {
     0,
     @longest,
   )
-  if @used + text.size > @bytes.size { @make_room(text.size) }
+  if @used + text.size > @bytes.size { @make_space_at_end(text.size) }
 
   (start, end) = (@used, @used + text.size)
   @spans[id] = Span { start, size: text.size }
@@ -100,7 +100,7 @@ pub fn Texts.add(edit self, id: u32, text: [u8]) {
 // Closing the gaps may move every text. So it waits until it frees a quarter of the bytes, and no
 // more than three are moved for each that was ever added. It can't wait if the list can't grow, but
 // a fold leaves at most half of the ids with texts, so by then a quarter of the bytes are new.
-fn Texts.make_room(edit self, size: Size) {
+fn Texts.make_space_at_end(edit self, size: Size) {
   proved require size <= 1 << 48 and @filled + size <= @id_count * @longest
   claim @used + size <= @bytes.size and @spans.size == old @spans.size and @filled == old @filled
   claim every id: u32 { @text(id) == (old self).text(id) }
@@ -128,7 +128,7 @@ fn Texts.close_gaps(edit self) {
     invariant @spans.size == before.spans.size and unmoved.size == @spans.size
     invariant @filled == @spans.sum(span => span.size)
     invariant @filled == end + unmoved.sum(span => span.size)
-    invariant are_in_order(@spans, @order[..at], end)
+    invariant lie_one_after_another(@spans, @order[..at], end)
     invariant every id, span in @spans {
       was = before.spans[id]
       if was.size == 0 or was.start >= rest {
@@ -181,7 +181,7 @@ pub fn Texts.retain(edit self, keeps: pure fn(u32) -> Bool) {
     }
 
     // The ids that are kept stay in the order of their texts, which closing the gaps relies on.
-    invariant are_in_order(@spans, @order[..kept], rest)
+    invariant lie_one_after_another(@spans, @order[..kept], rest)
 
     id = @order[at]
     if keeps(id) {

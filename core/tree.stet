@@ -200,7 +200,7 @@ simd fn Tree.add_one(edit self, batch: Batch, i: Size) {
     place = @find(batch, i)
   }
 
-  @make_room_for(2)
+  @reserve_ids(2)
   @count_from(place, batch, i)
 }
 

@@ -39,7 +39,7 @@ fn Tree.add_chunk(edit self, batch: Batch, first: Size, size: Size) {
   claim @is_valid() and @model.history == old @model.history + requests
 
   prove every i in 0..size { batch.holds(first + i) and requests[i].bytes >= 0 }
-  @make_room_for(2 * size)
+  @reserve_ids(2 * size)
   var chunk = Chunk { first, size }
   @guess_runs(batch, edit chunk)
   (inside, beyond) = @match_runs(batch, edit chunk)

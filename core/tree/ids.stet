@@ -12,7 +12,7 @@ inline fn Tree.new_id(edit self) -> u32 {
 }
 
 // Makes sure of ids for some more runs.
-inline fn Tree.make_room_for(edit self, runs: Size) {
+inline fn Tree.reserve_ids(edit self, runs: Size) {
   proved require @is_settled() and runs <= 2 * chunk_size
   claim @is_settled() and @has_ids_for(runs) and @model.is_like(old @model)
 

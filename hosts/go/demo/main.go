@@ -43,7 +43,7 @@ var overloads = []overload{
 }
 
 func main() {
-	if err := run(os.Stdout); err != nil {
+	if err := runShortOverloads(os.Stdout); err != nil {
 		log.Fatal(err)
 	}
 	if err := runLongOverload(os.Stdout); err != nil {
@@ -56,7 +56,8 @@ func main() {
 	}
 }
 
-func run(out io.Writer) error {
+// runShortOverloads plays each of the overloads for one interval.
+func runShortOverloads(out io.Writer) error {
 	finder, err := hotspot.New(hotspot.Options{Budget: 1024})
 	if err != nil {
 		return err

@@ -9,7 +9,7 @@ import (
 
 func TestEachOverloadIsBlamedOnItsCause(t *testing.T) {
 	var out strings.Builder
-	if err := run(&out); err != nil {
+	if err := runShortOverloads(&out); err != nil {
 		t.Fatal(err)
 	}
 
