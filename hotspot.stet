@@ -19,7 +19,7 @@ import ./core/terms {
   PackedRequest, Refusal, Report, Request, Scale, Share,
 }
 import ./core/tree { Tree, valid_tree_keeps_the_rules }
-import ./core/truth { Standard, all_bytes, bytes_under, is_outside, requests_under }
+import ./core/truth { Standard, all_bytes, bytes_under, is_own, requests_under }
 
 export const deepest_level = paths.deepest_level
 
@@ -389,6 +389,8 @@ export fn Finder.report(self, share: Share) -> Report {
         if is_under(request.path, other.path) { other.path.size <= spot.path.size }
       }
     }
+  } by {
+    truth.spot_has_a_request(@tree.model.standard(result.threshold), result.spots, spot)
   }
 
   proof valid_tree_keeps_the_rules(@tree)
@@ -431,7 +433,7 @@ export fn Finder.compare(self, share: Share, scale: Scale) -> Comparison? fails 
       1_000_000 * bytes_under(@history(), surge.path)
           > scale * bytes_under(kept.tree.model.history, surge.path)
         and any request in @history() {
-          request.bytes > 0 and is_outside(request.path, comparison.surges, surge.path)
+          request.bytes > 0 and is_own(request.path, comparison.surges, surge.path)
         }
     }
   }

@@ -46,8 +46,8 @@ pub spec fn Baseline.is_compared_in(
     and comparison.baseline_counters == @tree.stored_counters()
     and comparison.baseline_age == @age
     and comparison.doubt == now.max_error + (scale * @tree.max_error).ceil_div(1_000_000)
-    and @change(now, scale, threshold, comparison.doubt).is_told_by(comparison.surges)
-    and truth.are_surges_in_order(comparison.surges)
+    and @change(now, scale, threshold, comparison.doubt).is_met_by(comparison.surges)
+    and truth.are_in_order(comparison.surges)
 }
 
 spec fn Baseline.change(self, now: Tree, scale: Int, threshold: Int, doubt: Int) -> Change {
@@ -71,7 +71,7 @@ pub fn Baseline.compare(self, now: Tree, total: Int, scale: Scale, threshold: In
   claim if succeeds {
     every surge in result.surges {
       any request in now.model.history {
-        request.bytes > 0 and truth.is_outside(request.path, result.surges, surge.path)
+        request.bytes > 0 and truth.is_own(request.path, result.surges, surge.path)
       }
     }
   } by {

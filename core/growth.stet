@@ -6,7 +6,10 @@ part proofs/growth
 
 import ./paths { is_under }
 import ./terms { Bounds, Request, Scale, Surge, whole_scale }
-import ./truth { Change, bytes_outside, bytes_under, is_outside, surges_below }
+import ./truth {
+  Change, bytes_under, is_own, listed_below, listing_elsewhere_changes_nothing, own_bytes,
+  same_own_bytes,
+}
 
 // A branch that may be a surge, with bounds on its bytes in each interval.
 pub data Candidate { path: [u8], now: Bounds, baseline: Bounds }
@@ -26,7 +29,7 @@ pub fn find_surges(
   change: ProofOnly<Change>,
 ) -> List<Surge> {
   proved require is_about(change, scale, threshold) and are_candidates(change, candidates)
-  claim change.is_told_by(result) and truth.are_surges_in_order(result)
+  claim change.is_met_by(result) and truth.are_in_order(result)
 
   spec given = candidates
   candidates.sort_by(candidate => sort_key(candidate.path))
@@ -56,7 +59,7 @@ fn choose_surges(
 ) -> List<Surge> {
   proved require is_about(change, scale, threshold) and are_candidates(change, candidates)
   proved require are_sorted(candidates)
-  claim change.is_told_by(result)
+  claim change.is_met_by(result)
 
   var surges = List<Surge>(), outermost = List<Outermost>()
   for at, Candidate { path, now, baseline } in reverse candidates {

@@ -20,16 +20,6 @@ pub spec fn requests_under(requests: [Request], branch: [u8]) -> Int {
   requests.count(request => is_under(request.path, branch))
 }
 
-// The true bytes under a branch that no more specific spot accounts for.
-pub spec fn own_bytes(requests: [Request], spots: [Spot], branch: [u8]) -> Int {
-  requests.sum(request => if is_own(request.path, spots, branch) { request.bytes } else { 0 })
-}
-
-pub spec fn is_own(path: [u8], spots: [Spot], branch: [u8]) -> Bool {
-  is_under(path, branch)
-    and not any spot in spots { spot.path.size > branch.size and is_under(path, spot.path) }
-}
-
 // True if the root and all the branches that could get a counter are no more than the budget.
 pub spec fn all_branches_fit(requests: [Request], limits: Limits) -> Bool {
   any branches: List<List<u8>> {
@@ -44,8 +34,55 @@ pub spec fn has_every_branch(branches: [List<u8>], requests: [Request], reach: R
   }
 }
 
-pub spec fn spots_below(spots: [Spot], branch: [u8]) -> Int {
-  spots.count(spot => is_under(spot.path, branch) and spot.path != branch)
+// A report lists spots, and a comparison lists surges. The next five terms are the same for both.
+pub trait Listed {
+  spec branch(self) -> [u8]
+
+  // The lower bound on what it's blamed for.
+  spec least_own(self) -> Int
+}
+
+Spot is Listed {
+  spec fn branch(self) -> [u8] { @path }
+  spec fn least_own(self) -> Int { @own.lower }
+}
+
+Surge is Listed {
+  spec fn branch(self) -> [u8] { @path }
+  spec fn least_own(self) -> Int { @own_growth.lower }
+}
+
+// True if a path is under a branch, and under no more specific one that's listed.
+pub spec fn is_own<T: Listed>(path: [u8], listed: [T], branch: [u8]) -> Bool {
+  is_under(path, branch) and not any item in listed {
+    item.branch().size > branch.size and is_under(path, item.branch())
+  }
+}
+
+// The true bytes under a branch that no more specific one in the list accounts for.
+pub spec fn own_bytes<T: Listed>(requests: [Request], listed: [T], branch: [u8]) -> Int {
+  requests.sum(request => if is_own(request.path, listed, branch) { request.bytes } else { 0 })
+}
+
+pub spec fn listed_below<T: Listed>(listed: [T], branch: [u8]) -> Int {
+  listed.count(item => is_under(item.branch(), branch) and item.branch() != branch)
+}
+
+pub spec fn are_distinct<T: Listed>(listed: [T]) -> Bool {
+  every j in 0..listed.size {
+    every i in 0..j { listed[i].branch() != listed[j].branch() }
+  }
+}
+
+// True if a list goes from the highest lower bound on what each is blamed for, and then by path.
+pub spec fn are_in_order<T: Listed>(listed: [T]) -> Bool {
+  every j in 0..listed.size {
+    every i in 0..j {
+      (first, second) = (listed[i], listed[j])
+      first.least_own() > second.least_own()
+        or first.least_own() == second.least_own() and first.branch() < second.branch()
+    }
+  }
 }
 
 // What a report's spots are judged by.
@@ -60,7 +97,7 @@ pub spec fn Standard.is_met_by(self, spots: [Spot]) -> Bool {
 // How far apart the bounds on a branch's own bytes may be. Its counter can be off by `max_error`,
 // and so can that of each spot below it.
 pub spec fn Standard.margin(self, spots: [Spot], branch: [u8]) -> Int {
-  @max_error * (1 + spots_below(spots, branch))
+  @max_error * (1 + listed_below(spots, branch))
 }
 
 // True if a spot's bounds are right and narrow, and it really has `threshold` bytes of its own.
@@ -80,36 +117,6 @@ pub spec fn Standard.is_missed(self, spots: [Spot], branch: [u8]) -> Bool {
     and own_bytes(@requests, spots, branch) >= @threshold + @margin(spots, branch)
 }
 
-pub spec fn are_distinct(spots: [Spot]) -> Bool {
-  every j in 0..spots.size {
-    every i in 0..j { spots[i].path != spots[j].path }
-  }
-}
-
-// True if the spots go from the highest lower bound on their own bytes, and then by path.
-pub spec fn are_in_order(spots: [Spot]) -> Bool {
-  every j in 0..spots.size {
-    every i in 0..j {
-      spots[i].own.lower > spots[j].own.lower
-        or spots[i].own.lower == spots[j].own.lower and spots[i].path < spots[j].path
-    }
-  }
-}
-
-// The true bytes under a branch that no more specific surge accounts for.
-pub spec fn bytes_outside(requests: [Request], surges: [Surge], branch: [u8]) -> Int {
-  requests.sum(request => if is_outside(request.path, surges, branch) { request.bytes } else { 0 })
-}
-
-pub spec fn is_outside(path: [u8], surges: [Surge], branch: [u8]) -> Bool {
-  is_under(path, branch)
-    and not any surge in surges { surge.path.size > branch.size and is_under(path, surge.path) }
-}
-
-pub spec fn surges_below(surges: [Surge], branch: [u8]) -> Int {
-  surges.count(surge => is_under(surge.path, branch) and surge.path != branch)
-}
-
 // What a comparison's surges are judged by. The scale, and so all true growth, is in millionths.
 pub spec data Change {
   requests: List<Request>,
@@ -125,17 +132,16 @@ pub spec fn Change.growth(self, branch: [u8]) -> Int {
 }
 
 pub spec fn Change.own_growth(self, surges: [Surge], branch: [u8]) -> Int {
-  1_000_000 * bytes_outside(@requests, surges, branch)
-    - @scale * bytes_outside(@baseline, surges, branch)
+  1_000_000 * own_bytes(@requests, surges, branch) - @scale * own_bytes(@baseline, surges, branch)
 }
 
 // This is a branch's margin, without the one byte that's for rounding.
 pub spec fn Change.unrounded_margin(self, surges: [Surge], branch: [u8]) -> Int {
-  @doubt * (1 + surges_below(surges, branch))
+  @doubt * (1 + listed_below(surges, branch))
 }
 
-pub spec fn Change.is_told_by(self, surges: [Surge]) -> Bool {
-  are_distinct_surges(surges)
+pub spec fn Change.is_met_by(self, surges: [Surge]) -> Bool {
+  are_distinct(surges)
     and (every surge in surges { @is_fair(surges, surge) })
     and every branch: [u8] { not @is_missed(surges, branch) }
 }
@@ -176,21 +182,4 @@ pub spec fn Change.is_missed(self, surges: [Surge], branch: [u8]) -> Bool {
   @reach.covers(branch)
     and not (any surge in surges { surge.path == branch })
     and @own_growth(surges, branch) >= 1_000_000 * (@threshold + @unrounded_margin(surges, branch))
-}
-
-pub spec fn are_distinct_surges(surges: [Surge]) -> Bool {
-  every j in 0..surges.size {
-    every i in 0..j { surges[i].path != surges[j].path }
-  }
-}
-
-// True if the surges go from the highest lower bound on their own growth, and then by path.
-pub spec fn are_surges_in_order(surges: [Surge]) -> Bool {
-  every j in 0..surges.size {
-    every i in 0..j {
-      surges[i].own_growth.lower > surges[j].own_growth.lower
-        or surges[i].own_growth.lower == surges[j].own_growth.lower
-          and surges[i].path < surges[j].path
-    }
-  }
 }

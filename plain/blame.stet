@@ -6,7 +6,7 @@ part proofs/blame
 
 import ../core/paths { is_under }
 import ../core/terms { Bounds, Request, Spot }
-import ../core/truth { Standard, bytes_under, own_bytes, spots_below }
+import ../core/truth { Standard, bytes_under, own_bytes, listed_below }
 import ./tally { Tally }
 
 // The library's spots are judged by the same standard.

@@ -63,7 +63,7 @@ spec fn is_open(surges: [Surge], branch: [u8]) -> Bool {
 spec fn are_chosen(change: Change, candidates: [Candidate], next: Int, surges: [Surge]) -> Bool {
   opaque
   0 <= next <= candidates.size
-    and truth.are_distinct_surges(surges)
+    and truth.are_distinct(surges)
     and (every surge in surges { change.is_fair(surges, surge) })
     and (every surge in surges {
       every i in 0..next { precedes(candidates[i].path, surge.path) }
@@ -94,7 +94,7 @@ spec fn are_summed(change: Change, surges: [Surge], outermost: [Outermost]) -> B
 spec fn is_summed(change: Change, surges: [Surge], outermost: [Outermost], branch: [u8]) -> Bool {
   change.growth(branch) - change.own_growth(surges, branch)
       == growth_under(change, outermost, branch)
-    and outermost.count(top => is_under(top.path, branch)) <= surges_below(surges, branch)
+    and outermost.count(top => is_under(top.path, branch)) <= listed_below(surges, branch)
 }
 
 spec fn growth_under(change: Change, outermost: [Outermost], branch: [u8]) -> Int {
@@ -217,7 +217,7 @@ proof fn next_is_ready(
   bounds_add_up(change, below, path)
   prove growth_under(change, outermost[..first], path) == 0
   prove below.count(top => is_under(top.path, path)) == below.size
-  prove below.size <= surges_below(surges, path)
+  prove below.size <= listed_below(surges, path)
 }
 
 proof fn candidate_is_passed_over(
@@ -231,20 +231,6 @@ proof fn candidate_is_passed_over(
   claim are_chosen(change, candidates, at, surges)
 }
 
-proof fn surge_elsewhere_changes_nothing(
-  change: Change,
-  surges: [Surge],
-  surge: Surge,
-  branch: [u8],
-) {
-  spec all = surges + [surge]
-
-  require surge.path == branch or not is_under(surge.path, branch)
-
-  claim change.own_growth(all, branch) == change.own_growth(surges, branch)
-  claim surges_below(all, branch) == surges_below(surges, branch)
-}
-
 proof fn surge_below_takes_its_bytes(
   requests: [Request],
   surges: [Surge],
@@ -252,16 +238,15 @@ proof fn surge_below_takes_its_bytes(
   branch: [u8],
 ) {
   require is_open(surges, surge.path), is_under(surge.path, branch), surge.path != branch
-  claim bytes_outside(requests, surges + [surge], branch)
-      + bytes_outside(requests, surges, surge.path)
-    == bytes_outside(requests, surges, branch)
+  claim own_bytes(requests, surges + [surge], branch) + own_bytes(requests, surges, surge.path)
+    == own_bytes(requests, surges, branch)
 
   prove every request in requests {
     if is_under(request.path, surge.path) {
-      not is_outside(request.path, surges + [surge], branch)
-        and is_outside(request.path, surges, surge.path) == is_outside(request.path, surges, branch)
+      not is_own(request.path, surges + [surge], branch)
+        and is_own(request.path, surges, surge.path) == is_own(request.path, surges, branch)
     } else {
-      is_outside(request.path, surges + [surge], branch) == is_outside(request.path, surges, branch)
+      is_own(request.path, surges + [surge], branch) == is_own(request.path, surges, branch)
     }
   }
 }
@@ -284,11 +269,13 @@ proof fn surge_is_chosen(
 
   prove every other in surges { not is_under(surge.path, other.path) }
   prove every other in all { change.is_fair(all, other) } by {
-    surge_elsewhere_changes_nothing(change, surges, surge, other.path)
+    listing_elsewhere_changes_nothing(change.requests, surges, surge, other.path)
+    listing_elsewhere_changes_nothing(change.baseline, surges, surge, other.path)
   }
 
   prove every i in at..candidates.size { not change.is_missed(all, candidates[i].path) } by {
-    surge_elsewhere_changes_nothing(change, surges, surge, candidates[i].path)
+    listing_elsewhere_changes_nothing(change.requests, surges, surge, candidates[i].path)
+    listing_elsewhere_changes_nothing(change.baseline, surges, surge, candidates[i].path)
   }
 }
 
@@ -360,7 +347,8 @@ proof fn sum_moves_up(
     prove growth_under(change, rest, path) == 0
     prove growth_under(change, below, branch) == growth_under(change, below, path)
   } else {
-    surge_elsewhere_changes_nothing(change, surges, surge, branch)
+    listing_elsewhere_changes_nothing(change.requests, surges, surge, branch)
+    listing_elsewhere_changes_nothing(change.baseline, surges, surge, branch)
     prove growth_under(change, below, branch) == 0
   }
 }
@@ -370,7 +358,7 @@ proof fn all_are_chosen(change: Change, candidates: [Candidate], surges: [Surge]
   require is_sensible(change),
     are_candidates(change, candidates),
     are_chosen(change, candidates, 0, surges)
-  claim change.is_told_by(surges)
+  claim change.is_met_by(surges)
 
   // The baseline can only take away from a branch's bytes.
   prove every branch: [u8] {
@@ -379,29 +367,23 @@ proof fn all_are_chosen(change: Change, candidates: [Candidate], surges: [Surge]
 }
 
 proof fn order_does_not_matter(change: Change, a: [Surge], b: [Surge]) {
-  require is_permutation(a, b), change.is_told_by(a)
-  claim change.is_told_by(b)
+  require is_permutation(a, b), change.is_met_by(a)
+  claim change.is_met_by(b)
 
   prove every surge in b { change.is_fair(b, surge) } by {
-    same_own_growth(change, a, b, surge.path)
+    same_own_bytes(change.requests, a, b, surge.path)
+    same_own_bytes(change.baseline, a, b, surge.path)
   }
 
   prove every branch: [u8] { not change.is_missed(b, branch) } by {
-    same_own_growth(change, a, b, branch)
+    same_own_bytes(change.requests, a, b, branch)
+    same_own_bytes(change.baseline, a, b, branch)
   }
-}
-
-proof fn same_own_growth(change: Change, a: [Surge], b: [Surge], branch: [u8]) {
-  require is_permutation(a, b)
-  claim change.own_growth(a, branch) == change.own_growth(b, branch)
-  claim surges_below(a, branch) == surges_below(b, branch)
-
-  prove bytes_outside(change.baseline, a, branch) == bytes_outside(change.baseline, b, branch)
 }
 
 pub proof fn surge_has_a_request(change: Change, surges: [Surge], surge: Surge) {
   require is_sensible(change), change.is_fair(surges, surge)
   claim any request in change.requests {
-    request.bytes > 0 and is_outside(request.path, surges, surge.path)
+    request.bytes > 0 and is_own(request.path, surges, surge.path)
   }
 }

@@ -148,7 +148,7 @@ proof fn heavy_runs_are_queued(model: Model, threshold: Int, queue: [u32]) {
   prove every branch: [u8] {
     not (is_decided(model, queue, branch) and model.standard(threshold).is_missed([], branch))
   } by {
-    prove truth.own_bytes(model.history, [], branch) == bytes_under(model.history, branch)
+    prove truth.own_bytes<Spot>(model.history, [], branch) == bytes_under(model.history, branch)
     if model.has_counter(branch) {
       owner = model.owner(branch)
       counter_is_right(model, owner, branch)
@@ -207,7 +207,7 @@ proof fn next_is_summed(
   claim is_summed(model, queue, spots, queue[0], sums.get(queue[0]) else nothing)
   claim bytes_waiting(model, queue, spots, queue[0])
     == bytes_under(model.history, path) - truth.own_bytes(model.history, spots, path)
-  claim spots_waiting(model, queue, spots, queue[0]) == truth.spots_below(spots, path)
+  claim spots_waiting(model, queue, spots, queue[0]) == truth.listed_below(spots, path)
   claim truth.own_bytes(model.history, spots, path) >= 0
 
   root_is_sound(model)
@@ -253,17 +253,17 @@ proof fn spot_is_chosen(model: Model, threshold: Int, queue: [u32], spots: [Spot
   parent_comes_later(model, queue)
   prove every other in spots { not is_under(spot.path, other.path) }
   prove every other in all { standard.is_fair(all, other) } by {
-    truth.spot_elsewhere_changes_nothing(model.history, spots, spot, other.path)
+    truth.listing_elsewhere_changes_nothing(model.history, spots, spot, other.path)
   }
 
   prove every branch: [u8] {
     not (is_decided(model, queue[1..], branch) and standard.is_missed(all, branch))
   } by {
     if is_decided(model, queue, branch) {
-      truth.spot_elsewhere_changes_nothing(model.history, spots, spot, branch)
+      truth.listing_elsewhere_changes_nothing(model.history, spots, spot, branch)
     } else {
       newly_decided(model, queue, branch)
-      truth.spot_below_takes_its_bytes(model.history, all, spots.size, branch)
+      truth.own_leaves_out_a_spot(model.history, all, spots.size, branch)
     }
   }
 

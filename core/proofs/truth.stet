@@ -11,18 +11,24 @@ pub proof fn higher_has_more(requests: [Request], branch: [u8], higher: [u8]) {
   claim 0 <= bytes_under(requests, branch) <= bytes_under(requests, higher) <= all_bytes(requests)
 }
 
-pub proof fn spot_elsewhere_changes_nothing(
+pub proof fn listing_elsewhere_changes_nothing<T: Listed>(
   requests: [Request],
-  spots: [Spot],
-  spot: Spot,
+  listed: [T],
+  item: T,
   branch: [u8],
 ) {
-  require spot.path == branch or not is_under(spot.path, branch)
-  claim own_bytes(requests, spots + [spot], branch) == own_bytes(requests, spots, branch)
-  claim spots_below(spots + [spot], branch) == spots_below(spots, branch)
+  require item.branch() == branch or not is_under(item.branch(), branch)
+  claim own_bytes(requests, listed + [item], branch) == own_bytes(requests, listed, branch)
+  claim listed_below(listed + [item], branch) == listed_below(listed, branch)
 }
 
-pub proof fn spot_below_takes_its_bytes(requests: [Request], spots: [Spot], at: Int, branch: [u8]) {
+pub proof fn same_own_bytes<T: Listed>(requests: [Request], a: [T], b: [T], branch: [u8]) {
+  require is_permutation(a, b)
+  claim own_bytes(requests, a, branch) == own_bytes(requests, b, branch)
+  claim listed_below(a, branch) == listed_below(b, branch)
+}
+
+pub proof fn own_leaves_out_a_spot(requests: [Request], spots: [Spot], at: Int, branch: [u8]) {
   require are_counts(requests),
     0 <= at < spots.size,
     is_under(spots[at].path, branch),
@@ -33,7 +39,7 @@ pub proof fn spot_below_takes_its_bytes(requests: [Request], spots: [Spot], at: 
 
 pub proof fn higher_has_more_spots(requests: [Request], spots: [Spot], branch: [u8], higher: [u8]) {
   require are_counts(requests), is_under(branch, higher)
-  claim spots_below(spots, branch) <= spots_below(spots, higher)
+  claim listed_below(spots, branch) <= listed_below(spots, higher)
   claim own_bytes(requests, spots, higher) + bytes_under(requests, branch)
     <= own_bytes(requests, spots, branch) + bytes_under(requests, higher)
 }
@@ -51,10 +57,11 @@ pub proof fn order_does_not_matter(standard: Standard, a: [Spot], b: [Spot]) {
   }
 }
 
-pub proof fn same_own_bytes(requests: [Request], a: [Spot], b: [Spot], branch: [u8]) {
-  require is_permutation(a, b)
-  claim own_bytes(requests, a, branch) == own_bytes(requests, b, branch)
-  claim spots_below(a, branch) == spots_below(b, branch)
+pub proof fn spot_has_a_request(standard: Standard, spots: [Spot], spot: Spot) {
+  require standard.threshold >= 1, standard.is_fair(spots, spot)
+  claim any request in standard.requests {
+    request.bytes > 0 and is_own(request.path, spots, spot.path)
+  }
 }
 
 pub proof fn truncated_is_part(requests: [Request], reach: Reach) {

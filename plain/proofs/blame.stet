@@ -62,7 +62,7 @@ proof fn own_is_the_rest(requests: [Request], spots: [Spot], branch: [u8]) {
   claim own_bytes(requests, spots, branch)
     == bytes_under(requests, branch) - assigned_bytes(requests, spots)
   claim own_bytes(requests, spots, branch) >= 0
-  claim spots_below(spots, branch) == spots.size
+  claim listed_below(spots, branch) == spots.size
 }
 
 // Listing more spots can only take bytes away from a branch's own.
@@ -71,8 +71,8 @@ proof fn fewer_are_missed(tally: Tally, threshold: Int, a: [Spot], b: [Spot], br
     is_missed(tally, threshold, a, branch) and is_missed(tally, threshold, b, branch)
   }
 
-  prove tally.max_error * spots_below(a + b, branch) >= tally.max_error * spots_below(a, branch)
-  prove tally.max_error * spots_below(a + b, branch) >= tally.max_error * spots_below(b, branch)
+  prove tally.max_error * listed_below(a + b, branch) >= tally.max_error * listed_below(a, branch)
+  prove tally.max_error * listed_below(a + b, branch) >= tally.max_error * listed_below(b, branch)
 }
 
 proof fn siblings_are_joined(tally: Tally, threshold: Int, a: [Spot], b: [Spot]) {
@@ -95,12 +95,12 @@ proof fn siblings_are_joined(tally: Tally, threshold: Int, a: [Spot], b: [Spot])
 
   prove every spot in a {
     own_bytes(requests, a + b, spot.path) == own_bytes(requests, a, spot.path)
-      and spots_below(b, spot.path) == 0
+      and listed_below(b, spot.path) == 0
   }
 
   prove every spot in b {
     own_bytes(requests, a + b, spot.path) == own_bytes(requests, b, spot.path)
-      and spots_below(a, spot.path) == 0
+      and listed_below(a, spot.path) == 0
   }
 }
 
@@ -125,8 +125,8 @@ proof fn parent_is_added(tally: Tally, threshold: Int, spots: [Spot], parent: Sp
 
   prove every spot in all {
     own_bytes(requests, all, spot.path) == own_bytes(requests, spots, spot.path)
-      and spots_below(all, spot.path) == spots_below(spots, spot.path)
+      and listed_below(all, spot.path) == listed_below(spots, spot.path)
   } by {
-    truth.spot_elsewhere_changes_nothing(requests, spots, parent, spot.path)
+    truth.listing_elsewhere_changes_nothing(requests, spots, parent, spot.path)
   }
 }
