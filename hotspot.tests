@@ -1,6 +1,6 @@
 import random
 import ./core/terms { Spot, Surge }
-import ./core/traffic { Hit, SmallLimits, tangled_paths }
+import ./core/traffic { Hit, SmallLimits, pack, tangled_paths }
 import ./plain/finder as plain
 
 const roomy = Options { budget: 100, max_depth: 4, max_path_bytes: 100 }
@@ -165,8 +165,7 @@ test "a charge gives the answers of requests that are that much larger" (
   charge: u8,
   hits: List<Hit>,
 ) {
-  Limits { budget, reach } = small.limits()
-  options = Options { budget, max_depth: reach.max_depth, max_path_bytes: reach.max_path_bytes }
+  options = small.options()
   var charged = Finder.new(Options { ..options, charge }), larger = Finder.new(options)
   for hit in hits {
     charged.add([request(hit.path(), hit.bytes)])
@@ -251,9 +250,7 @@ fn Pair.add(edit self, batch: [Request]) {
 
 // Gives the fast finder its requests in a parcel, or by `add` if they can't go in one, as Go does.
 fn Pair.add_parcel(edit self, edit parcel: Parcel, batch: [Request]) {
-  text = batch.flat_map(request => concat([request.path, "/"]))
-  packed =
-    batch.map(request => PackedRequest { path_size: request.path.size, bytes: request.bytes })
+  (text, packed) = pack(batch)
   is_filled = refusal_of(() => parcel.fill(text, packed)) is none
   refusal = refusal_of(() => if is_filled { @fast.add_parcel(parcel) } else { @fast.add(batch) })
   expect is_filled or refusal is not none
@@ -265,9 +262,7 @@ fn Pair.expect_same_reports(self) {
 }
 
 test "short paths get the plain finder's answers" (small: SmallLimits, hits: List<Hit>) {
-  Limits { budget, reach } = small.limits()
-  var pair =
-    Pair(Options { budget, max_depth: reach.max_depth, max_path_bytes: reach.max_path_bytes })
+  var pair = Pair(small.options())
   for hit in hits { pair.add([request(hit.path(), hit.bytes)]) }
   pair.expect_same_reports()
 }
@@ -309,10 +304,9 @@ test "so do comparisons, however each interval is ended" (
   small: SmallLimits,
   intervals: List<Interval>,
 ) {
-  Limits { budget, reach } = small.limits()
-  Reach { max_depth, max_path_bytes } = reach
-  options = Options { budget: 2 * budget + 1, max_depth, max_path_bytes, keeps_baseline: true }
-  var pair = Pair(Options { ..options, charge: each(0, 3) })
+  half = small.options()
+  var pair =
+    Pair(Options { ..half, budget: 2 * half.budget + 1, keeps_baseline: true, charge: each(0, 3) })
   scale: Scale = each(whole_scale, 2_500_000)
   for Interval { hits, choice } in intervals {
     for hit in hits { pair.add([request(hit.path(), hit.bytes)]) }

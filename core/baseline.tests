@@ -1,15 +1,12 @@
 import random
 import ../plain/growth as plain
 import ../plain/tally { Tally }
-import ./spelling { HashKey }
 import ./terms { Limits, Request }
-import ./traffic { Hit, SmallLimits, flood_paths, limits_of, tangled_paths }
-
-const key = HashKey { first: 0x9e37_79b9_7f4a_7c15, second: 0xbf58_476d_1ce4_e5b9 }
+import ./traffic { Hit, SmallLimits, flood_paths, good_key, limits_of, tangled_paths }
 
 // Counts the requests in both a tree and the plain tally.
 fn count(limits: Limits, requests: [Request]) -> (Tree, Tally) {
-  var tree = Tree.new(limits, key), tally = Tally.new(limits)
+  var tree = Tree.new(limits, good_key), tally = Tally.new(limits)
   var batch = tree.new_batch(), rest = requests
   while rest.size > 0 {
     rest = rest[batch.fill(rest, charge: 0)..]

@@ -1,22 +1,15 @@
-import ./traffic { tangled_paths }
-
-const key = HashKey { first: 0x9e37_79b9_7f4a_7c15, second: 0xbf58_476d_1ce4_e5b9 }
+import ./traffic { good_key, pack, tangled_paths }
 
 fn filled(requests: [Request], reach: Reach, charge: Charge = 0) -> Batch {
-  var batch = Batch.new(reach, key)
+  var batch = Batch.new(reach, good_key)
   expect batch.fill(requests, charge) == requests.size
   batch
 }
 
 fn packed(requests: [Request], reach: Reach, charge: Charge = 0) -> Batch {
-  var batch = Batch.new(reach, key)
-  text = requests.flat_map(request => concat([request.path, "/"]))
-  batch.fill_packed(
-    text,
-    requests.map(r => PackedRequest { path_size: r.path.size, bytes: r.bytes }),
-    charge,
-  )
-
+  var batch = Batch.new(reach, good_key)
+  (text, packed_requests) = pack(requests)
+  batch.fill_packed(text, packed_requests, charge)
   batch
 }
 
@@ -40,7 +33,9 @@ test "a batch has each path's branches, as `split` finds them" (seed: u32, depth
       expect batch.long_path(i) == if text.size > head_size { text[..] } else { none }
 
       // A branch's hash is the same whatever comes after it.
-      for level, end in ends { expect batch.hash_below(i, level) == key.hash(text[..=end]) }
+      for level, end in ends {
+        expect batch.hash_below(i, level) == good_key.hash(text[..=end])
+      }
     }
 
     expect batch.truncated == truncated and batch.depth == deepest
@@ -60,14 +55,14 @@ test "every byte of a branch goes into its hash" {
 }
 
 test "a batch takes a limited part of many requests, or of long ones" {
-  var batch = Batch.new(Reach { max_depth: 1, max_path_bytes: 100_000 }, key)
+  var batch = Batch.new(Reach { max_depth: 1, max_path_bytes: 100_000 }, good_key)
   long = List.filled(20_000, u8('a'))
   expect batch.fill(List.filled(600, Request { path: "/a".bytes, bytes: 1 }), charge: 0) == 512
   expect batch.fill(List.filled(3, Request { path: long, bytes: 1 }), charge: 0) == 2
 }
 
 test "a huge path is let go of when the batch is next filled" {
-  var batch = Batch.new(Reach { max_depth: 1, max_path_bytes: Int.max_value() }, key)
+  var batch = Batch.new(Reach { max_depth: 1, max_path_bytes: Int.max_value() }, good_key)
   huge = List.filled(200_000, u8('a'))
   _ = batch.fill([Request { path: huge, bytes: 1 }], charge: 0)
   expect batch.long_path(0)?.size == huge.size + 1

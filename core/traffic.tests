@@ -1,9 +1,13 @@
-// Generated traffic, and exact counts of it that share no code with the library.
+// What the tests share: set-up, generated traffic, and exact counts that use none of the library.
 
 import random
 import ./paths { Reach }
-import ./terms { Limits, Request }
+import ./spelling { HashKey }
+import ./terms { Limits, Options, PackedRequest, Request }
 import ../plain/tally { Tally }
+
+// With this key, hashes collide no more than by chance.
+pub const good_key = HashKey { first: 0x9e37_79b9_7f4a_7c15, second: 0xbf58_476d_1ce4_e5b9 }
 
 // These overlap often. One begins with another, one is empty, and "a." sorts between "a" and "a/".
 pub table Name | text: Str {
@@ -26,6 +30,10 @@ pub fn SmallLimits.limits(self) -> Limits {
   limits_of(2 * @depth + @spare_counters, @depth, @path_bytes)
 }
 
+pub fn SmallLimits.options(self) -> Options {
+  Options { budget: @limits().budget, max_depth: @depth, max_path_bytes: @path_bytes }
+}
+
 pub fn limits_of(budget: Int, max_depth: Int = 4, max_path_bytes: Int = 100) -> Limits {
   Limits { budget, reach: Reach { max_depth, max_path_bytes } }
 }
@@ -38,6 +46,28 @@ pub fn Hit.path(self) -> Text {
 pub fn send(edit tally: Tally, path: Str, bytes: Int) {
   tally.add([Request { path: path.bytes, bytes }])
 }
+
+pub fn tally_of(requests: [(Str, Int)], budget: Int = 100, max_depth: Int = 3) -> Tally {
+  var tally = Tally.new(limits_of(budget, max_depth))
+  for (path, bytes) in requests { send(edit tally, path, bytes) }
+  tally
+}
+
+pub fn SmallLimits.tally(self, hits: [Hit]) -> Tally {
+  var tally = Tally.new(@limits())
+  for hit in hits { send(edit tally, hit.path(), hit.bytes) }
+  tally
+}
+
+// Returns the text and the requests that fill a parcel.
+pub fn pack(requests: [Request]) -> (List<u8>, List<PackedRequest>) {
+  text = requests.flat_map(request => concat([request.path, "/"]))
+  packed =
+    requests.map(request => PackedRequest { path_size: request.path.size, bytes: request.bytes })
+  (text, packed)
+}
+
+pub fn name_of(branch: [u8]) -> Text { branch.utf8_lossy() }
 
 pub fn contains(branch: Str, path: Str) -> Bool {
   branch == "" or path == branch or path.starts_with("{branch}/")

@@ -2,9 +2,7 @@ import random
 import ../plain/blame
 import ../plain/tally { Tally }
 import ./terms { Request }
-import ./traffic { Hit, SmallLimits, flood_paths, limits_of, tangled_paths }
-
-const good_key = HashKey { first: 0x9e37_79b9_7f4a_7c15, second: 0xbf58_476d_1ce4_e5b9 }
+import ./traffic { Hit, SmallLimits, flood_paths, good_key, limits_of, tangled_paths }
 
 // With this key, nearly all short branches have the same hash. With the next, they differ only in
 // their first few bytes.

@@ -1,16 +1,10 @@
-import ../core/traffic { Hit, SmallLimits, contains, exact_own, exact_total, limits_of, send }
-
-fn tally_of(requests: [(Str, Int)], budget: Int = 100) -> Tally {
-  var tally = Tally.new(limits_of(budget, max_depth: 3))
-  for (path, bytes) in requests { send(edit tally, path, bytes) }
-  tally
+import ../core/traffic {
+  Hit, SmallLimits, contains, exact_own, exact_total, name_of, send, tally_of,
 }
-
-fn Spot.name(self) -> Text { @path.utf8_lossy() }
 
 // Each spot, with the least that it's blamed for.
 fn blamed(tally: Tally, threshold: Int) -> Text {
-  find_spots(tally, threshold).map(spot => "{spot.name()}={spot.own.lower}").join(" ")
+  find_spots(tally, threshold).map(spot => "{name_of(spot.path)}={spot.own.lower}").join(" ")
 }
 
 test "one file is blamed, and not its folder or its tenant" {
@@ -47,16 +41,18 @@ test "a parent isn't blamed for what a child had before it was folded" {
 
 test "spots are right, and none is missed" (small: SmallLimits, hits: List<Hit>, extra: u8) {
   threshold = 1 + Int(extra)
-  var tally = Tally.new(small.limits())
-  for hit in hits { send(edit tally, hit.path(), hit.bytes) }
+  tally = small.tally(hits)
 
   spots = find_spots(tally, threshold)
-  listed = spots.map(spot => spot.name())
+  listed = spots.map(spot => name_of(spot.path))
   expect Set.of(listed).size == listed.size
   expect spots.map(spot => -spot.own.lower).is_sorted()
   for spot in spots {
-    expect spot.total.lower <= exact_total(hits, spot.name()) <= spot.total.upper
-    expect threshold <= spot.own.lower <= exact_own(hits, listed, spot.name()) <= spot.own.upper
+    expect spot.total.lower <= exact_total(hits, name_of(spot.path)) <= spot.total.upper
+    expect threshold
+      <= spot.own.lower
+      <= exact_own(hits, listed, name_of(spot.path))
+      <= spot.own.upper
   }
 
   // A branch's margin comes from its counter and those of the spots below it.
@@ -65,7 +61,7 @@ test "spots are right, and none is missed" (small: SmallLimits, hits: List<Hit>,
     if not traffic.is_in_reach(tally.limits, branch) { continue }
     margin =
       tally.max_error * (1 + listed.count(other => other != branch and contains(branch, other)))
-    if spots.first_where(spot => spot.name() == branch) is some(spot) {
+    if spots.first_where(spot => name_of(spot.path) == branch) is some(spot) {
       expect spot.own.upper - spot.own.lower <= margin
     } else {
       expect exact_own(hits, listed, branch) < threshold + margin

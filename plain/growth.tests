@@ -1,17 +1,9 @@
-import ../core/traffic { Hit, SmallLimits, exact_own, exact_total, limits_of, send }
-
-fn tally_of(requests: [(Str, Int)], budget: Int = 100) -> Tally {
-  var tally = Tally.new(limits_of(budget, max_depth: 2))
-  for (path, bytes) in requests { send(edit tally, path, bytes) }
-  tally
-}
-
-fn Surge.name(self) -> Text { @path.utf8_lossy() }
+import ../core/traffic { Hit, SmallLimits, exact_own, exact_total, name_of, tally_of }
 
 // Each surge, with the bounds on its own growth.
 fn grown(baseline: Tally, now: Tally, threshold: Int, scale: Scale = whole_scale) -> Text {
   find_surges(now, baseline, scale, threshold)
-    .map(surge => "{surge.name()}={surge.own_growth.lower}..{surge.own_growth.upper}")
+    .map(surge => "{name_of(surge.path)}={surge.own_growth.lower}..{surge.own_growth.upper}")
     .join(" ")
 }
 
@@ -21,7 +13,8 @@ test "the root is a surge when nothing under it stands out" {
 }
 
 test "a branch that's too deep isn't a surge, and its growth goes to an ancestor" {
-  expect grown(tally_of([]), tally_of([("/t/d/deep", 10)]), 10) == "/t/d=10..10"
+  now = tally_of([("/t/d/deep", 10)], max_depth: 2)
+  expect grown(tally_of([], max_depth: 2), now, 10) == "/t/d=10..10"
 }
 
 test "a child that shrank takes from its parent's own growth" {
@@ -43,7 +36,7 @@ test "growth that's a millionth short of the threshold doesn't reach it" {
 }
 
 test "a branch that the baseline folded away isn't taken for a new one" {
-  baseline = tally_of([("/a", 30), ("/b", 31), ("/c", 32), ("/d", 33)], budget: 4)
+  baseline = tally_of([("/a", 30), ("/b", 31), ("/c", 32), ("/d", 33)], budget: 4, max_depth: 2)
   expect baseline.bounds("/a") == Bounds { lower: 0, upper: 31 }
   expect grown(baseline, tally_of([("/a", 30)]), 1) == ""
   expect grown(baseline, tally_of([("/a", 50)]), 1) == "/a=19..50"
@@ -56,15 +49,13 @@ test "surges are right, and none is missed" (
   extra: u8,
 ) {
   threshold = 1 + Int(extra)
-  var baseline = Tally.new(small.limits()), now = Tally.new(small.limits())
-  for hit in earlier { send(edit baseline, hit.path(), hit.bytes) }
-  for hit in hits { send(edit now, hit.path(), hit.bytes) }
+  (baseline, now) = (small.tally(earlier), small.tally(hits))
 
   for scale in [1, 333_333, whole_scale, 2_500_000] {
     surges = find_surges(now, baseline, scale, threshold)
-    listed = surges.map(surge => surge.name())
+    listed = surges.map(surge => name_of(surge.path))
     expect Set.of(listed).size == listed.size
-    expect surges.map(surge => (-surge.own_growth.lower, surge.name())).is_sorted()
+    expect surges.map(surge => (-surge.own_growth.lower, name_of(surge.path))).is_sorted()
     expect listed.all(branch => traffic.is_in_reach(now.limits, branch) or branch == "")
 
     doubt = now.max_error + (scale * baseline.max_error).ceil_div(whole_scale)
@@ -74,7 +65,7 @@ test "surges are right, and none is missed" (
       margin = doubt * (1 + below) + 1
       own = whole_scale * exact_own(hits, listed, branch)
         - scale * exact_own(earlier, listed, branch)
-      surge = surges.first_where(surge => surge.name() == branch) else {
+      surge = surges.first_where(surge => name_of(surge.path) == branch) else {
         expect own < whole_scale * (threshold + margin)
         expect doubt > 0 or own < whole_scale * threshold
         continue

@@ -72,9 +72,7 @@ test "the counters stay a tree, within the budget" (small: SmallLimits, hits: Li
 }
 
 test "bounds hold the exact totals, and are narrow" (small: SmallLimits, hits: List<Hit>) {
-  limits = small.limits()
-  var tally = Tally.new(limits)
-  for hit in hits { send(edit tally, hit.path(), hit.bytes) }
+  (limits, tally) = (small.limits(), small.tally(hits))
 
   expect tally.total == traffic.exact_total(hits, "")
   expect tally.max_error * limits.budget <= 2 * small.depth * tally.total
