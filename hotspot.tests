@@ -267,7 +267,7 @@ test "short paths get the plain finder's answers" (small: SmallLimits, hits: Lis
   pair.expect_same_reports()
 }
 
-test "so do tangled paths, over several intervals and with batches that are refused" (seed: u32) {
+test "tangled paths get the plain finder's answers, across intervals and refusals" (seed: u32) {
   var rng = random.new(seed)
   max_depth = [1, 4, 16, 256][rng.below(4)]
   budget = [2 * max_depth, 2 * max_depth + 200, Int.max_value()][rng.below(3)]
@@ -300,7 +300,7 @@ test "so do tangled paths, over several intervals and with batches that are refu
 
 data Interval { hits: List<Hit>, choice: Choice? }
 
-test "so do comparisons, however each interval is ended" (
+test "comparisons get the plain finder's answers, however each interval is ended" (
   small: SmallLimits,
   intervals: List<Interval>,
 ) {

@@ -47,7 +47,7 @@ test "short paths have the plain surges" (small: SmallLimits, earlier: List<Hit>
   )
 }
 
-test "so do tangled paths, with totals up to the largest that the scales allow" (seed: u32) {
+test "tangled paths have the plain surges, up to the largest totals that scales allow" (seed: u32) {
   var rng = random.new(seed)
   max_depth = [1, 3, 9, 20][rng.below(4)]
   budget = 2 * max_depth + [0, 30, 300][rng.below(3)]
@@ -61,7 +61,7 @@ test "so do tangled paths, with totals up to the largest that the scales allow" 
   _ = expect_same_surges(limits, requests[..100], requests[100..])
 }
 
-test "so does a flood, which has hundreds of them" {
+test "a flood has the plain surges, and hundreds of them" {
   paths = flood_paths(1, 6000)
   requests = List.filled_by(paths.size, i => Request { path: paths[i], bytes: 1 + i * i % 1000 })
   expect expect_same_surges(limits_of(2000), requests[..3000], requests[3000..]) > 200

@@ -45,9 +45,13 @@ test "short paths are counted as the plain tally does" (small: SmallLimits, hits
   for key in [good_key, colliding_key] { _ = expect_same_counts(small.limits(), key, requests, 1) }
 }
 
-test "tangled paths are too, even if their hashes collide" (seed: u32) { try_tangled_paths(seed) }
+test "tangled paths are counted as the plain tally does, even if their hashes collide" (seed: u32) {
+  try_tangled_paths(seed)
+}
 
-test "so are paths too long for one batch to take them all" { try_tangled_paths(3_427_164_680) }
+test "paths too long for one batch are counted as the plain tally does" {
+  try_tangled_paths(3_427_164_680)
+}
 
 fn try_tangled_paths(seed: u32) {
   var rng = random.new(seed)
@@ -64,7 +68,7 @@ fn try_tangled_paths(seed: u32) {
   _ = expect_same_counts(limits, key, requests, 1 + rng.below(100))
 }
 
-test "so is a flood that folds thousands of counters at a time" (seed: u32) {
+test "a flood that folds thousands of counters is counted as the plain tally does" (seed: u32) {
   set_time_limit(120s)
   var rng = random.new(seed)
   limits = limits_of(2500 + rng.below(2000), max_depth: [4, 8][rng.below(2)])
