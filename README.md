@@ -1,24 +1,20 @@
 # hotspot
 
-Tells a Go gateway whether an overload comes from one file, one folder or a whole tenant. Push it
-batches of request paths with byte counts. At the end of each interval it lists the most specific
-heavy branches, and lists a parent only for the bytes that those don't explain. It keeps a limited
-tree of counters, and gives bounds on every count. It can also list what grew since a normal interval.
+This library tells a Go gateway whether an overload comes from one file, one folder or a whole tenant.
+You give it the path and the size of each request. At the end of each interval it lists the most
+specific places that had a large share of the bytes. It can also list what grew since a normal interval.
 
-The library is written in Stet, and hosts/go is the Go package that calls it through cgo.
+Its memory is fixed, however many different paths come. To stay within it, the library folds the
+counts of quiet paths into their folders, so it gives each count as a lower and an upper bound. It's
+written in Stet, whose compiler proves that the true count lies between those. The Go package in
+hosts/go calls it through cgo, and that package is only tested.
 
-## Build it and run the demo
-You need Stet, a C compiler and Go 1.22 or later.
+## Find the hot spots
+You need Stet, a C compiler and Go 1.22 or later. First build the library, in this folder.
 
     stet release hotspot.stet --lib c -o hosts/go/lib
-    cd hosts/go
-    go run ./demo
 
-The demo plays a gateway through three overloads, one that lasts several intervals, and a retry storm
-that's only found with a charge. In hosts/go, `go test ./...` runs the Go tests.
-
-## Use it
-In your own module, with this project in ../hotspot:
+Then add it to your own module, and run the program below. Here this project is in ../hotspot.
 
     go mod edit -require hotspot@v0.0.0 -replace hotspot=../hotspot/hosts/go
 
@@ -50,7 +46,7 @@ func main() {
 		log.Print(err)
 	}
 
-	// Here a branch is heavy if it has 20% of the bytes.
+	// List the branches that have at least 20% of the bytes, and start the next interval.
 	report, err := finder.EndInterval(0.2)
 	if err != nil {
 		log.Fatal(err)
@@ -64,34 +60,59 @@ func main() {
     "/acme/video/launch.mp4" 700..700 of 1000
     "/acme/img" 250..250 of 1000
 
-To vendor it, build the library first and then run `go mod vendor`. The copy has the built library, so
-it needs neither this project nor Stet, but it's only for the system that the library was built for.
+The video is listed, and its folder and its tenant aren't, since it explains their traffic. Neither
+image has 20% alone, so their folder is listed for both.
 
-- **A branch** is a path cut off before a slash, or at its end. The root is `""`, and it's listed
-  when the traffic that's left over is heavy. Paths are compared byte for byte, so pass the one that
-  you routed on, without its query. To rank by requests, give each one 1 byte.
-- **`Bytes`** should be the bytes that were really sent, and not a declared length. A `ContentLength`
-  is -1 for a streamed reply, and a backend can declare one so large that no other batch fits.
-- **A spot** has bounds on its `Total`, and on its `Own` bytes, which leave out the spots below it.
-- **`Requests`** in a report is the exact number in the interval, including those of 0 bytes.
-- **`Refused`** is the exact number of requests in the interval's refused batches. `Add` refuses a
-  whole batch if it has a negative count, or would take the total past 2^63 - 1. Those requests are in
-  no other figure, so unless this is 0, the report leaves out some traffic.
-- **`Peek`** reports without ending the interval, and **`Bounds`** answers for any branch that you name.
-- **`MaxError`** in a report is the doubt about one count. A branch is only sure to be listed if its
-  own bytes pass `Threshold` by `MaxError`, and by that much again for each spot below it. So a
-  parent of many spots may be left out even when `MaxError` is small. A larger budget lowers it.
+In a gateway, have each worker add batches of a few hundred requests, and call `EndInterval` on a
+timer, since the library has no clock. `Peek` gives the same report without ending the interval.
 
+To see more, run `go run ./demo` in hosts/go. It plays a gateway through three short overloads, one
+that lasts several intervals, and a retry storm.
+
+## What to pass
+A *branch* is a path cut off before a slash, or at its end. So "/acme/img/a.png" is under the branches
+"/acme", "/acme/img" and itself. Every path is also under the *root*, which is `""`.
+
+- **Pass the path that you routed on, without its query.** Paths are compared byte for byte.
+- **Merge doubled slashes first.** "//scan.php" is under "/", which is the home page and not the root.
+  So a scan of such paths would be blamed on the home page.
+- **Pass the bytes that were really sent, and not a declared length.** A `ContentLength` is -1 for a
+  streamed reply, and a backend can declare one so large that no other batch fits. To rank by
+  requests, give each one 1 byte.
+- **One bad count loses its whole batch.** `Add` refuses a batch that has a negative count, or that
+  would take the interval's total past 2^63 - 1.
+- **Give `Bounds` a folder's name without a slash at its end.** It returns the bounds for any branch
+  that you name, but "/acme/img/" is another branch, under "/acme/img". In the example it has 0 bytes.
+
+## Read a report
+A branch that's listed is a *spot*. It has bounds on its `Total`, which is all the bytes under it, and
+on its `Own` bytes, which leave out the spots below it. The root is a spot when the traffic that's
+left over is large enough.
+
+| Field | What it holds |
+|-|-|
+| `Spots` | The spots, in order of `Own.Lower`, highest first, and then by path. |
+| `Total` | All the bytes in the interval, exactly. |
+| `Threshold` | Your share of `Total`, rounded up, and at least 1. A branch is listed if the lower bound on its own bytes reaches this. |
+| `MaxError` | The most that the bounds on a spot's `Total` are apart. A larger `Budget` lowers it. |
+| `Requests` | The exact number of requests that were counted, including those of 0 bytes. |
+| `Refused` | The exact number in batches that were refused. They're in no other figure, so unless this is 0, the report leaves out some traffic. |
+| `Truncated` | The bytes of requests whose paths went past `MaxDepth` or `MaxPathBytes`. Those still count toward the branches above that point. |
+| `Counters` | The number of counters in use. |
+
+**A branch that's near the threshold may be left out.** It's only sure to be listed if its own bytes
+reach `Threshold` plus its *margin*, which is `MaxError` × (1 + the number of spots below it). So a
+parent of many spots may be left out even when `MaxError` is small. The bytes of a branch that's left
+out go to an ancestor, so a folder or the root can be listed in place of one busy file.
+
+## Options
 | Option | Default | What it sets |
 |-|-|-|
-| `Budget` | 16,384 | The most counters. Each takes up to about 130 bytes, and one whose path has 64 or more needs room for that too. |
-| `MaxDepth` | 16 | The deepest level that gets counters. |
-| `MaxPathBytes` | 512 | The longest branch that gets one. |
-| `KeepBaseline` | off | With it, an interval and its baseline each get half of `Budget`, rounded down. |
+| `Budget` | 16,384 | The most counters, including the root's. It's at least twice `MaxDepth`. Each takes up to about 130 bytes, and one whose path has 64 or more needs room for that too. |
+| `MaxDepth` | 16 | The deepest level that gets counters. It's at most 256. |
+| `MaxPathBytes` | 512 | The longest branch that gets a counter. |
 | `Charge` | 0 | The bytes that each request weighs on top of its own. |
-
-A request whose path goes past `MaxDepth` or `MaxPathBytes` still counts toward the branches above
-that point, and a report's `Truncated` has those requests' bytes.
+| `KeepBaseline` | off | Whether the finder can list what grew. An interval and its baseline then each get half of `Budget`, rounded down, so that has to be at least four times `MaxDepth`. |
 
 ## Charge for each request
 A retry storm can overload a gateway with hardly any bytes. Set `Charge` to what a request costs in
@@ -101,15 +122,15 @@ headers and work, and go on passing each reply's real size.
 finder, err := hotspot.New(hotspot.Options{Charge: 2000})
 ```
 
-Each request then weighs its bytes plus the charge, so even one of 0 bytes takes counters. Every
-figure in bytes is in that weight, whether it's from a report, `Bounds` or a comparison, and so are
-the bytes that the rest of this page speaks of. An interval's real bytes are
-`report.Total - charge*report.Requests`.
+Each request then weighs its bytes plus the charge, so even one of 0 bytes takes counters, which
+it otherwise doesn't. Every figure in bytes is in that weight, whether it's from a report, `Bounds`
+or a comparison, and so are the bytes that the rest of this page speaks of. An interval's real bytes
+are `report.Total - charge*report.Requests`.
 
 ## See what grew
 The heaviest branches in an overload are often those of a normal day. With `KeepBaseline`, a finder
-keeps one ended interval as its *baseline*, and lists the *surges* since then. Its ordinary reports
-are those of a finder with half the budget.
+keeps one ended interval as its *baseline*, and lists the *surges*, which are the branches that grew
+since then. Its ordinary reports are those of a finder with half the budget.
 
 ```go
 // Here a branch is a surge if it grew by 2% of this interval's bytes.
@@ -122,31 +143,41 @@ for _, surge := range comparison.Surges {
 }
 ```
 
-- **A surge** has bounds on its bytes `Now` and in the `Baseline`, and on its `Growth`, which is the
-  first less the scale times the second. Its `OwnGrowth` leaves out the surges below it, in both
-  intervals. A branch is listed if the lower bound on that reaches the report's `Threshold`, even if
-  its parent or the total shrank.
-- **The scale** allows for unequal lengths. `PeekAndCompare(0.02, 0.25)` suits a quarter of the way
-  through an interval, and changes nothing.
-- **The choice** says whether the interval becomes the baseline: `Replace`, `Keep`, or
-  `ReplaceIfQuiet`. `EndInterval` always replaces it.
-- **An interval is quiet** if it lists no surge, its total is above 0, and its total is at least half
-  of the scale times the baseline's. With no baseline yet, the last of those doesn't apply. So an
-  outage doesn't become the baseline. The rule has limits:
-  - A slow rise or fall still becomes the baseline step by step, and lists no surge.
-  - A lasting surge is never quiet, and nor is a lasting drop below half. Nor is normal traffic against
-    a flood that became the baseline, whose doubt can hide a surge. In each of those `BaselineAge`
-    keeps growing, so watch it, and use `Replace` to accept a new normal.
-- **`HasBaseline`** is false until an interval has become one, and then nothing is listed.
-- **`Doubt`** is `MaxError` plus the scale times the baseline's. A branch's *margin* is `Doubt`, as
-  much again for each surge below it, and one byte. It's only sure to be listed if its own growth
-  passes `Threshold` by that margin.
-- **A refusal** ends and changes nothing. It's `ErrBaselineOff`, `ErrShare`, `ErrScale`, `ErrChoice` or
-  `ErrScaledTotalTooLarge`.
+The call takes three arguments.
+- **The share** sets the report's `Threshold`, as it does for `EndInterval`.
+- **The scale** multiplies the baseline, to allow for intervals of unequal lengths. For example,
+  `PeekAndCompare(0.02, 0.25)` suits a quarter of the way through an interval, and changes nothing.
+- **The choice** says whether the interval becomes the baseline. It's `Replace`, `Keep` or
+  `ReplaceIfQuiet`. `EndInterval` always replaces the baseline.
+
+A surge has bounds on its bytes `Now` and in the `Baseline`, and on its `Growth`, which is the first
+less the scale times the second. Its `OwnGrowth` leaves out the surges below it, in both intervals. A
+branch is listed if the lower bound on that reaches `Threshold`, even if its parent or the total
+shrank. Until an interval has become the baseline, `HasBaseline` is false and nothing is listed.
+
+As with spots, a branch that's near the threshold may be left out, and its growth then goes to an
+ancestor. The comparison's `Doubt` is `MaxError` plus the scale times the baseline's. A branch is only
+sure to be listed if its own growth reaches `Threshold` plus its *growth margin*, which is
+`Doubt` × (1 + the number of surges below it) + 1.
+
+An interval is *quiet* if it lists no surge, its total is above 0, and its total is at least half of
+the scale times the baseline's. With no baseline yet, the last of those doesn't apply. So with
+`ReplaceIfQuiet`, an outage doesn't become the baseline. That rule has limits.
+- A slow rise or fall still becomes the baseline step by step, and lists no surge.
+- A lasting surge is never quiet, and nor is a lasting drop below half. Nor is normal traffic against
+  a flood that became the baseline, whose doubt can hide a surge. In each of those `BaselineAge`
+  keeps growing, so watch it, and use `Replace` to accept a new normal.
+
+A comparison that's refused ends and changes nothing. Its error is `ErrChoice`, `ErrShare`, `ErrScale`,
+`ErrBaselineOff` or `ErrScaledTotalTooLarge`.
+
+## Vendor it
+Build the library first, and then run `go mod vendor`. The copy has the built library, so it needs
+neither this project nor Stet, but it's only for the system that the library was built for.
 
 ## Speed and memory
 `go test -bench Gateway` pushes 20 million requests of a busy gateway's traffic, with the defaults,
-in batches of 512. On a shared machine with four cores it measured these, give or take a tenth:
+in batches of 512. On a shared machine with four cores it measured these, give or take a tenth.
 
 | | Time | Memory that the library holds |
 |-|-|-|
@@ -165,14 +196,17 @@ in batches of 512. On a shared machine with four cores it measured these, give o
   interval to the next.
 - **The queue** adds up to 0.45 MB with usual paths, whatever the budget. Hostile ones took it to
   1.8 MB, or 6 MB with a `MaxDepth` of 256. Go also pools about 35 KB for each goroutine that's adding.
-- **A report** holds up `Add` while it's made, and needs working memory for the heavy branches until
+- **A report** holds up `Add` while it's made, and needs working memory for the busy branches until
   it returns. It took 30 µs for that load, and 1.3 ms with a share of a millionth.
 - **A comparison** does the same. With its report it took 0.2 ms for that load, and 3.5 ms with a
   share of a millionth. At that share, hostile paths took 30 ms, or 0.2 s with a `MaxDepth` of 256.
 
 ## What's proved
-These hold for the Stet library that the Go package calls, for any options and any requests, even if
-every path has the same hash. `stet prove --list-claims` lists the claims.
+In short, the total is exact, every true count lies between its bounds, the counters never exceed the
+budget, and no parent is blamed solely for a listed child's traffic.
+
+The rules below hold for the Stet library that the Go package calls, for any options and any requests,
+even if every path has the same hash. `stet prove` checks them, and `--list-claims` lists its claims.
 
 **Counting.** Go's `Add` hands a batch to the library in *parcels* of up to 512 requests. The proofs
 are about parcels, so it's only tested that `Add` counts all of a batch or none of it.
@@ -200,10 +234,10 @@ are about parcels, so it's only tested that `Add` counts all of a batch or none 
   branch that's too deep or too long.
 - Paths of 64 bytes or more take at most `Budget` × (`MaxPathBytes` + 1) bytes in all.
 
-**Spots.** Here a branch's *margin* is `MaxError` × (1 + the number of spots below it).
+**Spots**
 - A spot's `Own` bounds hold its true bytes outside the more specific spots, and those reach the
-  threshold. So a parent is never blamed solely for a listed child's traffic. But a child that's only
-  just heavy may not be listed, and then its parent can be blamed in its place.
+  threshold. So a parent is never blamed solely for a listed child's traffic, though it can be for a
+  child that was left out.
 - A spot's `Own` bounds are at most its margin apart.
 - A branch that's within `MaxDepth` and `MaxPathBytes` is listed if its own bytes reach `Threshold`
   plus its margin.
@@ -219,14 +253,14 @@ are about parcels, so it's only tested that `Add` counts all of a batch or none 
 - `HasBaseline` is right, `BaselineTotal` is exact, and `Doubt` is `MaxError` plus the scale times the
   baseline's, rounded up.
 
-**Surges.** Here a branch's *margin* is `Doubt` × (1 + the number of surges below it) + 1.
+**Surges**
 - A surge's true bytes in each interval, its growth and its own growth lie between their bounds, even
   where the baseline folded it away. Its growth and own growth both reach the threshold. So nothing
   that didn't grow is a surge, and no parent is blamed for a listed child's growth.
-- Its `OwnGrowth` bounds are at most its margin apart, and its `Growth` bounds at most `Doubt` + 1. If
-  `Doubt` is 0, they're the true values rounded down and up.
+- Its `OwnGrowth` bounds are at most its growth margin apart, and its `Growth` bounds at most
+  `Doubt` + 1. If `Doubt` is 0, they're the true values rounded down and up.
 - A branch that's within `MaxDepth` and `MaxPathBytes` is listed if its own growth reaches `Threshold`
-  plus its margin, and no branch beyond those limits is.
+  plus its growth margin, and no branch beyond those limits is.
 - No surge is listed twice, and they're in order of `OwnGrowth.Lower`, highest first, and then by path.
 
 **Stopping**
@@ -245,6 +279,8 @@ are about parcels, so it's only tested that `Add` counts all of a batch or none 
   of range, or with a parcel that's too large or is another finder's. The Go package makes none.
 
 ## What's only tested
+`stet test --scripts` runs all the tests. Once the library is built, `go test ./...` in hosts/go runs
+just Go's. They cover these things, which no proof does.
 - Go's part in adding: checking a batch's bytes and charges, packing it into parcels, and queueing them.
 - That each batch is counted or refused in one interval when goroutines race. Reporting, comparing and
   starting the next interval are separate proved calls, and only Go's lock keeps batches from coming
@@ -277,6 +313,8 @@ are about parcels, so it's only tested that `Add` counts all of a batch or none 
 | core/index.stet, texts.stet, cutoff.stet | The tree's hash table, its long paths, and where a fold cuts |
 | core/model.stet, proofs/ | What the tree stands for, and the lemmas. None of it is compiled |
 | plain/ | The plain finder. Read this first to see what the answers should be |
-| hosts/go | The Go package. queue.go has how goroutines share a finder |
+| hosts/go/hotspot.go, compare.go | The Go package's interface |
+| hosts/go/adding.go, parcel.go, queue.go | How a batch reaches the library, and how goroutines share a finder |
+| hosts/go/arguments.go, reporting.go, convert.go | How an answer is asked for, and comes back |
+| hosts/go/finder.go, library.go | Opening, stopping and freeing a finder, and linking the library |
 | NOTES.md | The rules that must always hold, and some smaller ones |
-| REVIEWS.md | What reviews tried and found |
