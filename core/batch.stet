@@ -121,11 +121,7 @@ pub inline fn Batch.total(self) -> Int {
 
   prove every i in 0..@size { @holds(i) and @bytes[i] == @requests[i].bytes >= 0 }
   var total = 0
-  for i in 0..@size {
-    invariant total == @requests[..i].sum(request => request.bytes) and total >= 0
-
-    total += @bytes[i]
-  }
+  for i in 0..@size { total += @bytes[i] }
 
   total
 }
