@@ -24,8 +24,14 @@ var (
 	errAcceptedLate = fmt.Errorf("%w: a batch was accepted after it was refused", ErrStopped)
 )
 
-// acceptOrRefuse settles a whole batch in one turn. The caller has a token in f.adding.
+// acceptOrRefuse settles a whole batch in one turn.
 func (f *Finder) acceptOrRefuse(batch []Request) error {
+	f.adding <- struct{}{}
+	defer func() { <-f.adding }()
+	if err := f.err(); err != nil {
+		return err
+	}
+
 	// The first parcel is filled before the batch takes its turn, and most batches need no other.
 	p := <-f.spare
 	bytes, isValid := totalOf(batch, f.charge)

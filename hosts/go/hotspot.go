@@ -91,11 +91,6 @@ func New(options Options) (*Finder, error) {
 // the batch, so the caller may reuse it. The counting may go on after it returns, but any later
 // call sees all of it.
 func (f *Finder) Add(batch []Request) error {
-	f.adding <- struct{}{}
-	defer func() { <-f.adding }()
-	if err := f.err(); err != nil {
-		return err
-	}
 	return f.acceptOrRefuse(batch)
 }
 
